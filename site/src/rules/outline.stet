@@ -80,21 +80,29 @@ fn graph_paper() -> List<Vec2> {
   )
 }
 
-// `area` is in square millimeters, and `center` is where the piece balances.
-pub data Measure { area: u8, center: Vec2 }
-
-fn measure_piece(outline: Outline, piece: Piece) -> Measure {
-  squares = graph_paper().filter(at => outline.depth_in_piece(at, piece) > 0)
-  var total = Vec2.zero()
-  for at in squares { total += at }
-  Measure { area: u8(squares.size), center: total / F32(squares.size) }
+fn squares_in(species: Species, piece: Int) -> List<Vec2> {
+  graph_paper().filter(at => outline_of(species).depth_in_piece(at, piece) > 0)
 }
 
-const measures: List<List<Measure>> = Species.all.map(
-  species => List.filled_by(piece_count, piece => measure_piece(outline_of(species), piece))
+fn average(points: [Vec2]) -> Vec2 {
+  var total = Vec2.zero()
+  for point in points { total += point }
+  total / F32(points.size)
+}
+
+const areas: List<List<u8>> = Species.all.map(
+  species => List.filled_by(piece_count, piece => u8(squares_in(species, piece).size))
 )
 
-pub fn measure(species: Species, piece: Piece) -> Measure { measures[Int(species)][piece] }
+const centers: List<List<Vec2>> = Species.all.map(
+  species => List.filled_by(piece_count, piece => average(squares_in(species, piece)))
+)
+
+// The area of each piece of a leaf, in square millimeters.
+pub fn piece_areas(species: Species) -> [u8] { areas[Int(species)] }
+
+// The point on which a piece would balance.
+pub fn piece_center(species: Species, piece: Piece) -> Vec2 { centers[Int(species)][piece] }
 
 // No part of a piece is farther than this from its center.
 pub const piece_reach: F32 = 2.1

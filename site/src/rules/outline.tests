@@ -15,12 +15,12 @@ test "a piece's area is what its cut takes from the leaf's shape" {
   outline = outline_of(species)
   before = graph_paper().count(at => outline.depth_in_rest(at, piece) > 0)
   after = graph_paper().count(at => outline.depth_in_rest(at, piece + 1) > 0)
-  expect Int(measure(species, piece).area) == before - after
+  expect Int(piece_areas(species)[piece]) == before - after
 }
 
 test "each piece is a load that an ant can carry, with no stray slivers" {
   (species, piece) = (each(Species.all), each(0..piece_count))
-  Measure { area, center } = measure(species, piece)
+  (area, center) = (piece_areas(species)[piece], piece_center(species, piece))
   expect 35 <= area <= 130
   for at in graph_paper() {
     if outline_of(species).depth_in_piece(at, piece) > 0 {
