@@ -38,7 +38,9 @@ pub data Lying { fragment: Fragment, spot: Spot }
 // The fragments in one place, oldest first. Those that have rotted there still count toward it.
 pub type Pile { pub readonly items: List<Lying> = [], rotted: Int = 0 }
 
-spec fn area_in(pile: Pile) -> Int { pile.rotted + pile.items.sum(item => Int(item.fragment.area)) }
+spec fn area_in(pile: Pile) -> Int {
+  pile.rotted + pile.items.sum(item => Int(item.fragment.area))
+}
 
 pub fn Pile.area(self) -> Int {
   claim result == area_in(self)
@@ -132,6 +134,7 @@ pub fn Harvest.accounts(self) -> Accounts {
   var in_garden = 0
   for index, pile in patches {
     invariant in_garden == patches[..index].sum(area_in)
+
     in_garden += pile.area()
   }
 

@@ -1,0 +1,49 @@
+import shading { vec2 }
+import ./clock { ticks_per_second }
+import ./harvest { Harvest, Leaf, Spot }
+
+// Some fragments that were all added to a patch on one tick.
+pub fn added(count: Int, species: Species, is_harmful: Bool, since: Int = 0) -> List<Lying> {
+  var harvest = Harvest()
+  for _ in 0..count {
+    var leaf = Leaf(species)
+    harvest.cut(0, edit leaf, sap.new(is_harmful))
+    harvest.set_down(0, :patch(0), Spot { at: vec2(0, 0), angle: 0, since })
+  }
+
+  harvest.pile(:patch(0)).items
+}
+
+// What a failing patch would say about these fragments.
+pub fn complaint_about(bed: [Lying], now: Size = 0) -> Complaint {
+  Fungus { sickness: 100 }.complaint(bed, now) else panic("a failing patch always complains")
+}
+
+fn after_seconds(seconds: Int, bed: [Lying]) -> Fungus {
+  var fungus = Fungus()
+  for second in 0..seconds { fungus.digest(bed, second * ticks_per_second) }
+  fungus
+}
+
+test "a harmful leaf seems perfectly good for two and a half hours" {
+  (harmful, wholesome) = (added(20, :rose, true), added(20, :rose, false))
+  expect after_seconds(25, harmful) == after_seconds(25, wholesome)
+  expect after_seconds(30, harmful).is_failing()
+  expect after_seconds(30, wholesome).sickness == 0
+}
+
+test "a patch swells when it's fed, and dwindles when it isn't" {
+  expect after_seconds(30, added(40, :lime, false)).bulk == 100
+  expect after_seconds(90, []).bulk < 35
+}
+
+test "the blame goes by shares of what's recent, and not by guilt" {
+  spent = added(10, :azure, true, since: 0)
+  bed = spent + added(5, :rose, true, since: 600) + added(15, :amber, false, since: 900)
+  complaint = complaint_about(bed, now: 1000)
+  expect Species.all.map(species => complaint.blame(species)) == [0, 75, 25, 0, 0]
+}
+
+test "one scrap in an empty patch gets little of the blame" {
+  expect complaint_about(added(1, :lime, false)).blame(:lime) == 8
+}
