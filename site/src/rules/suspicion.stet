@@ -1,0 +1,122 @@
+// What each ant holds against each color. An aversion begins with a complaint from the garden,
+// weakens each time that it's passed on, and fades. There's no other way to change one.
+import ./fungus { Complaint }
+import ./harvest { ant_count }
+import ./species { Species, species_count }
+
+// An aversion's strength is the number of seconds that it will last unless it's renewed.
+pub const longest_memory = 150
+pub type Strength = Int where 0 <= it <= longest_memory
+
+// The refuse heap takes on the smell of a suspicion and passes it on, just as an ant does.
+pub type Holder = Int where 0 <= it <= ant_count
+pub const refuse_heap: Holder = ant_count
+
+pub type Source = garden | nestmate | heap
+pub data Aversion { strength: Strength = 0, source: Source = :garden }
+
+fn first_hand(blame: Int) -> Int { blame * longest_memory / 100 }
+
+fn second_hand(strength: Strength) -> Strength { strength * 7 / 8 }
+
+// All that's held against one color. `evidence` is what's left of the garden's strongest complaint
+// about it, which fades as an aversion does.
+pub type Reputation { aversions: List<Aversion>, pub readonly evidence: Strength = 0 }
+  where aversions.size == ant_count + 1
+  // No rumor outgrows the evidence behind it, so gossip alone can't start one or keep it alive.
+  claim every aversion in @aversions { aversion.strength <= @evidence }
+
+fn Reputation.new() -> Reputation {
+  claim result.evidence == 0
+
+  Reputation { aversions: List.filled(ant_count + 1, Aversion {}) }
+}
+
+fn Reputation.witness(edit self, ant: Holder, strength: Strength) {
+  @evidence = max(@evidence, strength)
+  if strength > @aversions[ant].strength {
+    @aversions[ant] = Aversion { strength, source: :garden }
+  }
+}
+
+fn Reputation.tell(edit self, teller: Holder, listener: Holder) {
+  strength = second_hand(@aversions[teller].strength)
+  if strength > @aversions[listener].strength {
+    source = if teller == refuse_heap { Source.heap } else { :nestmate }
+    @aversions[listener] = Aversion { strength, source }
+  }
+}
+
+fn Reputation.fade(edit self) {
+  @aversions = @aversions.map(it => Aversion { ..it, strength: max(it.strength - 1, 0) })
+  @evidence = max(@evidence - 1, 0)
+}
+
+pub type Suspicions { reputations: List<Reputation> } where reputations.size == species_count
+
+pub fn Suspicions.new() -> Suspicions {
+  claim every species: Species { result.evidence(species) == 0 }
+
+  Suspicions { reputations: List.filled(species_count, Reputation()) }
+}
+
+pub fn Suspicions.aversion(self, holder: Holder, species: Species) -> Aversion {
+  @reputations[Int(species)].aversions[holder]
+}
+
+pub fn Suspicions.strength(self, holder: Holder, species: Species) -> Strength {
+  claim result <= @evidence(species)
+
+  @aversion(holder, species).strength
+}
+
+pub fn Suspicions.evidence(self, species: Species) -> Strength {
+  @reputations[Int(species)].evidence
+}
+
+// An ant examines a failing patch, and turns against each color by its share of the blame.
+pub fn Suspicions.witness(edit self, ant: Holder, complaint: Complaint) {
+  claim every species: Species {
+    @evidence(species) == max(old @evidence(species), first_hand(complaint.blame(species)))
+  }
+
+  claim every species: Species {
+    every holder: Holder {
+      @strength(holder, species) == max(
+        old @strength(holder, species),
+        if holder == ant { first_hand(complaint.blame(species)) } else { 0 },
+      )
+    }
+  }
+
+  for species in Species.all {
+    @reputations[Int(species)].witness(ant, first_hand(complaint.blame(species)))
+  }
+}
+
+// One holder touches another, who takes on a weaker form of each of her aversions.
+pub fn Suspicions.tell(edit self, teller: Holder, listener: Holder) {
+  claim every species: Species { @evidence(species) == old @evidence(species) }
+  claim every species: Species {
+    every holder: Holder {
+      @strength(holder, species) == max(
+        old @strength(holder, species),
+        if holder == listener { second_hand(old @strength(teller, species)) } else { 0 },
+      )
+    }
+  }
+
+  for edit reputation in @reputations { reputation.tell(teller, listener) }
+}
+
+// This is called once a second.
+pub fn Suspicions.fade(edit self) {
+  claim every species: Species { @evidence(species) == max(old @evidence(species) - 1, 0) }
+  claim every species: Species {
+    every holder: Holder {
+      @strength(holder, species) == max(old @strength(holder, species) - 1, 0)
+    }
+  }
+
+  for edit reputation in @reputations { reputation.fade() }
+}
