@@ -1,0 +1,99 @@
+// Living leaves. A leaf on its bush and a fragment of one are the same thing to draw: the pieces of
+// an outline from one number up to another.
+import gpu
+import graphics { RenderPass }
+import shading {
+  Quad, Rgb, Rgba, Vec2, black, direction, noise, rgb, saturate, sin, smoothstep, vec2,
+}
+import ../rules/outline { Outline, leaf_length, outline_of, piece_count }
+import ../world/bush { Bush, Sprig }
+import ./sky { Sky }
+
+// `middle` is the point of the leaf that's drawn at `at`, and `reach` is how far the blade extends
+// from it, along the leaf and across it.
+pub data Blade {
+  outline: Outline,
+  first_piece: u32,
+  middle: Vec2,
+  reach: Vec2,
+  at: Vec2,
+  heading: Vec2,
+  scale: F32 = 1,
+  height: F32,
+  color: Rgb,
+}
+
+pub fn on_bushes(bushes: [Bush], sky: Sky) -> List<Blade> {
+  var blades = List<Blade>()
+  for bush in bushes {
+    for k, sprig in bush.sprigs {
+      if sprig.growth > 0 {
+        blades.push(on_sprig(sprig, F32(k) / F32(bush.sprigs.size), sky))
+      }
+    }
+  }
+
+  blades
+}
+
+// Higher leaves, with a `level` near 1, catch more light.
+fn on_sprig(sprig: Sprig, level: F32, sky: Sky) -> Blade {
+  breeze = sin(sky.seconds * 1.3 + sprig.stalk.x * 0.3 + sprig.angle) * 0.014
+  heading = direction(sprig.angle + breeze)
+  scale = smoothstep(-0.1, 1, sprig.growth)
+  middle = vec2(leaf_length / 2, 0)
+  Blade {
+    outline: outline_of(sprig.leaf.species),
+    first_piece: u32(sprig.leaf.cuts),
+    middle,
+    reach: vec2(leaf_length / 2, 2.6),
+    at: sprig.stalk + heading * (middle.x * scale),
+    heading,
+    scale,
+    height: 0.9,
+    color: sprig.leaf.species.color() * (0.42 + level * 0.55),
+  }
+}
+
+// Each blade is drawn with its own shadow, so that it shades the ones below it.
+pub fn draw(edit pass: RenderPass, blades: [Blade], sky: Sky) {
+  pass.draw_quads(
+    gpu.Buffer.of(blades),
+    :premultiplied,
+    blade => blade.quad(),
+    (pixel, blade) => blade.color_at(pixel.position_2d(), sky),
+  )
+}
+
+fn Blade.quad(self) -> Quad {
+  reach = (@reach + @height * 1.2 + 0.2) * @scale
+  Quad { center: @at, across: @heading * reach.x, down: @heading.perpendicular() * reach.y }
+}
+
+fn Blade.to_leaf(self, at: Vec2) -> Vec2 {
+  (at - @at).rotate(vec2(@heading.x, -@heading.y)) / @scale + @middle
+}
+
+fn Blade.depth(self, on_leaf: Vec2) -> F32 { @outline.depth_in_rest(on_leaf, @first_piece) }
+
+fn Blade.color_at(self, at: Vec2, sky: Sky) -> Rgba {
+  on_leaf = @to_leaf(at)
+  depth = @depth(on_leaf)
+  cover = sky.cover(depth * @scale)
+  shaded = @depth(@to_leaf(at - sky.shadow * (@height * @scale)))
+  shadow = smoothstep(-0.45 * @height, 0.35 * @height, shaded) * 0.55
+  black.with_alpha(shadow).mix(@surface(on_leaf, depth, sky).opaque(), cover)
+}
+
+fn Blade.surface(self, on_leaf: Vec2, depth: F32, sky: Sky) -> Rgb {
+  across = on_leaf.y.abs()
+  ribs = (on_leaf.x - across * 0.9 + across * across * 0.08) * 5.2
+  midrib = smoothstep(0.13 - on_leaf.x * 0.009, 0.01, across)
+  veins = max(midrib, smoothstep(0.9, 1, sin(ribs)) * 0.45)
+
+  // The leaf is folded along its midrib, so one half faces the light.
+  facing = -@heading.cross(sky.shadow) * shading.clamp(on_leaf.y * 5, -1, 1)
+  light = 0.72 + on_leaf.x * 0.035 + facing * 0.2 + shading.cos(ribs) * 0.05
+  pale = @color.mix(rgb(1, 1, 0.7) * (@color.r + @color.g + @color.b) * 0.55, 0.4)
+  (@color * light).mix(pale, max(veins * 0.8, smoothstep(0.16, 0.02, depth) * 0.7))
+}
