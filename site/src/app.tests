@@ -12,14 +12,21 @@ fn open_world() -> BrowserTab {
   tab
 }
 
-fn color_on_land(tab: BrowserTab, x: F64, y: F64) -> TestColor {
-  tab.color_at(css("canvas"), x * 5.0, y * 5.0)
+// The colors of a square of 49 points round a place on the land.
+fn colors_round(tab: BrowserTab, x: F64, y: F64, radius: F64) -> List<TestColor> {
+  List.filled_by(49, k => {
+    (across, down) = (F64(k % 7 - 3) * radius / 3.0, F64(k / 7 - 3) * radius / 3.0)
+    tab.color_at(css("canvas"), (x + across) * 5.0, (y + down) * 5.0)
+  })
 }
+
+fn is_rose(color: TestColor) -> Bool { color.r > 110 and color.g < color.b < color.r / 3 * 2 }
+
+fn is_azure(color: TestColor) -> Bool { color.b > 110 and color.r < color.b / 3 * 2 }
 
 test "each bush is drawn in its own color" {
   set_time_limit(2m)
   tab = open_world()
-  (rose, azure) = (color_on_land(tab, 175.0, 24.0), color_on_land(tab, 159.0, 108.0))
-  expect rose.r > 120 and rose.g < rose.r / 3 * 2
-  expect azure.b > 120 and azure.r < azure.b / 3 * 2
+  expect colors_round(tab, 172.0, 24.0, 9.0).count(is_rose) > 10
+  expect colors_round(tab, 156.0, 108.0, 9.0).count(is_azure) > 10
 }

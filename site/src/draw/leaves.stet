@@ -6,7 +6,7 @@ import shading {
   Quad, Rgb, Rgba, Vec2, black, direction, noise, rgb, saturate, sin, smoothstep, vec2,
 }
 import ../rules/outline { Outline, leaf_length, outline_of, piece_count }
-import ../world/bush { Bush, Sprig }
+import ../world/bush { Bush, BushId, Sprig }
 import ./sky { Sky }
 
 // `middle` is the point of the leaf that's drawn at `at`, and `reach` is how far the blade extends
@@ -23,9 +23,9 @@ pub data Blade {
   color: Rgb,
 }
 
-pub fn on_bushes(bushes: [Bush], sky: Sky) -> List<Blade> {
+pub fn on_bushes(bushes: Map<BushId, Bush>, sky: Sky) -> List<Blade> {
   var blades = List<Blade>()
-  for bush in bushes {
+  for _, bush in bushes {
     for k, sprig in bush.sprigs {
       if sprig.growth > 0 {
         blades.push(on_sprig(sprig, F32(k) / F32(bush.sprigs.size), sky))

@@ -11,7 +11,7 @@ import ./sky { Sky }
 pub fn draw(world: World, canvas: HTMLCanvasElement, camera: Camera2d) {
   var frame = Frame.new(canvas)
   pixel_size = camera.size.y / F32(frame.height)
-  sky = Sky(F32(world.now) * tick_seconds, clock.hour_of_day(world.now), pixel_size)
+  sky = Sky(F32(world.habitat.now) * tick_seconds, clock.hour_of_day(world.habitat.now), pixel_size)
 
   unlit = frame.render_to_texture(frame.width, frame.height, black.opaque(), (edit pass) => {
     pass.camera = camera
@@ -28,7 +28,7 @@ pub fn draw(world: World, canvas: HTMLCanvasElement, camera: Camera2d) {
 
 fn draw_things(edit pass: RenderPass, world: World, sky: Sky) {
   ground.draw(edit pass, sky)
-  leaves.draw(edit pass, leaves.on_bushes(world.bushes, sky), sky)
+  leaves.draw(edit pass, leaves.on_bushes(world.habitat.bushes, sky), sky)
 }
 
 // Lets bright colors roll off gently, where they'd otherwise be clipped.

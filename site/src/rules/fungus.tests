@@ -7,7 +7,7 @@ pub fn added(count: Int, species: Species, is_harmful: Bool, since: Int = 0) -> 
   var harvest = Harvest()
   for _ in 0..count {
     var leaf = Leaf(species)
-    harvest.cut(0, edit leaf, sap.new(is_harmful))
+    harvest.cut(0, edit leaf, sap.new(is_harmful), since)
     harvest.set_down(0, :patch(0), Spot { at: vec2(0, 0), angle: 0, since })
   }
 

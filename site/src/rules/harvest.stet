@@ -29,6 +29,7 @@ pub type Fragment {
   pub readonly piece: Piece,
   pub readonly area: u8,
   pub readonly sap: Sap,
+  pub readonly cut_on: Int,
 }
 
 // Where a fragment was set down, and on which tick.
@@ -77,7 +78,7 @@ pub fn Harvest.pile(self, place: Place) -> read Pile { @piles[index_of(place)] }
 // ## Moving fragments
 
 // Takes the next piece off a leaf, and puts it in the ant's jaws.
-pub fn Harvest.cut(edit self, ant: AntId, edit leaf: Leaf, sap: Sap) {
+pub fn Harvest.cut(edit self, ant: AntId, edit leaf: Leaf, sap: Sap, now: Int) {
   require @load(ant) is none and not leaf.is_stripped()
   claim @load(ant) is some(fragment)
     and fragment.area == old leaf.area() - leaf.area()
@@ -89,7 +90,7 @@ pub fn Harvest.cut(edit self, ant: AntId, edit leaf: Leaf, sap: Sap) {
 
   piece = Piece(leaf.cuts)
   area = outline.piece_areas(leaf.species)[piece]
-  @loads[ant] = Fragment { species: leaf.species, piece, area, sap }
+  @loads[ant] = Fragment { species: leaf.species, piece, area, sap, cut_on: now }
   @area_cut += area
   leaf.cuts += 1
 }

@@ -5,7 +5,7 @@ const somewhere = Spot { at: vec2(3, 4), angle: 0, since: 0 }
 test "a leaf's fragments add up to the whole leaf" {
   var harvest = Harvest(), leaf = Leaf(each(Species.all))
   whole = leaf.area()
-  for ant in 0..piece_count { harvest.cut(ant, edit leaf, sap.new(false)) }
+  for ant in 0..piece_count { harvest.cut(ant, edit leaf, sap.new(false), 0) }
 
   expect leaf.is_stripped() and leaf.area() == 0
   expect harvest.accounts().carried == whole > 500
@@ -14,7 +14,7 @@ test "a leaf's fragments add up to the whole leaf" {
 test "the accounts show where each fragment went" {
   // A lime leaf's first four pieces have areas of 72, 101, 94 and 86.
   var harvest = Harvest(), leaf = Leaf(:lime)
-  for ant in 0..4 { harvest.cut(ant, edit leaf, sap.new(false)) }
+  for ant in 0..4 { harvest.cut(ant, edit leaf, sap.new(false), 0) }
   harvest.set_down(0, :ground, somewhere)
   harvest.set_down(1, :patch(17), somewhere)
   harvest.set_down(2, :patch(0), somewhere)

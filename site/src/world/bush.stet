@@ -1,27 +1,49 @@
 // A bush is a rosette of leaves. Each one that's stripped is replaced by a bud.
-import shading { Vec2, direction, sqrt }
+import shading { Vec2, direction }
 import ../rules/clock { tick_seconds }
 import ../rules/harvest { Leaf }
 import ../rules/sap { Sap }
 import ../rules/species { Species }
 import ./dice { Dice }
+import ./trails { Route }
 
 pub const bush_radius: F32 = 13
 
-const leaves_per_bush = 22
+const leaves_per_bush = 23
 const golden_angle: F32 = 2.39996
-const seconds_to_unfold: F32 = 9
+const seconds_to_unfold: F32 = 6
 
 // A leaf and where it grows. It's full size when `growth` reaches 1, and has yet to bud below 0.
-pub data Sprig { leaf: Leaf, stalk: Vec2, angle: F32, growth: F32 }
+// One ant cuts it at a time, and `cut_so_far` runs from 0 to 1 as she works.
+pub data Sprig {
+  leaf: Leaf,
+  stalk: Vec2,
+  angle: F32,
+  growth: F32,
+  is_taken: Bool = false,
+  cut_so_far: F32 = 0,
+}
+
+pub fn Sprig.is_free(self) -> Bool { @growth >= 1 and not @is_taken and not @leaf.is_stripped() }
 
 // The place on the land of a point on the leaf.
 pub fn Sprig.place_of(self, on_leaf: Vec2) -> Vec2 { @stalk + on_leaf.rotate(direction(@angle)) }
 
-// The sprigs run from the lowest, at the rim, to the highest, in the middle.
-pub data Bush { species: Species, at: Vec2, sap: Sap, sprigs: List<Sprig> }
+// An id is never used again, so an ant can tell that her bush has gone.
+pub type BushId = distinct Int
 
-pub fn Bush.new(species: Species, at: Vec2, edit dice: Dice) -> Bush {
+// The sprigs run from the lowest, at the rim, to the highest, in the middle. `scent` runs from 0
+// to 1, and is how strongly the trail to this bush draws foragers.
+pub data Bush {
+  species: Species,
+  at: Vec2,
+  sap: Sap,
+  sprigs: List<Sprig>,
+  route: Route,
+  scent: F32 = 0.1,
+}
+
+pub fn Bush.new(species: Species, at: Vec2, route: Route, edit dice: Dice) -> Bush {
   twist = dice.angle()
   var sprigs = List<Sprig>()
   for k in 0..leaves_per_bush {
@@ -29,16 +51,22 @@ pub fn Bush.new(species: Species, at: Vec2, edit dice: Dice) -> Bush {
     angle = twist + F32(k) * golden_angle
     sprigs.push(Sprig {
       leaf: Leaf(species),
-      stalk: at + direction(angle) * (5.6 * outer * sqrt(outer) + 0.3),
+      stalk: at + direction(angle) * (6 * outer + 0.1),
       angle: angle + dice.between(-0.2, 0.2),
       growth: 0.35 - outer * 0.3,
     })
   }
 
-  Bush { species, at, sap: sap.new(false), sprigs }
+  Bush { species, at, sap: sap.new(false), sprigs, route }
+}
+
+// A forager who sets off home with a load strengthens the trail, and one who has none weakens it.
+pub fn Bush.mark_trail(edit self, is_laden: Bool) {
+  @scent = if is_laden { @scent + (1 - @scent) * 0.02 } else { @scent * 0.96 }
 }
 
 pub fn Bush.grow(edit self) {
+  @scent *= 1 - 0.015 * tick_seconds
   for edit sprig in @sprigs {
     if sprig.leaf.is_stripped() { (sprig.leaf, sprig.growth) = (Leaf(@species), -0.2) }
     sprig.growth = min(sprig.growth + tick_seconds / seconds_to_unfold, 1)

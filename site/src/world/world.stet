@@ -1,13 +1,21 @@
 // The whole world, and what the viewer can do to it. Nothing here needs a GPU.
 import shading { Vec2, vec2 }
 import ../rules/clock { ticks_per_second }
+import ../rules/harvest { ant_count }
 import ../rules/species { Species }
-import ./bush { Bush }
-import ./dice { Dice }
+import ./ant { Ant }
+import ./bush { BushId }
+import ./foraging
+import ./habitat { Habitat }
 
-pub type World { pub readonly now: Size = 0, pub readonly bushes: List<Bush> = [], dice: Dice }
+pub type World { pub readonly habitat: Habitat, pub readonly ants: List<Ant> }
 
-pub fn World.new(seed: u32) -> World { World { dice: Dice(seed) } }
+// A colony with no bushes.
+pub fn World.new(seed: u32) -> World {
+  var habitat = Habitat(seed), ants = List<Ant>()
+  for id in 0..ant_count { ants.push(Ant(id, edit habitat.dice)) }
+  World { habitat, ants }
+}
 
 // The world as the viewer first finds it.
 pub fn World.opening(seed: u32) -> World {
@@ -21,15 +29,30 @@ pub fn World.opening(seed: u32) -> World {
   world
 }
 
-pub fn World.plant(edit self, species: Species, at: Vec2) {
-  @bushes.push(Bush(species, at, edit @dice))
+pub fn World.plant(edit self, species: Species, at: Vec2) -> ignorable BushId {
+  @habitat.plant(species, at)
 }
 
 pub fn World.step(edit self) {
-  @now += 1
-  for edit bush in @bushes { bush.grow() }
+  @habitat.step()
+  for edit ant in @ants {
+    ant.was_at = ant.at
+    act(edit ant, edit @habitat)
+  }
 }
 
 pub fn World.run(edit self, seconds: Int) {
   for _ in 0..seconds * ticks_per_second { @step() }
+}
+
+fn act(edit ant: Ant, edit habitat: Habitat) {
+  match ant.task {
+    :resting => foraging.rest(edit ant, edit habitat)
+    :seeking(bush) => foraging.seek(edit ant, bush, edit habitat)
+    :browsing(bush) => foraging.browse(edit ant, bush, edit habitat)
+    :climbing(bush, sprig) => foraging.climb(edit ant, bush, sprig, habitat)
+    :cutting(bush, sprig) => foraging.cut(edit ant, bush, sprig, edit habitat)
+    :returning => foraging.walk_home(edit ant, edit habitat)
+    :planting(patch) => foraging.plant(edit ant, patch, edit habitat)
+  }
 }

@@ -1,0 +1,110 @@
+// An ant's body, and how she walks. What she does next is up to foraging.stet.
+import shading { Vec2, direction }
+import ../rules/clock { tick_seconds, ticks_per_second }
+import ../rules/harvest { AntId, PatchId, Place, Spot }
+import ./bush { BushId }
+import ./dice { Dice }
+import ./habitat { Habitat }
+import ./land
+import ./trails { Route }
+
+pub type Task =
+  | resting
+  | seeking(bush: BushId)
+  | browsing(bush: BushId)
+  | climbing(bush: BushId, sprig: Int)
+  | cutting(bush: BushId, sprig: Int)
+  | returning
+  | planting(patch: PatchId)
+
+// `goal` is where she's walking when she isn't on a trail, and `until` is the tick on which she
+// stops waiting. She keeps `lane` units to the right of a trail's middle.
+pub data Ant {
+  id: AntId,
+  task: Task = :resting,
+  at: Vec2,
+  was_at: Vec2,
+  heading: Vec2,
+  goal: Vec2,
+  until: Int,
+  pace: F32,
+  lane: F32,
+  stride: F32 = 0,
+  load_angle: F32 = 0,
+}
+
+pub fn Ant.new(id: AntId, edit dice: Dice) -> Ant {
+  at = dice.in_circle(land.nest, land.chamber_radius - 2)
+  Ant {
+    id,
+    at,
+    was_at: at,
+    heading: direction(dice.angle()),
+    goal: at,
+    until: dice.below(28 * ticks_per_second),
+    pace: dice.between(6.4, 8),
+    lane: dice.between(-0.5, 1.7),
+  }
+}
+
+pub fn Ant.wait(edit self, seconds: F32, now: Size) {
+  @until = now + (seconds / tick_seconds).to_int_clamped(0, 10_000)
+}
+
+// Spreads out work that each ant needs to do only once in so many ticks.
+pub fn Ant.has_turn(self, period: Int, now: Size) -> Bool { (now + @id) % period == 0 }
+
+pub fn Ant.angle(self) -> F32 { @heading.y.atan2(@heading.x) }
+
+// ## Walking
+
+pub fn Ant.turn_toward(edit self, wanted: Vec2, sharpness: F32) {
+  // The slight bias to the right lets her turn round when what she wants is straight behind her.
+  turned = @heading + wanted * sharpness + @heading.perpendicular() * 0.004
+  @heading = turned.normalize() else @heading
+}
+
+fn Ant.advance(edit self, speed: F32) {
+  @at += @heading * (speed * tick_seconds)
+  @stride = (@stride + speed * tick_seconds) % 1000
+}
+
+pub fn Ant.follow(edit self, route: Route, edit dice: Dice) {
+  // She keeps her lane by steering for a point beside her, but gives it up to pass through a gate.
+  lane = if (@at - land.nest).length() < land.wall_radius + 2 { @lane * 0.5 } else { @lane }
+  wanted = route.heading_at(@at - @heading.perpendicular() * lane)
+  @turn_toward(wanted + @heading.perpendicular() * dice.between(-0.45, 0.45), 0.36)
+  @advance(@pace)
+}
+
+// Takes a step toward her goal, and returns true if she has reached it.
+pub fn Ant.approach(edit self, haste: F32) -> Bool {
+  distance = (@goal - @at).length()
+  if distance < 0.45 { return true }
+
+  // She slows for a sharp turn, or she might circle the goal forever.
+  wanted = (@goal - @at) / distance
+  @turn_toward(wanted, if distance < 3 { 0.7 } else { 0.35 })
+  @advance(@pace * haste * max(@heading.dot(wanted), 0.15))
+  false
+}
+
+// Potters about inside a circle.
+pub fn Ant.amble(edit self, center: Vec2, radius: F32, edit dice: Dice) {
+  if @approach(0.5) and dice.chance(0.08) { @goal = dice.in_circle(center, radius) }
+}
+
+// ## Carrying
+
+// Where her load is held, just ahead of her middle.
+pub fn Ant.jaws(self) -> Vec2 { @at + @heading * 0.8 }
+
+pub fn Ant.set_down(self, place: Place, edit habitat: Habitat) {
+  spot = Spot { at: @jaws(), angle: @angle() + @load_angle, since: habitat.now }
+  habitat.harvest.set_down(@id, place, spot)
+}
+
+pub fn Ant.pick_up(edit self, place: Place, index: Int, edit habitat: Habitat) {
+  @load_angle = habitat.harvest.pile(place).items[index].spot.angle - @angle()
+  habitat.harvest.pick_up(@id, place, index)
+}

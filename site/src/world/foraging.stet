@@ -1,0 +1,150 @@
+// A forager's round: out along a trail, onto a leaf, and home to the garden with a piece of it.
+import shading { direction }
+import ../rules/clock { tick_seconds }
+import ../rules/harvest { PatchId, patch_count }
+import ../rules/outline
+import ./ant { Ant }
+import ./bush { Bush, BushId, bush_radius }
+import ./habitat { Habitat }
+import ./land
+
+const seconds_to_cut: F32 = 1.7
+const patch_capacity = 80
+
+pub fn start_resting(edit ant: Ant, edit habitat: Habitat) {
+  ant.task = :resting
+  ant.goal = habitat.dice.in_circle(land.nest, land.chamber_radius - 2)
+  ant.wait(habitat.dice.between(0.5, 3.5), habitat.now)
+}
+
+pub fn rest(edit ant: Ant, edit habitat: Habitat) {
+  ant.amble(land.nest, land.chamber_radius - 2, edit habitat.dice)
+  if habitat.now < ant.until { return }
+
+  if choose_bush(edit habitat) is some(id) {
+    ant.task = :seeking(id)
+  } else {
+    start_resting(edit ant, edit habitat)
+  }
+}
+
+// Each bush's chance of being chosen is in proportion to its appeal.
+fn choose_bush(edit habitat: Habitat) -> BushId? {
+  var chosen: BushId? = none, total: F32 = 0
+  for id, bush in habitat.bushes {
+    appeal = (0.08 + bush.scent) / (60 + bush.route.effort_from(land.nest))
+    total += appeal
+    if habitat.dice.chance(appeal / total) { chosen = id }
+  }
+
+  chosen
+}
+
+pub fn seek(edit ant: Ant, id: BushId, edit habitat: Habitat) {
+  bush = habitat.bushes.get(id) else return go_home(edit ant)
+  ant.follow(bush.route, edit habitat.dice)
+  habitat.trails.tread(ant.at)
+  if (ant.at - bush.at).length() < bush_radius - 2 {
+    (ant.task, ant.goal) = (:browsing(id), ant.at)
+    ant.wait(4, habitat.now)
+  } else if ant.has_turn(8, habitat.now) {
+    salvage(edit ant, edit habitat)
+  }
+}
+
+fn go_home(edit ant: Ant) { ant.task = :returning }
+
+// A fragment that's lying on the trail saves her the rest of the walk.
+fn salvage(edit ant: Ant, edit habitat: Habitat) {
+  if land.is_home(ant.at) { return }
+  index = habitat.harvest.pile(:ground).items
+      .find_where(item => (item.spot.at - ant.jaws()).length_squared() < 0.6)
+    else return
+
+  ant.pick_up(:ground, index, edit habitat)
+  go_home(edit ant)
+}
+
+// She looks for a leaf that nobody else is cutting, and gives up if there's none.
+pub fn browse(edit ant: Ant, id: BushId, edit habitat: Habitat) {
+  edit bush = habitat.bushes.get(id) else return go_home(edit ant)
+  ant.amble(bush.at, bush_radius - 2, edit habitat.dice)
+  if choose_sprig(ant, bush) is some(index) {
+    edit sprig = bush.sprigs[index]
+    sprig.is_taken = true
+    ant.task = :climbing(id, index)
+    ant.goal = sprig.place_of(outline.piece_center(bush.species, sprig.leaf.cuts))
+  } else if habitat.now >= ant.until {
+    bush.mark_trail(false)
+    go_home(edit ant)
+  }
+}
+
+// She prefers a leaf that's near, and one that's already been started.
+fn choose_sprig(ant: Ant, bush: Bush) -> Int? {
+  var chosen: Int? = none, best = F32.infinity()
+  for index, sprig in bush.sprigs {
+    if not sprig.is_free() { continue }
+    bother = (sprig.stalk - ant.at).length() - F32(min(sprig.leaf.cuts, 1)) * 6
+    if bother < best { (chosen, best) = (index, bother) }
+  }
+
+  chosen
+}
+
+pub fn climb(edit ant: Ant, id: BushId, index: Int, habitat: Habitat) {
+  if not habitat.bushes.has(id) { return go_home(edit ant) }
+  if ant.approach(0.9) { ant.task = :cutting(id, index) }
+}
+
+pub fn cut(edit ant: Ant, id: BushId, index: Int, edit habitat: Habitat) {
+  edit bush = habitat.bushes.get(id) else return go_home(edit ant)
+  edit sprig = bush.sprigs[index]
+
+  // She faces the stalk, and swings round as the cut goes on.
+  sprig.cut_so_far += tick_seconds / seconds_to_cut
+  ant.turn_toward(-direction(sprig.angle + (sprig.cut_so_far - 0.5) * 2.4), 0.4)
+  if sprig.cut_so_far < 1 { return }
+
+  habitat.harvest.cut(ant.id, edit sprig.leaf, bush.sap, habitat.now)
+  (sprig.is_taken, sprig.cut_so_far) = (false, 0)
+  ant.load_angle = sprig.angle - ant.angle()
+  bush.mark_trail(true)
+  go_home(edit ant)
+}
+
+pub fn walk_home(edit ant: Ant, edit habitat: Habitat) {
+  ant.follow(habitat.way_home, edit habitat.dice)
+  habitat.trails.tread(ant.at)
+  if (ant.at - land.nest).length() > land.chamber_radius - 1 { return }
+
+  if habitat.harvest.load(ant.id) is none { return start_resting(edit ant, edit habitat) }
+  if choose_patch(ant, edit habitat) is some(patch) {
+    ant.task = :planting(patch)
+    ant.goal = habitat.dice.in_circle(land.patch_center(patch), land.patch_radius - 1.2)
+  } else {
+    ant.set_down(:ground, edit habitat)
+    start_resting(edit ant, edit habitat)
+  }
+}
+
+// She takes her load to a patch near the gate that she came in by, unless those are crowded. So
+// bushes that share a gate share their patches, and the blame for them.
+fn choose_patch(ant: Ant, edit habitat: Habitat) -> PatchId? {
+  var chosen: PatchId? = none, best = F32.infinity()
+  for patch in 0..patch_count {
+    crowding = habitat.harvest.pile(:patch(patch)).items.size
+    if crowding >= patch_capacity or habitat.fungi[patch].is_failing() { continue }
+    distance = (land.patch_center(patch) - ant.at).length()
+    bother = distance + F32(crowding) * 0.25 + habitat.dice.between(0, 5)
+    if bother < best { (chosen, best) = (patch, bother) }
+  }
+
+  chosen
+}
+
+pub fn plant(edit ant: Ant, patch: PatchId, edit habitat: Habitat) {
+  if not ant.approach(0.8) { return }
+  ant.set_down(:patch(patch), edit habitat)
+  start_resting(edit ant, edit habitat)
+}

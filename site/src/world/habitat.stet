@@ -1,0 +1,78 @@
+// Everything that the ants walk on, handle or leave behind.
+import shading { Vec2 }
+import ../rules/clock { ticks_per_second }
+import ../rules/fungus { Fungus }
+import ../rules/harvest { Harvest, Place, patch_count }
+import ../rules/species { Species }
+import ./bush { Bush, BushId }
+import ./dice { Dice }
+import ./land
+import ./trails { Route, Trails }
+
+// How many ticks a fragment lies on the ground or the heap before it has rotted away.
+pub const rotting_time = 45 * ticks_per_second
+
+pub data Habitat {
+  now: Size = 0,
+  dice: Dice,
+  harvest: Harvest,
+  fungi: List<Fungus>,
+  bushes: Map<BushId, Bush> = Map(),
+  bushes_planted: Int = 0,
+  trails: Trails,
+  way_home: Route,
+} where fungi.size == patch_count
+
+pub fn Habitat.new(seed: u32) -> Habitat {
+  trails = Trails()
+  Habitat {
+    dice: Dice(seed),
+    harvest: Harvest(),
+    fungi: List.filled(patch_count, Fungus()),
+    way_home: find_way_home(trails),
+    trails,
+  }
+}
+
+fn find_way_home(trails: Trails) -> Route { trails.route_to(land.nest, land.chamber_radius - 3) }
+
+fn find_way_to_bush(trails: Trails, at: Vec2) -> Route { trails.route_to(at, 5) }
+
+pub fn Habitat.plant(edit self, species: Species, at: Vec2) -> ignorable BushId {
+  id = BushId(@bushes_planted)
+  @bushes_planted += 1
+  @bushes[id] = Bush(species, at, find_way_to_bush(@trails, at), edit @dice)
+  id
+}
+
+pub fn Habitat.step(edit self) {
+  @now += 1
+  for _, edit bush in @bushes { bush.grow() }
+  if @now % ticks_per_second != 0 { return }
+
+  for patch in 0..patch_count {
+    @fungi[patch].digest(@harvest.pile(:patch(patch)).items, @now)
+  }
+
+  @rot(:ground)
+  @rot(:heap)
+  @trails.grow_over()
+  @renew_one_route(@now / ticks_per_second)
+}
+
+fn Habitat.rot(edit self, place: Place) {
+  while @harvest.pile(place).items.first() is some(item) and @now - item.spot.since > rotting_time {
+    @harvest.rot_oldest(place)
+  }
+}
+
+// Routes follow the wear of the ground. Finding one is slow, so they take turns.
+fn Habitat.renew_one_route(edit self, turn: Int) {
+  if turn % 3 == 0 or @bushes.size == 0 {
+    @way_home = find_way_home(@trails)
+    return
+  }
+
+  id = @bushes.keys()[(turn - turn / 3) % @bushes.size]
+  if edit @bushes.get(id) is some(bush) { bush.route = find_way_to_bush(@trails, bush.at) }
+}
