@@ -45,7 +45,7 @@ task play {
       graphics.resize_to_display(canvas, most_pixels: 3_000_000)
       shape = vec2(F32(canvas.width), F32(canvas.height))
       size = shape * max(land.size.x / shape.x, land.size.y / shape.y)
-      scene.draw(world, canvas, Camera2d { top_left: (land.size - size) / 2, size })
+      scene.draw(world, F32(ticks_due), canvas, Camera2d { top_left: (land.size - size) / 2, size })
     }
   }
 }

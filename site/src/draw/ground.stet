@@ -4,10 +4,13 @@ import graphics { RenderPass }
 import math { tau }
 import shading { Quad, Rgb, Rgba, Vec2, direction, noise, random, rgb, sin, smoothstep, vec2 }
 import ../rules/outline { Outline, leaf_length }
+import ../world/field
 import ../world/land
+import ../world/trails { Trails }
+import ./shapes { lumps }
 import ./sky { Sky }
 
-pub fn draw(edit pass: RenderPass, sky: Sky) {
+pub fn draw(edit pass: RenderPass, trails: Trails, sky: Sky) {
   pass.fill(pixel => soil(pixel.position_2d()))
   pass.draw_quads(
     gpu.Buffer.filled_by(2600, k => Litter.new(k)),
@@ -15,14 +18,10 @@ pub fn draw(edit pass: RenderPass, sky: Sky) {
     litter => litter.quad(),
     (pixel, litter) => litter.color_at(pixel.position_2d(), sky),
   )
-  pass.fill_with_alpha(:alpha, pixel => earthworks(pixel.position_2d(), sky))
-}
 
-// Noise at three scales. Each is turned as well as scaled, which hides the noise's grid.
-pub fn lumps(at: Vec2) -> F32 {
-  noise(at) * 0.55
-    + noise(at.rotate(vec2(1.9, 1.3))) * 0.3
-    + noise(at.rotate(vec2(2.7, -4.6))) * 0.15
+  wear = gpu.Buffer.of(trails.wear.cells)
+  pass.fill_with_alpha(:alpha, pixel => bare_earth(wear.items(), pixel.position_2d(), sky))
+  pass.fill_with_alpha(:alpha, pixel => earthworks(pixel.position_2d(), sky))
 }
 
 // The light and shade on crumbs of earth, which averages 1.
@@ -35,8 +34,18 @@ fn mossiness(at: Vec2) -> F32 { smoothstep(0.47, 0.62, lumps(at * 0.036 + vec2(7
 fn soil(at: Vec2) -> Rgb {
   grain = lumps(at * 1.3)
   earth = rgb(0.022, 0.017, 0.012).mix(rgb(0.05, 0.034, 0.02), grain)
-  moss = rgb(0.01, 0.03, 0.014).mix(rgb(0.04, 0.085, 0.022), grain * (0.4 + noise(at * 0.2)))
-  earth.mix(moss, mossiness(at))
+  moss = rgb(0.008, 0.022, 0.012).mix(rgb(0.036, 0.07, 0.02), grain * (0.4 + noise(at * 0.2)))
+  tuft = smoothstep(-0.08, 0.08, mossiness(at) * 0.75 - 0.85 + grain * 0.6 + noise(at * 0.4) * 0.3)
+  earth.mix(moss, tuft)
+}
+
+// The ants sweep their trails clean, down to the pale earth.
+fn bare_earth(wear: [F32], at: Vec2, sky: Sky) -> Rgba {
+  worn = field.sample(wear, at + vec2(noise(at * 0.5), noise(at * 0.5 + 17)) * 1.4 - 0.7)
+  if worn < 0.01 { return shading.transparent }
+
+  earth = rgb(0.12, 0.075, 0.04).mix(rgb(0.27, 0.185, 0.1), smoothstep(0.1, 0.7, worn))
+  (earth * crumbs(at, sky)).with_alpha(smoothstep(0.01, 0.22, worn * (0.4 + lumps(at) * 1.2)))
 }
 
 // ## Dead leaves

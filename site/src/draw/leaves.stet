@@ -1,19 +1,20 @@
-// Living leaves. A leaf on its bush and a fragment of one are the same thing to draw: the pieces of
-// an outline from one number up to another.
+// Leaves. One on its bush and a fragment of one are drawn from the same outline, by the same
+// shader.
 import gpu
 import graphics { RenderPass }
-import shading {
-  Quad, Rgb, Rgba, Vec2, black, direction, noise, rgb, saturate, sin, smoothstep, vec2,
-}
-import ../rules/outline { Outline, leaf_length, outline_of, piece_count }
+import shading { Quad, Rgb, Rgba, Vec2, black, direction, rgb, sin, smoothstep, vec2 }
+import ../rules/outline { Outline, leaf_length, outline_of }
 import ../world/bush { Bush, BushId, Sprig }
 import ./sky { Sky }
 
+// A blade is one piece of a leaf if it's cut off, and otherwise that piece and all the later ones.
 // `middle` is the point of the leaf that's drawn at `at`, and `reach` is how far the blade extends
 // from it, along the leaf and across it.
 pub data Blade {
   outline: Outline,
-  first_piece: u32,
+  piece: u32,
+  is_cut_off: Bool = false,
+  cut_so_far: F32 = 0,
   middle: Vec2,
   reach: Vec2,
   at: Vec2,
@@ -21,6 +22,7 @@ pub data Blade {
   scale: F32 = 1,
   height: F32,
   color: Rgb,
+  opacity: F32 = 1,
 }
 
 pub fn on_bushes(bushes: Map<BushId, Bush>, sky: Sky) -> List<Blade> {
@@ -44,7 +46,8 @@ fn on_sprig(sprig: Sprig, level: F32, sky: Sky) -> Blade {
   middle = vec2(leaf_length / 2, 0)
   Blade {
     outline: outline_of(sprig.leaf.species),
-    first_piece: u32(sprig.leaf.cuts),
+    piece: u32(sprig.leaf.cuts),
+    cut_so_far: sprig.cut_so_far,
     middle,
     reach: vec2(leaf_length / 2, 2.6),
     at: sprig.stalk + heading * (middle.x * scale),
@@ -74,7 +77,14 @@ fn Blade.to_leaf(self, at: Vec2) -> Vec2 {
   (at - @at).rotate(vec2(@heading.x, -@heading.y)) / @scale + @middle
 }
 
-fn Blade.depth(self, on_leaf: Vec2) -> F32 { @outline.depth_in_rest(on_leaf, @first_piece) }
+fn Blade.depth(self, on_leaf: Vec2) -> F32 {
+  (rest, bite) = (@outline.depth_in_rest(on_leaf, @piece), @outline.bite(@piece).depth(on_leaf))
+  if @is_cut_off { return min(rest, bite) }
+
+  // A cut that's under way is a slit, which runs in from the edge.
+  is_slit = @cut_so_far > 0 and on_leaf.y.abs() > @outline.width * (1 - @cut_so_far * 1.1)
+  if is_slit { min(rest, bite.abs() - 0.06) } else { rest }
+}
 
 fn Blade.color_at(self, at: Vec2, sky: Sky) -> Rgba {
   on_leaf = @to_leaf(at)
@@ -82,7 +92,7 @@ fn Blade.color_at(self, at: Vec2, sky: Sky) -> Rgba {
   cover = sky.cover(depth * @scale)
   shaded = @depth(@to_leaf(at - sky.shadow * (@height * @scale)))
   shadow = smoothstep(-0.45 * @height, 0.35 * @height, shaded) * 0.55
-  black.with_alpha(shadow).mix(@surface(on_leaf, depth, sky).opaque(), cover)
+  black.with_alpha(shadow).mix(@surface(on_leaf, depth, sky).opaque(), cover) * @opacity
 }
 
 fn Blade.surface(self, on_leaf: Vec2, depth: F32, sky: Sky) -> Rgb {

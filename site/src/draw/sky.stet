@@ -1,19 +1,29 @@
 // The light that everything is seen by. Things are drawn in their own colors, and then lit
 // together.
 import math { tau }
-import shading { Camera2d, Rgb, Vec2, direction, noise, rgb, saturate, sin, smoothstep, vec2 }
+import shading { Rgb, Vec2, direction, noise, rgb, saturate, sin, smoothstep, vec2 }
+import ../rules/clock { tick_seconds }
 import ../world/land
 
 // `pixel` is the width of one pixel, in the land's units. `night` runs from 0 to 1, and `shadow` is
 // where the shadow falls of something that's one unit above the ground.
-pub data Sky { seconds: F32, pixel: F32, night: F32, sunlight: Rgb, shadow: Vec2 }
+pub data Sky {
+  seconds: F32,
+  between_ticks: F32,
+  pixel: F32,
+  night: F32,
+  sunlight: Rgb,
+  shadow: Vec2,
+}
 
-pub fn Sky.new(seconds: F32, hour: F32, pixel: F32) -> Sky {
-  sun = direction((hour - 6) / 24 * tau)
+// A frame shows a moment that's `between_ticks` of the way from the last tick but one to the last.
+pub fn Sky.new(now: Size, between_ticks: F32, pixel: F32) -> Sky {
+  seconds = (F32(now) + between_ticks) * tick_seconds
+  sun = direction((clock.hour_of_day(now) - 6) / 24 * tau)
   night = smoothstep(-0.15, -0.55, sun.y)
   low_sun = rgb(1.3, 0.86, 0.6).mix(rgb(1.2, 1.13, 0.96), smoothstep(0, 0.6, sun.y))
   sunlight = low_sun.mix(rgb(0.36, 0.47, 0.85), night)
-  Sky { seconds, pixel, night, sunlight, shadow: vec2(-sun.x * 0.55, 0.6) }
+  Sky { seconds, between_ticks, pixel, night, sunlight, shadow: vec2(-sun.x * 0.55, 0.6) }
 }
 
 // How much of a pixel is covered by a shape that it's this deep inside.

@@ -49,7 +49,7 @@ pub fn Outline.bite(self, piece: Int) -> Bite {
   }
 }
 
-fn Bite.depth(self, at: Vec2) -> F32 { @radius - (at - @center).length() }
+pub fn Bite.depth(self, at: Vec2) -> F32 { @radius - (at - @center).length() }
 
 // How far a point is inside what's left of a leaf after `cuts` pieces have gone.
 pub fn Outline.depth_in_rest(self, at: Vec2, cuts: Int) -> F32 {

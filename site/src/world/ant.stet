@@ -43,7 +43,7 @@ pub fn Ant.new(id: AntId, edit dice: Dice) -> Ant {
     goal: at,
     until: dice.below(28 * ticks_per_second),
     pace: dice.between(6.4, 8),
-    lane: dice.between(-0.5, 1.7),
+    lane: dice.between(-0.6, 2.2),
   }
 }
 
@@ -97,7 +97,7 @@ pub fn Ant.amble(edit self, center: Vec2, radius: F32, edit dice: Dice) {
 // ## Carrying
 
 // Where her load is held, just ahead of her middle.
-pub fn Ant.jaws(self) -> Vec2 { @at + @heading * 0.8 }
+pub fn Ant.jaws(self) -> Vec2 { @at + @heading * 1.25 }
 
 pub fn Ant.set_down(self, place: Place, edit habitat: Habitat) {
   spot = Spot { at: @jaws(), angle: @angle() + @load_angle, since: habitat.now }

@@ -1,0 +1,44 @@
+// How a fragment looks in each of the places that it can be.
+import shading { Vec2, direction, rgb, sin, smoothstep, vec2 }
+import ../rules/clock { tick_seconds }
+import ../rules/harvest { Fragment, Lying }
+import ../rules/outline { outline_of, piece_reach }
+import ../world/ant { Ant }
+import ../world/habitat { rotting_time }
+import ./leaves { Blade }
+import ./sky { Sky }
+
+const withered = rgb(0.2, 0.1, 0.035)
+
+// A fragment has the very size and shape of the gap that it left, and browns as it ages.
+fn blade_of(fragment: Fragment, at: Vec2, angle: F32, sky: Sky) -> Blade {
+  age = sky.seconds - F32(fragment.cut_on) * tick_seconds
+  Blade {
+    outline: outline_of(fragment.species),
+    piece: u32(fragment.piece),
+    is_cut_off: true,
+    middle: outline.piece_center(fragment.species, fragment.piece),
+    reach: vec2(piece_reach, piece_reach),
+    at,
+    heading: direction(angle),
+    height: 0.2,
+    color: (fragment.species.color() * 1.1).mix(withered, smoothstep(35, 70, age) * 0.93),
+  }
+}
+
+fn seconds_lain(item: Lying, sky: Sky) -> F32 { sky.seconds - F32(item.spot.since) * tick_seconds }
+
+// It's held overhead like a sail, and rocks as she walks.
+pub fn carried(fragment: Fragment, ant: Ant, sky: Sky) -> Blade {
+  lifted = smoothstep(0, 0.4, sky.seconds - F32(fragment.cut_on) * tick_seconds)
+  at = ant.was_at.mix(ant.at, sky.between_ticks) + (ant.jaws() - ant.at) * lifted
+  angle = ant.angle() + ant.load_angle + sin(ant.stride * 1.3) * 0.16 * lifted
+  Blade { ..blade_of(fragment, at, angle, sky), height: 0.75 }
+}
+
+pub fn dropped(item: Lying, sky: Sky) -> Blade {
+  blade = blade_of(item.fragment, item.spot.at, item.spot.angle, sky)
+  life = F32(rotting_time) * tick_seconds
+  opacity = smoothstep(life, life - 8, seconds_lain(item, sky))
+  Blade { ..blade, color: blade.color * 0.7, opacity }
+}
