@@ -3,21 +3,28 @@ import gpu
 import graphics { RenderPass }
 import shading { Quad, Rgb, Rgba, Vec2, black, cos, rgb, saturate, sin, smoothstep, vec2 }
 import ../world/ant { Ant }
+import ../world/land
 import ./shapes { distance_to_line }
 import ./sky { Sky }
 
 pub data Figure { at: Vec2, heading: Vec2, size: F32, stride: F32, color: Rgb }
 
-const rust = rgb(0.62, 0.13, 0.025)
+const rust = rgb(0.55, 0.115, 0.022)
 
 pub fn figure_of(ant: Ant, sky: Sky) -> Figure {
   Figure {
     at: ant.was_at.mix(ant.at, sky.between_ticks),
     heading: ant.heading,
-    size: 0.5 + ant.pace * 0.085,
+    size: if ant.is_gardener() { 0.66 } else { 0.5 + ant.pace * 0.085 },
     stride: ant.stride * 3.4,
     color: rust * (0.8 + shading.random(ant.id) * 0.4),
   }
+}
+
+// She never leaves the middle of the garden, and plays no part in the rules.
+pub fn queen(sky: Sky) -> Figure {
+  heading = shading.direction(sin(sky.seconds * 0.1) * 0.8 - 1)
+  Figure { at: land.nest, heading, size: 2.7, stride: sky.seconds * 0.7, color: rust * 0.7 }
 }
 
 pub fn draw(edit pass: RenderPass, figures: [Figure], sky: Sky) {

@@ -5,6 +5,7 @@ import shading { Camera2d, Rgb, black }
 import ../world/world { World }
 import ./ants
 import ./fragments
+import ./garden
 import ./ground
 import ./leaves
 import ./sky { Sky }
@@ -29,14 +30,14 @@ pub fn draw(world: World, between_ticks: F32, canvas: HTMLCanvasElement, camera:
 }
 
 fn draw_things(edit pass: RenderPass, world: World, sky: Sky) {
-  harvest = world.habitat.harvest
-  ground.draw(edit pass, world.habitat.trails, sky)
-  leaves.draw(edit pass, harvest.pile(:ground).items.map(item => fragments.dropped(item, sky)), sky)
-  twigs.draw(edit pass, world.habitat.bushes, sky)
-  leaves.draw(edit pass, leaves.on_bushes(world.habitat.bushes, sky), sky)
-  ants.draw(edit pass, world.ants.map(ant => ants.figure_of(ant, sky)), sky)
-  loads = world.ants.filter_map(ant => fragments.carried(try harvest.load(ant.id), ant, sky))
-  leaves.draw(edit pass, loads, sky)
+  habitat = world.habitat
+  ground.draw(edit pass, habitat.trails, sky)
+  garden.draw(edit pass, habitat, sky)
+  leaves.draw(edit pass, fragments.lying(habitat.harvest, sky), sky)
+  twigs.draw(edit pass, habitat.bushes, sky)
+  leaves.draw(edit pass, leaves.on_bushes(habitat.bushes, sky), sky)
+  ants.draw(edit pass, [ants.queen(sky)] + world.ants.map(ant => ants.figure_of(ant, sky)), sky)
+  leaves.draw(edit pass, fragments.held(world.ants, habitat.harvest, sky), sky)
 }
 
 // Lets bright colors roll off gently, where they'd otherwise be clipped.

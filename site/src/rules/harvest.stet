@@ -6,7 +6,7 @@ import ./outline { Piece, piece_count }
 import ./sap { Sap }
 import ./species { Species }
 
-pub const ant_count = 660
+pub const ant_count = 720
 pub const patch_count = 18
 
 pub type AntId = Int where 0 <= it < ant_count

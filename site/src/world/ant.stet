@@ -1,4 +1,4 @@
-// An ant's body, and how she walks. What she does next is up to foraging.stet.
+// An ant's body, and how she walks. What she does next is up to foraging.stet and gardening.stet.
 import shading { Vec2, direction }
 import ../rules/clock { tick_seconds, ticks_per_second }
 import ../rules/harvest { AntId, PatchId, Place, Spot }
@@ -16,6 +16,12 @@ pub type Task =
   | cutting(bush: BushId, sprig: Int)
   | returning
   | planting(patch: PatchId)
+  | tending(patch: PatchId)
+  | hauling
+  | dumping
+
+// The ants with the lowest ids are gardeners, and the rest are foragers.
+pub const gardener_count = 170
 
 // `goal` is where she's walking when she isn't on a trail, and `until` is the tick on which she
 // stops waiting. She keeps `lane` units to the right of a trail's middle.
@@ -41,10 +47,18 @@ pub fn Ant.new(id: AntId, edit dice: Dice) -> Ant {
     was_at: at,
     heading: direction(dice.angle()),
     goal: at,
-    until: dice.below(28 * ticks_per_second),
+    until: dice.below(32 * ticks_per_second),
     pace: dice.between(6.4, 8),
     lane: dice.between(-0.6, 2.2),
   }
+}
+
+pub fn Ant.is_gardener(self) -> Bool { @id < gardener_count }
+
+pub fn Ant.rest(edit self, edit habitat: Habitat) {
+  @task = :resting
+  @goal = habitat.dice.in_circle(land.nest, land.chamber_radius - 2)
+  @wait(habitat.dice.between(0.2, 1.4), habitat.now)
 }
 
 pub fn Ant.wait(edit self, seconds: F32, now: Size) {
@@ -69,12 +83,12 @@ fn Ant.advance(edit self, speed: F32) {
   @stride = (@stride + speed * tick_seconds) % 1000
 }
 
-pub fn Ant.follow(edit self, route: Route, edit dice: Dice) {
+pub fn Ant.follow(edit self, route: Route, haste: F32, edit dice: Dice) {
   // She keeps her lane by steering for a point beside her, but gives it up to pass through a gate.
   lane = if (@at - land.nest).length() < land.wall_radius + 2 { @lane * 0.5 } else { @lane }
   wanted = route.heading_at(@at - @heading.perpendicular() * lane)
   @turn_toward(wanted + @heading.perpendicular() * dice.between(-0.45, 0.45), 0.36)
-  @advance(@pace)
+  @advance(@pace * haste)
 }
 
 // Takes a step toward her goal, and returns true if she has reached it.

@@ -5,26 +5,18 @@ import ../rules/harvest { PatchId, patch_count }
 import ../rules/outline
 import ./ant { Ant }
 import ./bush { Bush, BushId, bush_radius }
+import ./gardening
 import ./habitat { Habitat }
 import ./land
 
 const seconds_to_cut: F32 = 1.7
 const patch_capacity = 80
 
-pub fn start_resting(edit ant: Ant, edit habitat: Habitat) {
-  ant.task = :resting
-  ant.goal = habitat.dice.in_circle(land.nest, land.chamber_radius - 2)
-  ant.wait(habitat.dice.between(0.5, 3.5), habitat.now)
-}
-
-pub fn rest(edit ant: Ant, edit habitat: Habitat) {
-  ant.amble(land.nest, land.chamber_radius - 2, edit habitat.dice)
-  if habitat.now < ant.until { return }
-
+pub fn set_out(edit ant: Ant, edit habitat: Habitat) {
   if choose_bush(edit habitat) is some(id) {
     ant.task = :seeking(id)
   } else {
-    start_resting(edit ant, edit habitat)
+    ant.rest(edit habitat)
   }
 }
 
@@ -42,7 +34,7 @@ fn choose_bush(edit habitat: Habitat) -> BushId? {
 
 pub fn seek(edit ant: Ant, id: BushId, edit habitat: Habitat) {
   bush = habitat.bushes.get(id) else return go_home(edit ant)
-  ant.follow(bush.route, edit habitat.dice)
+  ant.follow(bush.route, 1.25, edit habitat.dice)
   habitat.trails.tread(ant.at)
   if (ant.at - bush.at).length() < bush_radius - 2 {
     (ant.task, ant.goal) = (:browsing(id), ant.at)
@@ -114,17 +106,18 @@ pub fn cut(edit ant: Ant, id: BushId, index: Int, edit habitat: Habitat) {
 }
 
 pub fn walk_home(edit ant: Ant, edit habitat: Habitat) {
-  ant.follow(habitat.way_home, edit habitat.dice)
+  is_laden = habitat.harvest.load(ant.id) is not none
+  ant.follow(habitat.way_home, if is_laden { 0.62 } else { 1.25 }, edit habitat.dice)
   habitat.trails.tread(ant.at)
   if (ant.at - land.nest).length() > land.chamber_radius - 1 { return }
 
-  if habitat.harvest.load(ant.id) is none { return start_resting(edit ant, edit habitat) }
+  if not is_laden { return ant.rest(edit habitat) }
   if choose_patch(ant, edit habitat) is some(patch) {
     ant.task = :planting(patch)
     ant.goal = habitat.dice.in_circle(land.patch_center(patch), land.patch_radius - 1.2)
   } else {
     ant.set_down(:ground, edit habitat)
-    start_resting(edit ant, edit habitat)
+    ant.rest(edit habitat)
   }
 }
 
@@ -136,7 +129,7 @@ fn choose_patch(ant: Ant, edit habitat: Habitat) -> PatchId? {
     crowding = habitat.harvest.pile(:patch(patch)).items.size
     if crowding >= patch_capacity or habitat.fungi[patch].is_failing() { continue }
     distance = (land.patch_center(patch) - ant.at).length()
-    bother = distance + F32(crowding) * 0.25 + habitat.dice.between(0, 5)
+    bother = distance + F32(crowding) * 0.2 + habitat.dice.between(0, 5)
     if bother < best { (chosen, best) = (patch, bother) }
   }
 
@@ -144,7 +137,13 @@ fn choose_patch(ant: Ant, edit habitat: Habitat) -> PatchId? {
 }
 
 pub fn plant(edit ant: Ant, patch: PatchId, edit habitat: Habitat) {
-  if not ant.approach(0.8) { return }
+  if not ant.approach(0.9) { return }
   ant.set_down(:patch(patch), edit habitat)
-  start_resting(edit ant, edit habitat)
+
+  // The further behind the gardeners are, the likelier she is to take some refuse out herself.
+  if habitat.dice.chance(0.05 + F32(gardening.spent_count(patch, habitat)) * 0.03) {
+    gardening.visit(edit ant, patch, edit habitat)
+  } else {
+    ant.rest(edit habitat)
+  }
 }

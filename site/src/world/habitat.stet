@@ -1,5 +1,5 @@
 // Everything that the ants walk on, handle or leave behind.
-import shading { Vec2 }
+import shading { Vec2, mix }
 import ../rules/clock { ticks_per_second }
 import ../rules/fungus { Fungus }
 import ../rules/harvest { Harvest, Place, patch_count }
@@ -12,16 +12,21 @@ import ./trails { Route, Trails }
 // How many ticks a fragment lies on the ground or the heap before it has rotted away.
 pub const rotting_time = 45 * ticks_per_second
 
+// A patch's state changes once a second, and its look glides after it. Both numbers go up to 1.
+pub data Look { bulk: F32 = 0.6, sickness: F32 = 0 }
+
 pub data Habitat {
   now: Size = 0,
   dice: Dice,
   harvest: Harvest,
   fungi: List<Fungus>,
+  looks: List<Look>,
   bushes: Map<BushId, Bush> = Map(),
   bushes_planted: Int = 0,
   trails: Trails,
   way_home: Route,
-} where fungi.size == patch_count
+  way_to_heap: Route,
+} where fungi.size == patch_count and looks.size == patch_count
 
 pub fn Habitat.new(seed: u32) -> Habitat {
   trails = Trails()
@@ -29,12 +34,16 @@ pub fn Habitat.new(seed: u32) -> Habitat {
     dice: Dice(seed),
     harvest: Harvest(),
     fungi: List.filled(patch_count, Fungus()),
+    looks: List.filled(patch_count, Look {}),
     way_home: find_way_home(trails),
+    way_to_heap: find_way_to_heap(trails),
     trails,
   }
 }
 
 fn find_way_home(trails: Trails) -> Route { trails.route_to(land.nest, land.chamber_radius - 3) }
+
+fn find_way_to_heap(trails: Trails) -> Route { trails.route_to(land.heap, 5) }
 
 fn find_way_to_bush(trails: Trails, at: Vec2) -> Route { trails.route_to(at, 5) }
 
@@ -48,8 +57,15 @@ pub fn Habitat.plant(edit self, species: Species, at: Vec2) -> ignorable BushId 
 pub fn Habitat.step(edit self) {
   @now += 1
   for _, edit bush in @bushes { bush.grow() }
-  if @now % ticks_per_second != 0 { return }
+  for patch, edit look in @looks {
+    look.bulk = mix(look.bulk, F32(@fungi[patch].bulk) / 100, 0.04)
+    look.sickness = mix(look.sickness, F32(@fungi[patch].sickness) / 100, 0.04)
+  }
 
+  if @now % ticks_per_second == 0 { @step_slow_things() }
+}
+
+fn Habitat.step_slow_things(edit self) {
   for patch in 0..patch_count {
     @fungi[patch].digest(@harvest.pile(:patch(patch)).items, @now)
   }
@@ -66,13 +82,15 @@ fn Habitat.rot(edit self, place: Place) {
   }
 }
 
-// Routes follow the wear of the ground. Finding one is slow, so they take turns.
+// Routes follow the wear of the ground. Finding one is slow, so they take turns, and the way
+// home gets every other one.
 fn Habitat.renew_one_route(edit self, turn: Int) {
-  if turn % 3 == 0 or @bushes.size == 0 {
+  route = turn / 2 % (@bushes.size + 1)
+  if turn % 2 == 0 {
     @way_home = find_way_home(@trails)
-    return
+  } else if @bushes.keys().get(route) is some(id) and edit @bushes.get(id) is some(bush) {
+    bush.route = find_way_to_bush(@trails, bush.at)
+  } else {
+    @way_to_heap = find_way_to_heap(@trails)
   }
-
-  id = @bushes.keys()[(turn - turn / 3) % @bushes.size]
-  if edit @bushes.get(id) is some(bush) { bush.route = find_way_to_bush(@trails, bush.at) }
 }

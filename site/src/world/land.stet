@@ -6,8 +6,8 @@ import ../rules/harvest { PatchId, patch_count }
 pub const size = vec2(192, 132)
 
 pub const nest = vec2(96, 62)
-pub const chamber_radius: F32 = 21
-pub const wall_radius: F32 = 25
+pub const chamber_radius: F32 = 24.5
+pub const wall_radius: F32 = 28
 
 pub const gate_count = 6
 const gate_half_width: F32 = 2.8
@@ -15,17 +15,17 @@ const gate_half_width: F32 = 2.8
 // The way out of the nest through a gate.
 pub fn gate_direction(gate: Int) -> Vec2 { direction(F32(gate) * tau / F32(gate_count) - 0.2) }
 
-pub const heap = nest + gate_direction(2) * 39
+pub const heap = nest + gate_direction(2) * 43
 pub const heap_radius: F32 = 8.5
 
-pub const patch_radius: F32 = 4.5
+pub const patch_radius: F32 = 4.4
 
 // The patches lie in two rings round the queen.
 const patch_centers: List<Vec2> = List.filled_by(patch_count, patch => {
   if patch < 6 {
-    nest + direction(F32(patch) * tau / 6 - 0.2) * 8.2
+    nest + direction(F32(patch) * tau / 6 - 0.2) * 10
   } else {
-    nest + direction(F32(patch) * tau / 12 + 0.06) * 15.7
+    nest + direction(F32(patch) * tau / 12 + 0.06) * 18.7
   }
 })
 

@@ -17,10 +17,12 @@ pub fn Trails.new() -> Trails {
 fn roughness_at(at: Vec2) -> F32 {
   if land.depth_in_wall(at) > 0 { return impassable }
   if land.is_home(at) { return 1.5 }
+  if (at - land.heap).length() < land.heap_radius { return 2.5 }
   1 + smoothstep(0.3, 0.8, noise(at * 0.075 + 11)) * 1.5
 }
 
 pub fn Trails.tread(edit self, at: Vec2) {
+  if land.is_home(at) { return }
   edit wear = @wear.cells[field.cell_at(at)]
   wear += (1 - wear) * 0.0022
 }

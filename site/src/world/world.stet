@@ -6,7 +6,9 @@ import ../rules/species { Species }
 import ./ant { Ant }
 import ./bush { BushId }
 import ./foraging
+import ./gardening
 import ./habitat { Habitat }
+import ./land
 
 pub type World { pub readonly habitat: Habitat, pub readonly ants: List<Ant> }
 
@@ -23,9 +25,10 @@ pub fn World.opening(seed: u32) -> World {
   world.plant(:rose, vec2(172, 24))
   world.plant(:amber, vec2(175, 60))
   world.plant(:azure, vec2(156, 108))
-  world.plant(:lime, vec2(20, 98))
+  world.plant(:lime, vec2(18, 84))
+  world.plant(:lime, vec2(124, 14))
   world.plant(:violet, vec2(24, 22))
-  world.run(40)
+  world.run(80)
   world
 }
 
@@ -47,12 +50,26 @@ pub fn World.run(edit self, seconds: Int) {
 
 fn act(edit ant: Ant, edit habitat: Habitat) {
   match ant.task {
-    :resting => foraging.rest(edit ant, edit habitat)
+    :resting => rest(edit ant, edit habitat)
     :seeking(bush) => foraging.seek(edit ant, bush, edit habitat)
     :browsing(bush) => foraging.browse(edit ant, bush, edit habitat)
     :climbing(bush, sprig) => foraging.climb(edit ant, bush, sprig, habitat)
     :cutting(bush, sprig) => foraging.cut(edit ant, bush, sprig, edit habitat)
     :returning => foraging.walk_home(edit ant, edit habitat)
     :planting(patch) => foraging.plant(edit ant, patch, edit habitat)
+    :tending(patch) => gardening.tend(edit ant, patch, edit habitat)
+    :hauling => gardening.haul(edit ant, edit habitat)
+    :dumping => gardening.dump(edit ant, edit habitat)
+  }
+}
+
+fn rest(edit ant: Ant, edit habitat: Habitat) {
+  ant.amble(land.nest, land.chamber_radius - 2, edit habitat.dice)
+  if habitat.now < ant.until { return }
+
+  if ant.is_gardener() {
+    gardening.start_tending(edit ant, edit habitat)
+  } else {
+    foraging.set_out(edit ant, edit habitat)
   }
 }

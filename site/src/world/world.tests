@@ -31,3 +31,14 @@ test "with nothing to cut, the ants stay at home" {
   expect world.ants.all(ant => land.is_home(ant.at))
   expect world.habitat.harvest.area_cut == 0
 }
+
+test "gardeners take spent fragments to the heap as fast as new ones come in" {
+  var world = World.opening(1)
+  world.run(200)
+  accounts = world.habitat.harvest.accounts()
+  expect accounts.discarded > accounts.in_garden * 2
+  expect accounts.dropped == 0
+  expect world.habitat.harvest.pile(:heap).items
+    .all(item => (item.spot.at - land.heap).length() < land.heap_radius)
+  expect world.habitat.fungi.all(fungus => fungus.sickness == 0)
+}

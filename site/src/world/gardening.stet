@@ -1,0 +1,72 @@
+// A gardener's round: from patch to patch, taking whatever is spent or failing out to the heap.
+import ../rules/fungus { is_recent }
+import ../rules/harvest { PatchId, patch_count }
+import ./ant { Ant }
+import ./habitat { Habitat }
+import ./land
+
+// She looks at a few patches, and goes to the one that most needs her.
+pub fn start_tending(edit ant: Ant, edit habitat: Habitat) {
+  var chosen: PatchId = habitat.dice.below(patch_count)
+  for _ in 0..2 {
+    other = habitat.dice.below(patch_count)
+    if need_of(other, habitat) > need_of(chosen, habitat) { chosen = other }
+  }
+
+  visit(edit ant, chosen, edit habitat)
+}
+
+// She heads for a spent fragment if there's one, and otherwise for anywhere on the patch.
+pub fn visit(edit ant: Ant, patch: PatchId, edit habitat: Habitat) {
+  spent = spent_count(patch, habitat)
+  ant.task = :tending(patch)
+  if spent > 0 {
+    index = habitat.dice.below(spent)
+    ant.goal = habitat.harvest.pile(:patch(patch)).items[index].spot.at
+  } else {
+    ant.goal = habitat.dice.in_circle(land.patch_center(patch), land.patch_radius - 1)
+  }
+}
+
+// A patch's fragments are in order of age, so the spent ones come first.
+pub fn spent_count(patch: PatchId, habitat: Habitat) -> Int {
+  habitat.harvest.pile(:patch(patch)).items
+    .partition_point(item => not is_recent(item, habitat.now))
+}
+
+fn need_of(patch: PatchId, habitat: Habitat) -> Int {
+  spent_count(patch, habitat) + if habitat.fungi[patch].is_failing() { 6 } else { 0 }
+}
+
+pub fn tend(edit ant: Ant, patch: PatchId, edit habitat: Habitat) {
+  if not ant.approach(1.1) { return }
+
+  // She can't tell which leaves did the harm, so she weeds a failing patch at random.
+  is_weeding = ant.is_gardener() and habitat.fungi[patch].is_failing() and habitat.dice.chance(0.3)
+  refuse = habitat.harvest.pile(:patch(patch)).items.find_where(
+    item => (item.spot.at - ant.at).length() < 2.2
+      and (is_weeding or not is_recent(item, habitat.now))
+  )
+
+  if refuse is some(index) {
+    ant.pick_up(:patch(patch), index, edit habitat)
+    ant.task = :hauling
+  } else {
+    ant.rest(edit habitat)
+  }
+}
+
+pub fn haul(edit ant: Ant, edit habitat: Habitat) {
+  ant.follow(habitat.way_to_heap, 1.2, edit habitat.dice)
+  habitat.trails.tread(ant.at)
+  if (ant.at - land.heap).length() < land.heap_radius {
+    ant.task = :dumping
+    ant.goal = habitat.dice.in_circle(land.heap, land.heap_radius - 2)
+  }
+}
+
+pub fn dump(edit ant: Ant, edit habitat: Habitat) {
+  if not ant.approach(1.1) { return }
+  ant.set_down(:heap, edit habitat)
+  ant.task = :returning
+}
