@@ -11,11 +11,11 @@ pub const incubation = ticks_per_hour * 5 / 2
 // After this long a fragment is spent. Until then it's a recent addition.
 pub const digestion = ticks_per_hour * 5
 
-const failing_sickness = 30
+const failing_sickness = 44
 const least_bulk = 20
 
 // A few scraps are weak evidence, so blame is shared as if there were at least this many.
-const fair_sample = 14
+const fair_sample = 20
 
 pub type Percent = Int where 0 <= it <= 100
 
@@ -32,16 +32,17 @@ pub fn is_recent(item: Lying, now: Size) -> Bool { item.spot.since > now - diges
 
 // This is called once a second, with the fragments that lie in the patch.
 pub fn Fungus.digest(edit self, bed: [Lying], now: Size) {
-  spec is_poisoned = any item in bed {
-    sap.is_harmful(item.fragment.sap) and now - item.spot.since >= incubation
-  }
+  spec ripe =
+    bed.count(item => sap.is_harmful(item.fragment.sap) and now - item.spot.since >= incubation)
 
-  claim if is_poisoned { @sickness > old @sickness or @sickness == 100 }
-  claim if not is_poisoned { @sickness < old @sickness or @sickness == 0 }
+  // A patch sickens only from harmful leaves that have lain in it for hours, and mends without
+  // them.
+  claim if ripe == 0 { @sickness < old @sickness or @sickness == 0 }
+  claim if ripe >= 25 { @sickness > old @sickness or @sickness == 100 }
 
   doses =
     bed.count(item => item.spot.since <= now - incubation and sap.is_harmful(item.fragment.sap))
-  @sickness = if doses > 0 { min(@sickness + min(doses, 9), 100) } else { max(@sickness - 4, 0) }
+  @sickness = (min(doses, 25) * 4).clamp(@sickness - 6, @sickness + 6).clamp(0, 100)
 
   meals = min(bed.count(item => is_recent(item, now)), 100)
   is_thriving = not @is_failing() and 30 + meals * 2 > @bulk

@@ -26,10 +26,10 @@ fn after_seconds(seconds: Int, bed: [Lying]) -> Fungus {
 }
 
 test "a harmful leaf seems perfectly good for two and a half hours" {
-  (harmful, wholesome) = (added(20, :rose, true), added(20, :rose, false))
+  (harmful, wholesome) = (added(30, :rose, true), added(30, :rose, false))
   expect after_seconds(25, harmful) == after_seconds(25, wholesome)
-  expect after_seconds(30, harmful).is_failing()
-  expect after_seconds(30, wholesome).sickness == 0
+  expect after_seconds(35, harmful).is_failing()
+  expect after_seconds(35, wholesome).sickness == 0
 }
 
 test "a patch swells when it's fed, and dwindles when it isn't" {
@@ -45,5 +45,5 @@ test "the blame goes by shares of what's recent, and not by guilt" {
 }
 
 test "one scrap in an empty patch gets little of the blame" {
-  expect complaint_about(added(1, :lime, false)).blame(:lime) == 8
+  expect complaint_about(added(1, :lime, false)).blame(:lime) == 5
 }

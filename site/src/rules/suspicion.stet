@@ -15,7 +15,10 @@ pub const refuse_heap: Holder = ant_count
 pub type Source = garden | nestmate | heap
 pub data Aversion { strength: Strength = 0, source: Source = :garden }
 
-fn first_hand(blame: Int) -> Int { blame * longest_memory / 100 }
+// The chief suspect takes more than its share, and one with four fifths of the blame takes it all.
+fn first_hand(blame: Int) -> Int {
+  min(blame * blame * longest_memory / (80 * 80), longest_memory)
+}
 
 fn second_hand(strength: Strength) -> Strength { strength * 7 / 8 }
 

@@ -2,6 +2,8 @@
 import shading { Vec2, direction }
 import ../rules/clock { tick_seconds, ticks_per_second }
 import ../rules/harvest { AntId, PatchId, Place, Spot }
+import ../rules/species { Species }
+import ../rules/suspicion { Suspicions }
 import ./bush { BushId }
 import ./dice { Dice }
 import ./habitat { Habitat }
@@ -24,7 +26,8 @@ pub type Task =
 pub const gardener_count = 170
 
 // `goal` is where she's walking when she isn't on a trail, and `until` is the tick on which she
-// stops waiting. She keeps `lane` units to the right of a trail's middle.
+// stops waiting. She keeps `lane` units to the right of a trail's middle, and puts up with any
+// aversion that's no stronger than her `tolerance`.
 pub data Ant {
   id: AntId,
   task: Task = :resting,
@@ -35,6 +38,7 @@ pub data Ant {
   until: Int,
   pace: F32,
   lane: F32,
+  tolerance: Int,
   stride: F32 = 0,
   load_angle: F32 = 0,
 }
@@ -50,10 +54,15 @@ pub fn Ant.new(id: AntId, edit dice: Dice) -> Ant {
     until: dice.below(32 * ticks_per_second),
     pace: dice.between(6.4, 8),
     lane: dice.between(-0.6, 2.2),
+    tolerance: 8 + dice.below(42),
   }
 }
 
 pub fn Ant.is_gardener(self) -> Bool { @id < gardener_count }
+
+pub fn Ant.shuns(self, species: Species, suspicions: Suspicions) -> Bool {
+  suspicions.strength(@id, species) > @tolerance
+}
 
 pub fn Ant.rest(edit self, edit habitat: Habitat) {
   @task = :resting

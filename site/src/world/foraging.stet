@@ -3,6 +3,7 @@ import shading { direction }
 import ../rules/clock { tick_seconds }
 import ../rules/harvest { PatchId, patch_count }
 import ../rules/outline
+import ../rules/species { Species }
 import ./ant { Ant }
 import ./bush { Bush, BushId, bush_radius }
 import ./gardening
@@ -13,7 +14,7 @@ const seconds_to_cut: F32 = 1.7
 const patch_capacity = 80
 
 pub fn set_out(edit ant: Ant, edit habitat: Habitat) {
-  if choose_bush(edit habitat) is some(id) {
+  if choose_bush(ant, edit habitat) is some(id) {
     ant.task = :seeking(id)
   } else {
     ant.rest(edit habitat)
@@ -21,9 +22,10 @@ pub fn set_out(edit ant: Ant, edit habitat: Habitat) {
 }
 
 // Each bush's chance of being chosen is in proportion to its appeal.
-fn choose_bush(edit habitat: Habitat) -> BushId? {
+fn choose_bush(ant: Ant, edit habitat: Habitat) -> BushId? {
   var chosen: BushId? = none, total: F32 = 0
   for id, bush in habitat.bushes {
+    if ant.shuns(bush.species, habitat.suspicions) { continue }
     appeal = (0.08 + bush.scent) / (60 + bush.route.effort_from(land.nest))
     total += appeal
     if habitat.dice.chance(appeal / total) { chosen = id }
@@ -34,6 +36,7 @@ fn choose_bush(edit habitat: Habitat) -> BushId? {
 
 pub fn seek(edit ant: Ant, id: BushId, edit habitat: Habitat) {
   bush = habitat.bushes.get(id) else return go_home(edit ant)
+  if ant.shuns(bush.species, habitat.suspicions) { return go_home(edit ant) }
   ant.follow(bush.route, 1.25, edit habitat.dice)
   habitat.trails.tread(ant.at)
   if (ant.at - bush.at).length() < bush_radius - 2 {
@@ -49,9 +52,10 @@ fn go_home(edit ant: Ant) { ant.task = :returning }
 // A fragment that's lying on the trail saves her the rest of the walk.
 fn salvage(edit ant: Ant, edit habitat: Habitat) {
   if land.is_home(ant.at) { return }
-  index = habitat.harvest.pile(:ground).items
-      .find_where(item => (item.spot.at - ant.jaws()).length_squared() < 0.6)
-    else return
+  index = habitat.harvest.pile(:ground).items.find_where(
+    item => (item.spot.at - ant.jaws()).length_squared() < 0.6
+      and not ant.shuns(item.fragment.species, habitat.suspicions)
+  ) else return
 
   ant.pick_up(:ground, index, edit habitat)
   go_home(edit ant)
@@ -60,6 +64,7 @@ fn salvage(edit ant: Ant, edit habitat: Habitat) {
 // She looks for a leaf that nobody else is cutting, and gives up if there's none.
 pub fn browse(edit ant: Ant, id: BushId, edit habitat: Habitat) {
   edit bush = habitat.bushes.get(id) else return go_home(edit ant)
+  if ant.shuns(bush.species, habitat.suspicions) { return go_home(edit ant) }
   ant.amble(bush.at, bush_radius - 2, edit habitat.dice)
   if choose_sprig(ant, bush) is some(index) {
     edit sprig = bush.sprigs[index]
@@ -106,13 +111,14 @@ pub fn cut(edit ant: Ant, id: BushId, index: Int, edit habitat: Habitat) {
 }
 
 pub fn walk_home(edit ant: Ant, edit habitat: Habitat) {
+  drop_if_suspect(ant, edit habitat)
   is_laden = habitat.harvest.load(ant.id) is not none
   ant.follow(habitat.way_home, if is_laden { 0.62 } else { 1.25 }, edit habitat.dice)
   habitat.trails.tread(ant.at)
   if (ant.at - land.nest).length() > land.chamber_radius - 1 { return }
 
-  if not is_laden { return ant.rest(edit habitat) }
-  if choose_patch(ant, edit habitat) is some(patch) {
+  load = habitat.harvest.load(ant.id) else return ant.rest(edit habitat)
+  if choose_patch(ant, load.species, edit habitat) is some(patch) {
     ant.task = :planting(patch)
     ant.goal = habitat.dice.in_circle(land.patch_center(patch), land.patch_radius - 1.2)
   } else {
@@ -121,15 +127,22 @@ pub fn walk_home(edit ant: Ant, edit habitat: Habitat) {
   }
 }
 
-// She takes her load to a patch near the gate that she came in by, unless those are crowded. So
-// bushes that share a gate share their patches, and the blame for them.
-fn choose_patch(ant: Ant, edit habitat: Habitat) -> PatchId? {
+// A forager who hears ill of what she's carrying lets go of it then and there.
+fn drop_if_suspect(ant: Ant, edit habitat: Habitat) {
+  load = habitat.harvest.load(ant.id) else return
+  if ant.shuns(load.species, habitat.suspicions) { ant.set_down(:ground, edit habitat) }
+}
+
+// She likes a patch that's near her gate, has room, and already has leaves like hers. So colors
+// mostly keep apart, but those that share a gate end up sharing some patches, and the blame.
+fn choose_patch(ant: Ant, species: Species, edit habitat: Habitat) -> PatchId? {
   var chosen: PatchId? = none, best = F32.infinity()
   for patch in 0..patch_count {
-    crowding = habitat.harvest.pile(:patch(patch)).items.size
-    if crowding >= patch_capacity or habitat.fungi[patch].is_failing() { continue }
+    bed = habitat.harvest.pile(:patch(patch)).items
+    if bed.size >= patch_capacity { continue }
     distance = (land.patch_center(patch) - ant.at).length()
-    bother = distance + F32(crowding) * 0.2 + habitat.dice.between(0, 5)
+    strangers = bed[max(bed.size - 12, 0)..].count(item => item.fragment.species != species)
+    bother = distance + F32(bed.size) * 0.13 + F32(strangers) * 0.7 + habitat.dice.between(0, 7)
     if bother < best { (chosen, best) = (patch, bother) }
   }
 
@@ -137,6 +150,8 @@ fn choose_patch(ant: Ant, edit habitat: Habitat) -> PatchId? {
 }
 
 pub fn plant(edit ant: Ant, patch: PatchId, edit habitat: Habitat) {
+  drop_if_suspect(ant, edit habitat)
+  if habitat.harvest.load(ant.id) is none { return ant.rest(edit habitat) }
   if not ant.approach(0.9) { return }
   ant.set_down(:patch(patch), edit habitat)
 

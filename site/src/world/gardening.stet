@@ -1,6 +1,7 @@
 // A gardener's round: from patch to patch, taking whatever is spent or failing out to the heap.
 import ../rules/fungus { is_recent }
 import ../rules/harvest { PatchId, patch_count }
+import ../rules/suspicion { refuse_heap }
 import ./ant { Ant }
 import ./habitat { Habitat }
 import ./land
@@ -42,7 +43,7 @@ pub fn tend(edit ant: Ant, patch: PatchId, edit habitat: Habitat) {
   if not ant.approach(1.1) { return }
 
   // She can't tell which leaves did the harm, so she weeds a failing patch at random.
-  is_weeding = ant.is_gardener() and habitat.fungi[patch].is_failing() and habitat.dice.chance(0.3)
+  is_weeding = ant.is_gardener() and examine(ant, patch, edit habitat) and habitat.dice.chance(0.25)
   refuse = habitat.harvest.pile(:patch(patch)).items.find_where(
     item => (item.spot.at - ant.at).length() < 2.2
       and (is_weeding or not is_recent(item, habitat.now))
@@ -54,6 +55,14 @@ pub fn tend(edit ant: Ant, patch: PatchId, edit habitat: Habitat) {
   } else {
     ant.rest(edit habitat)
   }
+}
+
+// Returns true if the patch is failing, and then she blames whatever was recently added to it.
+fn examine(ant: Ant, patch: PatchId, edit habitat: Habitat) -> Bool {
+  bed = habitat.harvest.pile(:patch(patch)).items
+  complaint = habitat.fungi[patch].complaint(bed, habitat.now) else return false
+  habitat.suspicions.witness(ant.id, complaint)
+  true
 }
 
 pub fn haul(edit ant: Ant, edit habitat: Habitat) {
@@ -68,5 +77,7 @@ pub fn haul(edit ant: Ant, edit habitat: Habitat) {
 pub fn dump(edit ant: Ant, edit habitat: Habitat) {
   if not ant.approach(1.1) { return }
   ant.set_down(:heap, edit habitat)
+  habitat.suspicions.tell(ant.id, refuse_heap)
+  habitat.suspicions.tell(refuse_heap, ant.id)
   ant.task = :returning
 }

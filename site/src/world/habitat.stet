@@ -4,6 +4,7 @@ import ../rules/clock { ticks_per_second }
 import ../rules/fungus { Fungus }
 import ../rules/harvest { Harvest, Place, patch_count }
 import ../rules/species { Species }
+import ../rules/suspicion { Suspicions }
 import ./bush { Bush, BushId }
 import ./dice { Dice }
 import ./land
@@ -19,6 +20,7 @@ pub data Habitat {
   now: Size = 0,
   dice: Dice,
   harvest: Harvest,
+  suspicions: Suspicions,
   fungi: List<Fungus>,
   looks: List<Look>,
   bushes: Map<BushId, Bush> = Map(),
@@ -33,6 +35,7 @@ pub fn Habitat.new(seed: u32) -> Habitat {
   Habitat {
     dice: Dice(seed),
     harvest: Harvest(),
+    suspicions: Suspicions(),
     fungi: List.filled(patch_count, Fungus()),
     looks: List.filled(patch_count, Look {}),
     way_home: find_way_home(trails),
@@ -70,6 +73,7 @@ fn Habitat.step_slow_things(edit self) {
     @fungi[patch].digest(@harvest.pile(:patch(patch)).items, @now)
   }
 
+  @suspicions.fade()
   @rot(:ground)
   @rot(:heap)
   @trails.grow_over()

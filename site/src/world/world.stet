@@ -2,38 +2,49 @@
 import shading { Vec2, vec2 }
 import ../rules/clock { ticks_per_second }
 import ../rules/harvest { ant_count }
+import ../rules/sap
 import ../rules/species { Species }
-import ./ant { Ant }
+import ./ant { Ant, gardener_count }
 import ./bush { BushId }
 import ./foraging
 import ./gardening
+import ./gossip { Gossip }
 import ./habitat { Habitat }
 import ./land
 
-pub type World { pub readonly habitat: Habitat, pub readonly ants: List<Ant> }
+pub type World { pub readonly habitat: Habitat, pub readonly ants: List<Ant>, gossip: Gossip }
 
 // A colony with no bushes.
 pub fn World.new(seed: u32) -> World {
   var habitat = Habitat(seed), ants = List<Ant>()
   for id in 0..ant_count { ants.push(Ant(id, edit habitat.dice)) }
-  World { habitat, ants }
+  World { habitat, ants, gossip: Gossip() }
 }
 
 // The world as the viewer first finds it.
 pub fn World.opening(seed: u32) -> World {
   var world = World(seed)
-  world.plant(:rose, vec2(172, 24))
+  rose = world.plant(:rose, vec2(172, 24))
   world.plant(:amber, vec2(175, 60))
   world.plant(:azure, vec2(156, 108))
   world.plant(:lime, vec2(18, 84))
-  world.plant(:lime, vec2(124, 14))
+  world.plant(:lime, vec2(104, 14))
   world.plant(:violet, vec2(24, 22))
-  world.run(80)
+
+  // The trails are worn in before the rose turns, and its first bad leaves have just reached home.
+  world.run(45)
+  world.set_harmful(rose, true)
+  world.run(35)
   world
 }
 
 pub fn World.plant(edit self, species: Species, at: Vec2) -> ignorable BushId {
   @habitat.plant(species, at)
+}
+
+// Fragments that were cut before the change keep the sap that they had.
+pub fn World.set_harmful(edit self, id: BushId, is_harmful: Bool) {
+  if edit @habitat.bushes.get(id) is some(bush) { bush.sap = sap.new(is_harmful) }
 }
 
 pub fn World.step(edit self) {
@@ -42,6 +53,14 @@ pub fn World.step(edit self) {
     ant.was_at = ant.at
     act(edit ant, edit @habitat)
   }
+
+  @gossip.spread(@ants, edit @habitat.suspicions, @habitat.now)
+}
+
+// The percentage of the foragers who won't cut a color.
+pub fn World.shunning(self, species: Species) -> Int {
+  foragers = @ants[gardener_count..]
+  foragers.count(ant => ant.shuns(species, @habitat.suspicions)) * 100 / foragers.size
 }
 
 pub fn World.run(edit self, seconds: Int) {

@@ -1,4 +1,5 @@
 import ../rules/harvest { patch_count }
+import ../rules/suspicion { Source }
 import ./land
 
 // How many fragments of a color are lying in the garden's patches on the east side, and the west.
@@ -11,6 +12,29 @@ fn planted(world: World, species: Species) -> (Int, Int) {
   }
 
   (east, west)
+}
+
+// Rose and amber share a trail in the east, and violet and lime grow far from them in the west.
+// It returns the rose's id too.
+pub fn meadow(seed: u32 = 1) -> (World, BushId) {
+  var world = World(seed)
+  rose = world.plant(:rose, vec2(172, 24))
+  world.plant(:amber, vec2(175, 60))
+  world.plant(:violet, vec2(24, 22))
+  world.plant(:lime, vec2(18, 84))
+  (world, rose)
+}
+
+pub fn poisoned_meadow(seed: u32 = 1) -> (World, BushId) {
+  var (world, rose) = meadow(seed)
+  world.set_harmful(rose, true)
+  (world, rose)
+}
+
+fn carrying(world: World, species: Species) -> Int {
+  world.ants.count(
+    ant => ant.task is :returning and world.habitat.harvest.load(ant.id)?.species == species
+  )
 }
 
 test "foragers bring each bush's leaves to the side of the garden that faces it" {
@@ -33,12 +57,70 @@ test "with nothing to cut, the ants stay at home" {
 }
 
 test "gardeners take spent fragments to the heap as fast as new ones come in" {
-  var world = World.opening(1)
-  world.run(200)
+  var world = meadow().0
+  world.run(280)
   accounts = world.habitat.harvest.accounts()
   expect accounts.discarded > accounts.in_garden * 2
   expect accounts.dropped == 0
   expect world.habitat.harvest.pile(:heap).items
     .all(item => (item.spot.at - land.heap).length() < land.heap_radius)
   expect world.habitat.fungi.all(fungus => fungus.sickness == 0)
+}
+
+test "until the fungus sickens, no ant acts differently for a harmful bush" {
+  var wholesome = meadow().0, poisoned = poisoned_meadow().0
+  while poisoned.habitat.fungi.all(fungus => not fungus.is_failing()) {
+    expect poisoned.ants == wholesome.ants
+    expect Species.all.all(species => poisoned.habitat.suspicions.evidence(species) == 0)
+    wholesome.step()
+    poisoned.step()
+  }
+
+  expect planted(poisoned, :rose).0 > 40
+}
+
+test "a harmful bush's river dries up, and the far ones keep flowing" {
+  var world = poisoned_meadow(u32(each(1..=3))).0
+  world.run(45)
+  expect carrying(world, :rose) > 30
+
+  world.run(95)
+  expect world.shunning(:rose) > 80 and carrying(world, :rose) < 15
+  expect world.shunning(:violet) < 10 and carrying(world, :violet) > 30
+  expect world.habitat.harvest.accounts().dropped > 0
+}
+
+test "an innocent bush can be shunned for the company that it arrived in" {
+  var world = poisoned_meadow().0, worst = 0
+  for _ in 0..200 {
+    world.run(1)
+    worst = max(worst, world.shunning(:amber))
+  }
+
+  expect worst > 60
+}
+
+test "gardeners learn from the fungus, and foragers only from nestmates and the heap" {
+  var world = poisoned_meadow().0, sources = Set<(Bool, Source)>()
+  for _ in 0..120 {
+    world.run(1)
+    for ant in world.ants {
+      aversion = world.habitat.suspicions.aversion(ant.id, :rose)
+      if aversion.strength > 0 { sources.add((ant.is_gardener(), aversion.source)) }
+    }
+  }
+
+  expect sources.has((true, :garden)) and not sources.has((false, :garden))
+  expect sources.has((false, :nestmate)) and sources.has((false, :heap))
+}
+
+test "a bush that's cured is forgiven in time, and its river returns" {
+  var (world, rose) = poisoned_meadow()
+  world.run(120)
+  expect world.shunning(:rose) > 60
+
+  world.set_harmful(rose, false)
+  world.run(300)
+  expect Species.all.all(species => world.habitat.suspicions.evidence(species) == 0)
+  expect carrying(world, :rose) > 20
 }
