@@ -4,7 +4,10 @@ stet 56 sha384:658c0ceddce032c2ec93ad0d6c2df790ca35b82e3f3ce2910de0543e517042ed5
 limits site
   may connect to self
 
-  // Ants can't detect an unsuitable leaf. Only the fungus may know.
-  only site/src/rules/fungus may use site/src/rules/sap.is_harmful
+  // Ants can't detect an unsuitable leaf. Only the fungus and the viewer may know, and the ants'
+  // code can't ask either of them.
+  only site/src/rules/fungus, site/src/draw/ may use site/src/rules/sap.is_harmful
+  only site/src/world/habitat may use site/src/rules/fungus.Fungus.digest
+  only site/src/app, site/src/draw/ may use site/src/draw/
 
 ui site/

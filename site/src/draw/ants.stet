@@ -2,29 +2,48 @@
 import gpu
 import graphics { RenderPass }
 import shading { Quad, Rgb, Rgba, Vec2, black, cos, rgb, saturate, sin, smoothstep, vec2 }
+import ../rules/species { Species }
+import ../rules/suspicion { Suspicions }
 import ../world/ant { Ant }
 import ../world/land
 import ./shapes { distance_to_line }
 import ./sky { Sky }
 
-pub data Figure { at: Vec2, heading: Vec2, size: F32, stride: F32, color: Rgb }
+pub data Figure { at: Vec2, heading: Vec2, size: F32, stride: F32, color: Rgb, gaster: Rgb }
 
 const rust = rgb(0.55, 0.115, 0.022)
 
-pub fn figure_of(ant: Ant, sky: Sky) -> Figure {
+pub fn place_of(ant: Ant, sky: Sky) -> Vec2 { ant.was_at.mix(ant.at, sky.between_ticks) }
+
+// Her gaster takes on the color that she shuns most strongly.
+pub fn figure_of(ant: Ant, suspicions: Suspicions, sky: Sky) -> Figure {
+  color = rust * (0.8 + shading.random(ant.id) * 0.4)
+  worst = Species.all.max_by(species => suspicions.strength(ant.id, species))
   Figure {
-    at: ant.was_at.mix(ant.at, sky.between_ticks),
+    at: place_of(ant, sky),
     heading: ant.heading,
     size: if ant.is_gardener() { 0.66 } else { 0.5 + ant.pace * 0.085 },
     stride: ant.stride * 3.4,
-    color: rust * (0.8 + shading.random(ant.id) * 0.4),
+    color,
+    gaster: if worst is some(species) and ant.shuns(species, suspicions) {
+      species.color()
+    } else {
+      color
+    },
   }
 }
 
 // She never leaves the middle of the garden, and plays no part in the rules.
 pub fn queen(sky: Sky) -> Figure {
   heading = shading.direction(sin(sky.seconds * 0.1) * 0.8 - 1)
-  Figure { at: land.nest, heading, size: 2.7, stride: sky.seconds * 0.7, color: rust * 0.7 }
+  Figure {
+    at: land.nest,
+    heading,
+    size: 2.7,
+    stride: sky.seconds * 0.7,
+    color: rust * 0.8,
+    gaster: rust * 0.8,
+  }
 }
 
 pub fn draw(edit pass: RenderPass, figures: [Figure], sky: Sky) {
@@ -53,7 +72,9 @@ fn Figure.color_at(self, at: Vec2, sky: Sky) -> Rgba {
   // The side that faces the light is nearer to the edge in that direction.
   facing = saturate((body - depth_in_body(point - toward_shadow * 0.12)) * 6 + 0.5)
   gloss = smoothstep(0.1, 0.24, body) * facing.powi(3)
-  shell = @color * (0.3 + facing * 0.55 + body * 1.6) + rgb(0.5, 0.33, 0.2) * gloss
+  shell = @color.mix(@gaster, smoothstep(-0.38, -0.55, point.x))
+      * (0.3 + facing * 0.55 + body * 1.6)
+    + rgb(0.5, 0.33, 0.2) * gloss
   black.with_alpha(shadow)
     .mix((@color * 0.3).opaque(), limbs)
     .mix(shell.opaque(), sky.cover(body * @size))

@@ -4,15 +4,18 @@ import ../rules/clock { tick_seconds }
 import ../rules/fungus
 import ../rules/harvest { Fragment, Harvest, Lying, patch_count }
 import ../rules/outline { outline_of, piece_reach }
+import ../rules/sap
 import ../world/ant { Ant }
 import ../world/habitat { rotting_time }
+import ../world/land
+import ./ants { place_of }
 import ./leaves { Blade }
 import ./sky { Sky }
 
 // The garden chews a fragment to a pellet of pulp, which is this much smaller across.
 const pulp_scale: F32 = 0.6
 
-const withered = rgb(0.26, 0.16, 0.07)
+const withered = rgb(0.27, 0.14, 0.05)
 
 pub fn held(ants: [Ant], harvest: Harvest, sky: Sky) -> List<Blade> {
   ants.filter_map(ant => carried(try harvest.load(ant.id), ant, sky))
@@ -39,7 +42,8 @@ fn blade_of(fragment: Fragment, at: Vec2, angle: F32, sky: Sky) -> Blade {
     at,
     heading: direction(angle),
     height: 0.2,
-    color: (fragment.species.color() * 1.1).mix(withered, smoothstep(35, 70, age) * 0.93),
+    is_spotted: sky.shows_harm and sap.is_harmful(fragment.sap),
+    color: (fragment.species.color() * 1.1).mix(withered, smoothstep(35, 70, age) * 0.95),
   }
 }
 
@@ -48,7 +52,7 @@ fn seconds_lain(item: Lying, sky: Sky) -> F32 { sky.seconds - F32(item.spot.sinc
 // It's held overhead like a sail, and rocks as she walks.
 fn carried(fragment: Fragment, ant: Ant, sky: Sky) -> Blade {
   lifted = smoothstep(0, 0.4, sky.seconds - F32(fragment.cut_on) * tick_seconds)
-  at = ant.was_at.mix(ant.at, sky.between_ticks) + (ant.jaws() - ant.at) * lifted
+  at = place_of(ant, sky) + (ant.jaws() - ant.at) * lifted
   angle = ant.angle() + ant.load_angle + sin(ant.stride * 1.3) * 0.16 * lifted
   scale = if ant.task is :hauling | :dumping { pulp_scale } else { 1 }
   Blade { ..blade_of(fragment, at, angle, sky), height: 0.75, scale }
@@ -71,4 +75,11 @@ fn planted(item: Lying, sky: Sky) -> Blade {
   }
 }
 
-fn discarded(item: Lying, sky: Sky) -> Blade { Blade { ..dropped(item, sky), scale: pulp_scale } }
+fn discarded(item: Lying, sky: Sky) -> Blade {
+  blade = dropped(item, sky)
+
+  // The top of the heap catches the light.
+  offset = (item.spot.at - land.heap) / land.heap_radius
+  light = 1.5 - offset.length() * 0.9 - offset.dot(sky.shadow) * 0.8
+  Blade { ..blade, scale: pulp_scale, height: 0.5, color: blade.color * max(light, 0.2) }
+}

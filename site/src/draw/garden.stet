@@ -45,8 +45,8 @@ fn Comb.color_at(self, at: Vec2, sky: Sky) -> Rgba {
   hollow = smoothstep(0.42, 0.12, pore)
   sponge = rgb(1, 0.95, 0.8).mix(rgb(0.3, 0.22, 0.14), hollow * 0.8)
 
-  blight = smoothstep(0, 0.22, @sickness * 0.85 - lumps(at * 0.5 + 9) + 0.04)
-  mold = rgb(0.2, 0.19, 0.03).mix(rgb(0.018, 0.026, 0.012), smoothstep(0.3, 1, blight))
+  blight = smoothstep(0, 0.3, @sickness * 0.72 - lumps(at * 0.6 + 9) + 0.06)
+  mold = rgb(0.42, 0.4, 0.05).mix(rgb(0.03, 0.085, 0.06), smoothstep(0.5, 1, blight))
   color = sponge.mix(sponge * rgb(0.8, 0.66, 0.3), @sickness).mix(mold * (1.4 - hollow), blight)
   light = (dome + lit_side) * (0.55 + smoothstep(0, 1.5, depth) * 0.45)
   black.with_alpha(shadow).mix((color * light).opaque(), sky.cover(depth))
@@ -68,7 +68,7 @@ fn distance_to_pore(at: Vec2) -> F32 {
 fn heap_color(at: Vec2, center: Vec2, sky: Sky) -> Rgba {
   depth = land.heap_radius + 1 - (at - center).length() + lumps(at * 0.5) * 4 - 2
   slope = 1 - (at - center).dot(sky.shadow) / land.heap_radius * 0.6
-  compost = rgb(0.05, 0.028, 0.014).mix(rgb(0.17, 0.1, 0.04), lumps(at * 1.6))
+  compost = rgb(0.025, 0.013, 0.008).mix(rgb(0.11, 0.055, 0.022), lumps(at * 1.6))
   color = compost * (slope * crumbs(at, sky) * smoothstep(-0.6, 0.8, depth))
   color.with_alpha(smoothstep(-2, 0.3, depth))
 }

@@ -4,6 +4,7 @@ import gpu
 import graphics { RenderPass }
 import shading { Quad, Rgb, Rgba, Vec2, black, direction, rgb, sin, smoothstep, vec2 }
 import ../rules/outline { Outline, leaf_length, outline_of }
+import ../rules/sap { Sap }
 import ../world/bush { Bush, BushId, Sprig }
 import ./sky { Sky }
 
@@ -23,6 +24,7 @@ pub data Blade {
   height: F32,
   color: Rgb,
   opacity: F32 = 1,
+  is_spotted: Bool,
 }
 
 pub fn on_bushes(bushes: Map<BushId, Bush>, sky: Sky) -> List<Blade> {
@@ -30,7 +32,7 @@ pub fn on_bushes(bushes: Map<BushId, Bush>, sky: Sky) -> List<Blade> {
   for _, bush in bushes {
     for k, sprig in bush.sprigs {
       if sprig.growth > 0 {
-        blades.push(on_sprig(sprig, F32(k) / F32(bush.sprigs.size), sky))
+        blades.push(on_sprig(sprig, bush.sap, F32(k) / F32(bush.sprigs.size), sky))
       }
     }
   }
@@ -39,7 +41,7 @@ pub fn on_bushes(bushes: Map<BushId, Bush>, sky: Sky) -> List<Blade> {
 }
 
 // Higher leaves, with a `level` near 1, catch more light.
-fn on_sprig(sprig: Sprig, level: F32, sky: Sky) -> Blade {
+fn on_sprig(sprig: Sprig, leaf_sap: Sap, level: F32, sky: Sky) -> Blade {
   breeze = sin(sky.seconds * 1.3 + sprig.stalk.x * 0.3 + sprig.angle) * 0.014
   heading = direction(sprig.angle + breeze)
   scale = smoothstep(-0.1, 1, sprig.growth)
@@ -54,6 +56,7 @@ fn on_sprig(sprig: Sprig, level: F32, sky: Sky) -> Blade {
     heading,
     scale,
     height: 0.9,
+    is_spotted: sky.shows_harm and sap.is_harmful(leaf_sap),
     color: sprig.leaf.species.color() * (0.42 + level * 0.55),
   }
 }
@@ -105,5 +108,14 @@ fn Blade.surface(self, on_leaf: Vec2, depth: F32, sky: Sky) -> Rgb {
   facing = -@heading.cross(sky.shadow) * shading.clamp(on_leaf.y * 5, -1, 1)
   light = 0.72 + on_leaf.x * 0.035 + facing * 0.2 + shading.cos(ribs) * 0.05
   pale = @color.mix(rgb(1, 1, 0.7) * (@color.r + @color.g + @color.b) * 0.55, 0.4)
-  (@color * light).mix(pale, max(veins * 0.8, smoothstep(0.16, 0.02, depth) * 0.7))
+  color = (@color * light).mix(pale, max(veins * 0.8, smoothstep(0.16, 0.02, depth) * 0.7))
+  if @is_spotted { spotted(color, on_leaf) } else { color }
+}
+
+// Black spots with sallow rims.
+fn spotted(color: Rgb, on_leaf: Vec2) -> Rgb {
+  blot = shading.noise(on_leaf.rotate(vec2(1.7, 1)) + 5)
+  color
+    .mix(rgb(0.75, 0.7, 0.3), smoothstep(0.62, 0.72, blot) * 0.45)
+    .mix(rgb(0.012, 0.008, 0.014), smoothstep(0.71, 0.76, blot))
 }

@@ -8,6 +8,7 @@ import ./fragments
 import ./garden
 import ./ground
 import ./leaves
+import ./signs
 import ./sky { Sky }
 import ./twigs
 
@@ -26,6 +27,7 @@ pub fn draw(world: World, between_ticks: F32, canvas: HTMLCanvasElement, camera:
     pass.fill(
       pixel => expose(pixel.sample(unlit, pixel.uv).rgb() * sky.light_at(pixel.position_2d()))
     )
+    signs.draw(edit pass, world, sky)
   })
 }
 
@@ -36,7 +38,8 @@ fn draw_things(edit pass: RenderPass, world: World, sky: Sky) {
   leaves.draw(edit pass, fragments.lying(habitat.harvest, sky), sky)
   twigs.draw(edit pass, habitat.bushes, sky)
   leaves.draw(edit pass, leaves.on_bushes(habitat.bushes, sky), sky)
-  ants.draw(edit pass, [ants.queen(sky)] + world.ants.map(ant => ants.figure_of(ant, sky)), sky)
+  workers = world.ants.map(ant => ants.figure_of(ant, habitat.suspicions, sky))
+  ants.draw(edit pass, [ants.queen(sky)] + workers, sky)
   leaves.draw(edit pass, fragments.held(world.ants, habitat.harvest, sky), sky)
 }
 

@@ -6,7 +6,8 @@ import ../rules/clock { tick_seconds }
 import ../world/land
 
 // `pixel` is the width of one pixel, in the land's units. `night` runs from 0 to 1, and `shadow` is
-// where the shadow falls of something that's one unit above the ground.
+// where the shadow falls of something that's one unit above the ground. While `shows_harm`
+// is true, the viewer sees spots on harmful leaves.
 pub data Sky {
   seconds: F32,
   between_ticks: F32,
@@ -14,6 +15,7 @@ pub data Sky {
   night: F32,
   sunlight: Rgb,
   shadow: Vec2,
+  shows_harm: Bool = true,
 }
 
 // A frame shows a moment that's `between_ticks` of the way from the last tick but one to the last.

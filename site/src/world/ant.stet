@@ -2,7 +2,7 @@
 import shading { Vec2, direction }
 import ../rules/clock { tick_seconds, ticks_per_second }
 import ../rules/harvest { AntId, PatchId, Place, Spot }
-import ../rules/species { Species }
+import ../rules/species { Species, species_count }
 import ../rules/suspicion { Suspicions }
 import ./bush { BushId }
 import ./dice { Dice }
@@ -25,6 +25,9 @@ pub type Task =
 // The ants with the lowest ids are gardeners, and the rest are foragers.
 pub const gardener_count = 170
 
+// The color that an ant most recently turned against, and the tick on which she did.
+pub data Objection { species: Species, since: Int }
+
 // `goal` is where she's walking when she isn't on a trail, and `until` is the tick on which she
 // stops waiting. She keeps `lane` units to the right of a trail's middle, and puts up with any
 // aversion that's no stronger than her `tolerance`.
@@ -41,6 +44,8 @@ pub data Ant {
   tolerance: Int,
   stride: F32 = 0,
   load_angle: F32 = 0,
+  was_shunning: [Bool; species_count] = [false; species_count],
+  objection: Objection? = none,
 }
 
 pub fn Ant.new(id: AntId, edit dice: Dice) -> Ant {
@@ -62,6 +67,15 @@ pub fn Ant.is_gardener(self) -> Bool { @id < gardener_count }
 
 pub fn Ant.shuns(self, species: Species, suspicions: Suspicions) -> Bool {
   suspicions.strength(@id, species) > @tolerance
+}
+
+// Keeps `objection` up to date. It's only for show, and nothing that she does depends on it.
+pub fn Ant.take_stock(edit self, suspicions: Suspicions, now: Size) {
+  for species in Species.all {
+    shuns = @shuns(species, suspicions)
+    was_shunning = replace(edit @was_shunning[Int(species)], shuns)
+    if shuns and not was_shunning { @objection = Objection { species, since: now } }
+  }
 }
 
 pub fn Ant.rest(edit self, edit habitat: Habitat) {

@@ -52,6 +52,7 @@ pub fn World.step(edit self) {
   for edit ant in @ants {
     ant.was_at = ant.at
     act(edit ant, edit @habitat)
+    if ant.has_turn(4, @habitat.now) { ant.take_stock(@habitat.suspicions, @habitat.now) }
   }
 
   @gossip.spread(@ants, edit @habitat.suspicions, @habitat.now)

@@ -1,0 +1,54 @@
+// Helpers for tests that look at the picture.
+import shading { Vec2, direction, sqrt }
+import test_tabs { BrowserTab, TestColor, css, open_blank_tab, wait }
+import ./rules/species { Species }
+
+// The window is just the size at which one of the land's units is five pixels.
+pub fn open_world() -> BrowserTab {
+  tab = open_blank_tab()
+  tab.add_gpu()
+  tab.resize(960, 660)
+  tab.visit("/")
+  wait(50ms)
+  tab
+}
+
+// Drawing is slow in a test, so only the last frames are drawn.
+pub fn look_after(tab: BrowserTab, seconds: Int) {
+  tab.set_gpu_drawing(false)
+  tab.set_frame_rate(5)
+  wait(1s * seconds - 1s)
+  tab.set_frame_rate(60)
+  wait(950ms)
+  tab.set_gpu_drawing(true)
+  wait(50ms)
+}
+
+pub fn colors_at(tab: BrowserTab, places: [Vec2]) -> List<TestColor> {
+  places.map(at => tab.color_at(css("canvas"), F64(at.x) * 5.0, F64(at.y) * 5.0))
+}
+
+// Twelve points that are spread over a circle.
+pub fn points_round(center: Vec2, radius: F32) -> List<Vec2> {
+  List.filled_by(12, k => center + direction(F32(k) * 2.4) * (radius * sqrt(F32(k) / 11)))
+}
+
+pub fn looks_like(color: TestColor, species: Species) -> Bool {
+  (r, g, b) = (Int(color.r), Int(color.g), Int(color.b))
+  match species {
+    :lime => g > 110 and g > r + 20 and r > b + 20
+    :amber => r > 120 and r > g > r * 2 / 3 and g > b + 55
+    :rose => r > 120 and r > b + 50 and b > g
+    :violet => b > 120 and b > r + 20 and r > g + 15
+    :azure => b > 110 and g > r + 45
+  }
+}
+
+pub fn is_rust(color: TestColor) -> Bool {
+  (r, g, b) = (Int(color.r), Int(color.g), Int(color.b))
+  r > 100 and r * 2 > g * 3 and g > b
+}
+
+pub fn is_fungus(color: TestColor) -> Bool { color.r > 180 and color.g > 175 and color.b > 160 }
+
+pub fn brightness(color: TestColor) -> Int { Int(color.r) + Int(color.g) + Int(color.b) }
