@@ -10,6 +10,7 @@ import ./ground
 import ./leaves
 import ./signs
 import ./sky { Sky }
+import ./stones
 import ./twigs
 
 pub fn draw(world: World, between_ticks: F32, canvas: HTMLCanvasElement, camera: Camera2d) {
@@ -36,6 +37,7 @@ fn draw_things(edit pass: RenderPass, world: World, sky: Sky) {
   ground.draw(edit pass, habitat.trails, sky)
   garden.draw(edit pass, habitat, sky)
   leaves.draw(edit pass, fragments.lying(habitat.harvest, sky), sky)
+  stones.draw(edit pass, habitat.stones, sky)
   twigs.draw(edit pass, habitat.bushes, sky)
   leaves.draw(edit pass, leaves.on_bushes(habitat.bushes, sky), sky)
   workers = world.ants.map(ant => ants.figure_of(ant, habitat.suspicions, sky))

@@ -25,6 +25,7 @@ pub data Habitat {
   looks: List<Look>,
   bushes: Map<BushId, Bush> = Map(),
   bushes_planted: Int = 0,
+  stones: List<Vec2> = [],
   trails: Trails,
   way_home: Route,
   way_to_heap: Route,
@@ -55,6 +56,14 @@ pub fn Habitat.plant(edit self, species: Species, at: Vec2) -> ignorable BushId 
   @bushes_planted += 1
   @bushes[id] = Bush(species, at, find_way_to_bush(@trails, at), edit @dice)
   id
+}
+
+// Every trail finds its way round the stones at once.
+pub fn Habitat.set_stones(edit self, take stones: List<Vec2>) {
+  @trails.set_stones(stones)
+  @stones = stones
+  (@way_home, @way_to_heap) = (find_way_home(@trails), find_way_to_heap(@trails))
+  for _, edit bush in @bushes { bush.route = find_way_to_bush(@trails, bush.at) }
 }
 
 pub fn Habitat.step(edit self) {

@@ -4,6 +4,9 @@ import shading { Vec2, noise, smoothstep, sqrt }
 import ./field { Field, cell_count, columns, rows }
 import ./land
 
+pub const stone_radius: F32 = 5
+
+// An ant climbs a wall or a stone only if there's no way round.
 const impassable: F32 = 14
 const unreached: F32 = 10_000
 
@@ -11,10 +14,15 @@ const unreached: F32 = 10_000
 pub type Trails { roughness: Field, pub readonly wear: Field }
 
 pub fn Trails.new() -> Trails {
-  Trails { roughness: Field.of(roughness_at), wear: Field.filled(0) }
+  Trails { roughness: Field.of(at => roughness_at(at, [])), wear: Field.filled(0) }
 }
 
-fn roughness_at(at: Vec2) -> F32 {
+pub fn Trails.set_stones(edit self, stones: [Vec2]) {
+  @roughness = Field.of(at => roughness_at(at, stones))
+}
+
+fn roughness_at(at: Vec2, stones: [Vec2]) -> F32 {
+  if stones.any(stone => (at - stone).length() < stone_radius + 0.8) { return impassable }
   if land.depth_in_wall(at) > 0 { return impassable }
   if land.is_home(at) { return 1.5 }
   if (at - land.heap).length() < land.heap_radius { return 2.5 }

@@ -38,6 +38,8 @@ pub fn World.opening(seed: u32) -> World {
   world
 }
 
+// ## What the viewer can do
+
 pub fn World.plant(edit self, species: Species, at: Vec2) -> ignorable BushId {
   @habitat.plant(species, at)
 }
@@ -46,6 +48,19 @@ pub fn World.plant(edit self, species: Species, at: Vec2) -> ignorable BushId {
 pub fn World.set_harmful(edit self, id: BushId, is_harmful: Bool) {
   if edit @habitat.bushes.get(id) is some(bush) { bush.sap = sap.new(is_harmful) }
 }
+
+// Ants who were on the bush, or on their way to it, go home.
+pub fn World.uproot(edit self, id: BushId) { @habitat.bushes.retain((other, _) => other != id) }
+
+pub fn World.add_stone(edit self, at: Vec2) { @habitat.set_stones(@habitat.stones + [at]) }
+
+pub fn World.remove_stone(edit self, index: Int) {
+  var stones = @habitat.stones
+  _ = stones.remove(index)
+  @habitat.set_stones(stones)
+}
+
+// ## Time
 
 pub fn World.step(edit self) {
   @habitat.step()
