@@ -6,8 +6,8 @@ limits site
 
   // Ants can't detect an unsuitable leaf. Only the fungus and the viewer may know, and the ants'
   // code can't ask either of them.
-  only site/src/rules/fungus, site/src/draw/ may use site/src/rules/sap.is_harmful
+  only site/src/rules/fungus, site/src/draw/, site/src/viewer/ may use site/src/rules/sap.is_harmful
   only site/src/world/habitat may use site/src/rules/fungus.Fungus.digest
-  only site/src/app, site/src/draw/ may use site/src/draw/
+  only site/src/app, site/src/draw/, site/src/viewer/ may use site/src/draw/, site/src/viewer/
 
 ui site/

@@ -1,8 +1,9 @@
 import shading { vec2 }
-import test_tabs
+import test_tabs { wait }
 import ./world/ant { Ant }
 import ./looking {
-  brightness, is_fungus, is_rust, colors_at, look_after, looks_like, open_world, points_round,
+  brightness, colors_at, is_fungus, is_gray, is_rust, look, look_after, looks_like, open_world,
+  points_round, tap_land,
 }
 import ./rules/species { Species }
 import ./world/land
@@ -21,14 +22,16 @@ test "bushes, fragments, ants, trails and the garden are each drawn where they a
     expect colors_at(tab, leaves[..6]).count(color => looks_like(color, bush.species)) >= 3
   }
 
+  // A harmful fragment may have a black spot in its middle.
+  carriers = world.ants.filter(ant => is_on_trail(ant, world) and is_on_top(ant, world))
   for species in Species.all {
-    carriers = world.ants.filter(
-      ant => is_on_trail(ant, world) and habitat.harvest.load(ant.id)?.species == species
-    )
+    places = carriers.filter_map(ant => if (try habitat.harvest.load(ant.id)).species == species {
+      ant.jaws()
+    } else {
+      none
+    })
 
-    // Later ants' loads are drawn over earlier ones'.
-    loads = colors_at(tab, carriers.reversed()[..10].map(ant => ant.jaws()))
-    expect loads.count(color => looks_like(color, species)) >= 5
+    expect colors_at(tab, places[..6]).count(color => looks_like(color, species)) >= 3
   }
 
   walkers = world.ants.filter(ant => is_on_trail(ant, world) and ant.task is :seeking(_))
@@ -47,6 +50,14 @@ fn is_on_trail(ant: Ant, world: World) -> Bool {
   (ant.at - land.nest).length() > land.wall_radius + 2
     and world.habitat.bushes.all((_, bush) => (ant.at - bush.at).length() > 14)
     and ant.task is :seeking(_) | :returning
+}
+
+// Later ants' loads are drawn over earlier ones'.
+fn is_on_top(ant: Ant, world: World) -> Bool {
+  world.ants[ant.id + 1..].all(
+    other => world.habitat.harvest.load(other.id) is none
+      or (other.jaws() - ant.jaws()).length() > 1.3
+  )
 }
 
 fn walkers_to(species: Species, world: World) -> List<Ant> {
@@ -97,4 +108,45 @@ test "a minute on, patches are moldy, ants are saying no, and loads lie dropped"
   shown =
     dropped.count(item => looks_like(colors_at(tab, [item.spot.at])[0], item.fragment.species))
   expect shown * 2 > dropped.size > 3
+}
+
+test "a bush grows where it's planted, a stone lies where it's put, and both can be cleared" {
+  set_time_limit(3m)
+  tab = open_world()
+  (bush, stone) = (vec2(28, 54), vec2(120, 105))
+  tab.click("Plant azure")
+  tap_land(tab, bush)
+  wait(50ms)
+  tab.click("Put down a stone")
+  tap_land(tab, stone)
+  look_after(tab, 7)
+  expect colors_at(tab, points_round(bush, 6)).count(color => looks_like(color, :azure)) >= 8
+  expect colors_at(tab, points_round(stone, 2.5)).count(is_gray) >= 8
+
+  tab.click("Clear away")
+  tap_land(tab, bush)
+  tap_land(tab, stone)
+  look(tab)
+  expect colors_at(tab, points_round(bush, 6)).count(color => looks_like(color, :azure)) == 0
+  expect colors_at(tab, points_round(stone, 2.5)).count(is_gray) == 0
+}
+
+test "zooming in fills the view with the nest, and a lost GPU comes back to the same view" {
+  set_time_limit(3m)
+  tab = open_world()
+  patch = points_round(land.size / 2 + (land.patch_center(6) - land.size / 2) * 2, 6)
+  expect colors_at(tab, patch).count(is_fungus) == 0
+
+  tab.click("Pause")
+  tab.click("Zoom in")
+  look(tab)
+  zoomed = colors_at(tab, patch)
+  expect zoomed.count(is_fungus) >= 3
+
+  tab.lose_gpu(missing_for: 3s)
+  wait(2.5s)
+  expect tab.is_visible("This page needs a browser with WebGPU.")
+
+  look_after(tab, 3)
+  expect colors_at(tab, patch) == zoomed
 }

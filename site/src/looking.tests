@@ -9,19 +9,23 @@ pub fn open_world() -> BrowserTab {
   tab.add_gpu()
   tab.resize(960, 660)
   tab.visit("/")
-  wait(50ms)
+  look(tab)
   tab
 }
 
-// Drawing is slow in a test, so only the last frames are drawn.
-pub fn look_after(tab: BrowserTab, seconds: Int) {
-  tab.set_gpu_drawing(false)
-  tab.set_frame_rate(5)
-  wait(1s * seconds - 1s)
-  tab.set_frame_rate(60)
-  wait(950ms)
+// Drawing is slow in a test, so it's only turned on for the frames that are looked at.
+pub fn look(tab: BrowserTab) {
   tab.set_gpu_drawing(true)
-  wait(50ms)
+  wait(35ms)
+  tab.set_gpu_drawing(false)
+}
+
+pub fn look_after(tab: BrowserTab, seconds: Int) {
+  tab.set_frame_rate(5)
+  wait(1s * seconds - 400ms)
+  tab.set_frame_rate(60)
+  wait(365ms)
+  look(tab)
 }
 
 pub fn colors_at(tab: BrowserTab, places: [Vec2]) -> List<TestColor> {
@@ -52,3 +56,11 @@ pub fn is_rust(color: TestColor) -> Bool {
 pub fn is_fungus(color: TestColor) -> Bool { color.r > 180 and color.g > 175 and color.b > 160 }
 
 pub fn brightness(color: TestColor) -> Int { Int(color.r) + Int(color.g) + Int(color.b) }
+
+pub fn tap_land(tab: BrowserTab, at: Vec2) {
+  tab.point_at(css("canvas"), F64(at.x) * 5.0, F64(at.y) * 5.0)
+  tab.pointer_down()
+  tab.pointer_up()
+}
+
+pub fn is_gray(color: TestColor) -> Bool { color.r > 65 and Int(color.b) * 10 > Int(color.r) * 7 }

@@ -1,7 +1,7 @@
 // The patches of fungus, and the refuse heap where their remains end up.
 import gpu
 import graphics { RenderPass }
-import shading { Quad, Rgb, Rgba, Vec2, black, floor, noise, rgb, smoothstep, vec2 }
+import shading { Quad, Rgb, Rgba, Vec2, black, floor, noise, rgb, smoothstep, sqrt, vec2 }
 import ../rules/harvest { patch_count }
 import ../world/habitat { Habitat }
 import ../world/land
@@ -45,7 +45,7 @@ fn Comb.color_at(self, at: Vec2, sky: Sky) -> Rgba {
   hollow = smoothstep(0.42, 0.12, pore)
   sponge = rgb(1, 0.95, 0.8).mix(rgb(0.3, 0.22, 0.14), hollow * 0.8)
 
-  blight = smoothstep(0, 0.3, @sickness * 0.72 - lumps(at * 0.6 + 9) + 0.06)
+  blight = smoothstep(0, 0.3, sqrt(@sickness) * 0.85 - lumps(at * 0.6 + 9))
   mold = rgb(0.42, 0.4, 0.05).mix(rgb(0.03, 0.085, 0.06), smoothstep(0.5, 1, blight))
   color = sponge.mix(sponge * rgb(0.8, 0.66, 0.3), @sickness).mix(mold * (1.4 - hollow), blight)
   light = (dome + lit_side) * (0.55 + smoothstep(0, 1.5, depth) * 0.45)

@@ -89,11 +89,11 @@ const clay = rgb(0.33, 0.14, 0.055)
 
 // The chamber's floor, its wall, and the apron of dug earth round that.
 fn earthworks(at: Vec2, sky: Sky) -> Rgba {
+  if (at - land.nest).length() > land.wall_radius + 11 { return shading.transparent }
+
   ragged = at + vec2(noise(at * 0.45), noise(at * 0.45 + 31)) * 1.2 - 0.6
   from_nest = (ragged - land.nest).length()
   apron = smoothstep(land.wall_radius + 7, land.wall_radius, from_nest + lumps(at * 0.7) * 5 - 2.5)
-  if apron == 0 { return shading.transparent }
-
   indoors = smoothstep(land.wall_radius, land.chamber_radius - 1, from_nest)
   floor = (clay * 0.55).mix(rgb(0.04, 0.02, 0.012), indoors)
   shade = 1 - smoothstep(-1.4, 0.4, land.depth_in_wall(ragged - sky.shadow * 1.3)) * 0.6

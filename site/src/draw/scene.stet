@@ -2,8 +2,10 @@
 import browser
 import graphics { Frame, RenderPass }
 import shading { Camera2d, Rgb, black }
+import ../viewer/session { Intent, Session }
 import ../world/world { World }
 import ./ants
+import ./cursor
 import ./fragments
 import ./garden
 import ./ground
@@ -13,10 +15,16 @@ import ./sky { Sky }
 import ./stones
 import ./twigs
 
-pub fn draw(world: World, between_ticks: F32, canvas: HTMLCanvasElement, camera: Camera2d) {
+pub fn draw(
+  session: Session,
+  intent: Intent,
+  between_ticks: F32,
+  canvas: HTMLCanvasElement,
+  camera: Camera2d,
+) {
+  world = session.world
   var frame = Frame.new(canvas)
-  pixel_size = camera.size.y / F32(frame.height)
-  sky = Sky(world.habitat.now, between_ticks, pixel_size)
+  sky = Sky(world.habitat.now, between_ticks, camera.size.y, frame.height)
 
   unlit = frame.render_to_texture(frame.width, frame.height, black.opaque(), (edit pass) => {
     pass.camera = camera
@@ -29,6 +37,7 @@ pub fn draw(world: World, between_ticks: F32, canvas: HTMLCanvasElement, camera:
       pixel => expose(pixel.sample(unlit, pixel.uv).rgb() * sky.light_at(pixel.position_2d()))
     )
     signs.draw(edit pass, world, sky)
+    cursor.draw(edit pass, intent, world.habitat, sky)
   })
 }
 

@@ -44,7 +44,7 @@ fn refusal(ant: Ant, sky: Sky) -> Sign? {
   Sign {
     kind: :refusal,
     at: ants.place_of(ant, sky) - vec2(0, 1.4 + age * 1.6),
-    radius: (if ant.is_gardener() { 1.15 } else { 1.4 }) * smoothstep(-0.06, 0.14, age),
+    radius: min(1.35, sky.view_height * 0.014) * smoothstep(-0.06, 0.14, age),
     color: objection.species.color(),
     amount: smoothstep(1, 0.7, age),
   }

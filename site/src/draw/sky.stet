@@ -5,13 +5,14 @@ import shading { Rgb, Vec2, direction, noise, rgb, saturate, sin, smoothstep, ve
 import ../rules/clock { tick_seconds }
 import ../world/land
 
-// `pixel` is the width of one pixel, in the land's units. `night` runs from 0 to 1, and `shadow` is
-// where the shadow falls of something that's one unit above the ground. While `shows_harm`
-// is true, the viewer sees spots on harmful leaves.
+// `pixel` and `view_height` are the sizes of one pixel and of the picture, in the land's units.
+// `night` runs from 0 to 1, and `shadow` is where the shadow falls of something that's one unit
+// above the ground. While `shows_harm` is true, the viewer sees spots on harmful leaves.
 pub data Sky {
   seconds: F32,
   between_ticks: F32,
   pixel: F32,
+  view_height: F32,
   night: F32,
   sunlight: Rgb,
   shadow: Vec2,
@@ -19,13 +20,21 @@ pub data Sky {
 }
 
 // A frame shows a moment that's `between_ticks` of the way from the last tick but one to the last.
-pub fn Sky.new(now: Size, between_ticks: F32, pixel: F32) -> Sky {
+pub fn Sky.new(now: Size, between_ticks: F32, view_height: F32, rows: Int) -> Sky {
   seconds = (F32(now) + between_ticks) * tick_seconds
   sun = direction((clock.hour_of_day(now) - 6) / 24 * tau)
   night = smoothstep(-0.15, -0.55, sun.y)
   low_sun = rgb(1.3, 0.86, 0.6).mix(rgb(1.2, 1.13, 0.96), smoothstep(0, 0.6, sun.y))
   sunlight = low_sun.mix(rgb(0.36, 0.47, 0.85), night)
-  Sky { seconds, between_ticks, pixel, night, sunlight, shadow: vec2(-sun.x * 0.55, 0.6) }
+  Sky {
+    seconds,
+    between_ticks,
+    pixel: view_height / F32(rows),
+    view_height,
+    night,
+    sunlight,
+    shadow: vec2(-sun.x * 0.55, 0.6),
+  }
 }
 
 // How much of a pixel is covered by a shape that it's this deep inside.

@@ -1,0 +1,43 @@
+// A dashed ring round whatever a tap would act on.
+import gpu
+import graphics { RenderPass }
+import shading { Quad, Rgb, Rgba, Vec2, rgb, sin, smoothstep }
+import ../viewer/session { Intent }
+import ../world/bush { bush_radius }
+import ../world/habitat { Habitat }
+import ../world/trails { stone_radius }
+import ./sky { Sky }
+
+data Ring { at: Vec2, radius: F32, color: Rgb = rgb(0.9, 0.85, 0.7) }
+
+pub fn draw(edit pass: RenderPass, intent: Intent, habitat: Habitat, sky: Sky) {
+  chosen = ring_for(intent, habitat) else return
+  pass.draw_quads(
+    gpu.Buffer.of([chosen]),
+    :alpha,
+    ring => Quad.square(ring.at, ring.radius + 1),
+    (pixel, ring) => ring.color_at(pixel.position_2d(), sky),
+  )
+}
+
+fn ring_for(intent: Intent, habitat: Habitat) -> Ring? {
+  match intent {
+    :plant(species, at) => Ring { at, radius: bush_radius - 1, color: species.color() }
+    :spoil(id) | :cure(id) | :uproot(id) => Ring {
+      at: (try habitat.bushes.get(id)).at,
+      radius: bush_radius + 1,
+    }
+    :add_stone(at) => Ring { at, radius: stone_radius }
+    :remove_stone(index) => Ring { at: try habitat.stones.get(index), radius: stone_radius + 0.8 }
+    :blocked(_) | :nothing => none
+  }
+}
+
+fn Ring.color_at(self, at: Vec2, sky: Sky) -> Rgba {
+  offset = at - @at
+  line = sky.cover(sky.pixel * 1.1 - (offset.length() - @radius).abs())
+  if line == 0 { return shading.transparent }
+
+  dashes = smoothstep(-0.5, -0.2, sin(offset.y.atan2(offset.x) * 24 - sky.seconds * 3))
+  @color.with_alpha(line * dashes * 0.85)
+}

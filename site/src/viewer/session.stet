@@ -1,0 +1,63 @@
+// One colony as the viewer deals with it: what a tap would do, and doing it.
+import shading { Vec2 }
+import ../rules/sap
+import ../rules/species { Species }
+import ../world/bush { BushId }
+import ../world/landscaping { Obstacle, bush_at, obstacle_to_bush, obstacle_to_stone, stone_at }
+import ../world/world { World }
+
+pub type Tool = plant(Species) | spoil | stone | clear
+
+// What a tap would do. The page describes it before the tap, and the canvas marks where.
+pub type Intent =
+  | plant(Species, Vec2)
+  | spoil(BushId)
+  | cure(BushId)
+  | uproot(BushId)
+  | add_stone(Vec2)
+  | remove_stone(Int)
+  | blocked(Obstacle)
+  | nothing
+
+pub type Session { pub readonly world: World }
+
+pub fn Session.opening() -> Session { Session { world: World.opening(1) } }
+
+pub fn Session.step(edit self) { @world.step() }
+
+pub fn Session.intent(self, tool: Tool, at: Vec2) -> Intent {
+  habitat = @world.habitat
+  (bush, stone) = (bush_at(habitat, at), stone_at(habitat, at))
+  match tool {
+    :plant(_) | :spoil if bush is some(id) => if @is_harmful(id) { :cure(id) } else { :spoil(id) }
+    :plant(species) => unless(obstacle_to_bush(habitat, at), :plant(species, at))
+    :stone => unless(obstacle_to_stone(habitat, at), :add_stone(at))
+    :clear if stone is some(index) => :remove_stone(index)
+    :clear if bush is some(id) => :uproot(id)
+    else => :nothing
+  }
+}
+
+fn unless(obstacle: Obstacle?, intent: Intent) -> Intent {
+  if obstacle is some(in_the_way) { :blocked(in_the_way) } else { intent }
+}
+
+fn Session.is_harmful(self, id: BushId) -> Bool {
+  @world.habitat.bushes.get(id) is some(bush) and sap.is_harmful(bush.sap)
+}
+
+// Returns what the tap did.
+pub fn Session.tap(edit self, tool: Tool, at: Vec2) -> ignorable Intent {
+  intent = @intent(tool, at)
+  match intent {
+    :plant(species, place) => _ = @world.plant(species, place)
+    :spoil(id) => @world.set_harmful(id, true)
+    :cure(id) => @world.set_harmful(id, false)
+    :uproot(id) => @world.uproot(id)
+    :add_stone(place) => @world.add_stone(place)
+    :remove_stone(index) => @world.remove_stone(index)
+    :blocked(_) | :nothing => {}
+  }
+
+  intent
+}

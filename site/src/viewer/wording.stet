@@ -1,0 +1,30 @@
+// What the page says about the viewer's tools.
+import ../world/landscaping { Obstacle }
+import ./session { Intent, Tool }
+
+pub table refusal(obstacle: Obstacle) -> Str {
+  :edge  => "That's too near the edge of the clearing."
+  :nest  => "That's too near the nest."
+  :heap  => "That's too near the refuse heap."
+  :bush  => "There's a bush in the way."
+  :stone => "There's a stone in the way."
+}
+
+pub fn hint(tool: Tool, intent: Intent) -> Text {
+  match intent {
+    :plant(species, _) => "Plant {species.name} here."
+    :spoil(_) => "Spoil this bush. The ants won't be able to tell."
+    :cure(_) => "Cure this bush. The ants won't be able to tell."
+    :uproot(_) => "Pull up this bush."
+    :add_stone(_) => "Put a stone here."
+    :remove_stone(_) => "Lift this stone."
+    :blocked(_) | :nothing => instructions(tool)
+  }
+}
+
+table instructions(tool: Tool) -> Str {
+  :plant(_) => "Tap open ground to plant a bush, or tap a bush to spoil it."
+  :spoil    => "Tap a bush to make it harm the fungus, and again to cure it."
+  :stone    => "Put stones across a trail, and the river has to find another way."
+  :clear    => "Tap a bush or a stone to take it away."
+}
