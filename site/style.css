@@ -6,6 +6,8 @@
   --font-size: 14px;
   --glass: rgb(20 15 11 / 0.86);
   --cream: #f3e9d4;
+  --faint: #b3a48c;
+  --rule: #ffffff1c;
 }
 
 .lime { --leaf: #8fd13f; }
@@ -15,7 +17,7 @@
 .azure { --leaf: #36c3e0; }
 
 body { margin: 0; background: #14100c; }
-main { display: grid; height: 100dvh; color: var(--cream); }
+main { display: grid; grid-template-columns: 1fr 340px; height: 100dvh; color: var(--cream); }
 
 /* The world, and the controls that float over it. */
 .stage { position: relative; min-width: 0; min-height: 0; overflow: hidden; }
@@ -24,9 +26,9 @@ canvas { position: absolute; inset: 0; width: 100%; height: 100%; touch-action: 
 
 .controls { position: absolute; inset: auto 0 12px; display: grid; gap: 6px; justify-items: center; pointer-events: none; }
 .hint { margin: 0 8px; padding: 2px 12px; border-radius: 12px; background: rgb(20 15 11 / 0.7); text-align: center; }
-.toolbar { display: flex; padding: 5px 0; border: 1px solid #ffffff1c; border-radius: 14px; background: var(--glass); pointer-events: auto; }
+.toolbar { display: flex; padding: 5px 0; border: 1px solid var(--rule); border-radius: 14px; background: var(--glass); pointer-events: auto; }
 .toolbar > div { display: flex; gap: 2px; padding: 0 5px; }
-.toolbar > div + div { border-left: 1px solid #ffffff1c; }
+.toolbar > div + div { border-left: 1px solid var(--rule); }
 .toolbar button { width: 40px; height: 40px; min-height: 0; padding: 0; border: 0; border-radius: 10px; background: none; box-shadow: none; color: var(--leaf, var(--cream)); }
 .toolbar button:hover { background: #ffffff18; }
 .toolbar button[aria-pressed="true"] { background: var(--leaf, var(--cream)); color: #1a130c; }
@@ -34,3 +36,39 @@ canvas { position: absolute; inset: 0; width: 100%; height: 100%; touch-action: 
 .toolbar .seed svg { fill: color-mix(in srgb, currentColor 30%, transparent); }
 
 .toasts { --toasts-inset: 1rem auto auto 1rem; }
+
+/* The panel. */
+aside { display: flex; flex-direction: column; gap: 14px; padding: 18px 20px; overflow-y: auto; background: #18130e; font-variant-numeric: tabular-nums; }
+aside h1 { margin: 0 0 4px; font-size: 1.85rem; font-weight: 500; }
+aside hgroup p { margin: 0; color: var(--faint); line-height: 1.4; }
+aside section { padding-top: 10px; border-top: 1px solid var(--rule); }
+aside header { display: flex; align-items: baseline; justify-content: space-between; margin-bottom: 6px; }
+aside h2 { margin: 0; font-size: 1.08rem; font-weight: 500; }
+aside header span, .health { color: var(--faint); font-size: 0.85rem; }
+
+aside .standings, aside .standings :is(table, tr, th, td) { border: 0; border-radius: 0; background: none; box-shadow: none; }
+aside .standings :is(th, td) { height: auto; padding: 2px 0; white-space: nowrap; text-align: left; }
+aside .standings th { color: var(--faint); font-size: 0.8rem; font-weight: 400; }
+aside .standings :is(th, td):first-child { width: 68px; }
+aside .standings :is(th, td):nth-child(2) { width: 112px; }
+.swatch { color: var(--leaf); font-weight: 600; }
+.share { display: flex; align-items: center; gap: 6px; font-size: 0.85rem; }
+.bar { width: 56px; height: 6px; overflow: hidden; border-radius: 3px; background: var(--rule); }
+.bar > span { display: block; height: 100%; background: var(--leaf); transition: width 0.2s linear; }
+.verdict { font-size: 0.9rem; }
+.health { margin: 6px 0 0; }
+.health.failing { color: #e5dc78; }
+
+.rivers { display: block; width: 100%; height: 84px; }
+.rivers polygon { fill: var(--leaf); }
+
+.ledger { display: flex; justify-content: space-between; margin: 0; }
+.ledger dt { color: var(--faint); font-size: 0.8rem; }
+.ledger dd { margin: 0; color: inherit; }
+
+@media (max-width: 760px) {
+  main { grid-template: 64dvh auto / 1fr; height: auto; }
+  .toolbar button { width: 32px; height: 38px; }
+  .toolbar > div { gap: 0; padding: 0 3px; }
+  .hint { font-size: 0.85rem; }
+}

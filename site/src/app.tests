@@ -14,7 +14,7 @@ with test_tabs
 // The page's world is the same as one that a test makes, so a test knows where everything is.
 test "bushes, fragments, ants, trails and the garden are each drawn where they are" {
   set_time_limit(3m)
-  (tab, world) = (open_world(), World.opening(1))
+  (tab, world) = (open_world(), World.opening())
   habitat = world.habitat
   for _, bush in habitat.bushes {
     leaves =
@@ -68,12 +68,12 @@ fn walkers_to(species: Species, world: World) -> List<Ant> {
   )
 }
 
-test "a minute on, patches are moldy, ants are saying no, and loads lie dropped" {
+test "soon afterward, patches are moldy, ants are saying no, and loads lie dropped" {
   set_time_limit(3m)
   tab = open_world()
-  var world = World.opening(1)
-  look_after(tab, 50)
-  world.run(50)
+  var world = World.opening()
+  look_after(tab, 27)
+  world.run(27)
   habitat = world.habitat
 
   sickest = List.filled_by(18, patch => patch).max_by(patch => habitat.fungi[patch].sickness)
@@ -120,14 +120,14 @@ test "a bush grows where it's planted, a stone lies where it's put, and both can
   tab.click("Put down a stone")
   tap_land(tab, stone)
   look_after(tab, 7)
-  expect colors_at(tab, points_round(bush, 6)).count(color => looks_like(color, :azure)) >= 8
+  expect colors_at(tab, points_round(bush, 4.5)).count(color => looks_like(color, :azure)) >= 8
   expect colors_at(tab, points_round(stone, 2.5)).count(is_gray) >= 8
 
   tab.click("Clear away")
   tap_land(tab, bush)
   tap_land(tab, stone)
   look(tab)
-  expect colors_at(tab, points_round(bush, 6)).count(color => looks_like(color, :azure)) == 0
+  expect colors_at(tab, points_round(bush, 4.5)).count(color => looks_like(color, :azure)) == 0
   expect colors_at(tab, points_round(stone, 2.5)).count(is_gray) == 0
 }
 

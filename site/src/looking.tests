@@ -7,7 +7,7 @@ import ./rules/species { Species }
 pub fn open_world() -> BrowserTab {
   tab = open_blank_tab()
   tab.add_gpu()
-  tab.resize(960, 660)
+  tab.resize(1300, 660)
   tab.visit("/")
   look(tab)
   tab

@@ -5,6 +5,7 @@ import ../rules/species { Species }
 import ../world/bush { BushId }
 import ../world/landscaping { Obstacle, bush_at, obstacle_to_bush, obstacle_to_stone, stone_at }
 import ../world/world { World }
+import ./rivers { Rivers }
 
 pub type Tool = plant(Species) | spoil | stone | clear
 
@@ -19,11 +20,14 @@ pub type Intent =
   | blocked(Obstacle)
   | nothing
 
-pub type Session { pub readonly world: World }
+pub type Session { pub readonly world: World, pub readonly rivers: Rivers }
 
-pub fn Session.opening() -> Session { Session { world: World.opening(1) } }
+pub fn Session.new(take world: World) -> Session { Session { rivers: Rivers(world), world } }
 
-pub fn Session.step(edit self) { @world.step() }
+pub fn Session.step(edit self) {
+  @world.step()
+  @rivers.observe(@world)
+}
 
 pub fn Session.intent(self, tool: Tool, at: Vec2) -> Intent {
   habitat = @world.habitat

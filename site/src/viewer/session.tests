@@ -1,10 +1,8 @@
 import shading { vec2 }
 import ../world/land
 
-fn empty_session() -> Session { Session { world: World(1) } }
-
 test "a tap plants a bush, the next spoils it, and the next cures it" {
-  var session = empty_session()
+  var session = Session(World(1))
   (at, id) = (vec2(30, 30), BushId(0))
   expect session.tap(:plant(:azure), at) == :plant(:azure, at)
   expect session.world.habitat.bushes.get(id)?.species == :azure and not session.is_harmful(id)
@@ -17,7 +15,7 @@ test "a tap plants a bush, the next spoils it, and the next cures it" {
 }
 
 test "clearing takes away just the stone or the bush that's tapped" {
-  var session = empty_session()
+  var session = Session(World(1))
   for at in [vec2(30, 30), vec2(160, 30)] { session.tap(:plant(:rose), at) }
   for at in [vec2(30, 100), vec2(160, 100)] { session.tap(:stone, at) }
   for at in [vec2(31, 31), vec2(161, 101), vec2(30, 70)] { session.tap(:clear, at) }
@@ -26,7 +24,7 @@ test "clearing takes away just the stone or the bush that's tapped" {
 }
 
 test "nothing can be put in the nest" {
-  var session = empty_session()
+  var session = Session(World(1))
   expect session.tap(each(Tool.stone, :plant(:lime)), land.nest) == :blocked(:nest)
   expect session.world.habitat.stones.is_empty() and session.world.habitat.bushes.size == 0
 }

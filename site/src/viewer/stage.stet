@@ -8,7 +8,9 @@ import extra/zoomable/buttons
 import widgets/toasts
 import ../draw/scene
 import ../rules/clock { ticks_per_second }
+import ../world/world { World }
 import ./lens { Lens, most_zoom }
+import ./report { Report }
 import ./session { Intent, Session }
 import ./toolbar
 import ./wording
@@ -22,6 +24,8 @@ var taps: List<Vec2> = []
 
 // What a tap would do where the pointer is.
 pub var intent = Intent.nothing
+
+pub var latest: Report? = none
 
 // A browser may take its GPU away, as after a long sleep, and then have none for a while.
 task find_gpu {
@@ -40,8 +44,8 @@ task find_gpu {
 task play {
   run while @screen is some(canvas)
 
-  var session = Session.opening()
-  var last_frame = await Window.next_frame(), ticks_due = 0.0
+  var session = Session(World.opening())
+  var last_frame = await Window.next_frame(), ticks_due = 0.0, report_due = 0.0
   loop {
     now = await Window.next_frame()
 
@@ -56,6 +60,7 @@ task play {
 
     @lens.resize(F64(canvas.client_width), F64(canvas.client_height))
     use_tool(edit session)
+    if now >= report_due { (@latest, report_due) = (report.of(session), now + 200.0) }
     if @has_gpu == true {
       graphics.resize_to_display(canvas, most_pixels: 3_000_000)
       scene.draw(session, @intent, F32(ticks_due), canvas, @lens.camera())

@@ -133,16 +133,16 @@ fn drop_if_suspect(ant: Ant, edit habitat: Habitat) {
   if ant.shuns(load.species, habitat.suspicions) { ant.set_down(:ground, edit habitat) }
 }
 
-// She likes a patch that's near her gate, has room, and already has leaves like hers. So colors
+// She likes a patch that's near her gate, has room, and holds few leaves unlike hers. So colors
 // mostly keep apart, but those that share a gate end up sharing some patches, and the blame.
 fn choose_patch(ant: Ant, species: Species, edit habitat: Habitat) -> PatchId? {
   var chosen: PatchId? = none, best = F32.infinity()
   for patch in 0..patch_count {
     bed = habitat.harvest.pile(:patch(patch)).items
-    if bed.size >= patch_capacity { continue }
+    if bed.size >= patch_capacity or habitat.fungi[patch].is_failing() { continue }
     distance = (land.patch_center(patch) - ant.at).length()
-    strangers = bed[max(bed.size - 12, 0)..].count(item => item.fragment.species != species)
-    bother = distance + F32(bed.size) * 0.13 + F32(strangers) * 0.7 + habitat.dice.between(0, 7)
+    strangers = bed.count(item => item.fragment.species != species)
+    bother = distance + F32(bed.size) * 0.13 + F32(strangers) * 0.3 + habitat.dice.between(0, 7)
     if bother < best { (chosen, best) = (patch, bother) }
   }
 

@@ -21,9 +21,10 @@ pub fn World.new(seed: u32) -> World {
   World { habitat, ants, gossip: Gossip() }
 }
 
-// The world as the viewer first finds it.
-pub fn World.opening(seed: u32) -> World {
-  var world = World(seed)
+// The world as the viewer first finds it. Left alone, it turns against the rose, and then
+// against the innocent amber too.
+pub fn World.opening() -> World {
+  var world = World(4)
   rose = world.plant(:rose, vec2(172, 24))
   world.plant(:amber, vec2(175, 60))
   world.plant(:azure, vec2(156, 108))
@@ -31,10 +32,10 @@ pub fn World.opening(seed: u32) -> World {
   world.plant(:lime, vec2(104, 14))
   world.plant(:violet, vec2(24, 22))
 
-  // The trails are worn in before the rose turns, and its first bad leaves have just reached home.
-  world.run(45)
+  // The trails are worn in before the rose turns, and its first bad leaves are in the garden.
+  world.run(38)
   world.set_harmful(rose, true)
-  world.run(35)
+  world.run(42)
   world
 }
 

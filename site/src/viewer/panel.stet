@@ -1,0 +1,80 @@
+// The panel beside the world, which says what the colony believes and where its harvest has gone.
+import extra/data_table
+import ../rules/harvest { Accounts, patch_count }
+import ../rules/species { Species }
+import ./report { Report, Standing, square_centimeters }
+import ./rivers { Band, chart_height, chart_width }
+
+pub view Panel(report: Report) {
+  <section>
+    <header>
+      <h2>"What the ants believe"</h2>
+      <span class="time">{report.time}</span>
+    </header>
+    <Standings standings={report.standings}/>
+    <p class="health" class.failing={report.failing_patches > 0}>
+      if report.failing_patches == 0 {
+        "The whole garden is healthy."
+      } else {
+        "Failing patches: {report.failing_patches} of {patch_count}"
+      }
+    </p>
+  </section>
+  <section>
+    <header><h2>"Rivers"</h2><span>"up to a day ago → now"</span></header>
+    <RiverChart bands={report.rivers}/>
+  </section>
+  <section>
+    <header>
+      <h2>"Every fragment"</h2>
+      <span class="cut">"{square_centimeters(report.accounts.cut)} cm² cut"</span>
+    </header>
+    <Ledger accounts={report.accounts}/>
+  </section>
+}
+
+view Standings(standings: List<Standing>) {
+  live columns = [
+    data_table.column("color", "Color", sortable: false),
+    data_table.column("shunning", "Shunned by", sortable: false, numeric: false),
+    data_table.column("verdict", "Verdict", sortable: false),
+  ]
+  live table = data_table.table(standings, standing => standing.color, @columns)
+
+  <data_table.Table table={@table} label="What the ants believe" cards={false} class="standings">
+    view cell(standing, field) {
+      species = Species.all.first_where(it => it.label == standing.color) else return
+      match field {
+        "color" => <span class="swatch {species.name}">{standing.color}</span>
+        "shunning" => <span class="share {species.name}">
+          <span class="bar"><span style.width="{standing.shunning}%"></span></span>
+          "{standing.shunning}%"
+        </span>
+        else => <span class="verdict">{standing.verdict}</span>
+      }
+    }
+  </data_table.Table>
+}
+
+view RiverChart(bands: List<Band>) {
+  <svg
+    class="rivers"
+    viewBox="0 0 {chart_width} {chart_height}"
+    preserveAspectRatio="none"
+    role="img"
+    aria-label="How much of each color was being carried home, over the last day"
+  >
+    for band in bands {
+      <polygon class={band.species.name} points={band.outline}/>
+    }
+  </svg>
+}
+
+view Ledger(accounts: Accounts) {
+  <dl class="ledger">
+    <div><dt>"Carried"</dt><dd>{square_centimeters(accounts.carried)}</dd></div>
+    <div><dt>"Dropped"</dt><dd>{square_centimeters(accounts.dropped)}</dd></div>
+    <div><dt>"In the garden"</dt><dd>{square_centimeters(accounts.in_garden)}</dd></div>
+    <div><dt>"Discarded"</dt><dd>{square_centimeters(accounts.discarded)}</dd></div>
+  </dl>
+}

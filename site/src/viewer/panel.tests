@@ -1,0 +1,55 @@
+// These tabs have no GPU. The world runs and the panel follows it all the same.
+import test_tabs { BrowserTab, css, open_tab, wait }
+import ../world/world { World }
+
+with test_tabs
+
+fn shown_area(text: Str) -> Int {
+  text.replace(",", "").replace(".", "").replace(" cm² cut", "").to_int() else panic("not an area")
+}
+
+test "the panel opens on a healthy garden, with the rose's harm undetected" {
+  set_time_limit(2m)
+  tab = open_tab("/")
+  wait(20ms)
+  expect tab.texts(css(".time")) == ["Day 1, 12:00"]
+  expect tab.texts(css(".swatch")) == ["Lime", "Amber", "Rose", "Violet", "Azure"]
+  expect tab.texts(css(".verdict")) == ["Trusted", "Trusted", "Undetected", "Trusted", "Trusted"]
+  expect tab.is_visible("The whole garden is healthy.")
+  expect tab.is_visible("This page needs a browser with WebGPU.")
+}
+
+test "ninety seconds on, the panel has the world's own figures, and they add up" {
+  set_time_limit(2m)
+  tab = open_tab("/")
+  tab.set_frame_rate(4)
+  wait(90.1s)
+  tab.click("Pause")
+  wait(1s)
+  expect tab.texts(css(".time")) == ["Day 1, 21:00"]
+
+  var world = World.opening()
+  cut = shown_area(tab.texts(css(".cut"))[0])
+  world.run(89)
+  while world.habitat.harvest.area_cut < cut { world.step() }
+  accounts = world.habitat.harvest.accounts()
+  areas = tab.texts(css(".ledger dd")).map(text => shown_area(text))
+  expect areas == [accounts.carried, accounts.dropped, accounts.in_garden, accounts.discarded]
+  expect areas.sum() == cut
+  expect tab.texts(css(".share")) == Species.all.map(species => "{world.shunning(species)}%")
+  expect tab.texts(css(".verdict"))[1..3] == ["Wrongly shunned", "Found out"]
+  expect tab.count(css(".rivers polygon")) == 5
+}
+
+test "time stands still while paused, and goes four times as fast when asked" {
+  set_time_limit(2m)
+  tab = open_tab("/")
+  tab.set_frame_rate(5)
+  tab.press("p")
+  wait(10s)
+  expect tab.texts(css(".time")) == ["Day 1, 12:00"]
+
+  tab.press("f")
+  wait(5.3s)
+  expect tab.texts(css(".time")) == ["Day 1, 14:00"]
+}

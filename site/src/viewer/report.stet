@@ -1,0 +1,76 @@
+// The figures that the panel shows.
+import fields
+import ../rules/clock
+import ../rules/harvest { Accounts }
+import ../rules/sap
+import ../rules/species { Species }
+import ../world/world { World }
+import ./rivers { Band }
+import ./session { Session }
+
+// A color counts as shunned, or as suspected, when this percentage of the foragers won't cut it.
+pub const shunned_from = 50
+pub const suspected_from = 10
+
+pub data Standing { color: Text, shunning: Int, verdict: Text }
+pub Standing is fields.Fields
+
+pub data Report {
+  time: Text,
+  standings: List<Standing>,
+  failing_patches: Int,
+  rivers: List<Band>,
+  accounts: Accounts,
+}
+
+pub fn of(session: Session) -> Report {
+  habitat = session.world.habitat
+  Report {
+    time: clock.time_of(habitat.now),
+    standings: Species.all.map(species => standing_of(species, session.world)),
+    failing_patches: habitat.fungi.count(fungus => fungus.is_failing()),
+    rivers: session.rivers.bands(),
+    accounts: habitat.harvest.accounts(),
+  }
+}
+
+fn standing_of(species: Species, world: World) -> Standing {
+  shunning = world.shunning(species)
+  Standing {
+    color: species.label,
+    shunning,
+    verdict: verdict(truth_about(species, world), shunning),
+  }
+}
+
+// A color is harmful if any of its bushes is.
+pub type Truth = harmful | harmless | unplanted
+
+pub fn truth_about(species: Species, world: World) -> Truth {
+  bushes = world.habitat.bushes
+  if bushes.any((_, bush) => bush.species == species and sap.is_harmful(bush.sap)) {
+    return :harmful
+  }
+
+  if bushes.any((_, bush) => bush.species == species) { :harmless } else { :unplanted }
+}
+
+table verdict(truth: Truth, shunning: Int) -> Str {
+  :unplanted | _                    => "Not planted"
+  :harmful   | shunned_from..=100   => "Found out"
+  :harmful   | suspected_from..=100 => "Suspected"
+  :harmful   | _                    => "Undetected"
+  :harmless  | shunned_from..=100   => "Wrongly shunned"
+  :harmless  | suspected_from..=100 => "Wrongly suspected"
+  :harmless  | _                    => "Trusted"
+}
+
+// An area in square millimeters, as square centimeters. Nothing is rounded, so the figures add up.
+pub fn square_centimeters(area: Int) -> Text {
+  "{(area / 100).with_commas()}.{(area % 100).zero_pad(2)}"
+}
+
+test square_centimeters {
+  0      => "0.00"
+  123405 => "1,234.05"
+}
