@@ -66,9 +66,18 @@ aside .standings :is(th, td):nth-child(2) { width: 112px; }
 .ledger dt { color: var(--faint); font-size: 0.8rem; }
 .ledger dd { margin: 0; color: inherit; }
 
+.story { display: flex; flex: 1; flex-direction: column; min-height: 130px; }
+.story ol { flex: 1 1 0; margin: 0; padding: 0; overflow-y: auto; list-style: none; scrollbar-width: thin; }
+.story li { margin: 0 0 8px; padding-left: 10px; border-left: 2px solid var(--leaf); line-height: 1.35; animation: arrive 0.8s; }
+.story time { color: var(--faint); font-size: 0.8rem; }
+.story p { margin: 0; }
+.story em { color: var(--leaf); }
+@keyframes arrive { from { opacity: 0; } }
+
 @media (max-width: 760px) {
   main { grid-template: 64dvh auto / 1fr; height: auto; }
   .toolbar button { width: 32px; height: 38px; }
   .toolbar > div { gap: 0; padding: 0 3px; }
+  .story { min-height: 260px; }
   .hint { font-size: 0.85rem; }
 }

@@ -31,6 +31,17 @@ pub view Panel(report: Report) {
     </header>
     <Ledger accounts={report.accounts}/>
   </section>
+  <section class="story">
+    <header><h2>"The story so far"</h2></header>
+    <ol role="log" tabindex="0" aria-label="The story so far">
+      for entry in report.entries {
+        <li class={entry.species.name}>
+          <time>{entry.time}</time>
+          <p>"{entry.text} " <em>{entry.aside}</em></p>
+        </li>
+      }
+    </ol>
+  </section>
 }
 
 view Standings(standings: List<Standing>) {

@@ -15,6 +15,7 @@ test "the panel opens on a healthy garden, with the rose's harm undetected" {
   expect tab.texts(css(".time")) == ["Day 1, 12:00"]
   expect tab.texts(css(".swatch")) == ["Lime", "Amber", "Rose", "Violet", "Azure"]
   expect tab.texts(css(".verdict")) == ["Trusted", "Trusted", "Undetected", "Trusted", "Trusted"]
+  expect tab.texts(css(".story p")) == ["The rose bush has turned harmful. No ant knows."]
   expect tab.is_visible("The whole garden is healthy.")
   expect tab.is_visible("This page needs a browser with WebGPU.")
 }

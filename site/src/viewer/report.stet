@@ -5,6 +5,7 @@ import ../rules/harvest { Accounts }
 import ../rules/sap
 import ../rules/species { Species }
 import ../world/world { World }
+import ./chronicle { Entry }
 import ./rivers { Band }
 import ./session { Session }
 
@@ -21,6 +22,7 @@ pub data Report {
   failing_patches: Int,
   rivers: List<Band>,
   accounts: Accounts,
+  entries: List<Entry>,
 }
 
 pub fn of(session: Session) -> Report {
@@ -31,6 +33,7 @@ pub fn of(session: Session) -> Report {
     failing_patches: habitat.fungi.count(fungus => fungus.is_failing()),
     rivers: session.rivers.bands(),
     accounts: habitat.harvest.accounts(),
+    entries: session.chronicle.entries,
   }
 }
 

@@ -5,6 +5,7 @@ import ../rules/species { Species }
 import ../world/bush { BushId }
 import ../world/landscaping { Obstacle, bush_at, obstacle_to_bush, obstacle_to_stone, stone_at }
 import ../world/world { World }
+import ./chronicle { Chronicle }
 import ./rivers { Rivers }
 
 pub type Tool = plant(Species) | spoil | stone | clear
@@ -20,13 +21,29 @@ pub type Intent =
   | blocked(Obstacle)
   | nothing
 
-pub type Session { pub readonly world: World, pub readonly rivers: Rivers }
+pub type Session {
+  pub readonly world: World,
+  pub readonly rivers: Rivers,
+  pub readonly chronicle: Chronicle = Chronicle(),
+}
 
 pub fn Session.new(take world: World) -> Session { Session { rivers: Rivers(world), world } }
+
+pub fn Session.opening() -> Session {
+  var session = Session(World.opening())
+  session.chronicle.write(
+    session.world.habitat.now,
+    :rose,
+    "The rose bush has turned harmful.",
+    aside: "No ant knows.",
+  )
+  session
+}
 
 pub fn Session.step(edit self) {
   @world.step()
   @rivers.observe(@world)
+  @chronicle.observe(@world)
 }
 
 pub fn Session.intent(self, tool: Tool, at: Vec2) -> Intent {
@@ -50,13 +67,20 @@ fn Session.is_harmful(self, id: BushId) -> Bool {
   @world.habitat.bushes.get(id) is some(bush) and sap.is_harmful(bush.sap)
 }
 
+fn Session.set_harmful(edit self, id: BushId, is_harmful: Bool) {
+  species = @world.habitat.bushes.get(id)?.species else return
+  @world.set_harmful(id, is_harmful)
+  deed = if is_harmful { "spoiled" } else { "cured" }
+  @chronicle.write(@world.habitat.now, species, "You {deed} one {species.name} bush.")
+}
+
 // Returns what the tap did.
 pub fn Session.tap(edit self, tool: Tool, at: Vec2) -> ignorable Intent {
   intent = @intent(tool, at)
   match intent {
     :plant(species, place) => _ = @world.plant(species, place)
-    :spoil(id) => @world.set_harmful(id, true)
-    :cure(id) => @world.set_harmful(id, false)
+    :spoil(id) => @set_harmful(id, true)
+    :cure(id) => @set_harmful(id, false)
     :uproot(id) => @world.uproot(id)
     :add_stone(place) => @world.add_stone(place)
     :remove_stone(index) => @world.remove_stone(index)

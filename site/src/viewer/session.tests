@@ -12,6 +12,8 @@ test "a tap plants a bush, the next spoils it, and the next cures it" {
 
   session.tap(:spoil, at - 5)
   expect not session.is_harmful(id)
+  expect session.chronicle.entries.map(entry => entry.text)
+    == ["You cured one azure bush.", "You spoiled one azure bush."]
 }
 
 test "clearing takes away just the stone or the bush that's tapped" {

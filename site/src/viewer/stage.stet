@@ -8,7 +8,6 @@ import extra/zoomable/buttons
 import widgets/toasts
 import ../draw/scene
 import ../rules/clock { ticks_per_second }
-import ../world/world { World }
 import ./lens { Lens, most_zoom }
 import ./report { Report }
 import ./session { Intent, Session }
@@ -44,7 +43,7 @@ task find_gpu {
 task play {
   run while @screen is some(canvas)
 
-  var session = Session(World.opening())
+  var session = Session.opening()
   var last_frame = await Window.next_frame(), ticks_due = 0.0, report_due = 0.0
   loop {
     now = await Window.next_frame()

@@ -1,0 +1,70 @@
+// The colony's story so far, which is written by watching the world once a second.
+import ../rules/clock { ticks_per_second }
+import ../rules/species { Species, species_count }
+import ../world/world { World }
+import ./report { shunned_from, suspected_from, truth_about }
+
+const entries_kept = 30
+
+// `aside` is what the viewer knows and the ants don't.
+pub data Entry { key number: Int, time: Text, species: Species, text: Text, aside: Text }
+
+// How far the story of one color has got. Each step is told once.
+type Chapter = trusted | blamed | shunned
+
+// The newest entry comes first.
+pub type Chronicle {
+  pub readonly entries: List<Entry> = [],
+  chapters: [Chapter; species_count] = [:trusted; species_count],
+}
+
+pub fn Chronicle.new() -> Chronicle { Chronicle {} }
+
+pub fn Chronicle.write(edit self, now: Size, species: Species, text: Str, aside: Str = "") {
+  number = (@entries.first()?.number else 0) + 1
+  @entries.insert(0, Entry { number, time: clock.time_of(now), species, text, aside })
+  @entries.truncate(entries_kept)
+}
+
+pub fn Chronicle.observe(edit self, world: World) {
+  if world.habitat.now % ticks_per_second != 0 { return }
+  for species in Species.all {
+    chapter = @chapters[Int(species)]
+    next = next_chapter(chapter, species, world)
+    if next == chapter { continue }
+
+    @chapters[Int(species)] = next
+    (text, aside) = tell(chapter, next, species, truth_about(species, world) == :harmful)
+    @write(world.habitat.now, species, text, aside: aside)
+  }
+}
+
+fn next_chapter(chapter: Chapter, species: Species, world: World) -> Chapter {
+  (shunning, evidence) = (world.shunning(species), world.habitat.suspicions.evidence(species))
+  match chapter {
+    :trusted if evidence >= 30 => :blamed
+    :blamed if shunning >= shunned_from => :shunned
+    :blamed if evidence < 15 => :trusted
+    :shunned if shunning < suspected_from and evidence < 30 => :trusted
+    else => chapter
+  }
+}
+
+fn tell(from: Chapter, to: Chapter, species: Species, is_harmful: Bool) -> (Text, Text) {
+  color = species.name
+  match to {
+    :blamed => (
+      "A patch is failing, and the gardeners blame {color}.",
+      if is_harmful { "They're right." } else { "No {color} bush is harmful." },
+    )
+    :shunned => (
+      "Word has spread, and most foragers refuse {color}.",
+      if is_harmful { "" } else { "It's doing no harm." },
+    )
+    :trusted if from == :blamed => ("The rumor about {color} has died away.", "")
+    :trusted => (
+      "The colony has forgotten its fear of {color}.",
+      if is_harmful { "It's as harmful as ever." } else { "" },
+    )
+  }
+}
