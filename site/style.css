@@ -35,7 +35,13 @@ canvas { position: absolute; inset: 0; width: 100%; height: 100%; touch-action: 
 .toolbar svg { width: 21px; height: 21px; }
 .toolbar .seed svg { fill: color-mix(in srgb, currentColor 30%, transparent); }
 
-.toasts { --toasts-inset: 1rem auto auto 1rem; }
+.portrait { position: absolute; top: 12px; left: 12px; width: min(280px, 100% - 24px); padding: 8px 8px 12px 14px; border: 1px solid var(--rule); border-radius: 14px; background: var(--glass); }
+.portrait header { display: flex; align-items: center; justify-content: space-between; }
+.portrait h2 { margin: 0; font-size: 1.15rem; font-weight: 500; }
+.portrait p { margin: 4px 6px 0 0; line-height: 1.35; }
+.grudge { padding-left: 8px; border-left: 2px solid var(--leaf); }
+
+.toasts { --toasts-inset: 1rem calc(340px + 1rem) auto auto; }
 
 /* The panel. */
 aside { display: flex; flex-direction: column; gap: 14px; padding: 18px 20px; overflow-y: auto; background: #18130e; font-variant-numeric: tabular-nums; }
@@ -76,8 +82,9 @@ aside .standings :is(th, td):nth-child(2) { width: 112px; }
 
 @media (max-width: 760px) {
   main { grid-template: 64dvh auto / 1fr; height: auto; }
-  .toolbar button { width: 32px; height: 38px; }
+  .toolbar button { width: 31px; height: 38px; }
   .toolbar > div { gap: 0; padding: 0 3px; }
   .story { min-height: 260px; }
+  .toasts { --toasts-inset: 1rem 1rem auto auto; }
   .hint { font-size: 0.85rem; }
 }

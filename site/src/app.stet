@@ -2,6 +2,8 @@
 import widgets/toasts
 import widgets/tooltips
 import ./viewer/panel { Panel }
+import ./viewer/play
+import ./viewer/portrait
 import ./viewer/stage { Stage }
 import ./viewer/toolbar { Toolbar }
 import ./viewer/wording
@@ -9,9 +11,15 @@ import ./viewer/wording
 view Page() {
   <main class="dark" on.keydown={toolbar.press_key(event)}>
     <div class="stage">
-      <Stage/>
+      <Stage on.tap={play.ask(:tap(value))}/>
+      if play.has_gpu == false {
+        <p class="no-gpu">"This page needs a browser with WebGPU."</p>
+      }
+      if play.followed is some(ant) {
+        <portrait.Card portrait={ant} on.close={stage.show_all()}/>
+      }
       <div class="controls">
-        <p class="hint">{wording.hint(toolbar.tool, stage.intent)}</p>
+        <p class="hint">{wording.hint(toolbar.tool, play.intent)}</p>
         <Toolbar/>
       </div>
     </div>
@@ -22,7 +30,7 @@ view Page() {
           "Leafcutter ants can't tell a bad leaf from a good one. Their fungus can, but it takes hours to complain."
         </p>
       </hgroup>
-      if stage.latest is some(report) { <Panel report={report}/> }
+      if play.latest is some(report) { <Panel report={report}/> }
     </aside>
     <toasts.ToastList/>
     <tooltips.Tooltips/>

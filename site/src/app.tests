@@ -1,5 +1,5 @@
 import shading { vec2 }
-import test_tabs { wait }
+import test_tabs { css, wait }
 import ./world/ant { Ant }
 import ./looking {
   brightness, colors_at, is_fungus, is_gray, is_rust, look, look_after, looks_like, open_world,
@@ -149,4 +149,24 @@ test "zooming in fills the view with the nest, and a lost GPU comes back to the 
 
   look_after(tab, 3)
   expect colors_at(tab, patch) == zoomed
+}
+
+test "an ant that's followed is kept in the middle of the view, with a card about her" {
+  set_time_limit(3m)
+  (tab, world) = (open_world(), World.opening())
+  ant = walkers_to(:violet, world).first_where(
+    it => world.ants.count(other => (other.at - it.at).length() < 1.5) == 1 and 45 < it.at.x < 65
+  ) else panic("no ant is by herself")
+
+  tab.click("Pause")
+  tab.click("Follow an ant")
+  tap_land(tab, ant.at)
+  look_after(tab, 3)
+  expect tab.texts(css(".portrait :is(h2, p)"))
+    == ["Forager {ant.id + 1}", "Following the violet trail.", "She suspects nothing."]
+  expect colors_at(tab, [land.size / 2]).all(is_rust)
+
+  tab.click("Stop following")
+  look_after(tab, 1)
+  expect tab.count(css(".portrait")) == 0 and tab.is_disabled("Zoom out")
 }

@@ -1,26 +1,27 @@
-// A dashed ring round whatever a tap would act on.
+// A dashed ring round whatever a tap would act on, and round the ant that's being followed.
 import gpu
 import graphics { RenderPass }
 import shading { Quad, Rgb, Rgba, Vec2, rgb, sin, smoothstep }
 import ../viewer/session { Intent }
 import ../world/bush { bush_radius }
-import ../world/habitat { Habitat }
 import ../world/trails { stone_radius }
+import ../world/world { World }
+import ./ants
 import ./sky { Sky }
 
 data Ring { at: Vec2, radius: F32, color: Rgb = rgb(0.9, 0.85, 0.7) }
 
-pub fn draw(edit pass: RenderPass, intent: Intent, habitat: Habitat, sky: Sky) {
-  chosen = ring_for(intent, habitat) else return
+pub fn draw(edit pass: RenderPass, marks: [Intent], world: World, sky: Sky) {
   pass.draw_quads(
-    gpu.Buffer.of([chosen]),
+    gpu.Buffer.of(marks.filter_map(intent => ring_for(intent, world, sky))),
     :alpha,
     ring => Quad.square(ring.at, ring.radius + 1),
     (pixel, ring) => ring.color_at(pixel.position_2d(), sky),
   )
 }
 
-fn ring_for(intent: Intent, habitat: Habitat) -> Ring? {
+fn ring_for(intent: Intent, world: World, sky: Sky) -> Ring? {
+  habitat = world.habitat
   match intent {
     :plant(species, at) => Ring { at, radius: bush_radius - 1, color: species.color() }
     :spoil(id) | :cure(id) | :uproot(id) => Ring {
@@ -29,6 +30,7 @@ fn ring_for(intent: Intent, habitat: Habitat) -> Ring? {
     }
     :add_stone(at) => Ring { at, radius: stone_radius }
     :remove_stone(index) => Ring { at: try habitat.stones.get(index), radius: stone_radius + 0.8 }
+    :follow(id) => Ring { at: ants.place_of(world.ants[id], sky), radius: 2.8 }
     :blocked(_) | :nothing => none
   }
 }

@@ -17,7 +17,7 @@ import ./twigs
 
 pub fn draw(
   session: Session,
-  intent: Intent,
+  marks: [Intent],
   between_ticks: F32,
   canvas: HTMLCanvasElement,
   camera: Camera2d,
@@ -37,7 +37,7 @@ pub fn draw(
       pixel => expose(pixel.sample(unlit, pixel.uv).rgb() * sky.light_at(pixel.position_2d()))
     )
     signs.draw(edit pass, world, sky)
-    cursor.draw(edit pass, intent, world.habitat, sky)
+    cursor.draw(edit pass, marks, world, sky)
   })
 }
 

@@ -40,6 +40,17 @@ pub fn Lens.follow(edit self, motion: Motion) {
   @zoom.follow(motion, across, down, most_zoom)
 }
 
-pub fn Lens.magnify(edit self, scale: F64) {
-  @follow(Motion { x: @width / 2.0, y: @height / 2.0, scale })
+// The motion that zooms by this much, and keeps the middle of the view still.
+pub fn Lens.about_middle(self, scale: F64) -> Motion {
+  Motion { x: @width / 2.0, y: @height / 2.0, scale }
+}
+
+// Moves part of the way toward having a place in the middle, at a given scale.
+pub fn Lens.drift_toward(edit self, at: Vec2, scale: F64, share: F64) {
+  goal = (at / land.size).to_f64()
+  @zoom = Zoom.new(
+    scale: @zoom.scale + (scale - @zoom.scale) * share,
+    x: @zoom.x + (goal.x - @zoom.x) * share,
+    y: @zoom.y + (goal.y - @zoom.y) * share,
+  )
 }

@@ -1,5 +1,6 @@
 // One colony as the viewer deals with it: what a tap would do, and doing it.
 import shading { Vec2 }
+import ../rules/harvest { AntId }
 import ../rules/sap
 import ../rules/species { Species }
 import ../world/bush { BushId }
@@ -8,7 +9,7 @@ import ../world/world { World }
 import ./chronicle { Chronicle }
 import ./rivers { Rivers }
 
-pub type Tool = plant(Species) | spoil | stone | clear
+pub type Tool = plant(Species) | spoil | stone | clear | follow
 
 // What a tap would do. The page describes it before the tap, and the canvas marks where.
 pub type Intent =
@@ -18,6 +19,7 @@ pub type Intent =
   | uproot(BushId)
   | add_stone(Vec2)
   | remove_stone(Int)
+  | follow(AntId)
   | blocked(Obstacle)
   | nothing
 
@@ -55,12 +57,18 @@ pub fn Session.intent(self, tool: Tool, at: Vec2) -> Intent {
     :stone => unless(obstacle_to_stone(habitat, at), :add_stone(at))
     :clear if stone is some(index) => :remove_stone(index)
     :clear if bush is some(id) => :uproot(id)
+    :follow if @ant_near(at) is some(id) => :follow(id)
     else => :nothing
   }
 }
 
 fn unless(obstacle: Obstacle?, intent: Intent) -> Intent {
   if obstacle is some(in_the_way) { :blocked(in_the_way) } else { intent }
+}
+
+fn Session.ant_near(self, at: Vec2) -> AntId? {
+  nearest = try @world.ants.min_by(ant => (ant.at - at).length_squared())
+  if (nearest.at - at).length() < 8 { nearest.id } else { none }
 }
 
 fn Session.is_harmful(self, id: BushId) -> Bool {
@@ -84,7 +92,7 @@ pub fn Session.tap(edit self, tool: Tool, at: Vec2) -> ignorable Intent {
     :uproot(id) => @world.uproot(id)
     :add_stone(place) => @world.add_stone(place)
     :remove_stone(index) => @world.remove_stone(index)
-    :blocked(_) | :nothing => {}
+    :follow(_) | :blocked(_) | :nothing => {}
   }
 
   intent

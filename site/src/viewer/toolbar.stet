@@ -26,6 +26,7 @@ const commands: List<Command<Choice>> = [
   Command { id: :tool(:spoil), label: "Spoil or cure", keys: "s" },
   Command { id: :tool(:stone), label: "Put down a stone", keys: "o" },
   Command { id: :tool(:clear), label: "Clear away", keys: "x" },
+  Command { id: :tool(:follow), label: "Follow an ant", keys: "a" },
   Command { id: :speed(:paused), label: "Pause", keys: "p" },
   Command { id: :speed(:fast), label: "Fast forward", keys: "f" },
 ]
@@ -55,6 +56,7 @@ pub view Toolbar() {
       <Button choice={:tool(:spoil)}><Icon name={icons.skull}/></Button>
       <Button choice={:tool(:stone)}><Icon name={icons.mountain}/></Button>
       <Button choice={:tool(:clear)}><Icon name={icons.shovel}/></Button>
+      <Button choice={:tool(:follow)}><Icon name={icons.search}/></Button>
     </div>
     <div>
       <Button choice={:speed(:paused)}><Icon name={icons.pause}/></Button>

@@ -18,6 +18,7 @@ pub fn hint(tool: Tool, intent: Intent) -> Text {
     :uproot(_) => "Pull up this bush."
     :add_stone(_) => "Put a stone here."
     :remove_stone(_) => "Lift this stone."
+    :follow(_) => "Follow this ant."
     :blocked(_) | :nothing => instructions(tool)
   }
 }
@@ -27,4 +28,5 @@ table instructions(tool: Tool) -> Str {
   :spoil    => "Tap a bush to make it harm the fungus, and again to cure it."
   :stone    => "Put stones across a trail, and the river has to find another way."
   :clear    => "Tap a bush or a stone to take it away."
+  :follow   => "Tap an ant to follow her, and see what she has heard."
 }

@@ -1,0 +1,103 @@
+// The loop that steps the world, does what the viewer asks, and draws each frame.
+import browser
+import gpu
+import graphics
+import shading { Vec2 }
+import widgets/toasts
+import ../draw/scene
+import ../rules/clock { ticks_per_second }
+import ./portrait { Portrait }
+import ./report { Report }
+import ./session { Intent, Session }
+import ./stage
+import ./toolbar
+import ./wording
+
+const milliseconds_between_reports = 200.0
+
+pub var has_gpu: Bool? = none
+pub var latest: Report? = none
+pub var followed: Portrait? = none
+
+// What a tap would do where the pointer is.
+pub var intent = Intent.nothing
+
+// The session is large and always changing, so the loop keeps it, and handlers leave it requests.
+pub type Request = tap(Vec2)
+var requests: List<Request> = []
+
+pub fn ask(request: Request) { @requests.push(request) }
+
+// A browser may take its GPU away, as after a long sleep, and then have none for a while.
+task find_gpu {
+  loop {
+    @has_gpu = await gpu.start()
+    if @has_gpu == true {
+      await gpu.lost()
+      @has_gpu = none
+    }
+
+    await sleep(2s)
+  }
+}
+
+// The world keeps nothing on the GPU, so it carries on if that's lost.
+task play {
+  run while stage.screen is some(canvas)
+
+  var session = Session.opening()
+  var last_frame = await Window.next_frame(), ticks_due = 0.0, report_due = 0.0
+  loop {
+    now = await Window.next_frame()
+
+    // A hidden tab gets no frames, so the gap is limited.
+    seconds = min(now - last_frame, 250.0) / 1000.0
+    last_frame = now
+    ticks_due += seconds * F64(ticks_per_second * toolbar.speed.factor)
+    while ticks_due >= 1.0 {
+      session.step()
+      ticks_due -= 1.0
+    }
+
+    for request in replace(edit @requests, []) { grant(request, edit session) }
+    aim(session, canvas, F32(ticks_due), seconds)
+    if @has_gpu == true { draw(session, canvas, F32(ticks_due)) }
+    if now >= report_due {
+      @latest = report.of(session)
+      @followed = stage.followed.map(id => portrait.of(id, session.world))
+      report_due = now + milliseconds_between_reports
+    }
+  }
+}
+
+fn grant(request: Request, edit session: Session) {
+  match request {
+    :tap(at) => respond_to(session.tap(toolbar.tool, at))
+  }
+}
+
+fn respond_to(outcome: Intent) {
+  match outcome {
+    :follow(id) => stage.follow(id)
+    :blocked(obstacle) => toasts.show(wording.refusal(obstacle), duration: 2.5s)
+    else => {}
+  }
+}
+
+// Points the view, and works out what the pointer is over.
+fn aim(session: Session, canvas: HTMLCanvasElement, between_ticks: F32, seconds: F64) {
+  stage.fit(canvas)
+  if stage.followed is some(id) {
+    ant = session.world.ants[id]
+    stage.keep_up_with(ant.was_at.mix(ant.at, between_ticks), seconds)
+  }
+
+  @intent = if stage.hovered() is some(at) { session.intent(toolbar.tool, at) } else { :nothing }
+}
+
+fn draw(session: Session, canvas: HTMLCanvasElement, between_ticks: F32) {
+  var marks: List<Intent> = [@intent]
+  if stage.followed is some(id) { marks.push(:follow(id)) }
+  graphics.resize_to_display(canvas, most_pixels: 3_000_000)
+  scene.draw(session, marks, between_ticks, canvas, stage.lens.camera())
+}
