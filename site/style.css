@@ -80,6 +80,9 @@ aside .standings :is(th, td):nth-child(2) { width: 112px; }
 .story em { color: var(--leaf); }
 @keyframes arrive { from { opacity: 0; } }
 
+aside footer { display: flex; gap: 6px; }
+aside footer .primary { flex: 1; }
+
 @media (max-width: 760px) {
   main { grid-template: 64dvh auto / 1fr; height: auto; }
   .toolbar button { width: 31px; height: 38px; }

@@ -19,7 +19,7 @@ view Page() {
         <portrait.Card portrait={ant} on.close={stage.show_all()}/>
       }
       <div class="controls">
-        <p class="hint">{wording.hint(toolbar.tool, play.intent)}</p>
+        <p class="hint">{wording.hint(toolbar.tool, play.intent, play.is_mystery)}</p>
         <Toolbar/>
       </div>
     </div>
@@ -31,6 +31,14 @@ view Page() {
         </p>
       </hgroup>
       if play.latest is some(report) { <Panel report={report}/> }
+      <footer>
+        if play.is_mystery {
+          <button class="primary" on.click={play.ask(:give_up)}>"Give up"</button>
+        } else {
+          <button class="primary" on.click={play.ask(:start_mystery)}>"Solve a mystery"</button>
+        }
+        <button on.click={play.ask(:start_over)}>"Start over"</button>
+      </footer>
     </aside>
     <toasts.ToastList/>
     <tooltips.Tooltips/>

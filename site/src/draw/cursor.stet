@@ -24,7 +24,7 @@ fn ring_for(intent: Intent, world: World, sky: Sky) -> Ring? {
   habitat = world.habitat
   match intent {
     :plant(species, at) => Ring { at, radius: bush_radius - 1, color: species.color() }
-    :spoil(id) | :cure(id) | :uproot(id) => Ring {
+    :spoil(id) | :cure(id) | :uproot(id) | :accuse(id) => Ring {
       at: (try habitat.bushes.get(id)).at,
       radius: bush_radius + 1,
     }

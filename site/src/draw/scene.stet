@@ -24,7 +24,7 @@ pub fn draw(
 ) {
   world = session.world
   var frame = Frame.new(canvas)
-  sky = Sky(world.habitat.now, between_ticks, camera.size.y, frame.height)
+  sky = Sky(world.habitat.now, between_ticks, camera.size.y, frame.height, session.mystery is none)
 
   unlit = frame.render_to_texture(frame.width, frame.height, black.opaque(), (edit pass) => {
     pass.camera = camera

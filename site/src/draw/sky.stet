@@ -16,11 +16,11 @@ pub data Sky {
   night: F32,
   sunlight: Rgb,
   shadow: Vec2,
-  shows_harm: Bool = true,
+  shows_harm: Bool,
 }
 
 // A frame shows a moment that's `between_ticks` of the way from the last tick but one to the last.
-pub fn Sky.new(now: Size, between_ticks: F32, view_height: F32, rows: Int) -> Sky {
+pub fn Sky.new(now: Size, between_ticks: F32, view_height: F32, rows: Int, shows_harm: Bool) -> Sky {
   seconds = (F32(now) + between_ticks) * tick_seconds
   sun = direction((clock.hour_of_day(now) - 6) / 24 * tau)
   night = smoothstep(-0.15, -0.55, sun.y)
@@ -34,6 +34,7 @@ pub fn Sky.new(now: Size, between_ticks: F32, view_height: F32, rows: Int) -> Sk
     night,
     sunlight,
     shadow: vec2(-sun.x * 0.55, 0.6),
+    shows_harm,
   }
 }
 

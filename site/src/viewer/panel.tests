@@ -54,3 +54,23 @@ test "time stands still while paused, and goes four times as fast when asked" {
   wait(5.3s)
   expect tab.texts(css(".time")) == ["Day 1, 14:00"]
 }
+
+test "a mystery hides the verdicts until it's given up, and starting over brings back the rose" {
+  set_time_limit(2m)
+  tab = open_tab("/")
+  tab.set_frame_rate(5)
+  tab.click("Solve a mystery")
+  wait(1s)
+  expect tab.is_visible("One bush is secretly harmful. Watch the ants, and tap it when you know.")
+  expect tab.texts(css(".verdict")).sorted()
+    == ["Not planted", "Trusted", "Trusted", "Trusted", "Trusted"]
+
+  tab.click("Give up")
+  wait(1s)
+  expect tab.texts(css(".verdict")).count(verdict => verdict == "Undetected") == 1
+
+  tab.click("Start over")
+  wait(1s)
+  expect tab.texts(css(".time")) == ["Day 1, 12:00"]
+  expect tab.texts(css(".verdict")) == ["Trusted", "Trusted", "Undetected", "Trusted", "Trusted"]
+}

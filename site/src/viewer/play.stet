@@ -19,11 +19,13 @@ pub var has_gpu: Bool? = none
 pub var latest: Report? = none
 pub var followed: Portrait? = none
 
+pub live is_mystery = @latest?.is_mystery == true
+
 // What a tap would do where the pointer is.
 pub var intent = Intent.nothing
 
 // The session is large and always changing, so the loop keeps it, and handlers leave it requests.
-pub type Request = tap(Vec2)
+pub type Request = tap(Vec2) | start_over | start_mystery | give_up
 var requests: List<Request> = []
 
 pub fn ask(request: Request) { @requests.push(request) }
@@ -72,12 +74,19 @@ task play {
 
 fn grant(request: Request, edit session: Session) {
   match request {
-    :tap(at) => respond_to(session.tap(toolbar.tool, at))
+    :tap(at) => tap(at, edit session)
+    :start_over => session = Session.opening()
+    :start_mystery => session = Session.mysterious(u32(Random.below(1_000_000)))
+    :give_up => session.give_up()
   }
+
+  if request is :start_over | :start_mystery { stage.show_all() }
 }
 
-fn respond_to(outcome: Intent) {
-  match outcome {
+fn tap(at: Vec2, edit session: Session) {
+  match session.tap(toolbar.tool, at) {
+    :accuse(_) if session.mystery is none => toasts.show("That's the one. Now you can see its spots.", kind: :success)
+    :accuse(_) => toasts.show("That bush is innocent. Keep watching.")
     :follow(id) => stage.follow(id)
     :blocked(obstacle) => toasts.show(wording.refusal(obstacle), duration: 2.5s)
     else => {}

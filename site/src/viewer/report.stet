@@ -23,31 +23,34 @@ pub data Report {
   rivers: List<Band>,
   accounts: Accounts,
   entries: List<Entry>,
+  is_mystery: Bool,
 }
 
 pub fn of(session: Session) -> Report {
-  habitat = session.world.habitat
+  (habitat, is_mystery) = (session.world.habitat, session.mystery is not none)
   Report {
     time: clock.time_of(habitat.now),
-    standings: Species.all.map(species => standing_of(species, session.world)),
+    standings: Species.all.map(species => standing_of(species, session.world, is_mystery)),
     failing_patches: habitat.fungi.count(fungus => fungus.is_failing()),
     rivers: session.rivers.bands(),
     accounts: habitat.harvest.accounts(),
-    entries: session.chronicle.entries,
+    entries: session.chronicle.entries.map(entry => if is_mystery { Entry { ..entry, aside: "" } } else { entry }),
+    is_mystery,
   }
 }
 
-fn standing_of(species: Species, world: World) -> Standing {
+fn standing_of(species: Species, world: World, is_mystery: Bool) -> Standing {
+  truth = truth_about(species, world)
   shunning = world.shunning(species)
   Standing {
     color: species.label,
     shunning,
-    verdict: verdict(truth_about(species, world), shunning),
+    verdict: verdict(if is_mystery and truth != :unplanted { :secret } else { truth }, shunning),
   }
 }
 
 // A color is harmful if any of its bushes is.
-pub type Truth = harmful | harmless | unplanted
+pub type Truth = harmful | harmless | unplanted | secret
 
 pub fn truth_about(species: Species, world: World) -> Truth {
   bushes = world.habitat.bushes
@@ -66,6 +69,9 @@ table verdict(truth: Truth, shunning: Int) -> Str {
   :harmless  | shunned_from..=100   => "Wrongly shunned"
   :harmless  | suspected_from..=100 => "Wrongly suspected"
   :harmless  | _                    => "Trusted"
+  :secret | shunned_from..=100 => "Shunned"
+  :secret | suspected_from..=100 => "Suspected"
+  :secret | _ => "Trusted"
 }
 
 // An area in square millimeters, as square centimeters. Nothing is rounded, so the figures add up.

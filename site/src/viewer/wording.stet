@@ -10,7 +10,7 @@ pub table refusal(obstacle: Obstacle) -> Str {
   :stone => "There's a stone in the way."
 }
 
-pub fn hint(tool: Tool, intent: Intent) -> Text {
+pub fn hint(tool: Tool, intent: Intent, is_mystery: Bool) -> Text {
   match intent {
     :plant(species, _) => "Plant {species.name} here."
     :spoil(_) => "Spoil this bush. The ants won't be able to tell."
@@ -19,6 +19,9 @@ pub fn hint(tool: Tool, intent: Intent) -> Text {
     :add_stone(_) => "Put a stone here."
     :remove_stone(_) => "Lift this stone."
     :follow(_) => "Follow this ant."
+    :accuse(_) => "Accuse this bush."
+    :blocked(_) | :nothing if is_mystery and tool is :plant(_) | :spoil => "One bush is secretly harmful. Watch the ants, and tap it when you know."
+    :nothing if is_mystery and tool == :clear => "Tap a stone to lift it. The suspects have to stay."
     :blocked(_) | :nothing => instructions(tool)
   }
 }
