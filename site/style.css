@@ -83,6 +83,11 @@ aside .standings :is(th, td):nth-child(2) { width: 112px; }
 aside footer { display: flex; gap: 6px; }
 aside footer .primary { flex: 1; }
 
+.guide { width: min(620px, 100vw - 2rem); max-width: none; }
+.guide :is(ol, ul) { display: grid; gap: 4px; margin: 0; padding-left: 1.3rem; }
+.guide b { color: var(--primary-text); }
+.guide .shortcuts { display: block; columns: 2 200px; column-gap: 2rem; }
+
 @media (max-width: 760px) {
   main { grid-template: 64dvh auto / 1fr; height: auto; }
   .toolbar button { width: 31px; height: 38px; }

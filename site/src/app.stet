@@ -1,6 +1,7 @@
 // The page's layout.
 import widgets/toasts
 import widgets/tooltips
+import ./viewer/guide { Guide }
 import ./viewer/panel { Panel }
 import ./viewer/play
 import ./viewer/portrait
@@ -9,6 +10,8 @@ import ./viewer/toolbar { Toolbar }
 import ./viewer/wording
 
 view Page() {
+  var is_guide_open = false
+
   <main class="dark" on.keydown={toolbar.press_key(event)}>
     <div class="stage">
       <Stage on.tap={play.ask(:tap(value))}/>
@@ -38,8 +41,10 @@ view Page() {
           <button class="primary" on.click={play.ask(:start_mystery)}>"Solve a mystery"</button>
         }
         <button on.click={play.ask(:start_over)}>"Start over"</button>
+        <button on.click={@is_guide_open = true}>"Guide"</button>
       </footer>
     </aside>
+    if @is_guide_open { <Guide on.close={@is_guide_open = false}/> }
     <toasts.ToastList/>
     <tooltips.Tooltips/>
   </main>

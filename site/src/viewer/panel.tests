@@ -74,3 +74,12 @@ test "a mystery hides the verdicts until it's given up, and starting over brings
   expect tab.texts(css(".time")) == ["Day 1, 12:00"]
   expect tab.texts(css(".verdict")) == ["Trusted", "Trusted", "Undetected", "Trusted", "Trusted"]
 }
+
+test "the guide opens, lists the keys, and closes" {
+  set_time_limit(2m)
+  tab = open_tab("/")
+  tab.click("Guide")
+  expect tab.is_visible("How it works") and tab.has_text(css(".shortcuts"), "Follow an ant")
+  tab.click("Back to the ants")
+  expect not tab.is_visible("How it works")
+}

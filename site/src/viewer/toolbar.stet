@@ -17,7 +17,7 @@ pub var speed = Speed.normal
 
 var listener = shortcuts.Listener()
 
-const commands: List<Command<Choice>> = [
+pub const commands: List<Command<Choice>> = [
   Command { id: :tool(:plant(:lime)), label: "Plant lime", keys: "1" },
   Command { id: :tool(:plant(:amber)), label: "Plant amber", keys: "2" },
   Command { id: :tool(:plant(:rose)), label: "Plant rose", keys: "3" },

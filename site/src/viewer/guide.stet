@@ -1,0 +1,39 @@
+// A dialog that explains what's on the screen.
+import widgets/dialog
+import widgets/shortcuts
+import ./toolbar
+
+pub view Guide(on.close) {
+  <dialog.Dialog class="guide" aria-label="How it works" on.close={on.close()}>
+    <h2>"How it works"</h2>
+    <ol>
+      <li><b>"Black spots"</b> " mark a harmful leaf. Only you can see them."</li>
+      <li>
+        <b>"A patch turns moldy"</b>
+        " a few hours after it's fed such leaves. An hour here is ten seconds."
+      </li>
+      <li>
+        <b>"Gardeners blame"</b>
+        " whatever was recently added to that patch. Rings spread from it in the chief suspect's color."
+      </li>
+      <li>
+        <b>"An ant says ⊘"</b>
+        " when she turns against a color, and then wears it on her tail. She hears the news from nestmates, or smells it at the heap, and drops any leaf that she now mistrusts."
+      </li>
+      <li>
+        <b>"A ring closes round a bush"</b>
+        " as more foragers shun its color, and opens again as they forget."
+      </li>
+    </ol>
+    <h3>"Things to try"</h3>
+    <ul>
+      <li>"Frame an innocent color, by planting it beside a harmful bush."</li>
+      <li>"Clear its name, by steering its river to another gate with stones."</li>
+      <li>"Spoil every bush, and see what hunger does to the garden."</li>
+    </ul>
+    <h3>"Keys"</h3>
+    <p>"Drag or use the arrows to move about, and scroll or pinch to zoom. Enter taps the middle."</p>
+    <shortcuts.Sheet commands={toolbar.commands}/>
+    <footer><button class="primary" on.click={on.close()}>"Back to the ants"</button></footer>
+  </dialog.Dialog>
+}
