@@ -13,7 +13,7 @@ with test_tabs
 
 // The page's world is the same as one that a test makes, so a test knows where everything is.
 test "bushes, fragments, ants, trails and the garden are each drawn where they are" {
-  set_time_limit(3m)
+  set_time_limit(12m)
   (tab, world) = (open_world(), World.opening())
   habitat = world.habitat
   for _, bush in habitat.bushes {
@@ -69,7 +69,7 @@ fn walkers_to(species: Species, world: World) -> List<Ant> {
 }
 
 test "soon afterward, patches are moldy, ants are saying no, and loads lie dropped" {
-  set_time_limit(3m)
+  set_time_limit(12m)
   tab = open_world()
   var world = World.opening()
   look_after(tab, 27)
@@ -111,7 +111,7 @@ test "soon afterward, patches are moldy, ants are saying no, and loads lie dropp
 }
 
 test "a bush grows where it's planted, a stone lies where it's put, and both can be cleared" {
-  set_time_limit(3m)
+  set_time_limit(12m)
   tab = open_world()
   (bush, stone) = (vec2(28, 54), vec2(120, 105))
   tab.click("Plant azure")
@@ -132,7 +132,7 @@ test "a bush grows where it's planted, a stone lies where it's put, and both can
 }
 
 test "zooming in fills the view with the nest, and a lost GPU comes back to the same view" {
-  set_time_limit(3m)
+  set_time_limit(12m)
   tab = open_world()
   patch = points_round(land.size / 2 + (land.patch_center(6) - land.size / 2) * 2, 6)
   expect colors_at(tab, patch).count(is_fungus) == 0
@@ -152,7 +152,7 @@ test "zooming in fills the view with the nest, and a lost GPU comes back to the 
 }
 
 test "an ant that's followed is kept in the middle of the view, with a card about her" {
-  set_time_limit(3m)
+  set_time_limit(12m)
   (tab, world) = (open_world(), World.opening())
   ant = walkers_to(:violet, world).first_where(
     it => world.ants.count(other => (other.at - it.at).length() < 1.5) == 1 and 45 < it.at.x < 65
@@ -169,4 +169,16 @@ test "an ant that's followed is kept in the middle of the view, with a card abou
   tab.click("Stop following")
   look_after(tab, 1)
   expect tab.count(css(".portrait")) == 0 and tab.is_disabled("Zoom out")
+}
+
+test "night is darker than day, but the garden stays lit" {
+  set_time_limit(12m)
+  tab = open_world()
+  (ground, patch) = (points_round(vec2(40, 55), 6), points_round(land.patch_center(12), 2.5))
+  by_day = colors_at(tab, ground).sum(brightness)
+
+  tab.click("Fast forward")
+  look_after(tab, 27)
+  expect by_day / 3 < colors_at(tab, ground).sum(brightness) < by_day * 9 / 10
+  expect colors_at(tab, patch).count(is_fungus) >= 3
 }

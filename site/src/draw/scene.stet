@@ -10,6 +10,7 @@ import ./fragments
 import ./garden
 import ./ground
 import ./leaves
+import ./scenery
 import ./signs
 import ./sky { Sky }
 import ./stones
@@ -36,6 +37,7 @@ pub fn draw(
     pass.fill(
       pixel => expose(pixel.sample(unlit, pixel.uv).rgb() * sky.light_at(pixel.position_2d()))
     )
+    scenery.draw_fireflies(edit pass, sky)
     signs.draw(edit pass, world, sky)
     cursor.draw(edit pass, marks, world, sky)
   })
@@ -44,6 +46,7 @@ pub fn draw(
 fn draw_things(edit pass: RenderPass, world: World, sky: Sky) {
   habitat = world.habitat
   ground.draw(edit pass, habitat.trails, sky)
+  scenery.draw_ferns(edit pass, sky)
   garden.draw(edit pass, habitat, sky)
   leaves.draw(edit pass, fragments.lying(habitat.harvest, sky), sky)
   stones.draw(edit pass, habitat.stones, sky)

@@ -20,12 +20,18 @@ pub data Sky {
 }
 
 // A frame shows a moment that's `between_ticks` of the way from the last tick but one to the last.
-pub fn Sky.new(now: Size, between_ticks: F32, view_height: F32, rows: Int, shows_harm: Bool) -> Sky {
+pub fn Sky.new(
+  now: Size,
+  between_ticks: F32,
+  view_height: F32,
+  rows: Int,
+  shows_harm: Bool,
+) -> Sky {
   seconds = (F32(now) + between_ticks) * tick_seconds
   sun = direction((clock.hour_of_day(now) - 6) / 24 * tau)
   night = smoothstep(-0.15, -0.55, sun.y)
   low_sun = rgb(1.3, 0.86, 0.6).mix(rgb(1.2, 1.13, 0.96), smoothstep(0, 0.6, sun.y))
-  sunlight = low_sun.mix(rgb(0.36, 0.47, 0.85), night)
+  sunlight = low_sun.mix(rgb(0.5, 0.56, 0.98), night)
   Sky {
     seconds,
     between_ticks,

@@ -32,7 +32,9 @@ pub view Guide(on.close) {
       <li>"Spoil every bush, and see what hunger does to the garden."</li>
     </ul>
     <h3>"Keys"</h3>
-    <p>"Drag or use the arrows to move about, and scroll or pinch to zoom. Enter taps the middle."</p>
+    <p>
+      "Drag or use the arrows to move about, and scroll or pinch to zoom. Enter taps the middle."
+    </p>
     <shortcuts.Sheet commands={toolbar.commands}/>
     <footer><button class="primary" on.click={on.close()}>"Back to the ants"</button></footer>
   </dialog.Dialog>

@@ -85,7 +85,8 @@ fn grant(request: Request, edit session: Session) {
 
 fn tap(at: Vec2, edit session: Session) {
   match session.tap(toolbar.tool, at) {
-    :accuse(_) if session.mystery is none => toasts.show("That's the one. Now you can see its spots.", kind: :success)
+    :accuse(_) if session.mystery is none =>
+      toasts.show("That's the one. Now you can see its spots.", kind: :success)
     :accuse(_) => toasts.show("That bush is innocent. Keep watching.")
     :follow(id) => stage.follow(id)
     :blocked(obstacle) => toasts.show(wording.refusal(obstacle), duration: 2.5s)

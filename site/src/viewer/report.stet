@@ -34,7 +34,11 @@ pub fn of(session: Session) -> Report {
     failing_patches: habitat.fungi.count(fungus => fungus.is_failing()),
     rivers: session.rivers.bands(),
     accounts: habitat.harvest.accounts(),
-    entries: session.chronicle.entries.map(entry => if is_mystery { Entry { ..entry, aside: "" } } else { entry }),
+    entries: session.chronicle.entries.map(entry => if is_mystery {
+      Entry { ..entry, aside: "" }
+    } else {
+      entry
+    }),
     is_mystery,
   }
 }
@@ -69,9 +73,9 @@ table verdict(truth: Truth, shunning: Int) -> Str {
   :harmless  | shunned_from..=100   => "Wrongly shunned"
   :harmless  | suspected_from..=100 => "Wrongly suspected"
   :harmless  | _                    => "Trusted"
-  :secret | shunned_from..=100 => "Shunned"
-  :secret | suspected_from..=100 => "Suspected"
-  :secret | _ => "Trusted"
+  :secret    | shunned_from..=100   => "Shunned"
+  :secret    | suspected_from..=100 => "Suspected"
+  :secret    | _                    => "Trusted"
 }
 
 // An area in square millimeters, as square centimeters. Nothing is rounded, so the figures add up.

@@ -20,8 +20,10 @@ pub fn hint(tool: Tool, intent: Intent, is_mystery: Bool) -> Text {
     :remove_stone(_) => "Lift this stone."
     :follow(_) => "Follow this ant."
     :accuse(_) => "Accuse this bush."
-    :blocked(_) | :nothing if is_mystery and tool is :plant(_) | :spoil => "One bush is secretly harmful. Watch the ants, and tap it when you know."
-    :nothing if is_mystery and tool == :clear => "Tap a stone to lift it. The suspects have to stay."
+    :blocked(_) | :nothing if is_mystery and tool is :plant(_) | :spoil =>
+      "One bush is secretly harmful. Watch the ants, and tap it when you know."
+    :nothing if is_mystery and tool == :clear =>
+      "Tap a stone to lift it. The suspects have to stay."
     :blocked(_) | :nothing => instructions(tool)
   }
 }
