@@ -22,6 +22,7 @@ main { display: grid; grid-template-columns: 1fr 340px; height: 100dvh; color: v
 /* The world, and the controls that float over it. */
 .stage { position: relative; min-width: 0; min-height: 0; overflow: hidden; }
 canvas { position: absolute; inset: 0; width: 100%; height: 100%; touch-action: none; cursor: crosshair; outline-offset: -2px; }
+.zoom { position: absolute; top: 0; right: 0; width: 130px; height: 50px; }
 .no-gpu { position: absolute; inset: 40% 1rem auto; text-align: center; font-size: 1.2rem; }
 
 .controls { position: absolute; inset: auto 0 12px; display: grid; gap: 6px; justify-items: center; pointer-events: none; }
@@ -35,16 +36,16 @@ canvas { position: absolute; inset: 0; width: 100%; height: 100%; touch-action: 
 .toolbar svg { width: 21px; height: 21px; }
 .toolbar .seed svg { fill: color-mix(in srgb, currentColor 30%, transparent); }
 
-.portrait { position: absolute; top: 12px; left: 12px; width: min(280px, 100% - 24px); padding: 8px 8px 12px 14px; border: 1px solid var(--rule); border-radius: 14px; background: var(--glass); }
+.portrait { position: absolute; top: 12px; left: 12px; width: min(280px, 100% - 140px); padding: 8px 8px 12px 14px; border: 1px solid var(--rule); border-radius: 14px; background: var(--glass); }
 .portrait header { display: flex; align-items: center; justify-content: space-between; }
 .portrait h2 { margin: 0; font-size: 1.15rem; font-weight: 500; }
 .portrait p { margin: 4px 6px 0 0; line-height: 1.35; }
 .grudge { padding-left: 8px; border-left: 2px solid var(--leaf); }
 
-.toasts { --toasts-inset: 1rem calc(340px + 1rem) auto auto; }
+.toasts { --toasts-inset: 3rem calc(340px + 0.5rem) auto auto; }
 
 /* The panel. */
-aside { display: flex; flex-direction: column; gap: 14px; padding: 18px 20px; overflow-y: auto; background: #18130e; font-variant-numeric: tabular-nums; }
+aside { display: flex; flex-direction: column; gap: 12px; padding: 18px 20px 0; overflow-y: auto; background: #18130e; font-variant-numeric: tabular-nums; }
 aside h1 { margin: 0 0 4px; font-size: 1.85rem; font-weight: 500; }
 aside hgroup p { margin: 0; color: var(--faint); line-height: 1.4; }
 aside section { padding-top: 10px; border-top: 1px solid var(--rule); }
@@ -65,7 +66,7 @@ aside .standings :is(th, td):nth-child(2) { width: 112px; }
 .health { margin: 6px 0 0; }
 .health.failing { color: #e5dc78; }
 
-.rivers { display: block; width: 100%; height: 84px; }
+.rivers { display: block; width: 100%; height: 72px; }
 .rivers polygon { fill: var(--leaf); }
 
 .ledger { display: flex; justify-content: space-between; margin: 0; }
@@ -80,7 +81,7 @@ aside .standings :is(th, td):nth-child(2) { width: 112px; }
 .story em { color: var(--leaf); }
 @keyframes arrive { from { opacity: 0; } }
 
-aside footer { display: flex; gap: 6px; }
+aside footer { position: sticky; bottom: 0; display: flex; gap: 6px; padding: 8px 0 16px; background: inherit; }
 aside footer .primary { flex: 1; }
 
 .guide { width: min(620px, 100vw - 2rem); max-width: none; }
@@ -88,11 +89,12 @@ aside footer .primary { flex: 1; }
 .guide b { color: var(--primary-text); }
 .guide .shortcuts { display: block; columns: 2 200px; column-gap: 2rem; }
 
-@media (max-width: 760px) {
-  main { grid-template: 64dvh auto / 1fr; height: auto; }
-  .toolbar button { width: 31px; height: 38px; }
+@media (max-width: 860px) {
+  main { grid-template: 60dvh auto / 1fr; height: auto; }
+  .toolbar button { width: min(40px, (100vw - 32px) / 11); height: 38px; }
   .toolbar > div { gap: 0; padding: 0 3px; }
-  .story { min-height: 260px; }
-  .toasts { --toasts-inset: 1rem 1rem auto auto; }
+  aside { overflow: visible; }
+  .story { min-height: 190px; }
+  .toasts { --toasts-inset: 3rem 0.5rem auto auto; }
   .hint { font-size: 0.85rem; }
 }

@@ -2,6 +2,7 @@
 import extra/data_table
 import ../rules/harvest { Accounts, patch_count }
 import ../rules/species { Species }
+import ./chronicle { Entry }
 import ./report { Report, Standing, square_centimeters }
 import ./rivers { Band, chart_height, chart_width }
 
@@ -20,6 +21,10 @@ pub view Panel(report: Report) {
       }
     </p>
   </section>
+  <section class="story">
+    <header><h2>"The story so far"</h2></header>
+    <Story entries={report.entries}/>
+  </section>
   <section>
     <header><h2>"Rivers"</h2><span>"up to a day ago → now"</span></header>
     <RiverChart bands={report.rivers}/>
@@ -31,23 +36,12 @@ pub view Panel(report: Report) {
     </header>
     <Ledger accounts={report.accounts}/>
   </section>
-  <section class="story">
-    <header><h2>"The story so far"</h2></header>
-    <ol role="log" tabindex="0" aria-label="The story so far">
-      for entry in report.entries {
-        <li class={entry.species.name}>
-          <time>{entry.time}</time>
-          <p>"{entry.text} " <em>{entry.aside}</em></p>
-        </li>
-      }
-    </ol>
-  </section>
 }
 
 view Standings(standings: List<Standing>) {
   live columns = [
     data_table.column("color", "Color", sortable: false),
-    data_table.column("shunning", "Shunned by", sortable: false, numeric: false),
+    data_table.column("shunning", "Shunned by", sortable: false),
     data_table.column("verdict", "Verdict", sortable: false),
   ]
   live table = data_table.table(standings, standing => standing.color, @columns)
@@ -65,6 +59,17 @@ view Standings(standings: List<Standing>) {
       }
     }
   </data_table.Table>
+}
+
+view Story(entries: List<Entry>) {
+  <ol role="log" tabindex="0" aria-label="The story so far">
+    for entry in entries {
+      <li class={entry.species.name}>
+        <time>{entry.time}</time>
+        <p>"{entry.text} " <em>{entry.aside}</em></p>
+      </li>
+    }
+  </ol>
 }
 
 view RiverChart(bands: List<Band>) {

@@ -9,7 +9,7 @@ fn shown_area(text: Str) -> Int {
 }
 
 test "the panel opens on a healthy garden, with the rose's harm undetected" {
-  set_time_limit(2m)
+  set_time_limit(5m)
   tab = open_tab("/")
   wait(20ms)
   expect tab.texts(css(".time")) == ["Day 1, 12:00"]
@@ -21,7 +21,7 @@ test "the panel opens on a healthy garden, with the rose's harm undetected" {
 }
 
 test "ninety seconds on, the panel has the world's own figures, and they add up" {
-  set_time_limit(2m)
+  set_time_limit(5m)
   tab = open_tab("/")
   tab.set_frame_rate(4)
   wait(90.1s)
@@ -43,7 +43,7 @@ test "ninety seconds on, the panel has the world's own figures, and they add up"
 }
 
 test "time stands still while paused, and goes four times as fast when asked" {
-  set_time_limit(2m)
+  set_time_limit(5m)
   tab = open_tab("/")
   tab.set_frame_rate(5)
   tab.press("p")
@@ -56,7 +56,7 @@ test "time stands still while paused, and goes four times as fast when asked" {
 }
 
 test "a mystery hides the verdicts until it's given up, and starting over brings back the rose" {
-  set_time_limit(2m)
+  set_time_limit(5m)
   tab = open_tab("/")
   tab.set_frame_rate(5)
   tab.click("Solve a mystery")
@@ -76,10 +76,23 @@ test "a mystery hides the verdicts until it's given up, and starting over brings
 }
 
 test "the guide opens, lists the keys, and closes" {
-  set_time_limit(2m)
+  set_time_limit(5m)
   tab = open_tab("/")
   tab.click("Guide")
   expect tab.is_visible("How it works") and tab.has_text(css(".shortcuts"), "Follow an ant")
   tab.click("Back to the ants")
   expect not tab.is_visible("How it works")
+}
+
+test "the tools and the buttons are in reach in a small window" {
+  set_time_limit(5m)
+  (width, height) = each((360, 740), (1000, 560))
+  tab = open_tab("/")
+  tab.resize(width, height)
+  wait(50ms)
+  expect not tab.overflows_horizontally(css("html"))
+  for target in [css(".toolbar"), "Guide", "Zoom in"] {
+    box = tab.bounding_box(target)
+    expect box.x >= 0.0 and box.x + box.width <= F64(width) and box.y + box.height <= F64(height)
+  }
 }

@@ -77,9 +77,11 @@ pub view Stage(on.tap: Vec2) {
     on.wheel.prevent={move_view(gestures.wheel(event, always_zooms: true))}
     on.keydown={if event.key == "Enter" { on.tap(@lens.middle()) } else { press_key(event) }}
   ></canvas>
-  <buttons.Buttons
-    can_zoom_in={@lens.zoom.scale < most_zoom}
-    can_zoom_out={@lens.zoom.scale > 1.0}
-    on.zoom={move_view(@lens.about_middle(value))}
-  />
+  <div class="zoom">
+    <buttons.Buttons
+      can_zoom_in={@lens.zoom.scale < most_zoom}
+      can_zoom_out={@lens.zoom.scale > 1.0}
+      on.zoom={move_view(@lens.about_middle(value))}
+    />
+  </div>
 }

@@ -12,7 +12,7 @@ pub table Speed | factor: Int {
 
 pub type Choice = tool(Tool) | speed(Speed)
 
-pub var tool = Tool.plant(:rose)
+pub var tool = Tool.plant(:violet)
 pub var speed = Speed.normal
 
 var listener = shortcuts.Listener()
