@@ -53,9 +53,8 @@ pub fn Fungus.digest(edit self, bed: [Lying], now: Size) {
 // can make one.
 pub type Complaint { suspects: List<Species> }
 
-// A color's share of the blame, in percent.
-pub fn Complaint.blame(self, species: Species) -> Int {
-  claim 0 <= result <= 100
+// A color's share of the blame.
+pub fn Complaint.blame(self, species: Species) -> Percent {
   claim (result > 0) == @suspects.has(species)
 
   (@suspects.count(suspect => suspect == species) * 100).ceil_div(max(@suspects.size, fair_sample))

@@ -77,6 +77,16 @@ pub fn Harvest.pile(self, place: Place) -> read Pile { @piles[index_of(place)] }
 
 // ## Moving fragments
 
+// A move involves one ant and at most one place, and leaves all the others as they were.
+spec fn others_are_same(before: Harvest, after: Harvest, ant: AntId?, place: Place?) -> Bool {
+  (every other: AntId {
+    other == ant or identical(after.loads[other], before.loads[other])
+  })
+    and every other: Place {
+      other == place or identical(after.piles[index_of(other)], before.piles[index_of(other)])
+    }
+}
+
 // Takes the next piece off a leaf, and puts it in the ant's jaws.
 pub fn Harvest.cut(edit self, ant: AntId, edit leaf: Leaf, sap: Sap, now: Int) {
   require @load(ant) is none and not leaf.is_stripped()
@@ -87,6 +97,7 @@ pub fn Harvest.cut(edit self, ant: AntId, edit leaf: Leaf, sap: Sap, now: Int) {
     and identical(fragment.sap, sap)
   claim leaf.cuts == old leaf.cuts + 1 and leaf.species == old leaf.species
   claim @area_cut == old @area_cut + old leaf.area() - leaf.area()
+  claim others_are_same(old self, self, ant, none)
 
   piece = Piece(leaf.cuts)
   area = outline.piece_areas(leaf.species)[piece]
@@ -100,6 +111,7 @@ pub fn Harvest.set_down(edit self, ant: AntId, place: Place, spot: Spot) {
   claim @load(ant) is none and @area_cut == old @area_cut
   claim old @load(ant) is some(fragment)
     and identical(@pile(place).items, old @pile(place).items + [Lying { fragment, spot }])
+  claim others_are_same(old self, self, ant, place)
 
   fragment = @loads[ant].take() else never
   @piles[index_of(place)].items.push(Lying { fragment, spot })
@@ -109,7 +121,7 @@ pub fn Harvest.pick_up(edit self, ant: AntId, place: Place, index: Int) {
   require @load(ant) is none and 0 <= index < @pile(place).items.size
   claim identical(@load(ant), some(old @pile(place).items[index].fragment))
   claim identical(@pile(place).items, old @pile(place).items.without(index))
-  claim @area_cut == old @area_cut
+  claim @area_cut == old @area_cut and others_are_same(old self, self, ant, place)
 
   @loads[ant] = @piles[index_of(place)].items.remove(index).fragment
 }
@@ -118,6 +130,7 @@ pub fn Harvest.pick_up(edit self, ant: AntId, place: Place, index: Int) {
 pub fn Harvest.rot_oldest(edit self, place: Place) {
   require not @pile(place).items.is_empty()
   claim area_in(@pile(place)) == area_in(old @pile(place)) and @area_cut == old @area_cut
+  claim others_are_same(old self, self, none, place)
 
   edit pile = @piles[index_of(place)]
   pile.rotted += pile.items.remove(0).fragment.area
@@ -128,7 +141,8 @@ pub fn Harvest.rot_oldest(edit self, place: Place) {
 pub data Accounts { cut: Int, carried: Int, dropped: Int, in_garden: Int, discarded: Int }
 
 pub fn Harvest.accounts(self) -> Accounts {
-  claim result.cut == @area_cut
+  claim result.cut == @area_cut and result.carried == @loads.sum(load_area)
+  claim result.dropped == area_in(@pile(:ground)) and result.discarded == area_in(@pile(:heap))
   claim result.cut == result.carried + result.dropped + result.in_garden + result.discarded
 
   patches = @piles[2..]

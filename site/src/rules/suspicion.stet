@@ -1,6 +1,6 @@
 // What each ant holds against each color. An aversion begins with a complaint from the garden,
 // weakens each time that it's passed on, and fades. There's no other way to change one.
-import ./fungus { Complaint }
+import ./fungus { Complaint, Percent }
 import ./harvest { ant_count }
 import ./species { Species, species_count }
 
@@ -16,11 +16,17 @@ pub type Source = garden | nestmate | heap
 pub data Aversion { strength: Strength = 0, source: Source = :garden }
 
 // The chief suspect takes more than its share, and one with four fifths of the blame takes it all.
-fn first_hand(blame: Int) -> Int {
+fn first_hand(blame: Percent) -> Int {
+  claim if blame == 0 { result == 0 }
+
   min(blame * blame * longest_memory / (80 * 80), longest_memory)
 }
 
-fn second_hand(strength: Strength) -> Strength { strength * 7 / 8 }
+fn second_hand(strength: Strength) -> Strength {
+  claim result < strength or result == 0
+
+  strength * 7 / 8
+}
 
 // All that's held against one color. `evidence` is what's left of the garden's strongest complaint
 // about it, which fades as an aversion does.
