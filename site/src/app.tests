@@ -1,10 +1,12 @@
-import shading { vec2 }
-import test_tabs { css, wait }
+import shading { Vec2, vec2 }
+import test_tabs { BrowserTab, css, wait }
+import ./viewer/mystery { plots }
 import ./world/ant { Ant }
 import ./looking {
   brightness, colors_at, is_fungus, is_gray, is_rust, look, look_after, looks_like, open_world,
   points_round, tap_land,
 }
+import ./rules/harvest { Lying }
 import ./rules/species { Species }
 import ./world/land
 import ./world/world { World }
@@ -41,6 +43,12 @@ test "bushes, fragments, ants, trails and the garden are each drawn where they a
   expect colors_at(tab, points_round(land.patch_center(6), 3)).count(is_fungus) >= 4
   expect colors_at(tab, [land.nest]).all(is_rust)
 
+  // What was planted last still has its color, and lies on top.
+  newest = List
+    .filled_by(18, patch => habitat.harvest.pile(:patch(patch)).items.last())
+    .filter_map(item => item)
+  expect count_shown(tab, newest.filter(item => is_clear_of_ants(item, world))) >= 3
+
   // The trail to the violet bush crosses dark ground.
   trail = colors_at(tab, points_round(walkers_to(:violet, world)[0].at, 2)).sum(brightness)
   expect trail > colors_at(tab, points_round(vec2(40, 55), 2)).sum(brightness) * 3 / 2
@@ -58,6 +66,14 @@ fn is_on_top(ant: Ant, world: World) -> Bool {
     other => world.habitat.harvest.load(other.id) is none
       or (other.jaws() - ant.jaws()).length() > 1.3
   )
+}
+
+fn is_clear_of_ants(item: Lying, world: World) -> Bool {
+  world.ants.all(ant => (ant.jaws() - item.spot.at).length() > 1.2)
+}
+
+fn count_shown(tab: BrowserTab, items: [Lying]) -> Int {
+  items.count(item => looks_like(colors_at(tab, [item.spot.at])[0], item.fragment.species))
 }
 
 fn walkers_to(species: Species, world: World) -> List<Ant> {
@@ -81,12 +97,22 @@ test "soon afterward, patches are moldy, ants are saying no, and loads lie dropp
   expect habitat.fungi[sickest].is_failing()
   expect colors_at(tab, points_round(land.patch_center(sickest), 2)).count(is_fungus) == 0
 
+  // Gardeners who've been to the heap have left the rose's smell there, over a pile of husks.
+  heap = colors_at(tab, points_round(land.heap, 5))
+  expect heap.sum(color => Int(color.r)) > heap.sum(color => Int(color.g)) * 14 / 10
+  expect heap.count(color => color.r > 85) >= 6
+
   // The ring round the rose fills clockwise from the top, and the violet has none.
   expect 30 < world.shunning(:rose) < 95
   ring = colors_at(tab, [vec2(172 + 15.2, 24), vec2(172 - 2, 24 - 15.07), vec2(24 + 15.2, 22)])
   expect looks_like(ring[0], :rose)
     and not looks_like(ring[1], :rose)
     and not looks_like(ring[2], :violet)
+
+  // An ant who shuns the rose wears its color.
+  wary = walkers_to(:violet, world).filter(ant => ant.shuns(:rose, habitat.suspicions))
+  gasters = colors_at(tab, wary.map(ant => ant.at - ant.heading * 0.8))
+  expect gasters.count(color => looks_like(color, :rose)) * 3 > gasters.size > 6
 
   // The middle of each sign is its slash.
   var slashes = 0, signs = 0
@@ -103,11 +129,8 @@ test "soon afterward, patches are moldy, ants are saying no, and loads lie dropp
   expect slashes * 2 > signs > 3
 
   // Most dropped loads are underfoot, so this looks at those that no ant is near.
-  dropped = habitat.harvest.pile(:ground).items
-    .filter(item => world.ants.all(ant => (ant.jaws() - item.spot.at).length() > 1.2))
-  shown =
-    dropped.count(item => looks_like(colors_at(tab, [item.spot.at])[0], item.fragment.species))
-  expect shown * 2 > dropped.size > 3
+  dropped = habitat.harvest.pile(:ground).items.filter(item => is_clear_of_ants(item, world))
+  expect count_shown(tab, dropped) * 2 > dropped.size > 3
 }
 
 test "a bush grows where it's planted, a stone lies where it's put, and both can be cleared" {
@@ -115,19 +138,26 @@ test "a bush grows where it's planted, a stone lies where it's put, and both can
   tab = open_world()
   (bush, stone) = (vec2(28, 54), vec2(120, 105))
   tab.click("Plant azure")
+  tab.point_at(css("canvas"), 28.0 * 5.0, 54.0 * 5.0)
+  look(tab)
+  ring = colors_at(tab, List.filled_by(12, k => bush + shading.direction(F32(k)) * 12))
+  expect ring.count(color => looks_like(color, :azure)) >= 3
+
+  // The middle of a bush is bare twigs, so this looks at the leaves round it.
+  leaves = List.filled_by(12, k => bush + shading.direction(F32(k)) * 5.5)
   tap_land(tab, bush)
   wait(50ms)
   tab.click("Put down a stone")
   tap_land(tab, stone)
   look_after(tab, 7)
-  expect colors_at(tab, points_round(bush, 4.5)).count(color => looks_like(color, :azure)) >= 8
+  expect colors_at(tab, leaves).count(color => looks_like(color, :azure)) >= 8
   expect colors_at(tab, points_round(stone, 2.5)).count(is_gray) >= 8
 
   tab.click("Clear away")
   tap_land(tab, bush)
   tap_land(tab, stone)
   look(tab)
-  expect colors_at(tab, points_round(bush, 4.5)).count(color => looks_like(color, :azure)) == 0
+  expect colors_at(tab, leaves).count(color => looks_like(color, :azure)) == 0
   expect colors_at(tab, points_round(stone, 2.5)).count(is_gray) == 0
 }
 
@@ -181,4 +211,40 @@ test "night is darker than day, but the garden stays lit" {
   look_after(tab, 27)
   expect by_day / 3 < colors_at(tab, ground).sum(brightness) < by_day * 9 / 10
   expect colors_at(tab, patch).count(is_fungus) >= 3
+}
+
+test "a harmful bush has black spots, which go when it's cured" {
+  set_time_limit(12m)
+  (tab, world) = (open_world(), World.opening())
+  rose = world.habitat.bushes.values()[0]
+  var places = List<Vec2>()
+  for sprig in rose.sprigs.reversed().filter(it => it.growth >= 1 and it.leaf.cuts < 3)[..8] {
+    places += points_round(sprig.place_of(vec2(3.5, 0)), 1.7)
+  }
+
+  tab.click("Pause")
+  look(tab)
+  spotted = colors_at(tab, places)
+  tap_land(tab, rose.at)
+  look(tab)
+  cured = colors_at(tab, places)
+  expect List
+      .filled_by(places.size, k => brightness(cured[k]) - brightness(spotted[k]))
+      .count(gain => gain > 100)
+    >= 3
+  expect tab.texts(css(".hint")) == ["Spoil this bush. The ants won't be able to tell."]
+}
+
+test "a mystery's culprit has no spots until the viewer gives up" {
+  set_time_limit(12m)
+  tab = open_world()
+  tab.click("Pause")
+  tab.click("Solve a mystery")
+  look_after(tab, 1)
+  hidden = plots.map(plot => colors_at(tab, points_round(plot, 5) + points_round(plot + 1, 3)))
+
+  tab.click("Give up")
+  look(tab)
+  shown = plots.map(plot => colors_at(tab, points_round(plot, 5) + points_round(plot + 1, 3)))
+  expect List.filled_by(plots.size, k => hidden[k] != shown[k]).count(differs => differs) == 1
 }

@@ -6,7 +6,7 @@ import ../world/dice { Dice }
 import ../world/world { World }
 
 // The suspects grow near these places, which leave room for each other, the nest and the heap.
-const plots: List<Vec2> = [
+pub const plots: List<Vec2> = [
   vec2(20, 20),
   vec2(18, 64),
   vec2(26, 108),
