@@ -80,12 +80,13 @@ test "until the fungus sickens, no ant acts differently for a harmful bush" {
 }
 
 test "a harmful bush's river dries up, and the far ones keep flowing" {
-  var world = poisoned_meadow(u32(each(1..=3))).0
+  var (world, rose) = poisoned_meadow(u32(each(1..=3)))
   world.run(45)
   expect carrying(world, :rose) > 30
 
   world.run(95)
   expect world.shunning(:rose) > 80 and carrying(world, :rose) < 15
+  expect world.ants.count(ant => ant.task == :seeking(rose)) < 10
   expect world.shunning(:violet) < 10 and carrying(world, :violet) > 30
   expect world.habitat.harvest.accounts().dropped > 0
 }
