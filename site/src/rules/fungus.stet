@@ -24,7 +24,11 @@ pub type Bulk = Int where least_bulk <= it <= 100
 
 pub type Fungus { pub readonly sickness: Percent = 0, pub readonly bulk: Bulk = 60 }
 
-pub fn Fungus.new() -> Fungus { Fungus {} }
+pub fn Fungus.new() -> Fungus {
+  claim result.sickness == 0
+
+  Fungus {}
+}
 
 pub fn Fungus.is_failing(self) -> Bool { @sickness >= failing_sickness }
 
@@ -62,6 +66,7 @@ pub fn Complaint.blame(self, species: Species) -> Percent {
 
 pub fn Fungus.complaint(self, bed: [Lying], now: Size) -> Complaint? {
   claim (result is none) == not @is_failing()
+  claim if @sickness == 0 { result is none }
 
   // The blame falls on every color that was recently added, guilty or not, and on no other.
   claim if result is some(complaint) {

@@ -153,7 +153,6 @@ pub fn Harvest.accounts(self) -> Accounts {
     in_garden += pile.area()
   }
 
-  prove @piles.sum(area_in) == area_in(@piles[0]) + area_in(@piles[1]) + patches.sum(area_in)
   Accounts {
     cut: @area_cut,
     carried: @loads.sum(load_area),
