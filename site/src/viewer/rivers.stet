@@ -6,7 +6,7 @@ import ../world/world { World }
 const ticks_between_samples = 2 * ticks_per_second
 const samples_kept = 120
 
-// The size of the chart, whose height is in fragments.
+// The size of the chart, whose height is in fragments unless a flood needs more room.
 pub const chart_width = 600
 pub const chart_height = 380
 
@@ -41,9 +41,10 @@ pub fn Rivers.bands(self) -> List<Band> {
 
 // The line that has this many colors above it.
 fn Rivers.bank(self, colors_above: Int) -> List<Text> {
+  room = max(@samples.map(counts => counts.sum()).max() else 0, chart_height)
   List.filled_by(@samples.size, k => {
     counts = @samples[k]
-    y = (chart_height - counts.sum()) / 2 + counts[..colors_above].sum()
+    y = ((room - counts.sum()) / 2 + counts[..colors_above].sum()) * chart_height / room
     "{k * chart_width / max(@samples.size - 1, 1)},{y}"
   })
 }
@@ -52,4 +53,9 @@ test "each band is as thick as its count, and together they're centered" {
   bands = Rivers { samples: [[10, 20, 0, 0, 10], [0, 100, 0, 0, 0]] }.bands()
   expect bands[0].outline == "0,170 600,140 600,140 0,180"
   expect bands[1].outline == "0,180 600,140 600,240 0,200"
+}
+
+test "a flood is shrunk to fit the chart" {
+  bands = Rivers { samples: [[500, 0, 0, 0, 0], [250, 0, 0, 0, 0]] }.bands()
+  expect bands[0].outline == "0,0 600,95 600,285 0,380"
 }

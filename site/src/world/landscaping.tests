@@ -56,7 +56,7 @@ test "whatever the viewer does, ants stay on the land and bushes keep growing" (
   for meddling in meddlings {
     meddle(edit world, meddling.0, vec2(F32(meddling.1), F32(meddling.2)) / 255 * land.size)
     world.run(4)
-    expect world.ants.all(ant => (ant.at - land.size / 2).abs().x < 100 and -4 < ant.at.y < 136)
+    expect world.ants.all(ant => 0 < ant.at.x < 192 and 0 < ant.at.y < 132)
 
     // A leaf that was reserved for an ant who never came would stay uncut forever.
     reserved = world.habitat.bushes.values().sum(bush => bush.sprigs.count(sprig => sprig.is_taken))
@@ -75,4 +75,35 @@ fn meddle(edit world: World, meddling: Meddling, at: Vec2) {
     :add_stone => if obstacle_to_stone(world.habitat, at) is none { world.add_stone(at) }
     :remove_stone => if not world.habitat.stones.is_empty() { world.remove_stone(0) }
   }
+}
+
+test "ants climb over stones that leave no way round, and none is stranded" {
+  var world = World(1)
+  corner = world.plant(:lime, vec2(10, 10))
+  for gate in 0..land.gate_count {
+    world.add_stone(land.nest + land.gate_direction(gate) * 30.5)
+  }
+
+  for k in 0..6 {
+    world.add_stone(vec2(3, 3) + shading.direction(F32(k) * 0.314) * 28)
+  }
+
+  world.run(90)
+  expect world.habitat.harvest.accounts().in_garden > 5000
+
+  // That's long enough for the last load to get home, be spent, and go to the heap.
+  world.uproot(corner)
+  world.run(200)
+  expect world.ants.all(ant => land.is_home(ant.at))
+}
+
+test "a colony whose every bush is harmful starves for a while, and then tries again" {
+  var world = meadow().0
+  for id in world.habitat.bushes.keys() { world.set_harmful(id, true) }
+  world.run(150)
+  expect world.ants.count(ant => land.is_home(ant.at)) > 600
+
+  cut = world.habitat.harvest.area_cut
+  world.run(150)
+  expect world.habitat.harvest.area_cut > cut + 20_000
 }
