@@ -24,16 +24,16 @@ You can:
   always equals the sum of those four accounts. A fragment that rots on the ground or the heap stays
   in that place's account.
 - Only tested: that the table agrees with the leaves' shapes, that a carried fragment is drawn as
-  large as its gap, and that ants are at the places where they put things. In the garden and on the
-  way to the heap, a fragment is drawn smaller, as pulp.
+  large as its gap, and that refuse lands on the heap. In the garden, on the heap and on the way
+  there, a fragment is drawn smaller, as pulp.
 
 **Ants can't detect a harmful leaf.**
 - Checked by the compiler: a leaf's sap is sealed, and package.stet lets only the fungus and the
   viewer's code read it.
 - Proved: a patch gets sicker only while it holds a harmful fragment that has lain there for two and
-  a half hours. It's sure to if it holds 25 of them, and sure to mend if it holds none. Only a failing
-  patch complains, and it blames every color added in the last five hours that it still holds, and
-  no other.
+  a half hours. With 25 of them it keeps getting sicker until it can get no worse, and with none it
+  mends. Only a failing patch complains. It blames the color of every fragment in it that was added
+  in the last five hours, and no other.
 - Only tested: until a patch fails, a world with a harmful bush moves exactly as one without it.
 
 **An aversion comes only from garden evidence or contact, and fades unless renewed.**
