@@ -88,10 +88,10 @@ fn may_stop(task: Task, id: Int, world: World) -> Bool {
   match task {
     :returning => land.is_home(ant.at)
     :hauling => (ant.at - land.heap).length() < land.heap_radius
-    :seeking(sought) if habitat.bushes.get(sought) is some(bush) =>
-      (ant.at - bush.at).length() < bush_radius
-        or habitat.harvest.load(id) is not none
-        or ant.shuns(bush.species, habitat.suspicions)
+    :seeking(sought) if habitat.bushes.get(sought) is some(bush) => (ant.at - bush.at).length()
+        < bush_radius
+      or habitat.harvest.load(id) is not none
+      or ant.shuns(bush.species, habitat.suspicions)
     else => true
   }
 }
