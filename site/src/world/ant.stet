@@ -7,6 +7,7 @@ import ../rules/suspicion { Suspicions }
 import ./bush { BushId }
 import ./dice { Dice }
 import ./habitat { Habitat }
+import ./headway { Headway }
 import ./land
 import ./trails { Route }
 
@@ -38,6 +39,7 @@ pub data Ant {
   was_at: Vec2,
   heading: Vec2,
   goal: Vec2,
+  headway: Headway,
   until: Int,
   pace: F32,
   lane: F32,
@@ -56,6 +58,7 @@ pub fn Ant.new(id: AntId, edit dice: Dice) -> Ant {
     was_at: at,
     heading: direction(dice.angle()),
     goal: at,
+    headway: Headway(at),
     until: dice.below(32 * ticks_per_second),
     pace: dice.between(6.4, 8),
     lane: dice.between(-0.6, 2.2),
@@ -102,17 +105,28 @@ pub fn Ant.turn_toward(edit self, wanted: Vec2, sharpness: F32) {
 }
 
 // No route reaches past the land's edge, so an ant who crossed it would never find her way back.
-fn Ant.advance(edit self, speed: F32) {
-  @at = (@at + @heading * (speed * tick_seconds)).max(vec2(1, 1)).min(land.size - 1)
+fn Ant.advance(edit self, way: Vec2, speed: F32) {
+  @at = (@at + way * (speed * tick_seconds)).max(vec2(1, 1)).min(land.size - 1)
   @stride = (@stride + speed * tick_seconds) % 1000
 }
 
-pub fn Ant.follow(edit self, route: Route, haste: F32, edit dice: Dice) {
+pub fn Ant.follow(edit self, route: Route, stones: [Vec2], haste: F32, edit dice: Dice) {
+  @headway.note(@at, route, stones)
+  if @headway.needs_care() { return @pick_way(route, haste) }
+
   // She keeps her lane by steering for a point beside her, but gives it up to pass through a gate.
   lane = if (@at - land.nest).length() < land.wall_radius + 2 { @lane * 0.5 } else { @lane }
   wanted = route.heading_at(@at - @heading.perpendicular() * lane)
   @turn_toward(wanted + @heading.perpendicular() * dice.between(-0.45, 0.45), 0.36)
-  @advance(@pace * haste)
+  @advance(@heading, @pace * haste)
+}
+
+// She steps straight toward the next foothold even while she's turning to face it, so she can't
+// stray into any other cell.
+fn Ant.pick_way(edit self, route: Route, haste: F32) {
+  wanted = (route.next_foothold(@at) - @at).normalize_or_zero()
+  @turn_toward(wanted, 0.7)
+  @advance(wanted, @pace * haste * max(@heading.dot(wanted), 0.15))
 }
 
 // Takes a step toward her goal, and returns true if she has reached it.
@@ -123,7 +137,7 @@ pub fn Ant.approach(edit self, haste: F32) -> Bool {
   // She slows for a sharp turn, or she might circle the goal forever.
   wanted = (@goal - @at) / distance
   @turn_toward(wanted, if distance < 3 { 0.7 } else { 0.35 })
-  @advance(@pace * haste * max(@heading.dot(wanted), 0.15))
+  @advance(@heading, @pace * haste * max(@heading.dot(wanted), 0.15))
   false
 }
 

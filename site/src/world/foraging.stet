@@ -37,7 +37,7 @@ fn choose_bush(ant: Ant, edit habitat: Habitat) -> BushId? {
 pub fn seek(edit ant: Ant, id: BushId, edit habitat: Habitat) {
   bush = habitat.bushes.get(id) else return go_home(edit ant)
   if ant.shuns(bush.species, habitat.suspicions) { return go_home(edit ant) }
-  ant.follow(bush.route, 1.25, edit habitat.dice)
+  ant.follow(bush.route, habitat.stones, 1.25, edit habitat.dice)
   habitat.trails.tread(ant.at)
   if (ant.at - bush.at).length() < bush_radius - 2 {
     (ant.task, ant.goal) = (:browsing(id), ant.at)
@@ -113,7 +113,12 @@ pub fn cut(edit ant: Ant, id: BushId, index: Int, edit habitat: Habitat) {
 pub fn walk_home(edit ant: Ant, edit habitat: Habitat) {
   drop_if_suspect(ant, edit habitat)
   is_laden = habitat.harvest.load(ant.id) is not none
-  ant.follow(habitat.way_home, if is_laden { 0.62 } else { 1.25 }, edit habitat.dice)
+  ant.follow(
+    habitat.way_home,
+    habitat.stones,
+    if is_laden { 0.62 } else { 1.25 },
+    edit habitat.dice,
+  )
   habitat.trails.tread(ant.at)
   if (ant.at - land.nest).length() > land.chamber_radius - 1 { return }
 

@@ -66,7 +66,7 @@ fn examine(ant: Ant, patch: PatchId, edit habitat: Habitat) -> Bool {
 }
 
 pub fn haul(edit ant: Ant, edit habitat: Habitat) {
-  ant.follow(habitat.way_to_heap, 1.2, edit habitat.dice)
+  ant.follow(habitat.way_to_heap, habitat.stones, 1.2, edit habitat.dice)
   habitat.trails.tread(ant.at)
   if (ant.at - land.heap).length() < land.heap_radius {
     ant.task = :dumping

@@ -1,6 +1,6 @@
 // How hard the ground is to cross, and the easiest ways over it. Feet wear the ground smooth, and
 // smooth ground draws more feet, so nearby trails merge as streams do. An unused one grows over.
-import shading { Vec2, noise, smoothstep, sqrt }
+import shading { Vec2, noise, smoothstep, sqrt, vec2 }
 import ./field { Field, cell_count, columns, rows }
 import ./land
 
@@ -46,6 +46,23 @@ pub type Route { effort: Field }
 pub fn Route.heading_at(self, at: Vec2) -> Vec2 { @effort.downhill(at) }
 
 pub fn Route.effort_from(self, at: Vec2) -> F32 { @effort.at(at) }
+
+pub fn Route.is_nearer(self, cell: Int, other: Int) -> Bool {
+  @effort.cells[cell] < @effort.cells[other]
+}
+
+// The middle of the easiest cell that shares a side with this point's. Every cell's effort was
+// worked out from an easier one beside it, so going from one to the next always leads to the goal.
+pub fn Route.next_foothold(self, at: Vec2) -> Vec2 {
+  here = field.center_of(field.cell_at(at))
+  var easiest = field.cell_at(at)
+  for side in [vec2(1, 0), vec2(-1, 0), vec2(0, 1), vec2(0, -1)] {
+    beside = field.cell_at(here + side * field.cell_size)
+    if @is_nearer(beside, easiest) { easiest = beside }
+  }
+
+  field.center_of(easiest)
+}
 
 // Finds the easiest way to a circle, by the fast sweeping method for the eikonal equation. Unlike
 // a search from cell to cell, that doesn't favor the grid's own directions.

@@ -1,4 +1,5 @@
 import shading { vec2 }
+import ./dice { Dice }
 
 // The points that a walker passes as she follows a route to its end.
 pub fn walk(route: Route, from: Vec2) -> List<Vec2> {
@@ -30,4 +31,22 @@ test "a worn trail is easier than rough ground, until it grows over" {
 
   for _ in 0..200 { trails.grow_over() }
   expect trails.route_to(land.nest, 12).effort_from(start) > route.effort_from(start) * 0.99
+}
+
+// Each foothold is easier than the last, so they can't go in a circle or stop short.
+test "whatever the stones and the wear, footholds lead from every cell to the goal" (seed: u32) {
+  var dice = Dice(seed), trails = Trails(), stones = List<Vec2>()
+  for _ in 0..dice.below(200) { stones.push(dice.in_circle(land.nest, 110)) }
+  trails.set_stones(stones)
+  for edit wear in trails.wear.cells { wear = dice.fraction() }
+
+  goal = field.center_of(dice.below(cell_count))
+  route = trails.route_to(goal, 5)
+  for cell in 0..cell_count {
+    at = field.center_of(cell)
+    if (at - goal).length() <= 5 { continue }
+    foothold = route.next_foothold(at)
+    expect (foothold - at).length() == field.cell_size
+    expect route.effort_from(foothold) < route.effort_from(at)
+  }
 }

@@ -9,6 +9,9 @@ import ./landscaping { obstacle_to_bush, obstacle_to_stone }
 import ./watch { Watch }
 import ./world { World }
 
+// A few ants stray onto a stone's edge. A river that ran over one would spend thousands of seconds.
+const grazing = 100
+
 fn opening_with(stones: [Vec2]) -> Watch {
   var world = World.opening()
   for stone in stones {
@@ -27,6 +30,7 @@ test "amber gets past a stone beside the east gate, and the harvest holds up" {
   watch.run(60)
   expect watch.world.habitat.harvest.area_cut - cut >= 70_000
   expect watch.planted[Int(Species.amber)] > amber
+  expect watch.time_on_stones < grazing
 }
 
 test "nobody is trapped by stones near a gate" {
@@ -36,6 +40,7 @@ test "nobody is trapped by stones near a gate" {
   var watch = opening_with(stones)
   watch.run(300)
   expect watch.planted.all(count => count > 0)
+  expect watch.time_on_stones < grazing
 }
 
 test "with a stone outside every gate, the garden and the heap still get fragments every minute" {
@@ -56,6 +61,7 @@ test "amber goes round a stone that's squarely in the east gate's mouth" {
   var watch = opening_with([vec2(126, 56)])
   watch.run(300)
   expect watch.planted[Int(Species.amber)] > 100
+  expect watch.time_on_stones < grazing
 }
 
 // ## Any arrangement
@@ -123,9 +129,12 @@ fn arranged(layout: Layout, seed: u32) -> World {
   world
 }
 
-test "however stones and bushes are arranged, every walk ends and every river flows" (seed: u32) {
-  set_time_limit(5m)
-  var watch = Watch(arranged(each(Layout.all), seed), 120)
+test "however stones and bushes are arranged, every walk ends and every river flows" (
+  layout: Layout,
+  seed: u32,
+) {
+  set_time_limit(2m)
+  var watch = Watch(arranged(layout, seed), 120)
 
   // By the end of this, the loads that were past the stones already have been delivered.
   watch.run(30)

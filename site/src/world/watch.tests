@@ -7,6 +7,7 @@ import ../rules/species { Species, species_count }
 import ./ant { Task }
 import ./bush { bush_radius }
 import ./land
+import ./trails { stone_radius }
 import ./world { World }
 
 // An ant as she was on the last tick. `since` is the tick on which she began her task, and `track`
@@ -14,11 +15,12 @@ import ./world { World }
 data Sighting { task: Task, since: Int, at: Vec2, load: Species?, track: List<Vec2> = [] }
 
 // `planted` counts the fragments of each color that have reached the garden, and `dumped` all
-// that have reached the heap.
+// that have reached the heap. `time_on_stones` adds up the seconds that walkers spent on one.
 pub type Watch {
   pub readonly world: World,
   pub readonly planted: [Int; species_count] = [0; species_count],
   pub readonly dumped: Int = 0,
+  pub readonly time_on_stones: Int = 0,
   longest_walk: Int,
   sightings: List<Sighting>,
 }
@@ -72,6 +74,10 @@ fn Watch.look_at(edit self, id: Int) {
   (seen.at, seen.load) = (ant.at, load)
   if not is_walk(ant.task) { return seen.track.clear() }
   if habitat.now % ticks_per_second != 0 { return }
+
+  if habitat.stones.any(stone => (ant.at - stone).length() < stone_radius - 1) {
+    @time_on_stones += 1
+  }
 
   expect habitat.now - seen.since <= @longest_walk * ticks_per_second
   seen.track.push(ant.at)

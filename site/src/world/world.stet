@@ -10,6 +10,7 @@ import ./foraging
 import ./gardening
 import ./gossip { Gossip }
 import ./habitat { Habitat }
+import ./headway { Headway }
 import ./land
 
 pub type World { pub readonly habitat: Habitat, pub readonly ants: List<Ant>, gossip: Gossip }
@@ -67,7 +68,9 @@ pub fn World.step(edit self) {
   @habitat.step()
   for edit ant in @ants {
     ant.was_at = ant.at
+    task = ant.task
     act(edit ant, edit @habitat)
+    if ant.task != task { ant.headway = Headway(ant.at) }
     if ant.has_turn(4, @habitat.now) { ant.take_stock(@habitat.suspicions, @habitat.now) }
   }
 
