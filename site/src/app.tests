@@ -248,3 +248,18 @@ test "a mystery's culprit has no spots until the viewer gives up" {
   shown = plots.map(plot => colors_at(tab, points_round(plot, 5) + points_round(plot + 1, 3)))
   expect List.filled_by(plots.size, k => hidden[k] != shown[k]).count(differs => differs) == 1
 }
+
+test "a stone beside the east gate leaves the amber river no thicker than usual" {
+  set_time_limit(12m)
+  tab = open_world()
+  tab.click("Put down a stone")
+  tap_land(tab, vec2(126, 53))
+  tab.click("Fast forward")
+  look_after(tab, 20)
+  expect colors_at(tab, points_round(vec2(126, 53), 2)).count(is_gray) >= 8
+
+  // The band's outline runs along its top and back along its bottom, so the present is halfway.
+  outline = tab.attribute(css(".rivers polygon.amber"), "points") else panic("there's no band")
+  heights = outline.split(' ').list().filter_map(point => (try point.cut(',').1).to_int())
+  expect 20 < heights[heights.size / 2] - heights[heights.size / 2 - 1] < 110
+}
