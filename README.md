@@ -44,7 +44,18 @@ You can:
 - Only tested: that the fading happens as time passes, that gossip is between ants who touch, that
   only gardeners examine patches, and that foragers act on their aversions.
 
-Everything else is only tested, or not checked at all: walking, trails, the tools, the mystery, the
+**Wherever stones lie, an ant who's walking home, to a bush or to the heap gets on, and arrives.**
+She never stays within 6 units of one spot for 20 seconds, and never jumps or drops her load to get
+free. So a stone changes where a river runs, and never stops it. She passes through a gap or goes
+round, and climbs over if there's no way round or it's very long. If she gets no nearer for a second
+beside a stone, or for five elsewhere, she leaves her lane and picks her way until she's past.
+- Only tested: world/walks.tests watches every step of every ant. It does so for five minutes in each
+  of seven arrangements by the opening's gates, where no walk may take over a minute. It also does
+  so among bushes and stones that are drawn at random, as walls, pens and boulder fields, where no
+  walk may take over two, and every bush's leaves have to keep reaching the garden. Another test
+  checks that picking her way leads to the goal from every cell of the land.
+
+Everything else is only tested, or not checked at all: how trails wear, the tools, the mystery, the
 panel and the picture. The page's tests open it with a GPU, and look for each kind of thing where
 the world says it is. Nothing checks the ferns, the fireflies or the twigs. It has only been drawn
 by a software GPU, so its frame rate on a real one hasn't been measured.
