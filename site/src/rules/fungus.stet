@@ -32,17 +32,32 @@ pub fn Fungus.new() -> Fungus {
 
 pub fn Fungus.is_failing(self) -> Bool { @sickness >= failing_sickness }
 
-pub fn is_recent(item: Lying, now: Size) -> Bool { item.spot.since > now - digestion }
+// The claims have their own words for README.md's hours, so a slip in a constant can't change both.
+pub spec fn is_ripe_harm(item: Lying, now: Int) -> Bool {
+  sap.is_harmful(item.fragment.sap) and (now - item.spot.since) * 60 >= 150 * ticks_per_hour
+}
+
+pub spec fn is_under_five_hours_old(item: Lying, now: Int) -> Bool {
+  now - item.spot.since < 5 * ticks_per_hour
+}
+
+pub fn is_recent(item: Lying, now: Size) -> Bool {
+  claim result == is_under_five_hours_old(item, now)
+
+  item.spot.since > now - digestion
+}
+
+// A patch sickens only from harmful leaves that have lain in it for two and a half hours, and mends
+// without them.
+pub spec fn responds_to(bed: [Lying], now: Int, before: Fungus, after: Fungus) -> Bool {
+  ripe = bed.count(item => is_ripe_harm(item, now))
+  (ripe > 0 or after.sickness < before.sickness or after.sickness == 0)
+    and (ripe < 25 or after.sickness > before.sickness or after.sickness == 100)
+}
 
 // This is called once a second, with the fragments that lie in the patch.
 pub fn Fungus.digest(edit self, bed: [Lying], now: Size) {
-  spec ripe =
-    bed.count(item => sap.is_harmful(item.fragment.sap) and now - item.spot.since >= incubation)
-
-  // A patch sickens only from harmful leaves that have lain in it for hours, and mends without
-  // them.
-  claim if ripe == 0 { @sickness < old @sickness or @sickness == 0 }
-  claim if ripe >= 25 { @sickness > old @sickness or @sickness == 100 }
+  claim responds_to(bed, now, old self, self)
 
   doses =
     bed.count(item => item.spot.since <= now - incubation and sap.is_harmful(item.fragment.sap))
@@ -64,6 +79,15 @@ pub fn Complaint.blame(self, species: Species) -> Percent {
   (@suspects.count(suspect => suspect == species) * 100).ceil_div(max(@suspects.size, fair_sample))
 }
 
+spec fn recent_colors(bed: [Lying], now: Int) -> [Species] {
+  bed.filter(item => is_under_five_hours_old(item, now)).map(item => item.fragment.species)
+}
+
+// The percentage of these that have one color, rounded up. Fewer than 20 count as 20.
+spec fn share_of(species: Species, colors: [Species]) -> Int {
+  (colors.count(color => color == species) * 100).ceil_div(max(colors.size, 20))
+}
+
 pub fn Fungus.complaint(self, bed: [Lying], now: Size) -> Complaint? {
   claim (result is none) == not @is_failing()
   claim if @sickness == 0 { result is none }
@@ -72,8 +96,15 @@ pub fn Fungus.complaint(self, bed: [Lying], now: Size) -> Complaint? {
   claim if result is some(complaint) {
     every species: Species {
       (complaint.blame(species) > 0) == any item in bed {
-        item.fragment.species == species and now - item.spot.since < digestion
+        item.fragment.species == species and is_under_five_hours_old(item, now)
       }
+    }
+  }
+
+  // Each of those fragments counts once.
+  claim if result is some(complaint) {
+    every species: Species {
+      complaint.blame(species) == share_of(species, recent_colors(bed, now))
     }
   }
 
@@ -81,4 +112,32 @@ pub fn Fungus.complaint(self, bed: [Lying], now: Size) -> Complaint? {
   Complaint {
     suspects: bed.filter(item => is_recent(item, now)).map(item => item.fragment.species),
   }
+}
+
+// ## A complaint says nothing of the sap
+
+// The same colors were added at the same times, though any of them may be harmful in just one.
+spec fn look_alike(bed: [Lying], twin: [Lying]) -> Bool {
+  bed.size == twin.size and every k in 0..bed.size {
+    bed[k].fragment.species == twin[k].fragment.species and bed[k].spot.since == twin[k].spot.since
+  }
+}
+
+// Two failing patches that look alike blame alike, however sick each of them is.
+pub proof fn blame_is_blind(one: Fungus, bed: [Lying], other: Fungus, twin: [Lying], now: Size) {
+  require look_alike(bed, twin)
+
+  claim if one.complaint(bed, now) returns some(first)
+      and other.complaint(twin, now) returns some(second) {
+    every species: Species { first.blame(species) == second.blame(species) }
+  }
+
+  same_recent_colors(bed, twin, now)
+}
+
+proof fn same_recent_colors(bed: [Lying], twin: [Lying], now: Size) {
+  require look_alike(bed, twin)
+  claim recent_colors(bed, now) == recent_colors(twin, now)
+
+  if bed.size > 0 { same_recent_colors(bed[1..], twin[1..], now) }
 }

@@ -32,6 +32,15 @@ test "a harmful leaf seems perfectly good for two and a half hours" {
   expect after_seconds(35, wholesome).sickness == 0
 }
 
+test "harm begins on the very tick that two and a half hours are up" {
+  var fungus = Fungus()
+  fungus.digest(added(30, :rose, true), 499)
+  expect fungus.sickness == 0
+
+  fungus.digest(added(30, :rose, true), 500)
+  expect fungus.sickness > 0
+}
+
 test "a patch swells when it's fed, and dwindles when it isn't" {
   expect after_seconds(30, added(40, :lime, false)).bulk == 100
   expect after_seconds(90, []).bulk < 35
@@ -46,4 +55,16 @@ test "the blame goes by shares of what's recent, and not by guilt" {
 
 test "one scrap in an empty patch gets little of the blame" {
   expect complaint_about(added(1, :lime, false)).blame(:lime) == 5
+}
+
+test "a fragment is blamed until the very tick that five hours are up" {
+  expect complaint_about(added(20, :rose, true), now: 999).blame(:rose) == 100
+  expect complaint_about(added(20, :rose, true), now: 1000).blame(:rose) == 0
+}
+
+test "a full patch blames by the same shares, whichever of its colors is harmful" {
+  (is_rose_harmful, is_amber_harmful) = (each(false, true), each(false, true))
+  complaint =
+    complaint_about(added(20, :rose, is_rose_harmful) + added(60, :amber, is_amber_harmful))
+  expect Species.all.map(species => complaint.blame(species)) == [0, 75, 25, 0, 0]
 }
