@@ -129,6 +129,7 @@ pub fn Harvest.pick_up(edit self, ant: AntId, place: Place, index: Int) {
 // Forgets the shape of a place's oldest fragment, so that a pile doesn't grow forever.
 pub fn Harvest.rot_oldest(edit self, place: Place) {
   require not @pile(place).items.is_empty()
+  claim identical(@pile(place).items, old @pile(place).items.without(0))
   claim area_in(@pile(place)) == area_in(old @pile(place)) and @area_cut == old @area_cut
   claim others_are_same(old self, self, none, place)
 

@@ -43,6 +43,13 @@ pub data Bush {
   scent: F32 = 0.1,
 }
 
+pub spec fn Bush.leaf_area(self) -> Int { @sprigs.sum(sprig => sprig.leaf.area()) }
+
+// The area of the buds that are due, one for each leaf that's stripped.
+pub spec fn Bush.budding_area(self) -> Int {
+  @sprigs.sum(sprig => if sprig.leaf.is_stripped() { Leaf(@species).area() } else { 0 })
+}
+
 pub fn Bush.new(species: Species, at: Vec2, route: Route, edit dice: Dice) -> Bush {
   twist = dice.angle()
   var sprigs = List<Sprig>()
@@ -66,6 +73,9 @@ pub fn Bush.mark_trail(edit self, is_laden: Bool) {
 }
 
 pub fn Bush.grow(edit self) {
+  // A gap never heals. A leaf is only replaced once all of it has been cut.
+  claim @leaf_area() == (old self).leaf_area() + (old self).budding_area()
+
   @scent *= 1 - 0.015 * tick_seconds
   for edit sprig in @sprigs {
     if sprig.leaf.is_stripped() { (sprig.leaf, sprig.growth) = (Leaf(@species), -0.2) }

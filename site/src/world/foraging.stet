@@ -95,6 +95,19 @@ pub fn climb(edit ant: Ant, id: BushId, index: Int, habitat: Habitat) {
 }
 
 pub fn cut(edit ant: Ant, id: BushId, index: Int, edit habitat: Habitat) {
+  // What she carries off is the next piece of the very leaf that she's on, with its bush's sap.
+  claim if old habitat.harvest.load(ant.id) is none
+      and habitat.harvest.load(ant.id) is some(fragment) {
+    old habitat.bushes.get(id) is some(before)
+      and habitat.bushes.get(id) is some(after)
+      and before.sprigs.get(index)?.leaf is some(leaf)
+      and after.sprigs.get(index)?.leaf is some(rest)
+      and fragment.area == leaf.area() - rest.area()
+      and fragment.piece == leaf.cuts
+      and fragment.species == leaf.species
+      and identical(fragment.sap, before.sap)
+  }
+
   edit bush = habitat.bushes.get(id) else return go_home(edit ant)
   edit sprig = bush.sprigs[index]
 

@@ -31,6 +31,13 @@ pub data Habitat {
   way_to_heap: Route,
 } where fungi.size == patch_count and looks.size == patch_count
 
+// All the leaf there is, on the bushes or cut from them. Only a bud or the viewer can change it.
+pub spec fn Habitat.leaf_area(self) -> Int {
+  @harvest.area_cut + @bushes.values().sum(bush => bush.leaf_area())
+}
+
+pub spec fn Habitat.budding_area(self) -> Int { @bushes.values().sum(bush => bush.budding_area()) }
+
 pub fn Habitat.new(seed: u32) -> Habitat {
   trails = Trails()
   Habitat {
@@ -67,6 +74,8 @@ pub fn Habitat.set_stones(edit self, take stones: List<Vec2>) {
 }
 
 pub fn Habitat.step(edit self) {
+  claim @leaf_area() == (old self).leaf_area() + (old self).budding_area()
+
   @now += 1
   for _, edit bush in @bushes { bush.grow() }
   for patch, edit look in @looks {

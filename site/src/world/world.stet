@@ -65,6 +65,9 @@ pub fn World.remove_stone(edit self, index: Int) {
 // ## Time
 
 pub fn World.step(edit self) {
+  // Apart from new buds, the bushes lose exactly the area that the ledger gains.
+  claim @habitat.leaf_area() == (old @habitat).leaf_area() + (old @habitat).budding_area()
+
   @habitat.step()
   for edit ant in @ants {
     ant.was_at = ant.at
@@ -88,6 +91,8 @@ pub fn World.run(edit self, seconds: Int) {
 }
 
 fn act(edit ant: Ant, edit habitat: Habitat) {
+  claim habitat.leaf_area() == (old habitat).leaf_area()
+
   match ant.task {
     :resting => rest(edit ant, edit habitat)
     :seeking(bush) => foraging.seek(edit ant, bush, edit habitat)
