@@ -1,10 +1,10 @@
 // Everything that the ants walk on, handle or leave behind.
 import shading { Vec2, mix }
 import ../rules/clock { ticks_per_second }
-import ../rules/fungus { Fungus }
-import ../rules/harvest { Harvest, Place, patch_count }
+import ../rules/fungus { Fungus, responds_to }
+import ../rules/harvest { Harvest, PatchId, Place, patch_count }
 import ../rules/species { Species }
-import ../rules/suspicion { Suspicions }
+import ../rules/suspicion { Holder, Suspicions }
 import ./bush { Bush, BushId }
 import ./dice { Dice }
 import ./land
@@ -73,8 +73,32 @@ pub fn Habitat.set_stones(edit self, take stones: List<Vec2>) {
   for _, edit bush in @bushes { bush.route = find_way_to_bush(@trails, bush.at) }
 }
 
+// What's left of an aversion's strength as a tick begins. It loses one on every whole second.
+pub spec fn faded(strength: Int, now: Int) -> Int {
+  if now % ticks_per_second == 0 { max(strength - 1, 0) } else { strength }
+}
+
 pub fn Habitat.step(edit self) {
+  claim @now == old @now + 1
   claim @leaf_area() == (old self).leaf_area() + (old self).budding_area()
+
+  // Every aversion fades as time passes, and so does the evidence behind it.
+  claim every species: Species {
+    @suspicions.evidence(species) == faded(old @suspicions.evidence(species), @now)
+      and every holder: Holder {
+        @suspicions.strength(holder, species)
+          == faded(old @suspicions.strength(holder, species), @now)
+      }
+  }
+
+  // Once a second, each patch responds to the fragments that lie in it, and to no others.
+  claim every patch: PatchId {
+    if @now % ticks_per_second == 0 {
+      responds_to(old @harvest.pile(:patch(patch)).items, @now, old @fungi[patch], @fungi[patch])
+    } else {
+      @fungi[patch] == old @fungi[patch]
+    }
+  }
 
   @now += 1
   for _, edit bush in @bushes { bush.grow() }
