@@ -18,12 +18,14 @@ pub data Aversion { strength: Strength = 0, source: Source = :garden }
 // The chief suspect takes more than its share, and one with four fifths of the blame takes it all.
 fn first_hand(blame: Percent) -> Int {
   claim if blame == 0 { result == 0 }
+  claim if blame >= 80 { result == longest_memory }
 
   min(blame * blame * longest_memory / (80 * 80), longest_memory)
 }
 
 fn second_hand(strength: Strength) -> Strength {
   claim result < strength or result == 0
+  claim result >= strength / 2
 
   strength * 7 / 8
 }

@@ -29,6 +29,8 @@ pub const gardener_count = 170
 // The color that an ant most recently turned against, and the tick on which she did.
 pub data Objection { species: Species, since: Int }
 
+pub type Tolerance = Int where 8 <= it < 50
+
 // `goal` is where she's walking when she isn't on a trail, and `until` is the tick on which she
 // stops waiting. She keeps `lane` units to the right of a trail's middle, and puts up with any
 // aversion that's no stronger than her `tolerance`.
@@ -43,7 +45,7 @@ pub data Ant {
   until: Int,
   pace: F32,
   lane: F32,
-  tolerance: Int,
+  tolerance: Tolerance,
   stride: F32 = 0,
   load_angle: F32 = 0,
   was_shunning: [Bool; species_count] = [false; species_count],
@@ -69,6 +71,10 @@ pub fn Ant.new(id: AntId, edit dice: Dice) -> Ant {
 pub fn Ant.is_gardener(self) -> Bool { @id < gardener_count }
 
 pub fn Ant.shuns(self, species: Species, suspicions: Suspicions) -> Bool {
+  // No ant shuns a color that the garden has nothing against, and none ignores a strong aversion.
+  claim if suspicions.evidence(species) == 0 { not result }
+  claim if suspicions.strength(@id, species) >= 50 { result }
+
   suspicions.strength(@id, species) > @tolerance
 }
 
@@ -128,6 +134,9 @@ fn Ant.pick_way(edit self, route: Route, haste: F32) {
   @turn_toward(wanted, 0.7)
   @advance(wanted, @pace * haste * max(@heading.dot(wanted), 0.15))
 }
+
+// She's within half a unit of the spot that she was making for.
+pub spec fn Ant.has_arrived(self) -> Bool { (@goal - @at).length() < 0.5 }
 
 // Takes a step toward her goal, and returns true if she has reached it.
 pub fn Ant.approach(edit self, haste: F32) -> Bool {

@@ -95,6 +95,8 @@ pub fn climb(edit ant: Ant, id: BushId, index: Int, habitat: Habitat) {
 }
 
 pub fn cut(edit ant: Ant, id: BushId, index: Int, edit habitat: Habitat) {
+  claim habitat.leaf_area() == (old habitat).leaf_area()
+
   // What she carries off is the next piece of the very leaf that she's on, with its bush's sap.
   claim if old habitat.harvest.load(ant.id) is none
       and habitat.harvest.load(ant.id) is some(fragment) {

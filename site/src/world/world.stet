@@ -4,14 +4,16 @@ import ../rules/clock { ticks_per_second }
 import ../rules/harvest { ant_count }
 import ../rules/sap
 import ../rules/species { Species }
+import ../rules/suspicion { Suspicions }
 import ./ant { Ant, gardener_count }
 import ./bush { BushId }
 import ./foraging
 import ./gardening
 import ./gossip { Gossip }
-import ./habitat { Habitat }
+import ./habitat { Habitat, faded }
 import ./headway { Headway }
 import ./land
+import ./learning
 
 pub type World { pub readonly habitat: Habitat, pub readonly ants: List<Ant>, gossip: Gossip }
 
@@ -68,6 +70,20 @@ pub fn World.step(edit self) {
   // Apart from new buds, the bushes lose exactly the area that the ledger gains.
   claim @habitat.leaf_area() == (old @habitat).leaf_area() + (old @habitat).budding_area()
 
+  // While no patch is failing, nothing that the ants do stops the evidence from fading.
+  claim @habitat.now == old @habitat.now + 1
+  claim if every fungus in @habitat.fungi { not fungus.is_failing() } {
+    every species: Species {
+      @habitat.suspicions.evidence(species)
+        == faded(old @habitat.suspicions.evidence(species), @habitat.now)
+    }
+  }
+
+  // An aversion changes only in the three steps whose claims say how.
+  claim never uses Suspicions.fade except [Habitat.step]
+  claim never uses Suspicions.witness except [act]
+  claim never uses Suspicions.tell except [act, Gossip.spread]
+
   @habitat.step()
   for edit ant in @ants {
     ant.was_at = ant.at
@@ -92,6 +108,9 @@ pub fn World.run(edit self, seconds: Int) {
 
 fn act(edit ant: Ant, edit habitat: Habitat) {
   claim habitat.leaf_area() == (old habitat).leaf_area()
+  claim habitat.now == old habitat.now and identical(habitat.fungi, old habitat.fungi)
+  claim learning.finds_only_evidence(old ant, old habitat, habitat.suspicions)
+  claim learning.learns_only_on_the_spot(old ant, old habitat, habitat.suspicions)
 
   match ant.task {
     :resting => rest(edit ant, edit habitat)
