@@ -10,6 +10,9 @@ limits site
   only site/src/world/habitat may use site/src/rules/fungus.Fungus.digest
   only site/src/app, site/src/draw/, site/src/viewer/ may use site/src/draw/, site/src/viewer/
 
+  // A fragment moves only by an ant's own two methods, whose callers have to prove that it may.
+  only site/src/world/ant may use site/src/rules/harvest.Harvest.pick_up, site/src/rules/harvest.Harvest.set_down
+
   // A suspicion is only picked up at a patch, at the heap, or from an ant who's touching.
   only site/src/world/gardening may use site/src/rules/suspicion.Suspicions.witness
   only site/src/world/gardening, site/src/world/gossip may use site/src/rules/suspicion.Suspicions.tell

@@ -7,6 +7,7 @@ import ../rules/suspicion { Suspicions }
 import ./bush { BushId }
 import ./dice { Dice }
 import ./habitat { Habitat }
+import ./handling { may_pick_up, may_set_down }
 import ./headway { Headway }
 import ./land
 import ./trails { Route }
@@ -161,11 +162,18 @@ pub fn Ant.amble(edit self, center: Vec2, radius: F32, edit dice: Dice) {
 pub fn Ant.jaws(self) -> Vec2 { @at + @heading * 1.25 }
 
 pub fn Ant.set_down(self, place: Place, edit habitat: Habitat) {
+  proved require if habitat.harvest.load(@id) is some(load) {
+    may_set_down(self, place, load, habitat)
+  }
+
   spot = Spot { at: @jaws(), angle: @angle() + @load_angle, since: habitat.now }
   habitat.harvest.set_down(@id, place, spot)
 }
 
 pub fn Ant.pick_up(edit self, place: Place, index: Int, edit habitat: Habitat) {
+  proved require habitat.harvest.pile(place).items.get(index) is some(item)
+    and may_pick_up(self, place, item, habitat)
+
   @load_angle = habitat.harvest.pile(place).items[index].spot.angle - @angle()
   habitat.harvest.pick_up(@id, place, index)
 }

@@ -126,6 +126,8 @@ pub fn cut(edit ant: Ant, id: BushId, index: Int, edit habitat: Habitat) {
 }
 
 pub fn walk_home(edit ant: Ant, edit habitat: Habitat) {
+  proved require ant.task is :returning
+
   drop_if_suspect(ant, edit habitat)
   is_laden = habitat.harvest.load(ant.id) is not none
   ant.follow(
@@ -149,6 +151,8 @@ pub fn walk_home(edit ant: Ant, edit habitat: Habitat) {
 
 // A forager who hears ill of what she's carrying lets go of it then and there.
 fn drop_if_suspect(ant: Ant, edit habitat: Habitat) {
+  proved require ant.task is :returning | :planting(_)
+
   load = habitat.harvest.load(ant.id) else return
   if ant.shuns(load.species, habitat.suspicions) { ant.set_down(:ground, edit habitat) }
 }
@@ -170,6 +174,8 @@ fn choose_patch(ant: Ant, species: Species, edit habitat: Habitat) -> PatchId? {
 }
 
 pub fn plant(edit ant: Ant, patch: PatchId, edit habitat: Habitat) {
+  proved require ant.task == :planting(patch)
+
   drop_if_suspect(ant, edit habitat)
   if habitat.harvest.load(ant.id) is none { return ant.rest(edit habitat) }
   if not ant.approach(0.9) { return }

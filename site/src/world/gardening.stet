@@ -40,6 +40,8 @@ fn need_of(patch: PatchId, habitat: Habitat) -> Int {
 }
 
 pub fn tend(edit ant: Ant, patch: PatchId, edit habitat: Habitat) {
+  proved require ant.task == :tending(patch)
+
   if not ant.approach(1.1) { return }
 
   // She can't tell which leaves did the harm, so she weeds a failing patch at random.
@@ -75,6 +77,8 @@ pub fn haul(edit ant: Ant, edit habitat: Habitat) {
 }
 
 pub fn dump(edit ant: Ant, edit habitat: Habitat) {
+  proved require ant.task is :dumping
+
   if not ant.approach(1.1) { return }
   ant.set_down(:heap, edit habitat)
   habitat.suspicions.tell(ant.id, refuse_heap)

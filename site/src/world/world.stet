@@ -11,11 +11,15 @@ import ./foraging
 import ./gardening
 import ./gossip { Gossip }
 import ./habitat { Habitat, faded }
+import ./handling { leaves_others_loads, load_suits_task }
 import ./headway { Headway }
 import ./land
 import ./learning
 
 pub type World { pub readonly habitat: Habitat, pub readonly ants: List<Ant>, gossip: Gossip }
+  // Each load in the ledger belongs to one ant, who's taking it somewhere.
+  claim @ants.size == ant_count
+  claim every id, ant in @ants { ant.id == id and load_suits_task(ant, @habitat.harvest) }
 
 // A colony with no bushes.
 pub fn World.new(seed: u32) -> World {
@@ -109,6 +113,8 @@ pub fn World.run(edit self, seconds: Int) {
 fn act(edit ant: Ant, edit habitat: Habitat) {
   claim habitat.leaf_area() == (old habitat).leaf_area()
   claim habitat.now == old habitat.now and identical(habitat.fungi, old habitat.fungi)
+  claim ant.id == old ant.id and leaves_others_loads(ant.id, old habitat.harvest, habitat.harvest)
+  claim if load_suits_task(old ant, old habitat.harvest) { load_suits_task(ant, habitat.harvest) }
   claim learning.finds_only_evidence(old ant, old habitat, habitat.suspicions)
   claim learning.learns_only_on_the_spot(old ant, old habitat, habitat.suspicions)
 
