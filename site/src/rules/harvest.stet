@@ -39,7 +39,7 @@ pub data Lying { fragment: Fragment, spot: Spot }
 // The fragments in one place, oldest first. Those that have rotted there still count toward it.
 pub type Pile { pub readonly items: List<Lying> = [], rotted: Int = 0 }
 
-spec fn area_in(pile: Pile) -> Int {
+pub spec fn area_in(pile: Pile) -> Int {
   pile.rotted + pile.items.sum(item => Int(item.fragment.area))
 }
 

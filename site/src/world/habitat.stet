@@ -2,7 +2,7 @@
 import shading { Vec2, mix }
 import ../rules/clock { ticks_per_second }
 import ../rules/fungus { Fungus, responds_to }
-import ../rules/harvest { Harvest, PatchId, Place, patch_count }
+import ../rules/harvest { AntId, Harvest, PatchId, Place, area_in, patch_count }
 import ../rules/species { Species }
 import ../rules/suspicion { Holder, Suspicions }
 import ./bush { Bush, BushId }
@@ -81,6 +81,16 @@ pub spec fn faded(strength: Int, now: Int) -> Int {
 pub fn Habitat.step(edit self) {
   claim @now == old @now + 1
   claim @leaf_area() == (old self).leaf_area() + (old self).budding_area()
+
+  // Time moves no fragment from one account to another, and none rots away in the garden.
+  claim every ant: AntId { identical(@harvest.load(ant), old @harvest.load(ant)) }
+  claim every place: Place {
+    area_in(@harvest.pile(place)) == area_in(old @harvest.pile(place))
+  }
+
+  claim every patch: PatchId {
+    identical(@harvest.pile(:patch(patch)), old @harvest.pile(:patch(patch)))
+  }
 
   // Every aversion fades as time passes, and so does the evidence behind it.
   claim every species: Species {

@@ -1,6 +1,7 @@
 // The whole world, and what the viewer can do to it. Nothing here needs a GPU.
 import shading { Vec2, vec2 }
 import ../rules/clock { ticks_per_second }
+import ../rules/fungus { Fungus }
 import ../rules/harvest { ant_count }
 import ../rules/sap
 import ../rules/species { Species }
@@ -20,6 +21,13 @@ pub type World { pub readonly habitat: Habitat, pub readonly ants: List<Ant>, go
   // Each load in the ledger belongs to one ant, who's taking it somewhere.
   claim @ants.size == ant_count
   claim every id, ant in @ants { ant.id == id and load_suits_task(ant, @habitat.harvest) }
+  // Nothing that the viewer does moves an ant or a fragment, or changes a mind or a patch.
+  claim every method except [step, run] {
+    identical(@ants, old @ants)
+      and identical(@habitat.harvest, old @habitat.harvest)
+      and identical(@habitat.suspicions, old @habitat.suspicions)
+      and identical(@habitat.fungi, old @habitat.fungi)
+  }
 
 // A colony with no bushes.
 pub fn World.new(seed: u32) -> World {
@@ -110,7 +118,11 @@ pub fn World.run(edit self, seconds: Int) {
   for _ in 0..seconds * ticks_per_second { @step() }
 }
 
+// One ant's turn. These claims cover every task, including any that's added later.
 fn act(edit ant: Ant, edit habitat: Habitat) {
+  // She can't find out the sap by trying it on a fungus of her own.
+  claim never uses Fungus.digest
+
   claim habitat.leaf_area() == (old habitat).leaf_area()
   claim habitat.now == old habitat.now and identical(habitat.fungi, old habitat.fungi)
   claim ant.id == old ant.id and leaves_others_loads(ant.id, old habitat.harvest, habitat.harvest)
