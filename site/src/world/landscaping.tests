@@ -44,8 +44,8 @@ test "when the bushes are uprooted, every ant finds her way home" {
   expect accounts.discarded == accounts.cut > 0
 }
 
-type Meddling = plant(Species) | spoil | cure | uproot | add_stone | remove_stone
-type Meddlings = List<(Meddling, u8, u8)> where it.size <= 8
+pub type Meddling = plant(Species) | spoil | cure | uproot | add_stone | remove_stone
+pub type Meddlings = List<(Meddling, u8, u8)> where it.size <= 8
 
 test "whatever the viewer does, ants stay on the land and bushes keep growing" (
   meddlings: Meddlings,
@@ -54,7 +54,7 @@ test "whatever the viewer does, ants stay on the land and bushes keep growing" (
   var world = meadow().0
   world.run(15)
   for meddling in meddlings {
-    meddle(edit world, meddling.0, vec2(F32(meddling.1), F32(meddling.2)) / 255 * land.size)
+    meddle(edit world, meddling)
     world.run(4)
     expect world.ants.all(ant => 0 < ant.at.x < 192 and 0 < ant.at.y < 132)
 
@@ -64,10 +64,11 @@ test "whatever the viewer does, ants stay on the land and bushes keep growing" (
   }
 }
 
-fn meddle(edit world: World, meddling: Meddling, at: Vec2) {
+pub fn meddle(edit world: World, meddling: (Meddling, u8, u8)) {
+  at = vec2(F32(meddling.1), F32(meddling.2)) / 255 * land.size
   some_bush = world.habitat.bushes.keys().get(at.x.to_int_clamped(0, 200) % 4)
 
-  match meddling {
+  match meddling.0 {
     :plant(species) => if obstacle_to_bush(world.habitat, at) is none { world.plant(species, at) }
     :spoil => world.set_harmful(some_bush else return, true)
     :cure => world.set_harmful(some_bush else return, false)

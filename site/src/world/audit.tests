@@ -1,0 +1,134 @@
+// Compares each tick of a running world with the last. The claims know an ant's task and her goal,
+// and this checks what they can't: that those put her at the leaf, the patch or the heap.
+import ../rules/clock { ticks_per_second }
+import ../rules/harvest { Leaf, Place, patch_count }
+import ../rules/outline
+import ../rules/species { Species }
+import ./ant { Ant, Task }
+import ./habitat { Habitat }
+import ./land
+import ./landscaping { Meddlings, meddle }
+import ./world { World, poisoned_meadow }
+
+// A rule is only put to the test if the thing that it's about happens.
+type Event = cut | planted | dumped | dropped | turned_back
+
+fn audit(edit world: World, seconds: Int, edit seen: Set<Event>) {
+  for _ in 0..seconds * ticks_per_second {
+    before = copy world
+    world.step()
+    check_cuts(before.habitat, world, edit seen)
+    check_places(before, world, edit seen)
+    for ant in world.ants { check_refusals(before, ant, world.habitat, edit seen) }
+  }
+}
+
+test "the opening keeps the rules at every tick" {
+  set_time_limit(2m)
+  var world = World.opening(), seen = Set<Event>()
+  audit(edit world, 150, edit seen)
+  expect seen == Set.of(Event.all)
+}
+
+test "a poisoned colony keeps the rules at every tick, whatever the viewer does" (
+  seed: u32,
+  meddlings: Meddlings,
+) {
+  set_time_limit(2m)
+  var world = poisoned_meadow(seed).0, seen = Set<Event>()
+  world.run(70)
+  audit(edit world, 3, edit seen)
+  for meddling in meddlings {
+    meddle(edit world, meddling)
+    audit(edit world, 2, edit seen)
+  }
+}
+
+// ## Fragments
+
+// Each piece that leaves a leaf is in the jaws of an ant who's standing on it, and no other is new.
+fn check_cuts(before: Habitat, world: World, edit seen: Set<Event>) {
+  habitat = world.habitat
+  cutters = world.ants.filter(ant => habitat.harvest.load(ant.id)?.cut_on == habitat.now)
+  var gaps = 0, area_lost = 0
+  for id, bush in before.bushes {
+    for index, sprig in bush.sprigs {
+      leaf = if sprig.leaf.is_stripped() { Leaf(bush.species) } else { sprig.leaf }
+      rest = habitat.bushes.get(id)?.sprigs.get(index)?.leaf else panic("a leaf has vanished")
+      if rest == leaf { continue }
+
+      (gap, area) =
+        (sprig.place_of(outline.piece_center(bush.species, leaf.cuts)), leaf.area() - rest.area())
+      expect cutters.any(
+        ant => (ant.at - gap).length() < 0.5
+          and habitat.harvest.load(ant.id) is some(load)
+          and (load.species, load.piece, Int(load.area)) == (bush.species, leaf.cuts, area)
+      )
+      (gaps, area_lost) = (gaps + 1, area_lost + area)
+      seen.add(:cut)
+    }
+  }
+
+  expect cutters.size == gaps
+  expect habitat.harvest.area_cut - before.harvest.area_cut == area_lost
+}
+
+// A fragment lies where an ant let go of it, and that's in the place whose account it joins.
+fn check_places(before: World, world: World, edit seen: Set<Event>) {
+  harvest = world.habitat.harvest
+  unladen = world.ants.filter(
+    ant => before.habitat.harvest.load(ant.id) is not none and harvest.load(ant.id) is none
+  )
+
+  for place in [Place.ground, :heap] + List.filled_by(patch_count, patch => Place.patch(patch)) {
+    for item in harvest.pile(place).items {
+      if item.spot.since < world.habitat.now { continue }
+      at = item.spot.at
+      expect item.spot.since == world.habitat.now
+      expect unladen.any(ant => (ant.at - at).length() < 1.8)
+      match place {
+        :ground => seen.add(:dropped)
+        :heap => {
+          expect (at - land.heap).length() < land.heap_radius
+          seen.add(:dumped)
+        }
+        :patch(patch) => {
+          // She stands on the patch, though her jaws may reach just past its rim.
+          expect (at - land.patch_center(patch)).length() < land.patch_radius + 0.5
+          seen.add(:planted)
+        }
+      }
+    }
+  }
+}
+
+// ## Aversions
+
+// An aversion as it stood when the ants took their turns: after any fading, and before any news.
+fn held(before: Habitat, holder: Int, species: Species) -> Int {
+  lost = if (before.now + 1) % 20 == 0 { 1 } else { 0 }
+  max(before.suspicions.strength(holder, species) - lost, 0)
+}
+
+// A forager who shuns a color doesn't set out for it, go on toward it, start on one of its leaves
+// or carry it a step toward the garden. She does finish a cut that she has started on.
+fn check_refusals(before: World, ant: Ant, habitat: Habitat, edit seen: Set<Event>) {
+  was = before.ants[ant.id].task
+  if bound_for(was, habitat) is some(species)
+      and held(before.habitat, ant.id, species) > ant.tolerance {
+    expect ant.task is :returning
+    seen.add(:turned_back)
+  }
+
+  if bound_for(ant.task, habitat) is some(species) {
+    expect held(before.habitat, ant.id, species) <= ant.tolerance
+  }
+
+  if ant.task is :returning | :planting(_) and habitat.harvest.load(ant.id) is some(load) {
+    expect held(before.habitat, ant.id, load.species) <= ant.tolerance or load.cut_on == habitat.now
+  }
+}
+
+fn bound_for(task: Task, habitat: Habitat) -> Species? {
+  if task is :seeking(id) | :browsing(id) { habitat.bushes.get(id)?.species } else { none }
+}
