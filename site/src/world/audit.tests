@@ -4,6 +4,7 @@ import ../rules/clock { ticks_per_second }
 import ../rules/harvest { Leaf, Place, patch_count }
 import ../rules/outline
 import ../rules/species { Species }
+import ../rules/suspicion { refuse_heap }
 import ./ant { Ant, Task }
 import ./habitat { Habitat }
 import ./land
@@ -11,7 +12,7 @@ import ./landscaping { Meddlings, meddle }
 import ./world { World, poisoned_meadow }
 
 // A rule is only put to the test if the thing that it's about happens.
-type Event = cut | planted | dumped | dropped | turned_back
+type Event = cut | planted | dumped | dropped | turned_back | witnessed | told | smelled | tainted
 
 fn audit(edit world: World, seconds: Int, edit seen: Set<Event>) {
   for _ in 0..seconds * ticks_per_second {
@@ -20,6 +21,7 @@ fn audit(edit world: World, seconds: Int, edit seen: Set<Event>) {
     check_cuts(before.habitat, world, edit seen)
     check_places(before, world, edit seen)
     for ant in world.ants { check_refusals(before, ant, world.habitat, edit seen) }
+    for species in Species.all { check_news(before.habitat, world, species, edit seen) }
   }
 }
 
@@ -108,6 +110,52 @@ fn check_places(before: World, world: World, edit seen: Set<Event>) {
 fn held(before: Habitat, holder: Int, species: Species) -> Int {
   lost = if (before.now + 1) % 20 == 0 { 1 } else { 0 }
   max(before.suspicions.strength(holder, species) - lost, 0)
+}
+
+// An aversion fades unless it's renewed, and then its holder is at the source that it names.
+fn check_news(before: Habitat, world: World, species: Species, edit seen: Set<Event>) {
+  suspicions = world.habitat.suspicions
+  for holder in 0..=refuse_heap {
+    aversion = suspicions.aversion(holder, species)
+    if aversion.strength == held(before, holder, species) { continue }
+    expect aversion.strength > held(before, holder, species)
+
+    tellers = world.ants.filter(ant => suspicions.strength(ant.id, species) > aversion.strength)
+    if holder == refuse_heap {
+      expect tellers.any(is_on_heap)
+      seen.add(:tainted)
+      continue
+    }
+
+    ant = world.ants[holder]
+    match aversion.source {
+      :garden => {
+        expect ant.is_gardener() and is_at_evidence(ant, species, before, world.habitat)
+        seen.add(:witnessed)
+      }
+      :nestmate => {
+        expect tellers.any(teller => (teller.at - ant.at).length() < 2)
+        seen.add(:told)
+      }
+      :heap => {
+        expect is_on_heap(ant) and suspicions.strength(refuse_heap, species) > aversion.strength
+        seen.add(:smelled)
+      }
+    }
+  }
+}
+
+fn is_on_heap(ant: Ant) -> Bool { (ant.at - land.heap).length() < land.heap_radius }
+
+// She's on a failing patch, or within a unit of its rim, and it has had this color within five
+// hours. She may have just weeded that fragment out, so this looks for it a tick earlier.
+fn is_at_evidence(ant: Ant, species: Species, before: Habitat, habitat: Habitat) -> Bool {
+  any patch in 0..patch_count {
+    (ant.at - land.patch_center(patch)).length() < land.patch_radius + 1
+      and habitat.fungi[patch].is_failing()
+      and before.harvest.pile(:patch(patch)).items
+        .any(item => item.fragment.species == species and habitat.now - item.spot.since < 1000)
+  }
 }
 
 // A forager who shuns a color doesn't set out for it, go on toward it, start on one of its leaves
