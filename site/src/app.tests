@@ -24,8 +24,9 @@ test "bushes, fragments, ants, trails and the garden are each drawn where they a
     expect colors_at(tab, leaves[..6]).count(color => looks_like(color, bush.species)) >= 3
   }
 
-  // A harmful fragment may have a black spot in its middle.
-  carriers = world.ants.filter(ant => is_on_trail(ant, world) and is_on_top(ant, world))
+  carriers = world.ants.filter(
+    ant => is_on_trail(ant, world) and is_on_top(ant, world) and not has_spot_at_jaws(ant, world)
+  )
   for species in Species.all {
     places = carriers.filter_map(ant => if (try habitat.harvest.load(ant.id)).species == species {
       ant.jaws()
@@ -66,6 +67,11 @@ fn is_on_top(ant: Ant, world: World) -> Bool {
     other => world.habitat.harvest.load(other.id) is none
       or (other.jaws() - ant.jaws()).length() > 1.3
   )
+}
+
+// The harmful rose's second and third pieces have a black spot in the middle, where she holds them.
+fn has_spot_at_jaws(ant: Ant, world: World) -> Bool {
+  world.habitat.harvest.load(ant.id) is some(load) and load.species == :rose and load.piece is 1 | 2
 }
 
 fn is_clear_of_ants(item: Lying, world: World) -> Bool {

@@ -97,6 +97,7 @@ fn check_places(before: World, world: World, edit seen: Set<Event>) {
         :patch(patch) => {
           // She stands on the patch, though her jaws may reach just past its rim.
           expect (at - land.patch_center(patch)).length() < land.patch_radius + 0.5
+          expect not world.habitat.fungi[patch].is_failing()
           seen.add(:planted)
         }
       }

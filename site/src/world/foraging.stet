@@ -178,6 +178,9 @@ pub fn plant(edit ant: Ant, patch: PatchId, edit habitat: Habitat) {
 
   drop_if_suspect(ant, edit habitat)
   if habitat.harvest.load(ant.id) is none { return ant.rest(edit habitat) }
+
+  // The patch may have begun to fail since she chose it, and then she chooses again.
+  if habitat.fungi[patch].is_failing() { return go_home(edit ant) }
   if not ant.approach(0.9) { return }
   ant.set_down(:patch(patch), edit habitat)
 

@@ -20,14 +20,17 @@ pub spec fn may_pick_up(ant: Ant, place: Place, item: Lying, habitat: Habitat) -
   }
 }
 
-// She plants or dumps a load only once she has got there, and never plants a color that she shuns.
-// Outside the nest, she drops no other.
+// She plants or dumps a load only once she has got there. She never plants a color that she shuns,
+// or on a failing patch. Outside the nest, she drops only a color that she shuns.
 pub spec fn may_set_down(ant: Ant, place: Place, load: Fragment, habitat: Habitat) -> Bool {
   shuns = ant.shuns(load.species, habitat.suspicions)
   is_outside = (ant.at - land.nest).length() >= land.chamber_radius
   match place {
     :ground => ant.task is :returning | :planting(_) and (shuns or not is_outside)
-    :patch(patch) => ant.task == :planting(patch) and ant.has_arrived() and not shuns
+    :patch(patch) => ant.task == :planting(patch)
+      and ant.has_arrived()
+      and not shuns
+      and not habitat.fungi[patch].is_failing()
     :heap => ant.task is :dumping and ant.has_arrived()
   }
 }

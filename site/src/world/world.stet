@@ -37,9 +37,10 @@ pub fn World.new(seed: u32) -> World {
 }
 
 // The world as the viewer first finds it. Left alone, it turns against the rose, and then
-// against the innocent amber too.
+// against the innocent amber too. About half of all seeds tell that story, so a change to what the
+// ants do may need another.
 pub fn World.opening() -> World {
-  var world = World(4)
+  var world = World(3)
   rose = world.plant(:rose, vec2(172, 24))
   world.plant(:amber, vec2(175, 60))
   world.plant(:azure, vec2(156, 108))
