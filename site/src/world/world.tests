@@ -79,6 +79,20 @@ test "until the fungus sickens, no ant acts differently for a harmful bush" {
   expect planted(poisoned, :rose).0 > 40
 }
 
+test "nor does any ant when a different bush is harmful, or all of them are" {
+  (seed, harmful): (u32, List<Int>) = each((2, [1]), (3, [2]), (4, [3]), (5, [0, 1, 2, 3]))
+  var wholesome = meadow(seed).0, poisoned = meadow(seed).0
+  for id in harmful { poisoned.set_harmful(BushId(id), true) }
+  while poisoned.habitat.fungi.all(fungus => not fungus.is_failing()) {
+    expect poisoned.ants == wholesome.ants
+    expect poisoned.habitat.harvest.accounts() == wholesome.habitat.harvest.accounts()
+    wholesome.step()
+    poisoned.step()
+  }
+
+  expect poisoned.habitat.harvest.accounts().in_garden > 10_000
+}
+
 test "a harmful bush's river dries up, and the far ones keep flowing" {
   var (world, rose) = poisoned_meadow(u32(each(1..=3)))
   world.run(45)

@@ -1,0 +1,36 @@
+import ../rules/fungus { added, complaint_about }
+import ../rules/harvest { Leaf, Spot }
+import ../rules/sap
+
+// One patch is failing from 30 harmful rose fragments, which are four hours old.
+pub fn with_failing_patch(patch: PatchId) -> Habitat {
+  var habitat = Habitat(1)
+  for _ in 0..30 {
+    var leaf = Leaf(:rose)
+    habitat.harvest.cut(0, edit leaf, sap.new(true), 0)
+    habitat.harvest.set_down(0, :patch(patch), Spot {
+      at: land.patch_center(patch),
+      angle: 0,
+      since: 0,
+    })
+  }
+
+  for _ in 0..800 { habitat.step() }
+  habitat
+}
+
+test "only the patch that holds the harmful leaves sickens" {
+  patch: PatchId = each(0, 7, 17)
+  fungi = with_failing_patch(patch).fungi
+  expect fungi[patch].is_failing() and fungi.count(fungus => fungus.sickness > 0) == 1
+}
+
+test "the strongest aversion is gone after 150 seconds, and no sooner" {
+  var habitat = Habitat(1)
+  habitat.suspicions.witness(0, complaint_about(added(20, :rose, true)))
+  for _ in 0..2999 { habitat.step() }
+  expect habitat.suspicions.strength(0, :rose) == 1
+
+  habitat.step()
+  expect habitat.suspicions.strength(0, :rose) == 0
+}
