@@ -58,6 +58,7 @@ pub spec fn responds_to(bed: [Lying], now: Int, before: Fungus, after: Fungus) -
 // This is called once a second, with the fragments that lie in the patch.
 pub fn Fungus.digest(edit self, bed: [Lying], now: Size) {
   claim responds_to(bed, now, old self, self)
+  claim @bulk > 0
 
   doses =
     bed.count(item => item.spot.since <= now - incubation and sap.is_harmful(item.fragment.sap))

@@ -16,7 +16,7 @@ pub type Source = garden | nestmate | heap
 pub data Aversion { strength: Strength = 0, source: Source = :garden }
 
 // The chief suspect takes more than its share, and one with four fifths of the blame takes it all.
-fn first_hand(blame: Percent) -> Int {
+pub fn first_hand(blame: Percent) -> Int {
   claim if blame == 0 { result == 0 }
   claim if blame >= 80 { result == longest_memory }
 

@@ -1,7 +1,8 @@
 // A gardener's round: from patch to patch, taking whatever is spent or failing out to the heap.
 import ../rules/fungus { is_recent }
 import ../rules/harvest { PatchId, patch_count }
-import ../rules/suspicion { refuse_heap }
+import ../rules/species { Species }
+import ../rules/suspicion { first_hand, refuse_heap }
 import ./ant { Ant }
 import ./habitat { Habitat }
 import ./land
@@ -61,6 +62,16 @@ pub fn tend(edit ant: Ant, patch: PatchId, edit habitat: Habitat) {
 
 // Returns true if the patch is failing, and then she blames whatever was recently added to it.
 fn examine(ant: Ant, patch: PatchId, edit habitat: Habitat) -> Bool {
+  // She goes by all that lies in this patch at this moment.
+  spec items = old habitat.harvest.pile(:patch(patch)).items
+  claim result == old habitat.fungi[patch].is_failing()
+  claim if (old habitat.fungi[patch]).complaint(items, old habitat.now) returns some(said) {
+    every species: Species {
+      habitat.suspicions.strength(ant.id, species)
+        == max(old habitat.suspicions.strength(ant.id, species), first_hand(said.blame(species)))
+    }
+  }
+
   bed = habitat.harvest.pile(:patch(patch)).items
   complaint = habitat.fungi[patch].complaint(bed, habitat.now) else return false
   habitat.suspicions.witness(ant.id, complaint)

@@ -1,6 +1,5 @@
 // One ant at a time, on her way to a failing patch or to the heap.
 import ../rules/fungus { added, complaint_about }
-import ../rules/species { Species }
 import ./ant { gardener_count }
 import ./habitat { with_failing_patch }
 

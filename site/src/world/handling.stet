@@ -1,5 +1,5 @@
-// When an ant may pick a fragment up or let go of one. These are the words of the claims in
-// ant.stet and world.stet, and none of them runs.
+// When an ant may go for a fragment, pick one up or let one go. These are the words of the claims
+// in ant.stet and world.stet, and none of them runs.
 import ../rules/fungus { is_under_five_hours_old }
 import ../rules/harvest { AntId, Fragment, Harvest, Lying, Place }
 import ./ant { Ant, Task }
@@ -33,6 +33,13 @@ pub spec fn may_set_down(ant: Ant, place: Place, load: Fragment, habitat: Habita
       and not habitat.fungi[patch].is_failing()
     :heap => ant.task is :dumping and ant.has_arrived()
   }
+}
+
+// She's on her way to a bush whose color she shuns, or looking for a leaf on one.
+pub spec fn is_after_shunned_bush(ant: Ant, habitat: Habitat) -> Bool {
+  ant.task is :seeking(id) | :browsing(id)
+    and habitat.bushes.get(id) is some(bush)
+    and ant.shuns(bush.species, habitat.suspicions)
 }
 
 // Whoever has a load is taking it somewhere, and whoever is bound for a patch or the heap has one.

@@ -12,7 +12,7 @@ import ./foraging
 import ./gardening
 import ./gossip { Gossip }
 import ./habitat { Habitat, faded }
-import ./handling { leaves_others_loads, load_suits_task }
+import ./handling { is_after_shunned_bush, leaves_others_loads, load_suits_task }
 import ./headway { Headway }
 import ./land
 import ./learning
@@ -124,10 +124,14 @@ fn act(edit ant: Ant, edit habitat: Habitat) {
   // She can't find out the sap by trying it on a fungus of her own.
   claim never uses Fungus.digest
 
+  // She makes and destroys no leaf, and leaves the time, the patches and the others' loads alone.
   claim habitat.leaf_area() == (old habitat).leaf_area()
   claim habitat.now == old habitat.now and identical(habitat.fungi, old habitat.fungi)
   claim ant.id == old ant.id and leaves_others_loads(ant.id, old habitat.harvest, habitat.harvest)
   claim if load_suits_task(old ant, old habitat.harvest) { load_suits_task(ant, habitat.harvest) }
+
+  // She acts on her aversions, and comes by them fairly.
+  claim if is_after_shunned_bush(old ant, old habitat) { ant.task is :returning }
   claim learning.finds_only_evidence(old ant, old habitat, habitat.suspicions)
   claim learning.learns_only_on_the_spot(old ant, old habitat, habitat.suspicions)
 
