@@ -12,7 +12,18 @@ import ./landscaping { Meddlings, meddle }
 import ./world { World, poisoned_meadow }
 
 // A rule is only put to the test if the thing that it's about happens.
-type Event = cut | planted | dumped | dropped | turned_back | witnessed | told | smelled | tainted
+type Event =
+  | cut
+  | planted
+  | dumped
+  | dropped
+  | salvaged
+  | weeded
+  | turned_back
+  | witnessed
+  | told
+  | smelled
+  | tainted
 
 fn audit(edit world: World, seconds: Int, edit seen: Set<Event>) {
   for _ in 0..seconds * ticks_per_second {
@@ -20,6 +31,7 @@ fn audit(edit world: World, seconds: Int, edit seen: Set<Event>) {
     world.step()
     check_cuts(before.habitat, world, edit seen)
     check_places(before, world, edit seen)
+    for ant in world.ants { check_find(before, ant, world.habitat, edit seen) }
     for ant in world.ants { check_refusals(before, ant, world.habitat, edit seen) }
     for species in Species.all { check_news(before.habitat, world, species, edit seen) }
   }
@@ -102,6 +114,22 @@ fn check_places(before: World, world: World, edit seen: Set<Event>) {
         }
       }
     }
+  }
+}
+
+// A forager finds a fragment only on her way out, and refuse is only picked up at its patch.
+fn check_find(before: World, ant: Ant, habitat: Habitat, edit seen: Set<Event>) {
+  load = habitat.harvest.load(ant.id) else return
+  if before.habitat.harvest.load(ant.id) is not none or load.cut_on == habitat.now { return }
+
+  task = before.ants[ant.id].task
+  if task is :tending(patch) {
+    expect ant.task is :hauling
+      and (ant.at - land.patch_center(patch)).length() < land.patch_radius + 1
+    if habitat.now - load.cut_on < 1000 { seen.add(:weeded) }
+  } else {
+    expect task is :seeking(_) and ant.task is :returning
+    seen.add(:salvaged)
   }
 }
 

@@ -13,3 +13,16 @@ test "a suspicion passes between ants who touch, and no farther" {
   for now in 0..200 { gossip.spread(ants, edit suspicions, now) }
   expect ants.map(ant => Int(suspicions.strength(ant.id, :rose))) == [150, 131, 0]
 }
+
+// Each ant has her own moment to talk, and on tick 120 only ant 0 does.
+test "both ants hear the other's news in one meeting, at home or on a trail" {
+  var dice = Dice(1), gossip = Gossip(), suspicions = Suspicions()
+  at = each(land.nest + 0.5, vec2(160.5, 60.5))
+  ants = [Ant { ..Ant(0, edit dice), at }, Ant { ..Ant(1, edit dice), at: at + vec2(1, 0) }]
+  gossip.spread(ants, edit suspicions, 1)
+
+  suspicions.witness(0, complaint_about(added(20, :rose, true)))
+  suspicions.witness(1, complaint_about(added(20, :amber, true)))
+  gossip.spread(ants, edit suspicions, 120)
+  expect suspicions.strength(1, :rose) == 131 and suspicions.strength(0, :amber) == 131
+}

@@ -34,3 +34,15 @@ test "the strongest aversion is gone after 150 seconds, and no sooner" {
   habitat.step()
   expect habitat.suspicions.strength(0, :rose) == 0
 }
+
+test "a fragment on the ground or the heap lasts 45 seconds, and stays in that account" {
+  place = each(Place.ground, :heap)
+  var habitat = Habitat(1), leaf = Leaf(:lime)
+  habitat.harvest.cut(0, edit leaf, sap.new(false), 0)
+  habitat.harvest.set_down(0, place, Spot { at: land.heap, angle: 0, since: 0 })
+  for _ in 0..45 * 20 { habitat.step() }
+  expect habitat.harvest.pile(place).items.size == 1
+
+  for _ in 0..20 { habitat.step() }
+  expect habitat.harvest.pile(place).items.is_empty() and habitat.harvest.pile(place).area() == 72
+}
