@@ -18,31 +18,56 @@ You can:
 
 `stet prove` checks what's called proved, and `stet test` what's called tested.
 
+The proofs know an ant's task, and that she's within half a unit of the spot that she was making
+for. They don't know that this spot is on her leaf, her patch or the heap. That's *audited*:
+world/audit.tests compares every tick with the last, in the opening and in 200 poisoned colonies
+that a viewer meddles with at random.
+
 **Every fragment matches its cut, and is carried, dropped, in the garden or discarded.**
-- Proved: a fragment's area is exactly what its leaf lost, by the table of its pieces' areas.
-  Picking one up or setting it down changes neither it nor any other. The area that was ever cut
-  always equals the sum of those four accounts. A fragment that rots on the ground or the heap stays
-  in that place's account.
-- Only tested: that the table agrees with the leaves' shapes, that a carried fragment is drawn as
-  large as its gap, and that refuse lands on the heap. In the garden, on the heap and on the way
-  there, a fragment is drawn smaller, as pulp.
+- Proved: a fragment's area is exactly what its leaf lost, by the table of its pieces' areas, and
+  it has that leaf's color and its bush's sap. On every tick the bushes lose just the area that the
+  ledger gains, apart from a bud for each leaf that's stripped. The area that was ever cut always
+  equals the sum of those four accounts.
+- Proved: picking a fragment up or setting it down changes neither it nor any other. Neither time
+  nor the viewer moves one to another account, so one that rots on the ground or the heap stays in
+  that place's. An ant who has a load is bound for home, a patch or the heap.
+- Proved: an ant picks a dropped fragment up only within a unit of her jaws, and never a color that
+  she shuns. From a patch she takes only what's within 2.2 units of her and five hours old, though
+  a gardener may weed a failing patch of anything that near. Nothing is taken from the heap.
+- Audited: that an ant stands on the piece that she cuts, and that a load lands on the heap, or on
+  its patch or within half a unit of the rim.
+- Only tested: that foragers do pick dropped fragments up and gardeners do weed, that a fragment
+  rots after 45 seconds, that the table agrees with the leaves' shapes, and that a carried fragment
+  is drawn as large as its gap. In the garden, on the heap and on the way there, a fragment is drawn
+  smaller, as pulp.
+- Checked on every call: that no ant cuts a stripped leaf, takes a second load, or sets down one
+  that she hasn't got. That would be a panic, and the proofs say nothing of a tick that panics.
 
 **Ants can't detect a harmful leaf.**
 - Checked by the compiler: a leaf's sap is sealed, and package.stet lets only the fungus and the
-  viewer's code read it.
-- Proved: a patch gets sicker only while it holds a harmful fragment that has lain there for two and
-  a half hours. With 25 of them it keeps getting sicker until it can get no worse, and with none it
-  mends. Only a failing patch complains. It blames the color of every fragment in it that was added
-  in the last five hours, and no other.
+  viewer's code read it. No ant's turn can try a leaf on a fungus.
+- Proved: once a second, each patch responds to the fragments that lie in it. It gets sicker only
+  while it holds a harmful one that has lain there for two and a half hours. With 25 of them it
+  keeps getting sicker until it can get no worse, and with none it mends.
+- Proved: only a failing patch complains. Each color's blame is its share of the fragments there
+  that were added in the last five hours, as if there were at least 20. So two failing patches that
+  got the same colors at the same times blame alike, whichever leaves are harmful.
 - Only tested: until a patch fails, a world with a harmful bush moves exactly as one without it.
+  Nothing else stops an ant's code from reading how sick a patch is before then.
 
 **An aversion comes only from garden evidence or contact, and fades unless renewed.**
-- Proved: examining a patch changes only that ant's aversions, and only to colors that it blames.
-  Contact passes on a weaker aversion than the teller has. Each step of fading weakens every
-  aversion. None is ever stronger than what's left of the garden's evidence, so gossip alone can't
-  start one or keep it alive.
-- Only tested: that the fading happens as time passes, that gossip is between ants who touch, that
-  only gardeners examine patches, and that foragers act on their aversions.
+- Proved: every aversion weakens by one step each second, and so does the evidence behind it. None
+  is ever stronger than that evidence, which only a failing patch renews. So gossip alone can't
+  start one or keep it alive, and no ant shuns a color that there's no evidence against.
+- Proved: an aversion grows in just three ways. A gardener who has reached a failing patch turns
+  against its recent colors, by their blame. A hauler who has reached the heap trades aversions with
+  it. An ant hears from another who's within 2 units. What's passed on is weaker than the teller's.
+- Proved: a forager turns back from a bush whose color she shuns, unless she has already chosen a
+  leaf. She never plants that color, or plants on a failing patch. Outside the nest she drops only a
+  color that she shuns.
+- Audited: that the gardener is on the patch or within a unit of its rim, that the hauler is on the
+  heap, and that a forager doesn't set out for a color that she shuns, and drops it at once.
+- Only tested: that ants do learn when they get the chance, and that the news dries up a river.
 
 **Wherever stones lie, an ant who's walking home, to a bush or to the heap gets on, and arrives.**
 She never stays within 6 units of one spot for 20 seconds, and never jumps or drops her load to get
@@ -63,13 +88,15 @@ by a software GPU, so its frame rate on a real one hasn't been measured.
 ## Where the brief was silent
 - Harm belongs to a bush, but ants learn by color, so a wholesome twin is shunned too.
 - Most news is heard at home or at the heap, but ants who meet on a trail sometimes pass it on.
-- A forager keeps her load off a failing patch, but forms no aversion from seeing one.
-- No ant is born or dies, and a patch can dwindle but never dies out.
+- A forager keeps her load off a failing patch, and chooses again if hers fails on the way. She
+  forms no aversion from seeing one.
+- No ant is born or dies, and a patch can dwindle but never dies out. Both are proved.
 
 ## The code
 It's all in site/src.
-- **rules/** has the ledger, the fungus and the aversions, with all of the claims.
-- **world/** has the ants' rounds, the bushes and the trails. It needs no GPU.
+- **rules/** has the ledger, the fungus and the aversions, with their claims.
+- **world/** has the ants' rounds, the bushes and the trails. It needs no GPU. Its claims are mostly
+  on `World.step`, `Habitat.step` and `act`, in words that handling.stet and learning.stet define.
 - **draw/** has the shaders. There are no images or meshes.
 - **viewer/** has the tools, the panel and the loop that plays the world.
 
