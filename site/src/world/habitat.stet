@@ -133,6 +133,10 @@ fn Habitat.step_slow_things(edit self) {
 }
 
 fn Habitat.rot(edit self, place: Place) {
+  claim every other: Place {
+    area_in(@harvest.pile(other)) == area_in(old @harvest.pile(other))
+  }
+
   while @harvest.pile(place).items.first() is some(item) and @now - item.spot.since > rotting_time {
     @harvest.rot_oldest(place)
   }
