@@ -137,6 +137,10 @@ fn Habitat.rot(edit self, place: Place) {
     area_in(@harvest.pile(other)) == area_in(old @harvest.pile(other))
   }
 
+  claim every other: Place {
+    other == place or identical(@harvest.pile(other), old @harvest.pile(other))
+  }
+
   while @harvest.pile(place).items.first() is some(item) and @now - item.spot.since > rotting_time {
     @harvest.rot_oldest(place)
   }
