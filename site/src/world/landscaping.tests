@@ -108,3 +108,19 @@ test "a colony whose every bush is harmful starves for a while, and then tries a
   world.run(150)
   expect world.habitat.harvest.area_cut > cut + 20_000
 }
+
+test "no ant is stuck on a bush whose leaves hang over the edge of the land" {
+  var world = World(1)
+  expect obstacle_to_bush(world.habitat, vec2(10, 10)) is none
+  world.plant(:lime, vec2(10, 10))
+  world.run(60)
+
+  var climbers = world.ants.filter(ant => ant.task is :climbing(_, _))
+  expect climbers.size > 0
+  for _ in 0..20 {
+    world.run(1)
+    climbers.retain(ant => world.ants[ant.id].task == ant.task)
+  }
+
+  expect climbers.size == 0
+}
