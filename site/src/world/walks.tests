@@ -146,3 +146,20 @@ test "however stones and bushes are arranged, every walk ends and every river fl
     expect watch.planted[Int(bush.species)] > planted[Int(bush.species)]
   }
 }
+
+// Each bush is as near to the edge, the nest, the heap or another bush as the viewer may plant it.
+test "wherever bushes are squeezed in, every chore ends and every bush is harvested" (seed: u32) {
+  set_time_limit(2m)
+  var dice = Dice(seed +% 1), world = World(seed)
+  for species in Species.all {
+    var at = anywhere(edit dice)
+    while obstacle_to_bush(world.habitat, at) is not none { at = anywhere(edit dice) }
+    step = direction(dice.angle()) * 0.2
+    while obstacle_to_bush(world.habitat, at + step) is none { at += step }
+    world.plant(species, at)
+  }
+
+  var watch = Watch(world, 60)
+  watch.run(90)
+  expect watch.planted.all(count => count > 0)
+}

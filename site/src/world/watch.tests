@@ -1,5 +1,6 @@
-// Runs a world, and holds every walk home, to a bush or to the heap to the rules of walking. It
-// goes only by what a viewer could see, and knows nothing of how an ant steers.
+// Runs a world, and holds every walk home, to a bush or to the heap to the rules of walking, and
+// every chore to a time limit. It goes only by what a viewer could see, and knows nothing of how an
+// ant steers.
 import shading { Vec2 }
 import ../rules/clock { ticks_per_second }
 import ../rules/harvest { ant_count }
@@ -9,6 +10,9 @@ import ./bush { bush_radius }
 import ./land
 import ./trails { stone_radius }
 import ./world { World }
+
+// The slowest ant crosses the whole garden in nine seconds.
+const longest_chore = 15
 
 // An ant as she was on the last tick. `since` is the tick on which she began her task, and `track`
 // has where she was at each of the last 20 seconds, or as many of them as she has been walking.
@@ -52,6 +56,9 @@ pub fn Watch.see_walks_out(edit self) {
 
 fn is_walk(task: Task) -> Bool { task is :returning | :seeking(_) | :hauling }
 
+// Any other task is a chore, including one that's added later. Only resting may go on for ever.
+fn is_chore(task: Task) -> Bool { not is_walk(task) and task is not :resting }
+
 fn Watch.look_at(edit self, id: Int) {
   (ant, habitat) = (@world.ants[id], @world.habitat)
   load = habitat.harvest.load(id)?.species
@@ -72,6 +79,7 @@ fn Watch.look_at(edit self, id: Int) {
   }
 
   (seen.at, seen.load) = (ant.at, load)
+  if is_chore(ant.task) { expect habitat.now - seen.since <= longest_chore * ticks_per_second }
   if not is_walk(ant.task) { return seen.track.clear() }
   if habitat.now % ticks_per_second != 0 { return }
 
