@@ -79,6 +79,8 @@ beside a stone, or for five elsewhere, she leaves her lane and picks her way unt
   so among bushes and stones that are drawn at random, as walls, pens and boulder fields, where no
   walk may take over two, and every bush's leaves have to keep reaching the garden. Another test
   checks that picking her way leads to the goal from every cell of the land.
+- Only tested, by the same watch: every other task but resting ends within 15 seconds, even among
+  bushes that are squeezed against the edge, the nest, the heap or each other.
 
 Everything else is only tested, or not checked at all: how trails wear, the tools, the mystery, the
 panel and the picture. The page's tests open it with a GPU, and look for each kind of thing where
@@ -90,6 +92,7 @@ by a software GPU, so its frame rate on a real one hasn't been measured.
 - Most news is heard at home or at the heap, but ants who meet on a trail sometimes pass it on.
 - A forager keeps her load off a failing patch, and chooses again if hers fails on the way. She
   forms no aversion from seeing one.
+- A piece of leaf that hangs over the edge of the land is out of reach, so that leaf is left alone.
 - No ant is born or dies, and a patch can dwindle but never dies out. Both are proved.
 
 ## The code

@@ -1,5 +1,5 @@
 // An ant's body, and how she walks. What she does next is up to foraging.stet and gardening.stet.
-import shading { Vec2, direction, vec2 }
+import shading { Vec2, direction }
 import ../rules/clock { tick_seconds, ticks_per_second }
 import ../rules/harvest { AntId, PatchId, Place, Spot }
 import ../rules/species { Species, species_count }
@@ -111,9 +111,8 @@ pub fn Ant.turn_toward(edit self, wanted: Vec2, sharpness: F32) {
   @heading = turned.normalize() else @heading
 }
 
-// No route reaches past the land's edge, so an ant who crossed it would never find her way back.
 fn Ant.advance(edit self, way: Vec2, speed: F32) {
-  @at = (@at + way * (speed * tick_seconds)).max(vec2(1, 1)).min(land.size - 1)
+  @at = land.nearest_footing(@at + way * (speed * tick_seconds))
   @stride = (@stride + speed * tick_seconds) % 1000
 }
 

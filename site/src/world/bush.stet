@@ -2,9 +2,11 @@
 import shading { Vec2, direction }
 import ../rules/clock { tick_seconds }
 import ../rules/harvest { Leaf }
+import ../rules/outline
 import ../rules/sap { Sap }
 import ../rules/species { Species }
 import ./dice { Dice }
+import ./land
 import ./trails { Route }
 
 pub const bush_radius: F32 = 13
@@ -24,7 +26,13 @@ pub data Sprig {
   cut_so_far: F32 = 0,
 }
 
-pub fn Sprig.is_free(self) -> Bool { @growth >= 1 and not @is_taken and not @leaf.is_stripped() }
+// Where an ant would stand to cut the next piece. It's none if the leaf isn't to be had, or if that
+// piece hangs over the land's edge, where she could never get to it.
+pub fn Sprig.place_to_cut(self) -> Vec2? {
+  if @growth < 1 or @is_taken or @leaf.is_stripped() { return none }
+  place = @place_of(outline.piece_center(@leaf.species, @leaf.cuts))
+  if land.nearest_footing(place) == place { place } else { none }
+}
 
 // The place on the land of a point on the leaf.
 pub fn Sprig.place_of(self, on_leaf: Vec2) -> Vec2 { @stalk + on_leaf.rotate(direction(@angle)) }

@@ -1,8 +1,7 @@
 // A forager's round: out along a trail, onto a leaf, and home to the garden with a piece of it.
-import shading { direction }
+import shading { Vec2, direction }
 import ../rules/clock { tick_seconds }
 import ../rules/harvest { PatchId, patch_count }
-import ../rules/outline
 import ../rules/species { Species }
 import ./ant { Ant }
 import ./bush { Bush, BushId, bush_radius }
@@ -66,11 +65,9 @@ pub fn browse(edit ant: Ant, id: BushId, edit habitat: Habitat) {
   edit bush = habitat.bushes.get(id) else return go_home(edit ant)
   if ant.shuns(bush.species, habitat.suspicions) { return go_home(edit ant) }
   ant.amble(bush.at, bush_radius - 2, edit habitat.dice)
-  if choose_sprig(ant, bush) is some(index) {
-    edit sprig = bush.sprigs[index]
-    sprig.is_taken = true
-    ant.task = :climbing(id, index)
-    ant.goal = sprig.place_of(outline.piece_center(bush.species, sprig.leaf.cuts))
+  if choose_sprig(ant, bush) is some((index, place)) {
+    bush.sprigs[index].is_taken = true
+    (ant.task, ant.goal) = (:climbing(id, index), place)
   } else if habitat.now >= ant.until {
     bush.mark_trail(false)
     go_home(edit ant)
@@ -78,12 +75,12 @@ pub fn browse(edit ant: Ant, id: BushId, edit habitat: Habitat) {
 }
 
 // She prefers a leaf that's near, and one that's already been started.
-fn choose_sprig(ant: Ant, bush: Bush) -> Int? {
-  var chosen: Int? = none, best = F32.infinity()
+fn choose_sprig(ant: Ant, bush: Bush) -> (Int, Vec2)? {
+  var chosen: (Int, Vec2)? = none, best = F32.infinity()
   for index, sprig in bush.sprigs {
-    if not sprig.is_free() { continue }
+    place = sprig.place_to_cut() else continue
     bother = (sprig.stalk - ant.at).length() - F32(min(sprig.leaf.cuts, 1)) * 6
-    if bother < best { (chosen, best) = (index, bother) }
+    if bother < best { (chosen, best) = ((index, place), bother) }
   }
 
   chosen

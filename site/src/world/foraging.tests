@@ -1,5 +1,5 @@
 // One forager at a time, in the places where she has a choice to make.
-import shading { Vec2, vec2 }
+import shading { vec2 }
 import ../rules/fungus { added, complaint_about }
 import ../rules/harvest { Leaf, Spot }
 import ../rules/sap

@@ -5,6 +5,10 @@ import ../rules/harvest { PatchId, patch_count }
 
 pub const size = vec2(192, 132)
 
+// The nearest place to this one that an ant may stand on. No route reaches past the land's edge, so
+// an ant who crossed it would never find her way back.
+pub fn nearest_footing(at: Vec2) -> Vec2 { at.max(vec2(1, 1)).min(size - 1) }
+
 pub const nest = vec2(96, 62)
 pub const chamber_radius: F32 = 24.5
 pub const wall_radius: F32 = 28

@@ -79,7 +79,10 @@ fn Watch.look_at(edit self, id: Int) {
   }
 
   (seen.at, seen.load) = (ant.at, load)
-  if is_chore(ant.task) { expect habitat.now - seen.since <= longest_chore * ticks_per_second }
+  if is_chore(ant.task) {
+    expect habitat.now - seen.since <= longest_chore * ticks_per_second
+  }
+
   if not is_walk(ant.task) { return seen.track.clear() }
   if habitat.now % ticks_per_second != 0 { return }
 
