@@ -30,3 +30,28 @@ test "nothing can be put in the nest" {
   expect session.tap(each(Tool.stone, :plant(:lime)), land.nest) == :blocked(:nest)
   expect session.world.habitat.stones.is_empty() and session.world.habitat.bushes.size == 0
 }
+
+// The aside to the first entry that begins with these words.
+fn aside_to(words: Str, edit session: Session) -> Text {
+  loop {
+    told = session.chronicle.entries.first_where(entry => entry.text.starts_with(words))
+    if told is some(entry) { return entry.aside }
+    session.step()
+  }
+}
+
+test "a rose that's cured too late is rightly blamed for the leaves that it has already sent" {
+  var session = Session.opening()
+  expect session.tap(:spoil, vec2(172, 24)) == :cure(BushId(0))
+  expect aside_to("A patch is failing, and the gardeners blame rose", edit session)
+    == "They're right."
+  expect aside_to("Word has spread, and most foragers refuse rose", edit session) == ""
+}
+
+test "an amber that's spoiled just before it's blamed has done nothing yet" {
+  var session = Session.opening()
+  for _ in 0..500 { session.step() }
+  expect session.tap(:spoil, vec2(175, 60)) == :spoil(BushId(1))
+  expect aside_to("A patch is failing, and the gardeners blame amber", edit session)
+    == "No amber in the garden is harmful."
+}
