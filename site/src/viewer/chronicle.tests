@@ -1,4 +1,8 @@
+import ../rules/sap
+import ../world/dice { Dice }
 import ../world/world { meadow }
+import ./report
+import ./session { Session }
 
 // The entries about one color, oldest first, after some minutes of watching a world.
 fn story_of(species: Species, take world: World, minutes: Int) -> List<Text> {
@@ -30,3 +34,49 @@ test "the amber that came in with it is wrongly accused" {
 }
 
 test "a wholesome meadow has no story" { expect story_of(:rose, meadow().0, 2).is_empty() }
+
+test "the story and the verdicts are true, whichever bushes are spoiled, cured or pulled up" {
+  set_time_limit(2m)
+  var dice = Dice(u32(each(1..=20))), session = Session.opening()
+  places = session.world.habitat.bushes.values().map(bush => bush.at)
+  for _ in 0..240 {
+    if dice.chance(0.12) {
+      session.tap(if dice.chance(0.1) { :clear } else { :spoil }, places[dice.below(places.size)])
+    }
+
+    last = session.chronicle.entries[0].number
+    for _ in 0..ticks_per_second { session.step() }
+    shown = report.of(session)
+    for entry in shown.entries {
+      if entry.number > last { expect is_true(entry.aside, entry.species, session.world) }
+    }
+
+    for species in Species.all {
+      expect is_true(shown.standings[Int(species)].verdict, species, session.world)
+    }
+  }
+}
+
+// Words that aren't listed here count as false, so new ones have to be given their meaning.
+fn is_true(words: Str, species: Species, world: World) -> Bool {
+  habitat = world.habitat
+  bushes = habitat.bushes.values().filter(bush => bush.species == species)
+  is_on_a_bush = bushes.any(bush => sap.is_harmful(bush.sap))
+  is_in_garden = List
+    .filled_by(habitat.fungi.size, patch => habitat.harvest.pile(:patch(patch)).items)
+    .flat_map(items => items)
+    .any(item => item.fragment.species == species and sap.is_harmful(item.fragment.sap))
+  is_innocent = not is_on_a_bush and not is_in_garden
+
+  match words.replace(species.name, "X") {
+    "" => true
+    "They're right." => is_in_garden
+    "No X in the garden is harmful." => not is_in_garden
+    "No X bush is harmful." | "It's doing no harm." => is_innocent
+    "It's as harmful as ever." => is_on_a_bush
+    "Trusted" | "Wrongly suspected" | "Wrongly shunned" => is_innocent
+    "Undetected" | "Suspected" | "Found out" => not is_innocent
+    "Not planted" => bushes.is_empty()
+    else => false
+  }
+}
