@@ -89,6 +89,7 @@ by a software GPU, so its frame rate on a real one hasn't been measured.
 
 ## Where the brief was silent
 - Harm belongs to a bush, but ants learn by color, so a wholesome twin is shunned too.
+- The panel calls a color harmless only once no bush of it is harmful, and no fragment in the garden.
 - Most news is heard at home or at the heap, but ants who meet on a trail sometimes pass it on.
 - A forager keeps her load off a failing patch, and chooses again if hers fails on the way. She
   forms no aversion from seeing one.

@@ -2,7 +2,7 @@
 import ../rules/clock { ticks_per_second }
 import ../rules/species { Species, species_count }
 import ../world/world { World }
-import ./report { shunned_from, suspected_from, truth_about }
+import ./report { Harm, harm_of, shunned_from, suspected_from }
 
 const entries_kept = 30
 
@@ -34,7 +34,7 @@ pub fn Chronicle.observe(edit self, world: World) {
     if next == chapter { continue }
 
     @chapters[Int(species)] = next
-    (text, aside) = tell(chapter, next, species, truth_about(species, world) == :harmful)
+    (text, aside) = tell(chapter, next, species, harm_of(species, world))
     @write(world.habitat.now, species, text, aside: aside)
   }
 }
@@ -50,21 +50,27 @@ fn next_chapter(chapter: Chapter, species: Species, world: World) -> Chapter {
   }
 }
 
-fn tell(from: Chapter, to: Chapter, species: Species, is_harmful: Bool) -> (Text, Text) {
+fn tell(from: Chapter, to: Chapter, species: Species, harm: Harm) -> (Text, Text) {
   color = species.name
   match to {
     :blamed => (
       "A patch is failing, and the gardeners blame {color}.",
-      if is_harmful { "They're right." } else { "No {color} bush is harmful." },
+      if harm.is_in_garden {
+        "They're right."
+      } else if harm.is_on_a_bush {
+        "No {color} in the garden is harmful."
+      } else {
+        "No {color} bush is harmful."
+      },
     )
     :shunned => (
       "Word has spread, and most foragers refuse {color}.",
-      if is_harmful { "" } else { "It's doing no harm." },
+      if harm.is_anywhere() { "" } else { "It's doing no harm." },
     )
     :trusted if from == :blamed => ("The rumor about {color} has died away.", "")
     :trusted => (
       "The colony has forgotten its fear of {color}.",
-      if is_harmful { "It's as harmful as ever." } else { "" },
+      if harm.is_on_a_bush { "It's as harmful as ever." } else { "" },
     )
   }
 }

@@ -1,7 +1,7 @@
 // The figures that the panel shows.
 import fields
 import ../rules/clock
-import ../rules/harvest { Accounts }
+import ../rules/harvest { Accounts, patch_count }
 import ../rules/sap
 import ../rules/species { Species }
 import ../world/world { World }
@@ -53,16 +53,27 @@ fn standing_of(species: Species, world: World, is_mystery: Bool) -> Standing {
   }
 }
 
-// A color is harmful if any of its bushes is.
-pub type Truth = harmful | harmless | unplanted | secret
+// Where a color has harmful leaves. The garden lags hours behind a bush that's spoiled or cured.
+pub data Harm { is_on_a_bush: Bool, is_in_garden: Bool }
 
-pub fn truth_about(species: Species, world: World) -> Truth {
-  bushes = world.habitat.bushes
-  if bushes.any((_, bush) => bush.species == species and sap.is_harmful(bush.sap)) {
-    return :harmful
+pub fn harm_of(species: Species, world: World) -> Harm {
+  (bushes, harvest) = (world.habitat.bushes, world.habitat.harvest)
+  Harm {
+    is_on_a_bush: bushes.any((_, bush) => bush.species == species and sap.is_harmful(bush.sap)),
+    is_in_garden: any patch in 0..patch_count {
+      harvest.pile(:patch(patch)).items
+        .any(item => item.fragment.species == species and sap.is_harmful(item.fragment.sap))
+    },
   }
+}
 
-  if bushes.any((_, bush) => bush.species == species) { :harmless } else { :unplanted }
+pub fn Harm.is_anywhere(self) -> Bool { @is_on_a_bush or @is_in_garden }
+
+type Truth = harmful | harmless | unplanted | secret
+
+fn truth_about(species: Species, world: World) -> Truth {
+  if not world.habitat.bushes.any((_, bush) => bush.species == species) { return :unplanted }
+  if harm_of(species, world).is_anywhere() { :harmful } else { :harmless }
 }
 
 table verdict(truth: Truth, shunning: Int) -> Str {
