@@ -1,0 +1,39 @@
+// The pointer and the keys. These tabs have no GPU, so they read what happened from the panel.
+import shading { vec2 }
+import test_tabs { BrowserTab, css, open_blank_tab, wait }
+
+with test_tabs
+
+const amber_bush = vec2(175, 60)
+
+// The window is just the size at which one of the land's units is five pixels.
+fn open_paused() -> BrowserTab {
+  tab = open_blank_tab()
+  tab.resize(1300, 660)
+  tab.visit("/")
+  tab.click("Pause")
+  tab
+}
+
+fn point_at_land(tab: BrowserTab, at: Vec2) {
+  tab.point_at(css("canvas"), F64(at.x) * 5.0, F64(at.y) * 5.0)
+}
+
+fn amber_verdict(tab: BrowserTab) -> Text {
+  wait(250ms)
+  tab.texts(css(".verdict"))[1]
+}
+
+test "only the main button uses a tool" {
+  set_time_limit(5m)
+  (tool, verdict) = each(("Clear away", "Not planted"), ("Spoil or cure", "Undetected"))
+  tab = open_paused()
+  tab.click(tool)
+  point_at_land(tab, amber_bush)
+  tab.right_click(css("canvas"))
+  expect amber_verdict(tab) == "Trusted"
+
+  point_at_land(tab, amber_bush)
+  tab.click(css("canvas"))
+  expect amber_verdict(tab) == verdict
+}
