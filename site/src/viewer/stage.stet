@@ -50,6 +50,11 @@ fn move_view(motion: Motion) {
   if motion.scale == 1.0 or @wanted_zoom == 1.0 { @followed = none }
 }
 
+// The other buttons are the browser's, and on a Mac so is a click with Ctrl.
+fn press_pointer(event: PointerEvent) {
+  if event.button == 0 and not event.ctrl { @pointers.press(event) }
+}
+
 fn move_pointer(event: PointerEvent) {
   @hover = if event.touch { none } else { (event.x, event.y) }
   if @pointers.move(event) is some(motion) { move_view(motion) }
@@ -69,7 +74,7 @@ pub view Stage(on.tap: Vec2) {
     tabindex="0"
     aria-label="Leafcutter ants carry pieces of colored leaves from bushes to their fungus garden."
     on.mount={@screen = element}
-    on.pointerdown={@pointers.press(event)}
+    on.pointerdown={press_pointer(event)}
     on.pointermove={move_pointer(event)}
     on.pointerup={if @pointers.lift(event) { on.tap(@lens.land_at(event.x, event.y)) }}
     on.pointercancel={@pointers.cancel(event)}

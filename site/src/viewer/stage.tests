@@ -1,6 +1,7 @@
 // The pointer and the keys. These tabs have no GPU, so they read what happened from the panel.
 import shading { vec2 }
 import test_tabs { BrowserTab, css, open_blank_tab, wait }
+import ../looking { tap_land }
 
 with test_tabs
 
@@ -33,7 +34,11 @@ test "only the main button uses a tool" {
   tab.right_click(css("canvas"))
   expect amber_verdict(tab) == "Trusted"
 
-  point_at_land(tab, amber_bush)
-  tab.click(css("canvas"))
+  tab.key_down("control")
+  tap_land(tab, amber_bush)
+  tab.key_up("control")
+  expect amber_verdict(tab) == "Trusted"
+
+  tap_land(tab, amber_bush)
   expect amber_verdict(tab) == verdict
 }
