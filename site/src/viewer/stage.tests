@@ -1,6 +1,6 @@
 // The pointer and the keys. These tabs have no GPU, so they read what happened from the panel.
 import shading { vec2 }
-import test_tabs { BrowserTab, css, open_blank_tab, wait }
+import test_tabs { BrowserTab, css, open_blank_tab, open_tab, wait }
 import ../looking { tap_land }
 
 with test_tabs
@@ -41,4 +41,13 @@ test "only the main button uses a tool" {
 
   tap_land(tab, amber_bush)
   expect amber_verdict(tab) == verdict
+}
+
+test "holding P down pauses the world, and leaves it paused" {
+  set_time_limit(5m)
+  tab = open_tab("/")
+  tab.key_down("p")
+  tab.key_repeat("p")
+  tab.key_up("p")
+  expect tab.attribute("Pause", "aria-pressed") == "true"
 }
