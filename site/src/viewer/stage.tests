@@ -2,6 +2,7 @@
 import shading { vec2 }
 import test_tabs { BrowserTab, css, open_blank_tab, open_tab, wait }
 import ../looking { tap_land }
+import ./toolbar
 
 with test_tabs
 
@@ -50,4 +51,27 @@ test "holding P down pauses the world, and leaves it paused" {
   tab.key_repeat("p")
   tab.key_up("p")
   expect tab.attribute("Pause", "aria-pressed") == "true"
+}
+
+// What's chosen in the toolbar, and how many taps have been refused.
+fn effects(tab: BrowserTab) -> (List<Text?>, List<Text>) {
+  wait(50ms)
+  pressed = toolbar.commands.map(command => tab.attribute(command.label, "aria-pressed"))
+  (pressed, tab.texts(css(".toasts")))
+}
+
+test "a key that's held down acts once" {
+  set_time_limit(5m)
+  tab = open_paused()
+  tab.press_in(css("canvas"), "left")
+
+  // That leaves a seed in hand for Enter, which can't plant it in the nest.
+  for key in toolbar.commands.reversed().map(command => Text(command.keys)) + ["enter"] {
+    before = effects(tab)
+    tab.key_down(key)
+    once = effects(tab)
+    tab.key_repeat(key)
+    expect once != before and effects(tab) == once
+    tab.key_up(key)
+  }
 }
