@@ -80,7 +80,8 @@ pub view Stage(on.tap: Vec2) {
     on.pointercancel={@pointers.cancel(event)}
     on.pointerleave={@hover = none}
     on.wheel.prevent={move_view(gestures.wheel(event, always_zooms: true))}
-    on.keydown={if event.key == "Enter" { on.tap(@lens.middle()) } else { press_key(event) }}
+    on.keydown={press_key(event)}
+    on.keydown.enter={if not event.repeat { on.tap(@lens.middle()) }}
   ></canvas>
   <div class="zoom">
     <buttons.Buttons

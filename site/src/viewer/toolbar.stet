@@ -40,7 +40,7 @@ fn choose(choice: Choice) {
 }
 
 pub fn press_key(event: KeyEvent) {
-  if @listener.press(event, commands) is some(choice) { choose(choice) }
+  if @listener.press(event, commands) is some(choice) and not event.repeat { choose(choice) }
 }
 
 pub view Toolbar() {
