@@ -75,3 +75,25 @@ test "a key that's held down acts once" {
     tab.key_up(key)
   }
 }
+
+fn hint(tab: BrowserTab) -> Text {
+  wait(50ms)
+  tab.texts(css(".hint"))[0]
+}
+
+// The amber bush is due east of the nest.
+fn aim_keys_at_amber(tab: BrowserTab) {
+  tab.focus(css("canvas"))
+  for _ in 0..12 { tab.press("+") }
+  for _ in 0..33 { tab.press("right") }
+}
+
+test "someone with only a keyboard is told what Enter will do" {
+  set_time_limit(5m)
+  tab = open_paused()
+  aim_keys_at_amber(tab)
+  expect hint(tab) == "Spoil this bush. The ants won't be able to tell."
+
+  tab.press("enter")
+  expect amber_verdict(tab) == "Undetected"
+}
