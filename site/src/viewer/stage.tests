@@ -2,6 +2,8 @@
 import shading { vec2 }
 import test_tabs { BrowserTab, css, open_blank_tab, open_tab, wait }
 import ../looking { tap_land }
+import ../world/dice { Dice }
+import ../world/land
 import ./toolbar
 
 with test_tabs
@@ -96,4 +98,26 @@ test "someone with only a keyboard is told what Enter will do" {
 
   tab.press("enter")
   expect amber_verdict(tab) == "Undetected"
+}
+
+test "Enter spoils or cures a bush just when the hint says so, in any mix of mouse and keys" {
+  set_time_limit(5m)
+  var dice = Dice(u32(each(1..=3))), deeds = 0
+  tab = open_paused()
+  tab.click("Spoil or cure")
+  aim_keys_at_amber(tab)
+  for _ in 0..25 {
+    match dice.below(4) {
+      0 => point_at_land(tab, dice.in_circle(land.size / 2, 50))
+      1 => tab.hover("Guide")
+      else => tab.press(["left", "right", "up", "down", "+", "-"][dice.below(6)])
+    }
+
+    if hint(tab).contains("this bush") { deeds += 1 }
+    tab.press("enter")
+    wait(250ms)
+    expect tab.count(css(".story li")) == 1 + deeds
+  }
+
+  expect 0 < deeds < 25
 }
