@@ -22,6 +22,8 @@ main { display: grid; grid-template-columns: 1fr 340px; height: 100dvh; color: v
 /* The world, and the controls that float over it. */
 .stage { position: relative; min-width: 0; min-height: 0; overflow: hidden; }
 canvas { position: absolute; inset: 0; width: 100%; height: 100%; touch-action: none; cursor: crosshair; outline-offset: -2px; }
+.sight { position: absolute; top: 50%; left: 50%; translate: -50% -50%; filter: drop-shadow(0 0 1px #000) drop-shadow(0 0 2px #000); pointer-events: none; }
+.sight svg { display: block; width: 28px; height: 28px; }
 .zoom { position: absolute; top: 0; right: 0; width: 130px; height: 50px; }
 .no-gpu { position: absolute; inset: 40% 1rem auto; text-align: center; font-size: 1.2rem; }
 

@@ -21,7 +21,7 @@ pub var followed: Portrait? = none
 
 pub live is_mystery = @latest?.is_mystery == true
 
-// What a tap would do where the pointer is.
+// What a tap would do where the viewer is aiming.
 pub var intent = Intent.nothing
 
 // The session is large and always changing, so the loop keeps it, and handlers leave it requests.
@@ -94,7 +94,7 @@ fn tap(at: Vec2, edit session: Session) {
   }
 }
 
-// Points the view, and works out what the pointer is over.
+// Points the view, and works out what the viewer is aiming at.
 fn aim(session: Session, canvas: HTMLCanvasElement, between_ticks: F32, seconds: F64) {
   stage.fit(canvas)
   if stage.followed is some(id) {
@@ -102,7 +102,7 @@ fn aim(session: Session, canvas: HTMLCanvasElement, between_ticks: F32, seconds:
     stage.keep_up_with(ant.was_at.mix(ant.at, between_ticks), seconds)
   }
 
-  @intent = if stage.hovered() is some(at) { session.intent(toolbar.tool, at) } else { :nothing }
+  @intent = if stage.aimed_at() is some(at) { session.intent(toolbar.tool, at) } else { :nothing }
 }
 
 fn draw(session: Session, canvas: HTMLCanvasElement, between_ticks: F32) {

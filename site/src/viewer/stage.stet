@@ -1,5 +1,6 @@
 // The canvas, and the pointer and keys that move about on it.
 import browser
+import icons { Icon }
 import shading { Vec2 }
 import extra/gestures { Motion }
 import extra/zoomable/buttons
@@ -12,14 +13,21 @@ pub var screen: HTMLCanvasElement? = none
 pub var lens = Lens()
 pub var followed: AntId? = none
 
+// The mouse aims at the pixel under it, and the keys at the middle of the view. The aim belongs to
+// whichever was used last. A finger has none.
+type Aim = nowhere | mouse(x: F64, y: F64) | middle
+
 var pointers = gestures.Pointers.new()
-var hover: (F64, F64)? = none
+var aim = Aim.nowhere
 var wanted_zoom = following_zoom
 
-// The place on the land that the mouse is over.
-pub fn hovered() -> Vec2? {
-  (x, y) = try @hover
-  @lens.land_at(x, y)
+// The place on the land that the hint and the ring are about, and that Enter taps.
+pub fn aimed_at() -> Vec2? {
+  match @aim {
+    :nowhere => none
+    :mouse(x, y) => @lens.land_at(x, y)
+    :middle => @lens.middle()
+  }
 }
 
 pub fn fit(canvas: HTMLCanvasElement) {
@@ -50,13 +58,18 @@ fn move_view(motion: Motion) {
   if motion.scale == 1.0 or @wanted_zoom == 1.0 { @followed = none }
 }
 
+fn aim_with(event: PointerEvent) {
+  @aim = if event.touch { :nowhere } else { :mouse(event.x, event.y) }
+}
+
 // The other buttons are the browser's, and on a Mac so is a click with Ctrl.
 fn press_pointer(event: PointerEvent) {
+  aim_with(event)
   if event.button == 0 and not event.ctrl { @pointers.press(event) }
 }
 
 fn move_pointer(event: PointerEvent) {
-  @hover = if event.touch { none } else { (event.x, event.y) }
+  aim_with(event)
   if @pointers.move(event) is some(motion) { move_view(motion) }
 }
 
@@ -64,11 +77,16 @@ fn press_key(event: KeyEvent) {
   canvas = @screen else return
   motion = gestures.key(event, F64(canvas.client_width), F64(canvas.client_height)) else return
   event.prevent_default()
+  @aim = :middle
   move_view(motion)
 }
 
-// Enter taps the middle of the view, for someone who has no pointer.
 pub view Stage(on.tap: Vec2) {
+  // With nothing aimed at, it only takes aim, so it never acts on a place that wasn't marked.
+  fn press_enter() {
+    if aimed_at() is some(at) { on.tap(at) } else { @aim = :middle }
+  }
+
   <canvas
     role="img"
     tabindex="0"
@@ -78,11 +96,14 @@ pub view Stage(on.tap: Vec2) {
     on.pointermove={move_pointer(event)}
     on.pointerup={if @pointers.lift(event) { on.tap(@lens.land_at(event.x, event.y)) }}
     on.pointercancel={@pointers.cancel(event)}
-    on.pointerleave={@hover = none}
+    on.pointerleave={if @aim is :mouse(_, _) { @aim = :nowhere }}
     on.wheel.prevent={move_view(gestures.wheel(event, always_zooms: true))}
     on.keydown={press_key(event)}
-    on.keydown.enter={if not event.repeat { on.tap(@lens.middle()) }}
+    on.keydown.enter={if not event.repeat { press_enter() }}
+    on.keyup={if event.key == "Tab" { @aim = :middle }}
+    on.blur={if @aim is :middle { @aim = :nowhere }}
   ></canvas>
+  if @aim is :middle { <div class="sight"><Icon name={icons.crosshair}/></div> }
   <div class="zoom">
     <buttons.Buttons
       can_zoom_in={@lens.zoom.scale < most_zoom}

@@ -121,3 +121,29 @@ test "Enter spoils or cures a bush just when the hint says so, in any mix of mou
 
   expect 0 < deeds < 25
 }
+
+test "a sight marks the middle while the keys are aiming" {
+  set_time_limit(5m)
+  tab = open_tab("/")
+  expect tab.count(css(".sight")) == 0
+
+  tab.press("tab")
+  (sight, canvas) = (tab.bounding_box(css(".sight")), tab.bounding_box(css("canvas")))
+  expect (sight.x + sight.width / 2.0).is_near(canvas.x + canvas.width / 2.0, 1.0)
+  expect (sight.y + sight.height / 2.0).is_near(canvas.y + canvas.height / 2.0, 1.0)
+
+  tab.press("tab")
+  expect tab.count(css(".sight")) == 0
+
+  tab.press("shift+tab")
+  expect tab.count(css(".sight")) == 1
+
+  tab.hover(css("canvas"))
+  expect tab.count(css(".sight")) == 0
+
+  tab.press("left")
+  expect tab.count(css(".sight")) == 1
+
+  tab.pointer_down()
+  expect tab.count(css(".sight")) == 0
+}
