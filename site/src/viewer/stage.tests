@@ -147,3 +147,15 @@ test "a sight marks the middle while the keys are aiming" {
   tab.pointer_down()
   expect tab.count(css(".sight")) == 0
 }
+
+test "the keys can lift a stone that the mouse put at the edge of the land" {
+  set_time_limit(5m)
+  tab = open_paused()
+  tab.click("Put down a stone")
+  tap_land(tab, vec2(3, 66))
+  tab.click("Clear away")
+  tab.focus(css("canvas"))
+  for _ in 0..12 { tab.press("+") }
+  for _ in 0..45 { tab.press("left") }
+  expect hint(tab) == "Lift this stone."
+}
