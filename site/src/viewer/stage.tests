@@ -1,6 +1,6 @@
 // The pointer and the keys. These tabs have no GPU, so they read what happened from the panel.
 import shading { vec2 }
-import test_tabs { BrowserTab, css, open_blank_tab, open_tab, wait }
+import test_tabs { BrowserTab, becomes_true, css, open_blank_tab, open_tab, wait }
 import ../looking { tap_land }
 import ../world/dice { Dice }
 import ../world/land
@@ -158,4 +158,20 @@ test "the keys can lift a stone that the mouse put at the edge of the land" {
   for _ in 0..12 { tab.press("+") }
   for _ in 0..45 { tab.press("left") }
   expect hint(tab) == "Lift this stone."
+}
+
+test "the arrows take the aim to every edge, in a wide window or a tall one" {
+  set_time_limit(5m)
+  (width, height) = each((2000, 600), (500, 1400))
+  tab = open_paused()
+  tab.resize(width, height)
+  tab.click("Put down a stone")
+  tab.focus(css("canvas"))
+  for arrow in ["left", "right", "up", "down"] {
+    for key in ["0", "+"] + List.filled(10, arrow) + ["enter"] { tab.press(key) }
+    expect becomes_true(1s, () => tab.is_visible("That's too near the edge of the clearing."))
+    tab.click("Dismiss")
+    tab.focus(css("canvas"))
+    expect becomes_true(1s, () => not tab.is_visible("That's too near the edge of the clearing."))
+  }
 }
