@@ -33,7 +33,7 @@ pub view Guide(on.close) {
     </ul>
     <h3>"Keys"</h3>
     <p>
-      "Drag or use the arrows to move about, and scroll, pinch or press + and - to zoom. The keys aim at the middle of the view, and Enter taps there."
+      "Scroll, pinch or press + and - to zoom, and then drag or use the arrows to move about. The keys aim at the middle of the view, and Enter taps there."
     </p>
     <shortcuts.Sheet commands={toolbar.commands}/>
     <footer><button class="primary" on.click={on.close()}>"Back to the ants"</button></footer>

@@ -40,6 +40,16 @@ pub fn Lens.follow(edit self, motion: Motion) {
   @zoom.follow(motion, across, down, most_zoom)
 }
 
+// The keys aim with the middle of the view. So they keep it still as they zoom, and can take it
+// right up to the land's edge, where a drag stops short.
+pub fn Lens.steer(edit self, motion: Motion) {
+  (across, down) = @extents()
+  scale = min(@zoom.scale * motion.scale, most_zoom)
+  x = @zoom.x - motion.dx / (across.picture * @zoom.scale)
+  y = @zoom.y - motion.dy / (down.picture * @zoom.scale)
+  @zoom = if scale > 1.0 { Zoom.new(scale: scale, x: x, y: y) } else { Zoom.new() }
+}
+
 // The motion that zooms by this much, and keeps the middle of the view still.
 pub fn Lens.about_middle(self, scale: F64) -> Motion {
   Motion { x: @width / 2.0, y: @height / 2.0, scale }

@@ -18,3 +18,16 @@ test "zooming in keeps the same place under the pointer" {
   expect (lens.land_at(700.0, 200.0) - vec2(140, 40)).length() < 0.01
   expect lens.camera().size.x.is_near(48, 0.01)
 }
+
+test "the keys keep their aim as they zoom, until the whole land is in view" {
+  var lens = lens_of(960.0, 660.0)
+  lens.steer(lens.about_middle(2.0))
+  lens.steer(Motion { x: 0.0, y: 0.0, dx: 900.0, dy: -600.0 })
+  expect (lens.middle() - vec2(6, 126)).length() < 0.01
+
+  lens.steer(lens.about_middle(100.0))
+  expect (lens.middle() - vec2(6, 126)).length() < 0.01 and lens.zoom.scale == most_zoom
+
+  lens.steer(lens.about_middle(0.0))
+  expect lens == lens_of(960.0, 660.0)
+}

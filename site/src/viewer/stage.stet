@@ -51,9 +51,13 @@ pub fn show_all() {
 
 // ## Input
 
-// Zooming keeps the ant in view, but panning lets her go.
 fn move_view(motion: Motion) {
   @lens.follow(motion)
+  keep_or_let_go(motion)
+}
+
+// Zooming keeps the ant in view, but panning lets her go.
+fn keep_or_let_go(motion: Motion) {
   @wanted_zoom = @lens.zoom.scale
   if motion.scale == 1.0 or @wanted_zoom == 1.0 { @followed = none }
 }
@@ -78,7 +82,8 @@ fn press_key(event: KeyEvent) {
   motion = gestures.key(event, F64(canvas.client_width), F64(canvas.client_height)) else return
   event.prevent_default()
   @aim = :middle
-  move_view(motion)
+  @lens.steer(motion)
+  keep_or_let_go(motion)
 }
 
 pub view Stage(on.tap: Vec2) {

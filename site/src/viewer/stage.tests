@@ -10,11 +10,13 @@ with test_tabs
 
 const amber_bush = vec2(175, 60)
 
-// The window is just the size at which one of the land's units is five pixels.
+// The window is just the size at which one of the land's units is five pixels. Measuring the canvas
+// also moves the test to Chromium, since the simulated browser has no layout.
 fn open_paused() -> BrowserTab {
   tab = open_blank_tab()
   tab.resize(1300, 660)
   tab.visit("/")
+  expect tab.bounding_box(css("canvas")).width == 960.0
   tab.click("Pause")
   tab
 }
@@ -86,7 +88,7 @@ fn hint(tab: BrowserTab) -> Text {
 // The amber bush is due east of the nest.
 fn aim_keys_at_amber(tab: BrowserTab) {
   tab.focus(css("canvas"))
-  for _ in 0..12 { tab.press("+") }
+  for _ in 0..3 { tab.press("+") }
   for _ in 0..33 { tab.press("right") }
 }
 
@@ -155,7 +157,7 @@ test "the keys can lift a stone that the mouse put at the edge of the land" {
   tap_land(tab, vec2(3, 66))
   tab.click("Clear away")
   tab.focus(css("canvas"))
-  for _ in 0..12 { tab.press("+") }
+  for _ in 0..3 { tab.press("+") }
   for _ in 0..45 { tab.press("left") }
   expect hint(tab) == "Lift this stone."
 }
