@@ -34,6 +34,8 @@ that a viewer meddles with at random.
 - Proved: an ant picks a dropped fragment up only within a unit of her jaws, and never a color that
   she shuns. From a patch she takes only what's within 2.2 units of her and five hours old, though
   a gardener may weed a failing patch of anything that near. Nothing is taken from the heap.
+- Checked by the compiler: an ant makes a fragment only by that one way of cutting, rots none, and
+  makes no sap of her own.
 - Audited: that an ant stands on the piece that she cuts, and that a load lands on the heap, or on
   its patch or within half a unit of the rim.
 - Only tested: that foragers do pick dropped fragments up and gardeners do weed, that a fragment
@@ -62,6 +64,8 @@ that a viewer meddles with at random.
 - Proved: an aversion grows in just three ways. A gardener who has reached a failing patch turns
   against its recent colors, by their blame. A hauler who has reached the heap trades aversions with
   it. An ant hears from another who's within 2 units. What's passed on is weaker than the teller's.
+- Proved: more blame never gives a weaker aversion. A share of 15% gives less than any ant puts up
+  with, and one of 50% gives more. The strengths in between are only tested.
 - Proved: a forager turns back from a bush whose color she shuns, unless she has already chosen a
   leaf. She never plants that color, or plants on a failing patch. Outside the nest she drops only a
   color that she shuns.

@@ -20,8 +20,15 @@ pub fn first_hand(blame: Percent) -> Int {
   claim if blame == 0 { result == 0 }
   claim if blame >= 80 { result == longest_memory }
 
+  // A few scraps in bad company give less than any ant puts up with, and half the blame gives more.
+  claim if blame <= 15 { result < 8 }
+  claim if blame >= 50 { result >= 50 }
+
   min(blame * blame * longest_memory / (80 * 80), longest_memory)
 }
+
+// A color never gets off more lightly for having more of the blame.
+claim every blame: Percent { blame == 100 or first_hand(blame) <= first_hand(blame + 1) }
 
 fn second_hand(strength: Strength) -> Strength {
   claim result < strength or result == 0

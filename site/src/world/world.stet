@@ -2,7 +2,7 @@
 import shading { Vec2, vec2 }
 import ../rules/clock { ticks_per_second }
 import ../rules/fungus { Fungus }
-import ../rules/harvest { ant_count }
+import ../rules/harvest { Harvest, ant_count }
 import ../rules/sap
 import ../rules/species { Species }
 import ../rules/suspicion { Suspicions }
@@ -96,6 +96,13 @@ pub fn World.step(edit self) {
   claim never uses Suspicions.fade except [Habitat.step]
   claim never uses Suspicions.witness except [act]
   claim never uses Suspicions.tell except [act, Gossip.spread]
+
+  // Only time rots a fragment, and only `cut` makes one.
+  claim never uses Harvest.rot_oldest except [Habitat.step]
+  claim never uses Harvest.cut except [foraging.cut]
+
+  // Only the viewer makes sap, for a bush that's planted, spoiled or cured.
+  claim never uses sap.new
 
   @habitat.step()
   for edit ant in @ants {
