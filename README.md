@@ -13,6 +13,24 @@ You can:
 - **Follow an ant,** and read what she suspects and where she heard it.
 - **Solve a mystery,** in which the spots are hidden and you find the harmful bush by watching.
 - Zoom, pan, pause or fast forward. An hour takes ten seconds. **Guide** explains the signs.
+- Do all of that with **keys**, which aim at the middle of the view. Enter does what the hint says.
+
+## Questions for the owner
+The brief doesn't settle these, so each stays as it was built.
+1. **Should the page ask before it throws a garden away?** Start over and Solve a mystery replace it
+   at once, and so does a reload. Give up appears just where Solve a mystery was, so a second click
+   ends the mystery. It could ask first, and keep the bushes and stones for the next visit.
+2. **May a forager drop a good leaf because the garden is full?** If every patch is full or failing,
+   she leaves it on the nest's floor, where nobody picks it up. With six wholesome bushes close to
+   the nest, that's about 4% of the harvest. She could wait, or take it to the heap.
+3. **Should a fragment keep its size in the garden and on the heap?** Its area in the ledger does,
+   but it's drawn as pulp, at half to three fifths of its width. At full size it would hide more of
+   the fungus.
+4. **Should a forager finish a cut after she has turned against its color?** She does, and then drops
+   the piece. That's about one cut in 20,000. She could leave the leaf instead.
+5. **May ants tell from across the nest that a patch is failing?** Foragers and gardeners both choose
+   a patch that way, though only a gardener who's on it forms an aversion. They could have to go and
+   look.
 
 ## The rules
 
@@ -93,7 +111,7 @@ by a software GPU, so its frame rate on a real one hasn't been measured.
 
 ## Where the brief was silent
 - Harm belongs to a bush, but ants learn by color, so a wholesome twin is shunned too.
-- The panel calls a color harmless only once no bush of it is harmful, and no fragment in the garden.
+- The panel calls a color innocent only if it has no harmful bush, and no harmful leaf in the garden.
 - Most news is heard at home or at the heap, but ants who meet on a trail sometimes pass it on.
 - A forager keeps her load off a failing patch, and chooses again if hers fails on the way. She
   forms no aversion from seeing one.
