@@ -26,11 +26,11 @@ The brief doesn't settle these, so each stays as it was built.
 3. **Should a fragment keep its size in the garden and on the heap?** Its area in the ledger does,
    but it's drawn as pulp, at half to three fifths of its width. At full size it would hide more of
    the fungus.
-4. **Should a forager finish a cut after she has turned against its color?** She does, and then drops
-   the piece. That's about one cut in 20,000. She could leave the leaf instead.
-5. **May ants tell from across the nest that a patch is failing?** Foragers and gardeners both choose
-   a patch that way, though only a gardener who's on it forms an aversion. They could have to go and
-   look.
+4. **Should a forager finish a cut after she has turned against its color?** She does, and then
+   drops the piece. That's about one cut in 20,000. She could leave the leaf instead.
+5. **May ants tell from across the nest that a patch is failing?** Foragers and gardeners both
+   choose a patch that way, though only a gardener who's on it forms an aversion. They could be made
+   to go and look.
 
 ## The rules
 
@@ -111,7 +111,7 @@ by a software GPU, so its frame rate on a real one hasn't been measured.
 
 ## Where the brief was silent
 - Harm belongs to a bush, but ants learn by color, so a wholesome twin is shunned too.
-- The panel calls a color innocent only if it has no harmful bush, and no harmful leaf in the garden.
+- The panel calls a color innocent only if it has no harmful leaf, on a bush or in the garden.
 - Most news is heard at home or at the heap, but ants who meet on a trail sometimes pass it on.
 - A forager keeps her load off a failing patch, and chooses again if hers fails on the way. She
   forms no aversion from seeing one.
