@@ -12,7 +12,7 @@ const amber_bush = vec2(175, 60)
 
 // The window is just the size at which one of the land's units is five pixels. Measuring the canvas
 // also moves the test to Chromium, since the simulated browser has no layout.
-fn open_paused() -> BrowserTab {
+pub fn open_paused() -> BrowserTab {
   tab = open_blank_tab()
   tab.resize(1300, 660)
   tab.visit("/")
@@ -21,7 +21,7 @@ fn open_paused() -> BrowserTab {
   tab
 }
 
-fn point_at_land(tab: BrowserTab, at: Vec2) {
+pub fn point_at_land(tab: BrowserTab, at: Vec2) {
   tab.point_at(css("canvas"), F64(at.x) * 5.0, F64(at.y) * 5.0)
 }
 
@@ -80,7 +80,7 @@ test "a key that's held down acts once" {
   }
 }
 
-fn hint(tab: BrowserTab) -> Text {
+pub fn hint(tab: BrowserTab) -> Text {
   wait(50ms)
   tab.texts(css(".hint"))[0]
 }
