@@ -17,18 +17,15 @@ You can:
 
 ## Questions for the owner
 The brief doesn't settle these, so each stays as it was built.
-1. **Should the page ask before it throws a garden away?** Start over and Solve a mystery replace it
-   at once, and so does a reload. Give up appears just where Solve a mystery was, so a second click
-   ends the mystery. It could ask first, and keep the bushes and stones for the next visit.
-2. **May a forager drop a good leaf because the garden is full?** If every patch is full or failing,
+1. **May a forager drop a good leaf because the garden is full?** If every patch is full or failing,
    she leaves it on the nest's floor, where nobody picks it up. With six wholesome bushes close to
    the nest, that's about 4% of the harvest. She could wait, or take it to the heap.
-3. **Should a fragment keep its size in the garden and on the heap?** Its area in the ledger does,
+2. **Should a fragment keep its size in the garden and on the heap?** Its area in the ledger does,
    but it's drawn as pulp, at half to three fifths of its width. At full size it would hide more of
    the fungus.
-4. **Should a forager finish a cut after she has turned against its color?** She does, and then
+3. **Should a forager finish a cut after she has turned against its color?** She does, and then
    drops the piece. That's about one cut in 20,000. She could leave the leaf instead.
-5. **May ants tell from across the nest that a patch is failing?** Foragers and gardeners both
+4. **May ants tell from across the nest that a patch is failing?** Foragers and gardeners both
    choose a patch that way, though only a gardener who's on it forms an aversion. They could be made
    to go and look.
 
@@ -103,6 +100,20 @@ beside a stone, or for five elsewhere, she leaves her lane and picks her way unt
   checks that picking her way leads to the goal from every cell of the land.
 - Only tested, by the same watch: every other task but resting ends within 15 seconds, even among
   bushes that are squeezed against the edge, the nest, the heap or each other.
+
+**No button loses a garden that you've changed, or ends a mystery, until you've agreed to it.**
+Start over and Solve a mystery ask first if a mystery is under way or you've changed this garden,
+and otherwise act at once. Give up always asks. A change is a bush that's planted, spoiled, cured or
+pulled up, or a stone that's put down or lifted. The question says what would be lost, and time
+stands still while it's open. A reload starts afresh, and doesn't ask.
+- Proved: without a yes, those buttons leave a changed garden or a mystery exactly as it was. With
+  one, or with nothing at stake, they act. A tap that doesn't count as a change leaves the world as
+  it was, a change is remembered for as long as its garden lasts, and each new garden begins
+  unchanged. Time never ends a mystery.
+- Proved: the page passes on no yes until a question has had one. That each question needs its own
+  is only tested.
+- Only tested: the questions' words, Escape, and that a double click or a held Enter does no more
+  than one click.
 
 Everything else is only tested, or not checked at all: how trails wear, the tools, the mystery, the
 panel and the picture. The page's tests open it with a GPU, and look for each kind of thing where

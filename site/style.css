@@ -86,6 +86,9 @@ aside .standings :is(th, td):nth-child(2) { width: 112px; }
 aside footer { position: sticky; bottom: 0; display: flex; gap: 6px; padding: 8px 0 16px; background: inherit; }
 aside footer .primary { flex: 1; }
 
+/* A question keeps clear of the buttons that ask it, so a double click can't answer it. */
+dialog.confirm { bottom: 56px; max-height: calc(100dvh - 64px); }
+
 .guide { width: min(620px, 100vw - 2rem); max-width: none; }
 .guide :is(ol, ul) { display: grid; gap: 4px; margin: 0; padding-left: 1.3rem; }
 .guide b { color: var(--primary-text); }

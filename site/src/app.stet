@@ -1,13 +1,23 @@
 // The page's layout.
+import widgets/dialog
 import widgets/toasts
 import widgets/tooltips
 import ./viewer/guide { Guide }
 import ./viewer/panel { Panel }
 import ./viewer/play
 import ./viewer/portrait
+import ./viewer/session { Ending, Session }
 import ./viewer/stage { Stage }
 import ./viewer/toolbar { Toolbar }
 import ./viewer/wording
+
+// Only the viewer can agree to lose a garden or a mystery.
+claim before Session.end(_, _, is_agreed, _) { not is_agreed or dialog.confirm returned true }
+
+// The second half of a double click would be about the garden that the first half had just begun.
+fn press(ending: Ending, event: PointerEvent) {
+  if event.click_count <= 1 { play.ask(:end(ending)) }
+}
 
 view Page() {
   var is_guide_open = false
@@ -36,15 +46,16 @@ view Page() {
       if play.latest is some(report) { <Panel report={report}/> }
       <footer>
         if play.is_mystery {
-          <button class="primary" on.click={play.ask(:give_up)}>"Give up"</button>
+          <button class="primary" on.click={press(:give_up, event)}>"Give up"</button>
         } else {
-          <button class="primary" on.click={play.ask(:start_mystery)}>"Solve a mystery"</button>
+          <button class="primary" on.click={press(:start_mystery, event)}>"Solve a mystery"</button>
         }
-        <button on.click={play.ask(:start_over)}>"Start over"</button>
+        <button on.click={press(:start_over, event)}>"Start over"</button>
         <button on.click={@is_guide_open = true}>"Guide"</button>
       </footer>
     </aside>
     if @is_guide_open { <Guide on.close={@is_guide_open = false}/> }
+    <dialog.ConfirmDialog/>
     <toasts.ToastList/>
     <tooltips.Tooltips/>
   </main>

@@ -250,6 +250,8 @@ test "a mystery's culprit has no spots until the viewer gives up" {
   hidden = plots.map(plot => colors_at(tab, points_round(plot, 5) + points_round(plot + 1, 3)))
 
   tab.click("Give up")
+  wait(50ms)
+  tab.click("Yes, give up")
   look(tab)
   shown = plots.map(plot => colors_at(tab, points_round(plot, 5) + points_round(plot + 1, 3)))
   expect List.filled_by(plots.size, k => hidden[k] != shown[k]).count(differs => differs) == 1

@@ -67,6 +67,8 @@ test "a mystery hides the verdicts until it's given up, and starting over brings
 
   tab.click("Give up")
   wait(1s)
+  tab.click("Yes, give up")
+  wait(1s)
   expect tab.texts(css(".verdict")).count(verdict => verdict == "Undetected") == 1
 
   tab.click("Start over")

@@ -3,12 +3,13 @@ import browser
 import gpu
 import graphics
 import shading { Vec2 }
+import widgets/dialog
 import widgets/toasts
 import ../draw/scene
 import ../rules/clock { ticks_per_second }
 import ./portrait { Portrait }
 import ./report { Report }
-import ./session { Intent, Session }
+import ./session { Ending, Intent, Loss, Session }
 import ./stage
 import ./toolbar
 import ./wording
@@ -25,7 +26,7 @@ pub live is_mystery = @latest?.is_mystery == true
 pub var intent = Intent.nothing
 
 // The session is large and always changing, so the loop keeps it, and handlers leave it requests.
-pub type Request = tap(Vec2) | start_over | start_mystery | give_up
+pub type Request = tap(Vec2) | end(Ending)
 var requests: List<Request> = []
 
 pub fn ask(request: Request) { @requests.push(request) }
@@ -61,7 +62,7 @@ task play {
       ticks_due -= 1.0
     }
 
-    for request in replace(edit @requests, []) { grant(request, edit session) }
+    for request in replace(edit @requests, []) { await grant(request, edit session) }
     aim(session, canvas, F32(ticks_due), seconds)
     if @has_gpu == true { draw(session, canvas, F32(ticks_due)) }
     if now >= report_due {
@@ -73,14 +74,30 @@ task play {
 }
 
 fn grant(request: Request, edit session: Session) {
+  claim never uses Session.new except [Session.end]
+
   match request {
     :tap(at) => tap(at, edit session)
-    :start_over => session = Session.opening()
-    :start_mystery => session = Session.mysterious(u32(Random.below(1_000_000)))
-    :give_up => session.give_up()
+    :end(ending) => await end(ending, edit session)
   }
+}
 
-  if request is :start_over | :start_mystery { stage.show_all() }
+// The loop waits for the answer, so the world stands still while the question is open.
+fn end(ending: Ending, edit session: Session) {
+  is_agreed = session.loss(ending) is some(loss) and await agrees_to(ending, loss)
+  has_ended = session.end(ending, is_agreed, u32(Random.below(1_000_000)))
+  if has_ended and ending != :give_up { stage.show_all() }
+}
+
+fn agrees_to(ending: Ending, loss: Loss) -> Bool {
+  (question, yes) = wording.question(ending)
+  await dialog.confirm(
+    question,
+    detail: wording.warning(loss),
+    accept: yes,
+    decline: "No, keep watching",
+    is_destructive: true,
+  )
 }
 
 fn tap(at: Vec2, edit session: Session) {

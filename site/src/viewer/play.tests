@@ -94,3 +94,17 @@ test "no button loses a changed garden or a mystery by itself, however it's pres
     }
   }
 }
+
+test "a question never covers the buttons that ask it, where a second click would answer it" {
+  set_time_limit(5m)
+  tab = open_paused()
+  put_at_stake(tab, :mystery)
+  for (width, height) in [(1300, 660), (900, 170), (360, 740), (400, 170)] {
+    tab.resize(width, height)
+    buttons = tab.bounding_boxes(css("aside button"))
+    press(tab, "Start over", :click)
+    question = tab.bounding_box(css("dialog"))
+    expect buttons.size == 3 and not buttons.any(button => button.overlaps(question))
+    tab.click("No, keep watching")
+  }
+}

@@ -1,4 +1,4 @@
-// One colony as the viewer deals with it: what a tap would do, and doing it.
+// One colony as the viewer deals with it: what a tap or a button would do, and doing it.
 import shading { Vec2 }
 import ../rules/harvest { AntId }
 import ../rules/sap
@@ -25,12 +25,18 @@ pub type Intent =
   | blocked(Obstacle)
   | nothing
 
+// `is_changed` is true once the viewer has changed a bush or a stone in this garden.
 pub type Session {
   pub readonly world: World,
   pub readonly rivers: Rivers,
   pub readonly chronicle: Chronicle = Chronicle(),
   pub readonly mystery: Mystery? = none,
+  is_changed: Bool = false,
 }
+  // A change is remembered for as long as its garden lasts, and only an accusation or a button
+  // ends a mystery.
+  claim every method except [end] { @is_changed or not old @is_changed }
+  claim every method except [end, tap, accuse] { @mystery == old @mystery }
 
 pub fn Session.new(take world: World) -> Session { Session { rivers: Rivers(world), world } }
 
@@ -104,10 +110,15 @@ fn Session.accuse(edit self, id: BushId) {
   }
 }
 
-pub fn Session.give_up(edit self) { @mystery = none }
-
 // Returns what the tap did.
 pub fn Session.tap(edit self, tool: Tool, at: Vec2) -> ignorable Intent {
+  // A tap that doesn't count as a change leaves the world just as it was.
+  claim if result is :accuse(_) | :follow(_) | :blocked(_) | :nothing {
+    identical(@world, old @world) and @is_changed == old @is_changed
+  } else {
+    @is_changed
+  }
+
   intent = @intent(tool, at)
   match intent {
     :plant(species, place) => _ = @world.plant(species, place)
@@ -120,5 +131,50 @@ pub fn Session.tap(edit self, tool: Tool, at: Vec2) -> ignorable Intent {
     :follow(_) | :blocked(_) | :nothing => {}
   }
 
+  if intent is not :accuse(_) | :follow(_) | :blocked(_) | :nothing { @is_changed = true }
   intent
+}
+
+// ## Ending a garden or a mystery
+
+pub type Ending = start_over | start_mystery | give_up
+
+// What the viewer has to agree to lose. Giving up keeps the garden, and only gives away the secret.
+pub type Loss = garden | mystery | garden_and_mystery | secret
+
+pub fn Session.loss(self, ending: Ending) -> Loss? {
+  if @mystery is none {
+    return if @is_changed and ending != :give_up { :garden } else { none }
+  }
+
+  if ending == :give_up { :secret } else if @is_changed { :garden_and_mystery } else { :mystery }
+}
+
+// Returns false if there's a loss that the viewer hasn't agreed to. `seed` chooses the next
+// mystery.
+pub fn Session.end(edit self, ending: Ending, is_agreed: Bool, seed: u32) -> Bool {
+  // No button loses a changed garden, or ends a mystery, until the viewer has agreed to it.
+  claim if not is_agreed and (old @is_changed or old @mystery is not none) {
+    identical(self, old self)
+  }
+
+  // Otherwise it acts at once. A new garden begins unchanged, and giving up keeps the old one.
+  claim if is_agreed or (not old @is_changed and old @mystery is none) {
+    result and (@mystery is not none) == (ending == :start_mystery)
+  }
+
+  claim if ending == :give_up {
+    identical(@world, old @world) and @is_changed == old @is_changed
+  } else {
+    not (result and @is_changed)
+  }
+
+  if @loss(ending) is not none and not is_agreed { return false }
+  match ending {
+    :start_over => self = Session.opening()
+    :start_mystery => self = Session.mysterious(seed)
+    :give_up => @mystery = none
+  }
+
+  true
 }

@@ -55,3 +55,15 @@ test "an amber that's spoiled just before it's blamed has done nothing yet" {
   expect aside_to("A patch is failing, and the gardeners blame amber", edit session)
     == "No amber in the garden is harmful."
 }
+
+test "giving up keeps the viewer's changes, and each question names all that's at stake" {
+  var session = Session.mysterious(1)
+  expect Ending.all.map(ending => session.loss(ending)) == [:mystery, :mystery, :secret]
+
+  session.tap(:stone, vec2(98, 120))
+  expect Ending.all.map(ending => session.loss(ending))
+    == [:garden_and_mystery, :garden_and_mystery, :secret]
+
+  expect session.end(:give_up, true, 0)
+  expect Ending.all.map(ending => session.loss(ending)) == [:garden, :garden, none]
+}

@@ -1,6 +1,6 @@
-// What the page says about the viewer's tools.
+// What the page says about the viewer's tools and buttons.
 import ../world/landscaping { Obstacle }
-import ./session { Intent, Tool }
+import ./session { Ending, Intent, Loss, Tool }
 
 pub table refusal(obstacle: Obstacle) -> Str {
   :edge  => "That's too near the edge of the clearing."
@@ -34,4 +34,18 @@ table instructions(tool: Tool) -> Str {
   :stone    => "Put stones across a trail, and the river has to find another way."
   :clear    => "Tap a bush or a stone to take it away."
   :follow   => "Tap an ant to follow her, and see what she has heard."
+}
+
+// The question, and the button that agrees to it.
+pub table question(ending: Ending) -> (Str, Str) {
+  :start_over    => ("Start over?", "Yes, start over")
+  :start_mystery => ("Start a mystery?", "Yes, start one")
+  :give_up       => ("Give up?", "Yes, give up")
+}
+
+pub table warning(loss: Loss) -> Str {
+  :garden => "You'll lose this garden, with its story and your changes to its bushes and stones."
+  :mystery => "You'll lose this mystery, and never learn which bush is harmful."
+  :garden_and_mystery => "You'll lose this mystery, and your changes to its bushes and stones."
+  :secret => "You'll lose the chance to solve this mystery, since the harmful bush's spots will show."
 }
