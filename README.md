@@ -110,10 +110,9 @@ stands still while it's open. A reload starts afresh, and doesn't ask.
   one, or with nothing at stake, they act. A tap that doesn't count as a change leaves the world as
   it was, a change is remembered for as long as its garden lasts, and each new garden begins
   unchanged. Time never ends a mystery.
-- Proved: the page passes on no yes until a question has had one. That each question needs its own
-  is only tested.
-- Only tested: the questions' words, Escape, and that a double click or a held Enter does no more
-  than one click.
+- Proved: the page sends its loop a yes only after a question has had one.
+- Only tested: that the loop passes on just that yes, the questions' words, Escape, and that a
+  double click or a held Enter does no more than one click.
 
 Everything else is only tested, or not checked at all: how trails wear, the tools, the mystery, the
 panel and the picture. The page's tests open it with a GPU, and look for each kind of thing where

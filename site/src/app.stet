@@ -6,13 +6,13 @@ import ./viewer/guide { Guide }
 import ./viewer/panel { Panel }
 import ./viewer/play
 import ./viewer/portrait
-import ./viewer/session { Ending, Session }
+import ./viewer/session { Ending }
 import ./viewer/stage { Stage }
 import ./viewer/toolbar { Toolbar }
 import ./viewer/wording
 
 // Only the viewer can agree to lose a garden or a mystery.
-claim before Session.end(_, _, is_agreed, _) { not is_agreed or dialog.confirm returned true }
+claim before play.ask(request) { request is not :agree_to(_) or dialog.confirm returned true }
 
 // The second half of a double click would be about the garden that the first half had just begun.
 fn press(ending: Ending, event: PointerEvent) {

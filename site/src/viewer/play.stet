@@ -26,7 +26,7 @@ pub live is_mystery = @latest?.is_mystery == true
 pub var intent = Intent.nothing
 
 // The session is large and always changing, so the loop keeps it, and handlers leave it requests.
-pub type Request = tap(Vec2) | end(Ending)
+pub type Request = tap(Vec2) | end(Ending) | agree_to(Ending)
 var requests: List<Request> = []
 
 pub fn ask(request: Request) { @requests.push(request) }
@@ -56,13 +56,16 @@ task play {
     // A hidden tab gets no frames, so the gap is limited.
     seconds = min(now - last_frame, 250.0) / 1000.0
     last_frame = now
-    ticks_due += seconds * F64(ticks_per_second * toolbar.speed.factor)
+    if not ask_first.running {
+      ticks_due += seconds * F64(ticks_per_second * toolbar.speed.factor)
+    }
+
     while ticks_due >= 1.0 {
       session.step()
       ticks_due -= 1.0
     }
 
-    for request in replace(edit @requests, []) { await grant(request, edit session) }
+    for request in replace(edit @requests, []) { grant(request, edit session) }
     aim(session, canvas, F32(ticks_due), seconds)
     if @has_gpu == true { draw(session, canvas, F32(ticks_due)) }
     if now >= report_due {
@@ -74,30 +77,37 @@ task play {
 }
 
 fn grant(request: Request, edit session: Session) {
+  // A garden is only replaced by the method that refuses an unagreed loss.
   claim never uses Session.new except [Session.end]
 
   match request {
     :tap(at) => tap(at, edit session)
-    :end(ending) => await end(ending, edit session)
+    :end(ending) => end(ending, false, edit session)
+    :agree_to(ending) => end(ending, true, edit session)
   }
 }
 
-// The loop waits for the answer, so the world stands still while the question is open.
-fn end(ending: Ending, edit session: Session) {
-  is_agreed = session.loss(ending) is some(loss) and await agrees_to(ending, loss)
-  has_ended = session.end(ending, is_agreed, u32(Random.below(1_000_000)))
-  if has_ended and ending != :give_up { stage.show_all() }
+fn end(ending: Ending, is_agreed: Bool, edit session: Session) {
+  if session.end(ending, is_agreed, u32(Random.below(1_000_000))) is some(loss) {
+    ask_first(ending, loss)
+  } else if ending != :give_up {
+    stage.show_all()
+  }
 }
 
-fn agrees_to(ending: Ending, loss: Loss) -> Bool {
+// The world stands still until the question has been answered.
+action ask_first(ending: Ending, loss: Loss) {
+  skip if running
+
   (question, yes) = wording.question(ending)
-  await dialog.confirm(
+  is_agreed = await dialog.confirm(
     question,
     detail: wording.warning(loss),
     accept: yes,
     decline: "No, keep watching",
     is_destructive: true,
   )
+  if is_agreed { ask(:agree_to(ending)) }
 }
 
 fn tap(at: Vec2, edit session: Session) {

@@ -2,6 +2,9 @@
 import shading { Vec2, vec2 }
 import test_tabs { BrowserTab, css, wait }
 import ../looking { tap_land }
+import ../world/land
+import ../world/world { World }
+import ./mystery { plots }
 import ./stage { hint, open_paused, point_at_land }
 
 with test_tabs
@@ -107,4 +110,113 @@ test "a question never covers the buttons that ask it, where a second click woul
     expect buttons.size == 3 and not buttons.any(button => button.overlaps(question))
     tab.click("No, keep watching")
   }
+}
+
+// The question that a click on a button brings up, if there's one.
+fn question_for(tab: BrowserTab, button: Str) -> List<Text> {
+  press(tab, button, :click)
+  tab.texts(css("dialog :is(h2, p)"))
+}
+
+test "looking about, or a tap that's refused, leaves nothing for Start over to ask about" {
+  set_time_limit(5m)
+  tab = open_paused()
+  opening = panel(tab)
+  use_tool(tab, "Plant lime", land.nest)
+  wait(50ms)
+  expect tab.is_visible("That's too near the nest.")
+
+  use_tool(tab, "Clear away", open_ground)
+  wait(50ms)
+  use_tool(tab, "Follow an ant", World.opening().ants[0].at)
+  watch_awhile(tab)
+  tab.click("Zoom in")
+  expect panel(tab) != opening and tab.count(css(".portrait")) == 1
+
+  expect question_for(tab, "Start over").is_empty()
+  expect panel(tab) == opening and tab.count(css(".portrait")) == 0
+}
+
+test "Start over keeps a planted bush until the viewer agrees, and then has nothing to ask" {
+  set_time_limit(5m)
+  tab = open_paused()
+  opening = panel(tab)
+  put_at_stake(tab, :planted)
+  watch_awhile(tab)
+  before = panel(tab)
+  expect question_for(tab, "Start over") == [
+    "Start over?",
+    "You'll lose this garden, with its story and your changes to its bushes and stones.",
+  ]
+
+  tab.click("No, keep watching")
+  point_at_land(tab, open_ground)
+  expect panel(tab) == before and hint(tab).starts_with("Spoil this bush.")
+
+  press(tab, "Start over", :click)
+  press(tab, "Yes, start over", :click)
+  point_at_land(tab, open_ground)
+  expect panel(tab) == opening and opening != before and hint(tab) == "Plant azure here."
+  expect question_for(tab, "Start over").is_empty()
+
+  // That yes was for the last garden.
+  put_at_stake(tab, :planted)
+  expect question_for(tab, "Solve a mystery")[0] == "Start a mystery?"
+  tab.press("escape")
+  expect not is_secret_kept(tab)
+}
+
+// The verdicts only say "Undetected" of a bush whose spots are showing.
+fn is_secret_kept(tab: BrowserTab) -> Bool {
+  wait(250ms)
+  is_told = tab.texts(css(".verdict")).has("Undetected")
+  expect tab.is_visible("Give up") != is_told
+  not is_told
+}
+
+test "on the untouched opening, any press on Solve a mystery starts one, and does no more" {
+  set_time_limit(5m)
+  tab = open_paused()
+  press(tab, "Solve a mystery", each(Press.all))
+  expect is_secret_kept(tab) and tab.count(css("dialog")) == 0
+}
+
+test "a mystery lasts until the viewer agrees to give up, and the next then starts at once" {
+  set_time_limit(5m)
+  tab = open_paused()
+  put_at_stake(tab, :mystery)
+  before = panel(tab)
+  expect question_for(tab, "Start over")
+    == ["Start over?", "You'll lose this mystery, and never learn which bush is harmful."]
+  tab.click("No, keep watching")
+  expect question_for(tab, "Give up") == [
+    "Give up?",
+    "You'll lose the chance to solve this mystery, since the harmful bush's spots will show.",
+  ]
+  tab.click("No, keep watching")
+  expect panel(tab) == before and is_secret_kept(tab)
+
+  // An accusation isn't a change.
+  use_tool(tab, "Spoil or cure", plots[0])
+  press(tab, "Give up", :click)
+  expect tab.texts(css(".story p"))[0].starts_with("You accused an innocent")
+  press(tab, "Yes, give up", :held_enter)
+  expect not is_secret_kept(tab) and tab.count(css("dialog")) == 0
+  expect question_for(tab, "Solve a mystery").is_empty() and is_secret_kept(tab)
+}
+
+test "time stands still while a question is open, and goes on after a no" {
+  set_time_limit(5m)
+  tab = open_paused()
+  put_at_stake(tab, :stone)
+  tab.click("Fast forward")
+  press(tab, "Start over", :click)
+  wait(10s)
+  tab.press("escape")
+  wait(50ms)
+  expect tab.texts(css(".time")) == ["Day 1, 12:00"]
+
+  // An hour now takes two and a half seconds, and the panel can be a fifth of one behind.
+  wait(2.75s)
+  expect tab.texts(css(".time")) == ["Day 1, 13:00"]
 }

@@ -142,7 +142,7 @@ pub type Ending = start_over | start_mystery | give_up
 // What the viewer has to agree to lose. Giving up keeps the garden, and only gives away the secret.
 pub type Loss = garden | mystery | garden_and_mystery | secret
 
-pub fn Session.loss(self, ending: Ending) -> Loss? {
+fn Session.loss(self, ending: Ending) -> Loss? {
   if @mystery is none {
     return if @is_changed and ending != :give_up { :garden } else { none }
   }
@@ -150,9 +150,9 @@ pub fn Session.loss(self, ending: Ending) -> Loss? {
   if ending == :give_up { :secret } else if @is_changed { :garden_and_mystery } else { :mystery }
 }
 
-// Returns false if there's a loss that the viewer hasn't agreed to. `seed` chooses the next
+// If there's a loss that the viewer hasn't agreed to, it only returns that. `seed` chooses the next
 // mystery.
-pub fn Session.end(edit self, ending: Ending, is_agreed: Bool, seed: u32) -> Bool {
+pub fn Session.end(edit self, ending: Ending, is_agreed: Bool, seed: u32) -> Loss? {
   // No button loses a changed garden, or ends a mystery, until the viewer has agreed to it.
   claim if not is_agreed and (old @is_changed or old @mystery is not none) {
     identical(self, old self)
@@ -160,21 +160,21 @@ pub fn Session.end(edit self, ending: Ending, is_agreed: Bool, seed: u32) -> Boo
 
   // Otherwise it acts at once. A new garden begins unchanged, and giving up keeps the old one.
   claim if is_agreed or (not old @is_changed and old @mystery is none) {
-    result and (@mystery is not none) == (ending == :start_mystery)
+    result is none and (@mystery is not none) == (ending == :start_mystery)
   }
 
   claim if ending == :give_up {
     identical(@world, old @world) and @is_changed == old @is_changed
   } else {
-    not (result and @is_changed)
+    not (result is none and @is_changed)
   }
 
-  if @loss(ending) is not none and not is_agreed { return false }
+  if not is_agreed and @loss(ending) is some(loss) { return loss }
   match ending {
     :start_over => self = Session.opening()
     :start_mystery => self = Session.mysterious(seed)
     :give_up => @mystery = none
   }
 
-  true
+  none
 }

@@ -64,6 +64,6 @@ test "giving up keeps the viewer's changes, and each question names all that's a
   expect Ending.all.map(ending => session.loss(ending))
     == [:garden_and_mystery, :garden_and_mystery, :secret]
 
-  expect session.end(:give_up, true, 0)
+  expect session.end(:give_up, true, 0) is none
   expect Ending.all.map(ending => session.loss(ending)) == [:garden, :garden, none]
 }
