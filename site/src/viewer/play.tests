@@ -220,3 +220,16 @@ test "time stands still while a question is open, and goes on after a no" {
   wait(2.75s)
   expect tab.texts(css(".time")) == ["Day 1, 13:00"]
 }
+
+test "a double click on No doesn't use the tool on the land behind it" {
+  set_time_limit(5m)
+  tab = open_paused()
+  put_at_stake(tab, :stone)
+  press(tab, "Start over", :click)
+  press(tab, "No, keep watching", :double_click)
+  expect tab.texts(css(".toast")).is_empty()
+
+  tab.click("Clear away")
+  point_at_land(tab, vec2(130, 70))
+  expect hint(tab) != "Lift this stone."
+}
