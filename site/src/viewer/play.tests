@@ -233,3 +233,28 @@ test "a double click on No doesn't use the tool on the land behind it" {
   point_at_land(tab, vec2(130, 70))
   expect hint(tab) != "Lift this stone."
 }
+
+test "no button that lies over the land, and goes when it's pressed, lets a double click through" {
+  set_time_limit(5m)
+  button = each("Yes, start over", "Back to the ants", "Stop following", "Dismiss")
+  tab = open_paused()
+  put_at_stake(tab, :stone)
+  wait(50ms)
+  match button {
+    "Yes, start over" => tab.click("Start over")
+    "Back to the ants" => tab.click("Guide")
+    "Stop following" => use_tool(tab, "Follow an ant", World.opening().ants[0].at)
+    else => tap_land(tab, land.nest)
+  }
+
+  wait(600ms)
+  if button == "Stop following" { tab.click("Put down a stone") }
+  tab.hover(button)
+  box = tab.bounding_box(button)
+  press(tab, button, :double_click)
+
+  // A stone would have been put down there, or else refused.
+  tab.click("Clear away")
+  tab.point_at(css("canvas"), box.x + box.width / 2.0, box.y + box.height / 2.0)
+  expect hint(tab) != "Lift this stone." and tab.texts(css(".toast")).is_empty()
+}
