@@ -112,7 +112,7 @@ stands still while it's open. A reload starts afresh, and doesn't ask.
   unchanged. Time never ends a mystery.
 - Proved: the page sends its loop a yes only after a question has had one.
 - Only tested: that the loop passes on just that yes, the questions' words, Escape, and that a
-  double click or a held Enter does no more than one click.
+  double click or a held Enter does no more than one click, on a button that asks or on an answer.
 
 Everything else is only tested, or not checked at all: how trails wear, the tools, the mystery, the
 panel and the picture. The page's tests open it with a GPU, and look for each kind of thing where

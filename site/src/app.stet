@@ -22,7 +22,7 @@ fn press(ending: Ending, event: PointerEvent) {
 view Page() {
   var is_guide_open = false
 
-  <main class="dark" on.keydown={toolbar.press_key(event)}>
+  <main class="dark" on.keydown={toolbar.press_key(event)} on.pointerdown={stage.note_press(event)}>
     <div class="stage">
       <Stage on.tap={play.ask(:tap(value))}/>
       if play.has_gpu == false {

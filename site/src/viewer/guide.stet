@@ -1,10 +1,17 @@
 // A dialog that explains what's on the screen.
 import widgets/dialog
 import widgets/shortcuts
+import ./stage
 import ./toolbar
 
 pub view Guide(on.close) {
-  <dialog.Dialog class="guide" aria-label="How it works" on.close={on.close()}>
+  // A press in this dialog doesn't reach the page's own handler.
+  <dialog.Dialog
+    class="guide"
+    aria-label="How it works"
+    on.close={on.close()}
+    on.pointerdown={stage.note_press(event)}
+  >
     <h2>"How it works"</h2>
     <ol>
       <li><b>"Black spots"</b> " mark a harmful leaf. Only you can see them."</li>

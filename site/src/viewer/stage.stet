@@ -9,6 +9,10 @@ import ./lens { Lens, most_zoom }
 
 const following_zoom = 3.5
 
+// Two presses that are this close make a double click or a double tap.
+const double_press_milliseconds = 500.0
+const double_press_pixels = 20.0
+
 pub var screen: HTMLCanvasElement? = none
 pub var lens = Lens()
 pub var followed: AntId? = none
@@ -20,6 +24,7 @@ type Aim = nowhere | mouse(x: F64, y: F64) | middle
 var pointers = gestures.Pointers.new()
 var aim = Aim.nowhere
 var wanted_zoom = following_zoom
+var press_elsewhere: PointerEvent? = none
 
 // The place on the land that the hint and the ring are about, and that Enter taps.
 pub fn aimed_at() -> Vec2? {
@@ -66,10 +71,22 @@ fn aim_with(event: PointerEvent) {
   @aim = if event.touch { :nowhere } else { :mouse(event.x, event.y) }
 }
 
+// A press on anything but the canvas, which keeps its own from the rest of the page.
+pub fn note_press(event: PointerEvent) { @press_elsewhere = event }
+
+// A double click on a button that goes away, as a dialog's do, ends on the land behind it.
+fn is_second_half(event: PointerEvent) -> Bool {
+  first = @press_elsewhere else return false
+  event.time_stamp - first.time_stamp < double_press_milliseconds
+    and (event.client_x - first.client_x).hypot(event.client_y - first.client_y)
+      < double_press_pixels
+}
+
 // The other buttons are the browser's, and on a Mac so is a click with Ctrl.
 fn press_pointer(event: PointerEvent) {
+  event.stop_propagation()
   aim_with(event)
-  if event.button == 0 and not event.ctrl { @pointers.press(event) }
+  if event.button == 0 and not event.ctrl and not is_second_half(event) { @pointers.press(event) }
 }
 
 fn move_pointer(event: PointerEvent) {
