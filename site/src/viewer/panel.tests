@@ -98,3 +98,27 @@ test "the tools and the buttons are in reach in a small window" {
     expect box.x >= 0.0 and box.x + box.width <= F64(width) and box.y + box.height <= F64(height)
   }
 }
+
+// The story's entries that have these words, each with its time.
+fn told(tab: BrowserTab, words: Str) -> List<Text> {
+  (times, entries) = (tab.texts(css(".story time")), tab.texts(css(".story p")))
+  List.filled_by(entries.size, k => "{times[k]}: {entries[k]}").filter(it => it.contains(words))
+}
+
+test "the story has the rose turn hours before it's blamed, at first and after Start over" {
+  set_time_limit(5m)
+  tab = open_tab("/")
+  tab.set_frame_rate(4)
+  for _ in 0..2 {
+    wait(600ms)
+    expect tab.texts(css(".time")) == ["Day 1, 12:00"]
+    expect told(tab, "") == ["Day 1, 07:40: The rose bush has turned harmful. No ant knows."]
+
+    wait(62s)
+    expect told(tab, "blame rose")
+      == ["Day 1, 12:40: A patch is failing, and the gardeners blame rose. They're right."]
+    expect told(tab, "refuse amber")
+      == ["Day 1, 18:00: Word has spread, and most foragers refuse amber. It's doing no harm."]
+    tab.click("Start over")
+  }
+}
