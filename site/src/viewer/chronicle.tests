@@ -1,3 +1,4 @@
+import ../rules/harvest { Fragment, Place, patch_count }
 import ../rules/sap
 import ../world/dice { Dice }
 import ../world/world { meadow }
@@ -55,6 +56,51 @@ test "the story and the verdicts are true, whichever bushes are spoiled, cured o
       expect is_true(shown.standings[Int(species)].verdict, species, session.world)
     }
   }
+}
+
+// Every fragment of a color that hasn't rotted.
+fn fragments_of(species: Species, world: World) -> List<Fragment> {
+  harvest = world.habitat.harvest
+  places = [Place.ground, :heap] + List.filled_by(patch_count, patch => Place.patch(patch))
+  lying = places.flat_map(place => harvest.pile(place).items.map(item => item.fragment))
+  (lying + world.ants.filter_map(ant => harvest.load(ant.id))).filter(it => it.species == species)
+}
+
+// A fragment knows when it was cut, and what its bush's sap was then. The times sort as text.
+test "what happened before the viewer came is dated as the leaves date it" {
+  session = Session.opening()
+  expect not session.chronicle.entries.is_empty()
+  for entry in session.chronicle.entries {
+    expect entry.text.ends_with("has turned harmful.")
+    fragments = fragments_of(entry.species, session.world)
+    last_good = fragments.filter(it => not sap.is_harmful(it.sap)).map(it => it.cut_on).max()
+    first_bad = fragments.filter(it => sap.is_harmful(it.sap)).map(it => it.cut_on).min()
+    expect clock.time_of(last_good else panic("it was never wholesome"))
+      <= entry.time
+      <= clock.time_of(first_bad else panic("it was never harmful"))
+  }
+}
+
+test "every later entry has the time at which it came, and none is about something older" {
+  set_time_limit(2m)
+  seed = u32(each(0..=4))
+  var dice = Dice(seed)
+  var session = if seed == 0 { Session.opening() } else { Session.mysterious(seed) }
+  expect Species.all.all(species => session.world.habitat.suspicions.evidence(species) == 0)
+
+  places = session.world.habitat.bushes.values().map(bush => bush.at)
+  var count = 0
+  for _ in 0..90 * ticks_per_second {
+    last = session.chronicle.entries.first()?.number else 0
+    session.step()
+    if dice.chance(0.005) { session.tap(:spoil, places[dice.below(places.size)]) }
+    for entry in session.chronicle.entries.filter(it => it.number > last) {
+      expect entry.time == clock.time_of(session.world.habitat.now)
+      count += 1
+    }
+  }
+
+  expect count > 3
 }
 
 // Words that aren't listed here count as false, so new ones have to be given their meaning.
