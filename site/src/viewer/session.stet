@@ -1,11 +1,12 @@
 // One colony as the viewer deals with it: what a tap or a button would do, and doing it.
 import shading { Vec2 }
+import ../rules/clock { ticks_per_second }
 import ../rules/harvest { AntId }
 import ../rules/sap
 import ../rules/species { Species }
 import ../world/bush { BushId }
 import ../world/landscaping { Obstacle, bush_at, obstacle_to_bush, obstacle_to_stone, stone_at }
-import ../world/world { World }
+import ../world/world { World, seconds_until_rose_turns }
 import ./chronicle { Chronicle }
 import ./mystery { Mystery }
 import ./rivers { Rivers }
@@ -43,7 +44,7 @@ pub fn Session.new(take world: World) -> Session { Session { rivers: Rivers(worl
 pub fn Session.opening() -> Session {
   var session = Session(World.opening())
   session.chronicle.write(
-    session.world.habitat.now,
+    seconds_until_rose_turns * ticks_per_second,
     :rose,
     "The rose bush has turned harmful.",
     aside: "No ant knows.",

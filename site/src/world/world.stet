@@ -36,6 +36,8 @@ pub fn World.new(seed: u32) -> World {
   World { habitat, ants, gossip: Gossip() }
 }
 
+pub const seconds_until_rose_turns = 38
+
 // The world as the viewer first finds it. Left alone, it turns against the rose, and then
 // against the innocent amber too. About half of all seeds tell that story, so a change to what the
 // ants do may need another.
@@ -49,7 +51,7 @@ pub fn World.opening() -> World {
   world.plant(:violet, vec2(24, 22))
 
   // The trails are worn in before the rose turns, and its first bad leaves are in the garden.
-  world.run(38)
+  world.run(seconds_until_rose_turns)
   world.set_harmful(rose, true)
   world.run(42)
   world
