@@ -1,4 +1,5 @@
 import shading { vec2 }
+import ../world/dice { Dice }
 import ./clock { ticks_per_second }
 import ./harvest { Harvest, Leaf, Spot }
 
@@ -67,4 +68,13 @@ test "a full patch blames by the same shares, whichever of its colors is harmful
   complaint =
     complaint_about(added(20, :rose, is_rose_harmful) + added(60, :amber, is_amber_harmful))
   expect Species.all.map(species => complaint.blame(species)) == [0, 75, 25, 0, 0]
+}
+
+// Another patch that's failing just if this one is, and is otherwise as the dice fall.
+pub fn lookalike(fungus: Fungus, edit dice: Dice) -> Fungus {
+  loop {
+    sickness = if dice.chance(0.3) { 0 } else { dice.below(101) }
+    other = Fungus { sickness, bulk: 20 + dice.below(81) }
+    if other.is_failing() == fungus.is_failing() { return other }
+  }
 }

@@ -1,5 +1,8 @@
+import ../rules/fungus { lookalike }
 import ../rules/harvest { patch_count }
 import ../rules/suspicion { Source }
+import ./dice { Dice }
+import ./habitat { Look }
 import ./land
 
 // How many fragments of a color are lying in the garden's patches on the east side, and the west.
@@ -29,6 +32,16 @@ pub fn poisoned_meadow(seed: u32 = 1) -> (World, BushId) {
   var (world, rose) = meadow(seed)
   world.set_harmful(rose, true)
   (world, rose)
+}
+
+// Two violets, of which the first is harmful, and a lime.
+pub fn twin_violets() -> World {
+  var world = World(1)
+  first = world.plant(:violet, vec2(24, 22))
+  world.plant(:violet, vec2(172, 24))
+  world.plant(:lime, vec2(18, 84))
+  world.set_harmful(first, true)
+  world
 }
 
 fn carrying(world: World, species: Species) -> Int {
@@ -91,6 +104,39 @@ test "nor does any ant when a different bush is harmful, or all of them are" {
   }
 
   expect poisoned.habitat.harvest.accounts().in_garden > 10_000
+}
+
+test "no ant acts differently for how sick a patch is, so long as the same ones are failing" {
+  set_time_limit(2m)
+  var world = each(twin_violets(), poisoned_meadow().0, World.opening())
+  var dice = Dice(1), seconds_failing = 0
+  for _ in 0..200 {
+    var twin = copy world
+    for edit fungus in twin.habitat.fungi { fungus = lookalike(fungus, edit dice) }
+    for edit look in twin.habitat.looks {
+      look = Look { bulk: dice.fraction(), sickness: dice.fraction() }
+    }
+
+    // On the second's last tick the patches change, and then the same ones may not be failing.
+    for _ in 1..ticks_per_second {
+      world.step()
+      twin.step()
+    }
+
+    expect twin.ants == world.ants and twin.habitat.suspicions == world.habitat.suspicions
+    expect twin.habitat.harvest.accounts() == world.habitat.harvest.accounts()
+    if world.habitat.fungi.any(fungus => fungus.is_failing()) { seconds_failing += 1 }
+    world.step()
+  }
+
+  expect seconds_failing > 30
+}
+
+// This is no rule. It only shows whether a change that shouldn't have moved an ant has.
+test "the twin violets and the lime yield 99,161 mm² in 100 seconds" {
+  var world = twin_violets()
+  world.run(100)
+  expect world.habitat.harvest.area_cut == 99_161
 }
 
 test "a harmful bush's river dries up, and the far ones keep flowing" {
