@@ -70,7 +70,13 @@ that a viewer meddles with at random.
   that were added in the last five hours, as if there were at least 20. So two failing patches that
   got the same colors at the same times blame alike, whichever leaves are harmful.
 - Only tested: until a patch fails, a world with a harmful bush moves exactly as one without it.
-  Nothing else stops an ant's code from reading how sick a patch is before then.
+
+**No ant acts on how sick a patch is, but only on whether it's failing.**
+- Checked by the compiler: a patch's sickness, bulk and look are sealed, and package.stet lets only
+  the fungus and its picture read them. In a tick they're read only to update them, and to answer
+  whether the patch is failing.
+- Only tested: the ants do just the same in a twin world where the same patches are failing, but
+  each has another sickness, bulk and look.
 
 **An aversion comes only from garden evidence or contact, and fades unless renewed.**
 - Proved: every aversion weakens by one step each second, and so does the evidence behind it. None

@@ -10,6 +10,9 @@ limits site
   only site/src/world/habitat may use site/src/rules/fungus.Fungus.digest
   only site/src/app, site/src/draw/, site/src/viewer/ may use site/src/draw/, site/src/viewer/
 
+  // An ant may know whether a patch is failing, but never how sick it is.
+  only site/src/rules/fungus, site/src/draw/garden may use site/src/rules/veil.lift
+
   // A fragment moves only by an ant's own two methods, whose callers have to prove that it may.
   only site/src/world/ant may use site/src/rules/harvest.Harvest.pick_up, site/src/rules/harvest.Harvest.set_down
 

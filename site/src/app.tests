@@ -6,6 +6,7 @@ import ./looking {
   brightness, colors_at, is_fungus, is_gray, is_rust, look, look_after, looks_like, open_world,
   points_round, tap_land,
 }
+import ./rules/fungus { sickness_of }
 import ./rules/harvest { Lying }
 import ./rules/species { Species }
 import ./world/land
@@ -98,7 +99,7 @@ test "soon afterward, patches are moldy, ants are saying no, and loads lie dropp
   world.run(27)
   habitat = world.habitat
 
-  sickest = List.filled_by(18, patch => patch).max_by(patch => habitat.fungi[patch].sickness)
+  sickest = List.filled_by(18, patch => patch).max_by(patch => sickness_of(habitat.fungi[patch]))
     else panic("no patches")
   expect habitat.fungi[sickest].is_failing()
   expect colors_at(tab, points_round(land.patch_center(sickest), 2)).count(is_fungus) == 0

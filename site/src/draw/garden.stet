@@ -3,6 +3,7 @@ import gpu
 import graphics { RenderPass }
 import shading { Quad, Rgb, Rgba, Vec2, black, floor, noise, rgb, smoothstep, sqrt, vec2 }
 import ../rules/harvest { patch_count }
+import ../rules/veil
 import ../world/habitat { Habitat }
 import ../world/land
 import ./ground { crumbs }
@@ -13,10 +14,11 @@ import ./sky { Sky }
 data Comb { at: Vec2, radius: F32, sickness: F32 }
 
 pub fn draw(edit pass: RenderPass, habitat: Habitat, sky: Sky) {
+  looks = habitat.looks.map(look => veil.lift(look))
   combs = List.filled_by(patch_count, patch => Comb {
     at: land.patch_center(patch),
-    radius: land.patch_radius * (0.42 + habitat.looks[patch].bulk * 0.56),
-    sickness: habitat.looks[patch].sickness,
+    radius: land.patch_radius * (0.42 + looks[patch].bulk * 0.56),
+    sickness: looks[patch].sickness,
   })
 
   pass.draw_quads(

@@ -1,9 +1,11 @@
 // One patch of the fungus. It's the only living thing that responds to a leaf's sap, and it takes
 // hours to do so. All that a gardener can learn from it is a Complaint.
+import shading { mix }
 import ./clock { ticks_per_hour }
 import ./harvest { Lying }
 import ./sap
 import ./species { Species }
+import ./veil { Veiled }
 
 // A harmful fragment does nothing until it has been in the patch for this long.
 pub const incubation = ticks_per_hour * 5 / 2
@@ -22,15 +24,30 @@ pub type Percent = Int where 0 <= it <= 100
 // However long it's starved or poisoned, a little of the fungus survives.
 pub type Bulk = Int where least_bulk <= it <= 100
 
-pub type Fungus { pub readonly sickness: Percent = 0, pub readonly bulk: Bulk = 60 }
+data Health { sickness: Percent = 0, bulk: Bulk = 60 }
+
+pub type Fungus { veiled: Veiled<Health> }
 
 pub fn Fungus.new() -> Fungus {
-  claim result.sickness == 0
+  claim result.health().sickness == 0
 
-  Fungus {}
+  Fungus { veiled: veil.cover(Health {}) }
 }
 
-pub fn Fungus.is_failing(self) -> Bool { @sickness >= failing_sickness }
+fn Fungus.health(self) -> Health { veil.lift(@veiled) }
+
+pub fn Fungus.is_failing(self) -> Bool { @health().sickness >= failing_sickness }
+
+// A patch's health changes once a second, and its look glides after it. Both numbers go up to 1.
+pub data Look { bulk: F32 = 0.6, sickness: F32 = 0 }
+
+pub fn Fungus.next_look(self, last: Veiled<Look>) -> Veiled<Look> {
+  (look, health) = (veil.lift(last), @health())
+  veil.cover(Look {
+    bulk: mix(look.bulk, F32(health.bulk) / 100, 0.04),
+    sickness: mix(look.sickness, F32(health.sickness) / 100, 0.04),
+  })
+}
 
 // The claims have their own words for README.md's hours, so a slip in a constant can't change both.
 pub spec fn is_ripe_harm(item: Lying, now: Int) -> Bool {
@@ -51,22 +68,24 @@ pub fn is_recent(item: Lying, now: Size) -> Bool {
 // without them.
 pub spec fn responds_to(bed: [Lying], now: Int, before: Fungus, after: Fungus) -> Bool {
   ripe = bed.count(item => is_ripe_harm(item, now))
-  (ripe > 0 or after.sickness < before.sickness or after.sickness == 0)
-    and (ripe < 25 or after.sickness > before.sickness or after.sickness == 100)
+  (was, is_now) = (before.health().sickness, after.health().sickness)
+  (ripe > 0 or is_now < was or is_now == 0) and (ripe < 25 or is_now > was or is_now == 100)
 }
 
 // This is called once a second, with the fragments that lie in the patch.
 pub fn Fungus.digest(edit self, bed: [Lying], now: Size) {
   claim responds_to(bed, now, old self, self)
-  claim @bulk > 0
+  claim @health().bulk > 0
 
+  was = @health()
   doses =
     bed.count(item => item.spot.since <= now - incubation and sap.is_harmful(item.fragment.sap))
-  @sickness = (min(doses, 25) * 4).clamp(@sickness - 6, @sickness + 6).clamp(0, 100)
+  sickness = (min(doses, 25) * 4).clamp(was.sickness - 6, was.sickness + 6).clamp(0, 100)
 
   meals = min(bed.count(item => is_recent(item, now)), 100)
-  is_thriving = not @is_failing() and 30 + meals * 2 > @bulk
-  @bulk = if is_thriving { min(@bulk + 2, 100) } else { max(@bulk - 1, least_bulk) }
+  is_thriving = sickness < failing_sickness and 30 + meals * 2 > was.bulk
+  bulk = if is_thriving { min(was.bulk + 2, 100) } else { max(was.bulk - 1, least_bulk) }
+  @veiled = veil.cover(Health { sickness, bulk })
 }
 
 // The color of each fragment that was recently added to a failing patch. Only `Fungus.complaint`
@@ -91,7 +110,7 @@ spec fn share_of(species: Species, colors: [Species]) -> Int {
 
 pub fn Fungus.complaint(self, bed: [Lying], now: Size) -> Complaint? {
   claim (result is none) == not @is_failing()
-  claim if @sickness == 0 { result is none }
+  claim if @health().sickness == 0 { result is none }
 
   // The blame falls on every color that was recently added, guilty or not, and on no other.
   claim if result is some(complaint) {

@@ -15,9 +15,14 @@ pub fn added(count: Int, species: Species, is_harmful: Bool, since: Int = 0) -> 
   harvest.pile(:patch(0)).items
 }
 
+fn with_health(health: Health) -> Fungus { Fungus { veiled: veil.cover(health) } }
+
+pub fn sickness_of(fungus: Fungus) -> Int { fungus.health().sickness }
+
 // What a failing patch would say about these fragments.
 pub fn complaint_about(bed: [Lying], now: Size = 0) -> Complaint {
-  Fungus { sickness: 100 }.complaint(bed, now) else panic("a failing patch always complains")
+  with_health(Health { sickness: 100 }).complaint(bed, now)
+    else panic("a failing patch always complains")
 }
 
 fn after_seconds(seconds: Int, bed: [Lying]) -> Fungus {
@@ -28,23 +33,23 @@ fn after_seconds(seconds: Int, bed: [Lying]) -> Fungus {
 
 test "a harmful leaf seems perfectly good for two and a half hours" {
   (harmful, wholesome) = (added(30, :rose, true), added(30, :rose, false))
-  expect after_seconds(25, harmful) == after_seconds(25, wholesome)
+  expect after_seconds(25, harmful).health() == after_seconds(25, wholesome).health()
   expect after_seconds(35, harmful).is_failing()
-  expect after_seconds(35, wholesome).sickness == 0
+  expect after_seconds(35, wholesome).health().sickness == 0
 }
 
 test "harm begins on the very tick that two and a half hours are up" {
   var fungus = Fungus()
   fungus.digest(added(30, :rose, true), 499)
-  expect fungus.sickness == 0
+  expect fungus.health().sickness == 0
 
   fungus.digest(added(30, :rose, true), 500)
-  expect fungus.sickness > 0
+  expect fungus.health().sickness > 0
 }
 
 test "a patch swells when it's fed, and dwindles when it isn't" {
-  expect after_seconds(30, added(40, :lime, false)).bulk == 100
-  expect after_seconds(90, []).bulk < 35
+  expect after_seconds(30, added(40, :lime, false)).health().bulk == 100
+  expect after_seconds(90, []).health().bulk < 35
 }
 
 test "the blame goes by shares of what's recent, and not by guilt" {
@@ -74,7 +79,7 @@ test "a full patch blames by the same shares, whichever of its colors is harmful
 pub fn lookalike(fungus: Fungus, edit dice: Dice) -> Fungus {
   loop {
     sickness = if dice.chance(0.3) { 0 } else { dice.below(101) }
-    other = Fungus { sickness, bulk: 20 + dice.below(81) }
+    other = with_health(Health { sickness, bulk: 20 + dice.below(81) })
     if other.is_failing() == fungus.is_failing() { return other }
   }
 }

@@ -1,10 +1,11 @@
 // Everything that the ants walk on, handle or leave behind.
-import shading { Vec2, mix }
+import shading { Vec2 }
 import ../rules/clock { ticks_per_second }
-import ../rules/fungus { Fungus, responds_to }
+import ../rules/fungus { Fungus, Look, responds_to }
 import ../rules/harvest { AntId, Harvest, PatchId, Place, area_in, patch_count }
 import ../rules/species { Species }
 import ../rules/suspicion { Holder, Suspicions }
+import ../rules/veil { Veiled }
 import ./bush { Bush, BushId }
 import ./dice { Dice }
 import ./land
@@ -13,16 +14,13 @@ import ./trails { Route, Trails }
 // How many ticks a fragment lies on the ground or the heap before it has rotted away.
 pub const rotting_time = 45 * ticks_per_second
 
-// A patch's state changes once a second, and its look glides after it. Both numbers go up to 1.
-pub data Look { bulk: F32 = 0.6, sickness: F32 = 0 }
-
 pub data Habitat {
   now: Size = 0,
   dice: Dice,
   harvest: Harvest,
   suspicions: Suspicions,
   fungi: List<Fungus>,
-  looks: List<Look>,
+  looks: List<Veiled<Look>>,
   bushes: Map<BushId, Bush> = Map(),
   bushes_planted: Int = 0,
   stones: List<Vec2> = [],
@@ -45,7 +43,7 @@ pub fn Habitat.new(seed: u32) -> Habitat {
     harvest: Harvest(),
     suspicions: Suspicions(),
     fungi: List.filled(patch_count, Fungus()),
-    looks: List.filled(patch_count, Look {}),
+    looks: List.filled(patch_count, veil.cover(Look {})),
     way_home: find_way_home(trails),
     way_to_heap: find_way_to_heap(trails),
     trails,
@@ -106,17 +104,13 @@ pub fn Habitat.step(edit self) {
     if @now % ticks_per_second == 0 {
       responds_to(old @harvest.pile(:patch(patch)).items, @now, old @fungi[patch], @fungi[patch])
     } else {
-      @fungi[patch] == old @fungi[patch]
+      identical(@fungi[patch], old @fungi[patch])
     }
   }
 
   @now += 1
   for _, edit bush in @bushes { bush.grow() }
-  for patch, edit look in @looks {
-    look.bulk = mix(look.bulk, F32(@fungi[patch].bulk) / 100, 0.04)
-    look.sickness = mix(look.sickness, F32(@fungi[patch].sickness) / 100, 0.04)
-  }
-
+  for patch, edit look in @looks { look = @fungi[patch].next_look(look) }
   if @now % ticks_per_second == 0 { @step_slow_things() }
 }
 

@@ -1,4 +1,4 @@
-import ../rules/fungus { added, complaint_about }
+import ../rules/fungus { added, complaint_about, sickness_of }
 import ../rules/harvest { Leaf, Spot }
 import ../rules/sap
 
@@ -22,7 +22,7 @@ pub fn with_failing_patch(patch: PatchId) -> Habitat {
 test "only the patch that holds the harmful leaves sickens" {
   patch: PatchId = each(0, 7, 17)
   fungi = with_failing_patch(patch).fungi
-  expect fungi[patch].is_failing() and fungi.count(fungus => fungus.sickness > 0) == 1
+  expect fungi[patch].is_failing() and fungi.count(fungus => sickness_of(fungus) > 0) == 1
 }
 
 test "the strongest aversion is gone after 150 seconds, and no sooner" {

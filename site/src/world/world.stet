@@ -6,6 +6,7 @@ import ../rules/harvest { Harvest, ant_count }
 import ../rules/sap
 import ../rules/species { Species }
 import ../rules/suspicion { Suspicions }
+import ../rules/veil
 import ./ant { Ant, gardener_count }
 import ./bush { BushId }
 import ./foraging
@@ -98,6 +99,9 @@ pub fn World.step(edit self) {
   claim never uses Suspicions.fade except [Habitat.step]
   claim never uses Suspicions.witness except [act]
   claim never uses Suspicions.tell except [act, Gossip.spread]
+
+  // All that comes out from under a patch's veil is whether it's failing.
+  claim never uses veil.lift except [Fungus.is_failing, Fungus.digest, Fungus.next_look]
 
   // Only time rots a fragment, and only `cut` makes one.
   claim never uses Harvest.rot_oldest except [Habitat.step]

@@ -1,8 +1,7 @@
-import ../rules/fungus { lookalike }
+import ../rules/fungus { Look, lookalike, sickness_of }
 import ../rules/harvest { patch_count }
 import ../rules/suspicion { Source }
 import ./dice { Dice }
-import ./habitat { Look }
 import ./land
 
 // How many fragments of a color are lying in the garden's patches on the east side, and the west.
@@ -77,7 +76,7 @@ test "gardeners take spent fragments to the heap as fast as new ones come in" {
   expect accounts.dropped == 0
   expect world.habitat.harvest.pile(:heap).items
     .all(item => (item.spot.at - land.heap).length() < land.heap_radius)
-  expect world.habitat.fungi.all(fungus => fungus.sickness == 0)
+  expect world.habitat.fungi.all(fungus => sickness_of(fungus) == 0)
 }
 
 test "until the fungus sickens, no ant acts differently for a harmful bush" {
@@ -114,7 +113,7 @@ test "no ant acts differently for how sick a patch is, so long as the same ones 
     var twin = copy world
     for edit fungus in twin.habitat.fungi { fungus = lookalike(fungus, edit dice) }
     for edit look in twin.habitat.looks {
-      look = Look { bulk: dice.fraction(), sickness: dice.fraction() }
+      look = veil.cover(Look { bulk: dice.fraction(), sickness: dice.fraction() })
     }
 
     // On the second's last tick the patches change, and then the same ones may not be failing.
