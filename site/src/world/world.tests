@@ -131,6 +131,22 @@ test "no ant acts differently for how sick a patch is, so long as the same ones 
   expect seconds_failing > 30
 }
 
+fn harmful_bushes(world: World) -> List<BushId> {
+  bushes = world.habitat.bushes
+  bushes.keys().filter(id => bushes.get(id) is some(bush) and sap.is_harmful(bush.sap))
+}
+
+test "a harmful violet's twin stays wholesome, though the ants come to shun them both" {
+  var world = twin_violets(), worst = 0
+  for _ in 0..250 {
+    world.run(1)
+    expect harmful_bushes(world) == [BushId(0)]
+    worst = max(worst, world.shunning(:violet))
+  }
+
+  expect worst > 50
+}
+
 // This is no rule. It only shows whether a change that shouldn't have moved an ant has.
 test "the twin violets and the lime yield 99,161 mm² in 100 seconds" {
   var world = twin_violets()
