@@ -78,6 +78,11 @@ that a viewer meddles with at random.
 - Only tested: the ants do just the same in a twin world where the same patches are failing, but
   each has another sickness, bulk and look.
 
+**A bush becomes harmful or wholesome only by your hand, or as a garden is set up.**
+- Proved: after a tick, or any one ant's turn in it, the same bushes are there, and each has the sap
+  that it had. A tap changes no bush's sap but the one that it plants, spoils, cures or pulls up.
+- Only tested: that spoiling and curing do what they say, and that the page taps only when you do.
+
 **An aversion comes only from garden evidence or contact, and fades unless renewed.**
 - Proved: every aversion weakens by one step each second, and so does the evidence behind it. None
   is ever stronger than that evidence, which only a failing patch renews. So gossip alone can't

@@ -13,6 +13,9 @@ limits site
   // An ant may know whether a patch is failing, but never how sick it is.
   only site/src/rules/fungus, site/src/draw/garden may use site/src/rules/veil.lift
 
+  // A bush is spoiled or cured only by the viewer, or as a garden is set up.
+  only site/src/viewer/session, site/src/viewer/mystery may use site/src/world/world.World.set_harmful
+
   // A fragment moves only by an ant's own two methods, whose callers have to prove that it may.
   only site/src/world/ant may use site/src/rules/harvest.Harvest.pick_up, site/src/rules/harvest.Harvest.set_down
 

@@ -5,6 +5,7 @@ import ../rules/harvest { AntId }
 import ../rules/sap
 import ../rules/species { Species }
 import ../world/bush { BushId }
+import ../world/habitat { keeps_saps }
 import ../world/landscaping { Obstacle, bush_at, obstacle_to_bush, obstacle_to_stone, stone_at }
 import ../world/world { World, seconds_until_rose_turns }
 import ./chronicle { Chronicle }
@@ -38,6 +39,10 @@ pub type Session {
   // ends a mystery.
   claim every method except [end] { @is_changed or not old @is_changed }
   claim every method except [end, tap, accuse] { @mystery == old @mystery }
+  // Only a tap or a new garden makes a bush harmful or wholesome.
+  claim every method except [end, tap, set_harmful] {
+    keeps_saps(old @world.habitat, @world.habitat, none)
+  }
 
 pub fn Session.new(take world: World) -> Session { Session { rivers: Rivers(world), world } }
 
@@ -118,6 +123,14 @@ pub fn Session.tap(edit self, tool: Tool, at: Vec2) -> ignorable Intent {
     identical(@world, old @world) and @is_changed == old @is_changed
   } else {
     @is_changed
+  }
+
+  // It spoils or cures no bush but the one that it says.
+  claim match result {
+    :spoil(id) | :cure(id) | :uproot(id) => keeps_saps(old @world.habitat, @world.habitat, id)
+    :plant(_, _) =>
+      keeps_saps(old @world.habitat, @world.habitat, BushId(old @world.habitat.bushes_planted))
+    else => keeps_saps(old @world.habitat, @world.habitat, none)
   }
 
   intent = @intent(tool, at)

@@ -36,6 +36,13 @@ pub spec fn Habitat.leaf_area(self) -> Int {
 
 pub spec fn Habitat.budding_area(self) -> Int { @bushes.values().sum(bush => bush.budding_area()) }
 
+// Apart from the one that's named, the same bushes are there, and each has the sap that it had.
+pub spec fn keeps_saps(before: Habitat, after: Habitat, named: BushId?) -> Bool {
+  every id: BushId {
+    id == named or identical(after.bushes.get(id)?.sap, before.bushes.get(id)?.sap)
+  }
+}
+
 pub fn Habitat.new(seed: u32) -> Habitat {
   trails = Trails()
   Habitat {
@@ -79,6 +86,7 @@ pub spec fn faded(strength: Int, now: Int) -> Int {
 pub fn Habitat.step(edit self) {
   claim @now == old @now + 1
   claim @leaf_area() == (old self).leaf_area() + (old self).budding_area()
+  claim keeps_saps(old self, self, none)
 
   // Time moves no fragment from one account to another, and none rots away in the garden.
   claim every ant: AntId { identical(@harvest.load(ant), old @harvest.load(ant)) }

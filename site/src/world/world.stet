@@ -12,7 +12,7 @@ import ./bush { BushId }
 import ./foraging
 import ./gardening
 import ./gossip { Gossip }
-import ./habitat { Habitat, faded }
+import ./habitat { Habitat, faded, keeps_saps }
 import ./handling { is_after_shunned_bush, leaves_others_loads, load_suits_task }
 import ./headway { Headway }
 import ./land
@@ -28,6 +28,10 @@ pub type World { pub readonly habitat: Habitat, pub readonly ants: List<Ant>, go
       and identical(@habitat.harvest, old @habitat.harvest)
       and identical(@habitat.suspicions, old @habitat.suspicions)
       and identical(@habitat.fungi, old @habitat.fungi)
+  }
+  // Neither time, nor an ant, nor a stone makes a bush harmful or wholesome.
+  claim every method except [plant, set_harmful, uproot] {
+    keeps_saps(old @habitat, @habitat, none)
   }
 
 // A colony with no bushes.
@@ -61,16 +65,24 @@ pub fn World.opening() -> World {
 // ## What the viewer can do
 
 pub fn World.plant(edit self, species: Species, at: Vec2) -> ignorable BushId {
+  claim keeps_saps(old @habitat, @habitat, result)
+
   @habitat.plant(species, at)
 }
 
 // Fragments that were cut before the change keep the sap that they had.
 pub fn World.set_harmful(edit self, id: BushId, is_harmful: Bool) {
+  claim keeps_saps(old @habitat, @habitat, id)
+
   if edit @habitat.bushes.get(id) is some(bush) { bush.sap = sap.new(is_harmful) }
 }
 
 // Ants who were on the bush, or on their way to it, go home.
-pub fn World.uproot(edit self, id: BushId) { @habitat.bushes.retain((other, _) => other != id) }
+pub fn World.uproot(edit self, id: BushId) {
+  claim keeps_saps(old @habitat, @habitat, id)
+
+  @habitat.bushes.retain((other, _) => other != id)
+}
 
 pub fn World.add_stone(edit self, at: Vec2) { @habitat.set_stones(@habitat.stones + [at]) }
 
@@ -142,6 +154,9 @@ fn act(edit ant: Ant, edit habitat: Habitat) {
   claim habitat.now == old habitat.now and identical(habitat.fungi, old habitat.fungi)
   claim ant.id == old ant.id and leaves_others_loads(ant.id, old habitat.harvest, habitat.harvest)
   claim if load_suits_task(old ant, old habitat.harvest) { load_suits_task(ant, habitat.harvest) }
+
+  // She neither spoils nor cures a bush.
+  claim keeps_saps(old habitat, habitat, none)
 
   // She acts on her aversions, and comes by them fairly.
   claim if is_after_shunned_bush(old ant, old habitat) { ant.task is :returning }
