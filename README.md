@@ -15,20 +15,6 @@ You can:
 - Zoom, pan, pause or fast forward. An hour takes ten seconds. **Guide** explains the signs.
 - Do all of that with **keys**, which aim at the middle of the view. Enter does what the hint says.
 
-## Questions for the owner
-The brief doesn't settle these, so each stays as it was built.
-1. **May a forager drop a good leaf because the garden is full?** If every patch is full or failing,
-   she leaves it on the nest's floor, where nobody picks it up. With six wholesome bushes close to
-   the nest, that's about 4% of the harvest. She could wait, or take it to the heap.
-2. **Should a fragment keep its size in the garden and on the heap?** Its area in the ledger does,
-   but it's drawn as pulp, at half to three fifths of its width. At full size it would hide more of
-   the fungus.
-3. **Should a forager finish a cut after she has turned against its color?** She does, and then
-   drops the piece. That's about one cut in 20,000. She could leave the leaf instead.
-4. **May ants tell from across the nest that a patch is failing?** Foragers and gardeners both
-   choose a patch that way, though only a gardener who's on it forms an aversion. They could be made
-   to go and look.
-
 ## The rules
 
 `stet prove` checks what's called proved, and `stet test` what's called tested.
@@ -54,9 +40,8 @@ that a viewer meddles with at random.
 - Audited: that an ant stands on the piece that she cuts, and that a load lands on the heap, or on
   its patch or within half a unit of the rim.
 - Only tested: that foragers do pick dropped fragments up and gardeners do weed, that a fragment
-  rots after 45 seconds, that the table agrees with the leaves' shapes, and that a carried fragment
-  is drawn as large as its gap. In the garden, on the heap and on the way there, a fragment is drawn
-  smaller, as pulp.
+  rots after 45 seconds, that the table agrees with the leaves' shapes, and that a fragment on its
+  way home is drawn as large as its gap.
 - Checked on every call: that no ant cuts a stripped leaf, takes a second load, or sets down one
   that she hasn't got. That would be a panic, and the proofs say nothing of a tick that panics.
 
@@ -92,9 +77,9 @@ that a viewer meddles with at random.
   it. An ant hears from another who's within 2 units. What's passed on is weaker than the teller's.
 - Proved: more blame never gives a weaker aversion. A share of 15% gives less than any ant puts up
   with, and one of 50% gives more. The strengths in between are only tested.
-- Proved: a forager turns back from a bush whose color she shuns, unless she has already chosen a
-  leaf. She never plants that color, or plants on a failing patch. Outside the nest she drops only a
-  color that she shuns.
+- Proved: a forager who's on her way to a bush, or looking for a leaf on it, turns back if she shuns
+  its color. She never plants that color, or plants on a failing patch. Outside the nest she drops
+  only a color that she shuns.
 - Audited: that the gardener is on the patch or within a unit of its rim, that the hauler is on the
   heap, and that a forager doesn't set out for a color that she shuns, and drops it at once.
 - Only tested: that ants do learn when they get the chance, and that the news dries up a river.
@@ -102,8 +87,9 @@ that a viewer meddles with at random.
 **Wherever stones lie, an ant who's walking home, to a bush or to the heap gets on, and arrives.**
 She never stays within 6 units of one spot for 20 seconds, and never jumps or drops her load to get
 free. So a stone changes where a river runs, and never stops it. She passes through a gap or goes
-round, and climbs over if there's no way round or it's very long. If she gets no nearer for a second
-beside a stone, or for five elsewhere, she leaves her lane and picks her way until she's past.
+round, and may climb a stone or the nest's wall if there's no way round or it's very long. If she
+gets no nearer for a second beside a stone, or for five elsewhere, she leaves her lane and picks her
+way until she's past.
 - Only tested: world/walks.tests watches every step of every ant. It does so for five minutes in each
   of seven arrangements by the opening's gates, where no walk may take over a minute. It also does
   so among bushes and stones that are drawn at random, as walls, pens and boulder fields, where no
@@ -134,8 +120,11 @@ by a software GPU, so its frame rate on a real one hasn't been measured.
 - Harm belongs to a bush, but ants learn by color, so a wholesome twin is shunned too.
 - The panel calls a color innocent only if it has no harmful leaf, on a bush or in the garden.
 - Most news is heard at home or at the heap, but ants who meet on a trail sometimes pass it on.
-- A forager keeps her load off a failing patch, and chooses again if hers fails on the way. She
-  forms no aversion from seeing one.
+- Ants can tell from across the nest that a patch is failing. A forager keeps her load off it, and
+  chooses again if hers fails on the way. She forms no aversion from seeing one.
+- A forager may drop a good leaf in the nest when no patch will take it.
+- A forager finishes a cut that she has begun, even if she has come to shun its color.
+- A fragment is drawn smaller once it's pulp: in the garden, on the heap and on the way there.
 - A piece of leaf that hangs over the edge of the land is out of reach, so that leaf is left alone.
 - No ant is born or dies, and a patch can dwindle but never dies out. Both are proved.
 

@@ -6,7 +6,7 @@ import ./land
 
 pub const stone_radius: F32 = 5
 
-// An ant climbs a wall or a stone only if there's no way round.
+// An ant climbs a wall or a stone only if there's no way round, or it's very long.
 const impassable: F32 = 14
 const unreached: F32 = 10_000
 
