@@ -103,13 +103,14 @@ Start over and Solve a mystery ask first if a mystery is under way or you've cha
 and otherwise act at once. Give up always asks. A change is a bush that's planted, spoiled, cured or
 pulled up, or a stone that's put down or lifted. The question says what would be lost, and time
 stands still while it's open. A reload starts afresh, and doesn't ask.
-- Proved: without a yes, those buttons leave a changed garden or a mystery exactly as it was. With
-  one, or with nothing at stake, they act. A tap that doesn't count as a change leaves the world as
-  it was, a change is remembered for as long as its garden lasts, and each new garden begins
-  unchanged. Time never ends a mystery.
+- Proved: without a yes, those buttons leave a changed garden or a mystery exactly as it was, and
+  with neither they don't ask. Giving up keeps the garden. A tap that doesn't count as a change
+  leaves the world as it was, a change is remembered for as long as its garden lasts, and a new
+  garden begins unchanged. Only an accusation or one of those buttons ends a mystery.
 - Proved: the page sends its loop a yes only after a question has had one.
-- Only tested: that the loop passes on just that yes, the questions' words, Escape, and that a
-  double click or a held Enter does no more than one click, on a button that asks or on an answer.
+- Only tested: that the loop passes on just that yes and brings the right garden, the questions'
+  words, Escape, and that a double click or a held Enter does no more than one click, on a button
+  that asks or on an answer.
 
 Everything else is only tested, or not checked at all: how trails wear, the tools, the mystery, the
 panel and the picture. The page's tests open it with a GPU, and look for each kind of thing where

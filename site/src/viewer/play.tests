@@ -144,10 +144,8 @@ test "Start over keeps a planted bush until the viewer agrees, and then has noth
   put_at_stake(tab, :planted)
   watch_awhile(tab)
   before = panel(tab)
-  expect question_for(tab, "Start over") == [
-    "Start over?",
-    "You'll lose this garden, with its story and your changes to its bushes and stones.",
-  ]
+  expect question_for(tab, "Start over")
+    == ["Start over?", "You'll lose this garden, and your changes to its bushes and stones."]
 
   tab.click("No, keep watching")
   point_at_land(tab, open_ground)
@@ -189,10 +187,8 @@ test "a mystery lasts until the viewer agrees to give up, and the next then star
   expect question_for(tab, "Start over")
     == ["Start over?", "You'll lose this mystery, and never learn which bush is harmful."]
   tab.click("No, keep watching")
-  expect question_for(tab, "Give up") == [
-    "Give up?",
-    "You'll lose the chance to solve this mystery, since the harmful bush's spots will show.",
-  ]
+  expect question_for(tab, "Give up")
+    == ["Give up?", "The spots will show, so you'll lose the chance to solve this mystery."]
   tab.click("No, keep watching")
   expect panel(tab) == before and is_secret_kept(tab)
 

@@ -125,6 +125,8 @@ pub fn Session.tap(edit self, tool: Tool, at: Vec2) -> ignorable Intent {
     @is_changed
   }
 
+  claim result is :accuse(_) or @mystery == old @mystery
+
   // It spoils or cures no bush but the one that it says.
   claim match result {
     :spoil(id) | :cure(id) | :uproot(id) => keeps_saps(old @world.habitat, @world.habitat, id)

@@ -44,8 +44,8 @@ pub table question(ending: Ending) -> (Str, Str) {
 }
 
 pub table warning(loss: Loss) -> Str {
-  :garden             => "You'll lose this garden, with its story and your changes to its bushes and stones."
+  :garden             => "You'll lose this garden, and your changes to its bushes and stones."
   :mystery            => "You'll lose this mystery, and never learn which bush is harmful."
   :garden_and_mystery => "You'll lose this mystery, and your changes to its bushes and stones."
-  :secret             => "You'll lose the chance to solve this mystery, since the harmful bush's spots will show."
+  :secret             => "The spots will show, so you'll lose the chance to solve this mystery."
 }
