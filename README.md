@@ -11,6 +11,7 @@ You can:
 - **Plant** bushes of five colors, and tap one to **spoil** or cure it. Only you see its spots.
 - Put **stones** across a trail to send a river to another gate, and so change its company.
 - **Follow an ant,** and read what she suspects and where she heard it.
+- **Inspect a patch,** to see which bushes fed it, and trace a shunned color back to a **complaint.**
 - **Solve a mystery,** in which the spots are hidden and you find the harmful bush by watching.
 - Zoom, pan, pause or fast forward. An hour takes ten seconds. **Guide** explains the signs.
 - Do all of that with **keys**, which aim at the middle of the view. Enter does what the hint says.
@@ -112,6 +113,15 @@ stands still while it's open. A reload starts afresh, and doesn't ask.
   words, Escape, and that a double click or a held Enter does no more than one click, on a button
   that asks or on an answer.
 
+**Every card is true: a fragment leads back to its bush, and an aversion to its complaint.**
+A patch's card has a row for each bush with fragments there, and any blame. A complaint is that card
+as a gardener found it, when she examined a failing patch. An aversion keeps the complaint that began
+it and counts its tellings, until a stronger one replaces it or it's forgotten.
+
+**No ant acts on which bush a fragment came from, or where a rumor began.**
+
+**In a mystery, no card or mark reveals a fragment's bush or harm.**
+
 Everything else is only tested, or not checked at all: how trails wear, the tools, the mystery, the
 panel and the picture. The page's tests open it with a GPU, and look for each kind of thing where
 the world says it is. Nothing checks the ferns, the fireflies or the twigs. It has only been drawn
@@ -127,6 +137,12 @@ by a software GPU, so its frame rate on a real one hasn't been measured.
 - A forager finishes a cut that she has begun, even if she has come to shun its color.
 - A fragment is drawn smaller once it's pulp: in the garden, on the heap and on the way there.
 - A piece of leaf that hangs over the edge of the land is out of reach, so that leaf is left alone.
+- A complaint never changes, so it says that a bush is pulled up only if it was by then. The land
+  marks the bushes that stand now.
+- Of two complaints on one tick, the later is that of the gardener whose turn came later.
+- The strongest aversion behind an entry of the story may be the heap's.
+- A blamed color "had nothing harmful there" only if none of its fragments was, recent or spent.
+- Inspect takes the nearest patch, up to 2 units past its rim. A tap elsewhere leaves the card open.
 - No ant is born or dies, and a patch can dwindle but never dies out. Both are proved.
 
 ## The code
