@@ -5,7 +5,8 @@ import graphics { RenderPass }
 import shading { Quad, Rgb, Rgba, Vec2, black, direction, rgb, sin, smoothstep, vec2 }
 import ../rules/outline { Outline, leaf_length, outline_of }
 import ../rules/sap { Sap }
-import ../world/bush { Bush, BushId, Sprig }
+import ../world/bush { Bush, Sprig }
+import ../rules/origin { BushId }
 import ./sky { Sky }
 
 // A blade is one piece of a leaf if it's cut off, and otherwise that piece and all the later ones.

@@ -26,7 +26,7 @@ test "a fragment is drawn as large as the gap that it leaves, and as the ledger 
   var sprig = Sprig { leaf: Leaf(each(Species.all)), stalk: vec2(50, 20), angle: 1, growth: 1 }
   for id in 0..piece_count {
     before = drawn_area(on_sprig(sprig, sap.new(false), 1, dawn))
-    harvest.cut(id, edit sprig.leaf, sap.new(false), 0)
+    harvest.cut(id, edit sprig.leaf, BushId(0), sap.new(false), 0)
     gap = before - drawn_area(on_sprig(sprig, sap.new(false), 1, dawn))
     carried = drawn_area(fragments.held([Ant(id, edit dice)], harvest, dawn)[0])
 

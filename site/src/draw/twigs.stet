@@ -2,7 +2,8 @@
 import gpu
 import graphics { RenderPass }
 import shading { Quad, Rgb, Rgba, Vec2, black, rgb, smoothstep }
-import ../world/bush { Bush, BushId, bush_radius }
+import ../world/bush { Bush, bush_radius }
+import ../rules/origin { BushId }
 import ./shapes { distance_to_line }
 import ./sky { Sky }
 

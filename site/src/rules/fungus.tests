@@ -1,6 +1,7 @@
 import shading { vec2 }
 import ../world/dice { Dice }
 import ./clock { ticks_per_second }
+import ./origin { BushId }
 import ./harvest { Harvest, Leaf, Spot }
 
 // Some fragments that were all added to a patch on one tick.
@@ -8,7 +9,7 @@ pub fn added(count: Int, species: Species, is_harmful: Bool, since: Int = 0) -> 
   var harvest = Harvest()
   for _ in 0..count {
     var leaf = Leaf(species)
-    harvest.cut(0, edit leaf, sap.new(is_harmful), since)
+    harvest.cut(0, edit leaf, BushId(0), sap.new(is_harmful), since)
     harvest.set_down(0, :patch(0), Spot { at: vec2(0, 0), angle: 0, since })
   }
 

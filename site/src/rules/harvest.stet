@@ -2,6 +2,7 @@
 // piece off a leaf, so whatever the ants do, they can only move fragments from place to place.
 // Areas are in square millimeters.
 import shading { Vec2 }
+import ./origin { BushId, Origin }
 import ./outline { Piece, piece_count }
 import ./sap { Sap }
 import ./species { Species }
@@ -29,6 +30,7 @@ pub type Fragment {
   pub readonly piece: Piece,
   pub readonly area: u8,
   pub readonly sap: Sap,
+  pub readonly origin: Origin,
   pub readonly cut_on: Int,
 }
 
@@ -88,20 +90,29 @@ spec fn others_are_same(before: Harvest, after: Harvest, ant: AntId?, place: Pla
 }
 
 // Takes the next piece off a leaf, and puts it in the ant's jaws.
-pub fn Harvest.cut(edit self, ant: AntId, edit leaf: Leaf, sap: Sap, now: Int) {
+pub fn Harvest.cut(edit self, ant: AntId, edit leaf: Leaf, bush: BushId, sap: Sap, now: Int) {
   require @load(ant) is none and not leaf.is_stripped()
   claim @load(ant) is some(fragment)
     and fragment.area == old leaf.area() - leaf.area()
     and fragment.species == leaf.species
     and fragment.piece == old leaf.cuts
     and identical(fragment.sap, sap)
+    and identical(fragment.origin, origin.new(bush))
   claim leaf.cuts == old leaf.cuts + 1 and leaf.species == old leaf.species
   claim @area_cut == old @area_cut + old leaf.area() - leaf.area()
   claim others_are_same(old self, self, ant, none)
 
   piece = Piece(leaf.cuts)
   area = outline.piece_areas(leaf.species)[piece]
-  @loads[ant] = Fragment { species: leaf.species, piece, area, sap, cut_on: now }
+  @loads[ant] = Fragment {
+    species: leaf.species,
+    piece,
+    area,
+    sap,
+    origin: origin.new(bush),
+    cut_on: now,
+  }
+
   @area_cut += area
   leaf.cuts += 1
 }

@@ -1,7 +1,7 @@
 // A puzzle: one bush is harmful, its spots are hidden, and it has an innocent twin.
 import shading { Vec2, vec2 }
 import ../rules/species { Species }
-import ../world/bush { BushId }
+import ../rules/origin { BushId }
 import ../world/dice { Dice }
 import ../world/world { World }
 

@@ -1,12 +1,13 @@
 import ../rules/fungus { added, complaint_about }
 import ../rules/harvest { Leaf }
+import ../rules/origin { BushId }
 import ../rules/sap
 import ../rules/suspicion { refuse_heap }
 
 test "a portrait says what an ant carries, whom she suspects, and why" {
   var habitat = Habitat(1), leaf = Leaf(:lime)
   ant = Ant { ..Ant(500, edit habitat.dice), task: :returning, tolerance: 20 }
-  habitat.harvest.cut(500, edit leaf, sap.new(false), 0)
+  habitat.harvest.cut(500, edit leaf, BushId(0), sap.new(false), 0)
   expect doing(ant, habitat) == "Carrying 72 mm² of lime to the garden."
 
   habitat.suspicions.witness(0, complaint_about(added(15, :rose, true) + added(5, :amber, false)))

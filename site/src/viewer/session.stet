@@ -4,7 +4,7 @@ import ../rules/clock { ticks_per_second }
 import ../rules/harvest { AntId }
 import ../rules/sap
 import ../rules/species { Species }
-import ../world/bush { BushId }
+import ../rules/origin { BushId }
 import ../world/habitat { keeps_saps }
 import ../world/landscaping { Obstacle, bush_at, obstacle_to_bush, obstacle_to_stone, stone_at }
 import ../world/world { World, seconds_until_rose_turns }
@@ -130,8 +130,11 @@ pub fn Session.tap(edit self, tool: Tool, at: Vec2) -> ignorable Intent {
   // It spoils or cures no bush but the one that it says.
   claim match result {
     :spoil(id) | :cure(id) | :uproot(id) => keeps_saps(old @world.habitat, @world.habitat, id)
-    :plant(_, _) =>
-      keeps_saps(old @world.habitat, @world.habitat, BushId(old @world.habitat.bushes_planted))
+    :plant(_, _) => keeps_saps(
+      old @world.habitat,
+      @world.habitat,
+      BushId(old @world.habitat.register.colors.size),
+    )
     else => keeps_saps(old @world.habitat, @world.habitat, none)
   }
 

@@ -4,7 +4,7 @@ import ../rules/clock { tick_seconds, ticks_per_second }
 import ../rules/harvest { AntId, PatchId, Place, Spot }
 import ../rules/species { Species, species_count }
 import ../rules/suspicion { Suspicions }
-import ./bush { BushId }
+import ../rules/origin { BushId }
 import ./dice { Dice }
 import ./habitat { Habitat }
 import ./handling { may_pick_up, may_set_down }

@@ -2,6 +2,7 @@
 // and this checks what they can't: that those put her at the leaf, the patch or the heap.
 import ../rules/clock { ticks_per_second }
 import ../rules/harvest { Leaf, Place, patch_count }
+import ../rules/origin
 import ../rules/outline
 import ../rules/species { Species }
 import ../rules/suspicion { refuse_heap }
@@ -77,6 +78,7 @@ fn check_cuts(before: Habitat, world: World, edit seen: Set<Event>) {
         ant => (ant.at - gap).length() < 0.5
           and habitat.harvest.load(ant.id) is some(load)
           and (load.species, load.piece, Int(load.area)) == (bush.species, leaf.cuts, area)
+          and origin.bush_of(load.origin) == id
       )
       (gaps, area_lost) = (gaps + 1, area_lost + area)
       seen.add(:cut)

@@ -37,9 +37,6 @@ pub fn Sprig.place_to_cut(self) -> Vec2? {
 // The place on the land of a point on the leaf.
 pub fn Sprig.place_of(self, on_leaf: Vec2) -> Vec2 { @stalk + on_leaf.rotate(direction(@angle)) }
 
-// An id is never used again, so an ant can tell that her bush has gone.
-pub type BushId = distinct Int
-
 // The sprigs run from the lowest, at the rim, to the highest, in the middle. `scent` runs from 0
 // to 1, and is how strongly the trail to this bush draws foragers.
 pub data Bush {

@@ -4,7 +4,8 @@ import ../rules/clock { tick_seconds }
 import ../rules/harvest { PatchId, patch_count }
 import ../rules/species { Species }
 import ./ant { Ant }
-import ./bush { Bush, BushId, bush_radius }
+import ./bush { Bush, bush_radius }
+import ../rules/origin { BushId }
 import ./gardening
 import ./habitat { Habitat }
 import ./land
@@ -94,7 +95,8 @@ pub fn climb(edit ant: Ant, id: BushId, index: Int, habitat: Habitat) {
 pub fn cut(edit ant: Ant, id: BushId, index: Int, edit habitat: Habitat) {
   claim habitat.leaf_area() == (old habitat).leaf_area()
 
-  // What she carries off is the next piece of the very leaf that she's on, with its bush's sap.
+  // What she carries off is the next piece of the very leaf that she's on, with its bush's sap,
+  // and leads back to that bush.
   claim if old habitat.harvest.load(ant.id) is none
       and habitat.harvest.load(ant.id) is some(fragment) {
     old habitat.bushes.get(id) is some(before)
@@ -105,6 +107,7 @@ pub fn cut(edit ant: Ant, id: BushId, index: Int, edit habitat: Habitat) {
       and fragment.piece == leaf.cuts
       and fragment.species == leaf.species
       and identical(fragment.sap, before.sap)
+      and identical(fragment.origin, origin.new(id))
   }
 
   edit bush = habitat.bushes.get(id) else return go_home(edit ant)
@@ -115,7 +118,7 @@ pub fn cut(edit ant: Ant, id: BushId, index: Int, edit habitat: Habitat) {
   ant.turn_toward(-direction(sprig.angle + (sprig.cut_so_far - 0.5) * 2.4), 0.4)
   if sprig.cut_so_far < 1 { return }
 
-  habitat.harvest.cut(ant.id, edit sprig.leaf, bush.sap, habitat.now)
+  habitat.harvest.cut(ant.id, edit sprig.leaf, id, bush.sap, habitat.now)
   (sprig.is_taken, sprig.cut_so_far) = (false, 0)
   ant.load_angle = sprig.angle - ant.angle()
   bush.mark_trail(true)

@@ -12,7 +12,7 @@ fn forager_at(at: Vec2, edit habitat: Habitat) -> Ant {
 
 fn give_load(ant: Ant, species: Species, edit habitat: Habitat) {
   var leaf = Leaf(species)
-  habitat.harvest.cut(ant.id, edit leaf, sap.new(false), 0)
+  habitat.harvest.cut(ant.id, edit leaf, BushId(0), sap.new(false), 0)
 }
 
 // Whether a forager who shuns the rose takes a fragment that lies this far ahead of her jaws.

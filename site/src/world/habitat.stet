@@ -3,10 +3,12 @@ import shading { Vec2 }
 import ../rules/clock { ticks_per_second }
 import ../rules/fungus { Fungus, Look, responds_to }
 import ../rules/harvest { AntId, Harvest, PatchId, Place, area_in, patch_count }
+import ../rules/register { Register }
 import ../rules/species { Species }
 import ../rules/suspicion { Holder, Suspicions }
 import ../rules/veil { Veiled }
-import ./bush { Bush, BushId }
+import ./bush { Bush }
+import ../rules/origin { BushId }
 import ./dice { Dice }
 import ./land
 import ./trails { Route, Trails }
@@ -22,7 +24,7 @@ pub data Habitat {
   fungi: List<Fungus>,
   looks: List<Veiled<Look>>,
   bushes: Map<BushId, Bush> = Map(),
-  bushes_planted: Int = 0,
+  register: Register = Register(),
   stones: List<Vec2> = [],
   trails: Trails,
   way_home: Route,
@@ -64,8 +66,7 @@ fn find_way_to_heap(trails: Trails) -> Route { trails.route_to(land.heap, 5) }
 fn find_way_to_bush(trails: Trails, at: Vec2) -> Route { trails.route_to(at, 5) }
 
 pub fn Habitat.plant(edit self, species: Species, at: Vec2) -> ignorable BushId {
-  id = BushId(@bushes_planted)
-  @bushes_planted += 1
+  id = @register.add(species)
   @bushes[id] = Bush(species, at, find_way_to_bush(@trails, at), edit @dice)
   id
 }

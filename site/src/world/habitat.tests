@@ -7,7 +7,7 @@ pub fn with_failing_patch(patch: PatchId) -> Habitat {
   var habitat = Habitat(1)
   for _ in 0..30 {
     var leaf = Leaf(:rose)
-    habitat.harvest.cut(0, edit leaf, sap.new(true), 0)
+    habitat.harvest.cut(0, edit leaf, BushId(0), sap.new(true), 0)
     habitat.harvest.set_down(0, :patch(patch), Spot {
       at: land.patch_center(patch),
       angle: 0,
@@ -38,7 +38,7 @@ test "the strongest aversion is gone after 150 seconds, and no sooner" {
 test "a fragment on the ground or the heap lasts 45 seconds, and stays in that account" {
   place = each(Place.ground, :heap)
   var habitat = Habitat(1), leaf = Leaf(:lime)
-  habitat.harvest.cut(0, edit leaf, sap.new(false), 0)
+  habitat.harvest.cut(0, edit leaf, BushId(0), sap.new(false), 0)
   habitat.harvest.set_down(0, place, Spot { at: land.heap, angle: 0, since: 0 })
   for _ in 0..45 * 20 { habitat.step() }
   expect habitat.harvest.pile(place).items.size == 1

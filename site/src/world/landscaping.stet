@@ -1,6 +1,7 @@
 // Where the viewer may put things, and what's there already.
 import shading { Vec2 }
-import ./bush { BushId, bush_radius }
+import ./bush { bush_radius }
+import ../rules/origin { BushId }
 import ./habitat { Habitat }
 import ./land
 import ./trails { stone_radius }

@@ -8,7 +8,7 @@ import ../rules/species { Species }
 import ../rules/suspicion { Suspicions }
 import ../rules/veil
 import ./ant { Ant, gardener_count }
-import ./bush { BushId }
+import ../rules/origin { BushId }
 import ./foraging
 import ./gardening
 import ./gossip { Gossip }
@@ -114,6 +114,9 @@ pub fn World.step(edit self) {
 
   // All that comes out from under a patch's veil is whether it's failing.
   claim never uses veil.lift except [Fungus.is_failing, Fungus.digest, Fungus.next_look]
+
+  // No ant asks which bush a fragment came from.
+  claim never uses origin.bush_of
 
   // Only time rots a fragment, and only `cut` makes one.
   claim never uses Harvest.rot_oldest except [Habitat.step]

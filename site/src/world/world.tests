@@ -1,5 +1,5 @@
 import ../rules/fungus { Look, lookalike, sickness_of }
-import ../rules/harvest { patch_count }
+import ../rules/harvest { mix_up_origins, patch_count }
 import ../rules/suspicion { Source }
 import ./dice { Dice }
 import ./land
@@ -129,6 +129,19 @@ test "no ant acts differently for how sick a patch is, so long as the same ones 
   }
 
   expect seconds_failing > 30
+}
+
+test "no ant acts differently for where a fragment came from" {
+  set_time_limit(2m)
+  var world = each(twin_violets(), World.opening()), twin = copy world, dice = Dice(1)
+  for _ in 0..200 {
+    mix_up_origins(edit twin.habitat.harvest, edit dice)
+    world.run(1)
+    twin.run(1)
+    expect twin.ants == world.ants
+  }
+
+  expect world.habitat.harvest.accounts().dropped > 0
 }
 
 fn harmful_bushes(world: World) -> List<BushId> {
