@@ -13,8 +13,8 @@ limits site
   // An ant may know whether a patch is failing, but never how sick it is.
   only site/src/rules/fungus, site/src/draw/garden may use site/src/rules/veil.lift
 
-  // No ant may know which bush a fragment came from.
-  only site/src/viewer/ may use site/src/rules/origin.bush_of
+  // No ant may know which bush a fragment came from, or where a rumor began.
+  only site/src/viewer/ may use site/src/rules/origin.bush_of, site/src/rules/rumor.follow
 
   // A bush is spoiled or cured only by the viewer, or as a garden is set up.
   only site/src/viewer/session, site/src/viewer/mystery may use site/src/world/world.World.set_harmful

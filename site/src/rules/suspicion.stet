@@ -2,6 +2,7 @@
 // weakens each time that it's passed on, and fades. There's no other way to change one.
 import ./fungus { Complaint, Percent }
 import ./harvest { ant_count }
+import ./rumor { Examination, Lead, Snapshot }
 import ./species { Species, species_count }
 
 // An aversion's strength is the number of seconds that it will last unless it's renewed.
@@ -13,7 +14,7 @@ pub type Holder = Int where 0 <= it <= ant_count
 pub const refuse_heap: Holder = ant_count
 
 pub type Source = garden | nestmate | heap
-pub data Aversion { strength: Strength = 0, source: Source = :garden }
+pub data Aversion { strength: Strength = 0, source: Source = :garden, lead: Lead? = none }
 
 // The chief suspect takes more than its share, and one with four fifths of the blame takes it all.
 pub fn first_hand(blame: Percent) -> Int {
@@ -43,6 +44,8 @@ pub type Reputation { aversions: List<Aversion>, pub readonly evidence: Strength
   where aversions.size == ant_count + 1
   // No rumor outgrows the evidence behind it, so gossip alone can't start one or keep it alive.
   claim every aversion in @aversions { aversion.strength <= @evidence }
+  // Every aversion leads back to an examination, and one that's forgotten lets go of it.
+  claim every aversion in @aversions { (aversion.lead is none) == (aversion.strength == 0) }
 
 fn Reputation.new() -> Reputation {
   claim result.evidence == 0
@@ -50,10 +53,10 @@ fn Reputation.new() -> Reputation {
   Reputation { aversions: List.filled(ant_count + 1, Aversion {}) }
 }
 
-fn Reputation.witness(edit self, ant: Holder, strength: Strength) {
+fn Reputation.witness(edit self, ant: Holder, strength: Strength, lead: Lead) {
   @evidence = max(@evidence, strength)
   if strength > @aversions[ant].strength {
-    @aversions[ant] = Aversion { strength, source: :garden }
+    @aversions[ant] = Aversion { strength, source: :garden, lead }
   }
 }
 
@@ -61,12 +64,18 @@ fn Reputation.tell(edit self, teller: Holder, listener: Holder) {
   strength = second_hand(@aversions[teller].strength)
   if strength > @aversions[listener].strength {
     source = if teller == refuse_heap { Source.heap } else { :nestmate }
-    @aversions[listener] = Aversion { strength, source }
+    lead = @aversions[teller].lead.map(it => rumor.retold(it))
+    @aversions[listener] = Aversion { strength, source, lead }
   }
 }
 
 fn Reputation.fade(edit self) {
-  @aversions = @aversions.map(it => Aversion { ..it, strength: max(it.strength - 1, 0) })
+  @aversions = @aversions.map(it => Aversion {
+    ..it,
+    strength: max(it.strength - 1, 0),
+    lead: if it.strength > 1 { it.lead } else { none },
+  })
+
   @evidence = max(@evidence - 1, 0)
 }
 
@@ -78,7 +87,7 @@ pub fn Suspicions.new() -> Suspicions {
   Suspicions { reputations: List.filled(species_count, Reputation()) }
 }
 
-pub fn Suspicions.aversion(self, holder: Holder, species: Species) -> Aversion {
+pub fn Suspicions.aversion(self, holder: Holder, species: Species) -> read Aversion {
   @reputations[Int(species)].aversions[holder]
 }
 
@@ -93,7 +102,7 @@ pub fn Suspicions.evidence(self, species: Species) -> Strength {
 }
 
 // An ant examines a failing patch, and turns against each color by its share of the blame.
-pub fn Suspicions.witness(edit self, ant: Holder, complaint: Complaint) {
+pub fn Suspicions.witness(edit self, ant: Holder, complaint: Complaint, take snapshot: Snapshot) {
   claim every species: Species {
     @evidence(species) == max(old @evidence(species), first_hand(complaint.blame(species)))
   }
@@ -107,8 +116,9 @@ pub fn Suspicions.witness(edit self, ant: Holder, complaint: Complaint) {
     }
   }
 
+  lead = rumor.begin(Frozen.of(Examination { gardener: ant, snapshot, complaint }))
   for species in Species.all {
-    @reputations[Int(species)].witness(ant, first_hand(complaint.blame(species)))
+    @reputations[Int(species)].witness(ant, first_hand(complaint.blame(species)), lead)
   }
 }
 

@@ -4,8 +4,9 @@ import ../rules/clock { ticks_per_second }
 import ../rules/harvest { Leaf, Place, patch_count }
 import ../rules/origin
 import ../rules/outline
+import ../rules/rumor
 import ../rules/species { Species }
-import ../rules/suspicion { refuse_heap }
+import ../rules/suspicion { Suspicions, refuse_heap }
 import ./ant { Ant, Task }
 import ./habitat { Habitat }
 import ./land
@@ -35,6 +36,7 @@ fn audit(edit world: World, seconds: Int, edit seen: Set<Event>) {
     for ant in world.ants { check_find(before, ant, world.habitat, edit seen) }
     for ant in world.ants { check_refusals(before, ant, world.habitat, edit seen) }
     for species in Species.all { check_news(before.habitat, world, species, edit seen) }
+    for species in Species.all { check_leads(before, world, species) }
   }
 }
 
@@ -174,6 +176,58 @@ fn check_news(before: Habitat, world: World, species: Species, edit seen: Set<Ev
       }
     }
   }
+}
+
+// The tick and the gardener of the examination behind an aversion, and its tellings.
+fn lead_of(suspicions: Suspicions, holder: Int, species: Species) -> (Int, Int, Int)? {
+  heard = rumor.follow(try suspicions.aversion(holder, species).lead)
+  (heard.examination.snapshot.time, heard.examination.gardener, heard.tellings)
+}
+
+// An aversion keeps its lead until it's renewed, and then has its holder's own or her teller's.
+fn check_leads(before: World, world: World, species: Species) {
+  (was, suspicions) = (before.habitat.suspicions, world.habitat.suspicions)
+  for holder in 0..=refuse_heap {
+    aversion = suspicions.aversion(holder, species)
+    expect (aversion.lead is none) == (aversion.strength == 0)
+    (time, gardener, tellings) = lead_of(suspicions, holder, species) else continue
+    if aversion.strength == held(before.habitat, holder, species) {
+      expect lead_of(was, holder, species) == (time, gardener, tellings)
+    } else if aversion.source is :garden {
+      expect (time, gardener, tellings) == (world.habitat.now, holder, 0)
+      lead = aversion.lead else panic("it has no lead")
+      check_snapshot(rumor.follow(lead).examination.snapshot, before, world.ants[holder], world)
+    } else {
+      // Her teller may have had the news for a while, or only since earlier in this tick.
+      expect any teller in 0..=refuse_heap {
+        (lead_of(was, teller, species) == (time, gardener, tellings - 1)
+            or lead_of(suspicions, teller, species) == (time, gardener, tellings - 1))
+          and are_in_touch(teller, holder, world)
+      }
+    }
+  }
+}
+
+fn are_in_touch(one: Int, other: Int, world: World) -> Bool {
+  if max(one, other) == refuse_heap {
+    return one != other and is_on_heap(world.ants[min(one, other)])
+  }
+
+  (world.ants[one].at - world.ants[other].at).length() < 2
+}
+
+// It has the patch that she was tending, with whatever she then weeded out still in it.
+fn check_snapshot(snapshot: rumor.Snapshot, before: World, ant: Ant, world: World) {
+  expect before.ants[ant.id].task == :tending(snapshot.patch)
+  expect snapshot.standing == world.habitat.bushes.keys()
+
+  // The ants take their turns in order, so only those before her have weeded yet.
+  weeders = world.ants[..ant.id].count(
+    it => it.task is :hauling and before.ants[it.id].task == :tending(snapshot.patch)
+  )
+  bed = before.habitat.harvest.pile(:patch(snapshot.patch)).items
+  expect snapshot.bed.size == bed.size - weeders
+  expect snapshot.bed.all(item => bed.any(other => other.spot == item.spot))
 }
 
 fn is_on_heap(ant: Ant) -> Bool { (ant.at - land.heap).length() < land.heap_radius }

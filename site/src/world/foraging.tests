@@ -1,6 +1,7 @@
 // One forager at a time, in the places where she has a choice to make.
 import shading { vec2 }
-import ../rules/fungus { added, complaint_about }
+import ../rules/fungus { added }
+import ../rules/suspicion { show_failing }
 import ../rules/harvest { Leaf, Spot }
 import ../rules/sap
 import ./ant { gardener_count }
@@ -18,7 +19,7 @@ fn give_load(ant: Ant, species: Species, edit habitat: Habitat) {
 // Whether a forager who shuns the rose takes a fragment that lies this far ahead of her jaws.
 fn takes(species: Species, distance: F32) -> Bool {
   var habitat = Habitat(1), ant = forager_at(vec2(150, 60), edit habitat)
-  habitat.suspicions.witness(ant.id, complaint_about(added(20, :rose, true)))
+  show_failing(edit habitat.suspicions, ant.id, added(20, :rose, true))
   give_load(ant, species, edit habitat)
   spot = Spot { at: ant.jaws() + vec2(distance, 0), angle: 0, since: 0 }
   habitat.harvest.set_down(ant.id, :ground, spot)

@@ -74,7 +74,7 @@ fn examine(ant: Ant, patch: PatchId, edit habitat: Habitat) -> Bool {
 
   bed = habitat.harvest.pile(:patch(patch)).items
   complaint = habitat.fungi[patch].complaint(bed, habitat.now) else return false
-  habitat.suspicions.witness(ant.id, complaint)
+  habitat.suspicions.witness(ant.id, complaint, habitat.snapshot(patch))
   true
 }
 

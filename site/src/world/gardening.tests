@@ -1,5 +1,6 @@
 // One ant at a time, on her way to a failing patch or to the heap.
-import ../rules/fungus { added, complaint_about }
+import ../rules/fungus { added }
+import ../rules/suspicion { beliefs, show_failing }
 import ./ant { gardener_count }
 import ./habitat { with_failing_patch }
 
@@ -19,11 +20,11 @@ test "a gardener blames the rose once she's on the failing patch, and a forager 
 test "a hauler and the heap trade their suspicions as she dumps her load, and not before" {
   var habitat = with_failing_patch(0), ant = Ant { ..Ant(0, edit habitat.dice), task: :hauling }
   habitat.harvest.pick_up(0, :patch(0), 0)
-  habitat.suspicions.witness(0, complaint_about(added(20, :rose, true)))
-  habitat.suspicions.witness(refuse_heap, complaint_about(added(20, :amber, true)))
-  before = copy habitat.suspicions
+  show_failing(edit habitat.suspicions, 0, added(20, :rose, true))
+  show_failing(edit habitat.suspicions, refuse_heap, added(20, :amber, true))
+  before = beliefs(habitat.suspicions)
   while ant.task is :hauling | :dumping {
-    expect habitat.suspicions == before
+    expect beliefs(habitat.suspicions) == before
     if ant.task is :hauling { haul(edit ant, edit habitat) } else { dump(edit ant, edit habitat) }
   }
 

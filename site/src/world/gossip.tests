@@ -1,5 +1,6 @@
 import shading { vec2 }
-import ../rules/fungus { added, complaint_about }
+import ../rules/fungus { added }
+import ../rules/suspicion { show_failing }
 import ./dice { Dice }
 
 test "a suspicion passes between ants who touch, and no farther" {
@@ -9,7 +10,7 @@ test "a suspicion passes between ants who touch, and no farther" {
     ants.push(Ant { ..Ant(id, edit dice), at: land.nest + offset })
   }
 
-  suspicions.witness(0, complaint_about(added(20, :rose, true)))
+  show_failing(edit suspicions, 0, added(20, :rose, true))
   for now in 0..200 { gossip.spread(ants, edit suspicions, now) }
   expect ants.map(ant => Int(suspicions.strength(ant.id, :rose))) == [150, 131, 0]
 }
@@ -21,8 +22,8 @@ test "both ants hear the other's news in one meeting, at home or on a trail" {
   ants = [Ant { ..Ant(0, edit dice), at }, Ant { ..Ant(1, edit dice), at: at + vec2(1, 0) }]
   gossip.spread(ants, edit suspicions, 1)
 
-  suspicions.witness(0, complaint_about(added(20, :rose, true)))
-  suspicions.witness(1, complaint_about(added(20, :amber, true)))
+  show_failing(edit suspicions, 0, added(20, :rose, true))
+  show_failing(edit suspicions, 1, added(20, :amber, true))
   gossip.spread(ants, edit suspicions, 120)
   expect suspicions.strength(1, :rose) == 131 and suspicions.strength(0, :amber) == 131
 }

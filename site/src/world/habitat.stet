@@ -4,6 +4,7 @@ import ../rules/clock { ticks_per_second }
 import ../rules/fungus { Fungus, Look, responds_to }
 import ../rules/harvest { AntId, Harvest, PatchId, Place, area_in, patch_count }
 import ../rules/register { Register }
+import ../rules/rumor { Snapshot }
 import ../rules/species { Species }
 import ../rules/suspicion { Holder, Suspicions }
 import ../rules/veil { Veiled }
@@ -69,6 +70,10 @@ pub fn Habitat.plant(edit self, species: Species, at: Vec2) -> ignorable BushId 
   id = @register.add(species)
   @bushes[id] = Bush(species, at, find_way_to_bush(@trails, at), edit @dice)
   id
+}
+
+pub fn Habitat.snapshot(self, patch: PatchId) -> Snapshot {
+  Snapshot { patch, time: @now, bed: @harvest.pile(:patch(patch)).items, standing: @bushes.keys() }
 }
 
 // Every trail finds its way round the stones at once.

@@ -1,4 +1,5 @@
-import ../rules/fungus { added, complaint_about, sickness_of }
+import ../rules/fungus { added, sickness_of }
+import ../rules/suspicion { show_failing }
 import ../rules/harvest { Leaf, Spot }
 import ../rules/sap
 
@@ -27,7 +28,7 @@ test "only the patch that holds the harmful leaves sickens" {
 
 test "the strongest aversion is gone after 150 seconds, and no sooner" {
   var habitat = Habitat(1)
-  habitat.suspicions.witness(0, complaint_about(added(20, :rose, true)))
+  show_failing(edit habitat.suspicions, 0, added(20, :rose, true))
   for _ in 0..2999 { habitat.step() }
   expect habitat.suspicions.strength(0, :rose) == 1
 

@@ -3,6 +3,7 @@ import shading { Vec2, vec2 }
 import ../rules/clock { ticks_per_second }
 import ../rules/fungus { Fungus }
 import ../rules/harvest { Harvest, ant_count }
+import ../rules/rumor
 import ../rules/sap
 import ../rules/species { Species }
 import ../rules/suspicion { Suspicions }
@@ -115,8 +116,9 @@ pub fn World.step(edit self) {
   // All that comes out from under a patch's veil is whether it's failing.
   claim never uses veil.lift except [Fungus.is_failing, Fungus.digest, Fungus.next_look]
 
-  // No ant asks which bush a fragment came from.
+  // No ant asks which bush a fragment came from, or where a rumor began.
   claim never uses origin.bush_of
+  claim never uses rumor.follow
 
   // Only time rots a fragment, and only `cut` makes one.
   claim never uses Harvest.rot_oldest except [Habitat.step]

@@ -1,6 +1,6 @@
 import ../rules/fungus { Look, lookalike, sickness_of }
 import ../rules/harvest { mix_up_origins, patch_count }
-import ../rules/suspicion { Source }
+import ../rules/suspicion { Source, beliefs, mix_up_leads }
 import ./dice { Dice }
 import ./land
 
@@ -122,7 +122,8 @@ test "no ant acts differently for how sick a patch is, so long as the same ones 
       twin.step()
     }
 
-    expect twin.ants == world.ants and twin.habitat.suspicions == world.habitat.suspicions
+    expect twin.ants == world.ants
+    expect beliefs(twin.habitat.suspicions) == beliefs(world.habitat.suspicions)
     expect twin.habitat.harvest.accounts() == world.habitat.harvest.accounts()
     if world.habitat.fungi.any(fungus => fungus.is_failing()) { seconds_failing += 1 }
     world.step()
@@ -131,14 +132,16 @@ test "no ant acts differently for how sick a patch is, so long as the same ones 
   expect seconds_failing > 30
 }
 
-test "no ant acts differently for where a fragment came from" {
+test "no ant acts differently for where a fragment came from, or where a rumor began" {
   set_time_limit(2m)
   var world = each(twin_violets(), World.opening()), twin = copy world, dice = Dice(1)
   for _ in 0..200 {
     mix_up_origins(edit twin.habitat.harvest, edit dice)
+    mix_up_leads(edit twin.habitat.suspicions, edit dice)
     world.run(1)
     twin.run(1)
     expect twin.ants == world.ants
+    expect beliefs(twin.habitat.suspicions) == beliefs(world.habitat.suspicions)
   }
 
   expect world.habitat.harvest.accounts().dropped > 0
