@@ -1,0 +1,117 @@
+// What the viewer is told about a patch, as it is now or as a gardener once found it.
+import shading { Vec2 }
+import ../rules/fungus { Complaint, is_recent }
+import ../rules/harvest { PatchId }
+import ../rules/origin { BushId }
+import ../rules/register { Register }
+import ../rules/rumor { Examination, Snapshot }
+import ../rules/sap
+import ../rules/species { Species }
+import ../world/habitat { Habitat }
+import ./session { Session }
+
+pub type Subject = patch(PatchId) | complaint(Frozen<Examination>)
+
+// What a row has that no ant can see.
+pub data Truth { bush: BushId, harmful: Int, is_pulled_up: Bool }
+
+// One bush's fragments, or in a mystery one color's.
+pub data Row { name: Text, species: Species, fragments: Int, recent: Int, truth: Truth? = none }
+
+pub data Share { key species: Species, percent: Int }
+
+// A bush to point out on the land.
+pub data Mark { key name: Text, species: Species, at: Vec2 }
+
+// `blame` is none unless the patch is failing.
+pub data Card {
+  patch: PatchId,
+  time: Size,
+  is_complaint: Bool,
+  is_secret: Bool,
+  blame: List<Share>?,
+  rows: List<Row>,
+  marks: List<Mark>,
+}
+
+pub fn of(subject: Subject, session: Session) -> Card {
+  habitat = session.world.habitat
+  (snapshot, complaint) = evidence(subject, habitat)
+  is_secret = session.mystery is not none
+  rows = if is_secret { rows_by_color(snapshot) } else { rows_by_bush(snapshot, habitat.register) }
+  Card {
+    patch: snapshot.patch,
+    time: snapshot.time,
+    is_complaint: subject is :complaint(_),
+    is_secret,
+    blame: complaint.map(it => shares(it)),
+    rows,
+    marks: rows.filter_map(row => mark(row, habitat)),
+  }
+}
+
+fn evidence(subject: Subject, habitat: Habitat) -> (Snapshot, Complaint?) {
+  match subject {
+    :complaint(examination) => (copy examination.snapshot, examination.complaint)
+    :patch(patch) => {
+      snapshot = habitat.snapshot(patch)
+      complaint = habitat.fungi[patch].complaint(snapshot.bed, snapshot.time)
+      (snapshot, complaint)
+    }
+  }
+}
+
+// The chief suspect comes first.
+fn shares(complaint: Complaint) -> List<Share> {
+  Species.all
+    .map(species => Share { species, percent: complaint.blame(species) })
+    .filter(share => share.percent > 0)
+    .sorted_by(share => -share.percent)
+}
+
+fn rows_by_color(snapshot: Snapshot) -> List<Row> {
+  largest_first(Species.all.map(species => color_row(species, snapshot)))
+}
+
+fn rows_by_bush(snapshot: Snapshot, register: Register) -> List<Row> {
+  largest_first(
+    List.filled_by(register.colors.size, id => bush_row(BushId(id), snapshot, register))
+  )
+}
+
+// Rows that tie stay in the order that they came in.
+fn largest_first(rows: [Row]) -> List<Row> {
+  rows.filter(row => row.fragments > 0).sorted_by(row => -row.fragments)
+}
+
+fn color_row(species: Species, snapshot: Snapshot) -> Row {
+  items = snapshot.bed.filter(item => item.fragment.species == species)
+  Row {
+    name: species.label,
+    species,
+    fragments: items.size,
+    recent: items.count(item => is_recent(item, snapshot.time)),
+  }
+}
+
+fn bush_row(bush: BushId, snapshot: Snapshot, register: Register) -> Row {
+  items = snapshot.bed.filter(item => origin.bush_of(item.fragment.origin) == bush)
+  name = register.name_of(bush)
+  Row {
+    name: name.text(),
+    species: name.species,
+    fragments: items.size,
+    recent: items.count(item => is_recent(item, snapshot.time)),
+    truth: Truth {
+      bush,
+      harmful: items.count(item => sap.is_harmful(item.fragment.sap)),
+      is_pulled_up: not snapshot.standing.has(bush),
+    },
+  }
+}
+
+// A bush that was standing at the time of a complaint may have gone since.
+fn mark(row: Row, habitat: Habitat) -> Mark? {
+  bush = try habitat.bushes.get(try row.truth?.bush)
+  Mark { name: row.name, species: row.species, at: bush.at }
+}

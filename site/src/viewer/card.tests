@@ -1,0 +1,138 @@
+import shading { vec2 }
+import ../rules/clock { ticks_per_second }
+import ../rules/harvest { Leaf, Spot, patch_count }
+import ../world/dice { Dice }
+import ../world/land
+import ./session { Tool }
+
+pub fn watch(edit session: Session, seconds: Int) {
+  for _ in 0..seconds * ticks_per_second { session.step() }
+}
+
+// The rows as the ticket writes them.
+pub fn rows_of(card: Card) -> List<Text> {
+  card.rows.map(row => if row.truth is some(truth) {
+    gone = if truth.is_pulled_up { " pulled up" } else { "" }
+    "{row.name} {row.fragments}/{row.recent}/{truth.harmful}{gone}"
+  } else {
+    "{row.name} {row.fragments}/{row.recent}"
+  })
+}
+
+pub fn blame_of(card: Card) -> List<Text>? {
+  card.blame.map(it => it.map(share => "{share.species.name} {share.percent}%"))
+}
+
+pub fn marks_of(card: Card) -> List<Text> { card.marks.map(mark => mark.name) }
+
+test "the patches are numbered round the inner ring, and then the outer" {
+  (number, at) = each(
+    (1, vec2(106, 60)),
+    (3, vec2(93, 71)),
+    (4, vec2(86, 64)),
+    (12, vec2(113, 54)),
+    (13, vec2(115, 63)),
+    (18, vec2(79, 70)),
+  )
+  expect (land.patch_center(number - 1) - at).length() < 0.71
+}
+
+test "as the page opens, a card has each bush's fragments, and no blame" {
+  session = Session.opening()
+  (first, seventh) = (of(:patch(0), session), of(:patch(6), session))
+  expect rows_of(first) == ["Rose 1 67/67/44", "Amber 1 19/19/0"] and first.blame is none
+  expect rows_of(seventh) == ["Violet 1 6/6/0", "Lime 2 4/4/0", "Lime 1 1/1/0"]
+  expect seventh.marks.map(mark => (mark.name, mark.at))
+    == [("Violet 1", vec2(24, 22)), ("Lime 2", vec2(104, 14)), ("Lime 1", vec2(18, 84))]
+  expect of(:patch(17), session).rows.is_empty()
+}
+
+test "a row outlasts its bush's cure and its pulling up, and a new bush there has a new name" {
+  var session = Session.opening()
+  rose = vec2(172, 24)
+  session.tap(:spoil, rose)
+  expect rows_of(of(:patch(0), session))[0] == "Rose 1 67/67/44"
+
+  session.tap(:clear, rose)
+  pulled = of(:patch(0), session)
+  expect rows_of(pulled) == ["Rose 1 67/67/44 pulled up", "Amber 1 19/19/0"]
+  expect marks_of(pulled) == ["Amber 1"]
+
+  session.tap(:plant(:rose), rose)
+  expect session.world.habitat.register.name_of(BushId(6)).text() == "Rose 2"
+  expect of(:patch(0), session) == pulled
+}
+
+// A snapshot on tick 1000 of wholesome fragments, given each one's bush and when it was added.
+fn snapshot_of(fragments: [(Int, Int)], register: Register) -> Snapshot {
+  var habitat = Habitat(1)
+  for (bush, since) in fragments {
+    var leaf = Leaf(register.colors[bush])
+    habitat.harvest.cut(0, edit leaf, BushId(bush), sap.new(false), 0)
+    habitat.harvest.set_down(0, :patch(0), Spot { at: land.nest, angle: 0, since })
+  }
+
+  habitat.now = 1000
+  habitat.snapshot(0)
+}
+
+test "a tie goes to the bush that was planted first, or in a mystery to the panel's order" {
+  var register = Register()
+  for species in [Species.azure, :rose, :lime, :rose] { _ = register.add(species) }
+  snapshot = snapshot_of([(3, 0), (2, 0), (2, 1), (1, 1), (0, 1), (0, 1)], register)
+  expect rows_by_bush(snapshot, register).map(row => (row.name, row.fragments, row.recent))
+    == [("Azure 1", 2, 2), ("Lime 1", 2, 1), ("Rose 1", 1, 1), ("Rose 2", 1, 0)]
+  expect rows_by_color(snapshot).map(row => (row.name, row.fragments, row.recent))
+    == [("Lime", 2, 1), ("Rose", 2, 1), ("Azure", 2, 2)]
+}
+
+// The rows that a patch should have. `names` has each bush's, as the test itself counted them out.
+fn expected_rows(patch: PatchId, habitat: Habitat, names: [Text]) -> List<Text> {
+  var tallies = Map<Int, (Int, Int, Int)>()
+  for item in habitat.harvest.pile(:patch(patch)).items {
+    edit tally = tallies.get_or_insert(Int(origin.bush_of(item.fragment.origin)), (0, 0, 0))
+    tally.0 += 1
+    if habitat.now - item.spot.since < 1000 { tally.1 += 1 }
+    if sap.is_harmful(item.fragment.sap) { tally.2 += 1 }
+  }
+
+  tallies
+    .map((id, tally) => (id, tally))
+    .sorted_by(((id, tally)) => (-tally.0, id))
+    .map(((id, tally)) => {
+      gone = if habitat.bushes.has(BushId(id)) { "" } else { " pulled up" }
+      "{names[id]} {tally.0}/{tally.1}/{tally.2}{gone}"
+    })
+}
+
+test "every patch's card is true, whichever bushes are planted, spoiled, cured or pulled up" {
+  set_time_limit(2m)
+  var dice = Dice(u32(each(1..=6))), session = Session.opening()
+  var names: List<Text> = ["Rose 1", "Amber 1", "Azure 1", "Lime 1", "Lime 2", "Violet 1"]
+  var failing = 0, pulled_up = 0
+  places = session.world.habitat.bushes.values().map(bush => bush.at)
+  for _ in 0..100 {
+    tool = if dice.chance(0.2) { Tool.clear } else { :plant(Species.all[dice.below(5)]) }
+    if dice.chance(0.4) and session.tap(tool, places[dice.below(6)]) is :plant(species, _) {
+      names.push("{species.label} {names.count(name => name.starts_with(species.label)) + 1}")
+    }
+
+    watch(edit session, 2)
+    habitat = session.world.habitat
+    for patch in 0..patch_count {
+      card = of(:patch(patch), session)
+      expect rows_of(card) == expected_rows(patch, habitat, names)
+      expect (card.blame is not none) == habitat.fungi[patch].is_failing()
+      for mark in card.marks {
+        expect any id, bush in habitat.bushes { names[Int(id)] == mark.name and bush.at == mark.at }
+      }
+
+      gone = rows_of(card).count(row => row.ends_with("pulled up"))
+      expect card.marks.size == card.rows.size - gone
+      pulled_up += gone
+      if card.blame is not none { failing += 1 }
+    }
+  }
+
+  expect failing > 0 and pulled_up > 0 and names.size > 6
+}
