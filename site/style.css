@@ -25,7 +25,7 @@ canvas { position: absolute; inset: 0; width: 100%; height: 100%; touch-action: 
 .sight { position: absolute; top: 50%; left: 50%; translate: -50% -50%; filter: drop-shadow(0 0 1px #000) drop-shadow(0 0 2px #000); pointer-events: none; }
 .sight svg { display: block; width: 28px; height: 28px; }
 .zoom { position: absolute; top: 0; right: 0; width: 130px; height: 50px; }
-.no-gpu { position: absolute; inset: 40% 1rem auto; text-align: center; font-size: 1.2rem; }
+.no-gpu { position: absolute; inset: 40% 1rem auto; text-align: center; font-size: 1.2rem; pointer-events: none; }
 
 .controls { position: absolute; inset: auto 0 12px; display: grid; gap: 6px; justify-items: center; pointer-events: none; }
 .hint { margin: 0 8px; padding: 2px 12px; border-radius: 12px; background: rgb(20 15 11 / 0.7); text-align: center; }
@@ -47,7 +47,8 @@ canvas { position: absolute; inset: 0; width: 100%; height: 100%; touch-action: 
 .toasts { --toasts-inset: 3rem calc(340px + 0.5rem) auto auto; }
 
 /* The panel. */
-aside { display: flex; flex-direction: column; gap: 12px; padding: 18px 20px 0; overflow-y: auto; background: #18130e; font-variant-numeric: tabular-nums; }
+aside { display: flex; flex-direction: column; min-width: 0; min-height: 0; background: #18130e; font-variant-numeric: tabular-nums; }
+.panel { display: flex; flex: 1; flex-direction: column; gap: 12px; padding: 18px 20px 12px; overflow-y: auto; }
 aside h1 { margin: 0 0 4px; font-size: 1.85rem; font-weight: 500; }
 aside hgroup p { margin: 0; color: var(--faint); line-height: 1.4; }
 aside section { padding-top: 10px; border-top: 1px solid var(--rule); }
@@ -55,12 +56,12 @@ aside header { display: flex; align-items: baseline; justify-content: space-betw
 aside h2 { margin: 0; font-size: 1.08rem; font-weight: 500; }
 aside header span, .health { color: var(--faint); font-size: 0.85rem; }
 
-aside .standings, aside .standings :is(table, tr, th, td) { border: 0; border-radius: 0; background: none; box-shadow: none; }
-aside .standings :is(th, td) { height: auto; padding: 2px 0; white-space: nowrap; text-align: left; }
-aside .standings th { color: var(--faint); font-size: 0.8rem; font-weight: 400; }
+aside :is(.standings, .rows), aside :is(.standings, .rows) :is(table, tr, th, td) { border: 0; border-radius: 0; background: none; box-shadow: none; }
+aside :is(.standings, .rows) :is(th, td) { height: auto; padding: 2px 0; white-space: nowrap; text-align: left; }
+aside :is(.standings, .rows) th { color: var(--faint); font-size: 0.8rem; font-weight: 400; }
 aside .standings :is(th, td):first-child { width: 68px; }
 aside .standings :is(th, td):nth-child(2) { width: 112px; }
-.swatch { color: var(--leaf); font-weight: 600; }
+.swatch, .leaf { color: var(--leaf); font-weight: 600; }
 .share { display: flex; align-items: center; gap: 6px; font-size: 0.85rem; }
 .bar { width: 56px; height: 6px; overflow: hidden; border-radius: 3px; background: var(--rule); }
 .bar > span { display: block; height: 100%; background: var(--leaf); transition: width 0.2s linear; }
@@ -83,7 +84,19 @@ aside .standings :is(th, td):nth-child(2) { width: 112px; }
 .story em { color: var(--leaf); }
 @keyframes arrive { from { opacity: 0; } }
 
-aside footer { position: sticky; bottom: 0; display: flex; gap: 6px; padding: 8px 0 16px; background: inherit; }
+/* The open card and the buttons stay in view, however the rest is scrolled. */
+.dock { position: sticky; z-index: 5; bottom: 0; padding: 0 20px; background: inherit; }
+aside .inspector { max-height: 46dvh; margin: 0 -12px; padding: 4px 12px 10px; overflow-y: auto; border: 1px solid #ffffff38; border-radius: 14px; background: #282018; outline-offset: -2px; scrollbar-width: thin; }
+aside .inspector header { align-items: center; gap: 8px; margin: 0 -6px 0 0; }
+.inspector header span { margin-right: auto; }
+.inspector p { margin: 0 0 4px; line-height: 1.35; }
+.blame b { color: #e5dc78; font-weight: 600; }
+.blame .leaf { font-weight: 400; white-space: nowrap; }
+aside .inspector .rows :is(th, td) { padding: 1px 0; }
+aside .inspector .rows :is(th, td):not(:first-child) { padding-left: 8px; text-align: right; }
+.rows small { color: var(--faint); }
+
+aside footer { display: flex; gap: 6px; padding: 8px 0 16px; }
 aside footer .primary { flex: 1; }
 
 /* A question keeps clear of the buttons that ask it, so a double click can't answer it. */
@@ -96,9 +109,10 @@ dialog.confirm { bottom: 56px; max-height: calc(100dvh - 64px); }
 
 @media (max-width: 860px) {
   main { grid-template: 60dvh auto / 1fr; height: auto; }
-  .toolbar button { width: min(40px, (100vw - 32px) / 11); height: 38px; }
+  .toolbar button { width: min(40px, (100vw - 32px) / 12); height: 38px; }
   .toolbar > div { gap: 0; padding: 0 3px; }
-  aside { overflow: visible; }
+  .panel { overflow: visible; }
+  aside .inspector { max-height: 40dvh; }
   .story { min-height: 190px; }
   .toasts { --toasts-inset: 3rem 0.5rem auto auto; }
   .hint { font-size: 0.85rem; }

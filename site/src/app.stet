@@ -3,6 +3,7 @@ import widgets/dialog
 import widgets/toasts
 import widgets/tooltips
 import ./viewer/guide { Guide }
+import ./viewer/inspector { Inspector }
 import ./viewer/panel { Panel }
 import ./viewer/play
 import ./viewer/portrait
@@ -22,7 +23,12 @@ fn press(ending: Ending, event: PointerEvent) {
 view Page() {
   var is_guide_open = false
 
-  <main class="dark" on.keydown={toolbar.press_key(event)} on.pointerdown={stage.note_press(event)}>
+  <main
+    class="dark"
+    on.keydown={toolbar.press_key(event)}
+    on.keydown.escape={play.close_card()}
+    on.pointerdown={stage.note_press(event)}
+  >
     <div class="stage">
       <Stage on.tap={play.ask(:tap(value))}/>
       if play.has_gpu == false {
@@ -37,22 +43,29 @@ view Page() {
       </div>
     </div>
     <aside>
-      <hgroup>
-        <h1>"The Garden Says No"</h1>
-        <p>
-          "Leafcutter ants can't tell a bad leaf from a good one. Their fungus can, but it takes hours to complain."
-        </p>
-      </hgroup>
-      if play.latest is some(report) { <Panel report={report}/> }
-      <footer>
-        if play.is_mystery {
-          <button class="primary" on.click={press(:give_up, event)}>"Give up"</button>
-        } else {
-          <button class="primary" on.click={press(:start_mystery, event)}>"Solve a mystery"</button>
-        }
-        <button on.click={press(:start_over, event)}>"Start over"</button>
-        <button on.click={@is_guide_open = true}>"Guide"</button>
-      </footer>
+      <div class="panel">
+        <hgroup>
+          <h1>"The Garden Says No"</h1>
+          <p>
+            "Leafcutter ants can't tell a bad leaf from a good one. Their fungus can, but it takes hours to complain."
+          </p>
+        </hgroup>
+        if play.latest is some(report) { <Panel report={report}/> }
+      </div>
+      <div class="dock">
+        if play.open_card is some(card) { <Inspector card={card} on.close={play.close_card()}/> }
+        <footer>
+          if play.is_mystery {
+            <button class="primary" on.click={press(:give_up, event)}>"Give up"</button>
+          } else {
+            <button class="primary" on.click={press(:start_mystery, event)}>
+              "Solve a mystery"
+            </button>
+          }
+          <button on.click={press(:start_over, event)}>"Start over"</button>
+          <button on.click={@is_guide_open = true}>"Guide"</button>
+        </footer>
+      </div>
     </aside>
     if @is_guide_open { <Guide on.close={@is_guide_open = false}/> }
     <dialog.ConfirmDialog/>

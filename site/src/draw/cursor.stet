@@ -4,6 +4,7 @@ import graphics { RenderPass }
 import shading { Quad, Rgb, Rgba, Vec2, rgb, sin, smoothstep }
 import ../viewer/session { Intent }
 import ../world/bush { bush_radius }
+import ../world/land
 import ../world/trails { stone_radius }
 import ../world/world { World }
 import ./ants
@@ -31,6 +32,7 @@ fn ring_for(intent: Intent, world: World, sky: Sky) -> Ring? {
     :add_stone(at) => Ring { at, radius: stone_radius }
     :remove_stone(index) => Ring { at: try habitat.stones.get(index), radius: stone_radius + 0.8 }
     :follow(id) => Ring { at: ants.place_of(world.ants[id], sky), radius: 2.8 }
+    :inspect(patch) => Ring { at: land.patch_center(patch), radius: land.patch_radius + 1.4 }
     :blocked(_) | :nothing => none
   }
 }

@@ -1,4 +1,5 @@
 // What the viewer is told about a patch, as it is now or as a gardener once found it.
+import fields
 import shading { Vec2 }
 import ../rules/fungus { Complaint, is_recent }
 import ../rules/harvest { PatchId }
@@ -17,6 +18,7 @@ pub data Truth { bush: BushId, harmful: Int, is_pulled_up: Bool }
 
 // One bush's fragments, or in a mystery one color's.
 pub data Row { name: Text, species: Species, fragments: Int, recent: Int, truth: Truth? = none }
+pub Row is fields.Fields
 
 pub data Share { key species: Species, percent: Int }
 

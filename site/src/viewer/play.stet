@@ -7,6 +7,7 @@ import widgets/dialog
 import widgets/toasts
 import ../draw/scene
 import ../rules/clock { ticks_per_second }
+import ./card { Card, Subject }
 import ./portrait { Portrait }
 import ./report { Report }
 import ./session { Ending, Intent, Loss, Session }
@@ -19,6 +20,10 @@ const milliseconds_between_reports = 200.0
 pub var has_gpu: Bool? = none
 pub var latest: Report? = none
 pub var followed: Portrait? = none
+pub var open_card: Card? = none
+
+var opened: Subject? = none
+var report_due = 0.0
 
 pub live is_mystery = @latest?.is_mystery == true
 
@@ -30,6 +35,11 @@ pub type Request = tap(Vec2) | end(Ending) | agree_to(Ending)
 var requests: List<Request> = []
 
 pub fn ask(request: Request) { @requests.push(request) }
+
+// The card comes with the next frame, in place of any other.
+pub fn open(subject: Subject) { (@opened, @report_due) = (subject, 0.0) }
+
+pub fn close_card() { (@opened, @open_card) = (none, none) }
 
 // A browser may take its GPU away, as after a long sleep, and then have none for a while.
 task find_gpu {
@@ -49,7 +59,7 @@ task play {
   run while stage.screen is some(canvas)
 
   var session = Session.opening()
-  var last_frame = await Window.next_frame(), ticks_due = 0.0, report_due = 0.0
+  var last_frame = await Window.next_frame(), ticks_due = 0.0
   loop {
     now = await Window.next_frame()
 
@@ -68,10 +78,11 @@ task play {
     for request in replace(edit @requests, []) { grant(request, edit session) }
     aim(session, canvas, F32(ticks_due), seconds)
     if @has_gpu == true { draw(session, canvas, F32(ticks_due)) }
-    if now >= report_due {
+    if now >= @report_due {
       @latest = report.of(session)
       @followed = stage.followed.map(id => portrait.of(id, session.world))
-      report_due = now + milliseconds_between_reports
+      @open_card = @opened.map(subject => card.of(subject, session))
+      @report_due = now + milliseconds_between_reports
     }
   }
 }
@@ -92,6 +103,7 @@ fn end(ending: Ending, is_agreed: Bool, edit session: Session) {
     ask_first(ending, loss)
   } else if ending != :give_up {
     stage.show_all()
+    close_card()
   }
 }
 
@@ -116,6 +128,7 @@ fn tap(at: Vec2, edit session: Session) {
       toasts.show("That's the one. Now you can see its spots.", kind: :success)
     :accuse(_) => toasts.show("That bush is innocent. Keep watching.")
     :follow(id) => stage.follow(id)
+    :inspect(patch) => open(:patch(patch))
     :blocked(obstacle) => toasts.show(wording.refusal(obstacle), duration: 2.5s)
     else => {}
   }

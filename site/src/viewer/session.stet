@@ -1,18 +1,20 @@
 // One colony as the viewer deals with it: what a tap or a button would do, and doing it.
 import shading { Vec2 }
 import ../rules/clock { ticks_per_second }
-import ../rules/harvest { AntId }
+import ../rules/harvest { AntId, PatchId }
 import ../rules/sap
 import ../rules/species { Species }
 import ../rules/origin { BushId }
 import ../world/habitat { keeps_saps }
-import ../world/landscaping { Obstacle, bush_at, obstacle_to_bush, obstacle_to_stone, stone_at }
+import ../world/landscaping {
+  Obstacle, bush_at, obstacle_to_bush, obstacle_to_stone, patch_at, stone_at,
+}
 import ../world/world { World, seconds_until_rose_turns }
 import ./chronicle { Chronicle }
 import ./mystery { Mystery }
 import ./rivers { Rivers }
 
-pub type Tool = plant(Species) | spoil | stone | clear | follow
+pub type Tool = plant(Species) | spoil | stone | clear | follow | inspect
 
 // What a tap would do. The page describes it before the tap, and the canvas marks where.
 pub type Intent =
@@ -23,6 +25,7 @@ pub type Intent =
   | add_stone(Vec2)
   | remove_stone(Int)
   | follow(AntId)
+  | inspect(PatchId)
   | accuse(BushId)
   | blocked(Obstacle)
   | nothing
@@ -79,6 +82,7 @@ pub fn Session.intent(self, tool: Tool, at: Vec2) -> Intent {
     :clear if stone is some(index) => :remove_stone(index)
     :clear if bush is some(id) and @mystery is none => :uproot(id)
     :follow if @ant_near(at) is some(id) => :follow(id)
+    :inspect if patch_at(at) is some(patch) => :inspect(patch)
     else => :nothing
   }
 }
@@ -119,7 +123,7 @@ fn Session.accuse(edit self, id: BushId) {
 // Returns what the tap did.
 pub fn Session.tap(edit self, tool: Tool, at: Vec2) -> ignorable Intent {
   // A tap that doesn't count as a change leaves the world just as it was.
-  claim if result is :accuse(_) | :follow(_) | :blocked(_) | :nothing {
+  claim if result is :accuse(_) | :follow(_) | :inspect(_) | :blocked(_) | :nothing {
     identical(@world, old @world) and @is_changed == old @is_changed
   } else {
     @is_changed
@@ -147,10 +151,13 @@ pub fn Session.tap(edit self, tool: Tool, at: Vec2) -> ignorable Intent {
     :add_stone(place) => @world.add_stone(place)
     :remove_stone(index) => @world.remove_stone(index)
     :accuse(id) => @accuse(id)
-    :follow(_) | :blocked(_) | :nothing => {}
+    :follow(_) | :inspect(_) | :blocked(_) | :nothing => {}
   }
 
-  if intent is not :accuse(_) | :follow(_) | :blocked(_) | :nothing { @is_changed = true }
+  if intent is not :accuse(_) | :follow(_) | :inspect(_) | :blocked(_) | :nothing {
+    @is_changed = true
+  }
+
   intent
 }
 

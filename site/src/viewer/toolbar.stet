@@ -27,6 +27,7 @@ pub const commands: List<Command<Choice>> = [
   Command { id: :tool(:stone), label: "Put down a stone", keys: "o" },
   Command { id: :tool(:clear), label: "Clear away", keys: "x" },
   Command { id: :tool(:follow), label: "Follow an ant", keys: "a" },
+  Command { id: :tool(:inspect), label: "Inspect", keys: "i" },
   Command { id: :speed(:paused), label: "Pause", keys: "p" },
   Command { id: :speed(:fast), label: "Fast forward", keys: "f" },
 ]
@@ -57,6 +58,7 @@ pub view Toolbar() {
       <Button choice={:tool(:stone)}><Icon name={icons.mountain}/></Button>
       <Button choice={:tool(:clear)}><Icon name={icons.shovel}/></Button>
       <Button choice={:tool(:follow)}><Icon name={icons.search}/></Button>
+      <Button choice={:tool(:inspect)}><Icon name={icons.microscope}/></Button>
     </div>
     <div>
       <Button choice={:speed(:paused)}><Icon name={icons.pause}/></Button>

@@ -1,6 +1,7 @@
 // Where the viewer may put things, and what's there already.
 import shading { Vec2 }
 import ./bush { bush_radius }
+import ../rules/harvest { PatchId, patch_count }
 import ../rules/origin { BushId }
 import ./habitat { Habitat }
 import ./land
@@ -40,4 +41,15 @@ pub fn bush_at(habitat: Habitat, at: Vec2) -> BushId? {
 // The last stone to be placed is on top.
 pub fn stone_at(habitat: Habitat, at: Vec2) -> Int? {
   habitat.stones.find_last_where(stone => (at - stone).length() < stone_radius)
+}
+
+// A patch is small under a finger, so this reaches a little past its rim.
+pub fn patch_at(at: Vec2) -> PatchId? {
+  var nearest: PatchId? = none, best = land.patch_radius + 2
+  for patch in 0..patch_count {
+    distance = (at - land.patch_center(patch)).length()
+    if distance < best { (nearest, best) = (patch, distance) }
+  }
+
+  nearest
 }

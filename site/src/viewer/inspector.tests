@@ -1,0 +1,139 @@
+// The cards, as the page shows them. These tabs have no GPU.
+import shading { Vec2, vec2 }
+import test_tabs { BrowserTab, css, open_blank_tab, wait }
+import ../looking { tap_land }
+import ../rules/harvest { patch_count }
+import ../world/land
+import ./stage { hint, open_paused, point_at_land }
+
+with test_tabs
+
+// The card's heading and its sentences, and then each row's cells.
+pub fn card_on(tab: BrowserTab) -> List<Text> {
+  wait(250ms)
+  (cells, width) = (tab.texts(css(".inspector td")), tab.count(css(".inspector th")))
+  tab.texts(css(".inspector :is(h2, header span, p)"))
+    + cells.chunks(max(width, 1)).map(row => "{row[0]} {row[1..].join("/")}")
+}
+
+fn use_tool(tab: BrowserTab, key: Str, at: Vec2) {
+  tab.press(key)
+  tap_land(tab, at)
+  wait(50ms)
+}
+
+fn inspect(tab: BrowserTab, number: Int) -> List<Text> {
+  use_tool(tab, "i", land.patch_center(number - 1))
+  card_on(tab)
+}
+
+test "while paused, Inspect opens one patch's card at a time, and Start over just closes it" {
+  set_time_limit(5m)
+  tab = open_paused()
+  expect inspect(tab, 1)
+    == ["Patch 1", "Now, Day 1, 12:00", "Not failing.", "Rose 1 67/67/44", "Amber 1 19/19/0"]
+  expect tab.texts(css(".inspector th")) == ["Bush", "Fragments", "Last 5 h", "Harmful"]
+  expect inspect(tab, 7)[3..] == ["Violet 1 6/6/0", "Lime 2 4/4/0", "Lime 1 1/1/0"]
+  expect inspect(tab, 18)
+    == ["Patch 18", "Now, Day 1, 12:00", "Not failing.", "This patch is empty."]
+  expect hint(tab) == "Inspect patch 18."
+
+  use_tool(tab, "i", land.nest)
+  expect card_on(tab)[0] == "Patch 18" and hint(tab).starts_with("Tap a patch")
+
+  tab.click("Start over")
+  expect card_on(tab).is_empty() and tab.count(css("dialog")) == 0
+}
+
+test "an open card keeps a row whose bush is cured and pulled up, and ignores its successor" {
+  set_time_limit(5m)
+  (tab, rose) = (open_paused(), vec2(172, 24))
+  before = inspect(tab, 1)
+  use_tool(tab, "s", rose)
+  expect card_on(tab) == before and tab.texts(css(".story p"))[0] == "You cured one rose bush."
+
+  use_tool(tab, "x", rose)
+  expect card_on(tab)[3..] == ["Rose 1 pulled up 67/67/44", "Amber 1 19/19/0"]
+
+  use_tool(tab, "3", rose)
+  expect hint(tab).starts_with("Spoil this bush.")
+  expect card_on(tab)[3..] == ["Rose 1 pulled up 67/67/44", "Amber 1 19/19/0"]
+
+  // It lasts as long as its garden does.
+  tab.click("Start over")
+  wait(600ms)
+  tab.press("escape")
+  expect card_on(tab)[0] == "Patch 1"
+
+  tab.click("Start over")
+  wait(600ms)
+  tab.click("Yes, start over")
+  expect card_on(tab).is_empty()
+}
+
+test "a patch's card is live, and gives the blame once the patch is failing" {
+  set_time_limit(5m)
+  tab = open_paused()
+  expect inspect(tab, 12)[2] == "Not failing."
+
+  tab.set_frame_rate(5)
+  tab.click("Pause")
+  wait(7s)
+  expect card_on(tab)[..3]
+    == ["Patch 12", "Now, Day 1, 12:40", "Failing. Blame: rose 80%, amber 21%"]
+
+  tab.click("Close the card")
+  expect card_on(tab).is_empty()
+}
+
+test "the keys alone open every patch's card, and close it" {
+  set_time_limit(5m)
+  tab = open_paused()
+  tab.focus(css("canvas"))
+  for key in ["i", "+", "+", "+"] { tab.press(key) }
+
+  // At this zoom, an arrow moves the aim by this much.
+  step = vec2(2.4, 1.65)
+  var aim = land.size / 2
+  for patch in 0..patch_count {
+    away = (land.patch_center(patch) - aim) / step
+    (across, down) = (away.x.to_int_clamped(-99, 99), away.y.to_int_clamped(-99, 99))
+    for _ in 0..across.abs() {
+      tab.press(if across > 0 { "right" } else { "left" })
+    }
+
+    for _ in 0..down.abs() {
+      tab.press(if down > 0 { "down" } else { "up" })
+    }
+
+    aim += vec2(F32(across), F32(down)) * step
+    tab.press("enter")
+    expect card_on(tab)[0] == "Patch {patch + 1}"
+  }
+
+  tab.press("escape")
+  expect card_on(tab).is_empty()
+}
+
+test "on a phone, a finger opens a card that's all in view, and hides none of the land" {
+  set_time_limit(5m)
+  tab = open_blank_tab()
+  tab.add_touch_screen()
+  tab.resize(360, 740)
+  tab.visit("/")
+  canvas = tab.bounding_box(css("canvas"))
+  tab.tap("Pause")
+  tab.tap("Inspect")
+  offset = (land.patch_center(6) - land.size / 2).to_f64() * (canvas.width / 192.0)
+  tab.finger_down(css("canvas"), canvas.width / 2.0 + offset.x, canvas.height / 2.0 + offset.y)
+  tab.finger_up()
+  expect card_on(tab)[3..] == ["Violet 1 6/6/0", "Lime 2 4/4/0", "Lime 1 1/1/0"]
+
+  card = tab.bounding_box(css(".inspector"))
+  expect not card.overlaps(canvas) and card.y + card.height <= 740.0
+  expect not tab.overflows_horizontally(css("html"))
+    and not tab.overflows_horizontally(css(".rows"))
+
+  tab.tap("Close the card")
+  expect card_on(tab).is_empty()
+}
