@@ -24,7 +24,11 @@ main { display: grid; grid-template-columns: 1fr 340px; height: 100dvh; color: v
 canvas { position: absolute; inset: 0; width: 100%; height: 100%; touch-action: none; cursor: crosshair; outline-offset: -2px; }
 .sight { position: absolute; top: 50%; left: 50%; translate: -50% -50%; filter: drop-shadow(0 0 1px #000) drop-shadow(0 0 2px #000); pointer-events: none; }
 .sight svg { display: block; width: 28px; height: 28px; }
-.zoom { position: absolute; top: 0; right: 0; width: 130px; height: 50px; }
+.marks { position: absolute; inset: 0; overflow: hidden; pointer-events: none; }
+.marks > div { position: absolute; aspect-ratio: 1; translate: -50% -50%; border: 2px solid var(--cream); border-radius: 50%; box-shadow: 0 0 0 1px #000a, inset 0 0 0 1px #000a; }
+.marks span { position: absolute; top: 50%; left: 50%; translate: -50% -50%; padding: 0 7px; border-radius: 9px; background: var(--glass); color: var(--leaf, var(--cream)); font-size: 0.9rem; font-weight: 600; white-space: nowrap; }
+.marks .patch span { top: -4px; translate: -50% -100%; }
+.zoom { position: absolute; z-index: 1; top: 0; right: 0; width: 130px; height: 50px; }
 .no-gpu { position: absolute; inset: 40% 1rem auto; text-align: center; font-size: 1.2rem; pointer-events: none; }
 
 .controls { position: absolute; inset: auto 0 12px; display: grid; gap: 6px; justify-items: center; pointer-events: none; }

@@ -4,6 +4,7 @@ import widgets/toasts
 import widgets/tooltips
 import ./viewer/guide { Guide }
 import ./viewer/inspector { Inspector }
+import ./viewer/marks { Marks }
 import ./viewer/panel { Panel }
 import ./viewer/play
 import ./viewer/portrait
@@ -31,6 +32,7 @@ view Page() {
   >
     <div class="stage">
       <Stage on.tap={play.ask(:tap(value))}/>
+      if play.open_card is some(card) { <Marks card={card} camera={stage.lens.camera()}/> }
       if play.has_gpu == false {
         <p class="no-gpu">"This page needs a browser with WebGPU."</p>
       }

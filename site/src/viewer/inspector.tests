@@ -16,6 +16,17 @@ pub fn card_on(tab: BrowserTab) -> List<Text> {
     + cells.chunks(max(width, 1)).map(row => "{row[0]} {row[1..].join("/")}")
 }
 
+// Each name on the land, and the place that its ring is round.
+pub fn marks_on(tab: BrowserTab) -> List<Text> {
+  wait(250ms)
+  if tab.count(css(".marks")) == 0 { return [] }
+  (names, rings) = (tab.texts(css(".marks span")), tab.bounding_boxes(css(".marks > div")))
+  List.filled_by(names.size, k => {
+    (x, y) = (rings[k].x + rings[k].width / 2.0, rings[k].y + rings[k].height / 2.0)
+    "{names[k]} at {(x / 5.0).to_fixed(0)}, {(y / 5.0).to_fixed(0)}"
+  })
+}
+
 fn use_tool(tab: BrowserTab, key: Str, at: Vec2) {
   tab.press(key)
   tap_land(tab, at)
@@ -52,11 +63,15 @@ test "an open card keeps a row whose bush is cured and pulled up, and ignores it
   use_tool(tab, "s", rose)
   expect card_on(tab) == before and tab.texts(css(".story p"))[0] == "You cured one rose bush."
 
+  expect marks_on(tab) == ["Patch 1 at 106, 60", "Rose 1 at 172, 24", "Amber 1 at 175, 60"]
+
   use_tool(tab, "x", rose)
+  expect marks_on(tab) == ["Patch 1 at 106, 60", "Amber 1 at 175, 60"]
   expect card_on(tab)[3..] == ["Rose 1 pulled up 67/67/44", "Amber 1 19/19/0"]
 
   use_tool(tab, "3", rose)
   expect hint(tab).starts_with("Spoil this bush.")
+  expect marks_on(tab) == ["Patch 1 at 106, 60", "Amber 1 at 175, 60"]
   expect card_on(tab)[3..] == ["Rose 1 pulled up 67/67/44", "Amber 1 19/19/0"]
 
   // It lasts as long as its garden does.
@@ -69,6 +84,21 @@ test "an open card keeps a row whose bush is cured and pulled up, and ignores it
   wait(600ms)
   tab.click("Yes, start over")
   expect card_on(tab).is_empty()
+}
+
+test "the marks stay on the patch and its bushes as the view zooms, and go with the card" {
+  set_time_limit(5m)
+  tab = open_paused()
+  _ = inspect(tab, 7)
+  expect marks_on(tab)
+    == ["Patch 7 at 77, 61", "Violet 1 at 24, 22", "Lime 2 at 104, 14", "Lime 1 at 18, 84"]
+
+  // That's twice as far from the middle, which is at (96, 66).
+  tab.click("Zoom in")
+  expect marks_on(tab)[..3] == ["Patch 7 at 59, 56", "Violet 1 at -48, -22", "Lime 2 at 112, -38"]
+
+  tab.click("Close the card")
+  expect marks_on(tab).is_empty()
 }
 
 test "a patch's card is live, and gives the blame once the patch is failing" {
