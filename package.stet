@@ -15,7 +15,7 @@ limits site
 
   // No ant may know which bush a fragment came from, or where a rumor began.
   only site/src/viewer/card may use site/src/rules/origin.bush_of
-  only site/src/viewer/ may use site/src/rules/rumor.follow
+  only site/src/viewer/tracing may use site/src/rules/rumor.follow
 
   // A bush is spoiled or cured only by the viewer, or as a garden is set up.
   only site/src/viewer/session, site/src/viewer/mystery may use site/src/world/world.World.set_harmful

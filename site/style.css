@@ -85,6 +85,11 @@ aside .standings :is(th, td):nth-child(2) { width: 112px; }
 .story li { margin: 0 0 8px; padding-left: 10px; border-left: 2px solid var(--leaf); line-height: 1.35; animation: arrive 0.8s; }
 .story time { color: var(--faint); font-size: 0.8rem; }
 .story p { margin: 0; }
+/* The whole entry is its link's target. */
+.story li:has(.link) { position: relative; }
+.story .link { float: right; font-size: 0.8rem; line-height: 1.7; }
+.story .link::after { content: ""; position: absolute; inset: 0; }
+.story .link + p { clear: right; }
 .story em { color: var(--leaf); }
 @keyframes arrive { from { opacity: 0; } }
 

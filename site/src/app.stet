@@ -55,7 +55,7 @@ view Page() {
         if play.latest is some(report) { <Panel report={report}/> }
       </div>
       <div class="dock">
-        if play.open_card is some(card) { <Inspector card={card} on.close={play.close_card()}/> }
+        if play.open_card is some(card) { <Inspector card={card}/> }
         <footer>
           if play.is_mystery {
             <button class="primary" on.click={press(:give_up, event)}>"Give up"</button>

@@ -117,3 +117,29 @@ fn mark(row: Row, habitat: Habitat) -> Mark? {
   bush = try habitat.bushes.get(try row.truth?.bush)
   Mark { name: row.name, species: row.species, at: bush.at }
 }
+
+// Which of a complaint's blamed colors had nothing harmful in the patch, and which bushes had.
+pub fn Card.finding(self) -> Text? {
+  if @is_secret or not @is_complaint { return none }
+  guilty = @rows.filter(row => row.truth is some(truth) and truth.harmful > 0)
+  innocent = (try @blame).filter(share => not guilty.any(row => row.species == share.species))
+  colors = in_words(List.filled_by(innocent.size, k => if k == 0 {
+    innocent[k].species.label
+  } else {
+    innocent[k].species.name
+  }))
+
+  bushes = in_words(guilty.map(row => row.name))
+  match (colors, bushes) {
+    ("", "") => "Nothing harmful was left there."
+    ("", _) => "No blamed color was innocent there, and the harm came from {bushes}."
+    (_, "") => "{colors} had nothing harmful there, and by then no bush had."
+    else => "{colors} had nothing harmful there, but {bushes} had."
+  }
+}
+
+// Such as "a, b and c".
+fn in_words(names: [Text]) -> Text {
+  last = names.last() else return ""
+  if names.size == 1 { last } else { "{names[..names.size - 1].join(", ")} and {last}" }
+}

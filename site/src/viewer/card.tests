@@ -3,6 +3,8 @@ import ../rules/clock { ticks_per_second }
 import ../rules/harvest { Leaf, Spot, patch_count }
 import ../world/dice { Dice }
 import ../world/land
+import ../rules/register { Name }
+import ./chronicle { Entry }
 import ./session { Tool }
 
 pub fn watch(edit session: Session, seconds: Int) {
@@ -135,4 +137,90 @@ test "every patch's card is true, whichever bushes are planted, spoiled, cured o
   }
 
   expect failing > 0 and pulled_up > 0 and names.size > 6
+}
+
+// ## Complaints
+
+// Watches until the story first blames a color, and returns that entry.
+pub fn blamed(species: Species, edit session: Session) -> Entry {
+  loop {
+    told = session.chronicle.entries.last_where(it => it.text.ends_with("blame {species.name}."))
+    if told is some(entry) { return entry }
+    session.step()
+  }
+}
+
+pub fn opened_by(entry: Entry, session: Session) -> Card {
+  of(:complaint(entry.complaint else panic("it opens nothing")), session)
+}
+
+test "the entry that blames the rose opens the complaint behind it" {
+  var session = Session.opening()
+  entry = blamed(:rose, edit session)
+  card = opened_by(entry, session)
+  expect entry.time == "Day 1, 12:40" and entry.text.starts_with("Patch 12 ")
+  expect card.patch == 11 and clock.time_of(card.time) == "Day 1, 12:40"
+  expect rows_of(card) == ["Rose 1 66/65/48", "Amber 1 17/17/0"]
+  expect blame_of(card) == ["rose 80%", "amber 21%"]
+  expect card.finding() == "Amber had nothing harmful there, but Rose 1 had."
+}
+
+test "the amber's complaint names the real culprit, and never changes" {
+  var session = Session.opening()
+  entry = blamed(:amber, edit session)
+  card = opened_by(entry, session)
+  expect entry.time == "Day 1, 15:00" and entry.text.starts_with("Patch 3 ") and card.patch == 2
+  expect rows_of(card) == ["Amber 1 21/21/0", "Azure 1 19/19/0", "Rose 1 13/13/13", "Lime 1 2/1/0"]
+  expect blame_of(card) == ["amber 39%", "azure 36%", "rose 25%", "lime 2%"]
+  expect card.finding() == "Amber, azure and lime had nothing harmful there, but Rose 1 had."
+
+  watch(edit session, 210)
+  expect clock.time_of(session.world.habitat.now) == "Day 2, 12:00"
+  expect opened_by(blamed(:amber, edit session), session) == card
+  expect Species.all.all(species => session.world.habitat.suspicions.evidence(species) == 0)
+
+  // Only the marks, which are of the land as it is now, know that the rose has gone since.
+  session.tap(:clear, vec2(172, 24))
+  later = opened_by(entry, session)
+  expect Card { ..later, marks: card.marks } == card
+  expect marks_of(later) == ["Amber 1", "Azure 1", "Lime 1"]
+}
+
+test "a complaint says that a bush is pulled up if it was by then" {
+  var session = Session.opening()
+  session.tap(:clear, vec2(172, 24))
+  card = opened_by(blamed(:rose, edit session), session)
+  expect rows_of(card)[0].starts_with("Rose 1") and rows_of(card)[0].ends_with("pulled up")
+  expect marks_of(card) == ["Amber 1"]
+}
+
+// What a complaint finds that blames these colors, if these bushes had harmful fragments there.
+fn finding_of(blamed_colors: [Species], harmful: [Int]) -> Text? {
+  names = [
+    Name { species: :rose, number: 1 },
+    Name { species: :rose, number: 2 },
+    Name { species: :lime, number: 1 },
+  ]
+  rows = List.filled_by(3, k => Row {
+    name: names[k].text(),
+    species: names[k].species,
+    fragments: 9,
+    recent: 9,
+    truth: Truth {
+      bush: BushId(k),
+      harmful: if harmful.has(k) { 1 } else { 0 },
+      is_pulled_up: false,
+    },
+  })
+
+  blame = blamed_colors.map(species => Share { species, percent: 50 })
+  Card { patch: 0, time: 0, is_complaint: true, is_secret: false, blame, rows, marks: [] }.finding()
+}
+
+test finding_of {
+  [:rose, :lime], [1] => "Lime had nothing harmful there, but Rose 2 had."
+  [:rose], [2]        => "Rose had nothing harmful there, but Lime 1 had."
+  [:rose, :lime], []  => "Rose and lime had nothing harmful there, and by then no bush had."
+  [:rose], [0, 1, 2]  => "No blamed color was innocent there, and the harm came from Rose 1, Rose 2 and Lime 1."
+  [], []              => "Nothing harmful was left there."
 }

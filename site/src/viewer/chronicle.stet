@@ -1,13 +1,22 @@
 // The colony's story so far, which is written by watching the world once a second.
 import ../rules/clock { ticks_per_second }
+import ../rules/rumor { Examination }
 import ../rules/species { Species, species_count }
 import ../world/world { World }
 import ./report { Harm, harm_of, shunned_from, suspected_from }
+import ./tracing
 
 const entries_kept = 30
 
-// `aside` is what the viewer knows and the ants don't.
-pub data Entry { key number: Int, time: Text, species: Species, text: Text, aside: Text }
+// `aside` is what the viewer knows and the ants don't, and `complaint` is what an entry opens.
+pub data Entry {
+  key number: Int,
+  time: Text,
+  species: Species,
+  text: Text,
+  aside: Text,
+  complaint: Frozen<Examination>?,
+}
 
 // How far the story of one color has got. Each step is told once.
 type Chapter = trusted | blamed | shunned
@@ -20,9 +29,16 @@ pub type Chronicle {
 
 pub fn Chronicle.new() -> Chronicle { Chronicle {} }
 
-pub fn Chronicle.write(edit self, now: Size, species: Species, text: Str, aside: Str = "") {
+pub fn Chronicle.write(
+  edit self,
+  now: Size,
+  species: Species,
+  text: Str,
+  aside: Str = "",
+  complaint: Frozen<Examination>? = none,
+) {
   number = (@entries.first()?.number else 0) + 1
-  @entries.insert(0, Entry { number, time: clock.time_of(now), species, text, aside })
+  @entries.insert(0, Entry { number, time: clock.time_of(now), species, text, aside, complaint })
   @entries.truncate(entries_kept)
 }
 
@@ -34,8 +50,14 @@ pub fn Chronicle.observe(edit self, world: World) {
     if next == chapter { continue }
 
     @chapters[Int(species)] = next
-    (text, aside) = tell(chapter, next, species, harm_of(species, world))
-    @write(world.habitat.now, species, text, aside: aside)
+    complaint = if next == :blamed {
+      tracing.chief_complaint(species, world.habitat.suspicions)
+    } else {
+      none
+    }
+
+    (text, aside) = tell(chapter, next, species, harm_of(species, world), complaint?.snapshot.patch)
+    @write(world.habitat.now, species, text, aside: aside, complaint: complaint)
   }
 }
 
@@ -50,11 +72,11 @@ fn next_chapter(chapter: Chapter, species: Species, world: World) -> Chapter {
   }
 }
 
-fn tell(from: Chapter, to: Chapter, species: Species, harm: Harm) -> (Text, Text) {
+fn tell(from: Chapter, to: Chapter, species: Species, harm: Harm, patch: Int?) -> (Text, Text) {
   color = species.name
   match to {
     :blamed => (
-      "A patch is failing, and the gardeners blame {color}.",
+      "Patch {(patch else panic("there's evidence, but no aversion")) + 1} is failing, and the gardeners blame {color}.",
       if harm.is_in_garden {
         "They're right."
       } else if harm.is_on_a_bush {

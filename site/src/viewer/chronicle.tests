@@ -20,16 +20,16 @@ fn story_of(species: Species, take world: World, minutes: Int) -> List<Text> {
 
 test "left alone, the colony learns about the rose, forgets, and learns again" {
   expect story_of(:rose, World.opening(), 5)[..4] == [
-    "A patch is failing, and the gardeners blame rose. They're right.",
+    "Patch 12 is failing, and the gardeners blame rose. They're right.",
     "Word has spread, and most foragers refuse rose.",
     "The colony has forgotten its fear of rose. It's as harmful as ever.",
-    "A patch is failing, and the gardeners blame rose. They're right.",
+    "Patch 1 is failing, and the gardeners blame rose. They're right.",
   ]
 }
 
 test "the amber that came in with it is wrongly accused" {
   expect story_of(:amber, World.opening(), 2) == [
-    "A patch is failing, and the gardeners blame amber. No amber bush is harmful.",
+    "Patch 3 is failing, and the gardeners blame amber. No amber bush is harmful.",
     "Word has spread, and most foragers refuse amber. It's doing no harm.",
   ]
 }

@@ -1,19 +1,51 @@
 // Shows the open card, at the foot of the panel, where it hides none of the land that it marks.
 import icons { Icon }
+import page
 import extra/data_table
 import ../rules/clock
+import ../rules/rumor { Examination }
 import ./card { Card, Row, Share }
+import ./play
 
-pub view Inspector(card: Card, on.close) {
-  <section class="inspector" tabindex="-1" aria-labelledby="card-title">
+// The button that opened the complaint, which gets the focus back.
+var opener: Text = ""
+
+pub view Link(complaint: Frozen<Examination>, children: view(), ...button) {
+  var id = page.uuid()
+
+  fn open() {
+    @opener = "link-{@id}"
+    play.open(:complaint(complaint))
+  }
+
+  <button ... id="link-{@id}" class="link" on.click={open()}>children()</button>
+}
+
+pub view Inspector(card: Card) {
+  fn close() {
+    Window.focus(if card.is_complaint { @opener } else { "land" })
+    play.close_card()
+  }
+
+  <section
+    class="inspector"
+    tabindex="-1"
+    aria-labelledby="card-title"
+    key={@opener}
+    autofocus={card.is_complaint}
+    on.keydown.escape={close()}
+  >
     <header>
       <h2 id="card-title">"Patch {card.patch + 1}"</h2>
-      <span>"Now, {clock.time_of(card.time)}"</span>
-      <button class="ghost icon small" aria-label="Close the card" on.click={on.close()}>
+      <span>
+        "{if card.is_complaint { "Complaint of" } else { "Now," }} {clock.time_of(card.time)}"
+      </span>
+      <button class="ghost icon small" aria-label="Close the card" on.click={close()}>
         <Icon name={icons.x}/>
       </button>
     </header>
     <Blame blame={card.blame}/>
+    if card.finding() is some(finding) { <p>{finding}</p> }
     if card.rows.is_empty() {
       <p class="muted">"This patch is empty."</p>
     } else {

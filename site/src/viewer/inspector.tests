@@ -167,3 +167,55 @@ test "on a phone, a finger opens a card that's all in view, and hides none of th
   tab.tap("Close the card")
   expect card_on(tab).is_empty()
 }
+
+// Lets the opening run for some seconds, and pauses it.
+pub fn open_after(seconds: Int) -> BrowserTab {
+  tab = open_paused()
+  tab.set_frame_rate(4)
+  wait(500ms)
+  tab.press("p")
+  wait(1s * seconds)
+  tab.press("p")
+  tab.set_frame_rate(60)
+  wait(500ms)
+  tab
+}
+
+const amber_entry = "See the complaint about amber, Day 1, 15:00"
+
+test "an entry that blames a color opens its complaint, in place of a patch's card" {
+  set_time_limit(5m)
+  tab = open_after(31)
+  _ = inspect(tab, 1)
+  tab.click("See the complaint about rose, Day 1, 12:40")
+  expect card_on(tab) == [
+    "Patch 12",
+    "Complaint of Day 1, 12:40",
+    "Failing. Blame: rose 80%, amber 21%",
+    "Amber had nothing harmful there, but Rose 1 had.",
+    "Rose 1 66/65/48",
+    "Amber 1 17/17/0",
+  ]
+  expect marks_on(tab) == ["Patch 12 at 113, 54", "Rose 1 at 172, 24", "Amber 1 at 175, 60"]
+
+  // The keys go to the card, and come back.
+  tab.press_in(amber_entry, "enter")
+  expect card_on(tab)[2..] == [
+    "Failing. Blame: amber 39%, azure 36%, rose 25%, lime 2%",
+    "Amber, azure and lime had nothing harmful there, but Rose 1 had.",
+    "Amber 1 21/21/0",
+    "Azure 1 19/19/0",
+    "Rose 1 13/13/13",
+    "Lime 1 2/1/0",
+  ]
+  expect tab.is_focused(css(".inspector"))
+  tab.press("escape")
+  expect card_on(tab).is_empty() and tab.is_focused(amber_entry)
+
+  tab.click(amber_entry)
+  expect inspect(tab, 7)[..2] == ["Patch 7", "Now, Day 1, 15:00"]
+
+  tab.click(amber_entry)
+  tab.click("Solve a mystery")
+  expect card_on(tab).is_empty() and tab.is_visible("Give up")
+}

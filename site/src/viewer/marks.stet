@@ -7,18 +7,30 @@ import ./card { Card }
 
 pub view Marks(card: Card, camera: Camera2d) {
   <div class="marks">
-    <Ring at={land.patch_center(card.patch)} radius={land.patch_radius + 0.6} camera={camera} class="patch">
+    <Ring
+      at={land.patch_center(card.patch)}
+      radius={land.patch_radius + 0.6}
+      camera={camera}
+      class="patch"
+    >
       "Patch {card.patch + 1}"
     </Ring>
     for mark in card.marks {
-      <Ring at={mark.at} radius={bush_radius} camera={camera} class={mark.species.name}>{mark.name}</Ring>
+      <Ring at={mark.at} radius={bush_radius} camera={camera} class={mark.species.name}>
+        {mark.name}
+      </Ring>
     }
   </div>
 }
 
 view Ring(at: Vec2, radius: F32, camera: Camera2d, children: view(), ...div) {
   percent = (at - camera.top_left) / camera.size * 100
-  <div ... style.left="{percent.x}%" style.top="{percent.y}%" style.width="{radius * 200 / camera.size.x}%">
+  <div
+    ...
+    style.left="{percent.x}%"
+    style.top="{percent.y}%"
+    style.width="{radius * 200 / camera.size.x}%"
+  >
     <span>children()</span>
   </div>
 }

@@ -3,6 +3,7 @@ import extra/data_table
 import ../rules/harvest { Accounts, patch_count }
 import ../rules/species { Species }
 import ./chronicle { Entry }
+import ./inspector { Link }
 import ./report { Report, Standing, square_centimeters }
 import ./rivers { Band, chart_height, chart_width }
 
@@ -66,6 +67,14 @@ view Story(entries: List<Entry>) {
     for entry in entries {
       <li class={entry.species.name}>
         <time>{entry.time}</time>
+        if entry.complaint is some(complaint) {
+          <Link
+            complaint={complaint}
+            aria-label="See the complaint about {entry.species.name}, {entry.time}"
+          >
+            "See the complaint"
+          </Link>
+        }
         <p>"{entry.text} " <em>{entry.aside}</em></p>
       </li>
     }

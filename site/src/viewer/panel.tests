@@ -116,7 +116,7 @@ test "the story has the rose turn hours before it's blamed, at first and after S
 
     wait(62s)
     expect told(tab, "blame rose")
-      == ["Day 1, 12:40: A patch is failing, and the gardeners blame rose. They're right."]
+      == ["Day 1, 12:40: Patch 12 is failing, and the gardeners blame rose. They're right."]
     expect told(tab, "refuse amber")
       == ["Day 1, 18:00: Word has spread, and most foragers refuse amber. It's doing no harm."]
     tab.click("Start over")

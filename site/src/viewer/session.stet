@@ -34,7 +34,7 @@ pub type Intent =
 pub type Session {
   pub readonly world: World,
   pub readonly rivers: Rivers,
-  pub readonly chronicle: Chronicle = Chronicle(),
+  pub readonly chronicle: Chronicle,
   pub readonly mystery: Mystery? = none,
   is_changed: Bool = false,
 }
@@ -47,7 +47,9 @@ pub type Session {
     keeps_saps(old @world.habitat, @world.habitat, none)
   }
 
-pub fn Session.new(take world: World) -> Session { Session { rivers: Rivers(world), world } }
+pub fn Session.new(take world: World) -> Session {
+  Session { rivers: Rivers(world), chronicle: Chronicle(), world }
+}
 
 pub fn Session.opening() -> Session {
   var session = Session(World.opening())

@@ -110,6 +110,7 @@ pub view Stage(on.tap: Vec2) {
   }
 
   <canvas
+    id="land"
     role="img"
     tabindex="0"
     aria-label="Leafcutter ants carry pieces of colored leaves from bushes to their fungus garden."
