@@ -42,11 +42,16 @@ canvas { position: absolute; inset: 0; width: 100%; height: 100%; touch-action: 
 .toolbar svg { width: 21px; height: 21px; }
 .toolbar .seed svg { fill: color-mix(in srgb, currentColor 30%, transparent); }
 
-.portrait { position: absolute; top: 12px; left: 12px; width: min(280px, 100% - 140px); padding: 8px 8px 12px 14px; border: 1px solid var(--rule); border-radius: 14px; background: var(--glass); }
+.portrait { position: absolute; top: 12px; left: 12px; width: min(280px, 100% - 140px); max-height: calc(100% - 124px); padding: 8px 8px 12px 14px; overflow-y: auto; scrollbar-width: thin; border: 1px solid var(--rule); border-radius: 14px; background: var(--glass); }
 .portrait header { display: flex; align-items: center; justify-content: space-between; }
 .portrait h2 { margin: 0; font-size: 1.15rem; font-weight: 500; }
 .portrait p { margin: 4px 6px 0 0; line-height: 1.35; }
-.grudge { padding-left: 8px; border-left: 2px solid var(--leaf); }
+.grudge { position: relative; margin-top: 6px; padding-left: 8px; border-left: 2px solid var(--leaf); }
+.grudge p { margin-top: 0; }
+.grudge .link { font-size: 0.9rem; text-align: left; white-space: normal; }
+
+/* A link to a complaint takes a tap anywhere on its entry. */
+.link::after { content: ""; position: absolute; inset: 0; }
 
 .toasts { --toasts-inset: 3rem calc(340px + 0.5rem) auto auto; }
 
@@ -82,13 +87,10 @@ aside .standings :is(th, td):nth-child(2) { width: 112px; }
 
 .story { display: flex; flex: 1; flex-direction: column; min-height: 130px; }
 .story ol { flex: 1 1 0; margin: 0; padding: 0; overflow-y: auto; list-style: none; scrollbar-width: thin; }
-.story li { margin: 0 0 8px; padding-left: 10px; border-left: 2px solid var(--leaf); line-height: 1.35; animation: arrive 0.8s; }
+.story li { position: relative; margin: 0 0 8px; padding-left: 10px; border-left: 2px solid var(--leaf); line-height: 1.35; animation: arrive 0.8s; }
 .story time { color: var(--faint); font-size: 0.8rem; }
 .story p { margin: 0; }
-/* The whole entry is its link's target. */
-.story li:has(.link) { position: relative; }
 .story .link { float: right; font-size: 0.8rem; line-height: 1.7; }
-.story .link::after { content: ""; position: absolute; inset: 0; }
 .story .link + p { clear: right; }
 .story em { color: var(--leaf); }
 @keyframes arrive { from { opacity: 0; } }

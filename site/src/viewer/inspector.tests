@@ -4,6 +4,7 @@ import test_tabs { BrowserTab, css, open_blank_tab, wait }
 import ../looking { tap_land }
 import ../rules/harvest { patch_count }
 import ../world/land
+import ../world/world { World }
 import ./stage { hint, open_paused, point_at_land }
 
 with test_tabs
@@ -218,4 +219,32 @@ test "an entry that blames a color opens its complaint, in place of a patch's ca
   tab.click(amber_entry)
   tab.click("Solve a mystery")
   expect card_on(tab).is_empty() and tab.is_visible("Give up")
+}
+
+test "the followed ant's card traces each aversion, and opens its complaint beside it" {
+  set_time_limit(5m)
+  var world = World.opening()
+  world.run(80)
+  tab = open_after(80)
+  use_tool(tab, "a", world.ants[170].at)
+  wait(250ms)
+  expect tab.texts(css(".portrait h2")) == ["Forager 171"]
+  expect tab.texts(css(".grudge p")).map(text => Text(text.cut('.').0))
+    == ["Shuns amber", "Shuns rose", "Doubts azure"]
+  expect tab.texts(css(".grudge button")) == [
+    "Patch 4, Day 1, 17:50, 3 tellings",
+    "Patch 12, Day 1, 16:50, 2 tellings",
+    "Patch 3, Day 1, 17:10, 3 tellings",
+  ]
+
+  tab.click(css(".grudge.azure button"))
+  expect card_on(tab)[..2] == ["Patch 3", "Complaint of Day 1, 17:10"]
+
+  tab.click(css(".grudge.rose button"))
+  expect card_on(tab)[..2] == ["Patch 12", "Complaint of Day 1, 16:50"]
+  expect tab.count(css(".portrait")) == 1
+
+  // On a phone, her card keeps clear of the tools.
+  tab.resize(360, 640)
+  expect not tab.bounding_box(css(".portrait")).overlaps(tab.bounding_box(css(".toolbar")))
 }

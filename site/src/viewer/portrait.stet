@@ -2,13 +2,17 @@
 import icons { Icon }
 import ../rules/clock { ticks_per_hour, ticks_per_second }
 import ../rules/harvest { AntId }
+import ../rules/rumor { Examination }
 import ../rules/species { Species }
 import ../rules/suspicion { Source }
 import ../world/ant { Ant }
 import ../world/habitat { Habitat }
 import ../world/world { World }
+import ./inspector { Link }
+import ./tracing
 
-pub data Grudge { key species: Species, text: Text }
+// `began` says where and when, and how many tellings away that is.
+pub data Grudge { key species: Species, text: Text, began: Text, complaint: Frozen<Examination> }
 pub data Portrait { name: Text, doing: Text, grudges: List<Grudge> }
 
 pub fn of(id: AntId, world: World) -> Portrait {
@@ -39,12 +43,21 @@ fn doing(ant: Ant, habitat: Habitat) -> Text {
 
 fn grudge(ant: Ant, species: Species, habitat: Habitat) -> Grudge? {
   aversion = habitat.suspicions.aversion(ant.id, species)
-  if aversion.strength == 0 { return none }
+  heard = try tracing.of(ant.id, species, habitat.suspicions)
+  snapshot = heard.examination.snapshot
+  tellings = if heard.tellings == 0 {
+    "no tellings"
+  } else {
+    heard.tellings.with_noun("telling", "tellings")
+  }
+
   feeling = if ant.shuns(species, habitat.suspicions) { "Shuns" } else { "Doubts" }
   hours = (aversion.strength * ticks_per_second).ceil_div(ticks_per_hour).with_noun("hour", "hours")
   Grudge {
     species,
-    text: "{feeling} {species.name}. She {origin(aversion.source)}, and will forget within {hours}.",
+    text: "{feeling} {species.name}. She {origin(aversion.source)}, and will forget within {hours} if nothing reminds her.",
+    began: "Patch {snapshot.patch + 1}, {clock.time_of(snapshot.time)}, {tellings}",
+    complaint: heard.examination,
   }
 }
 
@@ -64,6 +77,16 @@ pub view Card(portrait: Portrait, on.close) {
     </header>
     <p>{portrait.doing}</p>
     if portrait.grudges.is_empty() { <p class="muted">"She suspects nothing."</p> }
-    for grudge in portrait.grudges { <p class="grudge {grudge.species.name}">{grudge.text}</p> }
+    for grudge in portrait.grudges {
+      <div class="grudge {grudge.species.name}">
+        <p>{grudge.text}</p>
+        <Link
+          complaint={grudge.complaint}
+          aria-label="{grudge.began}: see the complaint about {grudge.species.name}"
+        >
+          {grudge.began}
+        </Link>
+      </div>
+    }
   </section>
 }

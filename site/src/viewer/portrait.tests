@@ -14,7 +14,14 @@ test "a portrait says what an ant carries, whom she suspects, and why" {
   habitat.suspicions.tell(0, refuse_heap)
   habitat.suspicions.tell(refuse_heap, 500)
   expect Species.all.filter_map(species => grudge(ant, species, habitat)?.text) == [
-    "Doubts amber. She smelled it at the heap, and will forget within 1 hour.",
-    "Shuns rose. She smelled it at the heap, and will forget within 10 hours.",
+    "Doubts amber. She smelled it at the heap, and will forget within 1 hour if nothing reminds her.",
+    "Shuns rose. She smelled it at the heap, and will forget within 10 hours if nothing reminds her.",
+  ]
+
+  habitat.suspicions.tell(0, 1)
+  expect [0, 1, 500].filter_map(id => grudge(Ant { ..ant, id }, :rose, habitat)?.began) == [
+    "Patch 1, Day 1, 04:00, no tellings",
+    "Patch 1, Day 1, 04:00, 1 telling",
+    "Patch 1, Day 1, 04:00, 2 tellings",
   ]
 }
