@@ -50,8 +50,8 @@ canvas { position: absolute; inset: 0; width: 100%; height: 100%; touch-action: 
 .grudge p { margin-top: 0; }
 .grudge .link { font-size: 0.9rem; text-align: left; white-space: normal; }
 
-/* A link to a complaint takes a tap anywhere on its entry. */
-.link::after { content: ""; position: absolute; inset: 0; }
+/* A color, or a link to a complaint, takes a tap anywhere on its row or entry. */
+:is(.swatch, .link)::after { content: ""; position: absolute; inset: 0; }
 
 .toasts { --toasts-inset: 3rem calc(340px + 0.5rem) auto auto; }
 
@@ -68,9 +68,17 @@ aside header span, .health { color: var(--faint); font-size: 0.85rem; }
 aside :is(.standings, .rows), aside :is(.standings, .rows) :is(table, tr, th, td) { border: 0; border-radius: 0; background: none; box-shadow: none; }
 aside :is(.standings, .rows) :is(th, td) { height: auto; padding: 2px 0; white-space: nowrap; text-align: left; }
 aside :is(.standings, .rows) th { color: var(--faint); font-size: 0.8rem; font-weight: 400; }
-aside .standings :is(th, td):first-child { width: 68px; }
+aside .standings :is(th, td):first-child { width: 72px; }
+aside .standings tr { position: relative; }
 aside .standings :is(th, td):nth-child(2) { width: 112px; }
 .swatch, .leaf { color: var(--leaf); font-weight: 600; }
+.swatch { display: flex; align-items: center; gap: 1px; outline-offset: -2px; }
+.swatch svg { width: 13px; height: 13px; opacity: 0.7; }
+.swatch[aria-expanded="true"] svg { rotate: 90deg; }
+aside .standings tr:has(.swatch:hover, [aria-expanded="true"]) { background: #ffffff10; }
+.causes { margin-top: 6px; padding-left: 10px; border-left: 2px solid var(--leaf); }
+.causes :is(p, ul) { margin: 0; padding: 0; list-style: none; }
+.causes li { position: relative; padding: 1px 0; }
 .share { display: flex; align-items: center; gap: 6px; font-size: 0.85rem; }
 .bar { width: 56px; height: 6px; overflow: hidden; border-radius: 3px; background: var(--rule); }
 .bar > span { display: block; height: 100%; background: var(--leaf); transition: width 0.2s linear; }

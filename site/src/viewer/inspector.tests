@@ -248,3 +248,34 @@ test "the followed ant's card traces each aversion, and opens its complaint besi
   tab.resize(360, 640)
   expect not tab.bounding_box(css(".portrait")).overlaps(tab.bounding_box(css(".toolbar")))
 }
+
+test "choosing a color lists the patches behind its shunning, and each opens a complaint" {
+  set_time_limit(5m)
+  tab = open_after(80)
+  expect tab.texts(css(".time")) == ["Day 1, 20:00"]
+
+  lines = css(".causes :is(p, li)")
+  tab.click("Amber")
+  expect tab.texts(lines)
+    == ["521 foragers shun amber:", "266 because of patch 4", "255 because of patch 13"]
+
+  tab.click("266 because of patch 4")
+  expect card_on(tab) == [
+    "Patch 4",
+    "Complaint of Day 1, 17:50",
+    "Failing. Blame: amber 80%, rose 20%",
+    "Amber had nothing harmful there, but Rose 1 had.",
+    "Amber 1 27/24/0",
+    "Rose 1 10/6/10",
+  ]
+
+  tab.click("Rose")
+  expect tab.texts(lines)
+    == ["550 foragers shun rose:", "417 because of patch 12", "133 because of patch 1"]
+
+  tab.click("Lime")
+  expect tab.texts(lines) == ["No forager shuns lime."]
+
+  tab.click("Lime")
+  expect tab.texts(lines).is_empty()
+}

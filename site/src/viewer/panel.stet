@@ -1,4 +1,5 @@
 // The panel beside the world, which says what the colony believes and where its harvest has gone.
+import icons { Icon }
 import extra/data_table
 import ../rules/harvest { Accounts, patch_count }
 import ../rules/species { Species }
@@ -6,14 +7,20 @@ import ./chronicle { Entry }
 import ./inspector { Link }
 import ./report { Report, Standing, square_centimeters }
 import ./rivers { Band, chart_height, chart_width }
+import ./tracing { Cause }
 
 pub view Panel(report: Report) {
+  var chosen: Species? = none
+
   <section>
     <header>
       <h2>"What the ants believe"</h2>
       <span class="time">{report.time}</span>
     </header>
-    <Standings standings={report.standings}/>
+    <Standings standings={report.standings} chosen={edit @chosen}/>
+    if @chosen is some(species) {
+      <Causes species={species} causes={report.causes[Int(species)]}/>
+    }
     <p class="health" class.failing={report.failing_patches > 0}>
       if report.failing_patches == 0 {
         "The whole garden is healthy."
@@ -39,7 +46,7 @@ pub view Panel(report: Report) {
   </section>
 }
 
-view Standings(standings: List<Standing>) {
+view Standings(standings: List<Standing>, edit chosen: Species?) {
   live columns = [
     data_table.column("color", "Color", sortable: false),
     data_table.column("shunning", "Shunned by", sortable: false),
@@ -51,7 +58,14 @@ view Standings(standings: List<Standing>) {
     view cell(standing, field) {
       species = Species.all.first_where(it => it.label == standing.color) else return
       match field {
-        "color" => <span class="swatch {species.name}">{standing.color}</span>
+        "color" => <button
+          class="plain swatch {species.name}"
+          aria-expanded={@chosen == species}
+          on.click={@chosen = if @chosen == species { none } else { species }}
+        >
+          {standing.color}
+          <Icon name={icons.chevron_right}/>
+        </button>
         "shunning" => <span class="share {species.name}">
           <span class="bar"><span style.width="{standing.shunning}%"></span></span>
           "{standing.shunning}%"
@@ -60,6 +74,26 @@ view Standings(standings: List<Standing>) {
       }
     }
   </data_table.Table>
+}
+
+view Causes(species: Species, causes: List<Cause>) {
+  <div class="causes {species.name}">
+    if causes.is_empty() {
+      <p>"No forager shuns {species.name}."</p>
+    } else {
+      foragers = causes.sum(cause => cause.foragers)
+      <p>"{foragers.with_noun("forager shuns", "foragers shun")} {species.name}:"</p>
+      <ul>
+        for cause in causes {
+          <li>
+            <Link complaint={cause.complaint}>
+              "{cause.foragers} because of patch {cause.patch + 1}"
+            </Link>
+          </li>
+        }
+      </ul>
+    }
+  </div>
 }
 
 view Story(entries: List<Entry>) {

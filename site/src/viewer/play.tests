@@ -4,6 +4,7 @@ import test_tabs { BrowserTab, css, wait }
 import ../looking { tap_land }
 import ../world/land
 import ../world/world { World }
+import ./inspector { open_after }
 import ./mystery { plots }
 import ./stage { hint, open_paused, point_at_land }
 
@@ -87,7 +88,7 @@ test "no button loses a changed garden or a mystery by itself, however it's pres
   put_at_stake(tab, each(Stake.all))
   watch_awhile(tab)
   before = panel(tab)
-  for button in tab.texts(css("aside button")) {
+  for button in tab.texts(css("aside footer button")) {
     for how in Press.all {
       press(tab, button, how)
       expect tab.count(css("dialog")) == 1
@@ -98,13 +99,33 @@ test "no button loses a changed garden or a mystery by itself, however it's pres
   }
 }
 
+test "the panel's other buttons ask nothing, and leave a changed garden as it was" {
+  set_time_limit(5m)
+  tab = open_after(20)
+  put_at_stake(tab, :stone)
+  before = panel(tab)
+  for button in tab.texts(css(".swatch")) { press(tab, button, :click) }
+  press(tab, "Rose", :click)
+  for link in [css(".causes li:first-child button"), css(".story .link")] {
+    press(tab, link, :double_click)
+    expect tab.count(css(".inspector")) == 1 and tab.count(css("dialog")) == 0
+
+    press(tab, "Close the card", :double_click)
+    expect tab.count(css(".inspector")) == 0
+  }
+
+  press(tab, "Rose", :click)
+  expect panel(tab) == before
+  expect question_for(tab, "Start over")[0] == "Start over?"
+}
+
 test "a question never covers the buttons that ask it, where a second click would answer it" {
   set_time_limit(5m)
   tab = open_paused()
   put_at_stake(tab, :mystery)
   for (width, height) in [(1300, 660), (900, 170), (360, 740), (400, 170)] {
     tab.resize(width, height)
-    buttons = tab.bounding_boxes(css("aside button"))
+    buttons = tab.bounding_boxes(css("aside footer button"))
     press(tab, "Start over", :click)
     question = tab.bounding_box(css("dialog"))
     expect buttons.size == 3 and not buttons.any(button => button.overlaps(question))

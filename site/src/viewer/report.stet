@@ -8,6 +8,7 @@ import ../world/world { World }
 import ./chronicle { Entry }
 import ./rivers { Band }
 import ./session { Session }
+import ./tracing { Cause }
 
 // A color counts as shunned, or as suspected, when this percentage of the foragers won't cut it.
 pub const shunned_from = 50
@@ -16,9 +17,11 @@ pub const suspected_from = 10
 pub data Standing { color: Text, shunning: Int, verdict: Text }
 pub Standing is fields.Fields
 
+// `causes` has a list for each color.
 pub data Report {
   time: Text,
   standings: List<Standing>,
+  causes: List<List<Cause>>,
   failing_patches: Int,
   rivers: List<Band>,
   accounts: Accounts,
@@ -31,6 +34,7 @@ pub fn of(session: Session) -> Report {
   Report {
     time: clock.time_of(habitat.now),
     standings: Species.all.map(species => standing_of(species, session.world, is_mystery)),
+    causes: Species.all.map(species => tracing.causes(species, session.world)),
     failing_patches: habitat.fungi.count(fungus => fungus.is_failing()),
     rivers: session.rivers.bands(),
     accounts: habitat.harvest.accounts(),

@@ -1,7 +1,9 @@
 // Follows aversions back to the complaints that began them.
+import ../rules/harvest { PatchId, patch_count }
 import ../rules/rumor { Examination }
 import ../rules/species { Species }
 import ../rules/suspicion { Holder, Suspicions, refuse_heap }
+import ../world/world { World }
 
 // An aversion, with its lead unsealed.
 pub data Trace { strength: Int, examination: Frozen<Examination>, tellings: Int }
@@ -21,4 +23,25 @@ fn strongest(traces: [Trace]) -> Trace? {
 pub fn chief_complaint(species: Species, suspicions: Suspicions) -> Frozen<Examination>? {
   traces = List.filled_by(refuse_heap + 1, holder => of(holder, species, suspicions))
   strongest(traces.filter_map(it => it))?.examination
+}
+
+// How many foragers shun a color because of one patch, and the complaint behind the strongest of
+// their aversions.
+pub data Cause { key patch: PatchId, foragers: Int, complaint: Frozen<Examination> }
+
+// The patch that has the most foragers comes first, and in a tie the lower number.
+pub fn causes(species: Species, world: World) -> List<Cause> {
+  suspicions = world.habitat.suspicions
+  traces = world.ants
+    .filter(ant => not ant.is_gardener() and ant.shuns(species, suspicions))
+    .filter_map(ant => of(ant.id, species, suspicions))
+  List
+    .filled_by(patch_count, patch => cause(patch, traces))
+    .filter_map(it => it)
+    .sorted_by(it => -it.foragers)
+}
+
+fn cause(patch: PatchId, traces: [Trace]) -> Cause? {
+  from_here = traces.filter(it => it.examination.snapshot.patch == patch)
+  Cause { patch, foragers: from_here.size, complaint: (try strongest(from_here)).examination }
 }

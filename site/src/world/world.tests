@@ -43,6 +43,12 @@ pub fn twin_violets() -> World {
   world
 }
 
+pub fn with_suspicions(take suspicions: Suspicions) -> World {
+  var world = World(1)
+  world.habitat.suspicions = suspicions
+  world
+}
+
 fn carrying(world: World, species: Species) -> Int {
   world.ants.count(
     ant => ant.task is :returning and world.habitat.harvest.load(ant.id)?.species == species
