@@ -95,7 +95,7 @@ aside .standings tr:has(.swatch:hover, [aria-expanded="true"]) { background: #ff
 
 .story { display: flex; flex: 1; flex-direction: column; min-height: 130px; }
 .story ol { flex: 1 1 0; margin: 0; padding: 0; overflow-y: auto; list-style: none; scrollbar-width: thin; }
-.story li { position: relative; margin: 0 0 8px; padding-left: 10px; border-left: 2px solid var(--leaf); line-height: 1.35; animation: arrive 0.8s; }
+.story li { position: relative; margin: 0 0 8px; padding-left: 10px; border-left: 2px solid var(--leaf, var(--faint)); line-height: 1.35; animation: arrive 0.8s; }
 .story time { color: var(--faint); font-size: 0.8rem; }
 .story p { margin: 0; }
 .story .link { float: right; font-size: 0.8rem; line-height: 1.7; }

@@ -12,7 +12,7 @@ const entries_kept = 30
 pub data Entry {
   key number: Int,
   time: Text,
-  species: Species,
+  species: Species?,
   text: Text,
   aside: Text,
   complaint: Frozen<Examination>?,
@@ -32,7 +32,7 @@ pub fn Chronicle.new() -> Chronicle { Chronicle {} }
 pub fn Chronicle.write(
   edit self,
   now: Size,
-  species: Species,
+  species: Species?,
   text: Str,
   aside: Str = "",
   complaint: Frozen<Examination>? = none,

@@ -49,7 +49,7 @@ test "the story and the verdicts are true, whichever bushes are spoiled, cured o
     for _ in 0..ticks_per_second { session.step() }
     shown = report.of(session)
     for entry in shown.entries {
-      if entry.number > last { expect is_true(entry.aside, entry.species, session.world) }
+      if entry.number > last { expect is_true(entry.aside, color_of(entry), session.world) }
     }
 
     for species in Species.all {
@@ -57,6 +57,8 @@ test "the story and the verdicts are true, whichever bushes are spoiled, cured o
     }
   }
 }
+
+fn color_of(entry: Entry) -> Species { entry.species else panic("it's about no color") }
 
 // Every fragment of a color that hasn't rotted.
 fn fragments_of(species: Species, world: World) -> List<Fragment> {
@@ -72,7 +74,7 @@ test "what happened before the viewer came is dated as the leaves date it" {
   expect not session.chronicle.entries.is_empty()
   for entry in session.chronicle.entries {
     expect entry.text.ends_with("has turned harmful.")
-    fragments = fragments_of(entry.species, session.world)
+    fragments = fragments_of(color_of(entry), session.world)
     last_good = fragments.filter(it => not sap.is_harmful(it.sap)).map(it => it.cut_on).max()
     first_bad = fragments.filter(it => sap.is_harmful(it.sap)).map(it => it.cut_on).min()
     expect clock.time_of(last_good else panic("it was never wholesome"))

@@ -1,8 +1,9 @@
 // The cards, as the page shows them. These tabs have no GPU.
 import shading { Vec2, vec2 }
-import test_tabs { BrowserTab, css, open_blank_tab, wait }
+import test_tabs { BrowserTab, becomes_true, css, open_blank_tab, wait }
 import ../looking { tap_land }
 import ../rules/harvest { patch_count }
+import ../rules/species { Species }
 import ../world/land
 import ../world/world { World }
 import ./stage { hint, open_paused, point_at_land }
@@ -278,4 +279,43 @@ test "choosing a color lists the patches behind its shunning, and each opens a c
 
   tab.click("Lime")
   expect tab.texts(lines).is_empty()
+}
+
+test "in a mystery a card names no bush and no harm, until the viewer gives up" {
+  set_time_limit(5m)
+  tab = open_paused()
+  tab.click("Solve a mystery")
+  wait(250ms)
+  expect tab.texts(css(".story p"))[0].starts_with("One bush is harmful.")
+
+  tab.set_frame_rate(4)
+  tab.press("f")
+  expect becomes_true(30s, () => tab.count(css(".story .link")) > 0)
+  tab.press("p")
+  tab.set_frame_rate(60)
+  wait(500ms)
+  tab.click(css(".story .link"))
+  hidden = card_on(tab)
+  expect tab.texts(css(".inspector th")) == ["Color", "Fragments", "Last 5 h"]
+  expect tab.texts(css(".rows .leaf")).all(name => Species.all.any(it => it.label == name))
+  expect hidden.size > 3 and not tab.has_text(css(".inspector"), "arm") and marks_on(tab).size == 1
+
+  tab.click("Give up")
+  wait(600ms)
+  tab.click("Yes, give up")
+  expect card_on(tab)[..3] == hidden[..3] and tab.has_text(css(".inspector"), "Harmful")
+  told = tab.texts(css(".story p"))[0]
+  culprit = told.strip_prefix("You gave up. The harmful bush was ")?.strip_suffix(".")
+    else panic("it isn't named")
+  expect card_on(tab)[3].contains(culprit) and marks_on(tab).any(mark => mark.starts_with(culprit))
+}
+
+test "a new garden's first frame has none of the old one's links" {
+  set_time_limit(5m)
+  tab = open_after(8)
+  wait(each(0ms, 100ms))
+  expect tab.count(css(".link")) == 1
+  tab.click("Start over")
+  wait(20ms)
+  expect tab.count(css(".link")) == 0
 }

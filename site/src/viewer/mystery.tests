@@ -1,4 +1,6 @@
 import ../rules/sap
+import ../rules/clock
+import ./card { blame_of, blamed, marks_of, opened_by, rows_of }
 import ./report
 import ./session { Session }
 
@@ -44,4 +46,33 @@ fn twin_of(id: BushId, session: Session) -> Vec2 {
   }
 
   panic("there's no twin")
+}
+
+test "the story begins by saying what to do, in the same words and no color whoever's the culprit" {
+  entries = Session.mysterious(u32(each(1..=3))).chronicle.entries
+  expect entries.map(entry => (entry.species is none, entry.text)) == [
+    (
+      true,
+      "One bush is harmful. See which rivers feed the failing patches, then accuse it with the skull tool.",
+    ),
+  ]
+}
+
+test "a complaint shows only colors until the viewer gives up, and then it's shown in full" {
+  var session = Session.mysterious(12)
+  entry = blamed(:rose, edit session)
+  expect session.chronicle.entries.size == 2
+  expect entry.time == "Day 1, 12:30" and entry.text.starts_with("Patch 14 ")
+
+  hidden = opened_by(entry, session)
+  expect hidden.patch == 13 and clock.time_of(hidden.time) == "Day 1, 12:20"
+  expect rows_of(hidden) == ["Rose 82/78"] and blame_of(hidden) == ["rose 100%"]
+  expect hidden.marks.is_empty() and hidden.finding() is none
+
+  expect session.end(:give_up, true, 0) is none
+  expect session.chronicle.entries[0].text == "You gave up. The harmful bush was Rose 1."
+  shown = opened_by(entry, session)
+  expect rows_of(shown) == ["Rose 2 53/50/0", "Rose 1 29/28/23"]
+    and marks_of(shown) == ["Rose 2", "Rose 1"]
+  expect shown.finding() == "No blamed color was innocent there, and the harm came from Rose 1."
 }

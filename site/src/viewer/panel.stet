@@ -99,12 +99,12 @@ view Causes(species: Species, causes: List<Cause>) {
 view Story(entries: List<Entry>) {
   <ol role="log" tabindex="0" aria-label="The story so far">
     for entry in entries {
-      <li class={entry.species.name}>
+      <li class={entry.species?.name}>
         <time>{entry.time}</time>
-        if entry.complaint is some(complaint) {
+        if entry.complaint is some(complaint) and entry.species is some(species) {
           <Link
             complaint={complaint}
-            aria-label="See the complaint about {entry.species.name}, {entry.time}"
+            aria-label="See the complaint about {species.name}, {entry.time}"
           >
             "See the complaint"
           </Link>

@@ -104,6 +104,9 @@ fn end(ending: Ending, is_agreed: Bool, edit session: Session) {
   } else if ending != :give_up {
     stage.show_all()
     close_card()
+
+    // The old panel's links would open complaints from a garden that's gone.
+    @report_due = 0.0
   }
 }
 

@@ -41,7 +41,7 @@ pub type Session {
   // A change is remembered for as long as its garden lasts, and only an accusation or a button
   // ends a mystery.
   claim every method except [end] { @is_changed or not old @is_changed }
-  claim every method except [end, tap, accuse] { @mystery == old @mystery }
+  claim every method except [end, give_up, tap, accuse] { @mystery == old @mystery }
   // Only a tap or a new garden makes a bush harmful or wholesome.
   claim every method except [end, tap, set_harmful] {
     keeps_saps(old @world.habitat, @world.habitat, none)
@@ -64,7 +64,13 @@ pub fn Session.opening() -> Session {
 
 pub fn Session.mysterious(seed: u32) -> Session {
   (world, puzzle) = mystery.set_up(seed)
-  Session { ..Session(world), mystery: puzzle }
+  var session = Session { ..Session(world), mystery: puzzle }
+  session.chronicle.write(
+    session.world.habitat.now,
+    none,
+    "One bush is harmful. See which rivers feed the failing patches, then accuse it with the skull tool.",
+  )
+  session
 }
 
 pub fn Session.step(edit self) {
@@ -178,6 +184,16 @@ fn Session.loss(self, ending: Ending) -> Loss? {
   if ending == :give_up { :secret } else if @is_changed { :garden_and_mystery } else { :mystery }
 }
 
+fn Session.give_up(edit self) {
+  puzzle = @mystery.take() else return
+  name = @world.habitat.register.name_of(puzzle.culprit)
+  @chronicle.write(
+    @world.habitat.now,
+    name.species,
+    "You gave up. The harmful bush was {name.text()}.",
+  )
+}
+
 // If there's a loss that the viewer hasn't agreed to, it only returns that. `seed` chooses the next
 // mystery.
 pub fn Session.end(edit self, ending: Ending, is_agreed: Bool, seed: u32) -> Loss? {
@@ -201,7 +217,7 @@ pub fn Session.end(edit self, ending: Ending, is_agreed: Bool, seed: u32) -> Los
   match ending {
     :start_over => self = Session.opening()
     :start_mystery => self = Session.mysterious(seed)
-    :give_up => @mystery = none
+    :give_up => @give_up()
   }
 
   none
