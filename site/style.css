@@ -57,33 +57,33 @@ canvas { position: absolute; inset: 0; width: 100%; height: 100%; touch-action: 
 
 /* The panel. */
 aside { display: flex; flex-direction: column; min-width: 0; min-height: 0; background: #18130e; font-variant-numeric: tabular-nums; }
-.panel { display: flex; flex: 1; flex-direction: column; gap: 12px; padding: 18px 20px 12px; overflow-y: auto; }
-aside h1 { margin: 0 0 4px; font-size: 1.85rem; font-weight: 500; }
-aside hgroup p { margin: 0; color: var(--faint); line-height: 1.4; }
-aside section { padding-top: 10px; border-top: 1px solid var(--rule); }
-aside header { display: flex; align-items: baseline; justify-content: space-between; margin-bottom: 6px; }
+.panel { display: flex; flex: 1; flex-direction: column; gap: 8px; padding: 10px 20px 8px; overflow-y: auto; scrollbar-width: thin; }
+aside h1 { margin: 0 0 2px; font-size: 1.7rem; font-weight: 500; }
+aside hgroup p { margin: 0; color: var(--faint); font-size: 0.85rem; line-height: 1.35; }
+aside section { padding-top: 8px; border-top: 1px solid var(--rule); }
+aside header { display: flex; align-items: baseline; justify-content: space-between; margin-bottom: 4px; }
 aside h2 { margin: 0; font-size: 1.08rem; font-weight: 500; }
 aside header span, .health { color: var(--faint); font-size: 0.85rem; }
 
 aside :is(.standings, .rows), aside :is(.standings, .rows) :is(table, tr, th, td) { border: 0; border-radius: 0; background: none; box-shadow: none; }
-aside :is(.standings, .rows) :is(th, td) { height: auto; padding: 2px 0; white-space: nowrap; text-align: left; }
+aside :is(.standings, .rows) :is(th, td) { height: auto; padding: 1px 0; white-space: nowrap; text-align: left; }
 aside :is(.standings, .rows) th { color: var(--faint); font-size: 0.8rem; font-weight: 400; }
 aside .standings :is(th, td):first-child { width: 72px; }
 aside .standings tr { position: relative; }
-aside .standings :is(th, td):nth-child(2) { width: 112px; }
+aside .standings :is(th, td):nth-child(2) { width: 96px; }
 .swatch, .leaf { color: var(--leaf); font-weight: 600; }
 .swatch { display: flex; align-items: center; gap: 1px; outline-offset: -2px; }
-.swatch svg { width: 13px; height: 13px; opacity: 0.7; }
+.swatch svg { width: 13px; height: 13px; }
 .swatch[aria-expanded="true"] svg { rotate: 90deg; }
 aside .standings tr:has(.swatch:hover, [aria-expanded="true"]) { background: #ffffff10; }
 .causes { margin-top: 6px; padding-left: 10px; border-left: 2px solid var(--leaf); }
 .causes :is(p, ul) { margin: 0; padding: 0; list-style: none; }
 .causes li { position: relative; padding: 1px 0; }
 .share { display: flex; align-items: center; gap: 6px; font-size: 0.85rem; }
-.bar { width: 56px; height: 6px; overflow: hidden; border-radius: 3px; background: var(--rule); }
+.bar { width: 46px; height: 6px; overflow: hidden; border-radius: 3px; background: var(--rule); }
 .bar > span { display: block; height: 100%; background: var(--leaf); transition: width 0.2s linear; }
 .verdict { font-size: 0.9rem; }
-.health { margin: 6px 0 0; }
+.health { margin: 4px 0 0; }
 .health.failing { color: #e5dc78; }
 
 .rivers { display: block; width: 100%; height: 72px; }
@@ -93,14 +93,16 @@ aside .standings tr:has(.swatch:hover, [aria-expanded="true"]) { background: #ff
 .ledger dt { color: var(--faint); font-size: 0.8rem; }
 .ledger dd { margin: 0; color: inherit; }
 
-.story { display: flex; flex: 1; flex-direction: column; min-height: 130px; }
-.story ol { flex: 1 1 0; margin: 0; padding: 0; overflow-y: auto; list-style: none; scrollbar-width: thin; }
-.story li { position: relative; margin: 0 0 8px; padding-left: 10px; border-left: 2px solid var(--leaf, var(--faint)); line-height: 1.35; animation: arrive 0.8s; }
+.story { display: flex; flex: 1 0 auto; flex-direction: column; }
+.entries { flex: 1 0 auto; overflow-y: auto; scrollbar-width: thin; }
+.story ol { margin: 0; padding: 0; list-style: none; }
+.story .earlier { height: 0; }
+.story li { position: relative; display: grid; grid-template-columns: 1fr auto; align-items: baseline; margin: 0 0 6px; padding-left: 10px; border-left: 2px solid var(--leaf, var(--faint)); line-height: 1.35; animation: arrive 0.8s; }
 .story time { color: var(--faint); font-size: 0.8rem; }
-.story p { margin: 0; }
-.story .link { float: right; font-size: 0.8rem; line-height: 1.7; }
-.story .link + p { clear: right; }
+.story p { grid-column: 1 / -1; margin: 0; }
+.story .link { font-size: 0.8rem; line-height: inherit; }
 .story em { color: var(--leaf); }
+.story .earlier li { animation: none; }
 @keyframes arrive { from { opacity: 0; } }
 
 /* The open card and the buttons stay in view, however the rest is scrolled. */
@@ -111,11 +113,13 @@ aside .inspector header { align-items: center; gap: 8px; margin: 0 -6px 0 0; }
 .inspector p { margin: 0 0 4px; line-height: 1.35; }
 .blame b { color: #e5dc78; font-weight: 600; }
 .blame .leaf { font-weight: 400; white-space: nowrap; }
-aside .inspector .rows :is(th, td) { padding: 1px 0; }
 aside .inspector .rows :is(th, td):not(:first-child) { padding-left: 8px; text-align: right; }
 .rows small { color: var(--faint); }
 
-aside footer { display: flex; gap: 6px; padding: 8px 0 16px; }
+.more { display: flex; align-items: center; gap: 3px; width: auto; color: var(--primary-text); font-size: 0.85rem; }
+.more svg { width: 14px; height: 14px; }
+.dock > .more { justify-content: center; width: 100%; padding: 3px 0; border-top: 1px solid var(--rule); }
+aside footer { display: flex; gap: 6px; padding: 6px 0 14px; }
 aside footer .primary { flex: 1; }
 
 /* A question keeps clear of the buttons that ask it, so a double click can't answer it. */
@@ -132,7 +136,7 @@ dialog.confirm { bottom: 56px; max-height: calc(100dvh - 64px); }
   .toolbar > div { gap: 0; padding: 0 3px; }
   .panel { overflow: visible; }
   aside .inspector { max-height: 40dvh; }
-  .story { min-height: 190px; }
   .toasts { --toasts-inset: 3rem 0.5rem auto auto; }
   .hint { font-size: 0.85rem; }
+  .marks span { padding: 0 4px; font-size: 0.75rem; }
 }

@@ -1,10 +1,12 @@
 // The page's layout.
+import browser
 import widgets/dialog
 import widgets/toasts
 import widgets/tooltips
 import ./viewer/guide { Guide }
 import ./viewer/inspector { Inspector }
 import ./viewer/marks { Marks }
+import ./viewer/more { More }
 import ./viewer/panel { Panel }
 import ./viewer/play
 import ./viewer/portrait
@@ -23,6 +25,7 @@ fn press(ending: Ending, event: PointerEvent) {
 
 view Page() {
   var is_guide_open = false
+  var panel_box: HTMLElement? = none
 
   <main
     class="dark"
@@ -45,7 +48,7 @@ view Page() {
       </div>
     </div>
     <aside>
-      <div class="panel">
+      <div class="panel" on.mount={@panel_box = element}>
         <hgroup>
           <h1>"The Garden Says No"</h1>
           <p>
@@ -55,6 +58,7 @@ view Page() {
         if play.latest is some(report) { <Panel report={report}/> }
       </div>
       <div class="dock">
+        <More box={@panel_box}>"More below, down to Every fragment"</More>
         if play.open_card is some(card) { <Inspector card={card}/> }
         <footer>
           if play.is_mystery {

@@ -1,10 +1,12 @@
 // The panel beside the world, which says what the colony believes and where its harvest has gone.
+import browser
 import icons { Icon }
 import extra/data_table
 import ../rules/harvest { Accounts, patch_count }
 import ../rules/species { Species }
 import ./chronicle { Entry }
 import ./inspector { Link }
+import ./more { More }
 import ./report { Report, Standing, square_centimeters }
 import ./rivers { Band, chart_height, chart_width }
 import ./tracing { Cause }
@@ -29,10 +31,7 @@ pub view Panel(report: Report) {
       }
     </p>
   </section>
-  <section class="story">
-    <header><h2>"The story so far"</h2></header>
-    <Story entries={report.entries}/>
-  </section>
+  <Story entries={report.entries}/>
   <section>
     <header><h2>"Rivers"</h2><span>"up to a day ago → now"</span></header>
     <RiverChart bands={report.rivers}/>
@@ -96,23 +95,41 @@ view Causes(species: Species, causes: List<Cause>) {
   </div>
 }
 
+// The box is as tall as the latest three entries, however they wrap, and scrolls to the rest.
 view Story(entries: List<Entry>) {
-  <ol role="log" tabindex="0" aria-label="The story so far">
-    for entry in entries {
-      <li class={entry.species?.name}>
-        <time>{entry.time}</time>
-        if entry.complaint is some(complaint) and entry.species is some(species) {
-          <Link
-            complaint={complaint}
-            aria-label="See the complaint about {species.name}, {entry.time}"
-          >
-            "See the complaint"
-          </Link>
-        }
-        <p>"{entry.text} " <em>{entry.aside}</em></p>
-      </li>
+  var box: HTMLElement? = none
+
+  latest = min(entries.size, 3)
+
+  <section class="story">
+    <header><h2>"The story so far"</h2><More box={@box}>"Earlier"</More></header>
+    <div
+      class="entries"
+      role="group"
+      tabindex="0"
+      aria-label="The story so far"
+      on.mount={@box = element}
+    >
+      <ol role="log">
+        for entry in entries[..latest] { <Told entry={entry}/> }
+      </ol>
+      <ol class="earlier">
+        for entry in entries[latest..] { <Told entry={entry}/> }
+      </ol>
+    </div>
+  </section>
+}
+
+view Told(entry: Entry) {
+  <li class={entry.species?.name}>
+    <time>{entry.time}</time>
+    if entry.complaint is some(complaint) and entry.species is some(species) {
+      <Link complaint={complaint} aria-label="See the complaint about {species.name}, {entry.time}">
+        "See the complaint"
+      </Link>
     }
-  </ol>
+    <p>"{entry.text} " <em>{entry.aside}</em></p>
+  </li>
 }
 
 view RiverChart(bands: List<Band>) {

@@ -1,6 +1,7 @@
 // These tabs have no GPU. The world runs and the panel follows it all the same.
-import test_tabs { BrowserTab, css, open_tab, wait }
+import test_tabs { BoundingBox, BrowserTab, css, open_tab, wait }
 import ../world/world { World }
+import ./stage { open_paused }
 
 with test_tabs
 
@@ -122,3 +123,38 @@ test "the story has the rose turn hours before it's blamed, at first and after S
     tab.click("Start over")
   }
 }
+
+test "at 1300 by 660 the latest three entries are whole, and signs lead to all that's out of sight" {
+  set_time_limit(5m)
+  tab = open_paused()
+  expect not tab.is_visible("Earlier")
+
+  tab.set_frame_rate(4)
+  tab.press("f")
+  wait(8s)
+  for _ in 0..12 {
+    wait(5s)
+    (entries, story) = (tab.bounding_boxes(css(".story li")), tab.bounding_box(css(".entries")))
+    expect entries[0].y >= story.y and bottom_of(entries[2]) <= bottom_of(story) <= entries[3].y
+    expect bottom_of(entries[2]) <= tab.bounding_box(css(".dock")).y
+    expect tab.is_visible("Earlier") and tab.is_visible(more_below)
+  }
+
+  tab.press("p")
+  for sign in ["Earlier", more_below] {
+    for _ in 0..9 {
+      wait(600ms)
+      if tab.is_visible(sign) { tab.click(sign) }
+    }
+
+    expect not tab.is_visible(sign)
+  }
+
+  first = tab.bounding_box(css(".earlier li:last-child"))
+  expect bottom_of(first) <= bottom_of(tab.bounding_box(css(".entries")))
+  expect bottom_of(tab.bounding_box(css(".ledger"))) <= tab.bounding_box(css(".dock")).y
+}
+
+const more_below = "More below, down to Every fragment"
+
+fn bottom_of(box: BoundingBox) -> F64 { box.y + box.height }
