@@ -86,6 +86,11 @@ aside .standings tr:has(.swatch:hover, [aria-expanded="true"]) { background: #ff
 .health { margin: 4px 0 0; }
 .health.failing { color: #e5dc78; }
 
+.chart { display: grid; grid-template: 72px auto / 1fr 66px; column-gap: 5px; align-items: center; color: var(--faint); font-size: 0.8rem; }
+.chart p { display: flex; justify-content: space-between; margin: 0; }
+/* It's as tall as a river of that many. */
+.scale { display: flex; align-items: center; gap: 3px; line-height: 1.1; }
+.scale::before { content: ""; flex: none; box-sizing: border-box; width: 4px; height: 100%; border: 1px solid var(--cream); border-left: 0; }
 .rivers { display: block; width: 100%; height: 72px; }
 .rivers polygon { fill: var(--leaf); }
 

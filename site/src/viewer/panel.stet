@@ -33,8 +33,12 @@ pub view Panel(report: Report) {
   </section>
   <Story entries={report.entries}/>
   <section>
-    <header><h2>"Rivers"</h2><span>"up to a day ago → now"</span></header>
-    <RiverChart bands={report.rivers}/>
+    <header><h2>"Rivers"</h2><span>"fragments being carried home"</span></header>
+    <div class="chart">
+      <RiverChart bands={report.rivers}/>
+      <div class="scale" style.height="{10_000.0 / F64(report.rivers_room)}%">"100 fragments"</div>
+      <p><span>{report.rivers_since}</span><span>"now"</span></p>
+    </div>
   </section>
   <section>
     <header>
@@ -138,7 +142,7 @@ view RiverChart(bands: List<Band>) {
     viewBox="0 0 {chart_width} {chart_height}"
     preserveAspectRatio="none"
     role="img"
-    aria-label="How much of each color was being carried home, over the last day"
+    aria-label="How many fragments of each color were being carried home, over the last day"
   >
     for band in bands {
       <polygon class={band.species.name} points={band.outline}/>

@@ -43,6 +43,21 @@ test "ninety seconds on, the panel has the world's own figures, and they add up"
   expect tab.count(css(".rivers polygon")) == 5
 }
 
+test "Rivers says what it counts and since when, and its scale measures the bands" {
+  set_time_limit(5m)
+  tab = open_paused()
+  wait(250ms)
+  expect tab.is_visible("fragments being carried home")
+  expect tab.texts(css(".chart :is(.scale, span)")) == ["100 fragments", "Day 1, 12:00", "now"]
+
+  world = World.opening()
+  lime = world.ants.count(
+    ant => ant.task is :returning and world.habitat.harvest.load(ant.id)?.species == :lime
+  )
+  (band, scale) = (tab.bounding_box(css(".rivers .lime")), tab.bounding_box(css(".scale")))
+  expect lime > 40 and (band.height / scale.height * 100.0).is_near(F64(lime), 1.0)
+}
+
 test "time stands still while paused, and goes four times as fast when asked" {
   set_time_limit(5m)
   tab = open_tab("/")

@@ -24,6 +24,8 @@ pub data Report {
   causes: List<List<Cause>>,
   failing_patches: Int,
   rivers: List<Band>,
+  rivers_room: Int,
+  rivers_since: Text,
   accounts: Accounts,
   entries: List<Entry>,
   is_mystery: Bool,
@@ -37,6 +39,8 @@ pub fn of(session: Session) -> Report {
     causes: Species.all.map(species => tracing.causes(species, session.world)),
     failing_patches: habitat.fungi.count(fungus => fungus.is_failing()),
     rivers: session.rivers.bands(),
+    rivers_room: session.rivers.room(),
+    rivers_since: clock.time_of(session.rivers.since),
     accounts: habitat.harvest.accounts(),
     entries: session.chronicle.entries.map(entry => if is_mystery {
       Entry { ..entry, aside: "" }
