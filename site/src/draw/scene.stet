@@ -2,6 +2,7 @@
 import browser
 import graphics { Frame, RenderPass }
 import shading { Camera2d, Rgb, black }
+import ../rules/harvest { AntId }
 import ../viewer/session { Intent, Session }
 import ../world/world { World }
 import ./ants
@@ -18,7 +19,8 @@ import ./twigs
 
 pub fn draw(
   session: Session,
-  marks: [Intent],
+  intent: Intent,
+  followed: AntId?,
   between_ticks: F32,
   canvas: HTMLCanvasElement,
   camera: Camera2d,
@@ -39,7 +41,7 @@ pub fn draw(
     )
     scenery.draw_fireflies(edit pass, sky)
     signs.draw(edit pass, world, sky)
-    cursor.draw(edit pass, marks, world, sky)
+    cursor.draw(edit pass, intent, followed, world, sky)
   })
 }
 

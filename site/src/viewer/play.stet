@@ -149,8 +149,6 @@ fn aim(session: Session, canvas: HTMLCanvasElement, between_ticks: F32, seconds:
 }
 
 fn draw(session: Session, canvas: HTMLCanvasElement, between_ticks: F32) {
-  var marks: List<Intent> = [@intent]
-  if stage.followed is some(id) { marks.push(:follow(id)) }
   graphics.resize_to_display(canvas, most_pixels: 3_000_000)
-  scene.draw(session, marks, between_ticks, canvas, stage.lens.camera())
+  scene.draw(session, @intent, stage.followed, between_ticks, canvas, stage.lens.camera())
 }
