@@ -32,6 +32,20 @@ pub view Guide(on.close) {
         " as more foragers shun its color, and opens again as they forget."
       </li>
     </ol>
+    <h3>"Ask the garden why"</h3>
+    <ul>
+      <li>
+        <b>"Inspect a patch"</b>
+        " with the microscope. Its card counts each bush's fragments there, those added in the last five hours, and the harmful ones. Rings on the land mark the patch and those bushes."
+      </li>
+      <li>
+        <b>"A complaint"</b>
+        " is that card as a gardener found it, when she examined a failing patch. Open one from the story, from a color in “What the ants believe”, or from an ant that you follow. Her tellings are how often the news was passed on to reach her."
+      </li>
+      <li>
+        <b>"In a mystery,"</b> " cards show only colors, as the ants see them, until it's over."
+      </li>
+    </ul>
     <h3>"Things to try"</h3>
     <ul>
       <li>"Frame an innocent color, by planting it beside a harmful bush."</li>
@@ -40,7 +54,7 @@ pub view Guide(on.close) {
     </ul>
     <h3>"Keys"</h3>
     <p>
-      "Scroll, pinch or press + and - to zoom, and then drag or use the arrows to move about. The keys aim at the middle of the view, and Enter taps there."
+      "Scroll, pinch or press + and - to zoom, and then drag or use the arrows to move about. The keys aim at the middle of the view, and Enter taps there. Escape closes a patch's card or a complaint."
     </p>
     <shortcuts.Sheet commands={toolbar.commands}/>
     <footer><button class="primary" on.click={on.close()}>"Back to the ants"</button></footer>

@@ -44,7 +44,7 @@ pub view Inspector(card: Card) {
         <Icon name={icons.x}/>
       </button>
     </header>
-    <Blame blame={card.blame}/>
+    <Blame blame={card.blame} is_past={card.is_complaint}/>
     if card.finding() is some(finding) { <p>{finding}</p> }
     if card.rows.is_empty() {
       <p class="muted">"This patch is empty."</p>
@@ -54,13 +54,15 @@ pub view Inspector(card: Card) {
   </section>
 }
 
-view Blame(blame: List<Share>?) {
+view Blame(blame: List<Share>?, is_past: Bool) {
+  failing = if is_past { "Was failing." } else { "Failing." }
+
   <p class="blame">
     match blame {
       none => "Not failing."
-      some([]) => <b>"Failing."</b> " Nothing is recent, so no color is blamed."
+      some([]) => <b>{failing}</b> " Nothing is recent, so no color is blamed."
       some(shares) => {
-        <b>"Failing."</b> " Blame:"
+        <b>{failing}</b> " Blame:"
         for index, share in shares {
           if index == 0 { " " } else { ", " }
           <span class="leaf {share.species.name}">"{share.species.name} {share.percent}%"</span>

@@ -193,7 +193,7 @@ test "an entry that blames a color opens its complaint, in place of a patch's ca
   expect card_on(tab) == [
     "Patch 12",
     "Complaint of Day 1, 12:40",
-    "Failing. Blame: rose 80%, amber 21%",
+    "Was failing. Blame: rose 80%, amber 21%",
     "Amber had nothing harmful there, but Rose 1 had.",
     "Rose 1 66/65/48",
     "Amber 1 17/17/0",
@@ -203,7 +203,7 @@ test "an entry that blames a color opens its complaint, in place of a patch's ca
   // The keys go to the card, and come back.
   tab.press_in(amber_entry, "enter")
   expect card_on(tab)[2..] == [
-    "Failing. Blame: amber 39%, azure 36%, rose 25%, lime 2%",
+    "Was failing. Blame: amber 39%, azure 36%, rose 25%, lime 2%",
     "Amber, azure and lime had nothing harmful there, but Rose 1 had.",
     "Amber 1 21/21/0",
     "Azure 1 19/19/0",
@@ -264,7 +264,7 @@ test "choosing a color lists the patches behind its shunning, and each opens a c
   expect card_on(tab) == [
     "Patch 4",
     "Complaint of Day 1, 17:50",
-    "Failing. Blame: amber 80%, rose 20%",
+    "Was failing. Blame: amber 80%, rose 20%",
     "Amber had nothing harmful there, but Rose 1 had.",
     "Amber 1 27/24/0",
     "Rose 1 10/6/10",

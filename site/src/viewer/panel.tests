@@ -98,6 +98,7 @@ test "the guide opens, lists the keys, and closes" {
   tab = open_tab("/")
   tab.click("Guide")
   expect tab.is_visible("How it works") and tab.has_text(css(".shortcuts"), "Follow an ant")
+  expect tab.has_text(css(".shortcuts"), "Inspect") and tab.is_visible("Ask the garden why")
   tab.click("Back to the ants")
   expect not tab.is_visible("How it works")
 }
