@@ -22,6 +22,12 @@ pub fn Register.name_of(self, bush: BushId) -> Name {
   Name { species, number: @colors[..Int(bush)].count(color => color == species) + 1 }
 }
 
+// No two bushes have the same name, even if one of them has been pulled up.
+pub proof fn names_differ(register: Register, one: BushId, other: BushId) {
+  require 0 <= Int(one) < Int(other) < register.colors.size
+  claim register.name_of(one) != register.name_of(other)
+}
+
 // Such as "Lime 2".
 pub fn Name.text(self) -> Text { "{@species.label} {@number}" }
 

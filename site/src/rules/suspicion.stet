@@ -44,6 +44,8 @@ pub type Reputation { aversions: List<Aversion>, pub readonly evidence: Strength
   where aversions.size == ant_count + 1
   // No rumor outgrows the evidence behind it, so gossip alone can't start one or keep it alive.
   claim every aversion in @aversions { aversion.strength <= @evidence }
+  // Somebody always holds the strongest complaint, so the story can find it.
+  claim any aversion in @aversions { aversion.strength == @evidence }
   // Every aversion leads back to an examination, and one that's forgotten lets go of it.
   claim every aversion in @aversions { (aversion.lead is none) == (aversion.strength == 0) }
 
@@ -101,6 +103,29 @@ pub fn Suspicions.evidence(self, species: Species) -> Strength {
   @reputations[Int(species)].evidence
 }
 
+// It leads back to this ant's own examination of that snapshot, with no tellings.
+pub spec fn is_first_hand(
+  aversion: Aversion,
+  ant: Int,
+  snapshot: Snapshot,
+  complaint: Complaint,
+) -> Bool {
+  lead = aversion.lead else return false
+  heard = rumor.follow(lead)
+  heard.tellings == 0
+    and heard.examination.gardener == ant
+    and identical(heard.examination.snapshot, snapshot)
+    and identical(heard.examination.complaint, complaint)
+}
+
+// It leads back to the same examination as the teller's, by one more telling.
+pub spec fn is_retelling(aversion: Aversion, tellers: Aversion) -> Bool {
+  lead = aversion.lead else return false
+  tellers_lead = tellers.lead else return false
+  (heard, told) = (rumor.follow(lead), rumor.follow(tellers_lead))
+  identical(heard.examination, told.examination) and heard.tellings == told.tellings + 1
+}
+
 // An ant examines a failing patch, and turns against each color by its share of the blame.
 pub fn Suspicions.witness(edit self, ant: Holder, complaint: Complaint, take snapshot: Snapshot) {
   claim every species: Species {
@@ -113,6 +138,17 @@ pub fn Suspicions.witness(edit self, ant: Holder, complaint: Complaint, take sna
         old @strength(holder, species),
         if holder == ant { first_hand(complaint.blame(species)) } else { 0 },
       )
+    }
+  }
+
+  // Only a stronger aversion replaces a lead.
+  claim every species: Species {
+    every holder: Holder {
+      if @strength(holder, species) > old @strength(holder, species) {
+        is_first_hand(@aversion(holder, species), ant, old snapshot, complaint)
+      } else {
+        identical(@aversion(holder, species), old @aversion(holder, species))
+      }
     }
   }
 
@@ -134,6 +170,16 @@ pub fn Suspicions.tell(edit self, teller: Holder, listener: Holder) {
     }
   }
 
+  claim every species: Species {
+    every holder: Holder {
+      if @strength(holder, species) > old @strength(holder, species) {
+        is_retelling(@aversion(holder, species), old @aversion(teller, species))
+      } else {
+        identical(@aversion(holder, species), old @aversion(holder, species))
+      }
+    }
+  }
+
   for edit reputation in @reputations { reputation.tell(teller, listener) }
 }
 
@@ -143,6 +189,13 @@ pub fn Suspicions.fade(edit self) {
   claim every species: Species {
     every holder: Holder {
       @strength(holder, species) == max(old @strength(holder, species) - 1, 0)
+    }
+  }
+
+  claim every species: Species {
+    every holder: Holder {
+      @strength(holder, species) == 0
+        or identical(@aversion(holder, species).lead, old @aversion(holder, species).lead)
     }
   }
 

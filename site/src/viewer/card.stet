@@ -1,8 +1,8 @@
 // What the viewer is told about a patch, as it is now or as a gardener once found it.
 import fields
 import shading { Vec2 }
-import ../rules/fungus { Complaint, is_recent }
-import ../rules/harvest { PatchId }
+import ../rules/fungus { Complaint, is_recent, is_under_five_hours_old }
+import ../rules/harvest { Lying, PatchId }
 import ../rules/origin { BushId }
 import ../rules/register { Register }
 import ../rules/rumor { Examination, Snapshot }
@@ -37,6 +37,16 @@ pub data Card {
 }
 
 pub fn of(subject: Subject, session: Session) -> Card {
+  // In a mystery, nothing on a card can depend on a fragment's bush or harm, since neither is read.
+  claim if session.mystery is not none {
+    origin.bush_of never called and sap.is_harmful never called
+  }
+
+  claim result.is_secret == (session.mystery is not none)
+  claim if result.is_secret {
+    result.marks.is_empty() and every row in result.rows { row.truth is none }
+  }
+
   habitat = session.world.habitat
   (snapshot, complaint) = evidence(subject, habitat)
   is_secret = session.mystery is not none
@@ -71,18 +81,59 @@ fn shares(complaint: Complaint) -> List<Share> {
     .sorted_by(share => -share.percent)
 }
 
+// The row counts just these fragments, of which there's at least one.
+spec fn counts(row: Row, items: [Lying], time: Int) -> Bool {
+  row.fragments == items.size > 0
+    and row.recent == items.count(item => is_under_five_hours_old(item, time))
+}
+
 fn rows_by_color(snapshot: Snapshot) -> List<Row> {
+  claim every row in result {
+    items = snapshot.bed.filter(item => item.fragment.species == row.species)
+    row.truth is none and counts(row, items, snapshot.time)
+  }
+
+  claim every item in snapshot.bed {
+    any row in result { row.species == item.fragment.species }
+  }
+
   largest_first(Species.all.map(species => color_row(species, snapshot)))
 }
 
+spec fn is_true_of_its_bush(row: Row, snapshot: Snapshot) -> Bool {
+  truth = row.truth else return false
+  items = snapshot.bed.filter(item => origin.bush_of(item.fragment.origin) == truth.bush)
+  counts(row, items, snapshot.time)
+    and truth.harmful == items.count(item => sap.is_harmful(item.fragment.sap))
+    and truth.is_pulled_up == not snapshot.standing.has(truth.bush)
+}
+
 fn rows_by_bush(snapshot: Snapshot, register: Register) -> List<Row> {
-  largest_first(
-    List.filled_by(register.colors.size, id => bush_row(BushId(id), snapshot, register))
-  )
+  claim every row in result { is_true_of_its_bush(row, snapshot) }
+
+  claim every item in snapshot.bed {
+    bush = origin.bush_of(item.fragment.origin)
+    if 0 <= Int(bush) < register.colors.size {
+      any row in result { row.truth?.bush == bush }
+    }
+  }
+
+  rows = List.filled_by(register.colors.size, id => bush_row(BushId(id), snapshot, register))
+  prove every item in snapshot.bed {
+    bush = origin.bush_of(item.fragment.origin)
+    if 0 <= Int(bush) < rows.size {
+      rows[Int(bush)].truth?.bush == bush and rows[Int(bush)].fragments > 0
+    }
+  }
+
+  largest_first(rows)
 }
 
 // Rows that tie stay in the order that they came in.
 fn largest_first(rows: [Row]) -> List<Row> {
+  claim every k in 1..result.size { result[k - 1].fragments >= result[k].fragments }
+  claim every row in rows { row.fragments <= 0 or result.has(row) }
+
   rows.filter(row => row.fragments > 0).sorted_by(row => -row.fragments)
 }
 
@@ -120,6 +171,8 @@ fn mark(row: Row, habitat: Habitat) -> Mark? {
 
 // Which of a complaint's blamed colors had nothing harmful in the patch, and which bushes had.
 pub fn Card.finding(self) -> Text? {
+  claim if @is_secret { result is none }
+
   if @is_secret or not @is_complaint { return none }
   guilty = @rows.filter(row => row.truth is some(truth) and truth.harmful > 0)
   innocent = (try @blame).filter(share => not guilty.any(row => row.species == share.species))

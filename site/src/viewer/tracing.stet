@@ -16,6 +16,15 @@ pub fn of(holder: Holder, species: Species, suspicions: Suspicions) -> Trace? {
 
 // A tie goes to the later complaint. Within a tick, the gardeners take their turns in order.
 fn strongest(traces: [Trace]) -> Trace? {
+  claim (result is none) == traces.is_empty()
+  claim if result is some(best) {
+    every other in traces {
+      other.strength < best.strength
+        or (other.strength == best.strength
+          and other.examination.snapshot.time <= best.examination.snapshot.time)
+    }
+  }
+
   traces.max_by(it => (it.strength, it.examination.snapshot.time, it.examination.gardener))
 }
 

@@ -2,7 +2,7 @@
 import ../rules/fungus { is_recent }
 import ../rules/harvest { PatchId, patch_count }
 import ../rules/species { Species }
-import ../rules/suspicion { first_hand, refuse_heap }
+import ../rules/suspicion { first_hand, is_first_hand, refuse_heap }
 import ./ant { Ant }
 import ./habitat { Habitat }
 import ./land
@@ -42,6 +42,17 @@ fn need_of(patch: PatchId, habitat: Habitat) -> Int {
 
 pub fn tend(edit ant: Ant, patch: PatchId, edit habitat: Habitat) {
   proved require ant.task == :tending(patch)
+
+  // What she learns here leads back to this patch as she found it, before she weeded.
+  spec items = old habitat.harvest.pile(:patch(patch)).items
+  claim if (old habitat.fungi[patch]).complaint(items, old habitat.now) returns said
+      and (old habitat).snapshot(patch) returns found {
+    every species: Species {
+      aversion = habitat.suspicions.aversion(ant.id, species)
+      identical(aversion, old habitat.suspicions.aversion(ant.id, species))
+        or (said is some(complaint) and is_first_hand(aversion, ant.id, found, complaint))
+    }
+  }
 
   if not ant.approach(1.1) { return }
 

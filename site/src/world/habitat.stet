@@ -73,6 +73,10 @@ pub fn Habitat.plant(edit self, species: Species, at: Vec2) -> ignorable BushId 
 }
 
 pub fn Habitat.snapshot(self, patch: PatchId) -> Snapshot {
+  claim result.patch == patch and result.time == @now
+  claim identical(result.bed, @harvest.pile(:patch(patch)).items)
+  claim every id: BushId { result.standing.has(id) == @bushes.has(id) }
+
   Snapshot { patch, time: @now, bed: @harvest.pile(:patch(patch)).items, standing: @bushes.keys() }
 }
 
@@ -111,6 +115,15 @@ pub fn Habitat.step(edit self) {
         @suspicions.strength(holder, species)
           == faded(old @suspicions.strength(holder, species), @now)
       }
+  }
+
+  // One that's still held leads where it did.
+  claim every species: Species {
+    every holder: Holder {
+      aversion = @suspicions.aversion(holder, species)
+      aversion.strength == 0
+        or identical(aversion.lead, old @suspicions.aversion(holder, species).lead)
+    }
   }
 
   // Once a second, each patch responds to the fragments that lie in it, and to no others.
