@@ -143,5 +143,8 @@ dialog.confirm { bottom: 56px; max-height: calc(100dvh - 64px); }
   aside .inspector { max-height: 40dvh; }
   .toasts { --toasts-inset: 3rem 0.5rem auto auto; }
   .hint { font-size: 0.85rem; }
+  /* It stops short of the middle, where she is. */
+  .portrait { max-height: calc(50% - 32px); padding: 4px 2px 8px 10px; font-size: 0.85rem; }
+  .grudge .link { font-size: 0.8rem; }
   .marks span { padding: 0 4px; font-size: 0.75rem; }
 }

@@ -214,6 +214,16 @@ test "an entry that blames a color opens its complaint, in place of a patch's ca
   tab.press("escape")
   expect card_on(tab).is_empty() and tab.is_focused(amber_entry)
 
+  // An Enter that's held on Close doesn't go on to open it again.
+  tab.press("enter")
+  expect card_on(tab)[0] == "Patch 3"
+  tab.focus("Close the card")
+  tab.key_down("enter")
+  wait(600ms)
+  tab.key_repeat("enter")
+  tab.key_up("enter")
+  expect card_on(tab).is_empty()
+
   tab.click(amber_entry)
   expect inspect(tab, 7)[..2] == ["Patch 7", "Now, Day 1, 15:00"]
 
@@ -245,9 +255,13 @@ test "the followed ant's card traces each aversion, and opens its complaint besi
   expect card_on(tab)[..2] == ["Patch 12", "Complaint of Day 1, 16:50"]
   expect tab.count(css(".portrait")) == 1
 
-  // On a phone, her card keeps clear of the tools.
+  // On a phone, her card leaves her in view, and scrolls to its last link.
   tab.resize(360, 640)
-  expect not tab.bounding_box(css(".portrait")).overlaps(tab.bounding_box(css(".toolbar")))
+  portrait = tab.bounding_box(css(".portrait"))
+  expect portrait.y + portrait.height < tab.bounding_box(css("canvas")).height / 2.0 - 10.0
+
+  tab.click(css(".grudge.azure button"))
+  expect card_on(tab)[0] == "Patch 3"
 }
 
 test "choosing a color lists the patches behind its shunning, and each opens a complaint" {
