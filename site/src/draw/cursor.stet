@@ -53,9 +53,15 @@ fn ring_for(intent: Intent, world: World, sky: Sky) -> Ring? {
 
 fn Ring.color_at(self, at: Vec2, sky: Sky) -> Rgba {
   offset = at - @at
-  line = sky.cover(sky.pixel * 1.1 - (offset.length() - @radius).abs())
+  distance = (offset.length() - @radius).abs()
+  line = sky.cover(sky.pixel * 1.1 - distance)
+
+  // A dark edge keeps it in sight over the white fungus.
+  if @is_solid {
+    return (@color * line).with_alpha(sky.cover(sky.pixel * 2.2 - distance))
+  }
+
   if line == 0 { return shading.transparent }
-  if @is_solid { return @color.with_alpha(line) }
 
   dashes = smoothstep(-0.5, -0.2, sin(offset.y.atan2(offset.x) * 24 - sky.seconds * 3))
   @color.with_alpha(line * dashes * 0.85)
