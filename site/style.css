@@ -132,6 +132,7 @@ dialog.confirm { bottom: 56px; max-height: calc(100dvh - 64px); }
 
 .guide { width: min(620px, 100vw - 2rem); max-width: none; }
 .guide :is(ol, ul) { display: grid; gap: 4px; margin: 0; padding-left: 1.3rem; }
+.guide h2 { outline: none; }
 .guide b { color: var(--primary-text); }
 .guide .shortcuts { display: block; columns: 2 200px; column-gap: 2rem; }
 

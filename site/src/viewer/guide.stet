@@ -12,7 +12,8 @@ pub view Guide(on.close) {
     on.close={on.close()}
     on.pointerdown={stage.note_press(event)}
   >
-    <h2>"How it works"</h2>
+    // Otherwise the button would get the focus, and a short window would open at the end.
+    <h2 tabindex="-1" autofocus>"How it works"</h2>
     <ol>
       <li><b>"Black spots"</b> " mark a harmful leaf. Only you can see them."</li>
       <li>

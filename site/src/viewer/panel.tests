@@ -103,6 +103,14 @@ test "the guide opens, lists the keys, and closes" {
   expect not tab.is_visible("How it works")
 }
 
+test "the guide opens at its top, though it's taller than the window" {
+  set_time_limit(5m)
+  tab = open_paused()
+  tab.click("Guide")
+  wait(500ms)
+  expect tab.bounding_box(css(".guide h2")).y > 0.0
+}
+
 test "the tools and the buttons are in reach in a small window" {
   set_time_limit(5m)
   (width, height) = each((360, 740), (1000, 560))
