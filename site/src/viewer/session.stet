@@ -138,6 +138,7 @@ pub fn Session.tap(edit self, tool: Tool, at: Vec2) -> ignorable Intent {
   }
 
   claim result is :accuse(_) or @mystery == old @mystery
+  claim if tool == :inspect { result is :inspect(_) | :nothing }
 
   // It spoils or cures no bush but the one that it says.
   claim match result {
