@@ -11,7 +11,7 @@ You can:
 - **Plant** bushes of five colors, and tap one to **spoil** or cure it. Only you see its spots.
 - Put **stones** across a trail to send a river to another gate, and so change its company.
 - **Follow an ant,** and read what she suspects and where she heard it.
-- **Inspect a patch,** to see which bushes fed it, and trace a shunned color back to a **complaint.**
+- **Inspect a patch,** to see which bushes fed it, and trace a shunned color to a **complaint.**
 - **Solve a mystery,** in which the spots are hidden and you find the harmful bush by watching.
 - Zoom, pan, pause or fast forward. An hour takes ten seconds. **Guide** explains the signs.
 - Do all of that with **keys**, which aim at the middle of the view. Enter does what the hint says.
@@ -115,12 +115,33 @@ stands still while it's open. A reload starts afresh, and doesn't ask.
 
 **Every card is true: a fragment leads back to its bush, and an aversion to its complaint.**
 A patch's card has a row for each bush with fragments there, and any blame. A complaint is that card
-as a gardener found it, when she examined a failing patch. An aversion keeps the complaint that began
-it and counts its tellings, until a stronger one replaces it or it's forgotten.
+as a gardener found it, when she examined a failing patch. An aversion keeps the complaint that
+began it and counts its tellings, until a stronger one replaces it or it's forgotten.
+- Proved: a fragment gets the bush that its leaf was on, and keeps it when it's picked up or set
+  down. No two bushes in a garden's register have the same color and number.
+- Proved: what a gardener learns at a patch leads back to that patch, that tick and the fragments
+  that lay there before she weeded, with no tellings. A telling passes on the teller's complaint
+  with one more. Only a stronger aversion replaces these, and fading changes none that's still held.
+- Proved: every aversion has a complaint, and one that's forgotten lets go of it. That memory then
+  stays level was only measured by hand, over six of the ants' days.
+- Proved: given a patch's fragments, each row counts just its bush's, and those of them that are
+  recent and harmful. Every bush of the garden that has any gets a row, and the largest comes first.
+- Audited: that the complaint is from the patch that she's at, or from an ant or a heap in reach.
+- Only tested: that a card is made from the right patch or complaint, its names, marks, ties and
+  words, which complaint an entry or a color's line opens, and those lines' counts.
 
 **No ant acts on which bush a fragment came from, or where a rumor began.**
+- Checked by the compiler: both are sealed, package.stet lets only the viewer's code call the two
+  functions that read them, and no tick calls either.
+- Only tested: the ants do just the same in a twin world where both are shuffled every second.
 
 **In a mystery, no card or mark reveals a fragment's bush or harm.**
+- Proved: in a mystery, a card is made without reading any fragment's bush or sap. It has no bush's
+  row, no bush to mark, and no sentence about harm.
+- Only tested: that the page shows no more than that card, and shows it in full afterward.
+
+**Inspecting isn't a change.** That's proved of a tap with Inspect. It's only tested that one card
+is open at a time, that a new garden closes it, and that it works paused, by keys and on a phone.
 
 Everything else is only tested, or not checked at all: how trails wear, the tools, the mystery, the
 panel and the picture. The page's tests open it with a GPU, and look for each kind of thing where
@@ -143,16 +164,19 @@ by a software GPU, so its frame rate on a real one hasn't been measured.
 - The strongest aversion behind an entry of the story may be the heap's.
 - A blamed color "had nothing harmful there" only if none of its fragments was, recent or spent.
 - Inspect takes the nearest patch, up to 2 units past its rim. A tap elsewhere leaves the card open.
+- A card opens at the foot of the panel, so it hides no mark. In a short window it covers the story,
+  which can still be scrolled to. Escape closes it.
 - No ant is born or dies, and a patch can dwindle but never dies out. Both are proved.
 
 ## The code
 It's all in site/src.
-- **rules/** has the ledger, the fungus and the aversions, with their claims.
+- **rules/** has the ledger, the fungus, the aversions and where each came from, with their claims.
 - **world/** has the ants' rounds, the bushes and the trails. It needs no GPU. Its claims are mostly
   on `World.step`, `Habitat.step` and `act`, in words that handling.stet and learning.stet define.
 - **draw/** has the shaders. There are no images or meshes.
-- **viewer/** has the tools, the panel and the loop that plays the world.
+- **viewer/** has the tools, the panel, the cards and the loop that plays the world.
 
 It uses Stet's look, data table, dialog, toasts, tooltips, shortcuts, icons and gestures. Of
 extra/zoomable it uses the rules and the buttons, but not the view, which enlarges markup where
-this canvas has to be redrawn at the new scale.
+this canvas has to be redrawn at the new scale. A card isn't one of its dialogs, which would keep
+the viewer from the land and the tools while it's open.
