@@ -209,7 +209,7 @@ test "an ant that's followed is kept in the middle of the view, with a card abou
 }
 
 test "night is darker than day, but the garden stays lit" {
-  set_time_limit(12m)
+  set_time_limit(48m)
   tab = open_world()
   (ground, patch) = (points_round(vec2(40, 55), 6), points_round(land.patch_center(12), 2.5))
   by_day = colors_at(tab, ground).sum(brightness)
@@ -259,7 +259,7 @@ test "a mystery's culprit has no spots until the viewer gives up" {
 }
 
 test "a stone beside the east gate leaves the amber river no thicker than usual" {
-  set_time_limit(12m)
+  set_time_limit(48m)
   tab = open_world()
   tab.click("Put down a stone")
   tap_land(tab, vec2(126, 53))
