@@ -12,6 +12,7 @@ You can:
 - Put **stones** across a trail to send a river to another gate, and so change its company.
 - **Follow an ant,** and read what she suspects and where she heard it.
 - **Inspect a patch,** to see which bushes fed it, and trace a shunned color to a **complaint.**
+- **Inspect a bush,** to see which patches it feeds.
 - **Solve a mystery,** in which the spots are hidden and you find the harmful bush by watching.
 - Zoom, pan, pause or fast forward. An hour takes ten seconds. **Guide** explains the signs.
 - Do all of that with **keys**, which aim at the middle of the view. Enter does what the hint says.
@@ -130,12 +131,18 @@ began it and counts its tellings, until a stronger one replaces it or it's forgo
 - Only tested: that a card is made from the right patch or complaint, its names, marks, ties and
   words, which complaint an entry or a color's line opens, and those lines' counts.
 
+**A bush's row counts just that bush's fragments in that patch, and never a twin's.**
+A bush's card says whether it's harmful, wholesome or pulled up. It has a row for each patch that
+holds its fragments, which says if that patch is failing. The largest comes first, and in a tie the
+lower number. The land marks the bush by name while it stands, and those patches by number.
+
 **No ant acts on which bush a fragment came from, or where a rumor began.**
 - Checked by the compiler: both are sealed, package.stet lets only the viewer's code call the two
   functions that read them, and no tick calls either.
 - Only tested: the ants do just the same in a twin world where both are shuffled every second.
 
 **In a mystery, no card or mark reveals a fragment's bush or harm.**
+So until the mystery is over, a bush's card only names and marks the bush, and says why.
 - Proved: in a mystery, a card is made without reading any fragment's bush or sap. It has no bush's
   row, no bush to mark, and no sentence about harm.
 - Only tested: that the page shows no more than that card, and shows it in full afterward.
