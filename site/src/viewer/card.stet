@@ -1,13 +1,15 @@
-// What the viewer is told about a patch, as it is now or as a gardener once found it.
+// What the viewer is told about a patch, as it is now or as a gardener once found it, and about a
+// bush.
 import fields
 import shading { Vec2 }
 import ../rules/fungus { Complaint, is_recent, is_under_five_hours_old }
-import ../rules/harvest { Lying, PatchId }
+import ../rules/harvest { Lying, PatchId, patch_count }
 import ../rules/origin { BushId }
 import ../rules/register { Register }
 import ../rules/rumor { Examination, Snapshot }
 import ../rules/sap
 import ../rules/species { Species }
+import ../world/bush { Bush }
 import ../world/habitat { Habitat }
 import ./session { Session }
 
@@ -195,4 +197,67 @@ pub fn Card.finding(self) -> Text? {
 fn in_words(names: [Text]) -> Text {
   last = names.last() else return ""
   if names.size == 1 { last } else { "{names[..names.size - 1].join(", ")} and {last}" }
+}
+
+// ## A bush's card
+
+pub type Condition = harmful | wholesome | pulled_up | secret
+
+// One bush's fragments in one patch.
+pub data Delivery {
+  key patch: PatchId,
+  fragments: Int,
+  recent: Int,
+  harmful: Int,
+  is_failing: Bool,
+}
+
+pub Delivery is fields.Fields
+
+// `at` is none once the bush has been pulled up.
+pub data BushCard {
+  name: Text,
+  species: Species,
+  at: Vec2?,
+  time: Size,
+  condition: Condition,
+  rows: List<Delivery>,
+}
+
+fn of_bush(bush: BushId, session: Session) -> BushCard {
+  habitat = session.world.habitat
+  name = habitat.register.name_of(bush)
+  standing: read Bush? = habitat.bushes.get(bush)
+  is_secret = session.mystery is not none
+  BushCard {
+    name: name.text(),
+    species: name.species,
+    at: standing?.at,
+    time: habitat.now,
+    condition: match standing {
+      _ if is_secret => :secret
+      none => :pulled_up
+      some(it) => if sap.is_harmful(it.sap) { :harmful } else { :wholesome }
+    },
+    rows: if is_secret { [] } else { deliveries(bush, habitat) },
+  }
+}
+
+fn deliveries(bush: BushId, habitat: Habitat) -> List<Delivery> {
+  List
+    .filled_by(patch_count, patch => delivery(bush, patch, habitat))
+    .filter(row => row.fragments > 0)
+    .sorted_by(row => (-row.fragments, row.patch))
+}
+
+fn delivery(bush: BushId, patch: PatchId, habitat: Habitat) -> Delivery {
+  bed = habitat.harvest.pile(:patch(patch)).items
+  items = bed.filter(item => origin.bush_of(item.fragment.origin) == bush)
+  Delivery {
+    patch,
+    fragments: items.size,
+    recent: items.count(item => is_recent(item, habitat.now)),
+    harmful: items.count(item => sap.is_harmful(item.fragment.sap)),
+    is_failing: habitat.fungi[patch].is_failing(),
+  }
 }

@@ -107,7 +107,28 @@ fn expected_rows(patch: PatchId, habitat: Habitat, names: [Text]) -> List<Text> 
     })
 }
 
-test "every patch's card is true, whichever bushes are planted, spoiled, cured or pulled up" {
+// The rows that a bush should have.
+fn expected_deliveries(bush: BushId, habitat: Habitat) -> List<Text> {
+  var rows = List<(Int, Text)>()
+  for patch in 0..patch_count {
+    var fragments = 0, recent = 0, harmful = 0
+    for item in habitat.harvest.pile(:patch(patch)).items {
+      if origin.bush_of(item.fragment.origin) != bush { continue }
+      fragments += 1
+      if habitat.now - item.spot.since < 1000 { recent += 1 }
+      if sap.is_harmful(item.fragment.sap) { harmful += 1 }
+    }
+
+    if fragments == 0 { continue }
+    failing = if habitat.fungi[patch].is_failing() { " failing" } else { "" }
+    place = rows.count(row => row.0 >= fragments)
+    rows.insert(place, (fragments, "{patch + 1}: {fragments}/{recent}/{harmful}{failing}"))
+  }
+
+  rows.map(row => row.1)
+}
+
+test "every card is true, whichever bushes are planted, spoiled, cured or pulled up" {
   set_time_limit(2m)
   var dice = Dice(u32(each(1..=6))), session = Session.opening()
   var names: List<Text> = ["Rose 1", "Amber 1", "Azure 1", "Lime 1", "Lime 2", "Violet 1"]
@@ -134,6 +155,17 @@ test "every patch's card is true, whichever bushes are planted, spoiled, cured o
       pulled_up += gone
       if card.blame is not none { failing += 1 }
     }
+
+    var counted = 0
+    for id, name in names {
+      card = of_bush(BushId(id), session)
+      expect card.name == name and deliveries_of(card) == expected_deliveries(BushId(id), habitat)
+      counted += card.rows.sum(row => row.fragments)
+    }
+
+    // No fragment in the garden is on two bushes' cards, or on none.
+    beds = List.filled_by(patch_count, patch => habitat.harvest.pile(:patch(patch)).items.size)
+    expect counted == beds.sum()
   }
 
   expect failing > 0 and pulled_up > 0 and names.size > 6
@@ -223,4 +255,98 @@ test finding_of {
   [:rose, :lime], []  => "Rose and lime had nothing harmful there, and by then no bush had."
   [:rose], [0, 1, 2]  => "No blamed color was innocent there, and the harm came from Rose 1, Rose 2 and Lime 1."
   [], []              => "Nothing harmful was left there."
+}
+
+// ## A bush's card
+
+const rose_1 = BushId(0)
+const amber_1 = BushId(1)
+const lime_1 = BushId(3)
+const lime_2 = BushId(4)
+const rose_place = vec2(172, 24)
+
+const opening_rose_rows: List<Text> = [
+  "1: 67/67/44", "12: 52/52/26", "13: 14/13/0", "2: 9/9/7", "3: 6/6/6", "4: 4/4/4",
+]
+
+// The rows as the ticket writes them.
+fn deliveries_of(card: BushCard) -> List<Text> {
+  card.rows.map(row => {
+    failing = if row.is_failing { " failing" } else { "" }
+    "{row.patch + 1}: {row.fragments}/{row.recent}/{row.harmful}{failing}"
+  })
+}
+
+test "as the page opens, a bush's card has the patches that it feeds, and not its twin's" {
+  session = Session.opening()
+  rose = of_bush(rose_1, session)
+  expect rose.name == "Rose 1" and rose.condition == :harmful and rose.at == rose_place
+  expect deliveries_of(rose) == opening_rose_rows
+
+  (first, second) = (of_bush(lime_1, session), of_bush(lime_2, session))
+  expect second.name == "Lime 2" and second.condition == :wholesome and second.at == vec2(104, 14)
+  expect deliveries_of(second) == [
+    "10: 81/76/0", "11: 80/78/0", "6: 56/56/0", "8: 11/10/0", "7: 4/4/0", "9: 2/2/0", "5: 1/1/0",
+  ]
+  expect first.name == "Lime 1" and first.at == vec2(18, 84)
+  expect deliveries_of(first) == ["17: 49/47/0", "16: 46/46/0", "3: 3/3/0", "7: 1/1/0"]
+}
+
+test "a bush's rows say which patches are failing, and a tie goes to the lower number" {
+  var session = Session.opening()
+  watch(edit session, 40)
+  amber = of_bush(amber_1, session)
+  expect amber.name == "Amber 1" and amber.condition == :wholesome
+  expect clock.time_of(amber.time) == "Day 1, 16:00"
+  expect deliveries_of(amber) == [
+    "2: 64/47/0", "13: 63/63/0", "4: 32/32/0 failing", "3: 20/18/0 failing", "6: 9/9/0",
+    "12: 5/4/0 failing", "18: 5/5/0", "1: 1/0/0 failing", "11: 1/1/0",
+  ]
+}
+
+test "a shunned bush's leaves dwindle to none, and it's still harmful" {
+  var session = Session.opening()
+  watch(edit session, 80)
+  expect deliveries_of(of_bush(rose_1, session)) == ["13: 7/3/7"]
+
+  watch(edit session, 20)
+  rose = of_bush(rose_1, session)
+  expect rose.rows.is_empty() and rose.condition == :harmful and rose.at == rose_place
+}
+
+test "a cure changes a bush's condition at once, and its rows only as new leaves arrive" {
+  (is_cured, condition, later) =
+    each((true, Condition.wholesome, "13: 18/18/9"), (false, Condition.harmful, "13: 18/18/18"))
+  var session = Session.opening()
+  if is_cured { session.tap(:spoil, rose_place) }
+  rose = of_bush(rose_1, session)
+  expect rose.condition == condition and deliveries_of(rose) == opening_rose_rows
+
+  watch(edit session, 40)
+  expect deliveries_of(of_bush(rose_1, session)).filter(row => row.starts_with("13:")) == [later]
+}
+
+test "a bush that's pulled up keeps its rows, and shares none with the next in its place" {
+  var session = Session.opening()
+  session.tap(:clear, rose_place)
+  session.tap(:plant(:rose), rose_place)
+  (pulled, next) = (of_bush(rose_1, session), of_bush(BushId(6), session))
+  expect pulled.name == "Rose 1" and pulled.condition == :pulled_up and pulled.at is none
+  expect deliveries_of(pulled) == opening_rose_rows
+  expect next.name == "Rose 2" and next.condition == :wholesome and next.rows.is_empty()
+
+  watch(edit session, 40)
+  expect deliveries_of(of_bush(BushId(6), session)) == ["13: 3/3/0"]
+}
+
+test "in a mystery, a bush's card has no rows and no harm until the viewer gives up" {
+  var session = Session.mysterious(12)
+  bushes = session.world.habitat.bushes.keys()
+  hidden = bushes.map(bush => of_bush(bush, session))
+  expect hidden.size == 8 and hidden.all(card => card.condition == :secret and card.rows.is_empty())
+
+  expect session.end(:give_up, true, 0) is none
+  shown = bushes.map(bush => of_bush(bush, session))
+  expect shown.filter(card => card.condition == :harmful).map(card => card.name) == ["Rose 1"]
+  expect shown.all(card => not card.rows.is_empty())
 }
