@@ -116,10 +116,11 @@ aside .inspector { max-height: 46dvh; margin: 0 -12px; padding: 4px 12px 10px; o
 aside .inspector header { align-items: center; gap: 8px; margin: 0 -6px 0 0; }
 .inspector header span { margin-right: auto; }
 .inspector p { margin: 0 0 4px; line-height: 1.35; }
-.blame b { color: #e5dc78; font-weight: 600; }
+.blame b, .inspector .harmful, .rows .failing { color: #e5dc78; font-weight: 600; }
 .blame .leaf { font-weight: 400; white-space: nowrap; }
 aside .inspector .rows :is(th, td):not(:first-child) { padding-left: 8px; text-align: right; }
 .rows small { color: var(--faint); }
+.inspector.bush h2 { color: var(--leaf); }
 
 .more { display: flex; align-items: center; gap: 3px; width: auto; color: var(--primary-text); font-size: 0.85rem; }
 .more svg { width: 14px; height: 14px; }

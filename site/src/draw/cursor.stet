@@ -39,14 +39,14 @@ fn ring_for(intent: Intent, world: World, sky: Sky) -> Ring? {
   habitat = world.habitat
   match intent {
     :plant(species, at) => Ring { at, radius: bush_radius - 1, color: species.color() }
-    :spoil(id) | :cure(id) | :uproot(id) | :accuse(id) => Ring {
+    :spoil(id) | :cure(id) | :uproot(id) | :accuse(id) | :inspect_bush(id, _) => Ring {
       at: (try habitat.bushes.get(id)).at,
       radius: bush_radius + 1,
     }
     :add_stone(at) => Ring { at, radius: stone_radius }
     :remove_stone(index) => Ring { at: try habitat.stones.get(index), radius: stone_radius + 0.8 }
     :follow(id) => Ring { at: ants.place_of(world.ants[id], sky), radius: 2.8 }
-    :inspect(patch) => Ring { at: land.patch_center(patch), radius: land.patch_radius + 1.4 }
+    :inspect_patch(patch) => Ring { at: land.patch_center(patch), radius: land.patch_radius + 1.4 }
     :blocked(_) | :nothing => none
   }
 }

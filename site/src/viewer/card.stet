@@ -13,7 +13,28 @@ import ../world/bush { Bush }
 import ../world/habitat { Habitat }
 import ./session { Session }
 
-pub type Subject = patch(PatchId) | complaint(Frozen<Examination>)
+pub type Subject = patch(PatchId) | complaint(Frozen<Examination>) | bush(BushId)
+pub type Card = patch(PatchCard) | bush(BushCard)
+
+pub fn of(subject: Subject, session: Session) -> Card {
+  // In a mystery, nothing on a card can depend on a fragment's bush or harm, since neither is read.
+  claim if session.mystery is not none {
+    origin.bush_of never called and sap.is_harmful never called
+  }
+
+  habitat = session.world.habitat
+  match subject {
+    :patch(patch) => {
+      snapshot = habitat.snapshot(patch)
+      complaint = habitat.fungi[patch].complaint(snapshot.bed, snapshot.time)
+      :patch(of_patch(snapshot, complaint, false, session))
+    }
+    :complaint(visit) => :patch(of_patch(visit.snapshot, copy visit.complaint, true, session))
+    :bush(bush) => :bush(of_bush(bush, session))
+  }
+}
+
+// ## A patch's card
 
 // What a row has that no ant can see.
 pub data Truth { bush: BushId, harmful: Int, is_pulled_up: Bool }
@@ -28,7 +49,7 @@ pub data Share { key species: Species, percent: Int }
 pub data Mark { key name: Text, species: Species, at: Vec2 }
 
 // `blame` is none unless the patch is failing.
-pub data Card {
+pub data PatchCard {
   patch: PatchId,
   time: Size,
   is_complaint: Bool,
@@ -38,40 +59,28 @@ pub data Card {
   marks: List<Mark>,
 }
 
-pub fn of(subject: Subject, session: Session) -> Card {
-  // In a mystery, nothing on a card can depend on a fragment's bush or harm, since neither is read.
-  claim if session.mystery is not none {
-    origin.bush_of never called and sap.is_harmful never called
-  }
-
+fn of_patch(
+  snapshot: Snapshot,
+  complaint: Complaint?,
+  is_complaint: Bool,
+  session: Session,
+) -> PatchCard {
   claim result.is_secret == (session.mystery is not none)
   claim if result.is_secret {
     result.marks.is_empty() and every row in result.rows { row.truth is none }
   }
 
   habitat = session.world.habitat
-  (snapshot, complaint) = evidence(subject, habitat)
   is_secret = session.mystery is not none
   rows = if is_secret { rows_by_color(snapshot) } else { rows_by_bush(snapshot, habitat.register) }
-  Card {
+  PatchCard {
     patch: snapshot.patch,
     time: snapshot.time,
-    is_complaint: subject is :complaint(_),
+    is_complaint,
     is_secret,
     blame: complaint.map(it => shares(it)),
     rows,
     marks: rows.filter_map(row => mark(row, habitat)),
-  }
-}
-
-fn evidence(subject: Subject, habitat: Habitat) -> (Snapshot, Complaint?) {
-  match subject {
-    :complaint(examination) => (copy examination.snapshot, examination.complaint)
-    :patch(patch) => {
-      snapshot = habitat.snapshot(patch)
-      complaint = habitat.fungi[patch].complaint(snapshot.bed, snapshot.time)
-      (snapshot, complaint)
-    }
   }
 }
 
@@ -172,7 +181,7 @@ fn mark(row: Row, habitat: Habitat) -> Mark? {
 }
 
 // Which of a complaint's blamed colors had nothing harmful in the patch, and which bushes had.
-pub fn Card.finding(self) -> Text? {
+pub fn PatchCard.finding(self) -> Text? {
   claim if @is_secret { result is none }
 
   if @is_secret or not @is_complaint { return none }

@@ -11,8 +11,13 @@ pub fn watch(edit session: Session, seconds: Int) {
   for _ in 0..seconds * ticks_per_second { session.step() }
 }
 
+fn patch_card(subject: Subject, session: Session) -> PatchCard {
+  :patch(card) = of(subject, session) else panic("it's a bush's card")
+  card
+}
+
 // The rows as the ticket writes them.
-pub fn rows_of(card: Card) -> List<Text> {
+pub fn rows_of(card: PatchCard) -> List<Text> {
   card.rows.map(row => if row.truth is some(truth) {
     gone = if truth.is_pulled_up { " pulled up" } else { "" }
     "{row.name} {row.fragments}/{row.recent}/{truth.harmful}{gone}"
@@ -21,11 +26,11 @@ pub fn rows_of(card: Card) -> List<Text> {
   })
 }
 
-pub fn blame_of(card: Card) -> List<Text>? {
+pub fn blame_of(card: PatchCard) -> List<Text>? {
   card.blame.map(it => it.map(share => "{share.species.name} {share.percent}%"))
 }
 
-pub fn marks_of(card: Card) -> List<Text> { card.marks.map(mark => mark.name) }
+pub fn marks_of(card: PatchCard) -> List<Text> { card.marks.map(mark => mark.name) }
 
 test "the patches are numbered round the inner ring, and then the outer" {
   (number, at) = each(
@@ -41,28 +46,28 @@ test "the patches are numbered round the inner ring, and then the outer" {
 
 test "as the page opens, a card has each bush's fragments, and no blame" {
   session = Session.opening()
-  (first, seventh) = (of(:patch(0), session), of(:patch(6), session))
+  (first, seventh) = (patch_card(:patch(0), session), patch_card(:patch(6), session))
   expect rows_of(first) == ["Rose 1 67/67/44", "Amber 1 19/19/0"] and first.blame is none
   expect rows_of(seventh) == ["Violet 1 6/6/0", "Lime 2 4/4/0", "Lime 1 1/1/0"]
   expect seventh.marks.map(mark => (mark.name, mark.at))
     == [("Violet 1", vec2(24, 22)), ("Lime 2", vec2(104, 14)), ("Lime 1", vec2(18, 84))]
-  expect of(:patch(17), session).rows.is_empty()
+  expect patch_card(:patch(17), session).rows.is_empty()
 }
 
 test "a row outlasts its bush's cure and its pulling up, and a new bush there has a new name" {
   var session = Session.opening()
   rose = vec2(172, 24)
   session.tap(:spoil, rose)
-  expect rows_of(of(:patch(0), session))[0] == "Rose 1 67/67/44"
+  expect rows_of(patch_card(:patch(0), session))[0] == "Rose 1 67/67/44"
 
   session.tap(:clear, rose)
-  pulled = of(:patch(0), session)
+  pulled = patch_card(:patch(0), session)
   expect rows_of(pulled) == ["Rose 1 67/67/44 pulled up", "Amber 1 19/19/0"]
   expect marks_of(pulled) == ["Amber 1"]
 
   session.tap(:plant(:rose), rose)
   expect session.world.habitat.register.name_of(BushId(6)).text() == "Rose 2"
-  expect of(:patch(0), session) == pulled
+  expect patch_card(:patch(0), session) == pulled
 }
 
 // A snapshot on tick 1000 of wholesome fragments, given each one's bush and when it was added.
@@ -143,7 +148,7 @@ test "every card is true, whichever bushes are planted, spoiled, cured or pulled
     watch(edit session, 2)
     habitat = session.world.habitat
     for patch in 0..patch_count {
-      card = of(:patch(patch), session)
+      card = patch_card(:patch(patch), session)
       expect rows_of(card) == expected_rows(patch, habitat, names)
       expect (card.blame is not none) == habitat.fungi[patch].is_failing()
       for mark in card.marks {
@@ -182,8 +187,8 @@ pub fn blamed(species: Species, edit session: Session) -> Entry {
   }
 }
 
-pub fn opened_by(entry: Entry, session: Session) -> Card {
-  of(:complaint(entry.complaint else panic("it opens nothing")), session)
+pub fn opened_by(entry: Entry, session: Session) -> PatchCard {
+  patch_card(:complaint(entry.complaint else panic("it opens nothing")), session)
 }
 
 test "the entry that blames the rose opens the complaint behind it" {
@@ -214,7 +219,7 @@ test "the amber's complaint names the real culprit, and never changes" {
   // Only the marks, which are of the land as it is now, know that the rose has gone since.
   session.tap(:clear, vec2(172, 24))
   later = opened_by(entry, session)
-  expect Card { ..later, marks: card.marks } == card
+  expect PatchCard { ..later, marks: card.marks } == card
   expect marks_of(later) == ["Amber 1", "Azure 1", "Lime 1"]
 }
 
@@ -246,7 +251,15 @@ fn finding_of(blamed_colors: [Species], harmful: [Int]) -> Text? {
   })
 
   blame = blamed_colors.map(species => Share { species, percent: 50 })
-  Card { patch: 0, time: 0, is_complaint: true, is_secret: false, blame, rows, marks: [] }.finding()
+  PatchCard {
+    patch: 0,
+    time: 0,
+    is_complaint: true,
+    is_secret: false,
+    blame,
+    rows,
+    marks: [],
+  }.finding()
 }
 
 test finding_of {

@@ -4,7 +4,7 @@ import page
 import extra/data_table
 import ../rules/clock
 import ../rules/rumor { Examination }
-import ./card { Card, Row, Share }
+import ./card { BushCard, Card, Condition, Delivery, PatchCard, Row, Share }
 import ./play
 
 // The button that opened the complaint, which gets the focus back.
@@ -22,28 +22,42 @@ pub view Link(complaint: Frozen<Examination>, children: view(), ...button) {
 }
 
 pub view Inspector(card: Card) {
+  match card {
+    :patch(patch) => <AboutPatch card={patch}/>
+    :bush(bush) => <AboutBush card={bush} key={bush.name}/>
+  }
+}
+
+view Frame(title: Str, time: Size, is_complaint: Bool, children: view(), ...section) {
   fn close() {
-    Window.focus(if card.is_complaint { @opener } else { "land" })
+    Window.focus(if is_complaint { @opener } else { "land" })
     play.close_card()
   }
 
   <section
+    ...
     class="inspector"
     tabindex="-1"
     aria-labelledby="card-title"
     key={@opener}
-    autofocus={card.is_complaint}
+    autofocus={is_complaint}
     on.keydown.escape={close()}
   >
     <header>
-      <h2 id="card-title">"Patch {card.patch + 1}"</h2>
-      <span>
-        "{if card.is_complaint { "Complaint of" } else { "Now," }} {clock.time_of(card.time)}"
-      </span>
+      <h2 id="card-title">{title}</h2>
+      <span>"{if is_complaint { "Complaint of" } else { "Now," }} {clock.time_of(time)}"</span>
       <button class="ghost icon small" aria-label="Close the card" on.click={close()}>
         <Icon name={icons.x}/>
       </button>
     </header>
+    children()
+  </section>
+}
+
+// ## A patch's card
+
+view AboutPatch(card: PatchCard) {
+  <Frame title="Patch {card.patch + 1}" time={card.time} is_complaint={card.is_complaint}>
     <Blame blame={card.blame} is_past={card.is_complaint}/>
     if card.finding() is some(finding) { <p>{finding}</p> }
     if card.rows.is_empty() {
@@ -51,7 +65,7 @@ pub view Inspector(card: Card) {
     } else {
       <Rows rows={card.rows} is_secret={card.is_secret}/>
     }
-  </section>
+  </Frame>
 }
 
 view Blame(blame: List<Share>?, is_past: Bool) {
@@ -90,6 +104,49 @@ view Rows(rows: List<Row>, is_secret: Bool) {
           if row.truth?.is_pulled_up == true { <small>" pulled up"</small> }
         }
         "harmful" => if row.truth is some(truth) { "{truth.harmful}" }
+        else => "{@table.cell_text(row, field)}"
+      }
+    }
+  </data_table.Table>
+}
+
+// ## A bush's card
+
+view AboutBush(card: BushCard) {
+  <Frame title={card.name} time={card.time} is_complaint={false} class="bush {card.species.name}">
+    <p class.harmful={card.condition == :harmful}>{describe(card.condition)}</p>
+    if not card.rows.is_empty() {
+      <Deliveries rows={card.rows}/>
+    } else if card.condition != :secret {
+      <p class="muted">"None of its leaves are in the garden."</p>
+    }
+  </Frame>
+}
+
+table describe(condition: Condition) -> Str {
+  :harmful   => "Harmful."
+  :wholesome => "Wholesome."
+  :pulled_up => "Pulled up."
+  :secret    => "Its harm, and the patches that it feeds, are hidden until the mystery is over."
+}
+
+view Deliveries(rows: List<Delivery>) {
+  live columns = [
+    data_table.column("patch", "Patch", sortable: false),
+    data_table.column("fragments", "Fragments", sortable: false),
+    data_table.column("recent", "Last 5 h", sortable: false),
+    data_table.column("harmful", "Harmful", sortable: false),
+  ]
+  live one_page = data_table.Query { page_size: rows.size }
+  live table = data_table.table(rows, row => "{row.patch}", @columns, @one_page)
+
+  <data_table.Table table={@table} label="The bush's fragments" cards={false} class="rows">
+    view cell(row, field) {
+      match field {
+        "patch" => {
+          <b>"{row.patch + 1}"</b>
+          if row.is_failing { <small class="failing">" failing"</small> }
+        }
         else => "{@table.cell_text(row, field)}"
       }
     }

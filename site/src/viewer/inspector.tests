@@ -6,6 +6,7 @@ import ../rules/harvest { patch_count }
 import ../rules/species { Species }
 import ../world/land
 import ../world/world { World }
+import ./mystery { plots }
 import ./stage { hint, open_paused, point_at_land }
 
 with test_tabs
@@ -173,6 +174,11 @@ test "on a phone, a finger opens a card that's all in view, and hides none of th
 // Lets the opening run for some seconds, and pauses it.
 pub fn open_after(seconds: Int) -> BrowserTab {
   tab = open_paused()
+  run_for(tab, seconds)
+  tab
+}
+
+fn run_for(tab: BrowserTab, seconds: Int) {
   tab.set_frame_rate(4)
   wait(500ms)
   tab.press("p")
@@ -180,7 +186,6 @@ pub fn open_after(seconds: Int) -> BrowserTab {
   tab.press("p")
   tab.set_frame_rate(60)
   wait(500ms)
-  tab
 }
 
 const amber_entry = "See the complaint about amber, Day 1, 15:00"
@@ -332,4 +337,121 @@ test "a new garden's first frame has none of the old one's links" {
   tab.click("Start over")
   wait(20ms)
   expect tab.count(css(".link")) == 0
+}
+
+// ## A bush's card
+
+const rose_bush = vec2(172, 24)
+
+const opening_rose_rows: List<Text> = [
+  "1 67/67/44", "12 52/52/26", "13 14/13/0", "2 9/9/7", "3 6/6/6", "4 4/4/4",
+]
+
+const no_leaves = "None of its leaves are in the garden."
+
+fn inspect_bush(tab: BrowserTab, at: Vec2) -> List<Text> {
+  use_tool(tab, "i", at)
+  card_on(tab)
+}
+
+test "while paused, Inspect opens a bush's card in place of any other, and it isn't a change" {
+  set_time_limit(5m)
+  tab = open_paused()
+  _ = inspect(tab, 1)
+  expect inspect_bush(tab, rose_bush)
+    == ["Rose 1", "Now, Day 1, 12:00", "Harmful."] + opening_rose_rows
+  expect tab.texts(css(".inspector th")) == ["Patch", "Fragments", "Last 5 h", "Harmful"]
+  expect hint(tab) == "Inspect Rose 1."
+
+  expect inspect_bush(tab, vec2(104, 14)) == [
+    "Lime 2", "Now, Day 1, 12:00", "Wholesome.",
+    "10 81/76/0", "11 80/78/0", "6 56/56/0", "8 11/10/0", "7 4/4/0", "9 2/2/0", "5 1/1/0",
+  ]
+  expect inspect_bush(tab, vec2(18, 84)) == [
+    "Lime 1", "Now, Day 1, 12:00", "Wholesome.", "17 49/47/0", "16 46/46/0", "3 3/3/0", "7 1/1/0",
+  ]
+  expect hint(tab) == "Inspect Lime 1."
+  expect inspect(tab, 7)[0] == "Patch 7" and tab.count(css(".inspector")) == 1
+
+  expect inspect_bush(tab, rose_bush)[0] == "Rose 1"
+  tab.click("Close the card")
+  expect card_on(tab).is_empty()
+
+  expect inspect_bush(tab, rose_bush)[0] == "Rose 1"
+  tab.click("Start over")
+  expect card_on(tab).is_empty() and tab.count(css("dialog")) == 0
+}
+
+test "a bush's open card follows its leaves until there are none" {
+  set_time_limit(5m)
+  tab = open_paused()
+  _ = inspect_bush(tab, rose_bush)
+  run_for(tab, 80)
+  expect card_on(tab) == ["Rose 1", "Now, Day 1, 20:00", "Harmful.", "13 7/3/7"]
+
+  run_for(tab, 20)
+  expect card_on(tab) == ["Rose 1", "Now, Day 1, 22:00", "Harmful.", no_leaves]
+}
+
+test "a bush's open card says when it's cured" {
+  set_time_limit(5m)
+  tab = open_paused()
+  _ = inspect_bush(tab, rose_bush)
+  use_tool(tab, "s", rose_bush)
+  expect card_on(tab)[2..] == ["Wholesome."] + opening_rose_rows
+
+  run_for(tab, 40)
+  expect card_on(tab).has("13 18/18/9")
+}
+
+test "a bush's open card outlasts it, and isn't its successor's" {
+  set_time_limit(5m)
+  tab = open_paused()
+  _ = inspect_bush(tab, rose_bush)
+  use_tool(tab, "x", rose_bush)
+  use_tool(tab, "3", rose_bush)
+  expect card_on(tab) == ["Rose 1", "Now, Day 1, 12:00", "Pulled up."] + opening_rose_rows
+
+  expect inspect_bush(tab, rose_bush) == ["Rose 2", "Now, Day 1, 12:00", "Wholesome.", no_leaves]
+
+  run_for(tab, 40)
+  expect card_on(tab)[3..] == ["13 3/3/0"]
+}
+
+test "the keys alone open a bush's card, and close it" {
+  set_time_limit(5m)
+  tab = open_paused()
+  tab.focus(css("canvas"))
+  for key in ["i", "+"] { tab.press(key) }
+  for _ in 0..8 { tab.press("right") }
+  wait(50ms)
+  expect hint(tab) == "Inspect Amber 1."
+
+  tab.press("enter")
+  expect card_on(tab)[0] == "Amber 1"
+
+  tab.press("escape")
+  expect card_on(tab).is_empty()
+}
+
+test "in a mystery a bush's card only names it, and accuses no one, until the viewer gives up" {
+  set_time_limit(5m)
+  tab = open_paused()
+  tab.click("Solve a mystery")
+  wait(250ms)
+  for plot in plots {
+    expect inspect_bush(tab, plot)[2..]
+      == ["Its harm, and the patches that it feeds, are hidden until the mystery is over."]
+  }
+
+  name = card_on(tab)[0]
+  expect hint(tab) == "Inspect {name}." and tab.count(css(".story p")) == 1
+
+  tab.click("Give up")
+  wait(600ms)
+  tab.click("Yes, give up")
+  shown = card_on(tab)
+  is_culprit = tab.texts(css(".story p"))[0].ends_with("{name}.")
+  expect shown[0] == name and shown[2] == if is_culprit { "Harmful." } else { "Wholesome." }
+  expect tab.count(css(".inspector td")) > 0
 }

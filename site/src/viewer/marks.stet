@@ -3,9 +3,9 @@
 import shading { Camera2d, Vec2 }
 import ../world/bush { bush_radius }
 import ../world/land
-import ./card { Card }
+import ./card { PatchCard }
 
-pub view Marks(card: Card, camera: Camera2d) {
+pub view Marks(card: PatchCard, camera: Camera2d) {
   <div class="marks">
     <Ring
       at={land.patch_center(card.patch)}

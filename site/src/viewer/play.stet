@@ -131,7 +131,8 @@ fn tap(at: Vec2, edit session: Session) {
       toasts.show("That's the one. Now you can see its spots.", kind: :success)
     :accuse(_) => toasts.show("That bush is innocent. Keep watching.")
     :follow(id) => stage.follow(id)
-    :inspect(patch) => open(:patch(patch))
+    :inspect_patch(patch) => open(:patch(patch))
+    :inspect_bush(id, _) => open(:bush(id))
     :blocked(obstacle) => toasts.show(wording.refusal(obstacle), duration: 2.5s)
     else => {}
   }

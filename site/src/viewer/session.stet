@@ -2,6 +2,7 @@
 import shading { Vec2 }
 import ../rules/clock { ticks_per_second }
 import ../rules/harvest { AntId, PatchId }
+import ../rules/register { Name }
 import ../rules/sap
 import ../rules/species { Species }
 import ../rules/origin { BushId }
@@ -25,7 +26,8 @@ pub type Intent =
   | add_stone(Vec2)
   | remove_stone(Int)
   | follow(AntId)
-  | inspect(PatchId)
+  | inspect_patch(PatchId)
+  | inspect_bush(BushId, Name)
   | accuse(BushId)
   | blocked(Obstacle)
   | nothing
@@ -90,7 +92,8 @@ pub fn Session.intent(self, tool: Tool, at: Vec2) -> Intent {
     :clear if stone is some(index) => :remove_stone(index)
     :clear if bush is some(id) and @mystery is none => :uproot(id)
     :follow if @ant_near(at) is some(id) => :follow(id)
-    :inspect if patch_at(at) is some(patch) => :inspect(patch)
+    :inspect if patch_at(at) is some(patch) => :inspect_patch(patch)
+    :inspect if bush is some(id) => :inspect_bush(id, habitat.register.name_of(id))
     else => :nothing
   }
 }
@@ -131,14 +134,19 @@ fn Session.accuse(edit self, id: BushId) {
 // Returns what the tap did.
 pub fn Session.tap(edit self, tool: Tool, at: Vec2) -> ignorable Intent {
   // A tap that doesn't count as a change leaves the world just as it was.
-  claim if result is :accuse(_) | :follow(_) | :inspect(_) | :blocked(_) | :nothing {
+  claim if result is :accuse(_)
+      | :follow(_)
+      | :inspect_patch(_)
+      | :inspect_bush(_, _)
+      | :blocked(_)
+      | :nothing {
     identical(@world, old @world) and @is_changed == old @is_changed
   } else {
     @is_changed
   }
 
   claim result is :accuse(_) or @mystery == old @mystery
-  claim if tool == :inspect { result is :inspect(_) | :nothing }
+  claim if tool == :inspect { result is :inspect_patch(_) | :inspect_bush(_, _) | :nothing }
 
   // It spoils or cures no bush but the one that it says.
   claim match result {
@@ -160,10 +168,15 @@ pub fn Session.tap(edit self, tool: Tool, at: Vec2) -> ignorable Intent {
     :add_stone(place) => @world.add_stone(place)
     :remove_stone(index) => @world.remove_stone(index)
     :accuse(id) => @accuse(id)
-    :follow(_) | :inspect(_) | :blocked(_) | :nothing => {}
+    :follow(_) | :inspect_patch(_) | :inspect_bush(_, _) | :blocked(_) | :nothing => {}
   }
 
-  if intent is not :accuse(_) | :follow(_) | :inspect(_) | :blocked(_) | :nothing {
+  if intent is not :accuse(_)
+      | :follow(_)
+      | :inspect_patch(_)
+      | :inspect_bush(_, _)
+      | :blocked(_)
+      | :nothing {
     @is_changed = true
   }
 

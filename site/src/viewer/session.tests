@@ -67,3 +67,17 @@ test "giving up keeps the viewer's changes, and each question names all that's a
   expect session.end(:give_up, true, 0) is none
   expect Ending.all.map(ending => session.loss(ending)) == [:garden, :garden, none]
 }
+
+test "inspecting every bush changes nothing, and the ants go on as in a garden that's left alone" {
+  var inspected = Session.opening(), alone = World.opening()
+  for _ in 0..200 {
+    for id, bush in alone.habitat.bushes {
+      expect inspected.tap(:inspect, bush.at) is :inspect_bush(tapped, _) and tapped == id
+    }
+
+    inspected.step()
+    alone.step()
+  }
+
+  expect inspected.world.ants == alone.ants and inspected.loss(:start_over) is none
+}

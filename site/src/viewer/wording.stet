@@ -19,7 +19,8 @@ pub fn hint(tool: Tool, intent: Intent, is_mystery: Bool) -> Text {
     :add_stone(_) => "Put a stone here."
     :remove_stone(_) => "Lift this stone."
     :follow(_) => "Follow this ant."
-    :inspect(patch) => "Inspect patch {patch + 1}."
+    :inspect_patch(patch) => "Inspect patch {patch + 1}."
+    :inspect_bush(_, name) => "Inspect {name.text()}."
     :accuse(_) => "Accuse this bush."
     :blocked(_) | :nothing if is_mystery and tool is :plant(_) | :spoil =>
       "One bush is secretly harmful. Watch the ants, and tap it when you know."
@@ -35,7 +36,7 @@ table instructions(tool: Tool) -> Str {
   :stone    => "Put stones across a trail, and the river has to find another way."
   :clear    => "Tap a bush or a stone to take it away."
   :follow   => "Tap an ant to follow her, and see what she has heard."
-  :inspect  => "Tap a patch in the nest to see what's in it."
+  :inspect  => "Tap a patch for what's in it, or a bush for what it feeds."
 }
 
 // The question, and the button that agrees to it.
