@@ -28,6 +28,10 @@ canvas { position: absolute; inset: 0; width: 100%; height: 100%; touch-action: 
 .marks > div { position: absolute; aspect-ratio: 1; translate: -50% -50%; border: 2px solid var(--cream); border-radius: 50%; box-shadow: 0 0 0 1px #000a, inset 0 0 0 1px #000a; }
 .marks span { position: absolute; top: 50%; left: 50%; translate: -50% -50%; padding: 0 7px; border-radius: 9px; background: var(--glass); color: var(--leaf, var(--cream)); font-size: 0.9rem; font-weight: 600; white-space: nowrap; }
 .marks .patch span { top: -4px; translate: -50% -100%; }
+/* A number shrinks with its ring, and its backing is a disk that stays inside that. */
+.marks .fed { container-type: inline-size; border-width: 1px; }
+.marks .fed span { padding: 0; background: none; font-size: min(1rem, 68cqw); line-height: 1; }
+.marks .fed::before { content: ""; position: absolute; inset: max(0px, 50% - 0.85rem); border-radius: 50%; background: var(--glass); }
 .zoom { position: absolute; z-index: 1; top: 0; right: 0; width: 130px; height: 50px; }
 .no-gpu { position: absolute; inset: 40% 1rem auto; text-align: center; font-size: 1.2rem; pointer-events: none; }
 

@@ -35,7 +35,7 @@ view Page() {
   >
     <div class="stage">
       <Stage on.tap={play.ask(:tap(value))}/>
-      if play.open_card is some(:patch(card)) { <Marks card={card} camera={stage.lens.camera()}/> }
+      if play.open_card is some(card) { <Marks card={card} camera={stage.lens.camera()}/> }
       if play.has_gpu == false {
         <p class="no-gpu">"This page needs a browser with WebGPU."</p>
       }

@@ -342,9 +342,14 @@ test "a new garden's first frame has none of the old one's links" {
 // ## A bush's card
 
 const rose_bush = vec2(172, 24)
+const amber_bush = vec2(175, 60)
 
 const opening_rose_rows: List<Text> = [
   "1 67/67/44", "12 52/52/26", "13 14/13/0", "2 9/9/7", "3 6/6/6", "4 4/4/4",
+]
+
+const opening_rose_patches: List<Text> = [
+  "1 at 106, 60", "12 at 113, 54", "13 at 115, 63", "2 at 103, 69", "3 at 93, 71", "4 at 86, 64",
 ]
 
 const no_leaves = "None of its leaves are in the garden."
@@ -362,6 +367,7 @@ test "while paused, Inspect opens a bush's card in place of any other, and it is
     == ["Rose 1", "Now, Day 1, 12:00", "Harmful."] + opening_rose_rows
   expect tab.texts(css(".inspector th")) == ["Patch", "Fragments", "Last 5 h", "Harmful"]
   expect hint(tab) == "Inspect Rose 1."
+  expect marks_on(tab) == ["Rose 1 at 172, 24"] + opening_rose_patches
 
   expect inspect_bush(tab, vec2(104, 14)) == [
     "Lime 2", "Now, Day 1, 12:00", "Wholesome.",
@@ -372,6 +378,7 @@ test "while paused, Inspect opens a bush's card in place of any other, and it is
   ]
   expect hint(tab) == "Inspect Lime 1."
   expect inspect(tab, 7)[0] == "Patch 7" and tab.count(css(".inspector")) == 1
+  expect marks_on(tab)[0] == "Patch 7 at 77, 61" and tab.count(css(".fed")) == 0
 
   expect inspect_bush(tab, rose_bush)[0] == "Rose 1"
   tab.click("Close the card")
@@ -391,6 +398,7 @@ test "a bush's open card follows its leaves until there are none" {
 
   run_for(tab, 20)
   expect card_on(tab) == ["Rose 1", "Now, Day 1, 22:00", "Harmful.", no_leaves]
+  expect marks_on(tab) == ["Rose 1 at 172, 24"]
 }
 
 test "a bush's open card says when it's cured" {
@@ -411,11 +419,35 @@ test "a bush's open card outlasts it, and isn't its successor's" {
   use_tool(tab, "x", rose_bush)
   use_tool(tab, "3", rose_bush)
   expect card_on(tab) == ["Rose 1", "Now, Day 1, 12:00", "Pulled up."] + opening_rose_rows
+  expect marks_on(tab) == opening_rose_patches
 
   expect inspect_bush(tab, rose_bush) == ["Rose 2", "Now, Day 1, 12:00", "Wholesome.", no_leaves]
 
   run_for(tab, 40)
   expect card_on(tab)[3..] == ["13 3/3/0"]
+}
+
+test "each patch's number is inside its own ring, and covers no other, in any window" {
+  set_time_limit(5m)
+  for one in 0..patch_count {
+    for other in 0..one {
+      expect (land.patch_center(one) - land.patch_center(other)).length() > land.patch_radius * 2
+    }
+  }
+
+  tab = open_after(40)
+  _ = inspect_bush(tab, amber_bush)
+  for (width, height, least_size) in [(1300, 660, 14.0), (390, 760, 10.0), (320, 568, 8.0)] {
+    tab.resize(width, height)
+    wait(250ms)
+    expect tab.texts(css(".fed span")) == ["2", "13", "4", "3", "6", "12", "18", "1", "11"]
+
+    (numbers, rings) = (tab.bounding_boxes(css(".fed span")), tab.bounding_boxes(css(".fed")))
+    for k, number in numbers {
+      expect number.height >= least_size and number.width.hypot(number.height) <= rings[k].width
+      expect not numbers[..k].any(other => other.overlaps(number))
+    }
+  }
 }
 
 test "the keys alone open a bush's card, and close it" {
@@ -442,6 +474,7 @@ test "in a mystery a bush's card only names it, and accuses no one, until the vi
   for plot in plots {
     expect inspect_bush(tab, plot)[2..]
       == ["Its harm, and the patches that it feeds, are hidden until the mystery is over."]
+    expect tab.texts(css(".marks span")) == tab.texts(css(".inspector h2"))
   }
 
   name = card_on(tab)[0]
@@ -453,5 +486,5 @@ test "in a mystery a bush's card only names it, and accuses no one, until the vi
   shown = card_on(tab)
   is_culprit = tab.texts(css(".story p"))[0].ends_with("{name}.")
   expect shown[0] == name and shown[2] == if is_culprit { "Harmful." } else { "Wholesome." }
-  expect tab.count(css(".inspector td")) > 0
+  expect tab.count(css(".fed")) == shown.size - 3 > 0
 }

@@ -1,26 +1,45 @@
-// Rings round the open card's patch and its bushes. They have names, so they're markup that lies
+// Rings round the open card's patches and bushes. They have names, so they're markup that lies
 // over the canvas.
 import shading { Camera2d, Vec2 }
 import ../world/bush { bush_radius }
 import ../world/land
-import ./card { PatchCard }
+import ./card { BushCard, Card, PatchCard }
 
-pub view Marks(card: PatchCard, camera: Camera2d) {
+pub view Marks(card: Card, camera: Camera2d) {
   <div class="marks">
-    <Ring
-      at={land.patch_center(card.patch)}
-      radius={land.patch_radius + 0.6}
-      camera={camera}
-      class="patch"
-    >
-      "Patch {card.patch + 1}"
-    </Ring>
-    for mark in card.marks {
-      <Ring at={mark.at} radius={bush_radius} camera={camera} class={mark.species.name}>
-        {mark.name}
-      </Ring>
+    match card {
+      :patch(patch) => <PatchAndBushes card={patch} camera={camera}/>
+      :bush(bush) => <BushAndPatches card={bush} camera={camera}/>
     }
   </div>
+}
+
+view PatchAndBushes(card: PatchCard, camera: Camera2d) {
+  <Ring
+    at={land.patch_center(card.patch)}
+    radius={land.patch_radius + 0.6}
+    camera={camera}
+    class="patch"
+  >
+    "Patch {card.patch + 1}"
+  </Ring>
+  for mark in card.marks {
+    <Ring at={mark.at} radius={bush_radius} camera={camera} class={mark.species.name}>
+      {mark.name}
+    </Ring>
+  }
+}
+
+// Patches don't touch, and each number is sized to stay inside its own, so none covers another.
+view BushAndPatches(card: BushCard, camera: Camera2d) {
+  if card.at is some(at) {
+    <Ring at={at} radius={bush_radius} camera={camera} class={card.species.name}>{card.name}</Ring>
+  }
+  for row in card.rows {
+    <Ring at={land.patch_center(row.patch)} radius={land.patch_radius} camera={camera} class="fed">
+      "{row.patch + 1}"
+    </Ring>
+  }
 }
 
 view Ring(at: Vec2, radius: F32, camera: Camera2d, children: view(), ...div) {
