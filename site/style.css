@@ -146,7 +146,8 @@ dialog.confirm { bottom: 56px; max-height: calc(100dvh - 64px); }
   .toolbar button { width: min(40px, (100vw - 32px) / 12); height: 38px; }
   .toolbar > div { gap: 0; padding: 0 3px; }
   .panel { overflow: visible; }
-  aside .inspector { max-height: 40dvh; }
+  /* It fits between the sign of more below and the foot of the window. */
+  aside .inspector { max-height: calc(40dvh - 27px); }
   .toasts { --toasts-inset: 3rem 0.5rem auto auto; }
   .hint { font-size: 0.85rem; }
   /* It stops short of the middle, where she is. */

@@ -26,6 +26,7 @@ fn press(ending: Ending, event: PointerEvent) {
 view Page() {
   var is_guide_open = false
   var panel_box: HTMLElement? = none
+  var dock: HTMLElement? = none
 
   <main
     class="dark"
@@ -57,8 +58,8 @@ view Page() {
         </hgroup>
         if play.latest is some(report) { <Panel report={report}/> }
       </div>
-      <div class="dock">
-        <More box={@panel_box}>"More below, down to Every fragment"</More>
+      <div class="dock" on.mount={@dock = element}>
+        <More box={@panel_box} cover={@dock}>"More below, down to Every fragment"</More>
         if play.open_card is some(card) { <Inspector card={card}/> }
         <footer>
           if play.is_mystery {

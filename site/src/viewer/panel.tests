@@ -179,6 +179,32 @@ test "at 1300 by 660 the latest three entries are whole, and signs lead to all t
   expect bottom_of(tab.bounding_box(css(".ledger"))) <= tab.bounding_box(css(".dock")).y
 }
 
+test "on a phone, a sign says that there's more below, and leads to the panel's end" {
+  set_time_limit(5m)
+  (width, height) = each((390, 760), (360, 500))
+  tab = open_paused()
+  tab.resize(width, height)
+  wait(600ms)
+  expect tab.bounding_box(css(".ledger")).y > F64(height)
+  expect bottom_of(tab.bounding_box(more_below)) <= tab.bounding_box("Guide").y
+  expect bottom_of(tab.bounding_box("Guide")) <= F64(height)
+
+  // A press brings the first thing that was hidden no further than the top of the window.
+  (title, dock) = (tab.bounding_box(css("h1")), tab.bounding_box(css(".dock")))
+  tab.click(more_below)
+  wait(600ms)
+  expect 0.0 < title.y - tab.bounding_box(css("h1")).y <= dock.y + 1.0
+
+  if tab.is_visible(more_below) { tab.click(more_below) }
+  wait(600ms)
+  expect not tab.is_visible(more_below)
+  expect bottom_of(tab.bounding_box(css(".ledger"))) <= tab.bounding_box(css(".dock")).y
+
+  tab.scroll_by(css(".ledger"), 0.0, -2000.0)
+  wait(600ms)
+  expect tab.is_visible(more_below)
+}
+
 const more_below = "More below, down to Every fragment"
 
 fn bottom_of(box: BoundingBox) -> F64 { box.y + box.height }
