@@ -124,7 +124,11 @@ aside .inspector header { align-items: center; gap: 8px; margin: 0 -6px 0 0; }
 .blame .leaf { font-weight: 400; white-space: nowrap; }
 aside .inspector .rows :is(th, td):not(:first-child) { padding-left: 8px; text-align: right; }
 .rows small { color: var(--faint); }
+.inspector.bush { display: flex; flex-direction: column; }
 .inspector.bush h2 { color: var(--leaf); }
+aside .bush .rows { min-height: 3rem; scrollbar-width: thin; }
+aside .bush .rows th { background: #282018; }
+.bush .more { flex: none; justify-content: center; margin-bottom: -6px; padding: 3px 0; }
 
 .more { display: flex; align-items: center; gap: 3px; width: auto; color: var(--primary-text); font-size: 0.85rem; }
 .more svg { width: 14px; height: 14px; }
@@ -148,6 +152,7 @@ dialog.confirm { bottom: 56px; max-height: calc(100dvh - 64px); }
   .panel { overflow: visible; }
   /* It fits between the sign of more below and the foot of the window. */
   aside .inspector { max-height: calc(40dvh - 27px); }
+  aside .bush .rows td { font-size: 14px; line-height: 1.25; }
   .toasts { --toasts-inset: 3rem 0.5rem auto auto; }
   .hint { font-size: 0.85rem; }
   /* It stops short of the middle, where she is. */

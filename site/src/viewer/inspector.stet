@@ -1,10 +1,12 @@
 // Shows the open card, at the foot of the panel, where it hides none of the land that it marks.
+import browser
 import icons { Icon }
 import page
 import extra/data_table
 import ../rules/clock
 import ../rules/rumor { Examination }
 import ./card { BushCard, Card, Condition, Delivery, PatchCard, Row, Share }
+import ./more { More }
 import ./play
 
 // The button that opened the complaint, which gets the focus back.
@@ -130,7 +132,10 @@ table describe(condition: Condition) -> Str {
   :secret    => "Its harm, and the patches that it feeds, are hidden until the mystery is over."
 }
 
+// There may be a row for every patch, so the rows scroll, under the card's heading and their own.
 view Deliveries(rows: List<Delivery>) {
+  var box: HTMLElement? = none
+
   live columns = [
     data_table.column("patch", "Patch", sortable: false),
     data_table.column("fragments", "Fragments", sortable: false),
@@ -140,15 +145,24 @@ view Deliveries(rows: List<Delivery>) {
   live one_page = data_table.Query { page_size: rows.size }
   live table = data_table.table(rows, row => "{row.patch}", @columns, @one_page)
 
-  <data_table.Table table={@table} label="The bush's fragments" cards={false} class="rows">
+  <data_table.Table
+    table={@table}
+    label="The bush's fragments"
+    cards={false}
+    class="rows"
+    on.mount={@box = element}
+  >
     view cell(row, field) {
       match field {
         "patch" => {
-          <b>"{row.patch + 1}"</b>
+          "Patch {row.patch + 1}"
           if row.is_failing { <small class="failing">" failing"</small> }
         }
         else => "{@table.cell_text(row, field)}"
       }
     }
   </data_table.Table>
+
+  // A whole step would put the next row behind the table's heading.
+  <More box={@box} step={0.5}>"More patches"</More>
 }

@@ -148,22 +148,32 @@ test "the keys alone open every patch's card, and close it" {
   expect card_on(tab).is_empty()
 }
 
-test "on a phone, a finger opens a card that's all in view, and hides none of the land" {
-  set_time_limit(5m)
+// It's paused, with Inspect chosen.
+fn open_phone(width: Int, height: Int) -> BrowserTab {
   tab = open_blank_tab()
   tab.add_touch_screen()
-  tab.resize(360, 740)
+  tab.resize(width, height)
   tab.visit("/")
-  canvas = tab.bounding_box(css("canvas"))
   tab.tap("Pause")
   tab.tap("Inspect")
-  offset = (land.patch_center(6) - land.size / 2).to_f64() * (canvas.width / 192.0)
+  tab
+}
+
+fn touch_land(tab: BrowserTab, at: Vec2) {
+  canvas = tab.bounding_box(css("canvas"))
+  offset = (at - land.size / 2).to_f64() * (canvas.width / 192.0)
   tab.finger_down(css("canvas"), canvas.width / 2.0 + offset.x, canvas.height / 2.0 + offset.y)
   tab.finger_up()
+}
+
+test "on a phone, a finger opens a card that's all in view, and hides none of the land" {
+  set_time_limit(5m)
+  tab = open_phone(360, 740)
+  touch_land(tab, land.patch_center(6))
   expect card_on(tab)[3..] == ["Violet 1 6/6/0", "Lime 2 4/4/0", "Lime 1 1/1/0"]
 
   card = tab.bounding_box(css(".inspector"))
-  expect not card.overlaps(canvas) and card.y + card.height <= 740.0
+  expect not card.overlaps(tab.bounding_box(css("canvas"))) and card.y + card.height <= 740.0
   expect not tab.overflows_horizontally(css("html"))
     and not tab.overflows_horizontally(css(".rows"))
 
@@ -345,7 +355,8 @@ const rose_bush = vec2(172, 24)
 const amber_bush = vec2(175, 60)
 
 const opening_rose_rows: List<Text> = [
-  "1 67/67/44", "12 52/52/26", "13 14/13/0", "2 9/9/7", "3 6/6/6", "4 4/4/4",
+  "Patch 1 67/67/44", "Patch 12 52/52/26", "Patch 13 14/13/0", "Patch 2 9/9/7", "Patch 3 6/6/6",
+  "Patch 4 4/4/4",
 ]
 
 const opening_rose_patches: List<Text> = [
@@ -371,10 +382,12 @@ test "while paused, Inspect opens a bush's card in place of any other, and it is
 
   expect inspect_bush(tab, vec2(104, 14)) == [
     "Lime 2", "Now, Day 1, 12:00", "Wholesome.",
-    "10 81/76/0", "11 80/78/0", "6 56/56/0", "8 11/10/0", "7 4/4/0", "9 2/2/0", "5 1/1/0",
+    "Patch 10 81/76/0", "Patch 11 80/78/0", "Patch 6 56/56/0", "Patch 8 11/10/0", "Patch 7 4/4/0",
+    "Patch 9 2/2/0", "Patch 5 1/1/0",
   ]
   expect inspect_bush(tab, vec2(18, 84)) == [
-    "Lime 1", "Now, Day 1, 12:00", "Wholesome.", "17 49/47/0", "16 46/46/0", "3 3/3/0", "7 1/1/0",
+    "Lime 1", "Now, Day 1, 12:00", "Wholesome.", "Patch 17 49/47/0", "Patch 16 46/46/0",
+    "Patch 3 3/3/0", "Patch 7 1/1/0",
   ]
   expect hint(tab) == "Inspect Lime 1."
   expect inspect(tab, 7)[0] == "Patch 7" and tab.count(css(".inspector")) == 1
@@ -394,7 +407,7 @@ test "a bush's open card follows its leaves until there are none" {
   tab = open_paused()
   _ = inspect_bush(tab, rose_bush)
   run_for(tab, 80)
-  expect card_on(tab) == ["Rose 1", "Now, Day 1, 20:00", "Harmful.", "13 7/3/7"]
+  expect card_on(tab) == ["Rose 1", "Now, Day 1, 20:00", "Harmful.", "Patch 13 7/3/7"]
 
   run_for(tab, 20)
   expect card_on(tab) == ["Rose 1", "Now, Day 1, 22:00", "Harmful.", no_leaves]
@@ -409,7 +422,7 @@ test "a bush's open card says when it's cured" {
   expect card_on(tab)[2..] == ["Wholesome."] + opening_rose_rows
 
   run_for(tab, 40)
-  expect card_on(tab).has("13 18/18/9")
+  expect card_on(tab).has("Patch 13 18/18/9")
 }
 
 test "a bush's open card outlasts it, and isn't its successor's" {
@@ -424,7 +437,7 @@ test "a bush's open card outlasts it, and isn't its successor's" {
   expect inspect_bush(tab, rose_bush) == ["Rose 2", "Now, Day 1, 12:00", "Wholesome.", no_leaves]
 
   run_for(tab, 40)
-  expect card_on(tab)[3..] == ["13 3/3/0"]
+  expect card_on(tab)[3..] == ["Patch 13 3/3/0"]
 }
 
 test "each patch's number is inside its own ring, and covers no other, in any window" {
@@ -448,6 +461,64 @@ test "each patch's number is inside its own ring, and covers no other, in any wi
       expect not numbers[..k].any(other => other.overlaps(number))
     }
   }
+}
+
+// The patches whose rows are wholly in sight, below the table's heading and inside the window.
+fn rows_in_sight(tab: BrowserTab, window_height: Int) -> List<Text> {
+  (heading, table) = (tab.bounding_box(css(".rows th:first-child")), tab.bounding_box(css(".rows")))
+  (top, bottom) = (heading.y + heading.height, min(table.y + table.height, F64(window_height)))
+  cells = css(".rows td:first-child")
+  (names, boxes) = (tab.texts(cells), tab.bounding_boxes(cells))
+  List
+    .filled_by(names.size, k => k)
+    .filter(k => boxes[k].y >= top - 1.0 and boxes[k].y + boxes[k].height <= bottom + 1.0)
+    .map(k => names[k])
+}
+
+test "all of a bush's rows are in sight, or a sign leads to each, and none of the land is hidden" {
+  set_time_limit(5m)
+  tab = open_after(40)
+  expect inspect_bush(tab, amber_bush) == [
+    "Amber 1", "Now, Day 1, 16:00", "Wholesome.", "Patch 2 64/47/0", "Patch 13 63/63/0",
+    "Patch 4 failing 32/32/0", "Patch 3 failing 20/18/0", "Patch 6 9/9/0", "Patch 12 failing 5/4/0",
+    "Patch 18 5/5/0", "Patch 1 failing 1/0/0", "Patch 11 1/1/0",
+  ]
+
+  for (width, height, fits) in [(1300, 660, true), (390, 760, true), (360, 500, false)] {
+    tab.resize(width, height)
+    wait(600ms)
+    expect not tab.bounding_box(css(".inspector")).overlaps(tab.bounding_box(css("canvas")))
+    expect not tab.overflows_horizontally(css(".rows")) and tab.is_visible("More patches") != fits
+
+    var seen = Set.of(rows_in_sight(tab, height))
+    for _ in 0..9 {
+      if not tab.is_visible("More patches") { break }
+      tab.click("More patches")
+      wait(600ms)
+      for row in rows_in_sight(tab, height) { seen.add(row) }
+    }
+
+    expect seen.size == 9 and not tab.is_visible("More patches")
+  }
+
+  // The keys get back to the first row.
+  expect not rows_in_sight(tab, 500).has("Patch 2")
+  tab.focus("Close the card")
+  for key in ["tab", "home"] { tab.press(key) }
+  expect becomes_true(2s, () => rows_in_sight(tab, 500).has("Patch 2"))
+}
+
+test "on a phone, a finger opens a bush's card, and the buttons stay in view below it" {
+  set_time_limit(5m)
+  tab = open_phone(390, 760)
+  touch_land(tab, rose_bush)
+  expect card_on(tab) == ["Rose 1", "Now, Day 1, 12:00", "Harmful."] + opening_rose_rows
+
+  guide = tab.bounding_box("Guide")
+  expect rows_in_sight(tab, 760).size == 6 and guide.y + guide.height <= 760.0
+
+  tab.tap("Close the card")
+  expect card_on(tab).is_empty()
 }
 
 test "the keys alone open a bush's card, and close it" {

@@ -13,8 +13,9 @@ fn hidden_behind(cover: HTMLElement?, box: HTMLElement) -> F64 {
   box.get_bounding_client_rect().bottom - over.get_bounding_client_rect().top
 }
 
-// On a phone a box may not scroll itself. The whole page does, behind a `cover` at its foot.
-pub view More(box: HTMLElement?, cover: HTMLElement? = none, children: view()) {
+// On a phone a box may not scroll itself. The whole page does, behind a `cover` at its foot. `step`
+// is the share of the box's height that one press scrolls it by.
+pub view More(box: HTMLElement?, cover: HTMLElement? = none, step: F64 = 1.0, children: view()) {
   var has_more = false
 
   // What's in the box grows by itself, with no event to say so.
@@ -31,7 +32,7 @@ pub view More(box: HTMLElement?, cover: HTMLElement? = none, children: view()) {
     if left_to_scroll(element) <= slack_pixels and cover is some(over) {
       window.scroll_by(0, over.get_bounding_client_rect().top)
     } else {
-      element.scroll_by(0, element.client_height)
+      element.scroll_by(0, F64(element.client_height) * step)
     }
   }
 
