@@ -121,6 +121,7 @@ aside .inspector header { align-items: center; gap: 8px; margin: 0 -6px 0 0; }
 .inspector header span { margin-right: auto; }
 .inspector p { margin: 0 0 4px; line-height: 1.35; }
 .blame b, .inspector .harmful, .rows .failing { color: #e5dc78; font-weight: 600; }
+.bush-name { white-space: nowrap; }
 .blame .leaf { font-weight: 400; white-space: nowrap; }
 aside .inspector .rows :is(th, td):not(:first-child) { padding-left: 8px; text-align: right; }
 .rows small { color: var(--faint); }

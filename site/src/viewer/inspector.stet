@@ -8,6 +8,7 @@ import ../rules/rumor { Examination }
 import ./card { BushCard, Card, Condition, Delivery, PatchCard, Row, Share }
 import ./more { More }
 import ./play
+import ./prose { Prose }
 
 // The button that opened the complaint, which gets the focus back.
 var opener: Text = ""
@@ -61,7 +62,7 @@ view Frame(title: Str, time: Size, is_complaint: Bool, children: view(), ...sect
 view AboutPatch(card: PatchCard) {
   <Frame title="Patch {card.patch + 1}" time={card.time} is_complaint={card.is_complaint}>
     <Blame blame={card.blame} is_past={card.is_complaint}/>
-    if card.finding() is some(finding) { <p>{finding}</p> }
+    if card.finding() is some(finding) { <p><Prose text={finding}/></p> }
     if card.rows.is_empty() {
       <p class="muted">"This patch is empty."</p>
     } else {

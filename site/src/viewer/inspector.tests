@@ -299,6 +299,11 @@ test "choosing a color lists the patches behind its shunning, and each opens a c
     "Rose 1 10/6/10",
   ]
 
+  // The first line has room for "Rose", but not for its number.
+  name = tab.bounding_box(css(".inspector .bush-name"))
+  expect tab.texts(css(".inspector .bush-name")) == ["Rose 1"] and name.height < 20.0
+  expect name.x == tab.bounding_box(css(".blame")).x
+
   tab.click("Rose")
   expect tab.texts(lines)
     == ["550 foragers shun rose:", "417 because of patch 12", "133 because of patch 1"]
@@ -336,6 +341,7 @@ test "in a mystery a card names no bush and no harm, until the viewer gives up" 
   told = tab.texts(css(".story p"))[0]
   culprit = told.strip_prefix("You gave up. The harmful bush was ")?.strip_suffix(".")
     else panic("it isn't named")
+  expect tab.texts(css(".story .bush-name")) == ["{culprit}."]
   expect card_on(tab)[3].contains(culprit) and marks_on(tab).any(mark => mark.starts_with(culprit))
 }
 

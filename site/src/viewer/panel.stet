@@ -7,6 +7,7 @@ import ../rules/species { Species }
 import ./chronicle { Entry }
 import ./inspector { Link }
 import ./more { More }
+import ./prose { Prose }
 import ./report { Report, Standing, square_centimeters }
 import ./rivers { Band, chart_height, chart_width }
 import ./tracing { Cause }
@@ -132,7 +133,7 @@ view Told(entry: Entry) {
         "See the complaint"
       </Link>
     }
-    <p>"{entry.text} " <em>{entry.aside}</em></p>
+    <p><Prose text={entry.text}/>" " <em>{entry.aside}</em></p>
   </li>
 }
 
