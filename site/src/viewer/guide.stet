@@ -44,7 +44,12 @@ pub view Guide(on.close) {
         " is that card as a gardener found it, when she examined a failing patch. Open one from the story, from a color in “What the ants believe”, or from an ant that you follow. Her tellings are how often the news was passed on to reach her."
       </li>
       <li>
-        <b>"In a mystery,"</b> " cards show only colors, as the ants see them, until it's over."
+        <b>"Inspect a bush"</b>
+        " to see where its leaves go. Its card says whether it's harmful, and counts its fragments in each patch that holds any, and never those of another bush of its color. The land marks those patches by number."
+      </li>
+      <li>
+        <b>"In a mystery,"</b>
+        " a patch's card shows only colors, as the ants see them, and a bush's only its name, until it's over."
       </li>
     </ul>
     <h3>"Things to try"</h3>
@@ -55,7 +60,7 @@ pub view Guide(on.close) {
     </ul>
     <h3>"Keys"</h3>
     <p>
-      "Scroll, pinch or press + and - to zoom, and then drag or use the arrows to move about. The keys aim at the middle of the view, and Enter taps there. Escape closes a patch's card or a complaint."
+      "Scroll, pinch or press + and - to zoom, and then drag or use the arrows to move about. The keys aim at the middle of the view, and Enter taps there. Escape closes a patch's card, a bush's or a complaint."
     </p>
     <shortcuts.Sheet commands={toolbar.commands}/>
     <footer><button class="primary" on.click={on.close()}>"Back to the ants"</button></footer>

@@ -99,6 +99,7 @@ test "the guide opens, lists the keys, and closes" {
   tab.click("Guide")
   expect tab.is_visible("How it works") and tab.has_text(css(".shortcuts"), "Follow an ant")
   expect tab.has_text(css(".shortcuts"), "Inspect") and tab.is_visible("Ask the garden why")
+  expect tab.is_visible("Inspect a bush")
   tab.click("Back to the ants")
   expect not tab.is_visible("How it works")
 }
