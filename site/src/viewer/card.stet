@@ -233,7 +233,49 @@ pub data BushCard {
   rows: List<Delivery>,
 }
 
+spec fn fragments_from(bush: BushId, patch: PatchId, habitat: Habitat) -> [Lying] {
+  habitat.harvest.pile(:patch(patch)).items
+    .filter(item => origin.bush_of(item.fragment.origin) == bush)
+}
+
+spec fn is_true_of_its_patch(row: Delivery, bush: BushId, habitat: Habitat) -> Bool {
+  items = fragments_from(bush, row.patch, habitat)
+  row.fragments == items.size > 0
+    and row.recent == items.count(item => is_under_five_hours_old(item, habitat.now))
+    and row.harmful == items.count(item => sap.is_harmful(item.fragment.sap))
+    and row.is_failing == habitat.fungi[row.patch].is_failing()
+}
+
+spec fn comes_before(one: Delivery, other: Delivery) -> Bool {
+  one.fragments > other.fragments or (one.fragments == other.fragments and one.patch < other.patch)
+}
+
 fn of_bush(bush: BushId, session: Session) -> BushCard {
+  // Each row counts just this bush's fragments, and every patch that has any gets one, in order.
+  claim every row in result.rows { is_true_of_its_patch(row, bush, session.world.habitat) }
+  claim every k in 1..result.rows.size { comes_before(result.rows[k - 1], result.rows[k]) }
+  claim every patch: PatchId {
+    session.mystery is not none
+      or fragments_from(bush, patch, session.world.habitat).is_empty()
+      or any row in result.rows { row.patch == patch }
+  }
+
+  // However many leaves its twins have sent, a bush is never blamed for a patch that it hasn't fed.
+  claim every row in result.rows {
+    any item in session.world.habitat.harvest.pile(:patch(row.patch)).items {
+      origin.bush_of(item.fragment.origin) == bush
+    }
+  }
+
+  claim (result.at is none) == not session.world.habitat.bushes.has(bush)
+  claim if session.mystery is not none {
+    result.condition == :secret and result.rows.is_empty()
+  } else if session.world.habitat.bushes.get(bush) is some(it) {
+    result.condition == if sap.is_harmful(it.sap) { :harmful } else { :wholesome }
+  } else {
+    result.condition == :pulled_up
+  }
+
   habitat = session.world.habitat
   name = habitat.register.name_of(bush)
   standing: read Bush? = habitat.bushes.get(bush)
