@@ -135,6 +135,11 @@ began it and counts its tellings, until a stronger one replaces it or it's forgo
 A bush's card says whether it's harmful, wholesome or pulled up. It has a row for each patch that
 holds its fragments, which says if that patch is failing. The largest comes first, and in a tie the
 lower number. The land marks the bush by name while it stands, and those patches by number.
+- Proved: each row counts just the fragments in its patch that lead back to that bush, and those of
+  them that are recent and harmful, and says truly whether the patch is failing. Outside a mystery,
+  every patch that has any gets one row, in that order, and the bush's condition is true.
+- Only tested: that a tap opens the right bush's card, its name, words and marks, that it stays
+  live, that no number covers another, and that every row can be reached.
 
 **No ant acts on which bush a fragment came from, or where a rumor began.**
 - Checked by the compiler: both are sealed, package.stet lets only the viewer's code call the two
@@ -143,8 +148,9 @@ lower number. The land marks the bush by name while it stands, and those patches
 
 **In a mystery, no card or mark reveals a fragment's bush or harm.**
 So until the mystery is over, a bush's card only names and marks the bush, and says why.
-- Proved: in a mystery, a card is made without reading any fragment's bush or sap. It has no bush's
-  row, no bush to mark, and no sentence about harm.
+- Proved: in a mystery, a card is made without reading any fragment's bush, or any sap. A patch's
+  has no bush's row, no bush to mark, and no sentence about harm. A bush's has no rows, and doesn't
+  say whether it's harmful.
 - Only tested: that the page shows no more than that card, and shows it in full afterward.
 
 **Inspecting isn't a change.** That's proved of a tap with Inspect. It's only tested that one card
@@ -170,9 +176,12 @@ by a software GPU, so its frame rate on a real one hasn't been measured.
 - Of two complaints on one tick, the later is that of the gardener whose turn came later.
 - The strongest aversion behind an entry of the story may be the heap's.
 - A blamed color "had nothing harmful there" only if none of its fragments was, recent or spent.
-- Inspect takes the nearest patch, up to 2 units past its rim. A tap elsewhere leaves the card open.
+- Inspect takes the nearest patch, up to 2 units past its rim, or a bush as the other tools do. A tap
+  elsewhere leaves the card open.
 - A card opens at the foot of the panel, so it hides no mark. In a short window it covers the story,
-  which can still be scrolled to. Escape closes it.
+  which can still be scrolled to. Escape closes it. On a phone, a tall one pushes the buttons below
+  the window until the page is scrolled.
+- A bush's rows scroll if they don't fit, with a sign that there are more.
 - No ant is born or dies, and a patch can dwindle but never dies out. Both are proved.
 
 ## The code
