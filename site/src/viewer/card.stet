@@ -22,6 +22,14 @@ pub fn of(subject: Subject, session: Session) -> Card {
     origin.bush_of never called and sap.is_harmful never called
   }
 
+  claim if result is :patch(card) { card.is_secret == (session.mystery is not none) }
+  claim if session.mystery is not none {
+    match result {
+      :patch(card) => card.marks.is_empty() and every row in card.rows { row.truth is none }
+      :bush(card) => card.condition == :secret and card.rows.is_empty()
+    }
+  }
+
   habitat = session.world.habitat
   match subject {
     :patch(patch) => {
@@ -65,11 +73,6 @@ fn of_patch(
   is_complaint: Bool,
   session: Session,
 ) -> PatchCard {
-  claim result.is_secret == (session.mystery is not none)
-  claim if result.is_secret {
-    result.marks.is_empty() and every row in result.rows { row.truth is none }
-  }
-
   habitat = session.world.habitat
   is_secret = session.mystery is not none
   rows = if is_secret { rows_by_color(snapshot) } else { rows_by_bush(snapshot, habitat.register) }
