@@ -19,26 +19,29 @@ You can:
 
 ## The rules
 
-`stet prove` checks what's called proved, and `stet test` what's called tested.
+`stet prove` checks what's called proved, and `stet test` what's called tested. A *tick* is a
+twentieth of a second, and the land is 192 *units* wide. A leaf's *sap* is whether it's harmful.
+What's *sealed* can be read only by the code that package.stet names.
 
-The proofs know an ant's task, and that she's within half a unit of the spot that she was making
-for. They don't know that this spot is on her leaf, her patch or the heap. That's *audited*:
-world/audit.tests compares every tick with the last, in the opening and in 200 poisoned colonies
-that a viewer meddles with at random.
+The proofs have two gaps that several rules share:
+- They cover how the world runs and how figures are worked out, but not what you see. That a card
+  or the panel gets those figures unchanged, and shows them, is only tested.
+- They know that an ant has reached the spot that she was making for, but not that this spot is on
+  her leaf, her patch or the heap. That's *audited*: world/audit.tests compares every tick with the
+  last, in the opening and in 200 poisoned colonies that a viewer meddles with at random.
 
 **Every fragment matches its cut, and is carried, dropped, in the garden or discarded.**
-- Proved: a fragment's area is exactly what its leaf lost, by the table of its pieces' areas, and
-  it has that leaf's color and its bush's sap. On every tick the bushes lose just the area that the
-  ledger gains, apart from a bud for each leaf that's stripped. The area that was ever cut always
-  equals the sum of those four accounts.
+- Proved: a fragment has its leaf's color, its bush's sap, and exactly the area that its leaf lost.
+  Areas come from a table of each leaf's pieces. On every tick the bushes lose just the area that's
+  cut, and gain only a new leaf for each that's stripped. The areas carried, dropped, in the garden
+  and discarded always add up to all that was ever cut.
 - Proved: picking a fragment up or setting it down changes neither it nor any other. Neither time
-  nor the viewer moves one to another account, so one that rots on the ground or the heap stays in
-  that place's. An ant who has a load is bound for home, a patch or the heap.
+  nor the viewer moves any area between those four, so a fragment that rots still counts as dropped
+  or discarded. An ant who has a load is bound for home, a patch or the heap.
 - Proved: an ant picks a dropped fragment up only within a unit of her jaws, and never a color that
   she shuns. From a patch she takes only what's within 2.2 units of her and five hours old, though
   a gardener may weed a failing patch of anything that near. Nothing is taken from the heap.
-- Checked by the compiler: an ant makes a fragment only by that one way of cutting, rots none, and
-  makes no sap of her own.
+- Checked by the compiler: an ant makes a fragment only by cutting, rots none, and makes no sap.
 - Audited: that an ant stands on the piece that she cuts, and that a load lands on the heap, or on
   its patch or within half a unit of the rim.
 - Only tested: that foragers do pick dropped fragments up and gardeners do weed, that a fragment
@@ -54,8 +57,9 @@ that a viewer meddles with at random.
   while it holds a harmful one that has lain there for two and a half hours. With 25 of them it
   keeps getting sicker until it can get no worse, and with none it mends.
 - Proved: only a failing patch complains. Each color's blame is its share of the fragments there
-  that were added in the last five hours, as if there were at least 20. So two failing patches that
-  got the same colors at the same times blame alike, whichever leaves are harmful.
+  that were added in the last five hours, counting fewer than 20 as 20. Shares are rounded up, so
+  they can add up to over 100%. Two failing patches that got the same colors at the same times
+  blame alike, whichever leaves are harmful.
 - Only tested: until a patch fails, a world with a harmful bush moves exactly as one without it.
 
 **No ant acts on how sick a patch is, but only on whether it's failing.**
@@ -68,7 +72,8 @@ that a viewer meddles with at random.
 **A bush becomes harmful or wholesome only by your hand, or as a garden is set up.**
 - Proved: after a tick, or any one ant's turn in it, the same bushes are there, and each has the sap
   that it had. A tap changes no bush's sap but the one that it plants, spoils, cures or pulls up.
-- Only tested: that spoiling and curing do what they say, and that the page taps only when you do.
+- Only tested: that this is the bush that you tapped, that spoiling and curing do what they say, and
+  that the page taps only when you do.
 
 **An aversion comes only from garden evidence or contact, and fades unless renewed.**
 - Proved: every aversion weakens by one step each second, and so does the evidence behind it. None
@@ -77,8 +82,8 @@ that a viewer meddles with at random.
 - Proved: an aversion grows in just three ways. A gardener who has reached a failing patch turns
   against its recent colors, by their blame. A hauler who has reached the heap trades aversions with
   it. An ant hears from another who's within 2 units. What's passed on is weaker than the teller's.
-- Proved: more blame never gives a weaker aversion. A share of 15% gives less than any ant puts up
-  with, and one of 50% gives more. The strengths in between are only tested.
+- Proved: more blame never gives a weaker aversion. A share of 15% gives one that's weaker than any
+  ant's tolerance, and 50% one that makes any ant shun the color. The rest is only tested.
 - Proved: a forager who's on her way to a bush, or looking for a leaf on it, turns back if she shuns
   its color. She never plants that color, or plants on a failing patch. Outside the nest she drops
   only a color that she shuns.
@@ -105,39 +110,42 @@ Start over and Solve a mystery ask first if a mystery is under way or you've cha
 and otherwise act at once. Give up always asks. A change is a bush that's planted, spoiled, cured or
 pulled up, or a stone that's put down or lifted. The question says what would be lost, and time
 stands still while it's open. A reload starts afresh, and doesn't ask.
-- Proved: without a yes, those buttons leave a changed garden or a mystery exactly as it was, and
-  with neither they don't ask. Giving up keeps the garden. A tap that doesn't count as a change
-  leaves the world as it was, a change is remembered for as long as its garden lasts, and a new
-  garden begins unchanged. Only an accusation or one of those buttons ends a mystery.
-- Proved: the page sends its loop a yes only after a question has had one.
-- Only tested: that the loop passes on just that yes and brings the right garden, the questions'
-  words, Escape, and that a double click or a held Enter does no more than one click, on a button
-  that asks or on an answer.
+- Proved: without a yes, those buttons leave a changed garden or a mystery exactly as it was. With
+  nothing to lose, they don't ask. Giving up keeps the garden. Only an accusation or one of those
+  buttons ends a mystery.
+- Proved: every tap that alters the world counts as a change, which is remembered for as long as
+  its garden lasts. A new garden begins unchanged.
+- Proved: the page sends a yes only after you've said yes to a question.
+- Only tested: that the question appears, that your yes reaches the right button and no other press
+  is taken for one, and that the right garden follows. So are the questions' words, Escape, and
+  that a double click or a held Enter on these buttons or an answer counts once.
 
 **Every card is true: a fragment leads back to its bush, and an aversion to its complaint.**
 A patch's card has a row for each bush with fragments there, and any blame. A complaint is that card
 as a gardener found it, when she examined a failing patch. An aversion keeps the complaint that
-began it and counts its tellings, until a stronger one replaces it or it's forgotten.
+began it, and counts its *tellings*, the times that it was passed on. It does so until a stronger
+one replaces it or it's forgotten.
 - Proved: a fragment gets the bush that its leaf was on, and keeps it when it's picked up or set
-  down. No two bushes in a garden's register have the same color and number.
+  down. No two bushes that a garden has ever had share a color and a number.
 - Proved: what a gardener learns at a patch leads back to that patch, that tick and the fragments
   that lay there before she weeded, with no tellings. A telling passes on the teller's complaint
   with one more. Only a stronger aversion replaces these, and fading changes none that's still held.
 - Proved: every aversion has a complaint, and one that's forgotten lets go of it. That memory then
   stays level was only measured by hand, over six of the ants' days.
-- Proved: given a patch's fragments, each row counts just its bush's, and those of them that are
-  recent and harmful. Every bush of the garden that has any gets a row, and the largest comes first.
+- Proved: each row counts just its bush's fragments in the patch, how many of those are recent, and
+  how many are harmful. Every bush of the garden that has any there gets a row.
 - Audited: that the complaint is from the patch that she's at, or from an ant or a heap in reach.
-- Only tested: that a card is made from the right patch or complaint, its names, marks, ties and
-  words, which complaint an entry or a color's line opens, and those lines' counts.
+- Only tested: that a card is made from the right patch or complaint, that its largest row comes
+  first, and its blame, names, marks and words. So is which complaint a link opens, and how many
+  foragers are said to shun a color because of each patch.
 
 **A bush's row counts just that bush's fragments in that patch, and never a twin's.**
 A bush's card says whether it's harmful, wholesome or pulled up. It has a row for each patch that
 holds its fragments, which says if that patch is failing. The largest comes first, and in a tie the
 lower number. The land marks the bush by name while it stands, and those patches by number.
-- Proved: each row counts just the fragments in its patch that lead back to that bush, and those of
-  them that are recent and harmful, and says truly whether the patch is failing. Outside a mystery,
-  every patch that has any gets one row, in that order, and the bush's condition is true.
+- Proved: each row counts just that bush's fragments in its patch, how many of those are recent, and
+  how many are harmful, and says truly whether the patch is failing. Outside a mystery, every patch
+  that has any gets one row, in that order, and "harmful", "wholesome" or "pulled up" is true.
 - Only tested: that a tap opens the right bush's card, its name, words and marks, that it stays
   live, that no number covers another, and that every row can be reached.
 
