@@ -6,6 +6,7 @@ import ../world/land
 import ../rules/register { Name }
 import ./chronicle { Entry }
 import ./session { Tool }
+import ./tracing
 
 pub fn watch(edit session: Session, seconds: Int) {
   for _ in 0..seconds * ticks_per_second { session.step() }
@@ -229,6 +230,52 @@ test "a complaint says that a bush is pulled up if it was by then" {
   card = opened_by(blamed(:rose, edit session), session)
   expect rows_of(card)[0].starts_with("Rose 1") and rows_of(card)[0].ends_with("pulled up")
   expect marks_of(card) == ["Amber 1"]
+}
+
+const amber_place = vec2(175, 60)
+
+// What the panel's link opens, which says how many shun amber because of the patch with this
+// number.
+fn amber_complaint(foragers: Int, number: Int, session: Session) -> Subject {
+  cause = tracing.causes(:amber, session.world).first_where(it => it.patch == number - 1)
+    else panic("no forager shuns amber because of that patch")
+  expect cause.foragers == foragers
+  :complaint(cause.complaint)
+}
+
+test "a complaint doesn't say that harm came from an amber that had only just been spoiled" {
+  var spoiled = Session.opening(), left_alone = Session.opening()
+  watch(edit spoiled, 20)
+  spoiled.tap(:spoil, amber_place)
+  watch(edit spoiled, 36)
+  card = patch_card(amber_complaint(1, 13, spoiled), spoiled)
+  expect rows_of(card) == ["Amber 1 62/49/2", "Rose 1 17/14/17"]
+  expect card.finding()
+    == "Amber 1's harmful fragments were too new to have done harm, and the harm came from Rose 1."
+
+  watch(edit left_alone, 56)
+  same = patch_card(amber_complaint(1, 13, left_alone), left_alone)
+  expect same.time == card.time and clock.time_of(card.time) == "Day 1, 17:30"
+  expect same.finding() == "Amber had nothing harmful there, but Rose 1 had."
+}
+
+test "fragments that were too new stay so in their complaint, and a later one has them do harm" {
+  var session = Session.opening()
+  session.tap(:spoil, amber_place)
+  watch(edit session, 40)
+  early = amber_complaint(32, 3, session)
+  card = patch_card(early, session)
+  expect rows_of(card) == ["Amber 1 21/20/4", "Azure 1 19/19/0", "Rose 1 13/13/13"]
+  expect card.finding()
+    == "Azure had nothing harmful there. Amber 1's harmful fragments were too new to have done harm, and the harm came from Rose 1."
+
+  watch(edit session, 20)
+  expect patch_card(early, session) == card
+
+  later = patch_card(amber_complaint(264, 4, session), session)
+  expect rows_of(later) == ["Amber 1 29/26/16", "Rose 1 12/7/12", "Azure 1 1/0/0"]
+  expect later.finding()
+    == "No blamed color was innocent there, and the harm came from Amber 1 and Rose 1."
 }
 
 // What a complaint finds that blames these colors, if these bushes had harmful fragments there.
