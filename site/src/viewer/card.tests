@@ -3,7 +3,6 @@ import ../rules/clock { ticks_per_second }
 import ../rules/harvest { Leaf, Spot, patch_count }
 import ../world/dice { Dice }
 import ../world/land
-import ../rules/register { Name }
 import ./chronicle { Entry }
 import ./session { Tool }
 import ./tracing
@@ -71,12 +70,12 @@ test "a row outlasts its bush's cure and its pulling up, and a new bush there ha
   expect patch_card(:patch(0), session) == pulled
 }
 
-// A snapshot on tick 1000 of wholesome fragments, given each one's bush and when it was added.
-fn snapshot_of(fragments: [(Int, Int)], register: Register) -> Snapshot {
+// A snapshot on tick 1000, given each fragment's bush, when it was added and whether it's harmful.
+fn snapshot_of(fragments: [(Int, Int, Bool)], register: Register) -> Snapshot {
   var habitat = Habitat(1)
-  for (bush, since) in fragments {
+  for (bush, since, is_harmful) in fragments {
     var leaf = Leaf(register.colors[bush])
-    habitat.harvest.cut(0, edit leaf, BushId(bush), sap.new(false), 0)
+    habitat.harvest.cut(0, edit leaf, BushId(bush), sap.new(is_harmful), 0)
     habitat.harvest.set_down(0, :patch(0), Spot { at: land.nest, angle: 0, since })
   }
 
@@ -87,7 +86,8 @@ fn snapshot_of(fragments: [(Int, Int)], register: Register) -> Snapshot {
 test "a tie goes to the bush that was planted first, or in a mystery to the panel's order" {
   var register = Register()
   for species in [Species.azure, :rose, :lime, :rose] { _ = register.add(species) }
-  snapshot = snapshot_of([(3, 0), (2, 0), (2, 1), (1, 1), (0, 1), (0, 1)], register)
+  added = [(3, 0), (2, 0), (2, 1), (1, 1), (0, 1), (0, 1)]
+  snapshot = snapshot_of(added.map(((bush, since)) => (bush, since, false)), register)
   expect rows_by_bush(snapshot, register).map(row => (row.name, row.fragments, row.recent))
     == [("Azure 1", 2, 2), ("Lime 1", 2, 1), ("Rose 1", 1, 1), ("Rose 2", 1, 0)]
   expect rows_by_color(snapshot).map(row => (row.name, row.fragments, row.recent))
@@ -278,35 +278,26 @@ test "fragments that were too new stay so in their complaint, and a later one ha
     == "No blamed color was innocent there, and the harm came from Amber 1 and Rose 1."
 }
 
-// What a complaint finds that blames these colors, if these bushes had harmful fragments there.
-fn finding_of(blamed_colors: [Species], harmful: [Int]) -> Text? {
-  names = [
-    Name { species: :rose, number: 1 },
-    Name { species: :rose, number: 2 },
-    Name { species: :lime, number: 1 },
-  ]
-  rows = List.filled_by(3, k => Row {
-    name: names[k].text(),
-    species: names[k].species,
-    fragments: 9,
-    recent: 9,
-    truth: Truth {
-      bush: BushId(k),
-      harmful: if harmful.has(k) { 1 } else { 0 },
-      is_pulled_up: false,
-    },
-  })
+const suspects: List<Text> = ["Rose 1", "Rose 2", "Lime 1"]
 
-  blame = blamed_colors.map(species => Share { species, percent: 50 })
+// What a complaint finds that blames these colors, in a patch that has these suspects' fragments.
+fn finding_in(blamed_colors: [Species], fragments: [(Int, Int, Bool)]) -> Text? {
+  var register = Register()
+  for species in [Species.rose, :rose, :lime] { _ = register.add(species) }
   PatchCard {
     patch: 0,
-    time: 0,
+    time: 1000,
     is_complaint: true,
     is_secret: false,
-    blame,
-    rows,
+    blame: blamed_colors.map(species => Share { species, percent: 50 }),
+    rows: rows_by_bush(snapshot_of(fragments, register), register),
     marks: [],
   }.finding()
+}
+
+// The same, if these suspects have had harmful fragments there for hours.
+fn finding_of(blamed_colors: [Species], harmful: [Int]) -> Text? {
+  finding_in(blamed_colors, List.filled_by(3, bush => (bush, 1, harmful.has(bush))))
 }
 
 test finding_of {
@@ -315,6 +306,34 @@ test finding_of {
   [:rose, :lime], []  => "Rose and lime had nothing harmful there, and by then no bush had."
   [:rose], [0, 1, 2]  => "No blamed color was innocent there, and the harm came from Rose 1, Rose 2 and Lime 1."
   [], []              => "Nothing harmful was left there."
+}
+
+type Suspect = Int where 0 <= it < 3
+
+// Two and a half hours are 500 ticks.
+table Age     | ticks: Int {
+  fresh       | 0
+  almost_ripe | 499
+  just_ripe   | 500
+  spent       | 1000
+}
+
+test "a complaint says of each bush just what its harmful fragments have had time to do" (
+  bed: List<(Suspect, Age, Bool)>,
+) {
+  fragments = bed.map(((bush, age, is_harmful)) => (Int(bush), 1000 - age.ticks, is_harmful))
+  finding = finding_in([:rose, :lime], fragments) else panic("it finds nothing")
+  accused = finding.cut_text("the harm came from ").1 else finding.cut_text(", but ").1 else ""
+  excused = if finding.contains("too new") { finding.cut_text("too new").0 } else { "" }
+  for suspect, name in suspects {
+    ages = bed.filter(it => it.0 == suspect and it.2).map(it => it.1.ticks)
+    expect accused.contains(name) == ages.any(age => age >= 500)
+    expect excused.contains(name) == (not ages.is_empty() and ages.all(age => age < 500))
+  }
+
+  cleared = if finding.contains("had nothing") { finding.cut_text("had nothing").0 } else { "" }
+  expect cleared.contains("Rose") == not bed.any(it => it.0 < 2 and it.2)
+  expect cleared.lower_ascii().contains("lime") == not bed.any(it => it.0 == 2 and it.2)
 }
 
 // ## A bush's card
