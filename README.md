@@ -125,6 +125,11 @@ A patch's card has a row for each bush with fragments there, and any blame. A co
 as a gardener found it, when she examined a failing patch. An aversion keeps the complaint that
 began it, and counts its *tellings*, the times that it was passed on. It does so until a stronger
 one replaces it or it's forgotten.
+
+A complaint says that harm came from a bush only if one of its harmful fragments had by then lain in
+the patch for two and a half hours. If they were all newer, it says that they were too new to have
+done harm. It goes only by what lay there at that moment. So a bush whose older fragments did harm,
+and had been weeded out by then, is called too new, or isn't named.
 - Proved: a fragment gets the bush that its leaf was on, and keeps it when it's picked up or set
   down. No two bushes that a garden has ever had share a color and a number.
 - Proved: what a gardener learns at a patch leads back to that patch, that tick and the fragments
@@ -134,6 +139,8 @@ one replaces it or it's forgotten.
   stays level was only measured by hand, over six of the ants' days.
 - Proved: each row counts just its bush's fragments in the patch, how many of those are recent, and
   how many are harmful. Every bush of the garden that has any there gets a row.
+- Proved: a bush is counted as a source of a complaint's harm just if one of its harmful fragments
+  had by then lain there for two and a half hours, and then it's never counted as too new.
 - Audited: that the complaint is from the patch that she's at, or from an ant or a heap in reach.
 - Only tested: that a card is made from the right patch or complaint, that its largest row comes
   first, and its blame, names, marks and words. So is which complaint a link opens, and how many
@@ -184,6 +191,8 @@ by a software GPU, so its frame rate on a real one hasn't been measured.
 - Of two complaints on one tick, the later is that of the gardener whose turn came later.
 - The strongest aversion behind an entry of the story may be the heap's.
 - A blamed color "had nothing harmful there" only if none of its fragments was, recent or spent.
+- The story's "They're right" is about that color anywhere in the garden, and not about one patch.
+  So its complaint may say that the color had nothing harmful there, or that it was too new.
 - Inspect takes the nearest patch, up to 2 units past its rim, or a bush as the other tools do. A tap
   elsewhere leaves the card open.
 - A card opens at the foot of the panel, so it hides no mark. In a short window it covers the story,

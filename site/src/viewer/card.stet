@@ -2,7 +2,7 @@
 // bush.
 import fields
 import shading { Vec2 }
-import ../rules/fungus { Complaint, is_recent, is_under_five_hours_old }
+import ../rules/fungus { Complaint, incubation, is_recent, is_ripe_harm, is_under_five_hours_old }
 import ../rules/harvest { Lying, PatchId, patch_count }
 import ../rules/origin { BushId }
 import ../rules/register { Register }
@@ -44,8 +44,9 @@ pub fn of(subject: Subject, session: Session) -> Card {
 
 // ## A patch's card
 
-// What a row has that no ant can see.
-pub data Truth { bush: BushId, harmful: Int, is_pulled_up: Bool }
+// What a row has that no ant can see. `ripe` counts the harmful fragments that have lain there long
+// enough to do harm.
+pub data Truth { bush: BushId, harmful: Int, ripe: Int, is_pulled_up: Bool }
 
 // One bush's fragments, or in a mystery one color's.
 pub data Row { name: Text, species: Species, fragments: Int, recent: Int, truth: Truth? = none }
@@ -119,6 +120,7 @@ spec fn is_true_of_its_bush(row: Row, snapshot: Snapshot) -> Bool {
   items = snapshot.bed.filter(item => origin.bush_of(item.fragment.origin) == truth.bush)
   counts(row, items, snapshot.time)
     and truth.harmful == items.count(item => sap.is_harmful(item.fragment.sap))
+    and truth.ripe == items.count(item => is_ripe_harm(item, snapshot.time))
     and truth.is_pulled_up == not snapshot.standing.has(truth.bush)
 }
 
@@ -162,6 +164,8 @@ fn color_row(species: Species, snapshot: Snapshot) -> Row {
 }
 
 fn bush_row(bush: BushId, snapshot: Snapshot, register: Register) -> Row {
+  claim result.fragments == 0 or is_true_of_its_bush(result, snapshot)
+
   items = snapshot.bed.filter(item => origin.bush_of(item.fragment.origin) == bush)
   name = register.name_of(bush)
   Row {
@@ -172,9 +176,16 @@ fn bush_row(bush: BushId, snapshot: Snapshot, register: Register) -> Row {
     truth: Truth {
       bush,
       harmful: items.count(item => sap.is_harmful(item.fragment.sap)),
+      ripe: items.count(item => is_ripe(item, snapshot.time)),
       is_pulled_up: not snapshot.standing.has(bush),
     },
   }
+}
+
+fn is_ripe(item: Lying, now: Size) -> Bool {
+  claim result == is_ripe_harm(item, now)
+
+  sap.is_harmful(item.fragment.sap) and item.spot.since <= now - incubation
 }
 
 // A bush that was standing at the time of a complaint may have gone since.
@@ -183,20 +194,52 @@ fn mark(row: Row, habitat: Habitat) -> Mark? {
   Mark { name: row.name, species: row.species, at: bush.at }
 }
 
-// Which of a complaint's blamed colors had nothing harmful in the patch, and which bushes had.
+// The rows of the bushes that the harm came from.
+fn culprits(rows: [Row]) -> List<Row> {
+  rows.filter(row => row.truth is some(truth) and truth.ripe > 0)
+}
+
+// The rows of the bushes whose harmful fragments were all too new to have done any.
+fn latecomers(rows: [Row]) -> List<Row> {
+  rows.filter(row => row.truth is some(truth) and truth.harmful > 0 and truth.ripe == 0)
+}
+
+spec fn has_done_harm(row: Row, snapshot: Snapshot) -> Bool {
+  any item in snapshot.bed {
+    row.truth?.bush == origin.bush_of(item.fragment.origin) and is_ripe_harm(item, snapshot.time)
+  }
+}
+
+// A bush is a culprit just if a harmful fragment of its own had lain there for two and a half
+// hours, and then it's never excused.
+pub proof fn culprits_have_done_harm(snapshot: Snapshot, register: Register) {
+  spec rows = rows_by_bush(snapshot, register)
+  claim every row in rows { culprits(rows).has(row) == has_done_harm(row, snapshot) }
+  claim every row in latecomers(rows) { not has_done_harm(row, snapshot) }
+}
+
+// Which of a complaint's blamed colors had nothing harmful in the patch, which bushes had, and
+// whether that had had time to do harm.
 pub fn PatchCard.finding(self) -> Text? {
   claim if @is_secret { result is none }
 
   if @is_secret or not @is_complaint { return none }
-  guilty = @rows.filter(row => row.truth is some(truth) and truth.harmful > 0)
-  innocent = (try @blame).filter(share => not guilty.any(row => row.species == share.species))
+  tainted = @rows.filter(row => row.truth is some(truth) and truth.harmful > 0)
+  innocent = (try @blame).filter(share => not tainted.any(row => row.species == share.species))
   colors = in_words(List.filled_by(innocent.size, k => if k == 0 {
     innocent[k].species.label
   } else {
     innocent[k].species.name
   }))
 
-  bushes = in_words(guilty.map(row => row.name))
+  bushes = in_words(culprits(@rows).map(row => row.name))
+  too_new = in_words(latecomers(@rows).map(row => "{row.name}'s"))
+  if not too_new.is_empty() {
+    cleared = if colors.is_empty() { "" } else { "{colors} had nothing harmful there. " }
+    source = if bushes.is_empty() { "" } else { ", and the harm came from {bushes}" }
+    return "{cleared}{too_new} harmful fragments were too new to have done harm{source}."
+  }
+
   match (colors, bushes) {
     ("", "") => "Nothing harmful was left there."
     ("", _) => "No blamed color was innocent there, and the harm came from {bushes}."

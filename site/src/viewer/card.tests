@@ -308,6 +308,11 @@ test finding_of {
   [], []              => "Nothing harmful was left there."
 }
 
+test "a complaint names no culprit if all that's harmful there is too new" {
+  expect finding_in([:rose, :lime], [(1, 501, true), (2, 1000, true)])
+    == "Rose 2's and Lime 1's harmful fragments were too new to have done harm."
+}
+
 type Suspect = Int where 0 <= it < 3
 
 // Two and a half hours are 500 ticks.
