@@ -12,11 +12,16 @@ const amber_bush = vec2(175, 60)
 
 // The window is just the size at which one of the land's units is five pixels. Measuring the canvas
 // also moves the test to Chromium, since the simulated browser has no layout.
-pub fn open_paused() -> BrowserTab {
+fn open_fresh() -> BrowserTab {
   tab = open_blank_tab()
   tab.resize(1300, 660)
   tab.visit("/")
   expect tab.bounding_box(css("canvas")).width == 960.0
+  tab
+}
+
+pub fn open_paused() -> BrowserTab {
+  tab = open_fresh()
   tab.click("Pause")
   tab
 }
@@ -176,4 +181,71 @@ test "the arrows take the aim to every edge, in a wide window or a tall one" {
     tab.focus(css("canvas"))
     expect becomes_true(1s, () => not tab.is_visible("That's too near the edge of the clearing."))
   }
+}
+
+// ## Who gets the keys
+
+fn is_zoomed(tab: BrowserTab) -> Bool {
+  wait(50ms)
+  tab.is_enabled("Zoom out")
+}
+
+test "the keys zoom on a fresh page, and move after a click, but not while the Guide is open" {
+  set_time_limit(5m)
+  tab = open_fresh()
+  tab.press("+")
+  expect is_zoomed(tab)
+
+  // The middle of the view is then on patch 3, and an arrow takes it to the next.
+  tab.click("Inspect")
+  tab.click("Zoom in")
+  tab.press("down")
+  expect hint(tab) == "Inspect patch 3."
+  for _ in 0..2 { tab.press("right") }
+  expect hint(tab) == "Inspect patch 2."
+
+  tab.click("Show all")
+  tab.click("Guide")
+  tab.press("+")
+  tab.click("Back to the ants")
+  expect not is_zoomed(tab)
+}
+
+// Presses Tab until the target has the focus.
+fn tab_to(tab: BrowserTab, target: Str) {
+  for _ in 0..60 {
+    tab.press("tab")
+    if tab.is_focused(target) { return }
+  }
+
+  panic("Tab doesn't reach {target}")
+}
+
+test "Enter does what the hint says after a click on a button, until the viewer tabs to one" {
+  set_time_limit(5m)
+  tab = open_fresh()
+  tab.click("Start over")
+  tab.set_frame_rate(4)
+  wait(30.5s)
+  tab.set_frame_rate(60)
+  point_at_land(tab, amber_bush)
+  tab.press("enter")
+  wait(500ms)
+  expect tab.texts(css(".time")) == ["Day 1, 15:00"]
+  expect tab.texts(css(".story p"))[0] == "You spoiled one amber bush."
+
+  tab.click("Pause")
+  point_at_land(tab, amber_bush)
+  tab.press("enter")
+  wait(250ms)
+  expect tab.texts(css(".story p"))[0] == "You cured one amber bush."
+  expect tab.attribute("Pause", "aria-pressed") == "true"
+
+  tab_to(tab, "Guide")
+  tab.press("enter")
+  wait(250ms)
+  expect tab.is_visible("How it works")
+
+  tab.press("escape")
+  expect tab.texts(css(".story p"))[0] == "You cured one amber bush."
 }
