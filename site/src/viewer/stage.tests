@@ -4,6 +4,7 @@ import test_tabs { BrowserTab, becomes_true, css, open_blank_tab, open_tab, wait
 import ../looking { tap_land }
 import ../world/dice { Dice }
 import ../world/land
+import ./inspector { open_after }
 import ./toolbar
 
 with test_tabs
@@ -248,4 +249,112 @@ test "Enter does what the hint says after a click on a button, until the viewer 
 
   tab.press("escape")
   expect tab.texts(css(".story p"))[0] == "You cured one amber bush."
+}
+
+// Zooms, moves to patch 3 and inspects it, and expects nothing else to come of that.
+fn expect_keys_to_reach_land(tab: BrowserTab) {
+  wait(250ms)
+  tab.press("i")
+  (chosen, panel) = (effects(tab).0, tab.texts(css(".causes, footer")))
+  for key in ["0", "+", "down"] { tab.press(key) }
+  expect hint(tab) == "Inspect patch 3."
+
+  tab.press("enter")
+  wait(250ms)
+  expect tab.texts(css(".inspector h2")) == ["Patch 3"] and tab.has_text(css(".inspector"), "Now")
+  expect effects(tab).0 == chosen and tab.texts(css(".causes, footer")) == panel
+  expect tab.count(css("dialog")) == 0
+  for key in ["0", "escape"] { tab.press(key) }
+}
+
+// It takes the buttons from the page where it can, so it covers any that's added beside these.
+test "whatever was clicked last, the keys go to the land" {
+  set_time_limit(5m)
+  tab = open_after(8)
+  complaint = css(".story .link")
+  tools: List<List<Text>> = toolbar.commands.map(command => [command.label, command.label])
+  swatches: List<List<Text>> = tab.texts(css(".swatch")).map(name => [name, name])
+  others: List<List<Text>> = [
+    [complaint],
+    [complaint, "Close the card"],
+    [complaint, css(".inspector h2")],
+    [css(".entries li:last-child p")],
+    ["Zoom in"],
+    ["Zoom in", "Zoom in", "Zoom in"],
+    ["Zoom in", "Zoom out"],
+    ["Zoom in", "Show all"],
+    ["Guide", "Back to the ants"],
+    ["Start over"],
+    ["Solve a mystery"],
+    ["Give up", "No, keep watching"],
+    ["Give up", "Yes, give up"],
+  ]
+  for clicks in tools + swatches + others {
+    for target in clicks {
+      tab.click(target)
+      wait(50ms)
+    }
+
+    expect_keys_to_reach_land(tab)
+  }
+}
+
+test "the keys go to the land after a dialog, unless the keys alone opened and closed it" {
+  set_time_limit(5m)
+  tab = open_paused()
+  tab.click("Solve a mystery")
+  wait(250ms)
+  for (opener, closer) in [("Guide", "Back to the ants"), ("Give up", "No, keep watching")] {
+    for (opens_by_keys, closes_by_keys) in [(false, true), (true, false), (true, true)] {
+      for (button, is_by_keys) in [(opener, opens_by_keys), (closer, closes_by_keys)] {
+        if is_by_keys {
+          tab_to(tab, button)
+          tab.press("enter")
+        } else {
+          tab.click(button)
+        }
+
+        wait(50ms)
+      }
+
+      if opens_by_keys and closes_by_keys {
+        expect tab.is_focused(opener)
+      } else {
+        expect_keys_to_reach_land(tab)
+      }
+    }
+  }
+}
+
+test "no key reaches the land while the Guide or a question is open, even if nothing has the focus" {
+  set_time_limit(5m)
+  tab = open_paused()
+  tab.click("Put down a stone")
+  tap_land(tab, vec2(62, 18))
+  for button in ["Guide", "Start over"] {
+    tap_land(tab, land.nest)
+    tab.click(button)
+    wait(600ms)
+
+    // A notice can still be pressed, and takes the focus with it.
+    for target in [css("dialog h2"), "Dismiss"] {
+      tab.click(target)
+      for key in ["+", "left", "enter", "enter"] { tab.press(key) }
+      expect not is_zoomed(tab) and tab.count(css(".sight")) == 0
+    }
+
+    tab.press("escape")
+    wait(3s)
+  }
+}
+
+test "someone who has tabbed to the story scrolls it with the arrows, and leaves the land alone" {
+  set_time_limit(5m)
+  tab = open_after(45)
+  point_at_land(tab, amber_bush)
+  tab_to(tab, css(".entries"))
+  (top, entries) = (tab.bounding_box(css(".earlier")).y, tab.count(css(".story li")))
+  for key in ["down", "enter"] { tab.press(key) }
+  expect becomes_true(2s, () => tab.bounding_box(css(".earlier")).y < top)
+  expect tab.count(css(".sight")) == 0 and tab.count(css(".story li")) == entries
 }
