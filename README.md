@@ -168,6 +168,11 @@ So until the mystery is over, a bush's card only names and marks the bush, and s
   say whether it's harmful.
 - Only tested: that the page shows no more than that card, and shows it in full afterward.
 
+**Unless you've tabbed to something else, Enter does what the hint says, and nothing more.**
+The keys that zoom, move and tap work as soon as the page opens, and after any click, which leaves
+no button with the focus. Whatever you've tabbed to keeps Enter and the arrows, until you click. No
+key reaches the land while the Guide or a question is open. All of that is only tested.
+
 **Inspecting isn't a change.** That's proved of a tap with Inspect. It's only tested that one card
 is open at a time, that a new garden closes it, and that it works paused, by keys and on a phone.
 

@@ -3,6 +3,7 @@ import browser
 import widgets/dialog
 import widgets/toasts
 import widgets/tooltips
+import ./viewer/focus
 import ./viewer/guide { Guide }
 import ./viewer/inspector { Inspector }
 import ./viewer/marks { Marks }
@@ -30,7 +31,13 @@ view Page() {
 
   <main
     class="dark"
-    on.keydown={toolbar.press_key(event)}
+    on.mount={focus.watch_clicks()}
+    on.focusin={stage.put_sight_away()}
+    on.keydown={
+      toolbar.press_key(event)
+      stage.press_key(event)
+    }
+    on.keydown.enter={if stage.press_enter(event) is some(at) { play.ask(:tap(at)) }}
     on.keydown.escape={play.close_card()}
     on.pointerdown={stage.note_press(event)}
   >

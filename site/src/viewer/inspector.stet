@@ -13,15 +13,18 @@ import ./prose { Prose }
 // The button that opened the complaint, which gets the focus back.
 var opener: Text = ""
 
+// After a click, the keys stay with the land.
+var is_opened_by_keys = false
+
 pub view Link(complaint: Frozen<Examination>, children: view(), ...button) {
   var id = page.uuid()
 
-  fn open() {
-    @opener = "link-{@id}"
+  fn open(event: PointerEvent) {
+    (@opener, @is_opened_by_keys) = ("link-{@id}", event.click_count == 0)
     play.open(:complaint(complaint))
   }
 
-  <button ... id="link-{@id}" class="link" on.click={open()}>children()</button>
+  <button ... id="link-{@id}" class="link" on.click={open(event)}>children()</button>
 }
 
 pub view Inspector(card: Card) {
@@ -43,7 +46,7 @@ view Frame(title: Str, time: Size, is_complaint: Bool, children: view(), ...sect
     tabindex="-1"
     aria-labelledby="card-title"
     key={@opener}
-    autofocus={is_complaint}
+    autofocus={is_complaint and @is_opened_by_keys}
     on.keydown.escape={close()}
   >
     <header>

@@ -5,6 +5,7 @@ import shading { Vec2 }
 import extra/gestures { Motion }
 import extra/zoomable/buttons
 import ../rules/harvest { AntId }
+import ./focus
 import ./lens { Lens, most_zoom }
 
 const following_zoom = 3.5
@@ -94,21 +95,35 @@ fn move_pointer(event: PointerEvent) {
   if @pointers.move(event) is some(motion) { move_view(motion) }
 }
 
-fn press_key(event: KeyEvent) {
+// The page passes on every key. Whatever the viewer has tabbed to keeps the arrows.
+pub fn press_key(event: KeyEvent) {
   canvas = @screen else return
-  motion = gestures.key(event, F64(canvas.client_width), F64(canvas.client_height)) else return
+  for_land = KeyEvent { ..event, target_is_self: true }
+  motion = gestures.key(for_land, F64(canvas.client_width), F64(canvas.client_height)) else return
+  is_away = focus.has_tabbed_away()
+  if focus.is_dialog_open() or (is_away and motion.scale == 1.0) { return }
+
   event.prevent_default()
-  @aim = :middle
+  if not is_away { @aim = :middle }
   @lens.steer(motion)
   keep_or_let_go(motion)
 }
 
-pub view Stage(on.tap: Vec2) {
-  // With nothing aimed at, it only takes aim, so it never acts on a place that wasn't marked.
-  fn press_enter() {
-    if aimed_at() is some(at) { on.tap(at) } else { @aim = :middle }
-  }
+// Returns the place to tap. With nothing aimed at, Enter only takes aim, so it never acts on a
+// place that wasn't marked.
+pub fn press_enter(event: KeyEvent) -> Vec2? {
+  if event.repeat or focus.is_dialog_open() or focus.has_tabbed_away() { return none }
 
+  at = aimed_at()
+  if at is none { @aim = :middle }
+  at
+}
+
+pub fn put_sight_away() {
+  if @aim is :middle { @aim = :nowhere }
+}
+
+pub view Stage(on.tap: Vec2) {
   <canvas
     id="land"
     role="img"
@@ -121,10 +136,8 @@ pub view Stage(on.tap: Vec2) {
     on.pointercancel={@pointers.cancel(event)}
     on.pointerleave={if @aim is :mouse(_, _) { @aim = :nowhere }}
     on.wheel.prevent={move_view(gestures.wheel(event, always_zooms: true))}
-    on.keydown={press_key(event)}
-    on.keydown.enter={if not event.repeat { press_enter() }}
     on.keyup={if event.key == "Tab" { @aim = :middle }}
-    on.blur={if @aim is :middle { @aim = :nowhere }}
+    on.blur={put_sight_away()}
   ></canvas>
   if @aim is :middle { <div class="sight"><Icon name={icons.crosshair}/></div> }
   <div class="zoom">

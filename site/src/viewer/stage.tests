@@ -358,3 +358,18 @@ test "someone who has tabbed to the story scrolls it with the arrows, and leaves
   expect becomes_true(2s, () => tab.bounding_box(css(".earlier")).y < top)
   expect tab.count(css(".sight")) == 0 and tab.count(css(".story li")) == entries
 }
+
+test "a button that's tabbed to keeps Enter but not the zoom, until anything is clicked" {
+  set_time_limit(5m)
+  tab = open_paused()
+  tab.click("Inspect")
+  for target in [css("canvas"), css("h1"), "Lime"] {
+    tab_to(tab, "Lime")
+    for key in ["+", "enter"] { tab.press(key) }
+    expect is_zoomed(tab) and tab.count(css(".sight")) == 0 and tab.count(css(".causes")) == 1
+
+    tab.press("enter")
+    tab.click(target)
+    expect_keys_to_reach_land(tab)
+  }
+}
