@@ -149,7 +149,7 @@ test "the keys alone open every patch's card, and close it" {
 }
 
 // It's paused, with Inspect chosen.
-fn open_phone(width: Int, height: Int) -> BrowserTab {
+pub fn open_phone(width: Int, height: Int) -> BrowserTab {
   tab = open_blank_tab()
   tab.add_touch_screen()
   tab.resize(width, height)
@@ -159,7 +159,7 @@ fn open_phone(width: Int, height: Int) -> BrowserTab {
   tab
 }
 
-fn touch_land(tab: BrowserTab, at: Vec2) {
+pub fn touch_land(tab: BrowserTab, at: Vec2) {
   canvas = tab.bounding_box(css("canvas"))
   offset = (at - land.size / 2).to_f64() * (canvas.width / 192.0)
   tab.finger_down(css("canvas"), canvas.width / 2.0 + offset.x, canvas.height / 2.0 + offset.y)
