@@ -2,7 +2,9 @@
 import shading { Vec2, vec2 }
 import test_tabs { BrowserTab, css, wait }
 import ../looking { tap_land }
-import ./inspector { open_phone, touch_land }
+import ../world/dice { Dice }
+import ../world/land
+import ./inspector { card_on, open_phone, touch_land }
 import ./mystery { plots }
 import ./stage { hint, open_paused, point_at_land }
 
@@ -71,4 +73,87 @@ test "in a mystery a double click is one guess, and leaves the culprit harmful" 
   expect guesses > 1 and deeds(tab)[0] == "You found the harmful bush in {guesses} guesses."
   point_at_land(tab, plots[guesses - 1])
   expect hint(tab).starts_with("Cure this bush.") and tab.texts(css(".verdict")).has("Undetected")
+}
+
+const stone_pair = vec2(65, 18)
+
+// Every tool, on each kind of thing that it acts on. The two stones overlap between their middles.
+const uses: List<(Text, Vec2)> = [
+  ("Plant lime", vec2(50, 112)),
+  ("Plant lime", land.nest),
+  ("Plant lime", amber_bush),
+  ("Spoil or cure", amber_bush),
+  ("Put down a stone", stone_pair - vec2(3, 0)),
+  ("Put down a stone", stone_pair + vec2(3, 0)),
+  ("Clear away", stone_pair),
+  ("Clear away", azure_bush),
+  ("Inspect", land.patch_center(6)),
+  ("Inspect", amber_bush),
+  ("Follow an ant", land.nest),
+]
+
+// What the page shows, and whether there's a stone.
+fn outcome(tab: BrowserTab) -> (Text, Text) {
+  tab.click("Clear away")
+  point_at_land(tab, stone_pair)
+  (hint(tab), tab.screen())
+}
+
+test "with any tool, a quick run of taps on one spot does just what one tap does" {
+  set_time_limit(5m)
+  is_finger = each(false, true)
+  var dice = Dice(if is_finger { 1 } else { 2 })
+  (once, again) = (open_phone(1300, 660), open_phone(1300, 660))
+  for (tool, at) in uses {
+    once.click(tool)
+    tap_land(once, at)
+    again.click(tool)
+    for k in 0..2 + dice.below(2) {
+      place = if k == 0 { at } else { dice.in_circle(at, 1) }
+      if is_finger { touch_land(again, place) } else { tap_land(again, place) }
+      wait(1ms * dice.below(480))
+    }
+
+    wait(700ms)
+    expect outcome(again) == outcome(once)
+  }
+}
+
+test "quick taps on two things both count, even where they're only a few pixels apart" {
+  set_time_limit(5m)
+  tab = open_phone(320, 568)
+  for (first, second) in [(0, 1), (11, 12), (12, 11)] {
+    touch_land(tab, land.patch_center(first))
+    wait(100ms)
+    touch_land(tab, land.patch_center(second))
+    expect card_on(tab)[0] == "Patch {second + 1}"
+    wait(1s)
+  }
+
+  // Both stones have gone if there's room for a bush.
+  stones = [vec2(48, 45), vec2(58, 45)]
+  for (tool, gap) in [("Put down a stone", 1s), ("Clear away", 100ms)] {
+    tab.tap(tool)
+    for at in stones {
+      touch_land(tab, at)
+      wait(gap)
+    }
+  }
+
+  tab.tap("Plant lime")
+  touch_land(tab, vec2(53, 45))
+  expect deeds(tab).is_empty() and tab.count(css(".toast")) == 0
+}
+
+test "a second click on one spot counts if the viewer has changed tools since the first" {
+  set_time_limit(5m)
+  tab = open_paused()
+  tap_land(tab, amber_bush)
+  wait(50ms)
+  tab.press("s")
+  tap_land(tab, amber_bush)
+  wait(50ms)
+  tab.click("Inspect")
+  tap_land(tab, amber_bush)
+  expect deeds(tab).size == 2 and card_on(tab)[0] == "Amber 1"
 }
