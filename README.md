@@ -173,6 +173,10 @@ The keys that zoom, move and tap work as soon as the page opens, and after any c
 no button with the focus. Whatever you've tabbed to keeps Enter and the arrows, until you click. No
 key reaches the land while the Guide or a question is open. All of that is only tested.
 
+**A double click or a double tap on the land counts once.**
+A tap is ignored if it comes within half a second and 20 pixels of the last, with no key or other
+press between them, unless it's on another bush, stone or patch. That's only tested.
+
 **Inspecting isn't a change.** That's proved of a tap with Inspect. It's only tested that one card
 is open at a time, that a new garden closes it, and that it works paused, by keys and on a phone.
 
@@ -217,4 +221,5 @@ It's all in site/src.
 It uses Stet's look, data table, dialog, toasts, tooltips, shortcuts, icons and gestures. Of
 extra/zoomable it uses the rules and the buttons, but not the view, which enlarges markup where
 this canvas has to be redrawn at the new scale. A card isn't one of its dialogs, which would keep
-the viewer from the land and the tools while it's open.
+the viewer from the land and the tools while it's open. Double taps aren't left to gestures' `Taps`,
+which allows less time than a button's double click does, and takes a third tap for a new one.

@@ -12,7 +12,7 @@ import ./viewer/panel { Panel }
 import ./viewer/play
 import ./viewer/portrait
 import ./viewer/session { Ending }
-import ./viewer/stage { Stage }
+import ./viewer/stage { Stage, Tap }
 import ./viewer/toolbar { Toolbar }
 import ./viewer/wording
 
@@ -37,7 +37,7 @@ view Page() {
       toolbar.press_key(event)
       stage.press_key(event)
     }
-    on.keydown.enter={if stage.press_enter(event) is some(at) { play.ask(:tap(at)) }}
+    on.keydown.enter={if stage.press_enter(event) is some(at) { play.ask(:tap(Tap { at })) }}
     on.keydown.escape={play.close_card()}
     on.pointerdown={stage.note_press(event)}
   >

@@ -2,7 +2,6 @@
 import browser
 import gpu
 import graphics
-import shading { Vec2 }
 import widgets/dialog
 import widgets/toasts
 import ../draw/scene
@@ -11,7 +10,7 @@ import ./card { Card, Subject }
 import ./portrait { Portrait }
 import ./report { Report }
 import ./session { Ending, Intent, Loss, Session }
-import ./stage
+import ./stage { Tap }
 import ./toolbar
 import ./wording
 
@@ -31,7 +30,7 @@ pub live is_mystery = @latest?.is_mystery == true
 pub var intent = Intent.nothing
 
 // The session is large and always changing, so the loop keeps it, and handlers leave it requests.
-pub type Request = tap(Vec2) | end(Ending) | agree_to(Ending)
+pub type Request = tap(Tap) | end(Ending) | agree_to(Ending)
 var requests: List<Request> = []
 
 pub fn ask(request: Request) { @requests.push(request) }
@@ -92,7 +91,7 @@ fn grant(request: Request, edit session: Session) {
   claim never uses Session.new except [Session.end]
 
   match request {
-    :tap(at) => tap(at, edit session)
+    :tap(touch) => tap(touch, edit session)
     :end(ending) => end(ending, false, edit session)
     :agree_to(ending) => end(ending, true, edit session)
   }
@@ -125,8 +124,13 @@ action ask_first(ending: Ending, loss: Loss) {
   if is_agreed { ask(:agree_to(ending)) }
 }
 
-fn tap(at: Vec2, edit session: Session) {
-  match session.tap(toolbar.tool, at) {
+fn tap(touch: Tap, edit session: Session) {
+  // A double click counts once.
+  if touch.just_after is some(first) and not session.is_another_thing(toolbar.tool, first, touch.at) {
+    return
+  }
+
+  match session.tap(toolbar.tool, touch.at) {
     :accuse(_) if session.mystery is none =>
       toasts.show("That's the one. Now you can see its spots.", kind: :success)
     :accuse(_) => toasts.show("That bush is innocent. Keep watching.")
