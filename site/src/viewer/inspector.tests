@@ -161,7 +161,7 @@ pub fn open_phone(width: Int, height: Int) -> BrowserTab {
 
 pub fn touch_land(tab: BrowserTab, at: Vec2) {
   canvas = tab.bounding_box(css("canvas"))
-  offset = (at - land.size / 2).to_f64() * (canvas.width / 192.0)
+  offset = (at - land.size / 2).to_f64() * min(canvas.width / 192.0, canvas.height / 132.0)
   tab.finger_down(css("canvas"), canvas.width / 2.0 + offset.x, canvas.height / 2.0 + offset.y)
   tab.finger_up()
 }
@@ -188,7 +188,7 @@ pub fn open_after(seconds: Int) -> BrowserTab {
   tab
 }
 
-fn run_for(tab: BrowserTab, seconds: Int) {
+pub fn run_for(tab: BrowserTab, seconds: Int) {
   tab.set_frame_rate(4)
   wait(500ms)
   tab.press("p")

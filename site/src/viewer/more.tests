@@ -1,0 +1,72 @@
+// The sign on a card that's cut off. These tabs have no GPU.
+import shading { vec2 }
+import test_tabs { BoundingBox, BrowserTab, css, wait }
+import ../world/land
+import ./inspector { card_on, open_phone, run_for, touch_land }
+
+with test_tabs
+
+const lime_bush = vec2(18, 84)
+
+fn bottom_of(box: BoundingBox) -> F64 { box.y + box.height }
+
+// Whether a sign is in sight on this card.
+fn has_sign(tab: BrowserTab, card: Str, window_height: Int) -> Bool {
+  foot = min(bottom_of(tab.bounding_box(css(card))), F64(window_height))
+  tab.count(css("{card} .more")) > 0
+    and tab.bounding_boxes(css("{card} .more")).any(sign => bottom_of(sign) <= foot)
+}
+
+// Whether the card's last sentence, link or row is in sight.
+fn shows_end(tab: BrowserTab, card: Str, window_height: Int) -> Bool {
+  end = tab.bounding_boxes(css("{card} :is(p, .link, td)")).map(bottom_of).max()
+    else panic("the card is empty")
+  frames = tab.bounding_boxes(css("{card}, {card} .rows")).map(bottom_of)
+  (frames + [F64(window_height)]).all(foot => end <= foot + 1.0)
+}
+
+// Presses the card's signs until they've gone, which has to be just when its end is in sight.
+fn expect_sign_to_lead_to_end(tab: BrowserTab, card: Str, window_height: Int) {
+  for _ in 0..20 {
+    wait(600ms)
+    if not has_sign(tab, card, window_height) { break }
+    is_own = tab.count(css("{card} > .more:last-child")) == 1
+    tab.click(css(if is_own { "{card} > .more:last-child" } else { "{card} .more" }))
+  }
+
+  expect shows_end(tab, card, window_height) and tab.count(css("{card} .more")) == 0
+}
+
+test "on a phone, a sign leads to each of the followed ant's aversions" {
+  set_time_limit(5m)
+  (width, height) = each((390, 664), (375, 667), (844, 340))
+  tab = open_phone(width, height)
+  run_for(tab, 60)
+  tab.tap("Follow an ant")
+  touch_land(tab, lime_bush)
+  wait(600ms)
+  expect tab.texts(css(".portrait h2")) == ["Forager 523"]
+  expect tab.texts(css(".grudge p")).map(text => Text(text.cut('.').0))
+    == ["Doubts amber", "Shuns rose", "Doubts azure"]
+  expect_sign_to_lead_to_end(tab, ".portrait", height)
+
+  for color in ["amber", "rose", "azure"] {
+    link = css(".grudge.{color} button")
+    tab.tap(link)
+    expect tab.texts(link)[0].starts_with("{card_on(tab)[0]}, ")
+  }
+}
+
+test "on a sideways phone, a bush's card and a patch's show all their rows or a sign of more" {
+  set_time_limit(5m)
+  (width, height) = each((844, 340), (800, 360), (667, 375), (844, 390))
+  tab = open_phone(width, height)
+  touch_land(tab, lime_bush)
+  expect card_on(tab)[3..]
+    == ["Patch 17 49/47/0", "Patch 16 46/46/0", "Patch 3 3/3/0", "Patch 7 1/1/0"]
+  expect_sign_to_lead_to_end(tab, ".inspector", height)
+
+  touch_land(tab, land.patch_center(6))
+  expect card_on(tab)[3..] == ["Violet 1 6/6/0", "Lime 2 4/4/0", "Lime 1 1/1/0"]
+  expect_sign_to_lead_to_end(tab, ".inspector", height)
+}
