@@ -1,8 +1,10 @@
 // The sign on a card that's cut off. These tabs have no GPU.
 import shading { vec2 }
 import test_tabs { BoundingBox, BrowserTab, css, wait }
+import ../looking { tap_land }
+import ../world/dice { Dice }
 import ../world/land
-import ./inspector { card_on, open_phone, run_for, touch_land }
+import ./inspector { card_on, open_after, open_phone, run_for, touch_land }
 
 with test_tabs
 
@@ -69,4 +71,34 @@ test "on a sideways phone, a bush's card and a patch's show all their rows or a 
   touch_land(tab, land.patch_center(6))
   expect card_on(tab)[3..] == ["Violet 1 6/6/0", "Lime 2 4/4/0", "Lime 1 1/1/0"]
   expect_sign_to_lead_to_end(tab, ".inspector", height)
+}
+
+type Kind = ant | patch | complaint | bush | secret_bush
+
+test "in any window, every kind of card is whole, or has a sign that leads to its end" {
+  set_time_limit(5m)
+  kind = each(Kind.all)
+  tab = open_after(60)
+  if kind == :secret_bush { tab.click("Solve a mystery") }
+  tab.press(if kind == :ant { "a" } else { "i" })
+  match kind {
+    :ant => tap_land(tab, lime_bush)
+    :patch => tap_land(tab, land.patch_center(2))
+    :complaint => tab.click("See the complaint about amber, Day 1, 15:00")
+    :bush => tap_land(tab, vec2(175, 60))
+    :secret_bush => tap_land(tab, vec2(174, 72))
+  }
+
+  card = if kind == :ant { ".portrait" } else { ".inspector" }
+  var dice = Dice(u32(Int(kind) + 1))
+  drawn = List.filled_by(8, _ => (320 + dice.below(800), 260 + dice.below(400)))
+  tab.set_frame_rate(10)
+  for (width, height) in [(320, 260), (568, 320), (932, 340)] + drawn {
+    tab.resize(width, height)
+    wait(300ms)
+
+    // The wheel takes the rows back to their top, and then the card and the page.
+    for _ in 0..3 { tab.scroll_by(css(card), 0.0, -2000.0) }
+    expect_sign_to_lead_to_end(tab, card, height)
+  }
 }
