@@ -177,6 +177,10 @@ key reaches the land while the Guide or a question is open. All of that is only 
 A tap is ignored if it comes within half a second and 20 pixels of the last, with no key or other
 press between them, unless it's on another bush, stone or patch. That's only tested.
 
+**A card that's cut off shows a sign of more.**
+That goes for an ant's, a patch's, a bush's and a complaint. The sign is at the card's foot, scrolls
+it when it's pressed, and goes at the end. It's only tested, in windows from 320 by 260 up.
+
 **Inspecting isn't a change.** That's proved of a tap with Inspect. It's only tested that one card
 is open at a time, that a new garden closes it, and that it works paused, by keys and on a phone.
 
@@ -207,7 +211,6 @@ by a software GPU, so its frame rate on a real one hasn't been measured.
 - A card opens at the foot of the panel, so it hides no mark. In a short window it covers the story,
   which can still be scrolled to. Escape closes it. On a phone, a tall one pushes the buttons below
   the window until the page is scrolled.
-- A bush's rows scroll if they don't fit, with a sign that there are more.
 - No ant is born or dies, and a patch can dwindle but never dies out. Both are proved.
 
 ## The code

@@ -46,7 +46,7 @@ canvas { position: absolute; inset: 0; width: 100%; height: 100%; touch-action: 
 .toolbar svg { width: 21px; height: 21px; }
 .toolbar .seed svg { fill: color-mix(in srgb, currentColor 30%, transparent); }
 
-.portrait { position: absolute; top: 12px; left: 12px; width: min(280px, 100% - 140px); max-height: calc(100% - 124px); padding: 8px 8px 12px 14px; overflow-y: auto; scrollbar-width: thin; border: 1px solid var(--rule); border-radius: 14px; background: var(--glass); }
+.portrait { position: absolute; top: 12px; left: 12px; width: min(280px, 100% - 140px); max-height: calc(100% - 124px); padding: 8px 8px 10px 14px; overflow-y: auto; scrollbar-width: thin; border: 1px solid var(--rule); border-radius: 14px; background: var(--glass); }
 .portrait header { display: flex; align-items: center; justify-content: space-between; }
 .portrait h2 { margin: 0; font-size: 1.15rem; font-weight: 500; }
 .portrait p { margin: 4px 6px 0 0; line-height: 1.35; }
@@ -129,10 +129,15 @@ aside .inspector .rows :is(th, td):not(:first-child) { padding-left: 8px; text-a
 .inspector.bush h2 { color: var(--leaf); }
 aside .bush .rows { min-height: 3rem; scrollbar-width: thin; }
 aside .bush .rows th { background: #282018; }
-.bush .more { flex: none; justify-content: center; margin-bottom: -6px; padding: 3px 0; }
+.bush > .more { flex: none; justify-content: center; margin-bottom: -6px; padding: 3px 0; }
 
 .more { display: flex; align-items: center; gap: 3px; width: auto; color: var(--primary-text); font-size: 0.85rem; }
 .more svg { width: 14px; height: 14px; }
+/* A card's own sign takes no room, and reaches down over the card's padding. */
+.fold { position: sticky; z-index: 4; bottom: 0; }
+.fold .more { position: absolute; inset: auto 0 -10px; justify-content: center; height: 24px; border-top: 1px solid var(--rule); background: #282018; outline-offset: -2px; }
+.portrait .fold .more { background: #14100c; }
+:has(> .fold) { scroll-padding-bottom: 24px; }
 .dock > .more { justify-content: center; width: 100%; padding: 3px 0; border-top: 1px solid var(--rule); }
 aside footer { display: flex; gap: 6px; padding: 6px 0 14px; }
 aside footer .primary { flex: 1; }
@@ -157,7 +162,7 @@ dialog.confirm { bottom: 56px; max-height: calc(100dvh - 64px); }
   .toasts { --toasts-inset: 3rem 0.5rem auto auto; }
   .hint { font-size: 0.85rem; }
   /* It stops short of the middle, where she is. */
-  .portrait { max-height: calc(50% - 32px); padding: 4px 2px 8px 10px; font-size: 0.85rem; }
+  .portrait { max-height: calc(50% - 32px); padding: 4px 2px 10px 10px; font-size: 0.85rem; }
   .grudge .link { font-size: 0.8rem; }
   .marks span { padding: 0 4px; font-size: 0.75rem; }
 }

@@ -6,7 +6,7 @@ import extra/data_table
 import ../rules/clock
 import ../rules/rumor { Examination }
 import ./card { BushCard, Card, Condition, Delivery, PatchCard, Row, Share }
-import ./more { More }
+import ./more { Fold, More }
 import ./play
 import ./prose { Prose }
 
@@ -35,6 +35,8 @@ pub view Inspector(card: Card) {
 }
 
 view Frame(title: Str, time: Size, is_complaint: Bool, children: view(), ...section) {
+  var box: HTMLElement? = none
+
   fn close() {
     Window.focus(if is_complaint { @opener } else { "land" })
     play.close_card()
@@ -47,6 +49,7 @@ view Frame(title: Str, time: Size, is_complaint: Bool, children: view(), ...sect
     aria-labelledby="card-title"
     key={@opener}
     autofocus={is_complaint and @is_opened_by_keys}
+    on.mount={@box = element}
     on.keydown.escape={close()}
   >
     <header>
@@ -57,6 +60,7 @@ view Frame(title: Str, time: Size, is_complaint: Bool, children: view(), ...sect
       </button>
     </header>
     children()
+    <Fold card={@box}/>
   </section>
 }
 

@@ -2,10 +2,14 @@
 import browser
 import icons { Icon }
 
-const slack_pixels = 12.0
-
 fn left_to_scroll(box: HTMLElement) -> F64 {
   F64(box.scroll_height - box.client_height) - box.scroll_top
+}
+
+// Only a box's padding may be out of sight with no sign, and a pixel more for rounding.
+fn slack(box: HTMLElement) -> F64 {
+  padding = window.get_computed_style(box).get_property_value("padding-bottom")
+  (padding.strip_suffix("px")?.to_float() else 0.0) + 1.0
 }
 
 fn hidden_behind(cover: HTMLElement?, box: HTMLElement) -> F64 {
@@ -23,13 +27,13 @@ pub view More(box: HTMLElement?, cover: HTMLElement? = none, step: F64 = 1.0, ch
     run while box is some(element)
 
     loop {
-      @has_more = max(left_to_scroll(element), hidden_behind(cover, element)) > slack_pixels
+      @has_more = max(left_to_scroll(element), hidden_behind(cover, element)) > slack(element)
       await sleep(200ms)
     }
   }
 
   fn scroll_down(element: HTMLElement) {
-    if left_to_scroll(element) <= slack_pixels and cover is some(over) {
+    if left_to_scroll(element) <= slack(element) and cover is some(over) {
       window.scroll_by(0, over.get_bounding_client_rect().top)
     } else {
       element.scroll_by(0, F64(element.client_height) * step)
@@ -42,4 +46,9 @@ pub view More(box: HTMLElement?, cover: HTMLElement? = none, step: F64 = 1.0, ch
       <Icon name={icons.chevrons_down}/>
     </button>
   }
+}
+
+// This goes last in a card that scrolls. Its sign stays at the card's foot, over what's there.
+pub view Fold(card: HTMLElement?) {
+  <div class="fold"><More box={card} step={0.5}>"More"</More></div>
 }

@@ -32,8 +32,10 @@ fn expect_sign_to_lead_to_end(tab: BrowserTab, card: Str, window_height: Int) {
   for _ in 0..20 {
     wait(600ms)
     if not has_sign(tab, card, window_height) { break }
-    is_own = tab.count(css("{card} > .more:last-child")) == 1
-    tab.click(css(if is_own { "{card} > .more:last-child" } else { "{card} .more" }))
+
+    // The card's own sign lies over that of a bush's rows.
+    own = css("{card} .fold .more")
+    tab.click(if tab.count(own) == 1 { own } else { css("{card} .more") })
   }
 
   expect shows_end(tab, card, window_height) and tab.count(css("{card} .more")) == 0
@@ -53,6 +55,8 @@ test "on a phone, a sign leads to each of the followed ant's aversions" {
   expect_sign_to_lead_to_end(tab, ".portrait", height)
 
   for color in ["amber", "rose", "azure"] {
+    // A link that has just been scrolled under the finger would take this for a double tap.
+    wait(600ms)
     link = css(".grudge.{color} button")
     tab.tap(link)
     expect tab.texts(link)[0].starts_with("{card_on(tab)[0]}, ")

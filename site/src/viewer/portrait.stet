@@ -1,4 +1,5 @@
 // A card about the ant that the viewer is following: what she's doing, and what she has heard.
+import browser
 import icons { Icon }
 import ../rules/clock { ticks_per_hour, ticks_per_second }
 import ../rules/harvest { AntId }
@@ -9,6 +10,7 @@ import ../world/ant { Ant }
 import ../world/habitat { Habitat }
 import ../world/world { World }
 import ./inspector { Link }
+import ./more { Fold }
 import ./tracing
 
 // `began` says where and when, and how many tellings away that is.
@@ -68,7 +70,9 @@ table origin(source: Source) -> Str {
 }
 
 pub view Card(portrait: Portrait, on.close) {
-  <section class="portrait" aria-label="The ant that you're following">
+  var box: HTMLElement? = none
+
+  <section class="portrait" aria-label="The ant that you're following" on.mount={@box = element}>
     <header>
       <h2>{portrait.name}</h2>
       <button class="ghost icon small" aria-label="Stop following" on.click={on.close()}>
@@ -88,5 +92,6 @@ pub view Card(portrait: Portrait, on.close) {
         </Link>
       </div>
     }
+    <Fold card={@box}/>
   </section>
 }
