@@ -1,7 +1,14 @@
 // Where the controls lie, in windows of every shape. These tabs have no GPU.
 import shading { Vec2, vec2 }
 import test_tabs { BoundingBox, BrowserTab, css, wait }
+import ./rules/harvest { patch_count }
 import ./viewer/inspector { card_on, open_phone, touch_land }
+import ./viewer/mystery { plots }
+import ./viewer/stage { open_paused }
+import ./world/bush { bush_radius }
+import ./world/dice { Dice }
+import ./world/land
+import ./world/world { World }
 
 with test_tabs
 
@@ -24,4 +31,64 @@ test "on a sideways phone, a bush's marks can be read, and the azure can be tapp
 
   touch_land(tab, vec2(156, 108))
   expect card_on(tab)[0] == "Azure 1"
+}
+
+// The pixels to a unit that a window has to give the land: all that fits beside a panel of 340, or
+// in three fifths of a narrow window's height.
+fn least_scale(width: F64, height: F64) -> F64 {
+  (across, down) = if width > 860.0 { (width - 340.0, height) } else { (width, height * 0.6) }
+  min(across / 192.0, down / 132.0)
+}
+
+// A box round each patch and each bush, with room for its ring and the longest name. A suspect may
+// grow anywhere within 4 units of its plot.
+fn kept_clear(canvas: BoundingBox, scale: F64, bushes: [Vec2]) -> List<BoundingBox> {
+  things = List.filled_by(patch_count, it => (land.patch_center(it), land.patch_radius + 0.6, 0.0))
+    + bushes.map(at => (at, bush_radius, 0.0))
+    + plots.map(at => (at, bush_radius, 4.0))
+  things.map(((at, radius, stray)) => {
+    offset = (at - land.size / 2).to_f64() * scale
+    down = (F64(radius) + stray) * scale
+    across = max(down, stray * scale + 26.0)
+    BoundingBox {
+      x: canvas.x + canvas.width / 2.0 + offset.x - across,
+      y: canvas.y + canvas.height / 2.0 + offset.y - down,
+      width: across * 2.0,
+      height: down * 2.0,
+    }
+  })
+}
+
+const common_windows: List<(Int, Int)> = [
+  (320, 568), (360, 500), (375, 667), (390, 664), (390, 760), (412, 450), (568, 320), (640, 300),
+  (667, 375), (800, 360), (844, 340), (844, 390), (896, 350), (932, 380), (932, 430), (768, 1024),
+  (800, 600), (861, 574), (1000, 560), (1024, 690), (1100, 520), (1300, 660), (1920, 1000),
+]
+
+test "in any window, no control covers a patch, a first bush or a mark, and the land is no smaller" {
+  set_time_limit(5m)
+  is_touch = each(false, true)
+  tab = if is_touch { open_phone(390, 760) } else { open_paused() }
+
+  // A mystery has the longest hint.
+  tab.click("Solve a mystery")
+  tab.press("s")
+  wait(250ms)
+  expect tab.has_text(css(".hint"), "One bush is secretly harmful.")
+
+  bushes = World.opening().habitat.bushes.values().map(bush => bush.at)
+  var dice = Dice(if is_touch { 1 } else { 2 })
+  drawn = List.filled_by(60, _ => (320 + dice.below(1100), 300 + dice.below(600)))
+  for (width, height) in common_windows + drawn {
+    tab.resize(width, height)
+    (canvas, controls) = (tab.bounding_box(css("canvas")), controls_on(tab))
+    scale = min(canvas.width / 192.0, canvas.height / 132.0)
+    covered =
+      kept_clear(canvas, scale, bushes).count(it => controls.any(other => other.overlaps(it)))
+    is_in_window = (controls + [canvas]).all(
+      it => it.x >= 0.0 and it.x + it.width <= F64(width) + 0.5 and it.y + it.height <= F64(height)
+    )
+    is_as_large = scale >= least_scale(F64(width), F64(height)) - 0.001
+    expect (width, height, covered, is_in_window, is_as_large) == (width, height, 0, true, true)
+  }
 }
