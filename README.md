@@ -181,6 +181,13 @@ press between them, unless it's on another bush, stone or patch. That's only tes
 That goes for an ant's, a patch's, a bush's and a complaint. The sign is at the card's foot, scrolls
 it when it's pressed, and goes at the end. It's only tested, in windows from 320 by 260 up.
 
+**With the whole land shown, no control covers a patch, a first bush, or their marks.**
+A first bush is one that the opening or a mystery begins with. In a large window the hint and the
+toolbar lie over the bare ground below the nest. In a small one the zoom buttons do, and the rest
+are off the land: under it, or above the panel. A notice may still cover a corner of a large window
+for a few seconds. The land gets at least what fits beside a panel of 340 pixels, or, up to a width
+of 860, in three fifths of the window's height. It's only tested, in windows from 320 by 300 up.
+
 **Inspecting isn't a change.** That's proved of a tap with Inspect. It's only tested that one card
 is open at a time, that a new garden closes it, and that it works paused, by keys and on a phone.
 
@@ -209,8 +216,10 @@ by a software GPU, so its frame rate on a real one hasn't been measured.
 - Inspect takes the nearest patch, up to 2 units past its rim, or a bush as the other tools do. A tap
   elsewhere leaves the card open.
 - A card opens at the foot of the panel, so it hides no mark. In a short window it covers the story,
-  which can still be scrolled to. Escape closes it. On a phone, a tall one pushes the buttons below
-  the window until the page is scrolled.
+  which can still be scrolled to. Escape closes it. On an upright phone, a tall one pushes the
+  buttons below the window until the page is scrolled. A window that's both short and narrow has
+  no room for a card and the toolbar, so there the card covers that until it's closed.
+- A sideways phone has the panel beside the land.
 - No ant is born or dies, and a patch can dwindle but never dies out. Both are proved.
 
 ## The code

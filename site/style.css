@@ -8,6 +8,7 @@
   --cream: #f3e9d4;
   --faint: #b3a48c;
   --rule: #ffffff1c;
+  --controls-height: 84px;
 }
 
 .lime { --leaf: #8fd13f; }
@@ -17,10 +18,10 @@
 .azure { --leaf: #36c3e0; }
 
 body { margin: 0; background: #14100c; }
-main { display: grid; grid-template-columns: 1fr 340px; height: 100dvh; color: var(--cream); }
+main { display: grid; grid-template: "stage panel" 1fr / 1fr 340px; height: 100dvh; color: var(--cream); }
 
 /* The world, and the controls that float over it. */
-.stage { position: relative; min-width: 0; min-height: 0; overflow: hidden; }
+.stage { position: relative; grid-area: stage; container-type: size; overflow: hidden; }
 canvas { position: absolute; inset: 0; width: 100%; height: 100%; touch-action: none; cursor: crosshair; outline-offset: -2px; }
 .sight { position: absolute; top: 50%; left: 50%; translate: -50% -50%; filter: drop-shadow(0 0 1px #000) drop-shadow(0 0 2px #000); pointer-events: none; }
 .sight svg { display: block; width: 28px; height: 28px; }
@@ -35,18 +36,18 @@ canvas { position: absolute; inset: 0; width: 100%; height: 100%; touch-action: 
 .zoom { position: absolute; z-index: 1; top: 0; right: 0; width: 130px; height: 50px; }
 .no-gpu { position: absolute; inset: 40% 1rem auto; text-align: center; font-size: 1.2rem; pointer-events: none; }
 
-.controls { position: absolute; inset: auto 0 12px; display: grid; gap: 6px; justify-items: center; pointer-events: none; }
+.controls { position: relative; display: flex; grid-area: stage; flex-direction: column; align-items: center; justify-content: end; gap: 6px; padding-bottom: 12px; container-type: size; pointer-events: none; }
 .hint { margin: 0 8px; padding: 2px 12px; border-radius: 12px; background: rgb(20 15 11 / 0.7); text-align: center; }
 .toolbar { display: flex; padding: 5px 0; border: 1px solid var(--rule); border-radius: 14px; background: var(--glass); pointer-events: auto; }
-.toolbar > div { display: flex; gap: 2px; padding: 0 5px; }
+.toolbar > div { display: flex; padding: 0 3px; }
 .toolbar > div + div { border-left: 1px solid var(--rule); }
-.toolbar button { width: 40px; height: 40px; min-height: 0; padding: 0; border: 0; border-radius: 10px; background: none; box-shadow: none; color: var(--leaf, var(--cream)); }
+.toolbar button { width: min(42px, (100cqw - 32px) / 12); height: 40px; min-height: 0; padding: 0; border: 0; border-radius: 10px; background: none; box-shadow: none; color: var(--leaf, var(--cream)); }
 .toolbar button:hover { background: #ffffff18; }
 .toolbar button[aria-pressed="true"] { background: var(--leaf, var(--cream)); color: #1a130c; }
 .toolbar svg { width: 21px; height: 21px; }
 .toolbar .seed svg { fill: color-mix(in srgb, currentColor 30%, transparent); }
 
-.portrait { position: absolute; top: 12px; left: 12px; width: min(280px, 100% - 140px); max-height: calc(100% - 124px); padding: 8px 8px 10px 14px; overflow-y: auto; scrollbar-width: thin; border: 1px solid var(--rule); border-radius: 14px; background: var(--glass); }
+.portrait { position: absolute; top: 12px; left: 12px; width: min(280px, 100% - 140px); max-height: calc(100% - 132px); padding: 8px 8px 10px 14px; overflow-y: auto; scrollbar-width: thin; border: 1px solid var(--rule); border-radius: 14px; background: var(--glass); }
 .portrait header { display: flex; align-items: center; justify-content: space-between; }
 .portrait h2 { margin: 0; font-size: 1.15rem; font-weight: 500; }
 .portrait p { margin: 4px 6px 0 0; line-height: 1.35; }
@@ -60,7 +61,7 @@ canvas { position: absolute; inset: 0; width: 100%; height: 100%; touch-action: 
 .toasts { --toasts-inset: 3rem calc(340px + 0.5rem) auto auto; }
 
 /* The panel. */
-aside { display: flex; flex-direction: column; min-width: 0; min-height: 0; background: #18130e; font-variant-numeric: tabular-nums; }
+aside { display: flex; grid-area: panel; flex-direction: column; min-width: 0; min-height: 0; background: #18130e; font-variant-numeric: tabular-nums; }
 .panel { display: flex; flex: 1; flex-direction: column; gap: 8px; padding: 10px 20px 8px; overflow-y: auto; scrollbar-width: thin; }
 aside h1 { margin: 0 0 2px; font-size: 1.7rem; font-weight: 500; }
 aside hgroup p { margin: 0; color: var(--faint); font-size: 0.85rem; line-height: 1.35; }
@@ -151,18 +152,69 @@ dialog.confirm { bottom: 56px; max-height: calc(100dvh - 64px); }
 .guide b { color: var(--primary-text); }
 .guide .shortcuts { display: block; columns: 2 200px; column-gap: 2rem; }
 
-@media (max-width: 860px) {
-  main { grid-template: 60dvh auto / 1fr; height: auto; }
-  .toolbar button { width: min(40px, (100vw - 32px) / 12); height: 38px; }
-  .toolbar > div { gap: 0; padding: 0 3px; }
-  .panel { overflow: visible; }
-  /* It fits between the sign of more below and the foot of the window. */
-  aside .inspector { max-height: calc(40dvh - 27px); }
-  aside .bush .rows td { font-size: 14px; line-height: 1.25; }
-  .toasts { --toasts-inset: 3rem 0.5rem auto auto; }
-  .hint { font-size: 0.85rem; }
-  /* It stops short of the middle, where she is. */
-  .portrait { max-height: calc(50% - 32px); padding: 4px 2px 10px 10px; font-size: 0.85rem; }
+/* No control may cover a patch or a first bush. None of those lies below the nest, in a gap that's
+   88 of the land's 192 by 132 units wide, and whose middle is 8 left of the land's. So that's where
+   the controls go, unless a window is tall enough to have them below the land. */
+@media (aspect-ratio > 3 / 2) and (width >= 1100px) and (height >= 520px) {
+  .controls { --unit: min((100vw - 340px) / 192, 100dvh / 132); justify-self: center; width: calc(88 * var(--unit)); margin-right: calc(16 * var(--unit)); }
+}
+
+/* In a small window, that gap has room for only the zoom buttons. The rest go above the panel. */
+@media (width <= 860px) or (height < 520px) or ((aspect-ratio > 3 / 2) and (width < 1100px)) {
+  main { --panel-top: var(--controls-height); grid-template: "stage controls" var(--controls-height) "stage panel" minmax(0, 1fr) / 1fr 340px; }
+  .zoom { --unit: min(100cqw / 192, 100cqh / 132); inset: auto auto -4px calc(50% - 8 * var(--unit) - 70px); }
+  .controls { grid-area: controls; gap: 2px; padding-bottom: 2px; }
+  .hint { margin: auto 4px; padding: 0; background: none; font-size: 0.85rem; line-height: 1.2; }
+  .toolbar { padding: 3px 0; }
+  .toolbar button { height: 38px; }
+  aside footer button { padding-inline: 8px; }
+  .toasts { --toasts-inset: calc(var(--panel-top) + 0.5rem) 0.5rem auto auto; }
+
+  /* It stops short of the middle, where she is: above her, or beside her if there's room. */
+  .portrait { top: 6px; left: 6px; width: calc(100% - 12px); max-height: calc(50% - 24px); padding: 4px 2px 10px 10px; font-size: 0.85rem; }
   .grudge .link { font-size: 0.8rem; }
+  @container (width >= 460px) {
+    .portrait { width: min(280px, 50% - 24px); max-height: calc(100% - 50px); }
+  }
+}
+
+@media (width <= 860px) {
+  aside .bush .rows td { font-size: 14px; line-height: 1.25; }
   .marks span { padding: 0 4px; font-size: 0.75rem; }
+}
+
+/* An upright phone has the panel below, and the page scrolls. The controls take their room from the
+   top three fifths of the window, but never from the land, which may be 87.3vh wide. */
+@media (width <= 860px) and (width < calc(87.3vh + 275px)) {
+  main {
+    --stage-height: max(60dvh - var(--controls-height), min(60dvh, 100vw * 132 / 192));
+    --panel-top: calc(var(--stage-height) + var(--controls-height));
+    grid-template: "stage" var(--stage-height) "controls" var(--controls-height) "panel" auto / 1fr;
+    height: auto;
+  }
+  .panel { overflow: visible; }
+
+  /* A card fits between the sign of more below and the foot of the window. If that leaves it too
+     little room, it takes some from the controls. */
+  aside:has(.inspector) {
+    --room: calc(100dvh - var(--panel-top) - 27px);
+    --card-height: max(var(--room), min(40dvh - 27px, 140px));
+    position: relative;
+    margin-top: calc(var(--room) - var(--card-height));
+  }
+  aside .inspector { max-height: var(--card-height); }
+}
+
+/* A sideways phone has the panel beside the land, and the controls under the land. */
+@media (width <= 860px) and (width >= calc(87.3vh + 275px)) {
+  main { --panel-top: 0px; grid-template: "stage panel" 1fr "controls panel" var(--controls-height) / 1fr min(340px, 100vw - 87.3dvh); }
+  aside .inspector { max-height: 60dvh; }
+
+  @media (width < calc(87.3vh + 340px)) {
+    .panel, .dock { padding-inline: 10px; }
+    aside .inspector { margin-inline: -8px; padding-inline: 6px; }
+    aside .inspector .rows th { font-size: 0.7rem; }
+    aside .standings .verdict { white-space: normal; }
+    aside footer button { font-size: 0.85rem; }
+  }
 }

@@ -50,10 +50,10 @@ view Page() {
       if play.followed is some(ant) {
         <portrait.Card portrait={ant} on.close={stage.show_all()}/>
       }
-      <div class="controls">
-        <p class="hint">{wording.hint(toolbar.tool, play.intent, play.is_mystery)}</p>
-        <Toolbar/>
-      </div>
+    </div>
+    <div class="controls">
+      <p class="hint">{wording.hint(toolbar.tool, play.intent, play.is_mystery)}</p>
+      <Toolbar/>
     </div>
     <aside>
       <div class="panel" on.mount={@panel_box = element}>

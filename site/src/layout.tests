@@ -2,7 +2,7 @@
 import shading { Vec2, vec2 }
 import test_tabs { BoundingBox, BrowserTab, css, wait }
 import ./rules/harvest { patch_count }
-import ./viewer/inspector { card_on, open_phone, touch_land }
+import ./viewer/inspector { card_on, open_phone, run_for, touch_land }
 import ./viewer/mystery { plots }
 import ./viewer/stage { open_paused }
 import ./world/bush { bush_radius }
@@ -90,5 +90,19 @@ test "in any window, no control covers a patch, a first bush or a mark, and the 
     )
     is_as_large = scale >= least_scale(F64(width), F64(height)) - 0.001
     expect (width, height, covered, is_in_window, is_as_large) == (width, height, 0, true, true)
+  }
+}
+
+test "the narrowest panel beside the land has room for its buttons and for a card's columns" {
+  set_time_limit(5m)
+  tab = open_phone(390, 760)
+  run_for(tab, 40)
+  touch_land(tab, vec2(175, 60))
+  expect card_on(tab).has("Patch 12 failing 5/4/0")
+  for (width, height) in [(555, 320), (640, 360), (667, 375), (800, 600), (932, 380)] {
+    tab.resize(width, height)
+    (canvas, guide) = (tab.bounding_box(css("canvas")), tab.bounding_box("Guide"))
+    expect canvas.x + canvas.width < guide.x and guide.x + guide.width < F64(width)
+    expect not [".rows", ".panel", "html"].any(it => tab.overflows_horizontally(css(it)))
   }
 }

@@ -170,7 +170,5 @@ view Deliveries(rows: List<Delivery>) {
       }
     }
   </data_table.Table>
-
-  // A whole step would put the next row behind the table's heading.
-  <More box={@box} step={0.5}>"More patches"</More>
+  <More box={@box} step={:rows}>"More patches"</More>
 }

@@ -17,9 +17,36 @@ fn hidden_behind(cover: HTMLElement?, box: HTMLElement) -> F64 {
   box.get_bounding_client_rect().bottom - over.get_bounding_client_rect().top
 }
 
-// On a phone a box may not scroll itself. The whole page does, behind a `cover` at its foot. `step`
-// is the share of the box's height that one press scrolls it by.
-pub view More(box: HTMLElement?, cover: HTMLElement? = none, step: F64 = 1.0, children: view()) {
+// How far one press scrolls a box. `rows` brings the first row that isn't wholly in sight up to its
+// table's heading.
+pub type Step = whole | half | rows
+
+fn height_of(selector: Str, box: HTMLElement) -> F64 {
+  (box.query_selector(selector) else panic("it isn't a table")).get_bounding_client_rect().height
+}
+
+fn pixels_in(step: Step, box: HTMLElement) -> F64 {
+  height = F64(box.client_height)
+  match step {
+    :whole => height
+    :half => height / 2.0
+    :rows => {
+      row = height_of("tbody tr", box)
+
+      // It always passes one row, and a scroll is rounded to a pixel.
+      seen = box.scroll_top + max(height - height_of("thead", box), row) + 1.0
+      (seen / row).floor() * row - box.scroll_top
+    }
+  }
+}
+
+// On a phone a box may not scroll itself. The whole page does, behind a `cover` at its foot.
+pub view More(
+  box: HTMLElement?,
+  cover: HTMLElement? = none,
+  step: Step = :whole,
+  children: view(),
+) {
   var has_more = false
 
   // What's in the box grows by itself, with no event to say so.
@@ -36,7 +63,7 @@ pub view More(box: HTMLElement?, cover: HTMLElement? = none, step: F64 = 1.0, ch
     if left_to_scroll(element) <= slack(element) and cover is some(over) {
       window.scroll_by(0, over.get_bounding_client_rect().top)
     } else {
-      element.scroll_by(0, F64(element.client_height) * step)
+      element.scroll_by(0, pixels_in(step, element))
     }
   }
 
@@ -50,5 +77,5 @@ pub view More(box: HTMLElement?, cover: HTMLElement? = none, step: F64 = 1.0, ch
 
 // This goes last in a card that scrolls. Its sign stays at the card's foot, over what's there.
 pub view Fold(card: HTMLElement?) {
-  <div class="fold"><More box={card} step={0.5}>"More"</More></div>
+  <div class="fold"><More box={card} step={:half}>"More"</More></div>
 }

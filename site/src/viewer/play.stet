@@ -126,7 +126,8 @@ action ask_first(ending: Ending, loss: Loss) {
 
 fn tap(touch: Tap, edit session: Session) {
   // A double click counts once.
-  if touch.just_after is some(first) and not session.is_another_thing(toolbar.tool, first, touch.at) {
+  if touch.just_after is some(first)
+      and not session.is_another_thing(toolbar.tool, first, touch.at) {
     return
   }
 

@@ -27,8 +27,8 @@ var aim = Aim.nowhere
 var wanted_zoom = following_zoom
 var press_elsewhere: PointerEvent? = none
 
-// `last_tap` is forgotten at the next press or key. It's that press's `first_half` if the two make a
-// double click.
+// `last_tap` is forgotten at the next press or key. It's that press's `first_half` if the two make
+// a double click.
 var last_tap: PointerEvent? = none
 var first_half: PointerEvent? = none
 
