@@ -315,6 +315,20 @@ test "choosing a color lists the patches behind its shunning, and each opens a c
   expect tab.texts(lines).is_empty()
 }
 
+test "the page's complaint says that an amber that was only just spoiled had done no harm" {
+  set_time_limit(5m)
+  tab = open_after(20)
+  use_tool(tab, "s", amber_bush)
+  run_for(tab, 36)
+  tab.click("Amber")
+  tab.click("1 because of patch 13")
+  expect card_on(tab)[3..] == [
+    "Amber 1's harmful fragments were too new to have done harm, and the harm came from Rose 1.",
+    "Amber 1 62/49/2",
+    "Rose 1 17/14/17",
+  ]
+}
+
 test "in a mystery a card names no bush and no harm, until the viewer gives up" {
   set_time_limit(5m)
   tab = open_paused()
