@@ -1,10 +1,12 @@
 import shading { Vec2, vec2 }
 import test_tabs { BrowserTab, css, wait }
+import ./helpers/driving { point_at_land, tap_land }
+import ./helpers/places { rose_bush, violet_bush }
 import ./viewer/mystery { plots }
 import ./world/ant { Ant }
-import ./looking {
-  brightness, colors_at, is_fungus, is_gray, is_rust, look, look_after, looks_like, open_world,
-  points_round, tap_land,
+import ./helpers/looking {
+  brightness, colors_at, is_fungus, is_gray, is_rust, look, look_after, looks_like, open_and_look,
+  points_round,
 }
 import ./rules/fungus { sickness_of }
 import ./rules/harvest { Lying }
@@ -17,7 +19,7 @@ with test_tabs
 // The page's world is the same as one that a test makes, so a test knows where everything is.
 test "bushes, fragments, ants, trails and the garden are each drawn where they are" {
   set_time_limit(12m)
-  (tab, world) = (open_world(), World.opening())
+  (tab, world) = (open_and_look(), World.opening())
   habitat = world.habitat
   for _, bush in habitat.bushes {
     leaves =
@@ -93,7 +95,7 @@ fn walkers_to(species: Species, world: World) -> List<Ant> {
 
 test "soon afterward, patches are moldy, ants are saying no, and loads lie dropped" {
   set_time_limit(12m)
-  tab = open_world()
+  tab = open_and_look()
   var world = World.opening()
   look_after(tab, 27)
   world.run(27)
@@ -111,7 +113,11 @@ test "soon afterward, patches are moldy, ants are saying no, and loads lie dropp
 
   // The ring round the rose fills clockwise from the top, and the violet has none.
   expect 30 < world.shunning(:rose) < 95
-  ring = colors_at(tab, [vec2(172 + 15.2, 24), vec2(172 - 2, 24 - 15.07), vec2(24 + 15.2, 22)])
+  ring = colors_at(tab, [
+    rose_bush + vec2(15.2, 0),
+    rose_bush - vec2(2, 15.07),
+    violet_bush + vec2(15.2, 0),
+  ])
   expect looks_like(ring[0], :rose)
     and not looks_like(ring[1], :rose)
     and not looks_like(ring[2], :violet)
@@ -142,10 +148,10 @@ test "soon afterward, patches are moldy, ants are saying no, and loads lie dropp
 
 test "a bush grows where it's planted, a stone lies where it's put, and both can be cleared" {
   set_time_limit(12m)
-  tab = open_world()
+  tab = open_and_look()
   (bush, stone) = (vec2(28, 54), vec2(120, 105))
   tab.click("Plant azure")
-  tab.point_at(css("canvas"), 28.0 * 5.0, 54.0 * 5.0)
+  point_at_land(tab, bush)
   look(tab)
   ring = colors_at(tab, List.filled_by(12, k => bush + shading.direction(F32(k)) * 12))
   expect ring.count(color => looks_like(color, :azure)) >= 3
@@ -170,7 +176,7 @@ test "a bush grows where it's planted, a stone lies where it's put, and both can
 
 test "zooming in fills the view with the nest, and a lost GPU comes back to the same view" {
   set_time_limit(12m)
-  tab = open_world()
+  tab = open_and_look()
   patch = points_round(land.size / 2 + (land.patch_center(6) - land.size / 2) * 2, 6)
   expect colors_at(tab, patch).count(is_fungus) == 0
 
@@ -190,7 +196,7 @@ test "zooming in fills the view with the nest, and a lost GPU comes back to the 
 
 test "an ant that's followed is kept in the middle of the view, with a card about her" {
   set_time_limit(12m)
-  (tab, world) = (open_world(), World.opening())
+  (tab, world) = (open_and_look(), World.opening())
   ant = walkers_to(:violet, world).first_where(
     it => world.ants.count(other => (other.at - it.at).length() < 1.5) == 1 and 45 < it.at.x < 65
   ) else panic("no ant is by herself")
@@ -210,7 +216,7 @@ test "an ant that's followed is kept in the middle of the view, with a card abou
 
 test "night is darker than day, but the garden stays lit" {
   set_time_limit(48m)
-  tab = open_world()
+  tab = open_and_look()
   (ground, patch) = (points_round(vec2(40, 55), 6), points_round(land.patch_center(12), 2.5))
   by_day = colors_at(tab, ground).sum(brightness)
 
@@ -222,7 +228,7 @@ test "night is darker than day, but the garden stays lit" {
 
 test "a harmful bush has black spots, which go when it's cured" {
   set_time_limit(12m)
-  (tab, world) = (open_world(), World.opening())
+  (tab, world) = (open_and_look(), World.opening())
   rose = world.habitat.bushes.values()[0]
   var places = List<Vec2>()
   for sprig in rose.sprigs.reversed().filter(it => it.growth >= 1 and it.leaf.cuts < 3)[..8] {
@@ -244,7 +250,7 @@ test "a harmful bush has black spots, which go when it's cured" {
 
 test "a mystery's culprit has no spots until the viewer gives up" {
   set_time_limit(12m)
-  tab = open_world()
+  tab = open_and_look()
   tab.click("Pause")
   tab.click("Solve a mystery")
   look_after(tab, 1)
@@ -260,7 +266,7 @@ test "a mystery's culprit has no spots until the viewer gives up" {
 
 test "a stone beside the east gate leaves the amber river no thicker than usual" {
   set_time_limit(48m)
-  tab = open_world()
+  tab = open_and_look()
   tab.click("Put down a stone")
   tap_land(tab, vec2(126, 53))
   tab.click("Fast forward")

@@ -1,10 +1,11 @@
 // Where the controls lie, in windows of every shape. These tabs have no GPU.
 import shading { Vec2, vec2 }
 import test_tabs { BoundingBox, BrowserTab, css, wait }
+import ./helpers/driving { open_paused, run_for, touch_land }
+import ./helpers/places { amber_bush, azure_bush, lime_bush }
+import ./helpers/reading { card_on }
 import ./rules/harvest { patch_count }
-import ./viewer/inspector { card_on, open_phone, run_for, touch_land }
 import ./viewer/mystery { plots }
-import ./viewer/stage { open_paused }
 import ./world/bush { bush_radius }
 import ./world/dice { Dice }
 import ./world/land
@@ -19,8 +20,9 @@ fn controls_on(tab: BrowserTab) -> List<BoundingBox> {
 test "on a sideways phone, a bush's marks can be read, and the azure can be tapped" {
   set_time_limit(5m)
   (width, height) = each((844, 340), (800, 360), (667, 375), (844, 390))
-  tab = open_phone(width, height)
-  touch_land(tab, vec2(18, 84))
+  tab = open_paused(width: width, height: height, is_touch: true)
+  tab.tap("Inspect")
+  touch_land(tab, lime_bush)
   expect card_on(tab)[0] == "Lime 1"
   expect tab.texts(css(".marks span")) == ["Lime 1", "17", "16", "3", "7"]
 
@@ -29,7 +31,7 @@ test "on a sideways phone, a bush's marks can be read, and the azure can be tapp
     expect not controls.any(control => control.overlaps(mark))
   }
 
-  touch_land(tab, vec2(156, 108))
+  touch_land(tab, azure_bush)
   expect card_on(tab)[0] == "Azure 1"
 }
 
@@ -68,7 +70,7 @@ const common_windows: List<(Int, Int)> = [
 test "in any window, no control covers a patch, a first bush or a mark, and the land is no smaller" {
   set_time_limit(5m)
   is_touch = each(false, true)
-  tab = if is_touch { open_phone(390, 760) } else { open_paused() }
+  tab = if is_touch { open_paused(width: 390, height: 760, is_touch: true) } else { open_paused() }
 
   // A mystery has the longest hint.
   tab.click("Solve a mystery")
@@ -95,9 +97,10 @@ test "in any window, no control covers a patch, a first bush or a mark, and the 
 
 test "the narrowest panel beside the land has room for its buttons and for a card's columns" {
   set_time_limit(5m)
-  tab = open_phone(390, 760)
+  tab = open_paused(width: 390, height: 760, is_touch: true)
+  tab.tap("Inspect")
   run_for(tab, 40)
-  touch_land(tab, vec2(175, 60))
+  touch_land(tab, amber_bush)
   expect card_on(tab).has("Patch 12 failing 5/4/0")
   for (width, height) in [(555, 320), (640, 360), (667, 375), (800, 600), (932, 380)] {
     tab.resize(width, height)

@@ -1,4 +1,5 @@
 import shading { vec2 }
+import ../helpers/places { amber_bush, lime_bush, rose_bush, second_lime_bush, violet_bush }
 import ../rules/clock { ticks_per_second }
 import ../rules/harvest { Leaf, Spot, patch_count }
 import ../world/dice { Dice }
@@ -16,7 +17,7 @@ fn patch_card(subject: Subject, session: Session) -> PatchCard {
   card
 }
 
-// The rows as the ticket writes them.
+// Each row's name, and then its fragments / recent / harmful.
 pub fn rows_of(card: PatchCard) -> List<Text> {
   card.rows.map(row => if row.truth is some(truth) {
     gone = if truth.is_pulled_up { " pulled up" } else { "" }
@@ -50,22 +51,21 @@ test "as the page opens, a card has each bush's fragments, and no blame" {
   expect rows_of(first) == ["Rose 1 67/67/44", "Amber 1 19/19/0"] and first.blame is none
   expect rows_of(seventh) == ["Violet 1 6/6/0", "Lime 2 4/4/0", "Lime 1 1/1/0"]
   expect seventh.marks.map(mark => (mark.name, mark.at))
-    == [("Violet 1", vec2(24, 22)), ("Lime 2", vec2(104, 14)), ("Lime 1", vec2(18, 84))]
+    == [("Violet 1", violet_bush), ("Lime 2", second_lime_bush), ("Lime 1", lime_bush)]
   expect patch_card(:patch(17), session).rows.is_empty()
 }
 
 test "a row outlasts its bush's cure and its pulling up, and a new bush there has a new name" {
   var session = Session.opening()
-  rose = vec2(172, 24)
-  session.tap(:spoil, rose)
+  session.tap(:spoil, rose_bush)
   expect rows_of(patch_card(:patch(0), session))[0] == "Rose 1 67/67/44"
 
-  session.tap(:clear, rose)
+  session.tap(:clear, rose_bush)
   pulled = patch_card(:patch(0), session)
   expect rows_of(pulled) == ["Rose 1 67/67/44 pulled up", "Amber 1 19/19/0"]
   expect marks_of(pulled) == ["Amber 1"]
 
-  session.tap(:plant(:rose), rose)
+  session.tap(:plant(:rose), rose_bush)
   expect session.world.habitat.register.name_of(BushId(6)).text() == "Rose 2"
   expect patch_card(:patch(0), session) == pulled
 }
@@ -218,7 +218,7 @@ test "the amber's complaint names the real culprit, and never changes" {
   expect Species.all.all(species => session.world.habitat.suspicions.evidence(species) == 0)
 
   // Only the marks, which are of the land as it is now, know that the rose has gone since.
-  session.tap(:clear, vec2(172, 24))
+  session.tap(:clear, rose_bush)
   later = opened_by(entry, session)
   expect PatchCard { ..later, marks: card.marks } == card
   expect marks_of(later) == ["Amber 1", "Azure 1", "Lime 1"]
@@ -226,13 +226,11 @@ test "the amber's complaint names the real culprit, and never changes" {
 
 test "a complaint says that a bush is pulled up if it was by then" {
   var session = Session.opening()
-  session.tap(:clear, vec2(172, 24))
+  session.tap(:clear, rose_bush)
   card = opened_by(blamed(:rose, edit session), session)
   expect rows_of(card)[0].starts_with("Rose 1") and rows_of(card)[0].ends_with("pulled up")
   expect marks_of(card) == ["Amber 1"]
 }
-
-const amber_place = vec2(175, 60)
 
 // What the panel's link opens, which says how many shun amber because of the patch with this
 // number.
@@ -246,7 +244,7 @@ fn amber_complaint(foragers: Int, number: Int, session: Session) -> Subject {
 test "a complaint doesn't say that harm came from an amber that had only just been spoiled" {
   var spoiled = Session.opening(), left_alone = Session.opening()
   watch(edit spoiled, 20)
-  spoiled.tap(:spoil, amber_place)
+  spoiled.tap(:spoil, amber_bush)
   watch(edit spoiled, 36)
   card = patch_card(amber_complaint(1, 13, spoiled), spoiled)
   expect rows_of(card) == ["Amber 1 62/49/2", "Rose 1 17/14/17"]
@@ -261,7 +259,7 @@ test "a complaint doesn't say that harm came from an amber that had only just be
 
 test "fragments that were too new stay so in their complaint, and a later one has them do harm" {
   var session = Session.opening()
-  session.tap(:spoil, amber_place)
+  session.tap(:spoil, amber_bush)
   watch(edit session, 40)
   early = amber_complaint(32, 3, session)
   card = patch_card(early, session)
@@ -347,13 +345,12 @@ const rose_1 = BushId(0)
 const amber_1 = BushId(1)
 const lime_1 = BushId(3)
 const lime_2 = BushId(4)
-const rose_place = vec2(172, 24)
 
 const opening_rose_rows: List<Text> = [
   "1: 67/67/44", "12: 52/52/26", "13: 14/13/0", "2: 9/9/7", "3: 6/6/6", "4: 4/4/4",
 ]
 
-// The rows as the ticket writes them.
+// Each row's patch, and then its fragments / recent / harmful.
 fn deliveries_of(card: BushCard) -> List<Text> {
   card.rows.map(row => {
     failing = if row.is_failing { " failing" } else { "" }
@@ -364,15 +361,17 @@ fn deliveries_of(card: BushCard) -> List<Text> {
 test "as the page opens, a bush's card has the patches that it feeds, and not its twin's" {
   session = Session.opening()
   rose = of_bush(rose_1, session)
-  expect rose.name == "Rose 1" and rose.condition == :harmful and rose.at == rose_place
+  expect rose.name == "Rose 1" and rose.condition == :harmful and rose.at == rose_bush
   expect deliveries_of(rose) == opening_rose_rows
 
   (first, second) = (of_bush(lime_1, session), of_bush(lime_2, session))
-  expect second.name == "Lime 2" and second.condition == :wholesome and second.at == vec2(104, 14)
+  expect second.name == "Lime 2"
+    and second.condition == :wholesome
+    and second.at == second_lime_bush
   expect deliveries_of(second) == [
     "10: 81/76/0", "11: 80/78/0", "6: 56/56/0", "8: 11/10/0", "7: 4/4/0", "9: 2/2/0", "5: 1/1/0",
   ]
-  expect first.name == "Lime 1" and first.at == vec2(18, 84)
+  expect first.name == "Lime 1" and first.at == lime_bush
   expect deliveries_of(first) == ["17: 49/47/0", "16: 46/46/0", "3: 3/3/0", "7: 1/1/0"]
 }
 
@@ -395,14 +394,14 @@ test "a shunned bush's leaves dwindle to none, and it's still harmful" {
 
   watch(edit session, 20)
   rose = of_bush(rose_1, session)
-  expect rose.rows.is_empty() and rose.condition == :harmful and rose.at == rose_place
+  expect rose.rows.is_empty() and rose.condition == :harmful and rose.at == rose_bush
 }
 
 test "a cure changes a bush's condition at once, and its rows only as new leaves arrive" {
   (is_cured, condition, later) =
     each((true, Condition.wholesome, "13: 18/18/9"), (false, Condition.harmful, "13: 18/18/18"))
   var session = Session.opening()
-  if is_cured { session.tap(:spoil, rose_place) }
+  if is_cured { session.tap(:spoil, rose_bush) }
   rose = of_bush(rose_1, session)
   expect rose.condition == condition and deliveries_of(rose) == opening_rose_rows
 
@@ -412,8 +411,8 @@ test "a cure changes a bush's condition at once, and its rows only as new leaves
 
 test "a bush that's pulled up keeps its rows, and shares none with the next in its place" {
   var session = Session.opening()
-  session.tap(:clear, rose_place)
-  session.tap(:plant(:rose), rose_place)
+  session.tap(:clear, rose_bush)
+  session.tap(:plant(:rose), rose_bush)
   (pulled, next) = (of_bush(rose_1, session), of_bush(BushId(6), session))
   expect pulled.name == "Rose 1" and pulled.condition == :pulled_up and pulled.at is none
   expect deliveries_of(pulled) == opening_rose_rows

@@ -1,17 +1,14 @@
 // Double clicks and double taps on the land. These tabs have no GPU, so they read the panel.
 import shading { Vec2, vec2 }
 import test_tabs { BrowserTab, css, wait }
-import ../looking { tap_land }
+import ../helpers/driving { open_paused, point_at_land, tap_land, touch_land }
+import ../helpers/places { amber_bush, azure_bush }
+import ../helpers/reading { card_on, hint }
 import ../world/dice { Dice }
 import ../world/land
-import ./inspector { card_on, open_phone, touch_land }
 import ./mystery { plots }
-import ./stage { hint, open_paused, point_at_land }
 
 with test_tabs
-
-const amber_bush = vec2(175, 60)
-const azure_bush = vec2(156, 108)
 
 fn double_click_land(tab: BrowserTab, at: Vec2) {
   point_at_land(tab, at)
@@ -49,7 +46,7 @@ test "a double click spoils a bush or plants one, and quick clicks on two bushes
 
 test "a double tap leaves a bush harmful" {
   set_time_limit(5m)
-  tab = open_phone(390, 760)
+  tab = open_paused(width: 390, height: 760, is_touch: true)
   tab.tap("Plant violet")
   touch_land(tab, amber_bush)
   wait(150ms)
@@ -103,7 +100,7 @@ test "with any tool, a quick run of taps on one spot does just what one tap does
   set_time_limit(5m)
   is_finger = each(false, true)
   var dice = Dice(if is_finger { 1 } else { 2 })
-  (once, again) = (open_phone(1300, 660), open_phone(1300, 660))
+  (once, again) = (open_paused(is_touch: true), open_paused(is_touch: true))
   for (tool, at) in uses {
     once.click(tool)
     tap_land(once, at)
@@ -121,7 +118,8 @@ test "with any tool, a quick run of taps on one spot does just what one tap does
 
 test "quick taps on two things both count, even where they're only a few pixels apart" {
   set_time_limit(5m)
-  tab = open_phone(320, 568)
+  tab = open_paused(width: 320, height: 568, is_touch: true)
+  tab.tap("Inspect")
   for (first, second) in [(0, 1), (11, 12), (12, 11)] {
     touch_land(tab, land.patch_center(first))
     wait(100ms)

@@ -1,43 +1,19 @@
 // The cards, as the page shows them. These tabs have no GPU.
 import shading { Vec2, vec2 }
-import test_tabs { BrowserTab, becomes_true, css, open_blank_tab, wait }
-import ../looking { tap_land }
+import test_tabs { BrowserTab, becomes_true, css, wait }
+import ../helpers/driving { open_after, open_paused, run_for, touch_land, use_tool }
+import ../helpers/places { amber_bush, lime_bush, rose_bush, second_lime_bush }
+import ../helpers/reading { card_on, hint, marks_on }
 import ../rules/harvest { patch_count }
 import ../rules/species { Species }
 import ../world/land
 import ../world/world { World }
 import ./mystery { plots }
-import ./stage { hint, open_paused, point_at_land }
 
 with test_tabs
 
-// The card's heading and its sentences, and then each row's cells.
-pub fn card_on(tab: BrowserTab) -> List<Text> {
-  wait(250ms)
-  (cells, width) = (tab.texts(css(".inspector td")), tab.count(css(".inspector th")))
-  tab.texts(css(".inspector :is(h2, header span, p)"))
-    + cells.chunks(max(width, 1)).map(row => "{row[0]} {row[1..].join("/")}")
-}
-
-// Each name on the land, and the place that its ring is round.
-pub fn marks_on(tab: BrowserTab) -> List<Text> {
-  wait(250ms)
-  if tab.count(css(".marks")) == 0 { return [] }
-  (names, rings) = (tab.texts(css(".marks span")), tab.bounding_boxes(css(".marks > div")))
-  List.filled_by(names.size, k => {
-    (x, y) = (rings[k].x + rings[k].width / 2.0, rings[k].y + rings[k].height / 2.0)
-    "{names[k]} at {(x / 5.0).to_fixed(0)}, {(y / 5.0).to_fixed(0)}"
-  })
-}
-
-fn use_tool(tab: BrowserTab, key: Str, at: Vec2) {
-  tab.press(key)
-  tap_land(tab, at)
-  wait(50ms)
-}
-
 fn inspect(tab: BrowserTab, number: Int) -> List<Text> {
-  use_tool(tab, "i", land.patch_center(number - 1))
+  use_tool(tab, "Inspect", land.patch_center(number - 1))
   card_on(tab)
 }
 
@@ -52,7 +28,7 @@ test "while paused, Inspect opens one patch's card at a time, and Start over jus
     == ["Patch 18", "Now, Day 1, 12:00", "Not failing.", "This patch is empty."]
   expect hint(tab) == "Inspect patch 18."
 
-  use_tool(tab, "i", land.nest)
+  use_tool(tab, "Inspect", land.nest)
   expect card_on(tab)[0] == "Patch 18" and hint(tab).starts_with("Tap a patch")
 
   tab.click("Start over")
@@ -61,18 +37,18 @@ test "while paused, Inspect opens one patch's card at a time, and Start over jus
 
 test "an open card keeps a row whose bush is cured and pulled up, and ignores its successor" {
   set_time_limit(5m)
-  (tab, rose) = (open_paused(), vec2(172, 24))
+  tab = open_paused()
   before = inspect(tab, 1)
-  use_tool(tab, "s", rose)
+  use_tool(tab, "Spoil or cure", rose_bush)
   expect card_on(tab) == before and tab.texts(css(".story p"))[0] == "You cured one rose bush."
 
   expect marks_on(tab) == ["Patch 1 at 106, 60", "Rose 1 at 172, 24", "Amber 1 at 175, 60"]
 
-  use_tool(tab, "x", rose)
+  use_tool(tab, "Clear away", rose_bush)
   expect marks_on(tab) == ["Patch 1 at 106, 60", "Amber 1 at 175, 60"]
   expect card_on(tab)[3..] == ["Rose 1 pulled up 67/67/44", "Amber 1 19/19/0"]
 
-  use_tool(tab, "3", rose)
+  use_tool(tab, "Plant rose", rose_bush)
   expect hint(tab).starts_with("Spoil this bush.")
   expect marks_on(tab) == ["Patch 1 at 106, 60", "Amber 1 at 175, 60"]
   expect card_on(tab)[3..] == ["Rose 1 pulled up 67/67/44", "Amber 1 19/19/0"]
@@ -148,27 +124,10 @@ test "the keys alone open every patch's card, and close it" {
   expect card_on(tab).is_empty()
 }
 
-// It's paused, with Inspect chosen.
-pub fn open_phone(width: Int, height: Int) -> BrowserTab {
-  tab = open_blank_tab()
-  tab.add_touch_screen()
-  tab.resize(width, height)
-  tab.visit("/")
-  tab.tap("Pause")
-  tab.tap("Inspect")
-  tab
-}
-
-pub fn touch_land(tab: BrowserTab, at: Vec2) {
-  canvas = tab.bounding_box(css("canvas"))
-  offset = (at - land.size / 2).to_f64() * min(canvas.width / 192.0, canvas.height / 132.0)
-  tab.finger_down(css("canvas"), canvas.width / 2.0 + offset.x, canvas.height / 2.0 + offset.y)
-  tab.finger_up()
-}
-
 test "on a phone, a finger opens a card that's all in view, and hides none of the land" {
   set_time_limit(5m)
-  tab = open_phone(360, 740)
+  tab = open_paused(width: 360, height: 740, is_touch: true)
+  tab.tap("Inspect")
   touch_land(tab, land.patch_center(6))
   expect card_on(tab)[3..] == ["Violet 1 6/6/0", "Lime 2 4/4/0", "Lime 1 1/1/0"]
 
@@ -179,23 +138,6 @@ test "on a phone, a finger opens a card that's all in view, and hides none of th
 
   tab.tap("Close the card")
   expect card_on(tab).is_empty()
-}
-
-// Lets the opening run for some seconds, and pauses it.
-pub fn open_after(seconds: Int) -> BrowserTab {
-  tab = open_paused()
-  run_for(tab, seconds)
-  tab
-}
-
-pub fn run_for(tab: BrowserTab, seconds: Int) {
-  tab.set_frame_rate(4)
-  wait(500ms)
-  tab.press("p")
-  wait(1s * seconds)
-  tab.press("p")
-  tab.set_frame_rate(60)
-  wait(500ms)
 }
 
 const amber_entry = "See the complaint about amber, Day 1, 15:00"
@@ -252,7 +194,7 @@ test "the followed ant's card traces each aversion, and opens its complaint besi
   var world = World.opening()
   world.run(80)
   tab = open_after(80)
-  use_tool(tab, "a", world.ants[170].at)
+  use_tool(tab, "Follow an ant", world.ants[170].at)
   wait(250ms)
   expect tab.texts(css(".portrait h2")) == ["Forager 171"]
   expect tab.texts(css(".grudge p")).map(text => Text(text.cut('.').0))
@@ -318,7 +260,7 @@ test "choosing a color lists the patches behind its shunning, and each opens a c
 test "the page's complaint says that an amber that was only just spoiled had done no harm" {
   set_time_limit(5m)
   tab = open_after(20)
-  use_tool(tab, "s", amber_bush)
+  use_tool(tab, "Spoil or cure", amber_bush)
   run_for(tab, 36)
   tab.click("Amber")
   tab.click("1 because of patch 13")
@@ -371,9 +313,6 @@ test "a new garden's first frame has none of the old one's links" {
 
 // ## A bush's card
 
-const rose_bush = vec2(172, 24)
-const amber_bush = vec2(175, 60)
-
 const opening_rose_rows: List<Text> = [
   "Patch 1 67/67/44", "Patch 12 52/52/26", "Patch 13 14/13/0", "Patch 2 9/9/7", "Patch 3 6/6/6",
   "Patch 4 4/4/4",
@@ -386,7 +325,7 @@ const opening_rose_patches: List<Text> = [
 const no_leaves = "None of its leaves are in the garden."
 
 fn inspect_bush(tab: BrowserTab, at: Vec2) -> List<Text> {
-  use_tool(tab, "i", at)
+  use_tool(tab, "Inspect", at)
   card_on(tab)
 }
 
@@ -400,12 +339,12 @@ test "while paused, Inspect opens a bush's card in place of any other, and it is
   expect hint(tab) == "Inspect Rose 1."
   expect marks_on(tab) == ["Rose 1 at 172, 24"] + opening_rose_patches
 
-  expect inspect_bush(tab, vec2(104, 14)) == [
+  expect inspect_bush(tab, second_lime_bush) == [
     "Lime 2", "Now, Day 1, 12:00", "Wholesome.",
     "Patch 10 81/76/0", "Patch 11 80/78/0", "Patch 6 56/56/0", "Patch 8 11/10/0", "Patch 7 4/4/0",
     "Patch 9 2/2/0", "Patch 5 1/1/0",
   ]
-  expect inspect_bush(tab, vec2(18, 84)) == [
+  expect inspect_bush(tab, lime_bush) == [
     "Lime 1", "Now, Day 1, 12:00", "Wholesome.", "Patch 17 49/47/0", "Patch 16 46/46/0",
     "Patch 3 3/3/0", "Patch 7 1/1/0",
   ]
@@ -438,7 +377,7 @@ test "a bush's open card says when it's cured" {
   set_time_limit(5m)
   tab = open_paused()
   _ = inspect_bush(tab, rose_bush)
-  use_tool(tab, "s", rose_bush)
+  use_tool(tab, "Spoil or cure", rose_bush)
   expect card_on(tab)[2..] == ["Wholesome."] + opening_rose_rows
 
   run_for(tab, 40)
@@ -449,8 +388,8 @@ test "a bush's open card outlasts it, and isn't its successor's" {
   set_time_limit(5m)
   tab = open_paused()
   _ = inspect_bush(tab, rose_bush)
-  use_tool(tab, "x", rose_bush)
-  use_tool(tab, "3", rose_bush)
+  use_tool(tab, "Clear away", rose_bush)
+  use_tool(tab, "Plant rose", rose_bush)
   expect card_on(tab) == ["Rose 1", "Now, Day 1, 12:00", "Pulled up."] + opening_rose_rows
   expect marks_on(tab) == opening_rose_patches
 
@@ -530,7 +469,8 @@ test "all of a bush's rows are in sight, or a sign leads to each, and none of th
 
 test "on a phone, a finger opens a bush's card, and the buttons stay in view below it" {
   set_time_limit(5m)
-  tab = open_phone(390, 760)
+  tab = open_paused(width: 390, height: 760, is_touch: true)
+  tab.tap("Inspect")
   touch_land(tab, rose_bush)
   expect card_on(tab) == ["Rose 1", "Now, Day 1, 12:00", "Harmful."] + opening_rose_rows
 

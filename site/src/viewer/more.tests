@@ -1,16 +1,13 @@
 // The sign on a card that's cut off. These tabs have no GPU.
 import shading { vec2 }
-import test_tabs { BoundingBox, BrowserTab, css, wait }
-import ../looking { tap_land }
+import test_tabs { BrowserTab, css, wait }
+import ../helpers/driving { open_after, open_paused, run_for, tap_land, touch_land }
+import ../helpers/places { amber_bush, lime_bush }
+import ../helpers/reading { bottom_of, card_on }
 import ../world/dice { Dice }
 import ../world/land
-import ./inspector { card_on, open_after, open_phone, run_for, touch_land }
 
 with test_tabs
-
-const lime_bush = vec2(18, 84)
-
-fn bottom_of(box: BoundingBox) -> F64 { box.y + box.height }
 
 // Whether a sign is in sight on this card.
 fn has_sign(tab: BrowserTab, card: Str, window_height: Int) -> Bool {
@@ -44,7 +41,7 @@ fn expect_sign_to_lead_to_end(tab: BrowserTab, card: Str, window_height: Int) {
 test "on a phone, a sign leads to each of the followed ant's aversions" {
   set_time_limit(5m)
   (width, height) = each((390, 664), (375, 667), (844, 340))
-  tab = open_phone(width, height)
+  tab = open_paused(width: width, height: height, is_touch: true)
   run_for(tab, 60)
   tab.tap("Follow an ant")
   touch_land(tab, lime_bush)
@@ -66,7 +63,8 @@ test "on a phone, a sign leads to each of the followed ant's aversions" {
 test "on a sideways phone, a bush's card and a patch's show all their rows or a sign of more" {
   set_time_limit(5m)
   (width, height) = each((844, 340), (800, 360), (667, 375), (844, 390))
-  tab = open_phone(width, height)
+  tab = open_paused(width: width, height: height, is_touch: true)
+  tab.tap("Inspect")
   touch_land(tab, lime_bush)
   expect card_on(tab)[3..]
     == ["Patch 17 49/47/0", "Patch 16 46/46/0", "Patch 3 3/3/0", "Patch 7 1/1/0"]
@@ -89,7 +87,7 @@ test "in any window, every kind of card is whole, or has a sign that leads to it
     :ant => tap_land(tab, lime_bush)
     :patch => tap_land(tab, land.patch_center(2))
     :complaint => tab.click("See the complaint about amber, Day 1, 15:00")
-    :bush => tap_land(tab, vec2(175, 60))
+    :bush => tap_land(tab, amber_bush)
     :secret_bush => tap_land(tab, vec2(174, 72))
   }
 

@@ -1,7 +1,8 @@
 // These tabs have no GPU. The world runs and the panel follows it all the same.
-import test_tabs { BoundingBox, BrowserTab, css, open_tab, wait }
+import test_tabs { BrowserTab, css, open_tab, wait }
+import ../helpers/driving { open_paused }
+import ../helpers/reading { bottom_of }
 import ../world/world { World }
-import ./stage { open_paused }
 
 with test_tabs
 
@@ -207,5 +208,3 @@ test "on a phone, a sign says that there's more below, and leads to the panel's 
 }
 
 const more_below = "More below, down to Every fragment"
-
-fn bottom_of(box: BoundingBox) -> F64 { box.y + box.height }

@@ -1,12 +1,12 @@
 // Start over, Solve a mystery and Give up. These tabs have no GPU, so they read the panel.
-import shading { Vec2, vec2 }
+import shading { vec2 }
 import test_tabs { BrowserTab, css, wait }
-import ../looking { tap_land }
+import ../helpers/driving { open_after, open_paused, point_at_land, tap_land, use_tool }
+import ../helpers/places { amber_bush, rose_bush }
+import ../helpers/reading { hint }
 import ../world/land
 import ../world/world { World }
-import ./inspector { open_after }
 import ./mystery { plots }
-import ./stage { hint, open_paused, point_at_land }
 
 with test_tabs
 
@@ -62,20 +62,14 @@ fn watch_awhile(tab: BrowserTab) {
   tab.click("Pause")
 }
 
-fn use_tool(tab: BrowserTab, tool: Str, at: Vec2) {
-  tab.click(tool)
-  tap_land(tab, at)
-}
-
 type Stake = planted | spoiled | cured | pulled_up | stone | mystery
 
 fn put_at_stake(tab: BrowserTab, stake: Stake) {
-  (rose, amber) = (vec2(172, 24), vec2(175, 60))
   match stake {
     :planted => use_tool(tab, "Plant azure", open_ground)
-    :spoiled => use_tool(tab, "Spoil or cure", amber)
-    :cured => use_tool(tab, "Spoil or cure", rose)
-    :pulled_up => use_tool(tab, "Clear away", amber)
+    :spoiled => use_tool(tab, "Spoil or cure", amber_bush)
+    :cured => use_tool(tab, "Spoil or cure", rose_bush)
+    :pulled_up => use_tool(tab, "Clear away", amber_bush)
     :stone => use_tool(tab, "Put down a stone", open_ground)
     :mystery => press(tab, "Solve a mystery", :click)
   }
@@ -144,11 +138,9 @@ test "looking about, or a tap that's refused, leaves nothing for Start over to a
   tab = open_paused()
   opening = panel(tab)
   use_tool(tab, "Plant lime", land.nest)
-  wait(50ms)
   expect tab.is_visible("That's too near the nest.")
 
   use_tool(tab, "Clear away", open_ground)
-  wait(50ms)
   use_tool(tab, "Follow an ant", World.opening().ants[0].at)
   watch_awhile(tab)
   tab.click("Zoom in")
@@ -256,7 +248,6 @@ test "no button that lies over the land, and goes when it's pressed, lets a doub
   button = each("Yes, start over", "Back to the ants", "Stop following", "Dismiss")
   tab = open_paused()
   put_at_stake(tab, :stone)
-  wait(50ms)
   match button {
     "Yes, start over" => tab.click("Start over")
     "Back to the ants" => tab.click("Guide")

@@ -1,4 +1,5 @@
 import shading { vec2 }
+import ../helpers/places { amber_bush, rose_bush }
 import ../world/land
 
 test "a tap plants a bush, the next spoils it, and the next cures it" {
@@ -42,7 +43,7 @@ fn aside_to(words: Str, edit session: Session) -> Text {
 
 test "a rose that's cured too late is rightly blamed for the leaves that it has already sent" {
   var session = Session.opening()
-  expect session.tap(:spoil, vec2(172, 24)) == :cure(BushId(0))
+  expect session.tap(:spoil, rose_bush) == :cure(BushId(0))
   expect aside_to("Patch 12 is failing, and the gardeners blame rose", edit session)
     == "They're right."
   expect aside_to("Word has spread, and most foragers refuse rose", edit session) == ""
@@ -51,7 +52,7 @@ test "a rose that's cured too late is rightly blamed for the leaves that it has 
 test "an amber that's spoiled just before it's blamed has done nothing yet" {
   var session = Session.opening()
   for _ in 0..500 { session.step() }
-  expect session.tap(:spoil, vec2(175, 60)) == :spoil(BushId(1))
+  expect session.tap(:spoil, amber_bush) == :spoil(BushId(1))
   expect aside_to("Patch 3 is failing, and the gardeners blame amber", edit session)
     == "No amber in the garden is harmful."
 }

@@ -1,35 +1,14 @@
 // The pointer and the keys. These tabs have no GPU, so they read what happened from the panel.
 import shading { vec2 }
-import test_tabs { BrowserTab, becomes_true, css, open_blank_tab, open_tab, wait }
-import ../looking { tap_land }
+import test_tabs { BrowserTab, becomes_true, css, open_tab, wait }
+import ../helpers/driving { open_after, open_page, open_paused, point_at_land, tap_land }
+import ../helpers/places { amber_bush }
+import ../helpers/reading { hint }
 import ../world/dice { Dice }
 import ../world/land
-import ./inspector { open_after }
 import ./toolbar
 
 with test_tabs
-
-const amber_bush = vec2(175, 60)
-
-// The window is just the size at which one of the land's units is five pixels. Measuring the canvas
-// also moves the test to Chromium, since the simulated browser has no layout.
-fn open_fresh() -> BrowserTab {
-  tab = open_blank_tab()
-  tab.resize(1300, 660)
-  tab.visit("/")
-  expect tab.bounding_box(css("canvas")).width == 960.0
-  tab
-}
-
-pub fn open_paused() -> BrowserTab {
-  tab = open_fresh()
-  tab.click("Pause")
-  tab
-}
-
-pub fn point_at_land(tab: BrowserTab, at: Vec2) {
-  tab.point_at(css("canvas"), F64(at.x) * 5.0, F64(at.y) * 5.0)
-}
 
 fn amber_verdict(tab: BrowserTab) -> Text {
   wait(250ms)
@@ -63,6 +42,19 @@ test "holding P down pauses the world, and leaves it paused" {
   expect tab.attribute("Pause", "aria-pressed") == "true"
 }
 
+test "each tool's key chooses it" {
+  set_time_limit(5m)
+  tab = open_tab("/")
+  for (key, tool) in [
+    ("1", "Plant lime"), ("2", "Plant amber"), ("3", "Plant rose"), ("4", "Plant violet"),
+    ("5", "Plant azure"), ("s", "Spoil or cure"), ("o", "Put down a stone"), ("x", "Clear away"),
+    ("a", "Follow an ant"), ("i", "Inspect"),
+  ] {
+    tab.press(key)
+    expect tab.attribute(tool, "aria-pressed") == "true"
+  }
+}
+
 // What's chosen in the toolbar, and how many taps have been refused.
 fn effects(tab: BrowserTab) -> (List<Text?>, List<Text>) {
   wait(50ms)
@@ -84,11 +76,6 @@ test "a key that's held down acts once" {
     expect once != before and effects(tab) == once
     tab.key_up(key)
   }
-}
-
-pub fn hint(tab: BrowserTab) -> Text {
-  wait(50ms)
-  tab.texts(css(".hint"))[0]
 }
 
 // The amber bush is due east of the nest.
@@ -193,7 +180,7 @@ fn is_zoomed(tab: BrowserTab) -> Bool {
 
 test "the keys zoom on a fresh page, and move after a click, but not while the Guide is open" {
   set_time_limit(5m)
-  tab = open_fresh()
+  tab = open_page()
   tab.press("+")
   expect is_zoomed(tab)
 
@@ -224,7 +211,7 @@ fn tab_to(tab: BrowserTab, target: Str) {
 
 test "Enter does what the hint says after a click on a button, until the viewer tabs to one" {
   set_time_limit(5m)
-  tab = open_fresh()
+  tab = open_page()
   tab.click("Start over")
   tab.set_frame_rate(4)
   wait(30.5s)

@@ -1,3 +1,4 @@
+import ../helpers/places { amber_bush, lime_bush, rose_bush, violet_bush }
 import ../rules/fungus { Look, lookalike, sickness_of }
 import ../rules/harvest { mix_up_origins, patch_count }
 import ../rules/suspicion { Source, beliefs, mix_up_leads }
@@ -20,10 +21,10 @@ fn planted(world: World, species: Species) -> (Int, Int) {
 // It returns the rose's id too.
 pub fn meadow(seed: u32 = 1) -> (World, BushId) {
   var world = World(seed)
-  rose = world.plant(:rose, vec2(172, 24))
-  world.plant(:amber, vec2(175, 60))
-  world.plant(:violet, vec2(24, 22))
-  world.plant(:lime, vec2(18, 84))
+  rose = world.plant(:rose, rose_bush)
+  world.plant(:amber, amber_bush)
+  world.plant(:violet, violet_bush)
+  world.plant(:lime, lime_bush)
   (world, rose)
 }
 

@@ -1,14 +1,11 @@
-// Helpers for tests that look at the picture.
+// Looks at the picture, in the usual window.
 import shading { Vec2, direction, sqrt }
-import test_tabs { BrowserTab, TestColor, css, open_blank_tab, wait }
-import ./rules/species { Species }
+import test_tabs { BrowserTab, TestColor, css, wait }
+import ../rules/species { Species }
+import ./driving { open_page, pixels_per_unit }
 
-// The window is just the size at which one of the land's units is five pixels.
-pub fn open_world() -> BrowserTab {
-  tab = open_blank_tab()
-  tab.add_gpu()
-  tab.resize(1300, 660)
-  tab.visit("/")
+pub fn open_and_look() -> BrowserTab {
+  tab = open_page(has_gpu: true)
   look(tab)
   tab
 }
@@ -29,7 +26,7 @@ pub fn look_after(tab: BrowserTab, seconds: Int) {
 }
 
 pub fn colors_at(tab: BrowserTab, places: [Vec2]) -> List<TestColor> {
-  places.map(at => tab.color_at(css("canvas"), F64(at.x) * 5.0, F64(at.y) * 5.0))
+  places.map(at => at.to_f64() * pixels_per_unit).map(it => tab.color_at(css("canvas"), it.x, it.y))
 }
 
 // Twelve points that are spread over a circle.
@@ -55,12 +52,6 @@ pub fn is_rust(color: TestColor) -> Bool {
 
 pub fn is_fungus(color: TestColor) -> Bool { color.r > 180 and color.g > 175 and color.b > 160 }
 
-pub fn brightness(color: TestColor) -> Int { Int(color.r) + Int(color.g) + Int(color.b) }
-
-pub fn tap_land(tab: BrowserTab, at: Vec2) {
-  tab.point_at(css("canvas"), F64(at.x) * 5.0, F64(at.y) * 5.0)
-  tab.pointer_down()
-  tab.pointer_up()
-}
-
 pub fn is_gray(color: TestColor) -> Bool { color.r > 65 and Int(color.b) * 10 > Int(color.r) * 7 }
+
+pub fn brightness(color: TestColor) -> Int { Int(color.r) + Int(color.g) + Int(color.b) }
