@@ -26,4 +26,10 @@ pub fn marks_on(tab: BrowserTab) -> List<Text> {
   })
 }
 
+// The story's entries, each with its time. The latest comes first.
+pub fn story_on(tab: BrowserTab) -> List<Text> {
+  (times, entries) = (tab.texts(css(".story time")), tab.texts(css(".story p")))
+  List.filled_by(entries.size, k => "{times[k]}: {entries[k]}")
+}
+
 pub fn bottom_of(box: BoundingBox) -> F64 { box.y + box.height }

@@ -95,6 +95,14 @@ test "a patch's card is live, and gives the blame once the patch is failing" {
   expect card_on(tab).is_empty()
 }
 
+test "a failing patch that has nothing recent blames no color" {
+  set_time_limit(5m)
+  tab = open_after(50)
+  expect inspect(tab, 1)[2..]
+    == ["Failing. Nothing is recent, so no color is blamed.", "Rose 1 12/0/12"]
+  expect tab.texts(css(".health")) == ["Failing patches: 5 of 18"]
+}
+
 test "the keys alone open every patch's card, and close it" {
   set_time_limit(5m)
   tab = open_paused()
@@ -268,6 +276,22 @@ test "the page's complaint says that an amber that was only just spoiled had don
     "Amber 1's harmful fragments were too new to have done harm, and the harm came from Rose 1.",
     "Amber 1 62/49/2",
     "Rose 1 17/14/17",
+  ]
+}
+
+test "the story's complaint tells the innocent from the too new, and both from the culprit" {
+  set_time_limit(5m)
+  tab = open_paused()
+  use_tool(tab, "Spoil or cure", amber_bush)
+  run_for(tab, 31)
+  tab.click(amber_entry)
+  expect card_on(tab)[0] == "Patch 3"
+  expect card_on(tab)[3..] == [
+    "Azure and lime had nothing harmful there. Amber 1's harmful fragments were too new to have done harm, and the harm came from Rose 1.",
+    "Amber 1 21/21/4",
+    "Azure 1 19/19/0",
+    "Rose 1 13/13/13",
+    "Lime 1 2/1/0",
   ]
 }
 

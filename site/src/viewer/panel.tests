@@ -1,7 +1,8 @@
 // These tabs have no GPU. The world runs and the panel follows it all the same.
 import test_tabs { BrowserTab, css, open_tab, wait }
-import ../helpers/driving { open_paused }
-import ../helpers/reading { bottom_of }
+import ../helpers/driving { open_after, open_paused, tap_land }
+import ../helpers/places { amber_bush }
+import ../helpers/reading { bottom_of, story_on }
 import ../world/world { World }
 
 with test_tabs
@@ -128,8 +129,7 @@ test "the tools and the buttons are in reach in a small window" {
 
 // The story's entries that have these words, each with its time.
 fn told(tab: BrowserTab, words: Str) -> List<Text> {
-  (times, entries) = (tab.texts(css(".story time")), tab.texts(css(".story p")))
-  List.filled_by(entries.size, k => "{times[k]}: {entries[k]}").filter(it => it.contains(words))
+  story_on(tab).filter(it => it.contains(words))
 }
 
 test "the story has the rose turn hours before it's blamed, at first and after Start over" {
@@ -139,7 +139,7 @@ test "the story has the rose turn hours before it's blamed, at first and after S
   for _ in 0..2 {
     wait(600ms)
     expect tab.texts(css(".time")) == ["Day 1, 12:00"]
-    expect told(tab, "") == ["Day 1, 07:40: The rose bush has turned harmful. No ant knows."]
+    expect story_on(tab) == ["Day 1, 07:40: The rose bush has turned harmful. No ant knows."]
 
     wait(62s)
     expect told(tab, "blame rose")
@@ -148,6 +148,31 @@ test "the story has the rose turn hours before it's blamed, at first and after S
       == ["Day 1, 18:00: Word has spread, and most foragers refuse amber. It's doing no harm."]
     tab.click("Start over")
   }
+}
+
+test "by the next morning, the story has the colony forget" {
+  set_time_limit(5m)
+  story = story_on(open_after(200))
+  expect story.size == 9
+  expect story[..3] == [
+    "Day 2, 07:30: The colony has forgotten its fear of amber.",
+    "Day 2, 05:50: The colony has forgotten its fear of rose. It's as harmful as ever.",
+    "Day 1, 22:00: The rumor about azure has died away.",
+  ]
+}
+
+test "the story keeps its latest 30 entries" {
+  set_time_limit(5m)
+  tab = open_paused()
+  tab.set_frame_rate(5)
+  for _ in 0..31 {
+    tap_land(tab, amber_bush)
+    wait(1s)
+  }
+
+  story = tab.texts(css(".story p"))
+  expect story.size == 30 and not story.any(entry => entry.contains("rose"))
+  expect story[0] == "You spoiled one amber bush." and story[29] == "You cured one amber bush."
 }
 
 test "at 1300 by 660 the latest three entries are whole, and signs lead to all that's out of sight" {

@@ -1,8 +1,9 @@
-// Start over, Solve a mystery and Give up. These tabs have no GPU, so they read the panel.
-import shading { vec2 }
+// Start over, Solve a mystery and Give up, and the notices that answer a tap. These tabs have no
+// GPU, so they read the panel.
+import shading { Vec2, vec2 }
 import test_tabs { BrowserTab, css, wait }
 import ../helpers/driving { open_after, open_paused, point_at_land, tap_land, use_tool }
-import ../helpers/places { amber_bush, rose_bush }
+import ../helpers/places { amber_bush, lime_bush, rose_bush }
 import ../helpers/reading { hint }
 import ../world/land
 import ../world/world { World }
@@ -265,4 +266,52 @@ test "no button that lies over the land, and goes when it's pressed, lets a doub
   tab.click("Clear away")
   tab.point_at(css("canvas"), box.x + box.width / 2.0, box.y + box.height / 2.0)
   expect hint(tab) != "Lift this stone." and tab.texts(css(".toast")).is_empty()
+}
+
+// ## Notices
+
+// The words of any notice that a tap brings up. It dismisses that, and lets a second pass.
+fn notice_for(tab: BrowserTab, tool: Str, at: Vec2) -> List<Text> {
+  use_tool(tab, tool, at)
+  notices = tab.texts(css(".toast")).map(text => text.replace(" ×", ""))
+  if not notices.is_empty() { tab.click("Dismiss") }
+  wait(1s)
+  notices
+}
+
+test "a stone or a bush that's refused says what's in its way" {
+  set_time_limit(5m)
+  (tab, stone) = (open_paused(), "Put down a stone")
+  expect notice_for(tab, stone, vec2(81, 102)) == ["That's too near the refuse heap."]
+  expect notice_for(tab, stone, lime_bush) == ["There's a bush in the way."]
+  expect notice_for(tab, stone, vec2(50, 112)).is_empty()
+  expect notice_for(tab, stone, vec2(52, 112)) == ["There's a stone in the way."]
+  expect notice_for(tab, "Plant lime", vec2(50, 100)) == ["There's a stone in the way."]
+}
+
+test "in a mystery the suspects stay, a stone is at stake too, and each accusation is answered" {
+  set_time_limit(5m)
+  tab = open_paused()
+  put_at_stake(tab, :mystery)
+  use_tool(tab, "Clear away", vec2(20, 20))
+  expect hint(tab) == "Tap a stone to lift it. The suspects have to stay."
+
+  use_tool(tab, "Put down a stone", vec2(50, 45))
+  expect question_for(tab, "Start over")[1]
+    == "You'll lose this mystery, and your changes to its bushes and stones."
+
+  tab.click("No, keep watching")
+  tab.click("Spoil or cure")
+  for plot in plots {
+    point_at_land(tab, plot)
+    expect hint(tab) == "Accuse this bush."
+  }
+
+  var answers = List<Text>()
+  for plot in plots {
+    if tab.is_visible("Give up") { answers += notice_for(tab, "Spoil or cure", plot) }
+  }
+
+  expect answers.pop() == "That's the one. Now you can see its spots."
+  expect not answers.is_empty() and answers.all(it => it == "That bush is innocent. Keep watching.")
 }

@@ -1,9 +1,9 @@
 // The pointer and the keys. These tabs have no GPU, so they read what happened from the panel.
 import shading { vec2 }
 import test_tabs { BrowserTab, becomes_true, css, open_tab, wait }
-import ../helpers/driving { open_after, open_page, open_paused, point_at_land, tap_land }
+import ../helpers/driving { open_after, open_page, open_paused, point_at_land, tap_land, use_tool }
 import ../helpers/places { amber_bush }
-import ../helpers/reading { hint }
+import ../helpers/reading { card_on, hint }
 import ../world/dice { Dice }
 import ../world/land
 import ./toolbar
@@ -171,12 +171,51 @@ test "the arrows take the aim to every edge, in a wide window or a tall one" {
   }
 }
 
-// ## Who gets the keys
+// ## Moving the view
 
 fn is_zoomed(tab: BrowserTab) -> Bool {
   wait(50ms)
   tab.is_enabled("Zoom out")
 }
+
+test "a zoom keeps following an ant, and an arrow lets her go" {
+  set_time_limit(5m)
+  tab = open_after(40)
+  use_tool(tab, "Follow an ant", vec2(106, 60))
+  wait(2s)
+  expect tab.texts(css(".portrait :is(h2, p, .link)")) == [
+    "Gardener 135",
+    "Carrying 95 mm² of rose to the heap.",
+    "Shuns rose. She saw a patch failing, and will forget within 15 hours if nothing reminds her.",
+    "Patch 1, Day 1, 15:50, no tellings",
+  ]
+
+  tab.press("+")
+  wait(250ms)
+  expect tab.texts(css(".portrait h2")) == ["Gardener 135"]
+
+  tab.press("left")
+  wait(250ms)
+  expect tab.count(css(".portrait")) == 0 and is_zoomed(tab)
+}
+
+test "a drag moves the view, and isn't a tap" {
+  set_time_limit(5m)
+  tab = open_paused()
+  tab.click("Inspect")
+  tab.click("Zoom in")
+  wait(1s)
+  tab.point_at(css("canvas"), 480.0, 330.0)
+  tab.pointer_down()
+  tab.point_at(css("canvas"), 380.0, 390.0)
+  tab.pointer_up()
+  expect card_on(tab).is_empty()
+
+  tab.click(css("canvas"))
+  expect card_on(tab)[0] == "Patch 1"
+}
+
+// ## Who gets the keys
 
 test "the keys zoom on a fresh page, and move after a click, but not while the Guide is open" {
   set_time_limit(5m)
