@@ -10,7 +10,7 @@ import ./viewer/marks { Marks }
 import ./viewer/more { More }
 import ./viewer/panel { Panel }
 import ./viewer/play
-import ./viewer/portrait
+import ./viewer/portrait { AboutAnt }
 import ./viewer/session { Ending }
 import ./viewer/stage { Stage, Tap }
 import ./viewer/toolbar { Toolbar }
@@ -48,7 +48,7 @@ view Page() {
         <p class="no-gpu">"This page needs a browser with WebGPU."</p>
       }
       if play.followed is some(ant) {
-        <portrait.Card portrait={ant} on.close={stage.show_all()}/>
+        <AboutAnt portrait={ant} on.close={stage.show_all()}/>
       }
     </div>
     <div class="controls">

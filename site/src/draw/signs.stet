@@ -67,9 +67,9 @@ fn alarms(habitat: Habitat, sky: Sky) -> List<Sign> {
   var signs = List<Sign>()
   for patch in 0..patch_count {
     bed = habitat.harvest.pile(:patch(patch)).items
-    complaint = habitat.fungi[patch].complaint(bed, habitat.now) else continue
-    suspect = Species.all.max_by(species => complaint.blame(species)) else continue
-    if complaint.blame(suspect) == 0 { continue }
+    blame = habitat.fungi[patch].blame(bed, habitat.now) else continue
+    suspect = Species.all.max_by(species => blame.share(species)) else continue
+    if blame.share(suspect) == 0 { continue }
     for k in 0..2 {
       age = fract(sky.seconds * 0.45 + F32(k) / 2 + F32(patch) * 0.37)
       signs.push(Sign {

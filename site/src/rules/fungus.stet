@@ -1,5 +1,5 @@
 // One patch of the fungus. It's the only living thing that responds to a leaf's sap, and it takes
-// hours to do so. All that a gardener can learn from it is a Complaint.
+// hours to do so. All that a gardener can learn from it is whether it's failing, and its Blame.
 import shading { mix }
 import ./clock { ticks_per_hour }
 import ./harvest { Lying }
@@ -88,12 +88,12 @@ pub fn Fungus.digest(edit self, bed: [Lying], now: Size) {
   @veiled = veil.cover(Health { sickness, bulk })
 }
 
-// The color of each fragment that was recently added to a failing patch. Only `Fungus.complaint`
+// The color of each fragment that was recently added to a failing patch. Only `Fungus.blame`
 // can make one.
-pub type Complaint { suspects: List<Species> }
+pub type Blame { suspects: List<Species> }
 
 // A color's share of the blame.
-pub fn Complaint.blame(self, species: Species) -> Percent {
+pub fn Blame.share(self, species: Species) -> Percent {
   claim (result > 0) == @suspects.has(species)
 
   (@suspects.count(suspect => suspect == species) * 100).ceil_div(max(@suspects.size, fair_sample))
@@ -108,33 +108,31 @@ spec fn share_of(species: Species, colors: [Species]) -> Int {
   (colors.count(color => color == species) * 100).ceil_div(max(colors.size, 20))
 }
 
-pub fn Fungus.complaint(self, bed: [Lying], now: Size) -> Complaint? {
+pub fn Fungus.blame(self, bed: [Lying], now: Size) -> Blame? {
   claim (result is none) == not @is_failing()
   claim if @health().sickness == 0 { result is none }
 
   // The blame falls on every color that was recently added, guilty or not, and on no other.
-  claim if result is some(complaint) {
+  claim if result is some(blame) {
     every species: Species {
-      (complaint.blame(species) > 0) == any item in bed {
+      (blame.share(species) > 0) == any item in bed {
         item.fragment.species == species and is_under_five_hours_old(item, now)
       }
     }
   }
 
   // Each of those fragments counts once.
-  claim if result is some(complaint) {
+  claim if result is some(blame) {
     every species: Species {
-      complaint.blame(species) == share_of(species, recent_colors(bed, now))
+      blame.share(species) == share_of(species, recent_colors(bed, now))
     }
   }
 
   if not @is_failing() { return none }
-  Complaint {
-    suspects: bed.filter(item => is_recent(item, now)).map(item => item.fragment.species),
-  }
+  Blame { suspects: bed.filter(item => is_recent(item, now)).map(item => item.fragment.species) }
 }
 
-// ## A complaint says nothing of the sap
+// ## The blame says nothing of the sap
 
 // The same colors were added at the same times, though any of them may be harmful in just one.
 spec fn look_alike(bed: [Lying], twin: [Lying]) -> Bool {
@@ -147,9 +145,8 @@ spec fn look_alike(bed: [Lying], twin: [Lying]) -> Bool {
 pub proof fn blame_is_blind(one: Fungus, bed: [Lying], other: Fungus, twin: [Lying], now: Size) {
   require look_alike(bed, twin)
 
-  claim if one.complaint(bed, now) returns some(first)
-      and other.complaint(twin, now) returns some(second) {
-    every species: Species { first.blame(species) == second.blame(species) }
+  claim if one.blame(bed, now) returns some(first) and other.blame(twin, now) returns some(second) {
+    every species: Species { first.share(species) == second.share(species) }
   }
 
   same_recent_colors(bed, twin, now)

@@ -20,10 +20,10 @@ fn with_health(health: Health) -> Fungus { Fungus { veiled: veil.cover(health) }
 
 pub fn sickness_of(fungus: Fungus) -> Int { fungus.health().sickness }
 
-// What a failing patch would say about these fragments.
-pub fn complaint_about(bed: [Lying], now: Size = 0) -> Complaint {
-  with_health(Health { sickness: 100 }).complaint(bed, now)
-    else panic("a failing patch always complains")
+// How a failing patch that held these fragments would share out the blame.
+pub fn blame_for(bed: [Lying], now: Size = 0) -> Blame {
+  with_health(Health { sickness: 100 }).blame(bed, now)
+    else panic("a failing patch always has a blame")
 }
 
 fn after_seconds(seconds: Int, bed: [Lying]) -> Fungus {
@@ -56,24 +56,23 @@ test "a patch swells when it's fed, and dwindles when it isn't" {
 test "the blame goes by shares of what's recent, and not by guilt" {
   spent = added(10, :azure, true, since: 0)
   bed = spent + added(5, :rose, true, since: 600) + added(15, :amber, false, since: 900)
-  complaint = complaint_about(bed, now: 1000)
-  expect Species.all.map(species => complaint.blame(species)) == [0, 75, 25, 0, 0]
+  blame = blame_for(bed, now: 1000)
+  expect Species.all.map(species => blame.share(species)) == [0, 75, 25, 0, 0]
 }
 
 test "one scrap in an empty patch gets little of the blame" {
-  expect complaint_about(added(1, :lime, false)).blame(:lime) == 5
+  expect blame_for(added(1, :lime, false)).share(:lime) == 5
 }
 
 test "a fragment is blamed until the very tick that five hours are up" {
-  expect complaint_about(added(20, :rose, true), now: 999).blame(:rose) == 100
-  expect complaint_about(added(20, :rose, true), now: 1000).blame(:rose) == 0
+  expect blame_for(added(20, :rose, true), now: 999).share(:rose) == 100
+  expect blame_for(added(20, :rose, true), now: 1000).share(:rose) == 0
 }
 
 test "a full patch blames by the same shares, whichever of its colors is harmful" {
   (is_rose_harmful, is_amber_harmful) = (each(false, true), each(false, true))
-  complaint =
-    complaint_about(added(20, :rose, is_rose_harmful) + added(60, :amber, is_amber_harmful))
-  expect Species.all.map(species => complaint.blame(species)) == [0, 75, 25, 0, 0]
+  blame = blame_for(added(20, :rose, is_rose_harmful) + added(60, :amber, is_amber_harmful))
+  expect Species.all.map(species => blame.share(species)) == [0, 75, 25, 0, 0]
 }
 
 // Another patch that's failing just if this one is, and is otherwise as the dice fall.

@@ -1,8 +1,8 @@
 // What each ant holds against each color. An aversion begins with a complaint from the garden,
 // weakens each time that it's passed on, and fades. There's no other way to change one.
-import ./fungus { Complaint, Percent }
+import ./fungus { Blame, Percent }
 import ./harvest { ant_count }
-import ./rumor { Examination, Lead, Snapshot }
+import ./rumor { Complaint, Lead, Snapshot }
 import ./species { Species, species_count }
 
 // An aversion's strength is the number of seconds that it will last unless it's renewed.
@@ -17,19 +17,19 @@ pub type Source = garden | nestmate | heap
 pub data Aversion { strength: Strength = 0, source: Source = :garden, lead: Lead? = none }
 
 // The chief suspect takes more than its share, and one with four fifths of the blame takes it all.
-pub fn first_hand(blame: Percent) -> Int {
-  claim if blame == 0 { result == 0 }
-  claim if blame >= 80 { result == longest_memory }
+pub fn first_hand(share: Percent) -> Int {
+  claim if share == 0 { result == 0 }
+  claim if share >= 80 { result == longest_memory }
 
   // A few scraps in bad company give less than any ant puts up with, and half the blame gives more.
-  claim if blame <= 15 { result < 8 }
-  claim if blame >= 50 { result >= 50 }
+  claim if share <= 15 { result < 8 }
+  claim if share >= 50 { result >= 50 }
 
-  min(blame * blame * longest_memory / (80 * 80), longest_memory)
+  min(share * share * longest_memory / (80 * 80), longest_memory)
 }
 
 // A color never gets off more lightly for having more of the blame.
-claim every blame: Percent { blame == 100 or first_hand(blame) <= first_hand(blame + 1) }
+claim every share: Percent { share == 100 or first_hand(share) <= first_hand(share + 1) }
 
 fn second_hand(strength: Strength) -> Strength {
   claim result < strength or result == 0
@@ -46,7 +46,7 @@ pub type Reputation { aversions: List<Aversion>, pub readonly evidence: Strength
   claim every aversion in @aversions { aversion.strength <= @evidence }
   // Somebody always holds the strongest complaint, so the story can find it.
   claim any aversion in @aversions { aversion.strength == @evidence }
-  // Every aversion leads back to an examination, and one that's forgotten lets go of it.
+  // Every aversion leads back to a complaint, and one that's forgotten lets go of it.
   claim every aversion in @aversions { (aversion.lead is none) == (aversion.strength == 0) }
 
 fn Reputation.new() -> Reputation {
@@ -103,40 +103,35 @@ pub fn Suspicions.evidence(self, species: Species) -> Strength {
   @reputations[Int(species)].evidence
 }
 
-// It leads back to this ant's own examination of that snapshot, with no tellings.
-pub spec fn is_first_hand(
-  aversion: Aversion,
-  ant: Int,
-  snapshot: Snapshot,
-  complaint: Complaint,
-) -> Bool {
+// It leads back to this ant's own complaint about that snapshot, with no tellings.
+pub spec fn is_first_hand(aversion: Aversion, ant: Int, snapshot: Snapshot, blame: Blame) -> Bool {
   lead = aversion.lead else return false
   heard = rumor.follow(lead)
   heard.tellings == 0
-    and heard.examination.gardener == ant
-    and identical(heard.examination.snapshot, snapshot)
-    and identical(heard.examination.complaint, complaint)
+    and heard.complaint.gardener == ant
+    and identical(heard.complaint.snapshot, snapshot)
+    and identical(heard.complaint.blame, blame)
 }
 
-// It leads back to the same examination as the teller's, by one more telling.
+// It leads back to the same complaint as the teller's, by one more telling.
 pub spec fn is_retelling(aversion: Aversion, tellers: Aversion) -> Bool {
   lead = aversion.lead else return false
   tellers_lead = tellers.lead else return false
   (heard, told) = (rumor.follow(lead), rumor.follow(tellers_lead))
-  identical(heard.examination, told.examination) and heard.tellings == told.tellings + 1
+  identical(heard.complaint, told.complaint) and heard.tellings == told.tellings + 1
 }
 
 // An ant examines a failing patch, and turns against each color by its share of the blame.
-pub fn Suspicions.witness(edit self, ant: Holder, complaint: Complaint, take snapshot: Snapshot) {
+pub fn Suspicions.witness(edit self, ant: Holder, blame: Blame, take snapshot: Snapshot) {
   claim every species: Species {
-    @evidence(species) == max(old @evidence(species), first_hand(complaint.blame(species)))
+    @evidence(species) == max(old @evidence(species), first_hand(blame.share(species)))
   }
 
   claim every species: Species {
     every holder: Holder {
       @strength(holder, species) == max(
         old @strength(holder, species),
-        if holder == ant { first_hand(complaint.blame(species)) } else { 0 },
+        if holder == ant { first_hand(blame.share(species)) } else { 0 },
       )
     }
   }
@@ -145,16 +140,16 @@ pub fn Suspicions.witness(edit self, ant: Holder, complaint: Complaint, take sna
   claim every species: Species {
     every holder: Holder {
       if @strength(holder, species) > old @strength(holder, species) {
-        is_first_hand(@aversion(holder, species), ant, old snapshot, complaint)
+        is_first_hand(@aversion(holder, species), ant, old snapshot, blame)
       } else {
         identical(@aversion(holder, species), old @aversion(holder, species))
       }
     }
   }
 
-  lead = rumor.begin(Frozen.of(Examination { gardener: ant, snapshot, complaint }))
+  lead = rumor.begin(Frozen.of(Complaint { gardener: ant, snapshot, blame }))
   for species in Species.all {
-    @reputations[Int(species)].witness(ant, first_hand(complaint.blame(species)), lead)
+    @reputations[Int(species)].witness(ant, first_hand(blame.share(species)), lead)
   }
 }
 

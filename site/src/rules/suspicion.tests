@@ -1,5 +1,5 @@
 import ../world/dice { Dice }
-import ./fungus { added, complaint_about }
+import ./fungus { added, blame_for }
 import ./harvest { Lying, PatchId, patch_count }
 
 // An ant examines a failing patch that holds these fragments.
@@ -10,12 +10,7 @@ pub fn show_failing(
   patch: PatchId = 0,
   time: Size = 0,
 ) {
-  suspicions.witness(ant, complaint_about(bed, now: time), Snapshot {
-    patch,
-    time,
-    bed,
-    standing: [],
-  })
+  suspicions.witness(ant, blame_for(bed, now: time), Snapshot { patch, time, bed, standing: [] })
 }
 
 // All that the ants can know. A lead is sealed, so aversions can't be compared whole.
@@ -32,7 +27,7 @@ pub fn beliefs(suspicions: Suspicions) -> List<(Int, List<(Int, Source)>)> {
 fn traced(suspicions: Suspicions, holder: Holder) -> (Int, Source, Int, Int)? {
   aversion = suspicions.aversion(holder, :rose)
   heard = rumor.follow(try aversion.lead)
-  (aversion.strength, aversion.source, heard.examination.snapshot.patch, heard.tellings)
+  (aversion.strength, aversion.source, heard.complaint.snapshot.patch, heard.tellings)
 }
 
 // Ant 0 has examined a failing patch that held three parts of rose to one of amber.
@@ -128,11 +123,7 @@ pub fn mix_up_leads(edit suspicions: Suspicions, edit dice: Dice) {
         standing: [],
       }
 
-      var lead = rumor.begin(Frozen.of(Examination {
-        gardener: 0,
-        snapshot,
-        complaint: complaint_about([]),
-      }))
+      var lead = rumor.begin(Frozen.of(Complaint { gardener: 0, snapshot, blame: blame_for([]) }))
 
       for _ in 0..dice.below(8) { lead = rumor.retold(lead) }
       aversion.lead = lead

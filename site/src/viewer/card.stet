@@ -2,18 +2,18 @@
 // bush.
 import fields
 import shading { Vec2 }
-import ../rules/fungus { Complaint, incubation, is_recent, is_ripe_harm, is_under_five_hours_old }
+import ../rules/fungus { Blame, incubation, is_recent, is_ripe_harm, is_under_five_hours_old }
 import ../rules/harvest { Lying, PatchId, patch_count }
 import ../rules/origin { BushId }
 import ../rules/register { Register }
-import ../rules/rumor { Examination, Snapshot }
+import ../rules/rumor { Complaint, Snapshot }
 import ../rules/sap
 import ../rules/species { Species }
 import ../world/bush { Bush }
 import ../world/habitat { Habitat }
 import ./session { Session }
 
-pub type Subject = patch(PatchId) | complaint(Frozen<Examination>) | bush(BushId)
+pub type Subject = patch(PatchId) | complaint(Frozen<Complaint>) | bush(BushId)
 pub type Card = patch(PatchCard) | bush(BushCard)
 
 pub fn of(subject: Subject, session: Session) -> Card {
@@ -34,10 +34,11 @@ pub fn of(subject: Subject, session: Session) -> Card {
   match subject {
     :patch(patch) => {
       snapshot = habitat.snapshot(patch)
-      complaint = habitat.fungi[patch].complaint(snapshot.bed, snapshot.time)
-      :patch(of_patch(snapshot, complaint, false, session))
+      blame = habitat.fungi[patch].blame(snapshot.bed, snapshot.time)
+      :patch(of_patch(snapshot, blame, false, session))
     }
-    :complaint(visit) => :patch(of_patch(visit.snapshot, copy visit.complaint, true, session))
+    :complaint(complaint) =>
+      :patch(of_patch(complaint.snapshot, copy complaint.blame, true, session))
     :bush(bush) => :bush(of_bush(bush, session))
   }
 }
@@ -57,23 +58,18 @@ pub data Share { key species: Species, percent: Int }
 // A bush to point out on the land.
 pub data Mark { key name: Text, species: Species, at: Vec2 }
 
-// `blame` is none unless the patch is failing.
+// `shares` are of the blame, and are none unless the patch is failing.
 pub data PatchCard {
   patch: PatchId,
   time: Size,
   is_complaint: Bool,
   is_secret: Bool,
-  blame: List<Share>?,
+  shares: List<Share>?,
   rows: List<Row>,
   marks: List<Mark>,
 }
 
-fn of_patch(
-  snapshot: Snapshot,
-  complaint: Complaint?,
-  is_complaint: Bool,
-  session: Session,
-) -> PatchCard {
+fn of_patch(snapshot: Snapshot, blame: Blame?, is_complaint: Bool, session: Session) -> PatchCard {
   habitat = session.world.habitat
   is_secret = session.mystery is not none
   rows = if is_secret { rows_by_color(snapshot) } else { rows_by_bush(snapshot, habitat.register) }
@@ -82,16 +78,16 @@ fn of_patch(
     time: snapshot.time,
     is_complaint,
     is_secret,
-    blame: complaint.map(it => shares(it)),
+    shares: blame.map(it => shares_of(it)),
     rows,
     marks: rows.filter_map(row => mark(row, habitat)),
   }
 }
 
 // The chief suspect comes first.
-fn shares(complaint: Complaint) -> List<Share> {
+fn shares_of(blame: Blame) -> List<Share> {
   Species.all
-    .map(species => Share { species, percent: complaint.blame(species) })
+    .map(species => Share { species, percent: blame.share(species) })
     .filter(share => share.percent > 0)
     .sorted_by(share => -share.percent)
 }
@@ -225,7 +221,7 @@ pub fn PatchCard.finding(self) -> Text? {
 
   if @is_secret or not @is_complaint { return none }
   tainted = @rows.filter(row => row.truth is some(truth) and truth.harmful > 0)
-  innocent = (try @blame).filter(share => not tainted.any(row => row.species == share.species))
+  innocent = (try @shares).filter(share => not tainted.any(row => row.species == share.species))
   colors = in_words(List.filled_by(innocent.size, k => if k == 0 {
     innocent[k].species.label
   } else {

@@ -28,7 +28,7 @@ pub fn rows_of(card: PatchCard) -> List<Text> {
 }
 
 pub fn blame_of(card: PatchCard) -> List<Text>? {
-  card.blame.map(it => it.map(share => "{share.species.name} {share.percent}%"))
+  card.shares.map(it => it.map(share => "{share.species.name} {share.percent}%"))
 }
 
 pub fn marks_of(card: PatchCard) -> List<Text> { card.marks.map(mark => mark.name) }
@@ -48,7 +48,7 @@ test "the patches are numbered round the inner ring, and then the outer" {
 test "as the page opens, a card has each bush's fragments, and no blame" {
   session = Session.opening()
   (first, seventh) = (patch_card(:patch(0), session), patch_card(:patch(6), session))
-  expect rows_of(first) == ["Rose 1 67/67/44", "Amber 1 19/19/0"] and first.blame is none
+  expect rows_of(first) == ["Rose 1 67/67/44", "Amber 1 19/19/0"] and first.shares is none
   expect rows_of(seventh) == ["Violet 1 6/6/0", "Lime 2 4/4/0", "Lime 1 1/1/0"]
   expect seventh.marks.map(mark => (mark.name, mark.at))
     == [("Violet 1", violet_bush), ("Lime 2", second_lime_bush), ("Lime 1", lime_bush)]
@@ -151,7 +151,7 @@ test "every card is true, whichever bushes are planted, spoiled, cured or pulled
     for patch in 0..patch_count {
       card = patch_card(:patch(patch), session)
       expect rows_of(card) == expected_rows(patch, habitat, names)
-      expect (card.blame is not none) == habitat.fungi[patch].is_failing()
+      expect (card.shares is not none) == habitat.fungi[patch].is_failing()
       for mark in card.marks {
         expect any id, bush in habitat.bushes { names[Int(id)] == mark.name and bush.at == mark.at }
       }
@@ -159,7 +159,7 @@ test "every card is true, whichever bushes are planted, spoiled, cured or pulled
       gone = rows_of(card).count(row => row.ends_with("pulled up"))
       expect card.marks.size == card.rows.size - gone
       pulled_up += gone
-      if card.blame is not none { failing += 1 }
+      if card.shares is not none { failing += 1 }
     }
 
     var counted = 0
@@ -287,7 +287,7 @@ fn finding_in(blamed_colors: [Species], fragments: [(Int, Int, Bool)]) -> Text? 
     time: 1000,
     is_complaint: true,
     is_secret: false,
-    blame: blamed_colors.map(species => Share { species, percent: 50 }),
+    shares: blamed_colors.map(species => Share { species, percent: 50 }),
     rows: rows_by_bush(snapshot_of(fragments, register), register),
     marks: [],
   }.finding()

@@ -1,6 +1,6 @@
 // The colony's story so far, which is written by watching the world once a second.
 import ../rules/clock { ticks_per_second }
-import ../rules/rumor { Examination }
+import ../rules/rumor { Complaint }
 import ../rules/species { Species, species_count }
 import ../world/world { World }
 import ./report { Harm, harm_of, shunned_from, suspected_from }
@@ -15,7 +15,7 @@ pub data Entry {
   species: Species?,
   text: Text,
   aside: Text,
-  complaint: Frozen<Examination>?,
+  complaint: Frozen<Complaint>?,
 }
 
 // How far the story of one color has got. Each step is told once.
@@ -35,7 +35,7 @@ pub fn Chronicle.write(
   species: Species?,
   text: Str,
   aside: Str = "",
-  complaint: Frozen<Examination>? = none,
+  complaint: Frozen<Complaint>? = none,
 ) {
   number = (@entries.first()?.number else 0) + 1
   @entries.insert(0, Entry { number, time: clock.time_of(now), species, text, aside, complaint })

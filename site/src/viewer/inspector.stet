@@ -4,7 +4,7 @@ import icons { Icon }
 import page
 import extra/data_table
 import ../rules/clock
-import ../rules/rumor { Examination }
+import ../rules/rumor { Complaint }
 import ./card { BushCard, Card, Condition, Delivery, PatchCard, Row, Share }
 import ./more { Fold, More }
 import ./play
@@ -16,7 +16,7 @@ var opener: Text = ""
 // After a click, the keys stay with the land.
 var is_opened_by_keys = false
 
-pub view Link(complaint: Frozen<Examination>, children: view(), ...button) {
+pub view Link(complaint: Frozen<Complaint>, children: view(), ...button) {
   var id = page.uuid()
 
   fn open(event: PointerEvent) {
@@ -68,7 +68,7 @@ view Frame(title: Str, time: Size, is_complaint: Bool, children: view(), ...sect
 
 view AboutPatch(card: PatchCard) {
   <Frame title="Patch {card.patch + 1}" time={card.time} is_complaint={card.is_complaint}>
-    <Blame blame={card.blame} is_past={card.is_complaint}/>
+    <Shares shares={card.shares} is_past={card.is_complaint}/>
     if card.finding() is some(finding) { <p><Prose text={finding}/></p> }
     if card.rows.is_empty() {
       <p class="muted">"This patch is empty."</p>
@@ -78,16 +78,16 @@ view AboutPatch(card: PatchCard) {
   </Frame>
 }
 
-view Blame(blame: List<Share>?, is_past: Bool) {
+view Shares(shares: List<Share>?, is_past: Bool) {
   failing = if is_past { "Was failing." } else { "Failing." }
 
   <p class="blame">
-    match blame {
+    match shares {
       none => "Not failing."
       some([]) => <b>{failing}</b> " Nothing is recent, so no color is blamed."
-      some(shares) => {
+      some(blamed) => {
         <b>{failing}</b> " Blame:"
-        for index, share in shares {
+        for index, share in blamed {
           if index == 0 { " " } else { ", " }
           <span class="leaf {share.species.name}">"{share.species.name} {share.percent}%"</span>
         }

@@ -3,7 +3,7 @@ import browser
 import icons { Icon }
 import ../rules/clock { ticks_per_hour, ticks_per_second }
 import ../rules/harvest { AntId }
-import ../rules/rumor { Examination }
+import ../rules/rumor { Complaint }
 import ../rules/species { Species }
 import ../rules/suspicion { Source }
 import ../world/ant { Ant }
@@ -14,7 +14,7 @@ import ./more { Fold }
 import ./tracing
 
 // `began` says where and when, and how many tellings away that is.
-pub data Grudge { key species: Species, text: Text, began: Text, complaint: Frozen<Examination> }
+pub data Grudge { key species: Species, text: Text, began: Text, complaint: Frozen<Complaint> }
 pub data Portrait { name: Text, doing: Text, grudges: List<Grudge> }
 
 pub fn of(id: AntId, world: World) -> Portrait {
@@ -46,7 +46,7 @@ fn doing(ant: Ant, habitat: Habitat) -> Text {
 fn grudge(ant: Ant, species: Species, habitat: Habitat) -> Grudge? {
   aversion = habitat.suspicions.aversion(ant.id, species)
   heard = try tracing.of(ant.id, species, habitat.suspicions)
-  snapshot = heard.examination.snapshot
+  snapshot = heard.complaint.snapshot
   tellings = if heard.tellings == 0 {
     "no tellings"
   } else {
@@ -59,7 +59,7 @@ fn grudge(ant: Ant, species: Species, habitat: Habitat) -> Grudge? {
     species,
     text: "{feeling} {species.name}. She {origin(aversion.source)}, and will forget within {hours} if nothing reminds her.",
     began: "Patch {snapshot.patch + 1}, {clock.time_of(snapshot.time)}, {tellings}",
-    complaint: heard.examination,
+    complaint: heard.complaint,
   }
 }
 
@@ -69,7 +69,7 @@ table origin(source: Source) -> Str {
   :heap     => "smelled it at the heap"
 }
 
-pub view Card(portrait: Portrait, on.close) {
+pub view AboutAnt(portrait: Portrait, on.close) {
   var box: HTMLElement? = none
 
   <section class="portrait" aria-label="The ant that you're following" on.mount={@box = element}>

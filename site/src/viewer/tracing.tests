@@ -4,9 +4,9 @@ import ../world/world { with_suspicions }
 
 // The chief complaint's patch, after these gardeners have examined that many fragments of rose, in
 // those patches, on those ticks.
-fn chief_patch(examinations: [(Int, Int, Int, Int)]) -> Int? {
+fn chief_patch(complaints: [(Int, Int, Int, Int)]) -> Int? {
   var suspicions = Suspicions()
-  for (gardener, count, patch, time) in examinations {
+  for (gardener, count, patch, time) in complaints {
     show_failing(edit suspicions, gardener, added(count, :rose, true), patch: patch, time: time)
   }
 

@@ -178,10 +178,10 @@ fn check_news(before: Habitat, world: World, species: Species, edit seen: Set<Ev
   }
 }
 
-// The tick and the gardener of the examination behind an aversion, and its tellings.
+// The tick and the gardener of the complaint behind an aversion, and its tellings.
 fn lead_of(suspicions: Suspicions, holder: Int, species: Species) -> (Int, Int, Int)? {
   heard = rumor.follow(try suspicions.aversion(holder, species).lead)
-  (heard.examination.snapshot.time, heard.examination.gardener, heard.tellings)
+  (heard.complaint.snapshot.time, heard.complaint.gardener, heard.tellings)
 }
 
 // An aversion keeps its lead until it's renewed, and then has its holder's own or her teller's.
@@ -196,7 +196,7 @@ fn check_leads(before: World, world: World, species: Species) {
     } else if aversion.source is :garden {
       expect (time, gardener, tellings) == (world.habitat.now, holder, 0)
       lead = aversion.lead else panic("it has no lead")
-      check_snapshot(rumor.follow(lead).examination.snapshot, before, world.ants[holder], world)
+      check_snapshot(rumor.follow(lead).complaint.snapshot, before, world.ants[holder], world)
     } else {
       // Her teller may have had the news for a while, or only since earlier in this tick.
       expect any teller in 0..=refuse_heap {

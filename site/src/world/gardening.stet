@@ -45,12 +45,12 @@ pub fn tend(edit ant: Ant, patch: PatchId, edit habitat: Habitat) {
 
   // What she learns here leads back to this patch as she found it, before she weeded.
   spec items = old habitat.harvest.pile(:patch(patch)).items
-  claim if (old habitat.fungi[patch]).complaint(items, old habitat.now) returns said
+  claim if (old habitat.fungi[patch]).blame(items, old habitat.now) returns said
       and (old habitat).snapshot(patch) returns found {
     every species: Species {
       aversion = habitat.suspicions.aversion(ant.id, species)
       identical(aversion, old habitat.suspicions.aversion(ant.id, species))
-        or (said is some(complaint) and is_first_hand(aversion, ant.id, found, complaint))
+        or (said is some(blame) and is_first_hand(aversion, ant.id, found, blame))
     }
   }
 
@@ -76,16 +76,16 @@ fn examine(ant: Ant, patch: PatchId, edit habitat: Habitat) -> Bool {
   // She goes by all that lies in this patch at this moment.
   spec items = old habitat.harvest.pile(:patch(patch)).items
   claim result == old habitat.fungi[patch].is_failing()
-  claim if (old habitat.fungi[patch]).complaint(items, old habitat.now) returns some(said) {
+  claim if (old habitat.fungi[patch]).blame(items, old habitat.now) returns some(said) {
     every species: Species {
       habitat.suspicions.strength(ant.id, species)
-        == max(old habitat.suspicions.strength(ant.id, species), first_hand(said.blame(species)))
+        == max(old habitat.suspicions.strength(ant.id, species), first_hand(said.share(species)))
     }
   }
 
   bed = habitat.harvest.pile(:patch(patch)).items
-  complaint = habitat.fungi[patch].complaint(bed, habitat.now) else return false
-  habitat.suspicions.witness(ant.id, complaint, habitat.snapshot(patch))
+  blame = habitat.fungi[patch].blame(bed, habitat.now) else return false
+  habitat.suspicions.witness(ant.id, blame, habitat.snapshot(patch))
   true
 }
 
