@@ -7,6 +7,7 @@ limits site
   // Ants can't detect an unsuitable leaf. Only the fungus and the viewer may know, and the ants'
   // code can't ask either of them.
   only site/src/rules/fungus, site/src/draw/, site/src/viewer/ may use site/src/rules/sap.is_harmful
+  only site/src/rules/fungus, site/src/viewer/counting may use site/src/rules/fungus.is_doing_harm
   only site/src/world/habitat may use site/src/rules/fungus.Fungus.digest
   only site/src/app, site/src/draw/, site/src/viewer/ may use site/src/draw/, site/src/viewer/
 
@@ -14,7 +15,8 @@ limits site
   only site/src/rules/fungus, site/src/draw/garden may use site/src/rules/veil.lift
 
   // No ant may know which bush a fragment came from, or where a rumor began.
-  only site/src/viewer/card may use site/src/rules/origin.bush_of
+  only site/src/viewer/counting may use site/src/rules/origin.bush_of
+  only site/src/viewer/card may use site/src/viewer/counting.bush_row
   only site/src/viewer/tracing may use site/src/rules/rumor.follow
 
   // A bush is spoiled or cured only by the viewer, or as a garden is set up.

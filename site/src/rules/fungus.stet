@@ -8,7 +8,7 @@ import ./species { Species }
 import ./veil { Veiled }
 
 // A harmful fragment does nothing until it has been in the patch for this long.
-pub const incubation = ticks_per_hour * 5 / 2
+const incubation = ticks_per_hour * 5 / 2
 
 // After this long a fragment is spent. Until then it's a recent addition.
 pub const digestion = ticks_per_hour * 5
@@ -64,6 +64,13 @@ pub fn is_recent(item: Lying, now: Size) -> Bool {
   item.spot.since > now - digestion
 }
 
+// It reads the sap, so package.stet lists the few that may call it.
+pub fn is_doing_harm(item: Lying, now: Size) -> Bool {
+  claim result == is_ripe_harm(item, now)
+
+  item.spot.since <= now - incubation and sap.is_harmful(item.fragment.sap)
+}
+
 // A patch sickens only from harmful leaves that have lain in it for two and a half hours, and mends
 // without them.
 pub spec fn responds_to(bed: [Lying], now: Int, before: Fungus, after: Fungus) -> Bool {
@@ -78,8 +85,7 @@ pub fn Fungus.digest(edit self, bed: [Lying], now: Size) {
   claim @health().bulk > 0
 
   was = @health()
-  doses =
-    bed.count(item => item.spot.since <= now - incubation and sap.is_harmful(item.fragment.sap))
+  doses = bed.count(item => is_doing_harm(item, now))
   sickness = (min(doses, 25) * 4).clamp(was.sickness - 6, was.sickness + 6).clamp(0, 100)
 
   meals = min(bed.count(item => is_recent(item, now)), 100)

@@ -1,16 +1,18 @@
 // What the viewer is told about a patch, as it is now or as a gardener once found it, and about a
 // bush.
-import fields
 import shading { Vec2 }
-import ../rules/fungus { Blame, incubation, is_recent, is_ripe_harm, is_under_five_hours_old }
-import ../rules/harvest { Lying, PatchId, patch_count }
+import ../rules/fungus { Blame, is_ripe_harm }
+import ../rules/harvest { PatchId, patch_count }
 import ../rules/origin { BushId }
-import ../rules/register { Register }
+import ../rules/register { Name, Register }
 import ../rules/rumor { Complaint, Snapshot }
 import ../rules/sap
 import ../rules/species { Species }
 import ../world/bush { Bush }
 import ../world/habitat { Habitat }
+import ./counting {
+  Heading, Row, bush_row, color_row, counts, counts_bush, fragments_from, largest_first,
+}
 import ./session { Session }
 
 pub type Subject = patch(PatchId) | complaint(Frozen<Complaint>) | bush(BushId)
@@ -25,7 +27,8 @@ pub fn of(subject: Subject, session: Session) -> Card {
   claim if result is :patch(card) { card.is_secret == (session.mystery is not none) }
   claim if session.mystery is not none {
     match result {
-      :patch(card) => card.marks.is_empty() and every row in card.rows { row.truth is none }
+      :patch(card) => card.marks.is_empty()
+        and every row in card.rows { row.heading is :color(_) and row.harmful is none }
       :bush(card) => card.condition == :secret and card.rows.is_empty()
     }
   }
@@ -44,14 +47,6 @@ pub fn of(subject: Subject, session: Session) -> Card {
 }
 
 // ## A patch's card
-
-// What a row has that no ant can see. `ripe` counts the harmful fragments that have lain there long
-// enough to do harm.
-pub data Truth { bush: BushId, harmful: Int, ripe: Int, is_pulled_up: Bool }
-
-// One bush's fragments, or in a mystery one color's.
-pub data Row { name: Text, species: Species, fragments: Int, recent: Int, truth: Truth? = none }
-pub Row is fields.Fields
 
 pub data Share { key species: Species, percent: Int }
 
@@ -92,33 +87,28 @@ fn shares_of(blame: Blame) -> List<Share> {
     .sorted_by(share => -share.percent)
 }
 
-// The row counts just these fragments, of which there's at least one.
-spec fn counts(row: Row, items: [Lying], time: Int) -> Bool {
-  row.fragments == items.size > 0
-    and row.recent == items.count(item => is_under_five_hours_old(item, time))
+spec fn is_true_of_its_color(row: Row, snapshot: Snapshot) -> Bool {
+  :color(species) = row.heading else return false
+  items = snapshot.bed.filter(item => item.fragment.species == species)
+  row.harmful is none and counts(row, items, snapshot.time)
 }
 
 fn rows_by_color(snapshot: Snapshot) -> List<Row> {
-  claim every row in result {
-    items = snapshot.bed.filter(item => item.fragment.species == row.species)
-    row.truth is none and counts(row, items, snapshot.time)
-  }
-
+  claim every row in result { is_true_of_its_color(row, snapshot) }
   claim every item in snapshot.bed {
-    any row in result { row.species == item.fragment.species }
+    any row in result { row.heading == :color(item.fragment.species) }
   }
 
-  largest_first(Species.all.map(species => color_row(species, snapshot)))
+  largest_first(Species.all.map(species => color_row(species, snapshot.bed, snapshot.time)))
 }
 
 spec fn is_true_of_its_bush(row: Row, snapshot: Snapshot) -> Bool {
-  truth = row.truth else return false
-  items = snapshot.bed.filter(item => origin.bush_of(item.fragment.origin) == truth.bush)
-  counts(row, items, snapshot.time)
-    and truth.harmful == items.count(item => sap.is_harmful(item.fragment.sap))
-    and truth.ripe == items.count(item => is_ripe_harm(item, snapshot.time))
-    and truth.is_pulled_up == not snapshot.standing.has(truth.bush)
+  :bush(bush, _, is_pulled_up) = row.heading else return false
+  counts_bush(row, bush, snapshot.bed, snapshot.time)
+    and is_pulled_up == not snapshot.standing.has(bush)
 }
+
+spec fn is_about(row: Row, bush: BushId) -> Bool { row.heading is :bush(id, _, _) and id == bush }
 
 fn rows_by_bush(snapshot: Snapshot, register: Register) -> List<Row> {
   claim every row in result { is_true_of_its_bush(row, snapshot) }
@@ -126,83 +116,45 @@ fn rows_by_bush(snapshot: Snapshot, register: Register) -> List<Row> {
   claim every item in snapshot.bed {
     bush = origin.bush_of(item.fragment.origin)
     if 0 <= Int(bush) < register.colors.size {
-      any row in result { row.truth?.bush == bush }
+      any row in result { is_about(row, bush) }
     }
   }
 
-  rows = List.filled_by(register.colors.size, id => bush_row(BushId(id), snapshot, register))
+  rows = List.filled_by(register.colors.size, id => {
+    bush = BushId(id)
+    heading = Heading.bush(bush, register.name_of(bush), not snapshot.standing.has(bush))
+    bush_row(heading, bush, snapshot.bed, snapshot.time)
+  })
+
   prove every item in snapshot.bed {
     bush = origin.bush_of(item.fragment.origin)
     if 0 <= Int(bush) < rows.size {
-      rows[Int(bush)].truth?.bush == bush and rows[Int(bush)].fragments > 0
+      is_about(rows[Int(bush)], bush) and rows[Int(bush)].fragments > 0
     }
   }
 
   largest_first(rows)
 }
 
-// Rows that tie stay in the order that they came in.
-fn largest_first(rows: [Row]) -> List<Row> {
-  claim every k in 1..result.size { result[k - 1].fragments >= result[k].fragments }
-  claim every row in rows { row.fragments <= 0 or result.has(row) }
-
-  rows.filter(row => row.fragments > 0).sorted_by(row => -row.fragments)
-}
-
-fn color_row(species: Species, snapshot: Snapshot) -> Row {
-  items = snapshot.bed.filter(item => item.fragment.species == species)
-  Row {
-    name: species.label,
-    species,
-    fragments: items.size,
-    recent: items.count(item => is_recent(item, snapshot.time)),
-  }
-}
-
-fn bush_row(bush: BushId, snapshot: Snapshot, register: Register) -> Row {
-  claim result.fragments == 0 or is_true_of_its_bush(result, snapshot)
-
-  items = snapshot.bed.filter(item => origin.bush_of(item.fragment.origin) == bush)
-  name = register.name_of(bush)
-  Row {
-    name: name.text(),
-    species: name.species,
-    fragments: items.size,
-    recent: items.count(item => is_recent(item, snapshot.time)),
-    truth: Truth {
-      bush,
-      harmful: items.count(item => sap.is_harmful(item.fragment.sap)),
-      ripe: items.count(item => is_ripe(item, snapshot.time)),
-      is_pulled_up: not snapshot.standing.has(bush),
-    },
-  }
-}
-
-fn is_ripe(item: Lying, now: Size) -> Bool {
-  claim result == is_ripe_harm(item, now)
-
-  sap.is_harmful(item.fragment.sap) and item.spot.since <= now - incubation
-}
-
 // A bush that was standing at the time of a complaint may have gone since.
 fn mark(row: Row, habitat: Habitat) -> Mark? {
-  bush = try habitat.bushes.get(try row.truth?.bush)
-  Mark { name: row.name, species: row.species, at: bush.at }
+  :bush(bush, name, _) = row.heading else return none
+  Mark { name: name.text(), species: name.species, at: (try habitat.bushes.get(bush)).at }
 }
 
 // The rows of the bushes that the harm came from.
 fn culprits(rows: [Row]) -> List<Row> {
-  rows.filter(row => row.truth is some(truth) and truth.ripe > 0)
+  rows.filter(row => row.harmful is some(harmful) and harmful.ripe > 0)
 }
 
 // The rows of the bushes whose harmful fragments were all too new to have done any.
 fn latecomers(rows: [Row]) -> List<Row> {
-  rows.filter(row => row.truth is some(truth) and truth.harmful > 0 and truth.ripe == 0)
+  rows.filter(row => row.harmful is some(harmful) and harmful.fragments > 0 and harmful.ripe == 0)
 }
 
 spec fn has_done_harm(row: Row, snapshot: Snapshot) -> Bool {
   any item in snapshot.bed {
-    row.truth?.bush == origin.bush_of(item.fragment.origin) and is_ripe_harm(item, snapshot.time)
+    is_about(row, origin.bush_of(item.fragment.origin)) and is_ripe_harm(item, snapshot.time)
   }
 }
 
@@ -220,16 +172,16 @@ pub fn PatchCard.finding(self) -> Text? {
   claim if @is_secret { result is none }
 
   if @is_secret or not @is_complaint { return none }
-  tainted = @rows.filter(row => row.truth is some(truth) and truth.harmful > 0)
-  innocent = (try @shares).filter(share => not tainted.any(row => row.species == share.species))
+  tainted = names_of(culprits(@rows) + latecomers(@rows))
+  innocent = (try @shares).filter(share => not tainted.any(name => name.species == share.species))
   colors = in_words(List.filled_by(innocent.size, k => if k == 0 {
     innocent[k].species.label
   } else {
     innocent[k].species.name
   }))
 
-  bushes = in_words(culprits(@rows).map(row => row.name))
-  too_new = in_words(latecomers(@rows).map(row => "{row.name}'s"))
+  bushes = in_words(names_of(culprits(@rows)).map(name => name.text()))
+  too_new = in_words(names_of(latecomers(@rows)).map(name => "{name.text()}'s"))
   if not too_new.is_empty() {
     cleared = if colors.is_empty() { "" } else { "{colors} had nothing harmful there. " }
     source = if bushes.is_empty() { "" } else { ", and the harm came from {bushes}" }
@@ -244,6 +196,10 @@ pub fn PatchCard.finding(self) -> Text? {
   }
 }
 
+fn names_of(rows: [Row]) -> List<Name> {
+  rows.filter_map(row => if row.heading is :bush(_, name, _) { name } else { none })
+}
+
 // Such as "a, b and c".
 fn in_words(names: [Text]) -> Text {
   last = names.last() else return ""
@@ -254,17 +210,6 @@ fn in_words(names: [Text]) -> Text {
 
 pub type Condition = harmful | wholesome | pulled_up | secret
 
-// One bush's fragments in one patch.
-pub data Delivery {
-  key patch: PatchId,
-  fragments: Int,
-  recent: Int,
-  harmful: Int,
-  is_failing: Bool,
-}
-
-pub Delivery is fields.Fields
-
 // `at` is none once the bush has been pulled up.
 pub data BushCard {
   name: Text,
@@ -272,24 +217,24 @@ pub data BushCard {
   at: Vec2?,
   time: Size,
   condition: Condition,
-  rows: List<Delivery>,
+  rows: List<Row>,
 }
 
-spec fn fragments_from(bush: BushId, patch: PatchId, habitat: Habitat) -> [Lying] {
-  habitat.harvest.pile(:patch(patch)).items
-    .filter(item => origin.bush_of(item.fragment.origin) == bush)
+// The patches that hold its fragments.
+pub fn BushCard.patches(self) -> List<PatchId> {
+  @rows.filter_map(row => if row.heading is :patch(patch, _) { patch } else { none })
 }
 
-spec fn is_true_of_its_patch(row: Delivery, bush: BushId, habitat: Habitat) -> Bool {
-  items = fragments_from(bush, row.patch, habitat)
-  row.fragments == items.size > 0
-    and row.recent == items.count(item => is_under_five_hours_old(item, habitat.now))
-    and row.harmful == items.count(item => sap.is_harmful(item.fragment.sap))
-    and row.is_failing == habitat.fungi[row.patch].is_failing()
+spec fn is_true_of_its_patch(row: Row, bush: BushId, habitat: Habitat) -> Bool {
+  :patch(patch, is_failing) = row.heading else return false
+  counts_bush(row, bush, habitat.harvest.pile(:patch(patch)).items, habitat.now)
+    and is_failing == habitat.fungi[patch].is_failing()
 }
 
-spec fn comes_before(one: Delivery, other: Delivery) -> Bool {
-  one.fragments > other.fragments or (one.fragments == other.fragments and one.patch < other.patch)
+spec fn comes_before(one: Row, other: Row) -> Bool {
+  :patch(patch, _) = one.heading else return false
+  :patch(other_patch, _) = other.heading else return false
+  one.fragments > other.fragments or (one.fragments == other.fragments and patch < other_patch)
 }
 
 fn of_bush(bush: BushId, session: Session) -> BushCard {
@@ -298,15 +243,8 @@ fn of_bush(bush: BushId, session: Session) -> BushCard {
   claim every k in 1..result.rows.size { comes_before(result.rows[k - 1], result.rows[k]) }
   claim every patch: PatchId {
     session.mystery is not none
-      or fragments_from(bush, patch, session.world.habitat).is_empty()
-      or any row in result.rows { row.patch == patch }
-  }
-
-  // However many leaves its twins have sent, a bush is never blamed for a patch that it hasn't fed.
-  claim every row in result.rows {
-    any item in session.world.habitat.harvest.pile(:patch(row.patch)).items {
-      origin.bush_of(item.fragment.origin) == bush
-    }
+      or fragments_from(bush, session.world.habitat.harvest.pile(:patch(patch)).items).is_empty()
+      or any row in result.rows { row.heading is :patch(id, _) and id == patch }
   }
 
   claim (result.at is none) == not session.world.habitat.bushes.has(bush)
@@ -332,25 +270,13 @@ fn of_bush(bush: BushId, session: Session) -> BushCard {
       none => :pulled_up
       some(it) => if sap.is_harmful(it.sap) { :harmful } else { :wholesome }
     },
-    rows: if is_secret { [] } else { deliveries(bush, habitat) },
+    rows: if is_secret { [] } else { rows_by_patch(bush, habitat) },
   }
 }
 
-fn deliveries(bush: BushId, habitat: Habitat) -> List<Delivery> {
-  List
-    .filled_by(patch_count, patch => delivery(bush, patch, habitat))
-    .filter(row => row.fragments > 0)
-    .sorted_by(row => (-row.fragments, row.patch))
-}
-
-fn delivery(bush: BushId, patch: PatchId, habitat: Habitat) -> Delivery {
-  bed = habitat.harvest.pile(:patch(patch)).items
-  items = bed.filter(item => origin.bush_of(item.fragment.origin) == bush)
-  Delivery {
-    patch,
-    fragments: items.size,
-    recent: items.count(item => is_recent(item, habitat.now)),
-    harmful: items.count(item => sap.is_harmful(item.fragment.sap)),
-    is_failing: habitat.fungi[patch].is_failing(),
-  }
+fn rows_by_patch(bush: BushId, habitat: Habitat) -> List<Row> {
+  largest_first(List.filled_by(patch_count, patch => {
+    heading = Heading.patch(patch, habitat.fungi[patch].is_failing())
+    bush_row(heading, bush, habitat.harvest.pile(:patch(patch)).items, habitat.now)
+  }))
 }

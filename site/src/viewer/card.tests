@@ -17,15 +17,19 @@ fn patch_card(subject: Subject, session: Session) -> PatchCard {
   card
 }
 
-// Each row's name, and then its fragments / recent / harmful.
-pub fn rows_of(card: PatchCard) -> List<Text> {
-  card.rows.map(row => if row.truth is some(truth) {
-    gone = if truth.is_pulled_up { " pulled up" } else { "" }
-    "{row.name} {row.fragments}/{row.recent}/{truth.harmful}{gone}"
-  } else {
-    "{row.name} {row.fragments}/{row.recent}"
-  })
+// Its heading, and then its fragments / recent / harmful.
+fn written(row: Row) -> Text {
+  harmful = if row.harmful is some(it) { "/{it.fragments}" } else { "" }
+  figures = "{row.fragments}/{row.recent}{harmful}"
+  match row.heading {
+    :bush(_, name, is_pulled_up) =>
+      "{name.text()} {figures}{if is_pulled_up { " pulled up" } else { "" }}"
+    :color(species) => "{species.label} {figures}"
+    :patch(patch, is_failing) => "{patch + 1}: {figures}{if is_failing { " failing" } else { "" }}"
+  }
 }
+
+pub fn rows_of(card: PatchCard) -> List<Text> { card.rows.map(written) }
 
 pub fn blame_of(card: PatchCard) -> List<Text>? {
   card.shares.map(it => it.map(share => "{share.species.name} {share.percent}%"))
@@ -88,9 +92,10 @@ test "a tie goes to the bush that was planted first, or in a mystery to the pane
   for species in [Species.azure, :rose, :lime, :rose] { _ = register.add(species) }
   added = [(3, 0), (2, 0), (2, 1), (1, 1), (0, 1), (0, 1)]
   snapshot = snapshot_of(added.map(((bush, since)) => (bush, since, false)), register)
-  expect rows_by_bush(snapshot, register).map(row => (row.name, row.fragments, row.recent))
+  expect rows_by_bush(snapshot, register)
+      .map(row => (row.heading.text(), row.fragments, row.recent))
     == [("Azure 1", 2, 2), ("Lime 1", 2, 1), ("Rose 1", 1, 1), ("Rose 2", 1, 0)]
-  expect rows_by_color(snapshot).map(row => (row.name, row.fragments, row.recent))
+  expect rows_by_color(snapshot).map(row => (row.heading.text(), row.fragments, row.recent))
     == [("Lime", 2, 1), ("Rose", 2, 1), ("Azure", 2, 2)]
 }
 
@@ -350,13 +355,7 @@ const opening_rose_rows: List<Text> = [
   "1: 67/67/44", "12: 52/52/26", "13: 14/13/0", "2: 9/9/7", "3: 6/6/6", "4: 4/4/4",
 ]
 
-// Each row's patch, and then its fragments / recent / harmful.
-fn deliveries_of(card: BushCard) -> List<Text> {
-  card.rows.map(row => {
-    failing = if row.is_failing { " failing" } else { "" }
-    "{row.patch + 1}: {row.fragments}/{row.recent}/{row.harmful}{failing}"
-  })
-}
+fn deliveries_of(card: BushCard) -> List<Text> { card.rows.map(written) }
 
 test "as the page opens, a bush's card has the patches that it feeds, and not its twin's" {
   session = Session.opening()

@@ -5,7 +5,8 @@ import page
 import extra/data_table
 import ../rules/clock
 import ../rules/rumor { Complaint }
-import ./card { BushCard, Card, Condition, Delivery, PatchCard, Row, Share }
+import ./card { BushCard, Card, Condition, PatchCard, Share }
+import ./counting { Heading, Row }
 import ./more { Fold, More }
 import ./play
 import ./prose { Prose }
@@ -73,7 +74,11 @@ view AboutPatch(card: PatchCard) {
     if card.rows.is_empty() {
       <p class="muted">"This patch is empty."</p>
     } else {
-      <Rows rows={card.rows} is_secret={card.is_secret}/>
+      <Rows
+        rows={card.rows}
+        title={if card.is_secret { "Color" } else { "Bush" }}
+        label="The patch's fragments"
+      />
     }
   </Frame>
 }
@@ -96,37 +101,13 @@ view Shares(shares: List<Share>?, is_past: Bool) {
   </p>
 }
 
-view Rows(rows: List<Row>, is_secret: Bool) {
-  live columns = [
-    data_table.column("name", if is_secret { "Color" } else { "Bush" }, sortable: false),
-    data_table.column("fragments", "Fragments", sortable: false),
-    data_table.column("recent", "Last 5 h", sortable: false),
-    data_table.column("harmful", "Harmful", numeric: true, has_data: false),
-  ].filter(column => not is_secret or column.field != "harmful")
-  live one_page = data_table.Query { page_size: rows.size }
-  live table = data_table.table(rows, row => row.name, @columns, @one_page)
-
-  <data_table.Table table={@table} label="The patch's fragments" cards={false} class="rows">
-    view cell(row, field) {
-      match field {
-        "name" => {
-          <span class="leaf {row.species.name}">{row.name}</span>
-          if row.truth?.is_pulled_up == true { <small>" pulled up"</small> }
-        }
-        "harmful" => if row.truth is some(truth) { "{truth.harmful}" }
-        else => "{@table.cell_text(row, field)}"
-      }
-    }
-  </data_table.Table>
-}
-
 // ## A bush's card
 
 view AboutBush(card: BushCard) {
   <Frame title={card.name} time={card.time} is_complaint={false} class="bush {card.species.name}">
     <p class.harmful={card.condition == :harmful}>{describe(card.condition)}</p>
     if not card.rows.is_empty() {
-      <Deliveries rows={card.rows}/>
+      <ScrollingRows rows={card.rows}/>
     } else if card.condition != :secret {
       <p class="muted">"None of its leaves are in the garden."</p>
     }
@@ -141,34 +122,48 @@ table describe(condition: Condition) -> Str {
 }
 
 // There may be a row for every patch, so the rows scroll, under the card's heading and their own.
-view Deliveries(rows: List<Delivery>) {
+view ScrollingRows(rows: List<Row>) {
   var box: HTMLElement? = none
 
+  <Rows rows={rows} title="Patch" label="The bush's fragments" on.mount={@box = element}/>
+  <More box={@box} step={:rows}>"More patches"</More>
+}
+
+// ## Either card's rows
+
+// `title` is the first column's.
+view Rows(rows: List<Row>, title: Str, label: Str, ...div) {
+  live shows_harm = rows.any(row => row.harmful is not none)
   live columns = [
-    data_table.column("patch", "Patch", sortable: false),
+    data_table.column("heading", title, has_data: false),
     data_table.column("fragments", "Fragments", sortable: false),
     data_table.column("recent", "Last 5 h", sortable: false),
-    data_table.column("harmful", "Harmful", sortable: false),
-  ]
+    data_table.column("harmful", "Harmful", numeric: true, has_data: false),
+  ].filter(column => @shows_harm or column.field != "harmful")
   live one_page = data_table.Query { page_size: rows.size }
-  live table = data_table.table(rows, row => "{row.patch}", @columns, @one_page)
+  live table = data_table.table(rows, row => row.heading.text(), @columns, @one_page)
 
-  <data_table.Table
-    table={@table}
-    label="The bush's fragments"
-    cards={false}
-    class="rows"
-    on.mount={@box = element}
-  >
+  <data_table.Table ... table={@table} label={label} cards={false} class="rows">
     view cell(row, field) {
       match field {
-        "patch" => {
-          "Patch {row.patch + 1}"
-          if row.is_failing { <small class="failing">" failing"</small> }
-        }
+        "heading" => <RowHeading heading={row.heading}/>
+        "harmful" => if row.harmful is some(harmful) { "{harmful.fragments}" }
         else => "{@table.cell_text(row, field)}"
       }
     }
   </data_table.Table>
-  <More box={@box} step={:rows}>"More patches"</More>
+}
+
+view RowHeading(heading: Heading) {
+  match heading {
+    :bush(_, name, is_pulled_up) => {
+      <span class="leaf {name.species.name}">{heading.text()}</span>
+      if is_pulled_up { <small>" pulled up"</small> }
+    }
+    :color(species) => <span class="leaf {species.name}">{heading.text()}</span>
+    :patch(_, is_failing) => {
+      {heading.text()}
+      if is_failing { <small class="failing">" failing"</small> }
+    }
+  }
 }

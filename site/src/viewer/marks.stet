@@ -35,9 +35,9 @@ view BushAndPatches(card: BushCard, camera: Camera2d) {
   if card.at is some(at) {
     <Ring at={at} radius={bush_radius} camera={camera} class={card.species.name}>{card.name}</Ring>
   }
-  for row in card.rows {
-    <Ring at={land.patch_center(row.patch)} radius={land.patch_radius} camera={camera} class="fed">
-      "{row.patch + 1}"
+  for patch in card.patches() {
+    <Ring at={land.patch_center(patch)} radius={land.patch_radius} camera={camera} class="fed">
+      "{patch + 1}"
     </Ring>
   }
 }
