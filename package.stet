@@ -16,7 +16,7 @@ limits site
 
   // No ant may know which bush a fragment came from, or where a rumor began.
   only site/src/viewer/counting may use site/src/rules/origin.bush_of
-  only site/src/viewer/card may use site/src/viewer/counting.bush_row
+  only site/src/viewer/patch_card, site/src/viewer/bush_card may use site/src/viewer/counting.bush_row
   only site/src/viewer/tracing may use site/src/rules/rumor.follow
 
   // A bush is spoiled or cured only by the viewer, or as a garden is set up.

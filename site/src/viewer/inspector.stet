@@ -5,9 +5,11 @@ import page
 import extra/data_table
 import ../rules/clock
 import ../rules/rumor { Complaint }
-import ./card { BushCard, Card, Condition, PatchCard, Share }
+import ./bush_card { BushCard, Condition }
+import ./card { Card }
 import ./counting { Heading, Row }
 import ./more { Fold, More }
+import ./patch_card { PatchCard, Share }
 import ./play
 import ./prose { Prose }
 

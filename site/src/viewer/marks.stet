@@ -3,7 +3,9 @@
 import shading { Camera2d, Vec2 }
 import ../world/bush { bush_radius }
 import ../world/land
-import ./card { BushCard, Card, PatchCard }
+import ./bush_card { BushCard }
+import ./card { Card }
+import ./patch_card { PatchCard }
 
 pub view Marks(card: Card, camera: Camera2d) {
   <div class="marks">

@@ -1,6 +1,6 @@
+import ../helpers/cards { blame_of, blamed, marks_of, opened_by, written }
 import ../rules/sap
 import ../rules/clock
-import ./card { blame_of, blamed, marks_of, opened_by, rows_of }
 import ./report
 import ./session { Session }
 
@@ -66,13 +66,13 @@ test "a complaint shows only colors until the viewer gives up, and then it's sho
 
   hidden = opened_by(entry, session)
   expect hidden.patch == 13 and clock.time_of(hidden.time) == "Day 1, 12:20"
-  expect rows_of(hidden) == ["Rose 82/78"] and blame_of(hidden) == ["rose 100%"]
+  expect written(hidden.rows) == ["Rose 82/78"] and blame_of(hidden) == ["rose 100%"]
   expect hidden.marks.is_empty() and hidden.finding() is none
 
   expect session.end(:give_up, true, 0) is none
   expect session.chronicle.entries[0].text == "You gave up. The harmful bush was Rose 1."
   shown = opened_by(entry, session)
-  expect rows_of(shown) == ["Rose 2 53/50/0", "Rose 1 29/28/23"]
+  expect written(shown.rows) == ["Rose 2 53/50/0", "Rose 1 29/28/23"]
     and marks_of(shown) == ["Rose 2", "Rose 1"]
   expect shown.finding() == "No blamed color was innocent there, and the harm came from Rose 1."
 }
