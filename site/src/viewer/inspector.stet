@@ -8,6 +8,7 @@ import ../rules/rumor { Complaint }
 import ./bush_card { BushCard, Condition }
 import ./card { Card }
 import ./counting { Heading, Row }
+import ./finding
 import ./more { Fold, More }
 import ./patch_card { PatchCard, Share }
 import ./play
@@ -72,7 +73,7 @@ view Frame(title: Str, time: Size, is_complaint: Bool, children: view(), ...sect
 view AboutPatch(card: PatchCard) {
   <Frame title="Patch {card.patch + 1}" time={card.time} is_complaint={card.is_complaint}>
     <Shares shares={card.shares} is_past={card.is_complaint}/>
-    if card.finding() is some(finding) { <p><Prose text={finding}/></p> }
+    if finding.of(card) is some(text) { <p><Prose text={text}/></p> }
     if card.rows.is_empty() {
       <p class="muted">"This patch is empty."</p>
     } else {

@@ -1,6 +1,7 @@
 import ../helpers/cards { blame_of, blamed, marks_of, opened_by, written }
 import ../rules/sap
 import ../rules/clock
+import ./finding
 import ./report
 import ./session { Session }
 
@@ -67,12 +68,12 @@ test "a complaint shows only colors until the viewer gives up, and then it's sho
   hidden = opened_by(entry, session)
   expect hidden.patch == 13 and clock.time_of(hidden.time) == "Day 1, 12:20"
   expect written(hidden.rows) == ["Rose 82/78"] and blame_of(hidden) == ["rose 100%"]
-  expect hidden.marks.is_empty() and hidden.finding() is none
+  expect hidden.marks.is_empty() and finding.of(hidden) is none
 
   expect session.end(:give_up, true, 0) is none
   expect session.chronicle.entries[0].text == "You gave up. The harmful bush was Rose 1."
   shown = opened_by(entry, session)
   expect written(shown.rows) == ["Rose 2 53/50/0", "Rose 1 29/28/23"]
     and marks_of(shown) == ["Rose 2", "Rose 1"]
-  expect shown.finding() == "No blamed color was innocent there, and the harm came from Rose 1."
+  expect finding.of(shown) == "No blamed color was innocent there, and the harm came from Rose 1."
 }

@@ -3,7 +3,7 @@ import shading { Vec2 }
 import ../rules/fungus { Blame, is_ripe_harm }
 import ../rules/harvest { PatchId }
 import ../rules/origin { BushId }
-import ../rules/register { Name, Register }
+import ../rules/register { Register }
 import ../rules/rumor { Snapshot }
 import ../rules/species { Species }
 import ../world/habitat { Habitat }
@@ -109,12 +109,12 @@ fn rows_by_bush(snapshot: Snapshot, register: Register) -> List<Row> {
 // ## Where the harm came from
 
 // The rows of the bushes that the harm came from.
-fn culprits(rows: [Row]) -> List<Row> {
+pub fn culprits(rows: [Row]) -> List<Row> {
   rows.filter(row => row.harmful is some(harmful) and harmful.ripe > 0)
 }
 
 // The rows of the bushes whose harmful fragments were all too new to have done any.
-fn latecomers(rows: [Row]) -> List<Row> {
+pub fn latecomers(rows: [Row]) -> List<Row> {
   rows.filter(row => row.harmful is some(harmful) and harmful.fragments > 0 and harmful.ripe == 0)
 }
 
@@ -130,44 +130,4 @@ pub proof fn culprits_have_done_harm(snapshot: Snapshot, register: Register) {
   spec rows = rows_by_bush(snapshot, register)
   claim every row in rows { culprits(rows).has(row) == has_done_harm(row, snapshot) }
   claim every row in latecomers(rows) { not has_done_harm(row, snapshot) }
-}
-
-// Which of a complaint's blamed colors had nothing harmful in the patch, which bushes had, and
-// whether that had had time to do harm.
-pub fn PatchCard.finding(self) -> Text? {
-  claim if @is_secret { result is none }
-
-  if @is_secret or not @is_complaint { return none }
-  tainted = names_of(culprits(@rows) + latecomers(@rows))
-  innocent = (try @shares).filter(share => not tainted.any(name => name.species == share.species))
-  colors = in_words(List.filled_by(innocent.size, k => if k == 0 {
-    innocent[k].species.label
-  } else {
-    innocent[k].species.name
-  }))
-
-  bushes = in_words(names_of(culprits(@rows)).map(name => name.text()))
-  too_new = in_words(names_of(latecomers(@rows)).map(name => "{name.text()}'s"))
-  if not too_new.is_empty() {
-    cleared = if colors.is_empty() { "" } else { "{colors} had nothing harmful there. " }
-    source = if bushes.is_empty() { "" } else { ", and the harm came from {bushes}" }
-    return "{cleared}{too_new} harmful fragments were too new to have done harm{source}."
-  }
-
-  match (colors, bushes) {
-    ("", "") => "Nothing harmful was left there."
-    ("", _) => "No blamed color was innocent there, and the harm came from {bushes}."
-    (_, "") => "{colors} had nothing harmful there, and by then no bush had."
-    else => "{colors} had nothing harmful there, but {bushes} had."
-  }
-}
-
-fn names_of(rows: [Row]) -> List<Name> {
-  rows.filter_map(row => if row.heading is :bush(_, name, _) { name } else { none })
-}
-
-// Such as "a, b and c".
-fn in_words(names: [Text]) -> Text {
-  last = names.last() else return ""
-  if names.size == 1 { last } else { "{names[..names.size - 1].join(", ")} and {last}" }
 }

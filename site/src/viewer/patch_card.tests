@@ -6,6 +6,7 @@ import ../rules/harvest { Leaf, Spot }
 import ../rules/sap
 import ../world/land
 import ./card { Subject }
+import ./finding
 import ./tracing
 
 test "the patches are numbered round the inner ring, and then the outer" {
@@ -58,6 +59,13 @@ fn snapshot_of(fragments: [(Int, Int, Bool)], register: Register) -> Snapshot {
   habitat.snapshot(0)
 }
 
+// The rows of such a patch, in a garden whose bushes have these colors.
+pub fn rows_for(fragments: [(Int, Int, Bool)], colors: [Species]) -> List<Row> {
+  var register = Register()
+  for species in colors { _ = register.add(species) }
+  rows_by_bush(snapshot_of(fragments, register), register)
+}
+
 test "a tie goes to the bush that was planted first, or in a mystery to the panel's order" {
   var register = Register()
   for species in [Species.azure, :rose, :lime, :rose] { _ = register.add(species) }
@@ -80,7 +88,7 @@ test "the entry that blames the rose opens the complaint behind it" {
   expect card.patch == 11 and clock.time_of(card.time) == "Day 1, 12:40"
   expect written(card.rows) == ["Rose 1 66/65/48", "Amber 1 17/17/0"]
   expect blame_of(card) == ["rose 80%", "amber 21%"]
-  expect card.finding() == "Amber had nothing harmful there, but Rose 1 had."
+  expect finding.of(card) == "Amber had nothing harmful there, but Rose 1 had."
 }
 
 test "the amber's complaint names the real culprit, and never changes" {
@@ -91,7 +99,7 @@ test "the amber's complaint names the real culprit, and never changes" {
   expect written(card.rows)
     == ["Amber 1 21/21/0", "Azure 1 19/19/0", "Rose 1 13/13/13", "Lime 1 2/1/0"]
   expect blame_of(card) == ["amber 39%", "azure 36%", "rose 25%", "lime 2%"]
-  expect card.finding() == "Amber, azure and lime had nothing harmful there, but Rose 1 had."
+  expect finding.of(card) == "Amber, azure and lime had nothing harmful there, but Rose 1 had."
 
   watch(edit session, 210)
   expect clock.time_of(session.world.habitat.now) == "Day 2, 12:00"
@@ -130,13 +138,13 @@ test "a complaint doesn't say that harm came from an amber that had only just be
   watch(edit spoiled, 36)
   card = about_patch(amber_complaint(1, 13, spoiled), spoiled)
   expect written(card.rows) == ["Amber 1 62/49/2", "Rose 1 17/14/17"]
-  expect card.finding()
+  expect finding.of(card)
     == "Amber 1's harmful fragments were too new to have done harm, and the harm came from Rose 1."
 
   watch(edit left_alone, 56)
   same = about_patch(amber_complaint(1, 13, left_alone), left_alone)
   expect same.time == card.time and clock.time_of(card.time) == "Day 1, 17:30"
-  expect same.finding() == "Amber had nothing harmful there, but Rose 1 had."
+  expect finding.of(same) == "Amber had nothing harmful there, but Rose 1 had."
 }
 
 test "fragments that were too new stay so in their complaint, and a later one has them do harm" {
@@ -146,7 +154,7 @@ test "fragments that were too new stay so in their complaint, and a later one ha
   early = amber_complaint(32, 3, session)
   card = about_patch(early, session)
   expect written(card.rows) == ["Amber 1 21/20/4", "Azure 1 19/19/0", "Rose 1 13/13/13"]
-  expect card.finding()
+  expect finding.of(card)
     == "Azure had nothing harmful there. Amber 1's harmful fragments were too new to have done harm, and the harm came from Rose 1."
 
   watch(edit session, 20)
@@ -154,69 +162,6 @@ test "fragments that were too new stay so in their complaint, and a later one ha
 
   later = about_patch(amber_complaint(264, 4, session), session)
   expect written(later.rows) == ["Amber 1 29/26/16", "Rose 1 12/7/12", "Azure 1 1/0/0"]
-  expect later.finding()
+  expect finding.of(later)
     == "No blamed color was innocent there, and the harm came from Amber 1 and Rose 1."
-}
-
-const suspects: List<Text> = ["Rose 1", "Rose 2", "Lime 1"]
-
-// What a complaint finds that blames these colors, in a patch that has these suspects' fragments.
-fn finding_in(blamed_colors: [Species], fragments: [(Int, Int, Bool)]) -> Text? {
-  var register = Register()
-  for species in [Species.rose, :rose, :lime] { _ = register.add(species) }
-  PatchCard {
-    patch: 0,
-    time: 1000,
-    is_complaint: true,
-    is_secret: false,
-    shares: blamed_colors.map(species => Share { species, percent: 50 }),
-    rows: rows_by_bush(snapshot_of(fragments, register), register),
-    marks: [],
-  }.finding()
-}
-
-// The same, if these suspects have had harmful fragments there for hours.
-fn finding_of(blamed_colors: [Species], harmful: [Int]) -> Text? {
-  finding_in(blamed_colors, List.filled_by(3, bush => (bush, 1, harmful.has(bush))))
-}
-
-test finding_of {
-  [:rose, :lime], [1] => "Lime had nothing harmful there, but Rose 2 had."
-  [:rose], [2]        => "Rose had nothing harmful there, but Lime 1 had."
-  [:rose, :lime], []  => "Rose and lime had nothing harmful there, and by then no bush had."
-  [:rose], [0, 1, 2]  => "No blamed color was innocent there, and the harm came from Rose 1, Rose 2 and Lime 1."
-  [], []              => "Nothing harmful was left there."
-}
-
-test "a complaint names no culprit if all that's harmful there is too new" {
-  expect finding_in([:rose, :lime], [(1, 501, true), (2, 1000, true)])
-    == "Rose 2's and Lime 1's harmful fragments were too new to have done harm."
-}
-
-type Suspect = Int where 0 <= it < 3
-
-// Two and a half hours are 500 ticks.
-table Age     | ticks: Int {
-  fresh       | 0
-  almost_ripe | 499
-  just_ripe   | 500
-  spent       | 1000
-}
-
-test "a complaint says of each bush just what its harmful fragments have had time to do" (
-  bed: List<(Suspect, Age, Bool)>,
-) {
-  fragments = bed.map(((bush, age, is_harmful)) => (Int(bush), 1000 - age.ticks, is_harmful))
-  finding = finding_in([:rose, :lime], fragments) else panic("it finds nothing")
-  accused = finding.cut_text("the harm came from ").1 else finding.cut_text(", but ").1 else ""
-  excused = if finding.contains("too new") { finding.cut_text("too new").0 } else { "" }
-  for suspect, name in suspects {
-    ages = bed.filter(it => it.0 == suspect and it.2).map(it => it.1.ticks)
-    expect accused.contains(name) == ages.any(age => age >= 500)
-    expect excused.contains(name) == (not ages.is_empty() and ages.all(age => age < 500))
-  }
-
-  cleared = if finding.contains("had nothing") { finding.cut_text("had nothing").0 } else { "" }
-  expect cleared.contains("Rose") == not bed.any(it => it.0 < 2 and it.2)
-  expect cleared.lower_ascii().contains("lime") == not bed.any(it => it.0 == 2 and it.2)
 }
