@@ -3,6 +3,7 @@ import browser
 import widgets/dialog
 import widgets/toasts
 import widgets/tooltips
+import ./viewer/double_taps { Tap }
 import ./viewer/focus
 import ./viewer/guide { Guide }
 import ./viewer/inspector { Inspector }
@@ -12,7 +13,7 @@ import ./viewer/panel { Panel }
 import ./viewer/play
 import ./viewer/portrait { AboutAnt }
 import ./viewer/session { Ending }
-import ./viewer/stage { Stage, Tap }
+import ./viewer/stage { Stage }
 import ./viewer/toolbar { Toolbar }
 import ./viewer/wording
 
@@ -21,7 +22,7 @@ claim before play.ask(request) { request is not :agree_to(_) or dialog.confirm r
 
 // The second half of a double click would be about the garden that the first half had just begun.
 fn press(ending: Ending, event: PointerEvent) {
-  if event.click_count <= 1 { play.ask(:end(ending)) }
+  if not double_taps.is_second_click(event) { play.ask(:end(ending)) }
 }
 
 view Page() {
@@ -34,12 +35,13 @@ view Page() {
     on.mount={focus.watch_clicks()}
     on.focusin={stage.put_sight_away()}
     on.keydown={
+      double_taps.note_key(event)
       toolbar.press_key(event)
       stage.press_key(event)
     }
     on.keydown.enter={if stage.press_enter(event) is some(at) { play.ask(:tap(Tap { at })) }}
     on.keydown.escape={play.close_card()}
-    on.pointerdown={stage.note_press(event)}
+    on.pointerdown={double_taps.note_press_elsewhere(event)}
   >
     <div class="stage">
       <Stage on.tap={play.ask(:tap(value))}/>

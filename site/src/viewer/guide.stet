@@ -1,7 +1,7 @@
 // A dialog that explains what's on the screen.
 import widgets/dialog
 import widgets/shortcuts
-import ./stage
+import ./double_taps
 import ./toolbar
 
 pub view Guide(on.close) {
@@ -10,7 +10,7 @@ pub view Guide(on.close) {
     class="guide"
     aria-label="How it works"
     on.close={on.close()}
-    on.pointerdown={stage.note_press(event)}
+    on.pointerdown={double_taps.note_press_elsewhere(event)}
   >
     // Otherwise the button would get the focus, and a short window would open at the end.
     <h2 tabindex="-1" autofocus>"How it works"</h2>

@@ -7,10 +7,11 @@ import widgets/toasts
 import ../draw/scene
 import ../rules/clock { ticks_per_second }
 import ./card { Card, Subject }
+import ./double_taps { Tap }
 import ./portrait { Portrait }
 import ./report { Report }
 import ./session { Ending, Intent, Loss, Session }
-import ./stage { Tap }
+import ./stage
 import ./toolbar
 import ./wording
 
@@ -125,11 +126,7 @@ action ask_first(ending: Ending, loss: Loss) {
 }
 
 fn tap(touch: Tap, edit session: Session) {
-  // A double click counts once.
-  if touch.just_after is some(first)
-      and not session.is_another_thing(toolbar.tool, first, touch.at) {
-    return
-  }
+  if touch.is_repeat(toolbar.tool, session) { return }
 
   match session.tap(toolbar.tool, touch.at) {
     :accuse(_) if session.mystery is none =>

@@ -98,14 +98,6 @@ pub fn Session.intent(self, tool: Tool, at: Vec2) -> Intent {
   }
 }
 
-// Whether the tool would act on a bush, a stone or a patch at the second spot that it wouldn't at
-// the first. Ants don't count, since another may have walked there.
-pub fn Session.is_another_thing(self, tool: Tool, first: Vec2, second: Vec2) -> Bool {
-  intent = @intent(tool, second)
-  intent is not :plant(_, _) | :add_stone(_) | :follow(_) | :blocked(_) | :nothing
-    and intent != @intent(tool, first)
-}
-
 fn unless(obstacle: Obstacle?, intent: Intent) -> Intent {
   if obstacle is some(in_the_way) { :blocked(in_the_way) } else { intent }
 }

@@ -5,14 +5,11 @@ import shading { Vec2 }
 import extra/gestures { Motion }
 import extra/zoomable/buttons
 import ../rules/harvest { AntId }
+import ./double_taps { Tap }
 import ./focus
 import ./lens { Lens, most_zoom }
 
 const following_zoom = 3.5
-
-// Two presses that are this close make a double click or a double tap.
-const double_press_milliseconds = 500.0
-const double_press_pixels = 20.0
 
 pub var screen: HTMLCanvasElement? = none
 pub var lens = Lens()
@@ -25,15 +22,6 @@ type Aim = nowhere | mouse(x: F64, y: F64) | middle
 var pointers = gestures.Pointers.new()
 var aim = Aim.nowhere
 var wanted_zoom = following_zoom
-var press_elsewhere: PointerEvent? = none
-
-// `last_tap` is forgotten at the next press or key. It's that press's `first_half` if the two make
-// a double click.
-var last_tap: PointerEvent? = none
-var first_half: PointerEvent? = none
-
-// `just_after` is the spot that was tapped a moment ago, if that's only a few pixels away.
-pub data Tap { at: Vec2, just_after: Vec2? = none }
 
 // The place on the land that the hint and the ring are about, and that Enter taps.
 pub fn aimed_at() -> Vec2? {
@@ -80,38 +68,12 @@ fn aim_with(event: PointerEvent) {
   @aim = if event.touch { :nowhere } else { :mouse(event.x, event.y) }
 }
 
-// A press on anything but the canvas, which keeps its own from the rest of the page.
-pub fn note_press(event: PointerEvent) { (@press_elsewhere, @last_tap) = (event, none) }
-
-fn is_second_half(event: PointerEvent, earlier: PointerEvent?) -> Bool {
-  first = earlier else return false
-  event.time_stamp - first.time_stamp < double_press_milliseconds
-    and (event.client_x - first.client_x).hypot(event.client_y - first.client_y)
-      < double_press_pixels
-}
-
 fn press_pointer(event: PointerEvent) {
-  event.stop_propagation()
   aim_with(event)
-  @first_half = if is_second_half(event, @last_tap) { @last_tap } else { none }
-  @last_tap = none
+  if not double_taps.press_land(event) { return }
 
-  // The other buttons are the browser's, and on a Mac so is a click with Ctrl. A double click on a
-  // button that goes away, as a dialog's do, ends on the land behind it.
-  if event.button == 0 and not event.ctrl and not is_second_half(event, @press_elsewhere) {
-    @pointers.press(event)
-  }
-}
-
-// The view may have moved since the first half, so both spots are taken as it is now.
-fn lift_pointer(event: PointerEvent) -> Tap? {
-  if not @pointers.lift(event) { return none }
-
-  @last_tap = event
-  Tap {
-    at: @lens.land_at(event.x, event.y),
-    just_after: @first_half.map(first => @lens.land_at(first.x, first.y)),
-  }
+  // The other buttons are the browser's, and on a Mac so is a click with Ctrl.
+  if event.button == 0 and not event.ctrl { @pointers.press(event) }
 }
 
 fn move_pointer(event: PointerEvent) {
@@ -121,7 +83,6 @@ fn move_pointer(event: PointerEvent) {
 
 // The page passes on every key. Whatever the viewer has tabbed to keeps the arrows.
 pub fn press_key(event: KeyEvent) {
-  if not event.repeat { @last_tap = none }
   canvas = @screen else return
   for_land = KeyEvent { ..event, target_is_self: true }
   motion = gestures.key(for_land, F64(canvas.client_width), F64(canvas.client_height)) else return
@@ -157,7 +118,7 @@ pub view Stage(on.tap: Tap) {
     on.mount={@screen = element}
     on.pointerdown={press_pointer(event)}
     on.pointermove={move_pointer(event)}
-    on.pointerup={if lift_pointer(event) is some(tap) { on.tap(tap) }}
+    on.pointerup={if @pointers.lift(event) { on.tap(double_taps.end_tap(event, @lens)) }}
     on.pointercancel={@pointers.cancel(event)}
     on.pointerleave={if @aim is :mouse(_, _) { @aim = :nowhere }}
     on.wheel.prevent={move_view(gestures.wheel(event, always_zooms: true))}
