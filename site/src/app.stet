@@ -3,10 +3,12 @@ import browser
 import widgets/dialog
 import widgets/toasts
 import widgets/tooltips
+import ./viewer/aim
 import ./viewer/double_taps { Tap }
 import ./viewer/focus
 import ./viewer/guide { Guide }
 import ./viewer/inspector { Inspector }
+import ./viewer/keys
 import ./viewer/marks { Marks }
 import ./viewer/more { More }
 import ./viewer/panel { Panel }
@@ -15,6 +17,7 @@ import ./viewer/portrait { AboutAnt }
 import ./viewer/session { Ending }
 import ./viewer/stage { Stage }
 import ./viewer/toolbar { Toolbar }
+import ./viewer/viewpoint
 import ./viewer/wording
 
 // Only the viewer can agree to lose a garden or a mystery.
@@ -33,24 +36,24 @@ view Page() {
   <main
     class="dark"
     on.mount={focus.watch_clicks()}
-    on.focusin={stage.put_sight_away()}
+    on.focusin={aim.take_from_keys()}
     on.keydown={
       double_taps.note_key(event)
       toolbar.press_key(event)
-      stage.press_key(event)
+      keys.zoom_or_move(event)
     }
-    on.keydown.enter={if stage.press_enter(event) is some(at) { play.ask(:tap(Tap { at })) }}
+    on.keydown.enter={if keys.press_enter(event) is some(at) { play.ask(:tap(Tap { at })) }}
     on.keydown.escape={play.close_card()}
     on.pointerdown={double_taps.note_press_elsewhere(event)}
   >
     <div class="stage">
       <Stage on.tap={play.ask(:tap(value))}/>
-      if play.open_card is some(card) { <Marks card={card} camera={stage.lens.camera()}/> }
+      if play.open_card is some(card) { <Marks card={card} camera={viewpoint.lens.camera()}/> }
       if play.has_gpu == false {
         <p class="no-gpu">"This page needs a browser with WebGPU."</p>
       }
       if play.followed is some(ant) {
-        <AboutAnt portrait={ant} on.close={stage.show_all()}/>
+        <AboutAnt portrait={ant} on.close={viewpoint.show_all()}/>
       }
     </div>
     <div class="controls">

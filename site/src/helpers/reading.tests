@@ -32,4 +32,14 @@ pub fn story_on(tab: BrowserTab) -> List<Text> {
   List.filled_by(entries.size, k => "{times[k]}: {entries[k]}")
 }
 
+pub fn amber_verdict(tab: BrowserTab) -> Text {
+  wait(250ms)
+  tab.texts(css(".verdict"))[1]
+}
+
+pub fn is_zoomed(tab: BrowserTab) -> Bool {
+  wait(50ms)
+  tab.is_enabled("Zoom out")
+}
+
 pub fn bottom_of(box: BoundingBox) -> F64 { box.y + box.height }

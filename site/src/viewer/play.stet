@@ -6,6 +6,7 @@ import widgets/dialog
 import widgets/toasts
 import ../draw/scene
 import ../rules/clock { ticks_per_second }
+import ./aim
 import ./card { Card, Subject }
 import ./double_taps { Tap }
 import ./portrait { Portrait }
@@ -13,6 +14,7 @@ import ./report { Report }
 import ./session { Ending, Intent, Loss, Session }
 import ./stage
 import ./toolbar
+import ./viewpoint
 import ./wording
 
 const milliseconds_between_reports = 200.0
@@ -76,11 +78,11 @@ task play {
     }
 
     for request in replace(edit @requests, []) { grant(request, edit session) }
-    aim(session, canvas, F32(ticks_due), seconds)
+    take_aim(session, canvas, F32(ticks_due), seconds)
     if @has_gpu == true { draw(session, canvas, F32(ticks_due)) }
     if now >= @report_due {
       @latest = report.of(session)
-      @followed = stage.followed.map(id => portrait.of(id, session.world))
+      @followed = viewpoint.followed.map(id => portrait.of(id, session.world))
       @open_card = @opened.map(subject => card.of(subject, session))
       @report_due = now + milliseconds_between_reports
     }
@@ -102,7 +104,7 @@ fn end(ending: Ending, is_agreed: Bool, edit session: Session) {
   if session.end(ending, is_agreed, u32(Random.below(1_000_000))) is some(loss) {
     ask_first(ending, loss)
   } else if ending != :give_up {
-    stage.show_all()
+    viewpoint.show_all()
     close_card()
 
     // The old panel's links would open complaints from a garden that's gone.
@@ -132,7 +134,7 @@ fn tap(touch: Tap, edit session: Session) {
     :accuse(_) if session.mystery is none =>
       toasts.show("That's the one. Now you can see its spots.", kind: :success)
     :accuse(_) => toasts.show("That bush is innocent. Keep watching.")
-    :follow(id) => stage.follow(id)
+    :follow(id) => viewpoint.follow(id)
     :inspect_patch(patch) => open(:patch(patch))
     :inspect_bush(id, _) => open(:bush(id))
     :blocked(obstacle) => toasts.show(wording.refusal(obstacle), duration: 2.5s)
@@ -141,17 +143,17 @@ fn tap(touch: Tap, edit session: Session) {
 }
 
 // Points the view, and works out what the viewer is aiming at.
-fn aim(session: Session, canvas: HTMLCanvasElement, between_ticks: F32, seconds: F64) {
-  stage.fit(canvas)
-  if stage.followed is some(id) {
+fn take_aim(session: Session, canvas: HTMLCanvasElement, between_ticks: F32, seconds: F64) {
+  viewpoint.fit(canvas)
+  if viewpoint.followed is some(id) {
     ant = session.world.ants[id]
-    stage.keep_up_with(ant.was_at.mix(ant.at, between_ticks), seconds)
+    viewpoint.keep_up_with(ant.was_at.mix(ant.at, between_ticks), seconds)
   }
 
-  @intent = if stage.aimed_at() is some(at) { session.intent(toolbar.tool, at) } else { :nothing }
+  @intent = if aim.place() is some(at) { session.intent(toolbar.tool, at) } else { :nothing }
 }
 
 fn draw(session: Session, canvas: HTMLCanvasElement, between_ticks: F32) {
   graphics.resize_to_display(canvas, most_pixels: 3_000_000)
-  scene.draw(session, @intent, stage.followed, between_ticks, canvas, stage.lens.camera())
+  scene.draw(session, @intent, viewpoint.followed, between_ticks, canvas, viewpoint.lens.camera())
 }
