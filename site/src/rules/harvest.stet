@@ -13,6 +13,9 @@ pub const patch_count = 18
 pub type AntId = Int where 0 <= it < ant_count
 pub type PatchId = Int where 0 <= it < patch_count
 
+// The viewer counts the patches from 1.
+pub fn patch_number(patch: PatchId) -> Int { patch + 1 }
+
 pub type Cuts = Int where 0 <= it <= piece_count
 pub type Leaf { pub readonly species: Species, pub readonly cuts: Cuts = 0 }
 

@@ -1,5 +1,6 @@
 // The colony's story so far, which is written by watching the world once a second.
 import ../rules/clock { ticks_per_second }
+import ../rules/harvest { PatchId, patch_number }
 import ../rules/rumor { Complaint }
 import ../rules/species { Species, species_count }
 import ../world/world { World }
@@ -72,11 +73,11 @@ fn next_chapter(chapter: Chapter, species: Species, world: World) -> Chapter {
   }
 }
 
-fn tell(from: Chapter, to: Chapter, species: Species, harm: Harm, patch: Int?) -> (Text, Text) {
+fn tell(from: Chapter, to: Chapter, species: Species, harm: Harm, patch: PatchId?) -> (Text, Text) {
   color = species.name
   match to {
     :blamed => (
-      "Patch {(patch else panic("there's evidence, but no aversion")) + 1} is failing, and the gardeners blame {color}.",
+      "Patch {patch_number(patch else panic("there's evidence, but no aversion"))} is failing, and the gardeners blame {color}.",
       if harm.is_in_garden {
         "They're right."
       } else if harm.is_on_a_bush {

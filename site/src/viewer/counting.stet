@@ -1,7 +1,7 @@
 // Counts a patch's fragments into a card's rows. No other code may read a fragment's bush.
 import fields
 import ../rules/fungus { is_doing_harm, is_recent, is_ripe_harm, is_under_five_hours_old }
-import ../rules/harvest { Lying, PatchId }
+import ../rules/harvest { Lying, PatchId, patch_number }
 import ../rules/origin { BushId }
 import ../rules/register { Name }
 import ../rules/sap
@@ -18,7 +18,7 @@ pub fn Heading.text(self) -> Text {
   match self {
     :bush(_, name, _) => name.text()
     :color(species) => species.label
-    :patch(patch, _) => "Patch {patch + 1}"
+    :patch(patch, _) => "Patch {patch_number(patch)}"
   }
 }
 

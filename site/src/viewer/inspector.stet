@@ -4,6 +4,7 @@ import icons { Icon }
 import page
 import extra/data_table
 import ../rules/clock
+import ../rules/harvest { patch_number }
 import ../rules/rumor { Complaint }
 import ./bush_card { BushCard, Condition }
 import ./card { Card }
@@ -71,7 +72,7 @@ view Frame(title: Str, time: Size, is_complaint: Bool, children: view(), ...sect
 // ## A patch's card
 
 view AboutPatch(card: PatchCard) {
-  <Frame title="Patch {card.patch + 1}" time={card.time} is_complaint={card.is_complaint}>
+  <Frame title="Patch {patch_number(card.patch)}" time={card.time} is_complaint={card.is_complaint}>
     <Shares shares={card.shares} is_past={card.is_complaint}/>
     if finding.of(card) is some(text) { <p><Prose text={text}/></p> }
     if card.rows.is_empty() {

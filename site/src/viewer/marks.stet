@@ -1,6 +1,7 @@
 // Rings round the open card's patches and bushes. They have names, so they're markup that lies
 // over the canvas.
 import shading { Camera2d, Vec2 }
+import ../rules/harvest { patch_number }
 import ../world/bush { bush_radius }
 import ../world/land
 import ./bush_card { BushCard }
@@ -23,7 +24,7 @@ view PatchAndBushes(card: PatchCard, camera: Camera2d) {
     camera={camera}
     class="patch"
   >
-    "Patch {card.patch + 1}"
+    "Patch {patch_number(card.patch)}"
   </Ring>
   for mark in card.marks {
     <Ring at={mark.at} radius={bush_radius} camera={camera} class={mark.species.name}>
@@ -39,7 +40,7 @@ view BushAndPatches(card: BushCard, camera: Camera2d) {
   }
   for patch in card.patches() {
     <Ring at={land.patch_center(patch)} radius={land.patch_radius} camera={camera} class="fed">
-      "{patch + 1}"
+      "{patch_number(patch)}"
     </Ring>
   }
 }

@@ -2,7 +2,7 @@
 import browser
 import icons { Icon }
 import extra/data_table
-import ../rules/harvest { Accounts, patch_count }
+import ../rules/harvest { Accounts, patch_count, patch_number }
 import ../rules/species { Species }
 import ./chronicle { Entry }
 import ./inspector { Link }
@@ -91,7 +91,7 @@ view Causes(species: Species, causes: List<Cause>) {
         for cause in causes {
           <li>
             <Link complaint={cause.complaint}>
-              "{cause.foragers} because of patch {cause.patch + 1}"
+              "{cause.foragers} because of patch {patch_number(cause.patch)}"
             </Link>
           </li>
         }

@@ -2,7 +2,7 @@
 import browser
 import icons { Icon }
 import ../rules/clock { ticks_per_hour, ticks_per_second }
-import ../rules/harvest { AntId }
+import ../rules/harvest { AntId, patch_number }
 import ../rules/rumor { Complaint }
 import ../rules/species { Species }
 import ../rules/suspicion { Source }
@@ -58,7 +58,7 @@ fn grudge(ant: Ant, species: Species, habitat: Habitat) -> Grudge? {
   Grudge {
     species,
     text: "{feeling} {species.name}. She {origin(aversion.source)}, and will forget within {hours} if nothing reminds her.",
-    began: "Patch {snapshot.patch + 1}, {clock.time_of(snapshot.time)}, {tellings}",
+    began: "Patch {patch_number(snapshot.patch)}, {clock.time_of(snapshot.time)}, {tellings}",
     complaint: heard.complaint,
   }
 }

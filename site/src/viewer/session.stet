@@ -167,19 +167,15 @@ pub fn Session.tap(edit self, tool: Tool, at: Vec2) -> ignorable Intent {
     :uproot(id) => @world.uproot(id)
     :add_stone(place) => @world.add_stone(place)
     :remove_stone(index) => @world.remove_stone(index)
-    :accuse(id) => @accuse(id)
-    :follow(_) | :inspect_patch(_) | :inspect_bush(_, _) | :blocked(_) | :nothing => {}
+    :accuse(id) => {
+      @accuse(id)
+      return intent
+    }
+    :follow(_) | :inspect_patch(_) | :inspect_bush(_, _) | :blocked(_) | :nothing => return intent
   }
 
-  if intent is not :accuse(_)
-      | :follow(_)
-      | :inspect_patch(_)
-      | :inspect_bush(_, _)
-      | :blocked(_)
-      | :nothing {
-    @is_changed = true
-  }
-
+  // Whatever didn't return above has changed a bush or a stone.
+  @is_changed = true
   intent
 }
 

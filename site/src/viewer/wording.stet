@@ -1,4 +1,5 @@
 // What the page says about the viewer's tools and buttons.
+import ../rules/harvest { patch_number }
 import ../world/landscaping { Obstacle }
 import ./session { Ending, Intent, Loss, Tool }
 
@@ -19,7 +20,7 @@ pub fn hint(tool: Tool, intent: Intent, is_mystery: Bool) -> Text {
     :add_stone(_) => "Put a stone here."
     :remove_stone(_) => "Lift this stone."
     :follow(_) => "Follow this ant."
-    :inspect_patch(patch) => "Inspect patch {patch + 1}."
+    :inspect_patch(patch) => "Inspect patch {patch_number(patch)}."
     :inspect_bush(_, name) => "Inspect {name.text()}."
     :accuse(_) => "Accuse this bush."
     :blocked(_) | :nothing if is_mystery and tool is :plant(_) | :spoil =>
