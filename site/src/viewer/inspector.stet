@@ -138,8 +138,9 @@ view ScrollingRows(rows: List<Row>) {
 // `title` is the first column's.
 view Rows(rows: List<Row>, title: Str, label: Str, ...div) {
   live shows_harm = rows.any(row => row.harmful is not none)
+  live is_numbered = rows.any(row => row.heading is :patch(_, _))
   live columns = [
-    data_table.column("heading", title, has_data: false),
+    data_table.column("heading", title, numeric: @is_numbered, has_data: false),
     data_table.column("fragments", "Fragments", sortable: false),
     data_table.column("recent", "Last 5 h", sortable: false),
     data_table.column("harmful", "Harmful", numeric: true, has_data: false),
