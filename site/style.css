@@ -8,7 +8,7 @@
   --cream: #f3e9d4;
   --faint: #b3a48c;
   --rule: #ffffff1c;
-  --controls-height: 84px;
+  --panel-width: 340px;
 }
 
 .lime { --leaf: #8fd13f; }
@@ -18,9 +18,10 @@
 .azure { --leaf: #36c3e0; }
 
 body { margin: 0; background: #14100c; }
-main { display: grid; grid-template: "stage panel" 1fr / 1fr 340px; height: 100dvh; color: var(--cream); }
+main { display: grid; color: var(--cream); }
 
-/* The world, and the controls that float over it. */
+/* The land, its marks, the controls and the followed ant's card. The layouts at the end of this
+   file place them. */
 .stage { position: relative; grid-area: stage; container-type: size; overflow: hidden; }
 canvas { position: absolute; inset: 0; width: 100%; height: 100%; touch-action: none; cursor: crosshair; outline-offset: -2px; }
 .sight { position: absolute; top: 50%; left: 50%; translate: -50% -50%; filter: drop-shadow(0 0 1px #000) drop-shadow(0 0 2px #000); pointer-events: none; }
@@ -33,32 +34,30 @@ canvas { position: absolute; inset: 0; width: 100%; height: 100%; touch-action: 
 .marks .fed { container-type: inline-size; border-width: 1px; }
 .marks .fed span { padding: 0; background: none; font-size: min(1rem, 68cqw); line-height: 1; }
 .marks .fed::before { content: ""; position: absolute; inset: max(0px, 50% - 0.85rem); border-radius: 50%; background: var(--glass); }
-.zoom { position: absolute; z-index: 1; top: 0; right: 0; width: 130px; height: 50px; }
+.zoom { position: absolute; z-index: 1; width: 130px; height: 50px; }
 .no-gpu { position: absolute; inset: 40% 1rem auto; text-align: center; font-size: 1.2rem; pointer-events: none; }
 
-.controls { position: relative; display: flex; grid-area: stage; flex-direction: column; align-items: center; justify-content: end; gap: 6px; padding-bottom: 12px; container-type: size; pointer-events: none; }
-.hint { margin: 0 8px; padding: 2px 12px; border-radius: 12px; background: rgb(20 15 11 / 0.7); text-align: center; }
-.toolbar { display: flex; padding: 5px 0; border: 1px solid var(--rule); border-radius: 14px; background: var(--glass); pointer-events: auto; }
+.controls { position: relative; display: flex; flex-direction: column; align-items: center; justify-content: end; container-type: size; pointer-events: none; }
+.hint { border-radius: 12px; text-align: center; }
+.toolbar { display: flex; border: 1px solid var(--rule); border-radius: 14px; background: var(--glass); pointer-events: auto; }
 .toolbar > div { display: flex; padding: 0 3px; }
 .toolbar > div + div { border-left: 1px solid var(--rule); }
-.toolbar button { width: min(42px, (100cqw - 32px) / 12); height: 40px; min-height: 0; padding: 0; border: 0; border-radius: 10px; background: none; box-shadow: none; color: var(--leaf, var(--cream)); }
+.toolbar button { width: min(42px, (100cqw - 32px) / 12); min-height: 0; padding: 0; border: 0; border-radius: 10px; background: none; box-shadow: none; color: var(--leaf, var(--cream)); }
 .toolbar button:hover { background: #ffffff18; }
 .toolbar button[aria-pressed="true"] { background: var(--leaf, var(--cream)); color: #1a130c; }
 .toolbar svg { width: 21px; height: 21px; }
 .toolbar .seed svg { fill: color-mix(in srgb, currentColor 30%, transparent); }
 
-.portrait { position: absolute; top: 12px; left: 12px; width: min(280px, 100% - 140px); max-height: calc(100% - 132px); padding: 8px 8px 10px 14px; overflow-y: auto; scrollbar-width: thin; border: 1px solid var(--rule); border-radius: 14px; background: var(--glass); }
+.portrait { position: absolute; overflow-y: auto; scrollbar-width: thin; border: 1px solid var(--rule); border-radius: 14px; background: var(--glass); }
 .portrait header { display: flex; align-items: center; justify-content: space-between; }
 .portrait h2 { margin: 0; font-size: 1.15rem; font-weight: 500; }
 .portrait p { margin: 4px 6px 0 0; line-height: 1.35; }
 .grudge { position: relative; margin-top: 6px; padding-left: 8px; border-left: 2px solid var(--leaf); }
 .grudge p { margin-top: 0; }
-.grudge .link { font-size: 0.9rem; text-align: left; white-space: normal; }
+.grudge .link { text-align: left; white-space: normal; }
 
 /* A color, or a link to a complaint, takes a tap anywhere on its row or entry. */
 :is(.swatch, .link)::after { content: ""; position: absolute; inset: 0; }
-
-.toasts { --toasts-inset: 3rem calc(340px + 0.5rem) auto auto; }
 
 /* The panel. */
 aside { display: flex; grid-area: panel; flex-direction: column; min-width: 0; min-height: 0; background: #18130e; font-variant-numeric: tabular-nums; }
@@ -117,7 +116,7 @@ aside .standings tr:has(.swatch:hover, [aria-expanded="true"]) { background: #ff
 
 /* The open card and the buttons stay in view, however the rest is scrolled. */
 .dock { position: sticky; z-index: 5; bottom: 0; padding: 0 20px; background: inherit; }
-aside .inspector { max-height: 46dvh; margin: 0 -12px; padding: 4px 12px 10px; overflow-y: auto; border: 1px solid #ffffff38; border-radius: 14px; background: #282018; outline-offset: -2px; scrollbar-width: thin; }
+aside .inspector { max-height: var(--card-height); margin: 0 -12px; padding: 4px 12px 10px; overflow-y: auto; border: 1px solid #ffffff38; border-radius: 14px; background: #282018; outline-offset: -2px; scrollbar-width: thin; }
 aside .inspector header { align-items: center; gap: 8px; margin: 0 -6px 0 0; }
 .inspector header span { margin-right: auto; }
 .inspector p { margin: 0 0 4px; line-height: 1.35; }
@@ -152,69 +151,108 @@ dialog.confirm { bottom: 56px; max-height: calc(100dvh - 64px); }
 .guide b { color: var(--primary-text); }
 .guide .shortcuts { display: block; columns: 2 200px; column-gap: 2rem; }
 
-/* No control may cover a patch or a first bush. None of those lies below the nest, in a gap that's
-   88 of the land's 192 by 132 units wide, and whose middle is 8 left of the land's. So that's where
-   the controls go, unless a window is tall enough to have them below the land. */
-@media (aspect-ratio > 3 / 2) and (width >= 1100px) and (height >= 520px) {
-  .controls { --unit: min((100vw - 340px) / 192, 100dvh / 132); justify-self: center; width: calc(88 * var(--unit)); margin-right: calc(16 * var(--unit)); }
+/* Layouts. A window gets exactly one of these four, and no query below undoes another's rules.
+
+              The window                           The panel         The hint and the toolbar
+   Large      over 860 wide, and 520 high or more  beside the land   over the land
+   Short      over 860 wide, but not large         beside the land   above the panel
+   Upright    up to 860 wide, no room beside       below the land    between the two
+   Sideways   up to 860 wide, with room beside     beside the land   under the land
+
+   A window that's more than half as wide again as it's high is large only from 1100 wide.
+
+   The land is 192 by 132 units, and no control may cover a patch or a first bush. None of those
+   lies in a gap below the nest, which is 88 units wide, and whose middle is 8 left of the land's. */
+
+/* Large. */
+@media (width > 860px) and (height >= 520px) and ((aspect-ratio <= 3 / 2) or (width >= 1100px)) {
+  main { --card-height: 46dvh; grid-template: "stage panel" 1fr / 1fr var(--panel-width); height: 100dvh; }
+  .zoom { top: 0; right: 0; }
+  .controls { grid-area: stage; gap: 6px; padding-bottom: 12px; }
+  .hint { margin: 0 8px; padding: 2px 12px; background: rgb(20 15 11 / 0.7); }
+  .toolbar { padding: 5px 0; }
+  .toolbar button { height: 40px; }
+  .toasts { --toasts-inset: 3rem calc(var(--panel-width) + 0.5rem) auto auto; }
+  .portrait { top: 12px; left: 12px; width: min(280px, 100% - 140px); max-height: calc(100% - 132px); padding: 8px 8px 10px 14px; }
+  .grudge .link { font-size: 0.9rem; }
+
+  /* A tall window has room for the controls below the land. A wide one keeps them to the gap. */
+  @media (aspect-ratio > 3 / 2) {
+    .controls { --unit: min((100vw - var(--panel-width)) / 192, 100dvh / 132); justify-self: center; width: calc(88 * var(--unit)); margin-right: calc(16 * var(--unit)); }
+  }
 }
 
-/* In a small window, that gap has room for only the zoom buttons. The rest go above the panel. */
-@media (width <= 860px) or (height < 520px) or ((aspect-ratio > 3 / 2) and (width < 1100px)) {
-  main { --panel-top: var(--controls-height); grid-template: "stage controls" var(--controls-height) "stage panel" minmax(0, 1fr) / 1fr 340px; }
-  .zoom { --unit: min(100cqw / 192, 100cqh / 132); inset: auto auto -4px calc(50% - 8 * var(--unit) - 70px); }
+/* The other three, where the gap has room for only the zoom buttons. */
+@media not ((width > 860px) and (height >= 520px) and ((aspect-ratio <= 3 / 2) or (width >= 1100px))) {
+  main { --controls-height: 84px; }
+  .zoom { --unit: min(100cqw / 192, 100cqh / 132); bottom: -4px; left: calc(50% - 8 * var(--unit) - 70px); }
   .controls { grid-area: controls; gap: 2px; padding-bottom: 2px; }
-  .hint { margin: auto 4px; padding: 0; background: none; font-size: 0.85rem; line-height: 1.2; }
+  .hint { margin: auto 4px; font-size: 0.85rem; line-height: 1.2; }
   .toolbar { padding: 3px 0; }
   .toolbar button { height: 38px; }
-  aside footer button { padding-inline: 8px; }
   .toasts { --toasts-inset: calc(var(--panel-top) + 0.5rem) 0.5rem auto auto; }
+  aside footer button { padding-inline: 8px; }
 
   /* It stops short of the middle, where she is: above her, or beside her if there's room. */
-  .portrait { top: 6px; left: 6px; width: calc(100% - 12px); max-height: calc(50% - 24px); padding: 4px 2px 10px 10px; font-size: 0.85rem; }
+  .portrait { top: 6px; left: 6px; padding: 4px 2px 10px 10px; font-size: 0.85rem; }
+  @container (width < 460px) { .portrait { width: calc(100% - 12px); max-height: calc(50% - 24px); } }
+  @container (width >= 460px) { .portrait { width: min(280px, 50% - 24px); max-height: calc(100% - 50px); } }
   .grudge .link { font-size: 0.8rem; }
-  @container (width >= 460px) {
-    .portrait { width: min(280px, 50% - 24px); max-height: calc(100% - 50px); }
+
+  /* Short. */
+  @media (width > 860px) {
+    main {
+      --panel-top: var(--controls-height);
+      --card-height: 46dvh;
+      grid-template: "stage controls" var(--controls-height) "stage panel" minmax(0, 1fr) / 1fr var(--panel-width);
+      height: 100dvh;
+    }
   }
-}
 
-@media (width <= 860px) {
-  aside .bush .rows td { font-size: 14px; line-height: 1.25; }
-  .marks span { padding: 0 4px; font-size: 0.75rem; }
-}
+  /* Upright and sideways. The land may need three fifths of the window's height, and is then
+     60vh * 192 / 132 = 87.3vh wide. The panel goes beside it if that leaves 275px, which is
+     enough for the panel's buttons and a card's columns, as layout.tests checks. A query can't read
+     a variable, so these numbers are written out. */
+  @media (width <= 860px) {
+    aside .bush .rows td { font-size: 14px; line-height: 1.25; }
+    .marks span { padding: 0 4px; font-size: 0.75rem; }
 
-/* An upright phone has the panel below, and the page scrolls. The controls take their room from the
-   top three fifths of the window, but never from the land, which may be 87.3vh wide. */
-@media (width <= 860px) and (width < calc(87.3vh + 275px)) {
-  main {
-    --stage-height: max(60dvh - var(--controls-height), min(60dvh, 100vw * 132 / 192));
-    --panel-top: calc(var(--stage-height) + var(--controls-height));
-    grid-template: "stage" var(--stage-height) "controls" var(--controls-height) "panel" auto / 1fr;
-    height: auto;
-  }
-  .panel { overflow: visible; }
+    /* Upright. The page scrolls. The controls take their room from the top three fifths of the
+       window, but never from the land. */
+    @media (width < calc(87.3vh + 275px)) {
+      main {
+        --stage-height: max(60dvh - var(--controls-height), min(60dvh, 100vw * 132 / 192));
+        --panel-top: calc(var(--stage-height) + var(--controls-height));
 
-  /* A card fits between the sign of more below and the foot of the window. If that leaves it too
-     little room, it takes some from the controls. */
-  aside:has(.inspector) {
-    --room: calc(100dvh - var(--panel-top) - 27px);
-    --card-height: max(var(--room), min(40dvh - 27px, 140px));
-    position: relative;
-    margin-top: calc(var(--room) - var(--card-height));
-  }
-  aside .inspector { max-height: var(--card-height); }
-}
+        /* A card fits between the sign of more below and the foot of the window. If that leaves it
+           too little room, it takes some from the controls. The sign is a line of text, its padding
+           and its rule, rounded up. */
+        --sign-height: 27px;
+        --card-room: calc(100dvh - var(--panel-top) - var(--sign-height));
+        --card-height: max(var(--card-room), min(40dvh - var(--sign-height), 140px));
+        grid-template: "stage" var(--stage-height) "controls" var(--controls-height) "panel" auto / 1fr;
+      }
+      .panel { overflow: visible; }
+      aside:has(.inspector) { position: relative; margin-top: calc(var(--card-room) - var(--card-height)); }
+    }
 
-/* A sideways phone has the panel beside the land, and the controls under the land. */
-@media (width <= 860px) and (width >= calc(87.3vh + 275px)) {
-  main { --panel-top: 0px; grid-template: "stage panel" 1fr "controls panel" var(--controls-height) / 1fr min(340px, 100vw - 87.3dvh); }
-  aside .inspector { max-height: 60dvh; }
+    /* Sideways. */
+    @media (width >= calc(87.3vh + 275px)) {
+      main {
+        --panel-top: 0px;
+        --card-height: 60dvh;
+        grid-template: "stage panel" 1fr "controls panel" var(--controls-height) / 1fr min(var(--panel-width), 100vw - 87.3dvh);
+        height: 100dvh;
+      }
 
-  @media (width < calc(87.3vh + 340px)) {
-    .panel, .dock { padding-inline: 10px; }
-    aside .inspector { margin-inline: -8px; padding-inline: 6px; }
-    aside .inspector .rows th { font-size: 0.7rem; }
-    aside .standings .verdict { white-space: normal; }
-    aside footer button { font-size: 0.85rem; }
+      /* A panel that gets less than --panel-width is set more tightly. */
+      @media (width < calc(87.3vh + 340px)) {
+        .panel, .dock { padding-inline: 10px; }
+        aside .inspector { margin-inline: -8px; padding-inline: 6px; }
+        aside .inspector .rows th { font-size: 0.7rem; }
+        aside .standings .verdict { white-space: normal; }
+        aside footer button { font-size: 0.85rem; }
+      }
+    }
   }
 }
